@@ -1,0 +1,19 @@
+# Notes
+
+## Open questions about the spec
+- **Which writes dissolve a summary?** Only one that changes a link. A summary says nothing about
+  an object's value, so moving an atom keeps it, and so does storing the link that's already there.
+- **Does a cluster ever live down its past?** The spec only says that the waits grow. Here they stop
+  growing at `longest_wait`, and start over once a summary has stood unchanged for that long.
+  Otherwise a few edits a day would in the end keep a whole scene waiting.
+- **"Never keeps the whole cluster alive by default"** is read as "never just for having been
+  reached". There's no option that does, since it would break the first rule below.
+
+## Rules that must always hold
+1. A collection keeps exactly the objects that an ordinary trace would: nothing that I can reach is
+   freed, and nothing that I can't reach is kept.
+2. Holding an object in the middle of a cluster keeps only what that object leads to.
+3. Once I change a link, no collection goes by the old summary. Other clusters keep theirs.
+4. A cluster that keeps being dissolved waits longer each time before it's summarized again.
+5. In a quiet scene most visits are saved, and the report's numbers are true.
+6. A freed object's handle never finds another object, and a refused call changes nothing.
