@@ -1,0 +1,142 @@
+// Runs the collector beside an ordinary trace that shares no code with it.
+
+import clustermark { Collector, Handle, Report }
+import random
+
+// An object's value is its number, which is never reused.
+data PlainObject { handle: Handle, links: List<Int?> }
+
+type Pair {
+  heap: Collector<Int>,
+  objects: List<PlainObject> = [],
+  alive: List<Int> = [],
+  roots: List<Int> = [],
+}
+
+fn ordinary_trace(objects: [PlainObject], roots: [Int]) -> List<Bool> {
+  var is_reached = List.filled(objects.size, false), pending = copy roots
+  while pending.pop() is some(number) {
+    if is_reached[number] { continue }
+    is_reached[number] = true
+    pending.extend(objects[number].links.filter_map(link => link))
+  }
+
+  is_reached
+}
+
+fn Pair.allocate(edit self, slots: Size) -> Int {
+  number = @objects.size
+  handle = @heap.allocate(number, slots)
+  @objects.push(PlainObject { handle, links: List<Int?>.filled(slots, none) })
+  @alive.push(number)
+  number
+}
+
+fn Pair.set_link(edit self, source: Int, slot: Int, target: Int?) {
+  @heap.set_link(@objects[source].handle, slot, target.map(number => @objects[number].handle))
+  @objects[source].links[slot] = target
+}
+
+// Collects in both, and compares every object that there has ever been.
+fn Pair.collect(edit self) -> Report {
+  is_reached = ordinary_trace(@objects, @roots)
+  report = @heap.collect(@roots.map(number => @objects[number].handle))
+  count_before = @alive.size
+  @alive.retain(number => is_reached[number])
+  expect report.survivors == @alive.size and @heap.count() == @alive.size
+  expect report.freed == count_before - @alive.size
+  expect report.visits == report.survivors
+
+  for number, object in @objects {
+    expect @heap.get(object.handle) == if is_reached[number] { some(number) } else { none }
+    if not is_reached[number] { continue }
+    for slot, link in object.links {
+      expect @heap.link(object.handle, slot) == link.map(target => @objects[target].handle)
+    }
+  }
+
+  report
+}
+
+// Each u8 picks among the objects, slots or roots that there are at the time.
+type Step =
+  | add_chain(u8, u8)
+  | add_ring(u8, u8)
+  | add_star(u8, u8)
+  | link(u8, u8, u8)
+  | unlink(u8, u8)
+  | add_root(u8)
+  | move_root(u8, u8)
+  | drop_root(u8)
+  | collect(u8)
+
+fn Pair.pick(self, choice: u8) -> Int { @alive[Int(choice) * 7 % @alive.size] }
+
+fn Pair.write(edit self, source: u8, slot: u8, target: Int?) {
+  number = @pick(source)
+  slot_count = @objects[number].links.size
+  if slot_count > 0 { @set_link(number, Int(slot) % slot_count, target) }
+}
+
+// Returns the first object. Each has a spare slot for later steps to fill.
+fn Pair.add_chain(edit self, size: Int, is_ring: Bool) -> Int {
+  chain = List.filled_by(size, _ => @allocate(2))
+  for at in 1..size { @set_link(chain[at - 1], 0, chain[at]) }
+  if is_ring { @set_link(chain[size - 1], 0, chain[0]) }
+  chain[0]
+}
+
+fn Pair.add_star(edit self, size: Int) -> Int {
+  center = @allocate(size)
+  for slot in 0..size { @set_link(center, slot, @allocate(slot % 3)) }
+  center
+}
+
+// Makes a new shape a root, or hangs it from some object.
+fn Pair.attach(edit self, first: Int, place: u8) {
+  if place % 4 == 0 { @roots.push(first) } else { @write(place, 1, first) }
+}
+
+fn Pair.take_step(edit self, step: Step) {
+  if @alive.is_empty() { @roots.push(@allocate(2)) }
+  match step {
+    :add_chain(size, place) => @attach(@add_chain(1 + size % 12, is_ring: false), place)
+    :add_ring(size, place) => @attach(@add_chain(1 + size % 12, is_ring: true), place)
+    :add_star(size, place) => @attach(@add_star(size % 20), place)
+    :link(source, slot, target) => @write(source, slot, @pick(target))
+    :unlink(source, slot) => @write(source, slot, none)
+    :add_root(object) => @roots.push(@pick(object))
+    :move_root(root, object) => if not @roots.is_empty() {
+      @roots[Int(root) % @roots.size] = @pick(object)
+    }
+    :drop_root(root) => if not @roots.is_empty() { @roots.remove(Int(root) % @roots.size) }
+    :collect(times) => for _ in 0..=times % 4 { _ = @collect() }
+  }
+}
+
+test "the survivors are those of an ordinary trace" (steps: List<Step>) {
+  var pair = Pair { heap: Collector.new() }
+  for step in steps { pair.take_step(step) }
+  _ = pair.collect()
+}
+
+fn random_step(edit rng: random.Rng) -> Step {
+  (a, b, c) = (u8(rng.below(256)), u8(rng.below(256)), u8(rng.below(256)))
+  match rng.below(20) {
+    0 => :add_chain(a, b)
+    1 => :add_ring(a, b)
+    2 => :add_star(a, b)
+    3..=10 => :link(a, b, c)
+    11 => :unlink(a, b)
+    12 => :add_root(a)
+    13 => :move_root(a, b)
+    14 => :drop_root(a)
+    else => :collect(a)
+  }
+}
+
+// Generated lists are short, so these runs supply the long histories.
+test "the survivors are those of an ordinary trace in long runs" {
+  var rng = random.new(each(0..40)), pair = Pair { heap: Collector.new() }
+  for _ in 0..300 { pair.take_step(random_step(edit rng)) }
+}
