@@ -20,7 +20,12 @@ pub fn Engine.allocate(edit self, slot_count: Size) -> ObjectId? {
   claim if result is none { identical(self, old self) }
 
   object = try @graph.add(slot_count)
-  if object == @headers.size { @headers.push(Header {}) } else { @headers[object] = Header {} }
+  if object == @headers.size {
+    @headers.push(Header { wait: 0 })
+  } else {
+    @headers[object] = Header { wait: 0 }
+  }
+
   @loose.push(object)
   object
 }

@@ -1,0 +1,14 @@
+// The settings that decide what is summarized, and when. None of them changes what survives.
+
+// A number of collections.
+pub type Wait = Int where 1 <= it <= 0xffff
+
+// A number of objects. A cluster of one would save nothing.
+pub type ClusterSize = Int where it >= 2
+
+pub data Options {
+  // How many collections an object has to survive with its links unchanged to count as stable.
+  first_wait: Wait = 2,
+  // Smaller groups aren't worth a summary.
+  min_size: ClusterSize = 4,
+}

@@ -1,0 +1,82 @@
+// Gathers stable objects into clusters, and records the links that leave each.
+
+import ./clusters { Cluster, Clusters }
+import ./graph { Graph }
+import ./header { ClusterId, Header }
+import ./link_pool { ObjectId, no_object }
+import ./options { Options }
+
+// Tries each of the reached objects as an entry. They're in the order that the trace reached them,
+// so the next trace will come to each new cluster by its entry. Returns how many objects joined
+// one.
+pub fn summarize(
+  graph: Graph,
+  edit headers: [Header],
+  edit clusters: Clusters,
+  reached: [ObjectId],
+  options: Options,
+) -> Size {
+  first_new = clusters.in_use.size
+  var tree = List<ObjectId>(), leftovers = List<ObjectId>(), joined: Size = 0
+  for seed in reached {
+    if not is_unclaimed(headers[seed]) { continue }
+    grow(graph, edit headers, seed, edit tree)
+    if tree.size < options.min_size {
+      leftovers.extend(tree)
+    } else {
+      id = clusters.add(Cluster { entry: seed, members: copy tree })
+      for member in tree {
+        headers[member] = Header { ..headers[member], cluster: id, is_marked: false }
+      }
+
+      joined += tree.size
+    }
+  }
+
+  // Leftovers stayed marked until now, so that no object's links were read twice.
+  unmark(edit headers, leftovers)
+  for at in first_new..clusters.in_use.size {
+    id = clusters.in_use[at]
+    record_exits(graph, edit headers, id, edit clusters.at(id))
+  }
+
+  joined
+}
+
+fn is_unclaimed(header: Header) -> Bool { header.is_ready() and not header.is_marked }
+
+// Claims the seed and all the ready objects that it leads to, by marking them.
+fn grow(graph: Graph, edit headers: [Header], seed: ObjectId, edit tree: List<ObjectId>) {
+  tree.clear()
+  tree.push(seed)
+  headers[seed].is_marked = true
+  var next = 0
+  while next < tree.size {
+    for target in graph.links(tree[next]) {
+      if target == no_object or not is_unclaimed(headers[target]) { continue }
+      headers[target].is_marked = true
+      tree.push(target)
+    }
+
+    next += 1
+  }
+}
+
+// Lists each exit once, however many members link to it.
+fn record_exits(graph: Graph, edit headers: [Header], id: ClusterId, edit cluster: Cluster) {
+  for member in cluster.members {
+    for target in graph.links(member) {
+      if target == no_object { continue }
+      edit header = headers[target]
+      if header.cluster == id or header.is_marked { continue }
+      header.is_marked = true
+      cluster.exits.push(target)
+    }
+  }
+
+  unmark(edit headers, cluster.exits)
+}
+
+fn unmark(edit headers: [Header], objects: [ObjectId]) {
+  for object in objects { headers[object].is_marked = false }
+}

@@ -1,0 +1,53 @@
+type Sample { graph: Graph, headers: List<Header>, clusters: Clusters = Clusters.new() }
+
+// Summarizes a graph in which every object is stable, apart from those that are listed.
+fn summarized(links: [List<u32>], unstable: [Int], options: Options) -> Sample {
+  var sample = Sample {
+    graph: Graph.new(),
+    headers: List.filled_by(links.size, at => Header {
+      wait: if unstable.has(at) { 1 } else { 0 },
+    }),
+  }
+
+  for targets in links {
+    object = sample.graph.add(targets.size) else panic("there's room")
+    for slot, target in targets { sample.graph.set_link(object, slot, target) }
+  }
+
+  reached = List.filled_by(links.size, at => u32(at))
+  _ = summarize(sample.graph, edit sample.headers, edit sample.clusters, reached, options)
+  sample
+}
+
+test "a cluster stops at an unstable object, and lists it once as an exit" {
+  sample = summarized([[1, 2], [3, 4], [4, 0], [], [5], []], unstable: [4], Options {})
+  expect sample.clusters.in_use == [0]
+  cluster = sample.clusters.at(0)
+  expect cluster.entry == 0 and cluster.members == [0, 1, 2, 3] and cluster.exits == [4]
+  expect sample.headers[5].is_loose()
+}
+
+type Small = Int where 0 <= it < 12
+
+test "every cluster keeps its promises" (edges: List<(Small, Small)>, unstable: (Small, Small)) {
+  links = List.filled_by(12, from => edges.filter(edge => edge.0 == from).map(edge => u32(edge.1)))
+  sample = summarized(links, [unstable.0, unstable.1], Options { min_size: each(2, 4) })
+  expect sample.headers.all(header => not header.is_marked)
+  expect sample.headers[unstable.0].is_loose() and sample.headers[unstable.1].is_loose()
+
+  for id in sample.clusters.in_use {
+    cluster = sample.clusters.at(id)
+    inside = List.filled_by(12, at => u32(at)).filter(at => sample.headers[at].cluster == id)
+    expect cluster.members.sorted() == inside
+
+    var found = Set.of([cluster.entry]), exits = Set<u32>()
+    for _ in inside {
+      for target in found.keys().flat_map(member => copy links[member]) {
+        if inside.has(target) { found.add(target) } else { exits.add(target) }
+      }
+    }
+
+    expect found.keys().sorted() == inside
+    expect cluster.exits.sorted() == exits.keys().sorted()
+  }
+}
