@@ -1,13 +1,21 @@
 // A tracing garbage collector for large graphs that hardly change.
 //
 // It owns the objects. Each has a value, and a fixed number of slots for links to other objects.
+// Once a group of objects has been stable for a while, the collector records just the links that
+// leave it, and a trace that reaches the group's entry accepts all of it in one step.
 
 pub module
 
 import ./core/engine { Engine }
 import ./core/link_pool { ObjectId, no_object }
+import ./core/options as settings
 import ./core/report
 
+pub type ClusterSize = settings.ClusterSize
+
+pub type Wait = settings.Wait
+
+pub type Options = settings.Options
 pub type Report = report.Report
 
 // Refers to an object, but doesn't keep it alive: only roots and links do. Once the object is
@@ -32,7 +40,9 @@ Refusal is Shown {
 
 pub type Collector<T: Owned> { engine: Engine, values: List<T?> }
 
-pub fn Collector.new() -> Collector<T> { Collector { engine: Engine.new(), values: [] } }
+pub fn Collector.new(options: Options = Options {}) -> Collector<T> {
+  Collector { engine: Engine.new(options), values: [] }
+}
 
 // Adds an object whose slots are all empty. Nothing is freed until the next call of collect.
 pub fn Collector.allocate(edit self, take value: T, slots: Size = 0) -> Handle fails Refusal {
@@ -65,13 +75,19 @@ pub fn Collector.link(self, source: Handle, slot: Int) -> Handle? fails Refusal 
   if target == no_object { none } else { @handle(target) }
 }
 
-// Stores a link in a slot, or empties the slot if target is none.
+// Stores a link in a slot, or empties the slot if target is none. If that changes the link, it
+// dissolves the summary that covers the source.
 pub fn Collector.set_link(edit self, source: Handle, slot: Int, target: Handle?) fails Refusal {
   claim if fails { identical(self, old self) }
   claim if succeeds and target is some(handle) { (old self).has(handle) }
 
   object = @object_with_slot(source, slot)
   @engine.set_link(object, slot, if target is some(handle) { @object(handle) } else { no_object })
+}
+
+// Returns the entry of the cluster that the object is in, or none if no summary covers it.
+pub fn Collector.entry_of(self, handle: Handle) -> Handle? fails Refusal {
+  @engine.entry_of(@object(handle)).map(entry => @handle(entry))
 }
 
 // Frees every object that the roots don't lead to, and drops its value.

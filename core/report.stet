@@ -4,5 +4,21 @@ pub data Report {
   // An ordinary trace would have visited each of these once.
   survivors: Size,
   freed: Size,
+  // One for each object that was traced by itself, and one for each cluster that was accepted.
   visits: Size,
+  clusters_accepted: Size,
+  // Those that were written to since the last collection, and those that this one broke up or
+  // freed.
+  clusters_dissolved: Size,
+  // The objects that this collection put in clusters, for later ones to skip.
+  newly_summarized: Size,
+}
+
+pub fn Report.visits_saved(self) -> Int { @survivors - @visits }
+
+Report is Shown {
+  fn text(self) -> Text {
+    kept = "kept {@survivors.with_commas()} and freed {@freed.with_commas()}"
+    "{kept} in {@visits.with_noun("visit", "visits")}, saving {@visits_saved().with_commas()}"
+  }
 }

@@ -1,34 +1,93 @@
-// Marks all that the roots lead to.
+// Finds all that the roots lead to. It accepts a whole cluster when it reaches the entry, and marks
+// other objects one by one.
 
+import ./clusters { Clusters }
 import ./graph { Graph }
-import ./header { Header }
+import ./header { ClusterId, Header }
 import ./link_pool { ObjectId, no_object }
 
 // The lists are kept from one collection to the next, for their memory.
 pub type Trace {
-  // The objects that were marked, in the order they were reached.
-  pub readonly reached: List<ObjectId> = [],
+  // The objects that were visited one by one, in order.
+  pub readonly visited: List<ObjectId> = [],
+  pub readonly accepted: List<ClusterId> = [],
+  // The members that were reached from the side: before their cluster's entry was, if it ever is.
+  from_side: List<ObjectId> = [],
 }
 
 pub fn Trace.new() -> Trace { Trace {} }
 
-pub fn Trace.run(edit self, graph: Graph, edit headers: [Header], roots: [ObjectId]) {
-  @reached.clear()
-  @reach(edit headers, roots)
+// Afterward, an object is reachable exactly if it's marked or its cluster is accepted.
+pub fn Trace.run(
+  edit self,
+  graph: Graph,
+  edit headers: [Header],
+  edit clusters: Clusters,
+  roots: [ObjectId],
+) {
+  @visited.clear()
+  @accepted.clear()
+  @from_side.clear()
+  @reach(edit headers, edit clusters, roots)
 
-  var next = 0
-  while next < @reached.size {
-    @reach(edit headers, graph.links(@reached[next]))
-    next += 1
+  var next_object = 0, next_cluster = 0, next_from_side = 0
+  loop {
+    while next_object < @visited.size {
+      @reach(edit headers, edit clusters, graph.links(@visited[next_object]))
+      next_object += 1
+    }
+
+    if next_cluster < @accepted.size {
+      @follow_summary(edit headers, edit clusters, @accepted[next_cluster])
+      next_cluster += 1
+    } else if next_from_side < @from_side.size {
+      // These come last, since any other work may still reach the entry and save the visit.
+      member = @from_side[next_from_side]
+      next_from_side += 1
+      if not clusters.at(headers[member].cluster).is_accepted { @visited.push(member) }
+    } else {
+      break
+    }
+  }
+
+  // No sweep looks at an accepted cluster's members, so none would clear these marks.
+  for member in @from_side {
+    edit header = headers[member]
+    if clusters.at(header.cluster).is_accepted { header.is_marked = false }
   }
 }
 
-inline fn Trace.reach(edit self, edit headers: [Header], targets: [ObjectId]) {
+fn Trace.follow_summary(edit self, edit headers: [Header], edit clusters: Clusters, id: ClusterId) {
+  // The exits are moved out meanwhile, since following them changes the table that holds them.
+  exits = clusters.at(id).exits.take()
+  @reach(edit headers, edit clusters, exits)
+  clusters.at(id).exits = exits
+}
+
+inline fn Trace.reach(
+  edit self,
+  edit headers: [Header],
+  edit clusters: Clusters,
+  targets: [ObjectId],
+) {
   for target in targets {
     if target == no_object { continue }
     edit header = headers[target]
     if header.is_marked { continue }
-    header.is_marked = true
-    @reached.push(target)
+    if header.is_loose() {
+      header.is_marked = true
+      @visited.push(target)
+      continue
+    }
+
+    edit cluster = clusters.at(header.cluster)
+    if cluster.is_accepted { continue }
+    if cluster.entry == target {
+      cluster.is_accepted = true
+      @accepted.push(header.cluster)
+    } else {
+      header.is_marked = true
+      @from_side.push(target)
+    }
   }
 }

@@ -1,6 +1,6 @@
 // Runs the collector beside an ordinary trace that shares no code with it.
 
-import clustermark { Collector, Handle, Report }
+import clustermark { Collector, Handle, Options, Report }
 import random
 
 // An object's value is its number, which is never reused.
@@ -40,12 +40,25 @@ fn Pair.set_link(edit self, source: Int, slot: Int, target: Int?) {
 // Collects in both, and compares every object that there has ever been.
 fn Pair.collect(edit self) -> Report {
   is_reached = ordinary_trace(@objects, @roots)
+  entries = @alive.map(number => (number, @heap.entry_of(@objects[number].handle)))
   report = @heap.collect(@roots.map(number => @objects[number].handle))
   count_before = @alive.size
   @alive.retain(number => is_reached[number])
   expect report.survivors == @alive.size and @heap.count() == @alive.size
   expect report.freed == count_before - @alive.size
-  expect report.visits == report.survivors
+
+  // A cluster is accepted if its entry survives. All that's outside those takes a visit each.
+  var accepted = Set<Handle>(), outside = 0
+  for (number, entry) in entries {
+    if entry is some(handle) and @heap.has(handle) {
+      accepted.add(handle)
+    } else if is_reached[number] {
+      outside += 1
+    }
+  }
+
+  expect report.clusters_accepted == accepted.size
+  expect outside + accepted.size <= report.visits <= report.survivors
 
   for number, object in @objects {
     expect @heap.get(object.handle) == if is_reached[number] { some(number) } else { none }
@@ -114,8 +127,10 @@ fn Pair.take_step(edit self, step: Step) {
   }
 }
 
-test "the survivors are those of an ordinary trace" (steps: List<Step>) {
-  var pair = Pair { heap: Collector.new() }
+const eager = Options { first_wait: 1, min_size: 2 }
+
+test "the survivors are those of an ordinary trace" (steps: List<Step>, is_eager: Bool) {
+  var pair = Pair { heap: Collector.new(if is_eager { eager } else { Options {} }) }
   for step in steps { pair.take_step(step) }
   _ = pair.collect()
 }
@@ -137,6 +152,6 @@ fn random_step(edit rng: random.Rng) -> Step {
 
 // Generated lists are short, so these runs supply the long histories.
 test "the survivors are those of an ordinary trace in long runs" {
-  var rng = random.new(each(0..40)), pair = Pair { heap: Collector.new() }
+  var rng = random.new(each(0..40)), pair = Pair { heap: Collector.new(each(eager, Options {})) }
   for _ in 0..300 { pair.take_step(random_step(edit rng)) }
 }

@@ -1,0 +1,98 @@
+import clustermark { Collector }
+import ./shapes { chain, settle }
+
+test "a stable group is summarized, and then takes one visit" {
+  var heap = Collector<Int>.new()
+  objects = chain(edit heap, 100)
+  roots = [objects[0]]
+  expect heap.collect(roots).newly_summarized == 0
+  expect heap.collect(roots).newly_summarized == 100
+
+  report = heap.collect(roots)
+  expect report.clusters_accepted == 1 and report.visits_saved() == 99
+  expect "{report}" == "kept 100 and freed 0 in 1 visit, saving 99"
+  expect heap.entry_of(objects[99]) == objects[0]
+}
+
+test "a summary keeps alive what only the cluster links to" {
+  var heap = Collector<Int>.new()
+  objects = chain(edit heap, 10)
+  busy = heap.allocate(0, slots: 1)
+  heap.set_link(objects[5], 1, busy)
+  for frame in 0..6 {
+    heap.set_link(busy, 0, heap.allocate(frame))
+    report = heap.collect([objects[0]])
+    expect report.survivors == 12 and report.visits == if frame < 2 { 12 } else { 3 }
+  }
+}
+
+test "reaching the middle of a cluster keeps only what that leads to" {
+  var heap = Collector<Int>.new()
+  objects = chain(edit heap, 100)
+  _ = settle(edit heap, [objects[0]])
+
+  report = heap.collect([objects[90]])
+  expect report.survivors == 10 and report.freed == 90 and report.clusters_dissolved == 1
+  expect not heap.has(objects[89]) and heap.has(objects[90])
+}
+
+test "a member that's reached before its entry costs no visit" {
+  var heap = Collector<Int>.new()
+  objects = chain(edit heap, 100)
+  detour = chain(edit heap, 3)
+  _ = settle(edit heap, [objects[0], detour[0]])
+  heap.set_link(detour[2], 0, objects[0])
+  expect heap.collect([objects[50], detour[0]]).visits == 4
+
+  // No mark was left behind on the member.
+  expect heap.collect([objects[99]]).survivors == 1
+}
+
+test "a member that leads back to the entry keeps the whole cluster" {
+  var heap = Collector<Int>.new()
+  ring = chain(edit heap, 100)
+  heap.set_link(ring[99], 0, ring[0])
+  _ = settle(edit heap, [ring[0]])
+
+  report = heap.collect([ring[98]])
+  expect report.survivors == 100 and report.visits == 3 and report.clusters_dissolved == 0
+}
+
+test "clusters that only link to each other are freed" {
+  var heap = Collector<Int>.new()
+  first = chain(edit heap, 10)
+  second = chain(edit heap, 10)
+  heap.set_link(first[9], 0, second[0])
+  heap.collect([first[0]])
+
+  // The second becomes stable a collection later, so it makes a cluster of its own.
+  for at in 0..10 { heap.set_link(second[at], 1, first[at]) }
+  expect settle(edit heap, [first[0]]).clusters_accepted == 2
+  expect heap.collect([]).freed == 20
+}
+
+test "a write dissolves its own cluster's summary, and no other" {
+  var heap = Collector<Int>.new()
+  edited = chain(edit heap, 10)
+  other = chain(edit heap, 10)
+  roots = [edited[0], other[0]]
+  _ = settle(edit heap, roots)
+
+  added = heap.allocate(0)
+  heap.set_link(edited[4], 0, added)
+  expect heap.entry_of(edited[0]) is none and heap.entry_of(other[9]) == other[0]
+  report = heap.collect(roots)
+  expect report.clusters_dissolved == 1 and report.clusters_accepted == 1
+  expect report.freed == 5 and heap.has(added) and not heap.has(edited[5])
+}
+
+test "a summary outlasts a new value, a link that's stored again, and a link into the cluster" {
+  var heap = Collector<Int>.new()
+  objects = chain(edit heap, 10)
+  _ = settle(edit heap, [objects[0]])
+
+  if edit heap.get(objects[3]) is some(value) { value = 42 }
+  heap.set_link(objects[3], 0, objects[4])
+  heap.set_link(heap.allocate(0, slots: 1), 0, objects[3])
+  expect heap.collect([objects[0]]).visits == 1 and heap.get(objects[3]) == 42
+}
