@@ -10,6 +10,8 @@ pub data Cluster {
   entry: ObjectId,
   members: List<ObjectId>,
   exits: List<ObjectId> = [],
+  // The number of the collection that recorded the summary.
+  summarized_at: Int,
   // A write only sets this, so that it takes constant time. The next collection does the rest.
   is_written: Bool = false,
   // Whether the current trace has reached the entry.

@@ -2,7 +2,7 @@
 
 import ./clusters { Cluster, Clusters }
 import ./graph { Graph }
-import ./header { Header, no_cluster }
+import ./header { Header }
 import ./link_pool { ObjectId }
 import ./options { Options }
 import ./report { Report }
@@ -18,6 +18,7 @@ pub type Engine {
   clusters: Clusters = Clusters.new(),
   has_written_cluster: Bool = false,
   tracer: Trace = Trace.new(),
+  collections: Int = 0,
 }
 
 pub fn Engine.new(options: Options) -> Engine { Engine { options } }
@@ -26,7 +27,7 @@ pub fn Engine.allocate(edit self, slot_count: Size) -> ObjectId? {
   claim if result is none { identical(self, old self) }
 
   object = try @graph.add(slot_count)
-  header = Header { wait: u16(@options.first_wait) }
+  header = Header.new(@options)
   if object == @headers.size { @headers.push(header) } else { @headers[object] = header }
   @loose.push(object)
   object
@@ -38,7 +39,7 @@ pub fn Engine.set_link(edit self, object: ObjectId, slot: Int, target: ObjectId)
   @graph.set_link(object, slot, target)
   edit header = @headers[object]
   if header.is_loose() {
-    header.wait = u16(@options.first_wait)
+    header.restart_wait(@options)
   } else {
     @clusters.at(header.cluster).is_written = true
     @has_written_cluster = true
@@ -55,6 +56,7 @@ pub fn Engine.entry_of(self, object: ObjectId) -> ObjectId? {
 
 // Frees all that the roots don't lead to, and calls on_free with each of those objects.
 pub fn Engine.collect(edit self, roots: [ObjectId], on_free: fn(ObjectId)) -> Report {
+  @collections += 1
   objects_before = @graph.count
   clusters_before = @clusters.in_use.size
   if @has_written_cluster { @dissolve_where((edit cluster) => cluster.is_written) }
@@ -82,12 +84,8 @@ pub fn Engine.collect(edit self, roots: [ObjectId], on_free: fn(ObjectId)) -> Re
 fn Engine.dissolve_where(edit self, should_dissolve: fn(edit Cluster) -> Bool) {
   @clusters.remove_where((edit cluster) => {
     if not should_dissolve(edit cluster) { return false }
-    for member in cluster.members {
-      edit header = @headers[member]
-      header.cluster = no_cluster
-      header.wait = u16(@options.first_wait)
-    }
-
+    age = @collections - cluster.summarized_at
+    for member in cluster.members { @headers[member].leave_cluster(@options, age) }
     @loose.extend(cluster.members)
     true
   })
@@ -116,7 +114,14 @@ fn Engine.sweep_loose(edit self, on_free: fn(ObjectId)) -> Size {
 }
 
 fn Engine.summarize(edit self) -> Size {
-  joined = summarizer.summarize(@graph, edit @headers, edit @clusters, @tracer.visited, @options)
+  joined = summarizer.summarize(
+    @graph,
+    edit @headers,
+    edit @clusters,
+    @tracer.visited,
+    @options,
+    @collections,
+  )
   if joined > 0 { @loose.retain(object => @headers[object].is_loose()) }
   joined
 }

@@ -9,6 +9,9 @@ pub type ClusterSize = Int where it >= 2
 pub data Options {
   // How many collections an object has to survive with its links unchanged to count as stable.
   first_wait: Wait = 2,
+  // An object's wait doubles each time that its cluster is dissolved, up to this. A summary that
+  // stands for this long starts the doubling over.
+  longest_wait: Wait = 64,
   // Smaller groups aren't worth a summary.
   min_size: ClusterSize = 4,
-}
+} where first_wait <= longest_wait

@@ -15,6 +15,7 @@ pub fn summarize(
   edit clusters: Clusters,
   reached: [ObjectId],
   options: Options,
+  now: Int,
 ) -> Size {
   first_new = clusters.in_use.size
   var tree = List<ObjectId>(), leftovers = List<ObjectId>(), joined: Size = 0
@@ -24,7 +25,7 @@ pub fn summarize(
     if tree.size < options.min_size {
       leftovers.extend(tree)
     } else {
-      id = clusters.add(Cluster { entry: seed, members: copy tree })
+      id = clusters.add(Cluster { entry: seed, members: copy tree, summarized_at: now })
       for member in tree {
         headers[member] = Header { ..headers[member], cluster: id, is_marked: false }
       }

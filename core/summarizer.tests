@@ -15,7 +15,7 @@ fn summarized(links: [List<u32>], unstable: [Int], options: Options) -> Sample {
   }
 
   reached = List.filled_by(links.size, at => u32(at))
-  _ = summarize(sample.graph, edit sample.headers, edit sample.clusters, reached, options)
+  _ = summarize(sample.graph, edit sample.headers, edit sample.clusters, reached, options, now: 0)
   sample
 }
 

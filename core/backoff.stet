@@ -1,0 +1,30 @@
+// How long an object waits before it's summarized. Each object counts its own strikes, since a
+// dissolved cluster may come back in another shape.
+
+import ./options { Options, Wait }
+
+// How many times in a row an object's cluster was dissolved. Any wait has reached its limit by 16.
+pub type Strikes = u8 where it <= 16
+
+pub fn wait_for(options: Options, strikes: Strikes) -> Wait {
+  claim options.first_wait <= result <= options.longest_wait
+  claim if strikes == 0 { result == options.first_wait }
+
+  min(options.first_wait << strikes, options.longest_wait)
+}
+
+// `age` is the number of collections for which the cluster's summary had stood unchanged.
+pub fn strikes_after_dissolving(options: Options, strikes: Strikes, age: Int) -> Strikes {
+  spec before = wait_for(options, strikes)
+  spec after = wait_for(options, result)
+
+  claim if age < options.longest_wait { after == min(2 * before, options.longest_wait) }
+  claim if age >= options.longest_wait {
+    after == min(2 * options.first_wait, options.longest_wait)
+  }
+
+  // However often it's dissolved, a short-lived cluster never gets back to a short wait.
+  claim if age < options.longest_wait { after > before or after == options.longest_wait }
+
+  if age >= options.longest_wait { 1 } else { min(strikes + 1, 16) }
+}
