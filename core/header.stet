@@ -25,6 +25,11 @@ pub fn Header.restart_wait(edit self, options: Options) {
   @wait = u16(backoff.wait_for(options, @strikes))
 }
 
+pub fn Header.join_cluster(edit self, cluster: ClusterId) {
+  @cluster = cluster
+  @is_marked = false
+}
+
 // Makes a member loose, as its cluster is dissolved at the given age.
 pub fn Header.leave_cluster(edit self, options: Options, age: Int) {
   claim @is_loose() and not @is_ready() and @is_marked == old @is_marked

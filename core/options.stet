@@ -14,4 +14,7 @@ pub data Options {
   longest_wait: Wait = 64,
   // Smaller groups aren't worth a summary.
   min_size: ClusterSize = 4,
+  // A larger group is cut into several clusters, so that one write dissolves less. A container with
+  // many small items is still kept whole.
+  target_size: ClusterSize = 4096,
 } where first_wait <= longest_wait

@@ -5,6 +5,7 @@ import ./graph { Graph }
 import ./header { ClusterId, Header }
 import ./link_pool { ObjectId, no_object }
 import ./options { Options }
+import ./tree { Tree, is_unclaimed }
 
 // Tries each of the reached objects as an entry. They're in the order that the trace reached them,
 // so the next trace will come to each new cluster by its entry. Returns how many objects joined
@@ -18,20 +19,20 @@ pub fn summarize(
   now: Int,
 ) -> Size {
   first_new = clusters.in_use.size
-  var tree = List<ObjectId>(), leftovers = List<ObjectId>(), joined: Size = 0
+  var tree = Tree.new(), scratch = List<u32>(), leftovers = List<ObjectId>(), joined: Size = 0
   for seed in reached {
     if not is_unclaimed(headers[seed]) { continue }
-    grow(graph, edit headers, seed, edit tree)
-    if tree.size < options.min_size {
-      leftovers.extend(tree)
-    } else {
-      id = clusters.add(Cluster { entry: seed, members: copy tree, summarized_at: now })
-      for member in tree {
-        headers[member] = Header { ..headers[member], cluster: id, is_marked: false }
+    tree.grow(graph, edit headers, seed)
+    tree.cut(headers, options)
+    tree.each_part(edit scratch, part => {
+      if part.size < options.min_size {
+        leftovers.extend(part)
+      } else {
+        id = clusters.add(Cluster { entry: part[0], members: copy part, summarized_at: now })
+        for member in part { headers[member].join_cluster(id) }
+        joined += part.size
       }
-
-      joined += tree.size
-    }
+    })
   }
 
   // Leftovers stayed marked until now, so that no object's links were read twice.
@@ -42,25 +43,6 @@ pub fn summarize(
   }
 
   joined
-}
-
-fn is_unclaimed(header: Header) -> Bool { header.is_ready() and not header.is_marked }
-
-// Claims the seed and all the ready objects that it leads to, by marking them.
-fn grow(graph: Graph, edit headers: [Header], seed: ObjectId, edit tree: List<ObjectId>) {
-  tree.clear()
-  tree.push(seed)
-  headers[seed].is_marked = true
-  var next = 0
-  while next < tree.size {
-    for target in graph.links(tree[next]) {
-      if target == no_object or not is_unclaimed(headers[target]) { continue }
-      headers[target].is_marked = true
-      tree.push(target)
-    }
-
-    next += 1
-  }
 }
 
 // Lists each exit once, however many members link to it.

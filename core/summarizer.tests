@@ -31,7 +31,11 @@ type Small = Int where 0 <= it < 12
 
 test "every cluster keeps its promises" (edges: List<(Small, Small)>, unstable: (Small, Small)) {
   links = List.filled_by(12, from => edges.filter(edge => edge.0 == from).map(edge => u32(edge.1)))
-  sample = summarized(links, [unstable.0, unstable.1], Options { min_size: each(2, 4) })
+  sample = summarized(links, [unstable.0, unstable.1], Options {
+    min_size: each(2, 4),
+    target_size: each(3, 4096),
+  })
+
   expect sample.headers.all(header => not header.is_marked)
   expect sample.headers[unstable.0].is_loose() and sample.headers[unstable.1].is_loose()
 

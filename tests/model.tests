@@ -127,7 +127,7 @@ fn Pair.take_step(edit self, step: Step) {
   }
 }
 
-const eager = Options { first_wait: 1, longest_wait: 2, min_size: 2 }
+const eager = Options { first_wait: 1, longest_wait: 2, min_size: 2, target_size: 5 }
 
 test "the survivors are those of an ordinary trace" (steps: List<Step>, is_eager: Bool) {
   var pair = Pair { heap: Collector.new(if is_eager { eager } else { Options {} }) }

@@ -1,0 +1,32 @@
+import clustermark { Collector, Options }
+import ./shapes { chain, holder, settle }
+
+test "a long chain is cut up, so that a write dissolves only one piece" {
+  var heap = Collector<Int>.new(Options { target_size: 100 })
+  objects = chain(edit heap, 1000)
+  expect settle(edit heap, [objects[0]]).visits == 10
+
+  heap.set_link(objects[550], 1, objects[0])
+  expect heap.collect([objects[0]]).visits == 9 + 100
+}
+
+test "each molecule of a large scene gets a cluster of its own" {
+  var heap = Collector<Int>.new()
+  molecules = List.filled_by(50, _ => chain(edit heap, 100)[0])
+  scene = holder(edit heap, molecules)
+  expect settle(edit heap, [scene]).visits == 1 + 50
+  expect molecules.all(molecule => heap.entry_of(molecule) == molecule)
+}
+
+test "tiny molecules stay with their container, unless writes keep dissolving it" {
+  var heap = Collector<Int>.new(Options { target_size: 640, longest_wait: 8 })
+  waters = List.filled_by(200, _ => chain(edit heap, 5)[0])
+  scene = holder(edit heap, waters)
+  expect settle(edit heap, [scene]).visits == 1
+
+  for at, (wait, visits) in [(4, 1), (8, 1 + 200)] {
+    heap.set_link(waters[at], 1, scene)
+    for _ in 0..wait { heap.collect([scene]) }
+    expect heap.collect([scene]).visits == visits
+  }
+}
