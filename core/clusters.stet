@@ -10,7 +10,7 @@ pub data Cluster {
   entry: ObjectId,
   members: List<ObjectId>,
   exits: List<ObjectId> = [],
-  // The number of the collection that recorded the summary.
+  // The number of the collection that recorded the summary, or last added to it.
   summarized_at: Int,
   // A write only sets this, so that it takes constant time. The next collection does the rest.
   is_written: Bool = false,

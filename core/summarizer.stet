@@ -7,57 +7,123 @@ import ./link_pool { ObjectId, no_object }
 import ./options { Options }
 import ./tree { Tree, is_unclaimed }
 
-// Tries each of the reached objects as an entry. They're in the order that the trace reached them,
-// so the next trace will come to each new cluster by its entry. Returns how many objects joined
-// one.
+// A cluster only takes in stray objects if it links to at least one for this many members. A write
+// to any of them would dissolve it, and a few visits aren't worth that risk.
+const members_per_stray = 64
+
+// Puts ready objects in clusters, and returns how many. `visited` has every loose object, in the
+// order that the trace reached them, and `now` is the number of this collection.
 pub fn summarize(
   graph: Graph,
   edit headers: [Header],
   edit clusters: Clusters,
-  reached: [ObjectId],
+  visited: [ObjectId],
   options: Options,
   now: Int,
 ) -> Size {
   first_new = clusters.in_use.size
-  var tree = Tree.new(), scratch = List<u32>(), leftovers = List<ObjectId>(), joined: Size = 0
-  for seed in reached {
-    if not is_unclaimed(headers[seed]) { continue }
-    tree.grow(graph, edit headers, seed)
-    tree.cut(headers, options)
-    tree.each_part(edit scratch, part => {
-      if part.size < options.min_size {
-        leftovers.extend(part)
-      } else {
-        id = clusters.add(Cluster { entry: part[0], members: copy part, summarized_at: now })
-        for member in part { headers[member].join_cluster(id) }
-        joined += part.size
-      }
-    })
-  }
 
-  // Leftovers stayed marked until now, so that no object's links were read twice.
-  unmark(edit headers, leftovers)
+  // In the trace's order, so that the next trace comes to each new cluster by its entry.
+  var strays = form_clusters(graph, edit headers, edit clusters, visited, options, now)
+
+  // Objects that only link to earlier ones have all been left over, but group well backward.
+  strays.reverse()
+  strays = form_clusters(graph, edit headers, edit clusters, strays, options, now)
+
+  var joined: Size = 0
   for at in first_new..clusters.in_use.size {
     id = clusters.in_use[at]
     record_exits(graph, edit headers, id, edit clusters.at(id))
+    joined += clusters.at(id).members.size
+  }
+
+  if strays.is_empty() { return joined }
+  for at in 0..clusters.in_use.size {
+    id = clusters.in_use[at]
+    joined += adopt_strays(graph, edit headers, id, edit clusters.at(id), now)
   }
 
   joined
 }
 
-// Lists each exit once, however many members link to it.
+// Tries each seed as an entry. Returns the strays: the ready objects whose groups were too small.
+fn form_clusters(
+  graph: Graph,
+  edit headers: [Header],
+  edit clusters: Clusters,
+  seeds: [ObjectId],
+  options: Options,
+  now: Int,
+) -> List<ObjectId> {
+  var tree = Tree.new(), scratch = List<u32>(), strays = List<ObjectId>()
+  for seed in seeds {
+    if not is_unclaimed(headers[seed]) { continue }
+    tree.grow(graph, edit headers, seed)
+    tree.cut(headers, options)
+    tree.each_part(edit scratch, part => {
+      if part.size < options.min_size {
+        strays.extend(part)
+      } else {
+        id = clusters.add(Cluster { entry: part[0], members: copy part, summarized_at: now })
+        for member in part { headers[member].join_cluster(id) }
+      }
+    })
+  }
+
+  // Strays stayed claimed until now, so that no object's links were read twice.
+  unmark(edit headers, strays)
+  strays
+}
+
 fn record_exits(graph: Graph, edit headers: [Header], id: ClusterId, edit cluster: Cluster) {
   for member in cluster.members {
     for target in graph.links(member) {
-      if target == no_object { continue }
-      edit header = headers[target]
-      if header.cluster == id or header.is_marked { continue }
-      header.is_marked = true
-      cluster.exits.push(target)
+      if target != no_object {
+        add_exit(edit headers[target], target, id, edit cluster.exits)
+      }
     }
   }
 
   unmark(edit headers, cluster.exits)
+}
+
+// Adds the strays that the cluster leads to, and returns how many. Without this, items that became
+// stable after their container did would stay loose for good.
+fn adopt_strays(
+  graph: Graph,
+  edit headers: [Header],
+  id: ClusterId,
+  edit cluster: Cluster,
+  now: Int,
+) -> Size {
+  size_before = cluster.members.size
+  if cluster.exits.count(exit => headers[exit].is_ready()) * members_per_stray < size_before {
+    return 0
+  }
+
+  var pending = cluster.exits.take()
+  while pending.pop() is some(target) {
+    if target == no_object { continue }
+    edit header = headers[target]
+    if header.is_ready() {
+      header.join_cluster(id)
+      cluster.members.push(target)
+      pending.extend(graph.links(target))
+    } else {
+      add_exit(edit header, target, id, edit cluster.exits)
+    }
+  }
+
+  unmark(edit headers, cluster.exits)
+  cluster.summarized_at = now
+  cluster.members.size - size_before
+}
+
+// An exit is marked once it's listed, so that it's listed once however many members link to it.
+fn add_exit(edit header: Header, target: ObjectId, id: ClusterId, edit exits: List<ObjectId>) {
+  if header.cluster == id or header.is_marked { return }
+  header.is_marked = true
+  exits.push(target)
 }
 
 fn unmark(edit headers: [Header], objects: [ObjectId]) {

@@ -30,3 +30,36 @@ test "tiny molecules stay with their container, unless writes keep dissolving it
     expect heap.collect([scene]).visits == visits
   }
 }
+
+test "items that become stable after their container join its cluster" {
+  var heap = Collector<Int>.new()
+  atoms = List.filled_by(1000, at => heap.allocate(at, slots: 1))
+  molecules = List.filled_by(10, at => holder(edit heap, atoms[100 * at..100 * (at + 1)]))
+  scene = holder(edit heap, molecules)
+  heap.collect([scene])
+
+  outsider = chain(edit heap, 4)[0]
+  for atom in atoms { heap.set_link(atom, 0, outsider) }
+  expect heap.collect([outsider, scene]).newly_summarized == 11
+  expect heap.collect([outsider, scene]).newly_summarized == 1004
+
+  // Only the summary leads to the outsider now.
+  report = heap.collect([scene])
+  expect report.visits == 2 and report.freed == 0
+}
+
+test "objects that only link to earlier ones are still grouped" {
+  var heap = Collector<Int>.new()
+  roots = chain(edit heap, 100).reversed()
+  expect settle(edit heap, roots).visits == 1
+}
+
+test "a large cluster doesn't risk taking in a single stray" {
+  var heap = Collector<Int>.new()
+  objects = chain(edit heap, 100)
+  busy = heap.allocate(0, slots: 1)
+  heap.set_link(objects[0], 1, busy)
+  heap.collect([objects[0]])
+  heap.set_link(busy, 0, busy)
+  expect settle(edit heap, [objects[0]]).visits == 2 and heap.entry_of(busy) is none
+}
