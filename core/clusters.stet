@@ -2,6 +2,7 @@
 
 import ./header { ClusterId }
 import ./link_pool { ObjectId }
+import ./options { Options }
 
 // Until it's written to, a cluster keeps the two promises that make it safe to skip its members:
 // - The entry leads to every member, by links that stay inside the cluster.
@@ -13,9 +14,17 @@ pub data Cluster {
   // The number of the collection that recorded the summary, or last added to it.
   summarized_at: Int,
   // A write only sets this, so that it takes constant time. The next collection does the rest.
-  is_written: Bool = false,
+  is_dissolved: Bool = false,
   // Whether the current trace has reached the entry.
   is_accepted: Bool = false,
+  // How many members the current trace visited one by one before it did.
+  side_visits: u32 = 0,
+}
+
+// Whether the trace had to walk so much of the cluster to find the entry that another would be
+// better.
+pub fn Cluster.has_poor_entry(self, options: Options) -> Bool {
+  @side_visits >= options.min_size and @side_visits > @members.size / 8
 }
 
 pub type Clusters {

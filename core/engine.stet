@@ -16,7 +16,7 @@ pub type Engine {
   // The objects that are in no cluster. A sweep looks at these alone.
   loose: List<ObjectId> = [],
   clusters: Clusters = Clusters.new(),
-  has_written_cluster: Bool = false,
+  has_dissolved_cluster: Bool = false,
   tracer: Trace = Trace.new(),
   collections: Int = 0,
 }
@@ -41,8 +41,8 @@ pub fn Engine.set_link(edit self, object: ObjectId, slot: Int, target: ObjectId)
   if header.is_loose() {
     header.restart_wait(@options)
   } else {
-    @clusters.at(header.cluster).is_written = true
-    @has_written_cluster = true
+    @clusters.at(header.cluster).is_dissolved = true
+    @has_dissolved_cluster = true
   }
 }
 
@@ -51,7 +51,7 @@ pub fn Engine.entry_of(self, object: ObjectId) -> ObjectId? {
   header = @headers[object]
   if header.is_loose() { return none }
   cluster = @clusters.at(header.cluster)
-  if cluster.is_written { none } else { cluster.entry }
+  if cluster.is_dissolved { none } else { cluster.entry }
 }
 
 // Frees all that the roots don't lead to, and calls on_free with each of those objects.
@@ -59,13 +59,10 @@ pub fn Engine.collect(edit self, roots: [ObjectId], on_free: fn(ObjectId)) -> Re
   @collections += 1
   objects_before = @graph.count
   clusters_before = @clusters.in_use.size
-  if @has_written_cluster { @dissolve_where((edit cluster) => cluster.is_written) }
-  @has_written_cluster = false
 
+  @release_dissolved()
   @tracer.run(@graph, edit @headers, edit @clusters, roots)
-
-  // If a cluster's entry wasn't reached, its members are swept one by one, like any loose object.
-  @dissolve_where((edit cluster) => not replace(edit cluster.is_accepted, false))
+  @sweep_clusters()
   clusters_dissolved = clusters_before - @clusters.in_use.size
   newly_stable = @sweep_loose(on_free)
   newly_summarized = if newly_stable > 0 { @summarize() } else { 0 }
@@ -80,15 +77,51 @@ pub fn Engine.collect(edit self, roots: [ObjectId], on_free: fn(ObjectId)) -> Re
   }
 }
 
-// Makes the members of the chosen clusters loose again. They keep their marks.
-fn Engine.dissolve_where(edit self, should_dissolve: fn(edit Cluster) -> Bool) {
+// Makes the members of the clusters that were dissolved since the last collection loose.
+fn Engine.release_dissolved(edit self) {
+  if not replace(edit @has_dissolved_cluster, false) { return }
   @clusters.remove_where((edit cluster) => {
-    if not should_dissolve(edit cluster) { return false }
-    age = @collections - cluster.summarized_at
-    for member in cluster.members { @headers[member].leave_cluster(@options, age) }
-    @loose.extend(cluster.members)
-    true
+    if cluster.is_dissolved {
+      release(cluster, edit @headers, edit @loose, @options, @collections)
+    }
+
+    cluster.is_dissolved
   })
+}
+
+// If a cluster's entry wasn't reached, its members become loose, and live or die by their own
+// marks.
+fn Engine.sweep_clusters(edit self) {
+  @clusters.remove_where((edit cluster) => {
+    if not cluster.is_accepted {
+      release(cluster, edit @headers, edit @loose, @options, @collections)
+      return true
+    }
+
+    // Its members have no marks, so they can't become loose until the next collection.
+    if cluster.has_poor_entry(@options) {
+      cluster.is_dissolved = true
+      @has_dissolved_cluster = true
+    }
+
+    cluster.is_accepted = false
+    cluster.side_visits = 0
+    false
+  })
+}
+
+fn release(
+  cluster: Cluster,
+  edit headers: [Header],
+  edit loose: List<ObjectId>,
+  options: Options,
+  now: Int,
+) {
+  for member in cluster.members {
+    headers[member].leave_cluster(options, now - cluster.summarized_at)
+  }
+
+  loose.extend(cluster.members)
 }
 
 // Frees the loose objects that aren't marked. Returns how many of the rest have just become stable.

@@ -7,8 +7,7 @@ pub data Report {
   // One for each object that was traced by itself, and one for each cluster that was accepted.
   visits: Size,
   clusters_accepted: Size,
-  // Those that were written to since the last collection, and those that this one broke up or
-  // freed.
+  // Those that this collection broke up, for a write, or for an entry that's unreachable or poor.
   clusters_dissolved: Size,
   // The objects that this collection put in clusters, for later ones to skip.
   newly_summarized: Size,

@@ -40,6 +40,7 @@ pub fn summarize(
   if strays.is_empty() { return joined }
   for at in 0..clusters.in_use.size {
     id = clusters.in_use[at]
+    if clusters.at(id).is_dissolved { continue }
     joined += adopt_strays(graph, edit headers, id, edit clusters.at(id), now)
   }
 

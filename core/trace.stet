@@ -44,7 +44,10 @@ pub fn Trace.run(
       // These come last, since any other work may still reach the entry and save the visit.
       member = @from_side[next_from_side]
       next_from_side += 1
-      if not clusters.at(headers[member].cluster).is_accepted { @visited.push(member) }
+      edit cluster = clusters.at(headers[member].cluster)
+      if cluster.is_accepted { continue }
+      cluster.side_visits += 1
+      @visited.push(member)
     } else {
       break
     }

@@ -58,6 +58,16 @@ test "a member that leads back to the entry keeps the whole cluster" {
   expect report.survivors == 100 and report.visits == 3 and report.clusters_dissolved == 0
 }
 
+test "a cluster whose entry has become a long way round gets a new one" {
+  var heap = Collector<Int>.new()
+  ring = chain(edit heap, 100)
+  heap.set_link(ring[99], 0, ring[0])
+  _ = settle(edit heap, [ring[0]])
+
+  visits = List.filled_by(7, _ => heap.collect([ring[10]]).visits)
+  expect visits == [91, 100, 100, 100, 100, 1, 1] and heap.entry_of(ring[0]) == ring[10]
+}
+
 test "clusters that only link to each other are freed" {
   var heap = Collector<Int>.new()
   first = chain(edit heap, 10)

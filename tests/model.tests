@@ -155,3 +155,27 @@ test "the survivors are those of an ordinary trace in long runs" {
   var rng = random.new(each(0..40)), pair = Pair { heap: Collector.new(each(eager, Options {})) }
   for _ in 0..300 { pair.take_step(random_step(edit rng)) }
 }
+
+test "whatever its history, a scene that goes quiet settles and saves most visits" {
+  var rng = random.new(each(0..40))
+  var pair = Pair { heap: Collector.new(Options { longest_wait: 4, target_size: each(16, 4096) }) }
+
+  // The scene holds every shape, so that the writes can't free them all.
+  scene = pair.allocate(30)
+  pair.roots.push(scene)
+  for slot in 0..30 {
+    pair.set_link(scene, slot, pair.add_chain(10, is_ring: slot % 2 == 0))
+  }
+
+  for _ in 0..100 {
+    pair.take_step(random_step(edit rng))
+    pair.roots.push_unique(scene)
+  }
+
+  for _ in 0..20 { _ = pair.collect() }
+  for _ in 0..5 {
+    report = pair.collect()
+    expect report.clusters_dissolved == 0 and report.newly_summarized == 0
+    expect report.visits_saved() > report.survivors / 2
+  }
+}
