@@ -5,6 +5,7 @@ import ./graph { Graph }
 import ./header { Header }
 import ./link_pool { ObjectId }
 import ./options { Options }
+import ./pacer { Pacer }
 import ./report { Report }
 import ./summarizer
 import ./trace { Trace }
@@ -18,6 +19,7 @@ pub type Engine {
   clusters: Clusters = Clusters.new(),
   has_dissolved_cluster: Bool = false,
   tracer: Trace = Trace.new(),
+  pacer: Pacer = Pacer.new(),
   collections: Int = 0,
 }
 
@@ -64,8 +66,9 @@ pub fn Engine.collect(edit self, roots: [ObjectId], on_free: fn(ObjectId)) -> Re
   @tracer.run(@graph, edit @headers, edit @clusters, roots)
   @sweep_clusters()
   clusters_dissolved = clusters_before - @clusters.in_use.size
-  newly_stable = @sweep_loose(on_free)
-  newly_summarized = if newly_stable > 0 { @summarize() } else { 0 }
+  (newly_stable, stable) = @sweep_loose(on_free)
+  should_search = @pacer.should_search(newly_stable, stable, @collections)
+  newly_summarized = if should_search { @summarize() } else { 0 }
 
   Report {
     survivors: @graph.count,
@@ -124,9 +127,10 @@ fn release(
   loose.extend(cluster.members)
 }
 
-// Frees the loose objects that aren't marked. Returns how many of the rest have just become stable.
-fn Engine.sweep_loose(edit self, on_free: fn(ObjectId)) -> Size {
-  var kept = 0, newly_stable: Size = 0
+// Frees the loose objects that aren't marked. Returns how many of the rest have just become stable,
+// and how many are stable in all.
+fn Engine.sweep_loose(edit self, on_free: fn(ObjectId)) -> (Size, Size) {
+  var kept = 0, newly_stable: Size = 0, stable: Size = 0
   for at in 0..@loose.size {
     object = @loose[at]
     edit header = @headers[object]
@@ -134,6 +138,7 @@ fn Engine.sweep_loose(edit self, on_free: fn(ObjectId)) -> Size {
       header.is_marked = false
       if header.wait == 1 { newly_stable += 1 }
       if header.wait > 0 { header.wait -= 1 }
+      if header.wait == 0 { stable += 1 }
       @loose[kept] = object
       kept += 1
     } else {
@@ -143,7 +148,7 @@ fn Engine.sweep_loose(edit self, on_free: fn(ObjectId)) -> Size {
   }
 
   @loose.truncate(kept)
-  newly_stable
+  (newly_stable, stable)
 }
 
 fn Engine.summarize(edit self) -> Size {

@@ -63,3 +63,16 @@ test "a large cluster doesn't risk taking in a single stray" {
   heap.set_link(busy, 0, busy)
   expect settle(edit heap, [objects[0]]).visits == 2 and heap.entry_of(busy) is none
 }
+
+test "among many objects that can't be grouped, only a large group is summarized at once" {
+  var heap = Collector<Int>.new()
+  var roots = List.filled_by(5000, at => heap.allocate(at))
+  _ = settle(edit heap, roots)
+
+  // The last search was in the second collection, so the next is due in the 34th.
+  (size, summarized_in) = each((1000, 5), (10, 34))
+  roots.push(chain(edit heap, size)[0])
+  for number in 4..=summarized_in {
+    expect heap.collect(roots).newly_summarized == if number == summarized_in { size } else { 0 }
+  }
+}
