@@ -1,6 +1,6 @@
 // The collector without its users' values or handles: allocation, writes and a collection's phases.
 
-import ./clusters { Cluster, Clusters }
+import ./clusters { Cluster, Clusters, Status }
 import ./graph { Graph }
 import ./header { Header }
 import ./link_pool { ObjectId }
@@ -43,7 +43,7 @@ pub fn Engine.set_link(edit self, object: ObjectId, slot: Int, target: ObjectId)
   if header.is_loose() {
     header.restart_wait(@options)
   } else {
-    @clusters.at(header.cluster).is_dissolved = true
+    @clusters.statuses[header.cluster].is_dissolved = true
     @has_dissolved_cluster = true
   }
 }
@@ -52,8 +52,8 @@ pub fn Engine.set_link(edit self, object: ObjectId, slot: Int, target: ObjectId)
 pub fn Engine.entry_of(self, object: ObjectId) -> ObjectId? {
   header = @headers[object]
   if header.is_loose() { return none }
-  cluster = @clusters.at(header.cluster)
-  if cluster.is_dissolved { none } else { cluster.entry }
+  status = @clusters.statuses[header.cluster]
+  if status.is_dissolved { none } else { status.entry }
 }
 
 // Frees all that the roots don't lead to, and calls on_free with each of those objects.
@@ -63,7 +63,7 @@ pub fn Engine.collect(edit self, roots: [ObjectId], on_free: fn(ObjectId)) -> Re
   clusters_before = @clusters.in_use.size
 
   @release_dissolved()
-  @tracer.run(@graph, edit @headers, edit @clusters, roots)
+  @tracer.run(@graph, edit @headers, @clusters.table, edit @clusters.statuses, roots)
   @sweep_clusters()
   clusters_dissolved = clusters_before - @clusters.in_use.size
   (newly_stable, stable) = @sweep_loose(on_free)
@@ -83,34 +83,39 @@ pub fn Engine.collect(edit self, roots: [ObjectId], on_free: fn(ObjectId)) -> Re
 // Makes the members of the clusters that were dissolved since the last collection loose.
 fn Engine.release_dissolved(edit self) {
   if not replace(edit @has_dissolved_cluster, false) { return }
-  @clusters.remove_where((edit cluster) => {
-    if cluster.is_dissolved {
+  @clusters.remove_where((edit status, cluster) => {
+    if status.is_dissolved {
       release(cluster, edit @headers, edit @loose, @options, @collections)
     }
 
-    cluster.is_dissolved
+    status.is_dissolved
   })
 }
 
 // If a cluster's entry wasn't reached, its members become loose, and live or die by their own
 // marks.
 fn Engine.sweep_clusters(edit self) {
-  @clusters.remove_where((edit cluster) => {
-    if not cluster.is_accepted {
+  @clusters.remove_where((edit status, cluster) => {
+    if not status.is_accepted {
       release(cluster, edit @headers, edit @loose, @options, @collections)
       return true
     }
 
     // Its members have no marks, so they can't become loose until the next collection.
-    if cluster.has_poor_entry(@options) {
-      cluster.is_dissolved = true
+    if has_poor_entry(status, cluster, @options) {
+      status.is_dissolved = true
       @has_dissolved_cluster = true
     }
 
-    cluster.is_accepted = false
-    cluster.side_visits = 0
+    status.is_accepted = false
+    status.side_visits = 0
     false
   })
+}
+
+// Whether the trace walked so much of a cluster to find the entry that another would be better.
+fn has_poor_entry(status: Status, cluster: Cluster, options: Options) -> Bool {
+  status.side_visits >= options.min_size and status.side_visits > cluster.members.size / 8
 }
 
 fn release(

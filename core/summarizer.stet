@@ -33,15 +33,18 @@ pub fn summarize(
   var joined: Size = 0
   for at in first_new..clusters.in_use.size {
     id = clusters.in_use[at]
-    record_exits(graph, edit headers, id, edit clusters.at(id))
-    joined += clusters.at(id).members.size
+    record_exits(graph, edit headers, edit clusters, id, now)
+    joined += clusters.table[id].members.size
   }
 
   if strays.is_empty() { return joined }
   for at in 0..clusters.in_use.size {
     id = clusters.in_use[at]
-    if clusters.at(id).is_dissolved { continue }
-    joined += adopt_strays(graph, edit headers, id, edit clusters.at(id), now)
+    if clusters.statuses[id].is_dissolved or not should_adopt(clusters.table[id], headers) {
+      continue
+    }
+
+    joined += adopt_strays(graph, edit headers, edit clusters, id, now)
   }
 
   joined
@@ -65,7 +68,7 @@ fn form_clusters(
       if part.size < options.min_size {
         strays.extend(part)
       } else {
-        id = clusters.add(Cluster { entry: part[0], members: copy part, summarized_at: now })
+        id = clusters.add(part, now)
         for member in part { headers[member].join_cluster(id) }
       }
     })
@@ -76,16 +79,26 @@ fn form_clusters(
   strays
 }
 
-fn record_exits(graph: Graph, edit headers: [Header], id: ClusterId, edit cluster: Cluster) {
-  for member in cluster.members {
+fn record_exits(
+  graph: Graph,
+  edit headers: [Header],
+  edit clusters: Clusters,
+  id: ClusterId,
+  now: Int,
+) {
+  var exits = List<ObjectId>()
+  for member in clusters.table[id].members {
     for target in graph.links(member) {
-      if target != no_object {
-        add_exit(edit headers[target], target, id, edit cluster.exits)
-      }
+      if target != no_object { add_exit(edit headers[target], target, id, edit exits) }
     }
   }
 
-  unmark(edit headers, cluster.exits)
+  unmark(edit headers, exits)
+  clusters.record(id, added: [], exits, now)
+}
+
+fn should_adopt(cluster: Cluster, headers: [Header]) -> Bool {
+  cluster.exits.count(exit => headers[exit].is_ready()) * members_per_stray >= cluster.members.size
 }
 
 // Adds the strays that the cluster leads to, and returns how many. Without this, items that became
@@ -93,31 +106,26 @@ fn record_exits(graph: Graph, edit headers: [Header], id: ClusterId, edit cluste
 fn adopt_strays(
   graph: Graph,
   edit headers: [Header],
+  edit clusters: Clusters,
   id: ClusterId,
-  edit cluster: Cluster,
   now: Int,
 ) -> Size {
-  size_before = cluster.members.size
-  if cluster.exits.count(exit => headers[exit].is_ready()) * members_per_stray < size_before {
-    return 0
-  }
-
-  var pending = cluster.exits.take()
+  var pending = copy clusters.table[id].exits, added = List<ObjectId>(), exits = List<ObjectId>()
   while pending.pop() is some(target) {
     if target == no_object { continue }
     edit header = headers[target]
     if header.is_ready() {
       header.join_cluster(id)
-      cluster.members.push(target)
+      added.push(target)
       pending.extend(graph.links(target))
     } else {
-      add_exit(edit header, target, id, edit cluster.exits)
+      add_exit(edit header, target, id, edit exits)
     }
   }
 
-  unmark(edit headers, cluster.exits)
-  cluster.summarized_at = now
-  cluster.members.size - size_before
+  unmark(edit headers, exits)
+  clusters.record(id, added, exits, now)
+  added.size
 }
 
 // An exit is marked once it's listed, so that it's listed once however many members link to it.

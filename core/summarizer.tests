@@ -22,8 +22,9 @@ fn summarized(links: [List<u32>], unstable: [Int], options: Options) -> Sample {
 test "a cluster stops at an unstable object, and lists it once as an exit" {
   sample = summarized([[1, 2], [3, 4], [4, 0], [], [5], []], unstable: [4], Options {})
   expect sample.clusters.in_use == [0]
-  cluster = sample.clusters.at(0)
-  expect cluster.entry == 0 and cluster.members == [0, 1, 2, 3] and cluster.exits == [4]
+  cluster = sample.clusters.table[0]
+  expect sample.clusters.statuses[0].entry == 0
+  expect cluster.members == [0, 1, 2, 3] and cluster.exits == [4]
   expect sample.headers[5].is_loose()
 }
 
@@ -40,11 +41,11 @@ test "every cluster keeps its promises" (edges: List<(Small, Small)>, unstable: 
   expect sample.headers[unstable.0].is_loose() and sample.headers[unstable.1].is_loose()
 
   for id in sample.clusters.in_use {
-    cluster = sample.clusters.at(id)
+    cluster = sample.clusters.table[id]
     inside = List.filled_by(12, at => u32(at)).filter(at => sample.headers[at].cluster == id)
     expect cluster.members.sorted() == inside
 
-    var found = Set.of([cluster.entry]), exits = Set<u32>()
+    var found = Set.of([sample.clusters.statuses[id].entry]), exits = Set<u32>()
     for _ in inside {
       for target in found.keys().flat_map(member => copy links[member]) {
         if inside.has(target) { found.add(target) } else { exits.add(target) }

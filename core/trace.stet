@@ -1,7 +1,7 @@
 // Finds all that the roots lead to. It accepts a whole cluster when it reaches the entry, and marks
 // other objects one by one.
 
-import ./clusters { Clusters }
+import ./clusters { Cluster, Status }
 import ./graph { Graph }
 import ./header { ClusterId, Header }
 import ./link_pool { ObjectId, no_object }
@@ -22,31 +22,33 @@ pub fn Trace.run(
   edit self,
   graph: Graph,
   edit headers: [Header],
-  edit clusters: Clusters,
+  clusters: [Cluster],
+  edit statuses: [Status],
   roots: [ObjectId],
 ) {
   @visited.clear()
   @accepted.clear()
   @from_side.clear()
-  @reach(edit headers, edit clusters, roots)
+  @reach(edit headers, edit statuses, roots)
 
   var next_object = 0, next_cluster = 0, next_from_side = 0
   loop {
     while next_object < @visited.size {
-      @reach(edit headers, edit clusters, graph.links(@visited[next_object]))
+      @reach(edit headers, edit statuses, graph.links(@visited[next_object]))
       next_object += 1
     }
 
     if next_cluster < @accepted.size {
-      @follow_summary(edit headers, edit clusters, @accepted[next_cluster])
+      id = @accepted[next_cluster]
+      if statuses[id].has_exits { @reach(edit headers, edit statuses, clusters[id].exits) }
       next_cluster += 1
     } else if next_from_side < @from_side.size {
       // These come last, since any other work may still reach the entry and save the visit.
       member = @from_side[next_from_side]
       next_from_side += 1
-      edit cluster = clusters.at(headers[member].cluster)
-      if cluster.is_accepted { continue }
-      cluster.side_visits += 1
+      edit status = statuses[headers[member].cluster]
+      if status.is_accepted { continue }
+      status.side_visits += 1
       @visited.push(member)
     } else {
       break
@@ -56,21 +58,14 @@ pub fn Trace.run(
   // No sweep looks at an accepted cluster's members, so none would clear these marks.
   for member in @from_side {
     edit header = headers[member]
-    if clusters.at(header.cluster).is_accepted { header.is_marked = false }
+    if statuses[header.cluster].is_accepted { header.is_marked = false }
   }
-}
-
-fn Trace.follow_summary(edit self, edit headers: [Header], edit clusters: Clusters, id: ClusterId) {
-  // The exits are moved out meanwhile, since following them changes the table that holds them.
-  exits = clusters.at(id).exits.take()
-  @reach(edit headers, edit clusters, exits)
-  clusters.at(id).exits = exits
 }
 
 inline fn Trace.reach(
   edit self,
   edit headers: [Header],
-  edit clusters: Clusters,
+  edit statuses: [Status],
   targets: [ObjectId],
 ) {
   for target in targets {
@@ -83,10 +78,10 @@ inline fn Trace.reach(
       continue
     }
 
-    edit cluster = clusters.at(header.cluster)
-    if cluster.is_accepted { continue }
-    if cluster.entry == target {
-      cluster.is_accepted = true
+    edit status = statuses[header.cluster]
+    if status.is_accepted { continue }
+    if status.entry == target {
+      status.is_accepted = true
       @accepted.push(header.cluster)
     } else {
       header.is_marked = true
