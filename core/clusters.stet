@@ -1,16 +1,33 @@
 // The clusters that exist, and their summaries.
 
-import ./header { ClusterId }
+import ./header { ClusterId, Header, no_cluster }
 import ./link_pool { ObjectId }
+
+// Fewer exits than this are as quick to follow as a border is to check.
+const smallest_border = 8
 
 // Until it's dissolved, a cluster keeps the two promises that make it safe to skip its members:
 // - The entry, which is the first member, leads to all of them by links that stay in the cluster.
-// - The exits are exactly the objects outside it that its members link to.
+// - Its exits and its borders' exits are exactly the objects outside it that its members link to.
 pub data Cluster {
   members: List<ObjectId>,
   exits: List<ObjectId> = [],
+  borders: List<Border> = [],
   // The number of the collection that recorded the summary, or last added to it.
   summarized_at: Int,
+}
+
+// Exits that all lead into the middle of one neighbor, as thousands do in a crystal. A trace that
+// has accepted the neighbor can skip them all.
+pub data Border {
+  neighbor: ClusterId,
+  // This tells the neighbor from any cluster that has its id later.
+  neighbor_summarized_at: Int,
+  exits: List<ObjectId>,
+}
+
+pub fn Cluster.all_exits(self) -> List<ObjectId> {
+  @exits + @borders.flat_map(border => copy border.exits)
 }
 
 // What every collection reads about a cluster. It's kept apart so that a million fit in a cache.
@@ -58,13 +75,48 @@ pub fn Clusters.record(
   id: ClusterId,
   added: [ObjectId],
   take exits: List<ObjectId>,
+  headers: [Header],
   now: Int,
 ) {
   @statuses[id].has_exits = not exits.is_empty()
+  borders = @take_borders(edit exits, headers)
   edit cluster = @table[id]
   cluster.members.extend(added)
   cluster.exits = exits
+  cluster.borders = borders
   cluster.summarized_at = now
+}
+
+// Moves the exits that belong in borders out of the list. One that leads to an entry stays.
+fn Clusters.take_borders(self, edit exits: List<ObjectId>, headers: [Header]) -> List<Border> {
+  var borders = List<Border>()
+  if exits.size < smallest_border { return borders }
+
+  var by_neighbor = exits.take().map(exit => (@entered_from_side(exit, headers[exit]), exit))
+  by_neighbor.sort_by_int(pair => Int(pair.0))
+  for run in by_neighbor.chunks_by(pair => pair.0) {
+    neighbor = run[0].0
+    targets = run.map(pair => pair.1)
+    if neighbor == no_cluster or run.size < smallest_border {
+      exits.append(targets)
+    } else {
+      borders.push(Border {
+        neighbor,
+        neighbor_summarized_at: @table[neighbor].summarized_at,
+        exits: targets,
+      })
+    }
+  }
+
+  borders
+}
+
+fn Clusters.entered_from_side(self, target: ObjectId, header: Header) -> ClusterId {
+  if header.is_loose() or @statuses[header.cluster].entry == target {
+    no_cluster
+  } else {
+    header.cluster
+  }
 }
 
 // Removes each cluster for which should_remove returns true. It may also edit the status.

@@ -94,7 +94,7 @@ fn record_exits(
   }
 
   unmark(edit headers, exits)
-  clusters.record(id, added: [], exits, now)
+  clusters.record(id, added: [], exits, headers, now)
 }
 
 fn should_adopt(cluster: Cluster, headers: [Header]) -> Bool {
@@ -110,7 +110,7 @@ fn adopt_strays(
   id: ClusterId,
   now: Int,
 ) -> Size {
-  var pending = copy clusters.table[id].exits, added = List<ObjectId>(), exits = List<ObjectId>()
+  var pending = clusters.table[id].all_exits(), added = List<ObjectId>(), exits = List<ObjectId>()
   while pending.pop() is some(target) {
     if target == no_object { continue }
     edit header = headers[target]
@@ -124,7 +124,7 @@ fn adopt_strays(
   }
 
   unmark(edit headers, exits)
-  clusters.record(id, added, exits, now)
+  clusters.record(id, added, exits, headers, now)
   added.size
 }
 

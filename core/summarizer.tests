@@ -53,6 +53,6 @@ test "every cluster keeps its promises" (edges: List<(Small, Small)>, unstable: 
     }
 
     expect found.keys().sorted() == inside
-    expect cluster.exits.sorted() == exits.keys().sorted()
+    expect cluster.all_exits().sorted() == exits.keys().sorted()
   }
 }

@@ -1,7 +1,7 @@
 // Finds all that the roots lead to. It accepts a whole cluster when it reaches the entry, and marks
 // other objects one by one.
 
-import ./clusters { Cluster, Status }
+import ./clusters { Border, Cluster, Status }
 import ./graph { Graph }
 import ./header { ClusterId, Header }
 import ./link_pool { ObjectId, no_object }
@@ -31,7 +31,7 @@ pub fn Trace.run(
   @from_side.clear()
   @reach(edit headers, edit statuses, roots)
 
-  var next_object = 0, next_cluster = 0, next_from_side = 0
+  var next_object = 0, next_cluster = 0, next_with_borders = 0, next_from_side = 0
   loop {
     while next_object < @visited.size {
       @reach(edit headers, edit statuses, graph.links(@visited[next_object]))
@@ -42,6 +42,16 @@ pub fn Trace.run(
       id = @accepted[next_cluster]
       if statuses[id].has_exits { @reach(edit headers, edit statuses, clusters[id].exits) }
       next_cluster += 1
+    } else if next_with_borders < @accepted.size {
+      // By now, every neighbor that can be accepted without a visit has been.
+      id = @accepted[next_with_borders]
+      next_with_borders += 1
+      if not statuses[id].has_exits { continue }
+      for border in clusters[id].borders {
+        if not can_skip(border, clusters, statuses) {
+          @reach(edit headers, edit statuses, border.exits)
+        }
+      }
     } else if next_from_side < @from_side.size {
       // These come last, since any other work may still reach the entry and save the visit.
       member = @from_side[next_from_side]
@@ -60,6 +70,11 @@ pub fn Trace.run(
     edit header = headers[member]
     if statuses[header.cluster].is_accepted { header.is_marked = false }
   }
+}
+
+fn can_skip(border: Border, clusters: [Cluster], statuses: [Status]) -> Bool {
+  statuses[border.neighbor].is_accepted
+    and clusters[border.neighbor].summarized_at == border.neighbor_summarized_at
 }
 
 inline fn Trace.reach(

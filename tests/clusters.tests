@@ -1,4 +1,4 @@
-import clustermark { Collector }
+import clustermark { Collector, Handle }
 import ./shapes { chain, settle }
 
 test "a stable group is summarized, and then takes one visit" {
@@ -105,4 +105,29 @@ test "a summary outlasts a new value, a link that's stored again, and a link int
   heap.set_link(objects[3], 0, objects[4])
   heap.set_link(heap.allocate(0, slots: 1), 0, objects[3])
   expect heap.collect([objects[0]]).visits == 1 and heap.get(objects[3]) == 42
+}
+
+// Returns two clusters of 20. The first links to each of the second's last ten members.
+fn neighbors(edit heap: Collector<Int>) -> (List<Handle>, List<Handle>) {
+  first = chain(edit heap, 20)
+  second = chain(edit heap, 20)
+  for at in 10..20 { heap.set_link(first[at], 1, second[at]) }
+  expect settle(edit heap, [second[0], first[0]]).visits == 2
+  (first, second)
+}
+
+test "many links into a neighbor keep only what they lead to" {
+  var heap = Collector<Int>.new()
+  (first, second) = neighbors(edit heap)
+  expect heap.collect([first[0]]).freed == 10 and heap.has(second[10])
+  expect heap.collect([first[0]]).freed == 0
+}
+
+test "a cluster that takes a neighbor's place doesn't stand in for it" {
+  var heap = Collector<Int>.new()
+  (first, _) = neighbors(edit heap)
+  heap.collect([first[0]])
+
+  roots = [first[0], chain(edit heap, 20)[0]]
+  for _ in 0..8 { expect heap.collect(roots).survivors == 50 }
 }

@@ -179,3 +179,27 @@ test "whatever its history, a scene that goes quiet settles and saves most visit
     expect report.visits_saved() > report.survivors / 2
   }
 }
+
+// Only dense links make enough exits between two clusters for a trace to skip them together.
+test "the survivors are those of an ordinary trace in a dense mesh" {
+  var rng = random.new(each(0..30))
+  var pair = Pair {
+    heap: Collector.new(Options { first_wait: 1, longest_wait: 2, target_size: 20 }),
+  }
+
+  for _ in 0..25 {
+    // Each row's objects link to those of an earlier row, which may come to depend on it.
+    row = pair.add_chain(24, is_ring: rng.below(2) == 0)
+    if not pair.roots.is_empty() {
+      earlier = pair.roots[rng.below(pair.roots.size)]
+      for at in 1..24 {
+        if pair.alive.has(earlier + at) { pair.set_link(row + at, 1, earlier + at) }
+      }
+    }
+
+    pair.roots.push(row)
+    _ = pair.collect()
+    if rng.below(2) == 0 { pair.take_step(:drop_root(u8(rng.below(256)))) }
+    pair.take_step(random_step(edit rng))
+  }
+}
