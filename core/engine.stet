@@ -58,6 +58,8 @@ pub fn Engine.entry_of(self, object: ObjectId) -> ObjectId? {
 
 // Frees all that the roots don't lead to, and calls on_free with each of those objects.
 pub fn Engine.collect(edit self, roots: [ObjectId], on_free: fn(ObjectId)) -> Report {
+  tested claim @graph.objects() == (old @graph).reachable_from(roots)
+
   @collections += 1
   objects_before = @graph.count
   clusters_before = @clusters.in_use.size

@@ -52,3 +52,21 @@ pub fn Graph.links(self, object: ObjectId) -> [ObjectId] { @pool.links(@blocks[o
 pub fn Graph.set_link(edit self, object: ObjectId, slot: Int, target: ObjectId) {
   @pool.links(@blocks[object])[slot] = target
 }
+
+// The rest is only for claims, and is never compiled into a program.
+
+pub spec fn Graph.objects(self) -> Set<Int> {
+  Set.of(range_list(0, @generations.size).filter(object => @generations[object] % 2 == 1))
+}
+
+// An ordinary trace.
+pub fn Graph.reachable_from(self, roots: [ObjectId]) -> Set<Int> {
+  var found = Set<Int>(), pending = copy roots
+  while pending.pop() is some(object) {
+    if object == link_pool.no_object or found.has(Int(object)) { continue }
+    found.add(Int(object))
+    pending.extend(@links(object))
+  }
+
+  found
+}

@@ -64,3 +64,19 @@ test "a new object doesn't inherit the wait of the one whose place it takes" {
   heap.collect([])
   expect wait_of(edit heap, chain(edit heap, 8)[0]) == 2
 }
+
+test "a summary that has just taken in an object hasn't lasted" {
+  var heap = Collector<Int>.new(Options { longest_wait: 16 })
+  objects = chain(edit heap, 8)
+  _ = wait_of(edit heap, objects[0])
+  busy = heap.allocate(0, slots: 2)
+  heap.set_link(objects[0], 1, busy)
+  for _ in 0..30 {
+    rewrite(edit heap, busy)
+    heap.collect([objects[0]])
+  }
+
+  expect heap.collect([objects[0]]).newly_summarized == 1
+  rewrite(edit heap, busy)
+  expect wait_of(edit heap, objects[0]) == 8
+}

@@ -54,8 +54,10 @@ test "a member that leads back to the entry keeps the whole cluster" {
   heap.set_link(ring[99], 0, ring[0])
   _ = settle(edit heap, [ring[0]])
 
-  report = heap.collect([ring[98]])
-  expect report.survivors == 100 and report.visits == 3 and report.clusters_dissolved == 0
+  for _ in 0..20 {
+    report = heap.collect([ring[98]])
+    expect report.survivors == 100 and report.visits == 3 and report.clusters_dissolved == 0
+  }
 }
 
 test "a cluster whose entry has become a long way round gets a new one" {
@@ -66,6 +68,18 @@ test "a cluster whose entry has become a long way round gets a new one" {
 
   visits = List.filled_by(7, _ => heap.collect([ring[10]]).visits)
   expect visits == [91, 100, 100, 100, 100, 1, 1] and heap.entry_of(ring[0]) == ring[10]
+}
+
+test "a cluster that's about to get a new entry takes in no strays" {
+  var heap = Collector<Int>.new()
+  ring = chain(edit heap, 20)
+  stray = heap.allocate(0, slots: 1)
+  heap.set_link(ring[19], 0, ring[0])
+  heap.set_link(ring[0], 1, stray)
+  heap.collect([ring[0]])
+  heap.set_link(stray, 0, stray)
+  expect heap.collect([ring[0]]).newly_summarized == 20
+  expect heap.collect([ring[1]]).newly_summarized == 0
 }
 
 test "clusters that only link to each other are freed" {
