@@ -79,7 +79,10 @@ pub fn Collector.link(self, source: Handle, slot: Int) -> Handle? fails Refusal 
 // dissolves the summary that covers the source.
 pub fn Collector.set_link(edit self, source: Handle, slot: Int, target: Handle?) fails Refusal {
   claim if fails { identical(self, old self) }
-  claim if succeeds and target is some(handle) { (old self).has(handle) }
+  claim succeeds
+    == ((old self).has(source)
+      and 0 <= slot < (old @engine).graph.links(source.object).size
+      and not (target is some(handle) and not (old self).has(handle)))
 
   object = @object_with_slot(source, slot)
   @engine.set_link(object, slot, if target is some(handle) { @object(handle) } else { no_object })
