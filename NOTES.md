@@ -17,3 +17,18 @@
 4. A cluster that keeps being dissolved waits longer each time before it's summarized again.
 5. In a quiet scene most visits are saved, and the report's numbers are true.
 6. A freed object's handle never finds another object, and a refused call changes nothing.
+
+## Other rules that a user would notice
+- Waits belong to objects. A write to an object that's in no cluster restarts its wait without
+  lengthening it, so one that keeps changing stays out while its neighbors are summarized.
+- Losing its entry counts as being dissolved, and so does having a poor one: if a trace visits over
+  an eighth of a cluster, and at least `min_size` members, before it finds the entry.
+- `target_size` isn't a limit. Branches under a 64th of it stay with their container, however many
+  there are. Once dissolving has driven their wait to `longest_wait`, any of `min_size` is cut off.
+- Stable objects too few for a cluster join one that links to them, if it links to at least one for
+  every 64 of its members. That restarts the summary's age.
+- Among more than 4,096 stable objects that are in no cluster, newly stable ones may wait up to 32
+  more collections to be summarized, unless they make up an eighth of them.
+- `entry_of` shows a write's effect at once, and the next report counts the dissolved cluster.
+- A handle isn't tied to its collector, so in another one it may find an unrelated object.
+- The tables never shrink. Freed objects' ids and slots are reused.
