@@ -1,16 +1,22 @@
-// Runs the collector beside an ordinary trace that shares no code with it.
+// Runs the collector beside an ordinary trace and a plain version, which share no code with it.
 
 import clustermark { Collector, Handle, Options, Report }
 import random
+import ./plain { PlainCollector }
 
 // An object's value is its number, which is never reused.
 data PlainObject { handle: Handle, links: List<Int?> }
 
 type Pair {
   heap: Collector<Int>,
+  plain: PlainCollector,
   objects: List<PlainObject> = [],
   alive: List<Int> = [],
   roots: List<Int> = [],
+}
+
+fn Pair.new(options: Options) -> Pair {
+  Pair { heap: Collector.new(options), plain: PlainCollector.new(options) }
 }
 
 fn ordinary_trace(objects: [PlainObject], roots: [Int]) -> List<Bool> {
@@ -28,12 +34,14 @@ fn Pair.allocate(edit self, slots: Size) -> Int {
   number = @objects.size
   handle = @heap.allocate(number, slots)
   @objects.push(PlainObject { handle, links: List<Int?>.filled(slots, none) })
+  @plain.allocate(slots)
   @alive.push(number)
   number
 }
 
 fn Pair.set_link(edit self, source: Int, slot: Int, target: Int?) {
   @heap.set_link(@objects[source].handle, slot, target.map(number => @objects[number].handle))
+  @plain.set_link(source, slot, target)
   @objects[source].links[slot] = target
 }
 
@@ -42,6 +50,7 @@ fn Pair.collect(edit self) -> Report {
   is_reached = ordinary_trace(@objects, @roots)
   entries = @alive.map(number => (number, @heap.entry_of(@objects[number].handle)))
   report = @heap.collect(@roots.map(number => @objects[number].handle))
+  expect report == @plain.collect(@roots)
   count_before = @alive.size
   @alive.retain(number => is_reached[number])
   expect report.survivors == @alive.size and @heap.count() == @alive.size
@@ -63,6 +72,7 @@ fn Pair.collect(edit self) -> Report {
   for number, object in @objects {
     expect @heap.get(object.handle) == if is_reached[number] { some(number) } else { none }
     if not is_reached[number] { continue }
+    expect @heap.entry_of(object.handle) == @plain.entry_of(number).map(at => @objects[at].handle)
     for slot, link in object.links {
       expect @heap.link(object.handle, slot) == link.map(target => @objects[target].handle)
     }
@@ -130,7 +140,7 @@ fn Pair.take_step(edit self, step: Step) {
 const eager = Options { first_wait: 1, longest_wait: 2, min_size: 2, target_size: 5 }
 
 test "the survivors are those of an ordinary trace" (steps: List<Step>, is_eager: Bool) {
-  var pair = Pair { heap: Collector.new(if is_eager { eager } else { Options {} }) }
+  var pair = Pair.new(if is_eager { eager } else { Options {} })
   for step in steps { pair.take_step(step) }
   _ = pair.collect()
 }
@@ -152,13 +162,13 @@ fn random_step(edit rng: random.Rng) -> Step {
 
 // Generated lists are short, so these runs supply the long histories.
 test "the survivors are those of an ordinary trace in long runs" {
-  var rng = random.new(each(0..40)), pair = Pair { heap: Collector.new(each(eager, Options {})) }
+  var rng = random.new(each(0..40)), pair = Pair.new(each(eager, Options {}))
   for _ in 0..300 { pair.take_step(random_step(edit rng)) }
 }
 
 test "whatever its history, a scene that goes quiet settles and saves most visits" {
   var rng = random.new(each(0..40))
-  var pair = Pair { heap: Collector.new(Options { longest_wait: 4, target_size: each(16, 4096) }) }
+  var pair = Pair.new(Options { longest_wait: 4, target_size: each(16, 4096) })
 
   // The scene holds every shape, so that the writes can't free them all.
   scene = pair.allocate(30)
@@ -183,9 +193,7 @@ test "whatever its history, a scene that goes quiet settles and saves most visit
 // Only dense links make enough exits between two clusters for a trace to skip them together.
 test "the survivors are those of an ordinary trace in a dense mesh" {
   var rng = random.new(each(0..30))
-  var pair = Pair {
-    heap: Collector.new(Options { first_wait: 1, longest_wait: 2, target_size: 20 }),
-  }
+  var pair = Pair.new(Options { first_wait: 1, longest_wait: 2, target_size: 20 })
 
   for _ in 0..25 {
     // Each row's objects link to those of an earlier row, which may come to depend on it.
@@ -202,4 +210,69 @@ test "the survivors are those of an ordinary trace in a dense mesh" {
     if rng.below(2) == 0 { pair.take_step(:drop_root(u8(rng.below(256)))) }
     pair.take_step(random_step(edit rng))
   }
+}
+
+// A grid, whose clusters have long borders, and groups of up to 150 objects of one size. Roots and
+// new links land anywhere in them, and groups are replaced, which leaves holes to fill.
+test "a scene with large groups gets the plain version's answers" {
+  var rng = random.new(each(0..12))
+  var pair = Pair.new(Options {
+    first_wait: 1 + rng.below(2),
+    longest_wait: 2 + rng.below(8),
+    min_size: 2 + rng.below(3),
+    target_size: 20 + rng.below(300),
+  })
+
+  scene = pair.allocate(5)
+  pair.set_link(scene, 0, pair.add_grid(width: 12, size: 300))
+  for _ in 0..40 {
+    pair.roots = [scene]
+    for _ in 0..rng.below(4) { pair.roots.insert(rng.below(2), pair.any_object(edit rng)) }
+    match rng.below(6) {
+      0 => pair.set_link(scene, 1 + rng.below(4), pair.add_group(edit rng))
+      1 => {
+        source = pair.any_object(edit rng)
+        slots = pair.objects[source].links.size
+        if source != scene and slots > 0 {
+          pair.set_link(source, rng.below(slots), pair.any_object(edit rng))
+        }
+      }
+      else => {}
+    }
+
+    _ = pair.collect()
+  }
+
+  pair.roots = [pair.any_object(edit rng)]
+  _ = pair.collect()
+}
+
+fn Pair.any_object(self, edit rng: random.Rng) -> Int { @alive[rng.below(@alive.size)] }
+
+fn Pair.add_grid(edit self, width: Int, size: Int) -> Int {
+  cells = List.filled_by(size, _ => @allocate(4))
+  for at, cell in cells {
+    for axis, stride in [1, width] {
+      if at < stride { continue }
+      @set_link(cell, 2 * axis, cells[at - stride])
+      @set_link(cells[at - stride], 2 * axis + 1, cell)
+    }
+  }
+
+  cells[0]
+}
+
+// Returns a container. It leaves some of its items out, and they may link to anything.
+fn Pair.add_group(edit self, edit rng: random.Rng) -> Int {
+  size = rng.below(150)
+  slots = if rng.below(2) == 0 { rng.below(4) } else { rng.below(20) }
+  container = @allocate(size)
+  is_whole = rng.below(2) == 0
+  for slot in 0..size {
+    item = @allocate(slots)
+    if is_whole or rng.below(3) > 0 { @set_link(container, slot, item) }
+    if slots > 0 and rng.below(8) == 0 { @set_link(item, rng.below(slots), @any_object(edit rng)) }
+  }
+
+  container
 }

@@ -1,0 +1,284 @@
+// A plain version of the collector's choices: what it visits, in what order, and which clusters it
+// makes. It shares no code with core/, and model.tests expects the same reports and entries of
+// both.
+
+import clustermark { Options, Report }
+
+data Object { links: List<Int?>, wait: Int, strikes: Int = 0, cluster: Int? = none }
+
+data Cluster {
+  members: List<Int>,
+  summarized_at: Int,
+  exits: List<Int> = [],
+  // The exits that come eight or more to one neighbor's middle. A trace follows these later.
+  border_exits: List<Int> = [],
+  is_dissolved: Bool = false,
+}
+
+// An object is known by its number, which is never reused.
+pub type PlainCollector {
+  options: Options,
+  objects: List<Object> = [],
+  alive: List<Int> = [],
+  clusters: List<Cluster> = [],
+  in_use: List<Int> = [],
+  vacant: List<Int> = [],
+  now: Int = 0,
+  unsearched: Int = 0,
+  last_search: Int = 0,
+}
+
+pub fn PlainCollector.new(options: Options) -> PlainCollector { PlainCollector { options } }
+
+pub fn PlainCollector.allocate(edit self, slots: Size) {
+  @alive.push(@objects.size)
+  @objects.push(Object { links: List<Int?>.filled(slots, none), wait: @options.first_wait })
+}
+
+pub fn PlainCollector.set_link(edit self, source: Int, slot: Int, target: Int?) {
+  if @objects[source].links[slot] == target { return }
+  @objects[source].links[slot] = target
+  if @objects[source].cluster is some(id) {
+    @clusters[id].is_dissolved = true
+  } else {
+    @objects[source].wait = @full_wait(source)
+  }
+}
+
+pub fn PlainCollector.entry_of(self, object: Int) -> Int? {
+  id = try @objects[object].cluster
+  if @clusters[id].is_dissolved { none } else { @clusters[id].members[0] }
+}
+
+fn PlainCollector.full_wait(self, object: Int) -> Int {
+  min(@options.first_wait << @objects[object].strikes, @options.longest_wait)
+}
+
+fn PlainCollector.targets(self, object: Int) -> List<Int> {
+  @objects[object].links.filter_map(link => link)
+}
+
+fn PlainCollector.is_ready(self, object: Int) -> Bool {
+  @objects[object].cluster is none and @objects[object].wait == 0
+}
+
+pub fn PlainCollector.collect(edit self, roots: [Int]) -> Report {
+  @now += 1
+  (objects_before, clusters_before) = (@alive.size, @in_use.size)
+  for id in @in_use.filter(id => @clusters[id].is_dissolved) { @release(id) }
+  walk = @walk(roots)
+
+  for id in copy @in_use {
+    side_visits = walk.visited.count(object => @objects[object].cluster == id)
+    if not walk.accepted.has(id) {
+      @release(id)
+    } else if side_visits >= @options.min_size and side_visits > @clusters[id].members.size / 8 {
+      @clusters[id].is_dissolved = true
+    }
+  }
+
+  clusters_dissolved = clusters_before - @in_use.size
+  @alive = @alive.filter(object => walk.seen.has(object) or @objects[object].cluster is not none)
+  newly_summarized = if @count_waits_down() { @summarize(walk.visited) } else { 0 }
+  Report {
+    survivors: @alive.size,
+    freed: objects_before - @alive.size,
+    visits: walk.visited.size + walk.accepted.size,
+    clusters_accepted: walk.accepted.size,
+    clusters_dissolved,
+    newly_summarized,
+  }
+}
+
+fn PlainCollector.release(edit self, id: Int) {
+  has_lasted = @now - @clusters[id].summarized_at >= @options.longest_wait
+  for member in copy @clusters[id].members {
+    @objects[member].cluster = none
+    @objects[member].strikes = if has_lasted { 1 } else { min(@objects[member].strikes + 1, 16) }
+    @objects[member].wait = @full_wait(member)
+  }
+
+  @in_use.retain(other => other != id)
+  @vacant.push(id)
+}
+
+data Walk {
+  seen: Set<Int> = Set(),
+  visited: List<Int> = [],
+  accepted: List<Int> = [],
+  from_side: List<Int> = [],
+}
+
+// Always does the first kind of work that there is: objects, exits, borders, and then members.
+fn PlainCollector.walk(self, roots: [Int]) -> Walk {
+  var walk = Walk {}, objects = 0, exits = 0, borders = 0, members = 0
+  @reach(edit walk, roots)
+  loop {
+    if objects < walk.visited.size {
+      @reach(edit walk, @targets(walk.visited[objects]))
+      objects += 1
+    } else if exits < walk.accepted.size {
+      @reach(edit walk, @clusters[walk.accepted[exits]].exits)
+      exits += 1
+    } else if borders < walk.accepted.size {
+      @reach(edit walk, @clusters[walk.accepted[borders]].border_exits)
+      borders += 1
+    } else if members < walk.from_side.size {
+      member = walk.from_side[members]
+      if not walk.accepted.any(id => @objects[member].cluster == id) { walk.visited.push(member) }
+      members += 1
+    } else {
+      return walk
+    }
+  }
+}
+
+fn PlainCollector.reach(self, edit walk: Walk, targets: [Int]) {
+  for target in targets {
+    if not walk.seen.add(target) { continue }
+    match @objects[target].cluster {
+      none => walk.visited.push(target)
+      some(id) if @clusters[id].members[0] == target => walk.accepted.push(id)
+      some(_) => walk.from_side.push(target)
+    }
+  }
+}
+
+// Returns whether it's time to search for clusters.
+fn PlainCollector.count_waits_down(edit self) -> Bool {
+  for number in @alive {
+    edit object = @objects[number]
+    if object.cluster is not none or object.wait == 0 { continue }
+    object.wait -= 1
+    if object.wait == 0 { @unsearched += 1 }
+  }
+
+  stable = @alive.count(object => @is_ready(object))
+  is_due = stable <= 4096 or @unsearched >= stable / 8 or @now - @last_search >= 32
+  if @unsearched == 0 or not is_due { return false }
+  @unsearched = 0
+  @last_search = @now
+  true
+}
+
+fn PlainCollector.summarize(edit self, visited: [Int]) -> Int {
+  first_new = @in_use.size
+  leftovers = @form_clusters(visited)
+  strays = @form_clusters(leftovers.reversed())
+
+  var joined = 0
+  for id in copy @in_use[first_new..] {
+    @record_exits(id, @clusters[id].members.flat_map(member => @targets(member)))
+    joined += @clusters[id].members.size
+  }
+
+  if strays.is_empty() { return joined }
+  for id in copy @in_use {
+    cluster = @clusters[id]
+    ready = cluster.exits.count(exit => @is_ready(exit))
+    if not cluster.is_dissolved and ready * 64 >= cluster.members.size { joined += @adopt(id) }
+  }
+
+  joined
+}
+
+// Returns the objects whose groups were too small.
+fn PlainCollector.form_clusters(edit self, seeds: [Int]) -> List<Int> {
+  var claimed = Set<Int>(), strays = List<Int>()
+  for seed in seeds {
+    if not @is_ready(seed) or not claimed.add(seed) { continue }
+    for part in @parts(seed, edit claimed) {
+      if part.size < @options.min_size {
+        strays.extend(part)
+        continue
+      }
+
+      id = @vacant.pop() else @clusters.size
+      cluster = Cluster { members: part, summarized_at: @now }
+      if id == @clusters.size { @clusters.push(cluster) } else { @clusters[id] = cluster }
+      @in_use.push(id)
+      for member in part { @objects[member].cluster = id }
+    }
+  }
+
+  strays
+}
+
+data Node { object: Int, parent: Int, children: List<Int> = [], size: Int = 1, is_top: Bool }
+
+// Grows a breadth-first tree from the seed, and cuts it up.
+fn PlainCollector.parts(self, seed: Int, edit claimed: Set<Int>) -> List<List<Int>> {
+  var nodes: List<Node> = [Node { object: seed, parent: 0, is_top: true }], next = 0
+  while next < nodes.size {
+    for target in @targets(nodes[next].object) {
+      if not @is_ready(target) or not claimed.add(target) { continue }
+      nodes[next].children.push(nodes.size)
+      nodes.push(Node { object: target, parent: next, is_top: false })
+    }
+
+    next += 1
+  }
+
+  for at in reverse 0..nodes.size {
+    children = copy nodes[at].children
+    is_too_large = 1 + children.sum(child => nodes[child].size) > @options.target_size
+    for child in children {
+      nodes[child].is_top =
+        is_too_large and nodes[child].size >= @smallest_branch(nodes[child].object)
+      if not nodes[child].is_top { nodes[at].size += nodes[child].size }
+    }
+  }
+
+  var parts = List<List<Int>>(), part_of = List<Int>()
+  for node in nodes {
+    part = if node.is_top { parts.size } else { part_of[node.parent] }
+    if node.is_top { parts.push([]) }
+    parts[part].push(node.object)
+    part_of.push(part)
+  }
+
+  parts
+}
+
+fn PlainCollector.smallest_branch(self, top: Int) -> Int {
+  is_restless = @objects[top].strikes > 1 and @full_wait(top) == @options.longest_wait
+  max(@options.min_size, if is_restless { 0 } else { @options.target_size / 64 })
+}
+
+fn PlainCollector.adopt(edit self, id: Int) -> Int {
+  size_before = @clusters[id].members.size
+  var pending = @clusters[id].exits + @clusters[id].border_exits, others = List<Int>()
+  while pending.pop() is some(target) {
+    if @is_ready(target) {
+      @objects[target].cluster = id
+      @clusters[id].members.push(target)
+      pending.extend(@targets(target))
+    } else {
+      others.push(target)
+    }
+  }
+
+  @record_exits(id, others)
+  @clusters[id].members.size - size_before
+}
+
+fn PlainCollector.record_exits(edit self, id: Int, targets: [Int]) {
+  var exits = Set.of(targets.filter(target => @objects[target].cluster != id)).keys()
+  if exits.size >= 8 { exits.sort_by(exit => @middle_of(exit) else Int.max_value()) }
+
+  var direct = List<Int>(), border_exits = List<Int>()
+  for run in exits.chunks_by(exit => @middle_of(exit)) {
+    is_border = @middle_of(run[0]) is not none and run.size >= 8
+    if is_border { border_exits.extend(run) } else { direct.extend(run) }
+  }
+
+  @clusters[id].exits = direct
+  @clusters[id].border_exits = border_exits
+  @clusters[id].summarized_at = @now
+}
+
+// Returns the cluster that the object is a member of, unless it's the entry.
+fn PlainCollector.middle_of(self, object: Int) -> Int? {
+  id = try @objects[object].cluster
+  if @clusters[id].members[0] == object { none } else { id }
+}
