@@ -6,8 +6,10 @@
 
 pub module
 
+import hint
 import ./core/engine { Engine }
-import ./core/link_pool { ObjectId, no_object }
+import ./core/graph { Generation }
+import ./core/pages { ObjectId, no_object }
 import ./core/options as settings
 import ./core/report
 
@@ -21,7 +23,7 @@ pub type Report = report.Report
 // Refers to an object, but doesn't keep it alive: only roots and links do. Once the object is
 // freed, its handle never finds anything again. Use a handle only with the collector that it came
 // from.
-pub type Handle { object: ObjectId, generation: u32 }
+pub type Handle { object: ObjectId, generation: Generation }
 
 Handle is Equal
 
@@ -45,28 +47,30 @@ pub fn Collector.new(options: Options = Options {}) -> Collector<T> {
 }
 
 // Adds an object whose slots are all empty. Nothing is freed until the next call of collect.
-pub fn Collector.allocate(edit self, take value: T, slots: Size = 0) -> Handle fails Refusal {
-  claim if fails { identical(self, old self) }
+pub inline fn Collector.allocate(edit self, take value: T, slots: Size = 0) -> Handle
+    fails Refusal {
+  tested claim if fails { identical(self, old self) }
 
   object = @engine.allocate(slots) else fail :full
-  if object == @values.size { @values.push(value) } else { @values[object] = value }
+  if object >= @values.size { @add_values() }
+  @values[object] = value
   @handle(object)
 }
 
 // The number of objects that haven't been freed.
 pub fn Collector.count(self) -> Size { @engine.graph.count }
 
-pub fn Collector.has(self, handle: Handle) -> Bool {
+pub inline fn Collector.has(self, handle: Handle) -> Bool {
   @engine.graph.has(handle.object, handle.generation)
 }
 
 // Returns the object's value, which can be changed in place, or none if it has been freed.
-pub fn Collector.get(self, handle: Handle) -> edit T? {
+pub inline fn Collector.get(self, handle: Handle) -> edit T? {
   if @has(handle) { try @values[handle.object] } else { none }
 }
 
-pub fn Collector.slot_count(self, handle: Handle) -> Size fails Refusal {
-  @engine.graph.links(@object(handle)).size
+pub inline fn Collector.slot_count(self, handle: Handle) -> Size fails Refusal {
+  @engine.graph.slot_count(@object(handle))
 }
 
 // Returns what a slot links to, or none if it's empty.
@@ -77,11 +81,12 @@ pub fn Collector.link(self, source: Handle, slot: Int) -> Handle? fails Refusal 
 
 // Stores a link in a slot, or empties the slot if target is none. If that changes the link, it
 // dissolves the summary that covers the source.
-pub fn Collector.set_link(edit self, source: Handle, slot: Int, target: Handle?) fails Refusal {
-  claim if fails { identical(self, old self) }
-  claim succeeds
+pub inline fn Collector.set_link(edit self, source: Handle, slot: Int, target: Handle?)
+    fails Refusal {
+  tested claim if fails { identical(self, old self) }
+  tested claim succeeds
     == ((old self).has(source)
-      and 0 <= slot < (old @engine).graph.links(source.object).size
+      and 0 <= slot < (old @engine).graph.slot_count(source.object)
       and not (target is some(handle) and not (old self).has(handle)))
 
   object = @object_with_slot(source, slot)
@@ -95,21 +100,26 @@ pub fn Collector.entry_of(self, handle: Handle) -> Handle? fails Refusal {
 
 // Frees every object that the roots don't lead to, and drops its value.
 pub fn Collector.collect(edit self, roots: [Handle]) -> ignorable Report fails Refusal {
-  claim fails == roots.any(root => not (old self).has(root))
-  claim if fails { identical(self, old self) }
+  tested claim fails == roots.any(root => not (old self).has(root))
+  tested claim if fails { identical(self, old self) }
 
   objects = roots.map(root => @object(root))
   @engine.collect(objects, object => { @values[object] = none })
 }
 
-fn Collector.handle(self, object: ObjectId) -> Handle {
+fn Collector.add_values(edit self) {
+  hint.no_inline()
+  for _ in @values.size..@engine.graph.page_count() * pages.page_size { @values.push(none) }
+}
+
+inline fn Collector.handle(self, object: ObjectId) -> Handle {
   Handle { object, generation: @engine.graph.generation(object) }
 }
 
-fn Collector.object(self, handle: Handle) -> ObjectId fails Refusal {
+inline fn Collector.object(self, handle: Handle) -> ObjectId fails Refusal {
   if @has(handle) { handle.object } else { fail :freed(handle) }
 }
 
-fn Collector.object_with_slot(self, handle: Handle, slot: Int) -> ObjectId fails Refusal {
+inline fn Collector.object_with_slot(self, handle: Handle, slot: Int) -> ObjectId fails Refusal {
   if 0 <= slot < @slot_count(handle) { handle.object } else { fail :no_such_slot(slot) }
 }

@@ -1,7 +1,7 @@
 // The clusters that exist, and their summaries.
 
 import ./header { ClusterId, Header, no_cluster }
-import ./link_pool { ObjectId }
+import ./pages { ObjectId }
 
 // Fewer exits than this are as quick to follow as a border is to check.
 const smallest_border = 8

@@ -3,7 +3,7 @@
 import ./clusters { Cluster, Clusters, Status }
 import ./graph { Graph }
 import ./header { Header }
-import ./link_pool { ObjectId }
+import ./pages { ObjectId }
 import ./options { Options }
 import ./pacer { Pacer }
 import ./report { Report }
@@ -25,20 +25,21 @@ pub type Engine {
 
 pub fn Engine.new(options: Options) -> Engine { Engine { options } }
 
-pub fn Engine.allocate(edit self, slot_count: Size) -> ObjectId? {
-  claim if result is none { identical(self, old self) }
+pub inline fn Engine.allocate(edit self, slot_count: Size) -> ObjectId? {
+  tested claim if result is none { identical(self, old self) }
 
-  object = try @graph.add(slot_count)
   header = Header.new(@options)
-  if object == @headers.size { @headers.push(header) } else { @headers[object] = header }
+  object =
+    try @graph.add(slot_count, (page, _) => { @headers.grow_to(pages.first_of(page + 1), header) })
+
+  @headers[object] = header
   @loose.push(object)
   object
 }
 
 // This is the write barrier. No link changes in any other way.
-pub fn Engine.set_link(edit self, object: ObjectId, slot: Int, target: ObjectId) {
-  if @graph.links(object)[slot] == target { return }
-  @graph.set_link(object, slot, target)
+pub inline fn Engine.set_link(edit self, object: ObjectId, slot: Int, target: ObjectId) {
+  if @graph.set_link(object, slot, target) == target { return }
   edit header = @headers[object]
   if header.is_loose() {
     header.restart_wait(@options)
@@ -64,6 +65,7 @@ pub fn Engine.collect(edit self, roots: [ObjectId], on_free: fn(ObjectId)) -> Re
   objects_before = @graph.count
   clusters_before = @clusters.in_use.size
 
+  @graph.close_pages()
   @release_dissolved()
   @tracer.run(@graph, edit @headers, @clusters.table, edit @clusters.statuses, roots)
   @sweep_clusters()
@@ -149,7 +151,7 @@ fn Engine.sweep_loose(edit self, on_free: fn(ObjectId)) -> (Size, Size) {
       @loose[kept] = object
       kept += 1
     } else {
-      @graph.free(object)
+      @graph.free(pages.page_of(object), pages.bit_of(object))
       on_free(object)
     }
   }

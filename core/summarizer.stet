@@ -3,7 +3,7 @@
 import ./clusters { Cluster, Clusters }
 import ./graph { Graph }
 import ./header { ClusterId, Header }
-import ./link_pool { ObjectId, no_object }
+import ./pages { ObjectId, no_object }
 import ./options { Options }
 import ./tree { Tree, is_unclaimed }
 

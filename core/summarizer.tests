@@ -1,20 +1,24 @@
 type Sample { graph: Graph, headers: List<Header>, clusters: Clusters = Clusters.new() }
 
+// The objects all have the same number of slots, so their ids follow on from this one.
+const first: u32 = 64
+
 // Summarizes a graph in which every object is stable, apart from those that are listed.
 fn summarized(links: [List<u32>], unstable: [Int], options: Options) -> Sample {
   var sample = Sample {
     graph: Graph.new(),
-    headers: List.filled_by(links.size, at => Header {
-      wait: if unstable.has(at) { 1 } else { 0 },
+    headers: List.filled_by(first + links.size, at => Header {
+      wait: if unstable.has(at - first) { 1 } else { 0 },
     }),
   }
 
+  slot_count = links.map(targets => targets.size).max() else 0
   for targets in links {
-    object = sample.graph.add(targets.size) else panic("there's room")
-    for slot, target in targets { sample.graph.set_link(object, slot, target) }
+    object = sample.graph.add(slot_count, (_, _) => {}) else panic("there's room")
+    for slot, target in targets { _ = sample.graph.set_link(object, slot, first + target) }
   }
 
-  reached = List.filled_by(links.size, at => u32(at))
+  reached = List.filled_by(links.size, at => first + u32(at))
   _ = summarize(sample.graph, edit sample.headers, edit sample.clusters, reached, options, now: 0)
   sample
 }
@@ -23,9 +27,9 @@ test "a cluster stops at an unstable object, and lists it once as an exit" {
   sample = summarized([[1, 2], [3, 4], [4, 0], [], [5], []], unstable: [4], Options {})
   expect sample.clusters.in_use == [0]
   cluster = sample.clusters.table[0]
-  expect sample.clusters.statuses[0].entry == 0
-  expect cluster.members == [0, 1, 2, 3] and cluster.exits == [4]
-  expect sample.headers[5].is_loose()
+  expect sample.clusters.statuses[0].entry == first
+  expect cluster.members == [64, 65, 66, 67] and cluster.exits == [68]
+  expect sample.headers[first + 5].is_loose()
 }
 
 type Small = Int where 0 <= it < 12
@@ -38,16 +42,18 @@ test "every cluster keeps its promises" (edges: List<(Small, Small)>, unstable: 
   })
 
   expect sample.headers.all(header => not header.is_marked)
-  expect sample.headers[unstable.0].is_loose() and sample.headers[unstable.1].is_loose()
+  expect sample.headers[first + unstable.0].is_loose()
+    and sample.headers[first + unstable.1].is_loose()
 
   for id in sample.clusters.in_use {
     cluster = sample.clusters.table[id]
-    inside = List.filled_by(12, at => u32(at)).filter(at => sample.headers[at].cluster == id)
+    inside =
+      List.filled_by(12, at => first + u32(at)).filter(at => sample.headers[at].cluster == id)
     expect cluster.members.sorted() == inside
 
     var found = Set.of([sample.clusters.statuses[id].entry]), exits = Set<u32>()
     for _ in inside {
-      for target in found.keys().flat_map(member => copy links[member]) {
+      for target in found.keys().flat_map(member => links[member - first].map(at => first + at)) {
         if inside.has(target) { found.add(target) } else { exits.add(target) }
       }
     }

@@ -4,7 +4,7 @@
 import ./clusters { Border, Cluster, Status }
 import ./graph { Graph }
 import ./header { ClusterId, Header }
-import ./link_pool { ObjectId, no_object }
+import ./pages { ObjectId, no_object }
 
 // The lists are kept from one collection to the next, for their memory.
 pub type Trace {

@@ -4,7 +4,7 @@
 import ./backoff
 import ./graph { Graph }
 import ./header { Header }
-import ./link_pool { ObjectId, no_object }
+import ./pages { ObjectId, no_object }
 import ./options { Options }
 
 // A branch with less than this share of the target size stays with its parent, even if that makes
