@@ -104,7 +104,10 @@ pub fn Collector.collect(edit self, roots: [Handle]) -> ignorable Report fails R
   tested claim if fails { identical(self, old self) }
 
   objects = roots.map(root => @object(root))
-  @engine.collect(objects, object => { @values[object] = none })
+  @engine.collect(objects, (page, dead) => {
+    edit values = @values.chunk(page, pages.page_size)
+    pages.each_lane(dead, lane => { values[lane] = none })
+  })
 }
 
 fn Collector.add_values(edit self) {

@@ -1,16 +1,16 @@
 // The clusters that exist, and their summaries.
 
-import ./header { ClusterId, Header, no_cluster }
 import ./pages { ObjectId }
+import ./states { ClusterId, Members, States, no_cluster }
 
 // Fewer exits than this are as quick to follow as a border is to check.
 const smallest_border = 8
 
 // Until it's dissolved, a cluster keeps the two promises that make it safe to skip its members:
-// - The entry, which is the first member, leads to all of them by links that stay in the cluster.
+// - The entry leads to all the members by links that stay in the cluster.
 // - Its exits and its borders' exits are exactly the objects outside it that its members link to.
 pub data Cluster {
-  members: List<ObjectId>,
+  members: Members = Members {},
   exits: List<ObjectId> = [],
   borders: List<Border> = [],
   // The number of the collection that recorded the summary, or last added to it.
@@ -52,9 +52,9 @@ pub type Clusters {
 
 pub fn Clusters.new() -> Clusters { Clusters {} }
 
-// Adds a cluster with no summary yet.
-pub fn Clusters.add(edit self, members: [ObjectId], now: Int) -> ClusterId {
-  cluster = Cluster { members: copy members, summarized_at: now }
+// Makes a cluster of ready objects, whose entry is the first. It has no summary yet.
+pub fn Clusters.add(edit self, members: [ObjectId], edit notes: States, now: Int) -> ClusterId {
+  cluster = Cluster { summarized_at: now }
   status = Status { entry: members[0] }
   id = @vacant.pop() else u32(@table.size)
   if id == @table.size {
@@ -66,6 +66,8 @@ pub fn Clusters.add(edit self, members: [ObjectId], now: Int) -> ClusterId {
   }
 
   @in_use.push(id)
+  notes.join(members, id, edit @table[id].members)
+  notes.flags[members[0]] = states.entry
   id
 }
 
@@ -75,24 +77,24 @@ pub fn Clusters.record(
   id: ClusterId,
   added: [ObjectId],
   take exits: List<ObjectId>,
-  headers: [Header],
+  edit notes: States,
   now: Int,
 ) {
   @statuses[id].has_exits = not exits.is_empty()
-  borders = @take_borders(edit exits, headers)
+  notes.join(added, id, edit @table[id].members)
+  borders = @take_borders(edit exits, notes)
   edit cluster = @table[id]
-  cluster.members.extend(added)
   cluster.exits = exits
   cluster.borders = borders
   cluster.summarized_at = now
 }
 
 // Moves the exits that belong in borders out of the list. One that leads to an entry stays.
-fn Clusters.take_borders(self, edit exits: List<ObjectId>, headers: [Header]) -> List<Border> {
+fn Clusters.take_borders(self, edit exits: List<ObjectId>, notes: States) -> List<Border> {
   var borders = List<Border>()
   if exits.size < smallest_border { return borders }
 
-  var by_neighbor = exits.take().map(exit => (@entered_from_side(exit, headers[exit]), exit))
+  var by_neighbor = exits.take().map(exit => (entered_from_side(exit, notes), exit))
   by_neighbor.sort_by_int(pair => Int(pair.0))
   for run in by_neighbor.chunks_by(pair => pair.0) {
     neighbor = run[0].0
@@ -111,12 +113,8 @@ fn Clusters.take_borders(self, edit exits: List<ObjectId>, headers: [Header]) ->
   borders
 }
 
-fn Clusters.entered_from_side(self, target: ObjectId, header: Header) -> ClusterId {
-  if header.is_loose() or @statuses[header.cluster].entry == target {
-    no_cluster
-  } else {
-    header.cluster
-  }
+fn entered_from_side(target: ObjectId, notes: States) -> ClusterId {
+  if notes.flags[target] == states.member { notes.cluster_of(target) } else { no_cluster }
 }
 
 // Removes each cluster for which should_remove returns true. It may also edit the status.
@@ -125,7 +123,7 @@ pub fn Clusters.remove_where(edit self, should_remove: fn(edit Status, Cluster) 
   for at in 0..@in_use.size {
     id = @in_use[at]
     if should_remove(edit @statuses[id], @table[id]) {
-      @table[id] = Cluster { members: [], summarized_at: 0 }
+      @table[id] = Cluster { summarized_at: 0 }
       @vacant.push(id)
     } else {
       @in_use[kept] = id

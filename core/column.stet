@@ -39,6 +39,18 @@ pub fn Rows.largest(self, column: Column) -> u32 {
   largest
 }
 
+// Returns those of the lanes whose numbers pass a test.
+pub inline fn Rows.lanes_where(self, column: Column, lanes: Lanes, test: fn(u32) -> Bool) -> Lanes {
+  if column.is_uniform() {
+    return if test(column.code) { lanes } else { 0 }
+  }
+
+  row = @rows[column.code - first_row]
+  var found: Lanes = 0
+  each_lane(lanes, lane => { found |= u64(test(row[lane])) << lane })
+  found
+}
+
 // Gives every lane the same number.
 pub inline fn Rows.reset(edit self, edit column: Column, number: u32) {
   if not column.is_uniform() { @vacant.push(column.code - first_row) }
@@ -53,9 +65,10 @@ pub inline fn Rows.update(
   kept: Lanes,
   change: fn(u32) -> u32,
 ) {
+  if lanes == 0 { return }
   if column.is_uniform() {
     changed = Column.of(change(column.code))
-    if changed == column or lanes == 0 { return }
+    if changed == column { return }
     if kept == 0 {
       column = changed
       return

@@ -1,21 +1,20 @@
 // The collector without its users' values or handles: allocation, writes and a collection's phases.
 
+import hint
 import ./clusters { Cluster, Clusters, Status }
 import ./graph { Graph }
-import ./header { Header }
-import ./pages { ObjectId }
+import ./pages { Lanes, ObjectId, PageId }
 import ./options { Options }
 import ./pacer { Pacer }
 import ./report { Report }
+import ./states { States }
 import ./summarizer
 import ./trace { Trace }
 
 pub type Engine {
   options: Options,
   pub readonly graph: Graph = Graph.new(),
-  headers: List<Header> = [],
-  // The objects that are in no cluster. A sweep looks at these alone.
-  loose: List<ObjectId> = [],
+  notes: States = States.new(),
   clusters: Clusters = Clusters.new(),
   has_dissolved_cluster: Bool = false,
   tracer: Trace = Trace.new(),
@@ -28,37 +27,34 @@ pub fn Engine.new(options: Options) -> Engine { Engine { options } }
 pub inline fn Engine.allocate(edit self, slot_count: Size) -> ObjectId? {
   tested claim if result is none { identical(self, old self) }
 
-  header = Header.new(@options)
-  object =
-    try @graph.add(slot_count, (page, _) => { @headers.grow_to(pages.first_of(page + 1), header) })
-
-  @headers[object] = header
-  @loose.push(object)
-  object
+  @graph.add(slot_count, (page, vacant) => @notes.open_page(page, vacant, @options))
 }
 
 // This is the write barrier. No link changes in any other way.
 pub inline fn Engine.set_link(edit self, object: ObjectId, slot: Int, target: ObjectId) {
-  if @graph.set_link(object, slot, target) == target { return }
-  edit header = @headers[object]
-  if header.is_loose() {
-    header.restart_wait(@options)
+  before = @graph.set_link(object, slot, target)
+  if @notes.flags[object] != states.fresh and before != target { @note_write(object) }
+}
+
+fn Engine.note_write(edit self, object: ObjectId) {
+  hint.no_inline()
+  if states.is_loose(@notes.flags[object]) {
+    @notes.restart_wait(object, @options)
   } else {
-    @clusters.statuses[header.cluster].is_dissolved = true
+    @clusters.statuses[@notes.cluster_of(object)].is_dissolved = true
     @has_dissolved_cluster = true
   }
 }
 
 // Returns the entry of the cluster whose summary covers the object, if there is one.
 pub fn Engine.entry_of(self, object: ObjectId) -> ObjectId? {
-  header = @headers[object]
-  if header.is_loose() { return none }
-  status = @clusters.statuses[header.cluster]
+  if states.is_loose(@notes.flags[object]) { return none }
+  status = @clusters.statuses[@notes.cluster_of(object)]
   if status.is_dissolved { none } else { status.entry }
 }
 
-// Frees all that the roots don't lead to, and calls on_free with each of those objects.
-pub fn Engine.collect(edit self, roots: [ObjectId], on_free: fn(ObjectId)) -> Report {
+// Frees all that the roots don't lead to, and calls on_free with those objects, a page at a time.
+pub fn Engine.collect(edit self, roots: [ObjectId], on_free: fn(PageId, Lanes)) -> Report {
   tested claim @graph.objects() == (old @graph).reachable_from(roots)
 
   @collections += 1
@@ -67,17 +63,17 @@ pub fn Engine.collect(edit self, roots: [ObjectId], on_free: fn(ObjectId)) -> Re
 
   @graph.close_pages()
   @release_dissolved()
-  @tracer.run(@graph, edit @headers, @clusters.table, edit @clusters.statuses, roots)
+  visits = @tracer.run(@graph, edit @notes, @clusters.table, edit @clusters.statuses, roots)
   @sweep_clusters()
   clusters_dissolved = clusters_before - @clusters.in_use.size
-  (newly_stable, stable) = @sweep_loose(on_free)
-  should_search = @pacer.should_search(newly_stable, stable, @collections)
+  stable = @notes.sweep(edit @graph, on_free)
+  should_search = @pacer.should_search(stable.newly, stable.all, @collections)
   newly_summarized = if should_search { @summarize() } else { 0 }
 
   Report {
     survivors: @graph.count,
     freed: objects_before - @graph.count,
-    visits: @tracer.visited.size + @tracer.accepted.size,
+    visits,
     clusters_accepted: @tracer.accepted.size,
     clusters_dissolved,
     newly_summarized,
@@ -89,7 +85,7 @@ fn Engine.release_dissolved(edit self) {
   if not replace(edit @has_dissolved_cluster, false) { return }
   @clusters.remove_where((edit status, cluster) => {
     if status.is_dissolved {
-      release(cluster, edit @headers, edit @loose, @options, @collections)
+      @notes.release(cluster.members, @options, @collections - cluster.summarized_at)
     }
 
     status.is_dissolved
@@ -101,7 +97,7 @@ fn Engine.release_dissolved(edit self) {
 fn Engine.sweep_clusters(edit self) {
   @clusters.remove_where((edit status, cluster) => {
     if not status.is_accepted {
-      release(cluster, edit @headers, edit @loose, @options, @collections)
+      @notes.release(cluster.members, @options, @collections - cluster.summarized_at)
       return true
     }
 
@@ -119,56 +115,9 @@ fn Engine.sweep_clusters(edit self) {
 
 // Whether the trace walked so much of a cluster to find the entry that another would be better.
 fn has_poor_entry(status: Status, cluster: Cluster, options: Options) -> Bool {
-  status.side_visits >= options.min_size and status.side_visits > cluster.members.size / 8
-}
-
-fn release(
-  cluster: Cluster,
-  edit headers: [Header],
-  edit loose: List<ObjectId>,
-  options: Options,
-  now: Int,
-) {
-  for member in cluster.members {
-    headers[member].leave_cluster(options, now - cluster.summarized_at)
-  }
-
-  loose.extend(cluster.members)
-}
-
-// Frees the loose objects that aren't marked. Returns how many of the rest have just become stable,
-// and how many are stable in all.
-fn Engine.sweep_loose(edit self, on_free: fn(ObjectId)) -> (Size, Size) {
-  var kept = 0, newly_stable: Size = 0, stable: Size = 0
-  for at in 0..@loose.size {
-    object = @loose[at]
-    edit header = @headers[object]
-    if header.is_marked {
-      header.is_marked = false
-      if header.wait == 1 { newly_stable += 1 }
-      if header.wait > 0 { header.wait -= 1 }
-      if header.wait == 0 { stable += 1 }
-      @loose[kept] = object
-      kept += 1
-    } else {
-      @graph.free(pages.page_of(object), pages.bit_of(object))
-      on_free(object)
-    }
-  }
-
-  @loose.truncate(kept)
-  (newly_stable, stable)
+  status.side_visits >= options.min_size and status.side_visits > cluster.members.size() / 8
 }
 
 fn Engine.summarize(edit self) -> Size {
-  joined = summarizer.summarize(
-    @graph,
-    edit @headers,
-    edit @clusters,
-    @tracer.visited,
-    @options,
-    @collections,
-  )
-  if joined > 0 { @loose.retain(object => @headers[object].is_loose()) }
-  joined
+  summarizer.summarize(@graph, edit @notes, edit @clusters, @tracer.reached, @options, @collections)
 }

@@ -1,25 +1,26 @@
-type Sample { graph: Graph, headers: List<Header>, clusters: Clusters = Clusters.new() }
+type Sample {
+  graph: Graph = Graph.new(),
+  notes: States = States.new(),
+  clusters: Clusters = Clusters.new(),
+}
 
 // The objects all have the same number of slots, so their ids follow on from this one.
 const first: u32 = 64
 
 // Summarizes a graph in which every object is stable, apart from those that are listed.
 fn summarized(links: [List<u32>], unstable: [Int], options: Options) -> Sample {
-  var sample = Sample {
-    graph: Graph.new(),
-    headers: List.filled_by(first + links.size, at => Header {
-      wait: if unstable.has(at - first) { 1 } else { 0 },
-    }),
-  }
-
+  var sample = Sample {}
   slot_count = links.map(targets => targets.size).max() else 0
-  for targets in links {
-    object = sample.graph.add(slot_count, (_, _) => {}) else panic("there's room")
+  for at, targets in links {
+    added =
+      sample.graph.add(slot_count, (page, vacant) => sample.notes.open_page(page, vacant, options))
+    object = added else panic("there's room")
     for slot, target in targets { _ = sample.graph.set_link(object, slot, first + target) }
+    if not unstable.has(at) { sample.notes.flags[object] = ready }
   }
 
   reached = List.filled_by(links.size, at => first + u32(at))
-  _ = summarize(sample.graph, edit sample.headers, edit sample.clusters, reached, options, now: 0)
+  _ = summarize(sample.graph, edit sample.notes, edit sample.clusters, reached, options, now: 0)
   sample
 }
 
@@ -28,8 +29,8 @@ test "a cluster stops at an unstable object, and lists it once as an exit" {
   expect sample.clusters.in_use == [0]
   cluster = sample.clusters.table[0]
   expect sample.clusters.statuses[0].entry == first
-  expect cluster.members == [64, 65, 66, 67] and cluster.exits == [68]
-  expect sample.headers[first + 5].is_loose()
+  expect cluster.members.others == [64, 65, 66, 67] and cluster.exits == [68]
+  expect states.is_loose(sample.notes.flags[first + 5])
 }
 
 type Small = Int where 0 <= it < 12
@@ -41,15 +42,15 @@ test "every cluster keeps its promises" (edges: List<(Small, Small)>, unstable: 
     target_size: each(3, 4096),
   })
 
-  expect sample.headers.all(header => not header.is_marked)
-  expect sample.headers[first + unstable.0].is_loose()
-    and sample.headers[first + unstable.1].is_loose()
+  expect sample.notes.flags[first..].all(flags => flags & (marked | listed) == 0)
+  expect states.is_loose(sample.notes.flags[first + unstable.0])
+    and states.is_loose(sample.notes.flags[first + unstable.1])
 
   for id in sample.clusters.in_use {
     cluster = sample.clusters.table[id]
     inside =
-      List.filled_by(12, at => first + u32(at)).filter(at => sample.headers[at].cluster == id)
-    expect cluster.members.sorted() == inside
+      List.filled_by(12, at => first + u32(at)).filter(at => sample.notes.cluster_of(at) == id)
+    expect cluster.members.others.sorted() == inside
 
     var found = Set.of([sample.clusters.statuses[id].entry]), exits = Set<u32>()
     for _ in inside {

@@ -3,8 +3,8 @@
 
 import ./backoff
 import ./graph { Graph }
-import ./header { Header }
-import ./pages { ObjectId, no_object }
+import ./pages { ObjectId }
+import ./states { Flags, States, marked, ready }
 import ./options { Options }
 
 // A branch with less than this share of the target size stays with its parent, even if that makes
@@ -24,19 +24,17 @@ pub type Tree { nodes: List<Node> = [] }
 
 pub fn Tree.new() -> Tree { Tree {} }
 
-pub fn is_unclaimed(header: Header) -> Bool { header.is_ready() and not header.is_marked }
-
 // Claims the seed and all the unclaimed objects that it leads to, by marking them. Going breadth
 // first keeps a container and its items together, which leaves few exits.
-pub fn Tree.grow(edit self, graph: Graph, edit headers: [Header], seed: ObjectId) {
+pub fn Tree.grow(edit self, graph: Graph, edit flags: [Flags], seed: ObjectId) {
   @nodes.clear()
   @nodes.push(Node { object: seed })
-  headers[seed].is_marked = true
+  flags[seed] |= marked
   var next = 0
   while next < @nodes.size {
     for target in graph.links(@nodes[next].object) {
-      if target == no_object or not is_unclaimed(headers[target]) { continue }
-      headers[target].is_marked = true
+      if flags[target] != ready { continue }
+      flags[target] |= marked
       @nodes.push(Node { object: target })
     }
 
@@ -46,14 +44,14 @@ pub fn Tree.grow(edit self, graph: Graph, edit headers: [Header], seed: ObjectId
 }
 
 // Works up from the leaves, and cuts the branches off any node that has too much hanging from it.
-pub fn Tree.cut(edit self, headers: [Header], options: Options) {
+pub fn Tree.cut(edit self, notes: States, options: Options) {
   if @nodes.size <= options.target_size { return }
   for parent in reverse 0..@nodes.size {
     (first, end) = @children(parent)
     var size = 1 + @nodes[first..end].sum(child => child.size)
     if size > options.target_size {
       for edit child in @nodes[first..end] {
-        child.is_cut_off = child.size >= smallest_branch(headers[child.object], options)
+        child.is_cut_off = child.size >= smallest_branch(notes.strikes(child.object), options)
         if child.is_cut_off { size -= child.size }
       }
     }
@@ -63,9 +61,8 @@ pub fn Tree.cut(edit self, headers: [Header], options: Options) {
 }
 
 // Once waiting longer can't protect a large cluster from writes, small ones are the better bet.
-fn smallest_branch(header: Header, options: Options) -> Int {
-  is_restless =
-    header.strikes > 1 and backoff.wait_for(options, header.strikes) == options.longest_wait
+fn smallest_branch(strikes: backoff.Strikes, options: Options) -> Int {
+  is_restless = strikes > 1 and backoff.wait_for(options, strikes) == options.longest_wait
   if is_restless {
     options.min_size
   } else {
