@@ -8,7 +8,7 @@ pub module
 
 import hint
 import ./core/engine { Engine }
-import ./core/graph { Generation }
+import ./core/graph { Version }
 import ./core/pages { ObjectId, no_object }
 import ./core/options as settings
 import ./core/report
@@ -23,7 +23,7 @@ pub type Report = report.Report
 // Refers to an object, but doesn't keep it alive: only roots and links do. Once the object is
 // freed, its handle never finds anything again. Use a handle only with the collector that it came
 // from.
-pub type Handle { object: ObjectId, generation: Generation }
+pub type Handle { object: ObjectId, version: Version }
 
 Handle is Equal
 
@@ -51,17 +51,30 @@ pub inline fn Collector.allocate(edit self, take value: T, slots: Size = 0) -> H
     fails Refusal {
   tested claim if fails { identical(self, old self) }
 
-  object = @engine.allocate(slots) else fail :full
-  if object >= @values.size { @add_values() }
+  if not @engine.graph.has_room(slots) {
+    hint.cold_path()
+    if not @make_room(slots) { fail :full }
+  }
+
+  (object, version) = @engine.add(slots)
   @values[object] = value
-  @handle(object)
+  Handle { object, version }
+}
+
+fn Collector.make_room(edit self, slots: Size) -> Bool {
+  tested claim result or identical(self, old self)
+
+  hint.no_inline()
+  @engine.make_room(slots, page => {
+    for _ in @values.size..pages.first_of(page + 1) { @values.push(none) }
+  })
 }
 
 // The number of objects that haven't been freed.
-pub fn Collector.count(self) -> Size { @engine.graph.count }
+pub fn Collector.count(self) -> Size { @engine.graph.count() }
 
 pub inline fn Collector.has(self, handle: Handle) -> Bool {
-  @engine.graph.has(handle.object, handle.generation)
+  @engine.graph.has(handle.object, handle.version)
 }
 
 // Returns the object's value, which can be changed in place, or none if it has been freed.
@@ -89,8 +102,31 @@ pub inline fn Collector.set_link(edit self, source: Handle, slot: Int, target: H
       and 0 <= slot < (old @engine).graph.slot_count(source.object)
       and not (target is some(handle) and not (old self).has(handle)))
 
+  is_target_good =
+    not (target is some(handle) and not @engine.graph.is_stamped(handle.object, handle.version))
+  if is_target_good
+      and @engine.set_link_quickly(
+        source.object,
+        source.version,
+        slot,
+        target?.object else no_object,
+      ) {
+    return
+  }
+
+  hint.cold_path()
+  @set_link_slowly(source, slot, target)
+}
+
+fn Collector.set_link_slowly(edit self, source: Handle, slot: Int, target: Handle?) fails Refusal {
+  hint.no_inline()
   object = @object_with_slot(source, slot)
-  @engine.set_link(object, slot, if target is some(handle) { @object(handle) } else { no_object })
+  @engine.set_link(
+    object,
+    source.version,
+    slot,
+    if target is some(handle) { @object(handle) } else { no_object },
+  )
 }
 
 // Returns the entry of the cluster that the object is in, or none if no summary covers it.
@@ -110,13 +146,8 @@ pub fn Collector.collect(edit self, roots: [Handle]) -> ignorable Report fails R
   })
 }
 
-fn Collector.add_values(edit self) {
-  hint.no_inline()
-  for _ in @values.size..@engine.graph.page_count() * pages.page_size { @values.push(none) }
-}
-
 inline fn Collector.handle(self, object: ObjectId) -> Handle {
-  Handle { object, generation: @engine.graph.generation(object) }
+  Handle { object, version: @engine.graph.version(object) }
 }
 
 inline fn Collector.object(self, handle: Handle) -> ObjectId fails Refusal {

@@ -27,11 +27,6 @@ pub inline fn Rows.get(self, column: Column, lane: Lane) -> u32 {
   if column.is_uniform() { column.code } else { @rows[column.code - first_row][lane] }
 }
 
-// Whether the lane has this number, which has to be at most max_number.
-pub inline fn Rows.has(self, column: Column, lane: Lane, number: u32) -> Bool {
-  column.code == number or (not column.is_uniform() and @get(column, lane) == number)
-}
-
 pub fn Rows.largest(self, column: Column) -> u32 {
   if column.is_uniform() { return column.code }
   var largest: u32 = 0

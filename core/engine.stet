@@ -2,7 +2,8 @@
 
 import hint
 import ./clusters { Cluster, Clusters, Status }
-import ./graph { Graph }
+import ./graph { Graph, Version }
+import ./link_pool { Block, most_in_small_object }
 import ./pages { Lanes, ObjectId, PageId }
 import ./options { Options }
 import ./pacer { Pacer }
@@ -11,11 +12,15 @@ import ./states { States }
 import ./summarizer
 import ./trace { Trace }
 
+// The large object that was last written to since the last collection. The barrier has seen it.
+data Container { object: ObjectId = pages.no_object, version: Version = 0, block: Block = Block {} }
+
 pub type Engine {
   options: Options,
   pub readonly graph: Graph = Graph.new(),
   notes: States = States.new(),
   clusters: Clusters = Clusters.new(),
+  container: Container = Container {},
   has_dissolved_cluster: Bool = false,
   tracer: Trace = Trace.new(),
   pacer: Pacer = Pacer.new(),
@@ -24,16 +29,51 @@ pub type Engine {
 
 pub fn Engine.new(options: Options) -> Engine { Engine { options } }
 
-pub inline fn Engine.allocate(edit self, slot_count: Size) -> ObjectId? {
-  tested claim if result is none { identical(self, old self) }
+// Prepares for one object, or returns false if there's no room. It passes on_open each page that
+// objects are about to go in.
+pub fn Engine.make_room(edit self, slot_count: Size, on_open: fn(PageId)) -> Bool {
+  tested claim result or identical(self, old self)
 
-  @graph.add(slot_count, (page, vacant) => @notes.open_page(page, vacant, @options))
+  @graph.make_room(slot_count, (page, vacant) => {
+    @notes.open_page(page, vacant, @options)
+    on_open(page)
+  })
 }
 
-// This is the write barrier. No link changes in any other way.
-pub inline fn Engine.set_link(edit self, object: ObjectId, slot: Int, target: ObjectId) {
-  before = @graph.set_link(object, slot, target)
-  if @notes.flags[object] != states.fresh and before != target { @note_write(object) }
+pub inline fn Engine.add(edit self, slot_count: Size) -> (ObjectId, Version) {
+  @graph.add(slot_count)
+}
+
+// Stores a link if that's quick and the write barrier would have nothing to do, which is so for
+// most writes while a scene is being built. The target has to exist.
+pub inline fn Engine.set_link_quickly(
+  edit self,
+  object: ObjectId,
+  version: Version,
+  slot: Int,
+  target: ObjectId,
+) -> Bool {
+  if object == @container.object and version == @container.version {
+    if not 0 <= slot < @container.block.size { return false }
+    _ = @graph.set_link(@container.block, slot, target)
+    return true
+  }
+
+  @graph.is_stamped(object, version) and @graph.set_new_link(object, slot, target)
+}
+
+// This is the write barrier. The object has to have the slot.
+pub inline fn Engine.set_link(
+  edit self,
+  object: ObjectId,
+  version: Version,
+  slot: Int,
+  target: ObjectId,
+) {
+  block = @graph.block(object)
+  if @graph.set_link(block, slot, target) == target { return }
+  if block.size > most_in_small_object { @container = Container { object, version, block } }
+  if @notes.flags[object] != states.fresh { @note_write(object) }
 }
 
 fn Engine.note_write(edit self, object: ObjectId) {
@@ -58,9 +98,10 @@ pub fn Engine.collect(edit self, roots: [ObjectId], on_free: fn(PageId, Lanes)) 
   tested claim @graph.objects() == (old @graph).reachable_from(roots)
 
   @collections += 1
-  objects_before = @graph.count
+  objects_before = @graph.count()
   clusters_before = @clusters.in_use.size
 
+  @container = Container {}
   @graph.close_pages()
   @release_dissolved()
   visits = @tracer.run(@graph, edit @notes, @clusters.table, edit @clusters.statuses, roots)
@@ -71,8 +112,8 @@ pub fn Engine.collect(edit self, roots: [ObjectId], on_free: fn(PageId, Lanes)) 
   newly_summarized = if should_search { @summarize() } else { 0 }
 
   Report {
-    survivors: @graph.count,
-    freed: objects_before - @graph.count,
+    survivors: @graph.count(),
+    freed: objects_before - @graph.count(),
     visits,
     clusters_accepted: @tracer.accepted.size,
     clusters_dissolved,

@@ -1,5 +1,11 @@
 fn Graph.add_one(edit self, slot_count: Size) -> ObjectId {
-  @add(slot_count, (_, _) => {}) else panic("there's room")
+  expect @has_room(slot_count) or @make_room(slot_count, (_, _) => {})
+  (object, version) = @add(slot_count)
+  expect @version(object) == version and @has(object, version)
+
+  // A handle from another collector mustn't find an id that's only been set aside.
+  if @has_room(slot_count) { expect not @has(object + 1, version + 1) }
+  object
 }
 
 fn Graph.free_one(edit self, object: ObjectId) {
@@ -11,36 +17,47 @@ fn Graph.free_one(edit self, object: ObjectId) {
 test "an id is retired before its generations start over" {
   var graph = Graph.new()
   slot_count = each(0, 100)
+  graph.free_one(graph.add_one(slot_count))
+  graph.pages[1].generations = Column.of(last_generation - 1)
   first = graph.add_one(slot_count)
   neighbors = List.filled_by(each(0, 2), _ => graph.add_one(slot_count))
-  graph.pages[1].generations = Column.of(last_generation - 1)
   for object in [first] + neighbors {
     graph.free_one(object)
-    expect page_of(graph.add_one(slot_count)) == 2
+    expect List.filled_by(300, _ => graph.add_one(slot_count)).all(added => page_of(added) > 1)
   }
 
-  expect not graph.has(first, each(0, 1, last_generation - 1, last_generation))
+  expect not graph.has(first, version_of(each(0, 1, last_generation - 1, last_generation), 0))
 }
 
 test "an empty page goes to objects of another size" {
   var graph = Graph.new()
   for slot_count in 0..=most_in_small_object { graph.free_one(graph.add_one(slot_count)) }
-  expect graph.page_count() == 2
+  expect graph.pages.size == 2
+}
+
+test "pages don't pile up when one object in each frame lasts" {
+  var graph = Graph.new()
+  for _ in 0..640 {
+    objects = List.filled_by(10, _ => graph.add_one(1))
+    for object in objects[1..] { graph.free_one(object) }
+  }
+
+  expect graph.count() == 640 and graph.pages.size <= 15
 }
 
 type Step = add(u8, u8) | free(u8, u8)
 
 test "objects start empty, never overlap, and are never found again" (steps: List<Step>) {
   // Each object links to itself in every slot.
-  var graph = Graph.new(), held = List<(ObjectId, Generation, Size)>(), freed = copy held
+  var graph = Graph.new(), held = List<(ObjectId, Version, Size)>(), freed = copy held
   for step in steps {
     match step {
       :add(count, size) => for _ in 0..count % 70 {
         slot_count = [0, 1, 2, 16, 17, 40][size % 6]
         object = graph.add_one(slot_count)
         expect graph.links(object) == List.filled(slot_count, no_object)
-        for slot in 0..slot_count { _ = graph.set_link(object, slot, object) }
-        held.push((object, graph.generation(object), slot_count))
+        for slot in 0..slot_count { _ = graph.set_link(graph.block(object), slot, object) }
+        held.push((object, graph.version(object), slot_count))
       }
       :free(count, pick) => for _ in 0..min(Int(count), held.size) {
         gone = held.remove(Int(pick) % held.size)
@@ -50,9 +67,9 @@ test "objects start empty, never overlap, and are never found again" (steps: Lis
     }
   }
 
-  expect graph.count == held.size
-  for (object, generation, _) in freed { expect not graph.has(object, generation) }
-  for (object, generation, slot_count) in held {
-    expect graph.has(object, generation) and graph.links(object) == List.filled(slot_count, object)
+  expect graph.count() == held.size
+  for (object, version, _) in freed { expect not graph.has(object, version) }
+  for (object, version, slot_count) in held {
+    expect graph.has(object, version) and graph.links(object) == List.filled(slot_count, object)
   }
 }

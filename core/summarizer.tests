@@ -12,10 +12,15 @@ fn summarized(links: [List<u32>], unstable: [Int], options: Options) -> Sample {
   var sample = Sample {}
   slot_count = links.map(targets => targets.size).max() else 0
   for at, targets in links {
-    added =
-      sample.graph.add(slot_count, (page, vacant) => sample.notes.open_page(page, vacant, options))
-    object = added else panic("there's room")
-    for slot, target in targets { _ = sample.graph.set_link(object, slot, first + target) }
+    expect sample.graph.make_room(
+      slot_count,
+      (page, vacant) => sample.notes.open_page(page, vacant, options),
+    )
+    (object, _) = sample.graph.add(slot_count)
+    for slot, target in targets {
+      _ = sample.graph.set_link(sample.graph.block(object), slot, first + target)
+    }
+
     if not unstable.has(at) { sample.notes.flags[object] = ready }
   }
 
