@@ -104,7 +104,7 @@ pub fn Engine.collect(edit self, roots: [ObjectId], on_free: fn(PageId, Lanes)) 
   @container = Container {}
   @graph.close_pages()
   @release_dissolved()
-  visits = @tracer.run(@graph, edit @notes, @clusters.table, edit @clusters.statuses, roots)
+  visits = @tracer.run(@graph, edit @notes, edit @clusters, roots)
   @sweep_clusters()
   clusters_dissolved = clusters_before - @clusters.in_use.size
   stable = @notes.sweep(edit @graph, on_free)
@@ -160,5 +160,12 @@ fn has_poor_entry(status: Status, cluster: Cluster, options: Options) -> Bool {
 }
 
 fn Engine.summarize(edit self) -> Size {
-  summarizer.summarize(@graph, edit @notes, edit @clusters, @tracer.reached, @options, @collections)
+  summarizer.summarize(
+    @graph,
+    edit @notes,
+    edit @clusters,
+    @tracer.reached(),
+    @options,
+    @collections,
+  )
 }

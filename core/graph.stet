@@ -304,6 +304,24 @@ pub inline fn Graph.slot_count(self, object: ObjectId) -> Size { @block(object).
 // An empty slot holds no_object.
 pub inline fn Graph.links(self, object: ObjectId) -> [ObjectId] { @pool.links(@block(object)) }
 
+// A walk takes this many objects at a time, and first asks for the links of the next batch.
+pub const batch_size = 32
+
+// The processor needs no help with objects whose ids are this close together on average.
+const near = 16
+
+pub inline fn is_scattered(batch: [ObjectId]) -> Bool {
+  (Int(batch[batch.size - 1]) - batch[0]).abs() >= near * batch.size
+}
+
+pub inline fn Graph.prefetch_links(self, batch: [ObjectId]) {
+  for object in batch {
+    block = @block(object)
+    @pool.slots.prefetch(block.start)
+    @pool.slots.prefetch(Int(block.start) + block.size - 1)
+  }
+}
+
 // Stores a link in one of a block's slots, and returns the link that was there.
 pub inline fn Graph.set_link(edit self, block: Block, slot: Int, target: ObjectId) -> ObjectId {
   replace(edit @pool.slots[Int(block.start) + slot], target)

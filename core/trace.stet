@@ -1,21 +1,27 @@
 // Finds all that the roots lead to. It accepts a whole cluster when it reaches the entry, and marks
 // other objects one by one.
 
-import ./clusters { Border, Cluster, Status }
-import ./graph { Graph }
+import hint
+import ./clusters { Border, Clusters }
+import ./graph { Graph, batch_size, is_scattered }
 import ./pages { ObjectId }
 import ./states { ClusterId, Flags, States, is_loose, marked }
 
 // The lists are kept from one collection to the next, for their memory.
 pub type Trace {
-  // Every object that was reached, in order.
-  pub readonly reached: List<ObjectId> = [],
+  // This has room for every object. Up to `tail`, it has those that were reached, in order.
+  queue: List<ObjectId> = [],
+  tail: Size = 0,
   pub readonly accepted: List<ClusterId> = [],
   // The members that were reached from the side, which is anywhere but their cluster's entry.
   from_side: List<ObjectId> = [],
+  // The members that have come out of the queue, and aren't in one of those two yet.
+  members: List<ObjectId> = [],
 }
 
 pub fn Trace.new() -> Trace { Trace {} }
+
+pub fn Trace.reached(self) -> [ObjectId] { @queue[..@tail] }
 
 // Afterward, an object is reachable exactly if it's marked or its cluster is accepted. Returns the
 // number of visits.
@@ -23,49 +29,40 @@ pub fn Trace.run(
   edit self,
   graph: Graph,
   edit notes: States,
-  clusters: [Cluster],
-  edit statuses: [Status],
+  edit clusters: Clusters,
   roots: [ObjectId],
 ) -> Size {
-  @reached.clear()
+  @queue.grow_to(graph.count(), pages.no_object)
+  @tail = 0
   @accepted.clear()
   @from_side.clear()
   @reach(edit notes.flags, roots)
 
-  var next_object = 0, next_cluster = 0, next_with_borders = 0, next_from_side = 0, side_visits = 0
+  var head = 0, next_cluster = 0, next_with_borders = 0, next_from_side = 0, side_visits = 0
   loop {
-    while next_object < @reached.size {
-      object = @reached[next_object]
-      next_object += 1
-      flags = notes.flags[object]
-      if is_loose(flags) {
-        @reach(edit notes.flags, graph.links(object))
-      } else if flags & states.entry == 0 {
-        @from_side.push(object)
-      } else {
-        id = notes.cluster_of(object)
-        statuses[id].is_accepted = true
-        @accepted.push(id)
-      }
+    if head < @tail {
+      @tail = visit(graph, edit notes.flags, edit @queue, head, @tail, edit @members)
+      head = @tail
+      @sort_members(notes, edit clusters)
     }
 
     if next_cluster < @accepted.size {
       id = @accepted[next_cluster]
-      if statuses[id].has_exits { @reach(edit notes.flags, clusters[id].exits) }
+      if clusters.statuses[id].has_exits { @reach(edit notes.flags, clusters.table[id].exits) }
       next_cluster += 1
     } else if next_with_borders < @accepted.size {
       // By now, every neighbor that can be accepted without a visit has been.
       id = @accepted[next_with_borders]
       next_with_borders += 1
-      if not statuses[id].has_exits { continue }
-      for border in clusters[id].borders {
-        if not can_skip(border, clusters, statuses) { @reach(edit notes.flags, border.exits) }
+      if not clusters.statuses[id].has_exits { continue }
+      for border in clusters.table[id].borders {
+        if not can_skip(border, clusters) { @reach(edit notes.flags, border.exits) }
       }
-    } else if next_from_side < @from_side.size {
+    } else if next_from_side < @from_side.size and not @has_accepted_all(clusters) {
       // These come last, since any other work may still reach the entry and save the visit.
       member = @from_side[next_from_side]
       next_from_side += 1
-      edit status = statuses[notes.cluster_of(member)]
+      edit status = clusters.statuses[notes.cluster_of(member)]
       if status.is_accepted { continue }
       status.side_visits += 1
       side_visits += 1
@@ -75,24 +72,106 @@ pub fn Trace.run(
     }
   }
 
-  // No sweep looks at an accepted cluster's members, so none would clear these marks.
-  for id in @accepted { notes.flags[statuses[id].entry] = states.entry }
-  for member in @from_side {
-    if statuses[notes.cluster_of(member)].is_accepted { notes.flags[member] = states.member }
+  @unmark_accepted(edit notes, clusters)
+  @tail - @from_side.size + side_visits
+}
+
+// Works through the queue until it's empty, and returns its new tail. This is the hot loop, so it
+// takes plain slices, and only sets members aside.
+fn visit(
+  graph: Graph,
+  edit flags: [Flags],
+  edit queue: [ObjectId],
+  first: Size,
+  first_tail: Size,
+  edit members: List<ObjectId>,
+) -> Size {
+  hint.no_inline()
+  var head: Int = first, tail: Int = first_tail
+  while head < tail {
+    end = min(head + batch_size, tail)
+    if tail - end >= batch_size { prefetch(graph, flags, queue[end..tail]) }
+    for at in head..end {
+      object = queue[at]
+      if is_loose(flags[object]) {
+        tail = mark(graph.links(object), edit flags, edit queue, tail)
+      } else {
+        members.push(object)
+      }
+    }
+
+    head = end
   }
 
-  @reached.size - @from_side.size + side_visits
+  tail
 }
 
-fn can_skip(border: Border, clusters: [Cluster], statuses: [Status]) -> Bool {
-  statuses[border.neighbor].is_accepted
-    and clusters[border.neighbor].summarized_at == border.neighbor_summarized_at
+// Asks for the next batch's links if those are scattered, or for its targets' flags if the last
+// targets were, as a selection's are.
+fn prefetch(graph: Graph, flags: [Flags], pending: [ObjectId]) {
+  hint.no_inline()
+  batch = pending[..batch_size]
+  if not is_loose(flags[batch[0]]) { return }
+  if is_scattered(batch) {
+    graph.prefetch_links(batch)
+  } else if is_scattered(pending.last_items(batch_size)) {
+    for object in batch {
+      if graph.links(object).first() is some(target) { flags.prefetch(target) }
+    }
+  }
 }
 
-inline fn Trace.reach(edit self, edit flags: [Flags], targets: [ObjectId]) {
+// Adds the targets that aren't marked yet to the queue, and returns its new tail.
+inline fn mark(
+  targets: [ObjectId],
+  edit flags: [Flags],
+  edit queue: [ObjectId],
+  first_tail: Int,
+) -> Int {
+  var tail = first_tail
   for target in targets {
     if flags[target] & marked != 0 { continue }
     flags[target] |= marked
-    @reached.push(target)
+    queue[tail] = target
+    tail += 1
   }
+
+  tail
+}
+
+inline fn Trace.reach(edit self, edit flags: [Flags], targets: [ObjectId]) {
+  @tail = mark(targets, edit flags, edit @queue, @tail)
+}
+
+inline fn Trace.sort_members(edit self, notes: States, edit clusters: Clusters) {
+  for member in @members {
+    if notes.flags[member] & states.entry == 0 {
+      @from_side.push(member)
+    } else {
+      id = notes.cluster_of(member)
+      clusters.statuses[id].is_accepted = true
+      @accepted.push(id)
+    }
+  }
+
+  @members.clear()
+}
+
+fn Trace.has_accepted_all(self, clusters: Clusters) -> Bool {
+  @accepted.size == clusters.in_use.size
+}
+
+// No sweep looks at an accepted cluster's members, so none would clear their marks.
+fn Trace.unmark_accepted(self, edit notes: States, clusters: Clusters) {
+  for id in @accepted { notes.flags[clusters.statuses[id].entry] = states.entry }
+  for member in @from_side {
+    if @has_accepted_all(clusters) or clusters.statuses[notes.cluster_of(member)].is_accepted {
+      notes.flags[member] = states.member
+    }
+  }
+}
+
+fn can_skip(border: Border, clusters: Clusters) -> Bool {
+  clusters.statuses[border.neighbor].is_accepted
+    and clusters.table[border.neighbor].summarized_at == border.neighbor_summarized_at
 }
