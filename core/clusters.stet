@@ -17,13 +17,18 @@ pub data Cluster {
   summarized_at: Int,
 }
 
-// Exits that all lead into the middle of one neighbor, as thousands do in a crystal. A trace that
-// has accepted the neighbor can skip them all.
+// Exits that led into the middle of one neighbor when they were recorded, as thousands do in a
+// crystal. A trace that has accepted the neighbor can skip all but the others.
 pub data Border {
   neighbor: ClusterId,
   // This tells the neighbor from any cluster that has its id later.
   neighbor_summarized_at: Int,
   exits: List<ObjectId>,
+  // Once the first neighbor has been replaced, those of the exits that aren't in the new one's
+  // middle.
+  others: List<ObjectId> = [],
+  // Whether they include its entry, so that following them is sure to accept it.
+  has_entry: Bool = false,
 }
 
 pub fn Cluster.all_exits(self) -> List<ObjectId> {
@@ -115,6 +120,29 @@ fn Clusters.take_borders(self, edit exits: List<ObjectId>, notes: States) -> Lis
 
 fn entered_from_side(target: ObjectId, notes: States) -> ClusterId {
   if notes.flags[target] == states.member { notes.cluster_of(target) } else { no_cluster }
+}
+
+// Whether the border's neighbor is still there, unchanged.
+pub fn Clusters.has_neighbor(self, border: Border) -> Bool {
+  @table[border.neighbor].summarized_at == border.neighbor_summarized_at
+}
+
+// Gives each border that has lost its neighbor the cluster that has taken its place, if any has.
+pub fn Clusters.replace_neighbors(edit self, notes: States) {
+  for id in @in_use {
+    if not @statuses[id].has_exits { continue }
+    for at in 0..@table[id].borders.size {
+      if @has_neighbor(@table[id].borders[at]) { continue }
+      inside = @table[id].borders[at].exits.first_where(exit => notes.flags[exit] == states.member)
+      neighbor = notes.cluster_of(inside else continue)
+      summarized_at = @table[neighbor].summarized_at
+      edit border = @table[id].borders[at]
+      border.neighbor = neighbor
+      border.neighbor_summarized_at = summarized_at
+      border.others = border.exits.filter(exit => entered_from_side(exit, notes) != neighbor)
+      border.has_entry = border.others.has(@statuses[neighbor].entry)
+    }
+  }
 }
 
 // Removes each cluster for which should_remove returns true. It may also edit the status.

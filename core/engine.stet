@@ -160,7 +160,7 @@ fn has_poor_entry(status: Status, cluster: Cluster, options: Options) -> Bool {
 }
 
 fn Engine.summarize(edit self) -> Size {
-  summarizer.summarize(
+  joined = summarizer.summarize(
     @graph,
     edit @notes,
     edit @clusters,
@@ -168,4 +168,6 @@ fn Engine.summarize(edit self) -> Size {
     @options,
     @collections,
   )
+  if joined > 0 { @clusters.replace_neighbors(@notes) }
+  joined
 }

@@ -56,7 +56,10 @@ pub fn Trace.run(
       next_with_borders += 1
       if not clusters.statuses[id].has_exits { continue }
       for border in clusters.table[id].borders {
-        if not can_skip(border, clusters) { @reach(edit notes.flags, border.exits) }
+        @reach(
+          edit notes.flags,
+          if can_skip(border, clusters) { border.others[..] } else { border.exits[..] },
+        )
       }
     } else if next_from_side < @from_side.size and not @has_accepted_all(clusters) {
       // These come last, since any other work may still reach the entry and save the visit.
@@ -172,6 +175,6 @@ fn Trace.unmark_accepted(self, edit notes: States, clusters: Clusters) {
 }
 
 fn can_skip(border: Border, clusters: Clusters) -> Bool {
-  clusters.statuses[border.neighbor].is_accepted
-    and clusters.table[border.neighbor].summarized_at == border.neighbor_summarized_at
+  (clusters.statuses[border.neighbor].is_accepted or border.has_entry)
+    and clusters.has_neighbor(border)
 }

@@ -145,3 +145,14 @@ test "a cluster that takes a neighbor's place doesn't stand in for it" {
   roots = [first[0], chain(edit heap, 20)[0]]
   for _ in 0..8 { expect heap.collect(roots).survivors == 50 }
 }
+
+test "what only a border leads to survives when its neighbor is replaced" {
+  var heap = Collector<Int>.new()
+  (first, second) = neighbors(edit heap)
+
+  // Each write cuts the second chain, and leaves the piece after it with no other way in.
+  for at in [13, 9, 18] {
+    heap.set_link(second[at], 0, none)
+    for _ in 0..20 { expect heap.collect([first[0], second[0]]).survivors == 40 }
+  }
+}
