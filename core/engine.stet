@@ -109,7 +109,7 @@ pub fn Engine.collect(edit self, roots: [ObjectId], on_free: fn(PageId, Lanes)) 
   clusters_dissolved = clusters_before - @clusters.in_use.size
   stable = @notes.sweep(edit @graph, on_free)
   should_search = @pacer.should_search(stable.newly, stable.all, @collections)
-  newly_summarized = if should_search { @summarize() } else { 0 }
+  newly_summarized = if should_search { @summarize(stable.all) } else { 0 }
 
   Report {
     survivors: @graph.count(),
@@ -159,12 +159,13 @@ fn has_poor_entry(status: Status, cluster: Cluster, options: Options) -> Bool {
   status.side_visits >= options.min_size and status.side_visits > cluster.members.size() / 8
 }
 
-fn Engine.summarize(edit self) -> Size {
+fn Engine.summarize(edit self, stable: Size) -> Size {
   joined = summarizer.summarize(
     @graph,
     edit @notes,
     edit @clusters,
-    @tracer.reached(),
+    edit @tracer.reached(),
+    stable,
     @options,
     @collections,
   )

@@ -314,7 +314,9 @@ pub inline fn is_scattered(batch: [ObjectId]) -> Bool {
   (Int(batch[batch.size - 1]) - batch[0]).abs() >= near * batch.size
 }
 
-pub inline fn Graph.prefetch_links(self, batch: [ObjectId]) {
+pub fn Graph.prefetch_links(self, batch: [ObjectId]) {
+  hint.no_inline()
+  if not is_scattered(batch) { return }
   for object in batch {
     block = @block(object)
     @pool.slots.prefetch(block.start)

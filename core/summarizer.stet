@@ -11,24 +11,28 @@ import ./tree { Tree }
 // to any of them would dissolve it, and a few visits aren't worth that risk.
 const members_per_stray = 64
 
-// Puts ready objects in clusters, and returns how many. `visited` has every loose object, in the
-// order that the trace reached them, and `now` is the number of this collection.
+// Puts ready objects in clusters, and returns how many. `reached` has all `stable` of them, in the
+// order that the trace came to them, and is used up. `now` is the number of this collection.
 pub fn summarize(
   graph: Graph,
   edit notes: States,
   edit clusters: Clusters,
-  visited: [ObjectId],
+  edit reached: [ObjectId],
+  stable: Size,
   options: Options,
   now: Int,
 ) -> Size {
   var found = List<(ClusterId, List<ObjectId>)>()
 
   // In the trace's order, so that the next trace comes to each new cluster by its entry.
-  var strays = form_clusters(graph, edit notes, edit clusters, edit found, visited, options, now)
+  var leftovers =
+    form_clusters(graph, edit notes, edit clusters, edit found, edit reached, stable, options, now)
 
   // Objects that only link to earlier ones have all been left over, but group well backward.
-  strays.reverse()
-  strays = form_clusters(graph, edit notes, edit clusters, edit found, strays, options, now)
+  leftovers.reverse()
+  count = leftovers.size
+  strays =
+    form_clusters(graph, edit notes, edit clusters, edit found, edit leftovers, count, options, now)
 
   var joined: Size = 0
   for (id, exits) in take found {
@@ -55,28 +59,69 @@ fn form_clusters(
   edit notes: States,
   edit clusters: Clusters,
   edit found: List<(ClusterId, List<ObjectId>)>,
-  seeds: [ObjectId],
+  edit seeds: [ObjectId],
+  stable: Size,
   options: Options,
   now: Int,
 ) -> List<ObjectId> {
-  var tree = Tree.new(), scratch = List<u32>(), strays = List<ObjectId>()
-  for seed in seeds {
+  var tree = Tree.new(stable), strays = List<ObjectId>(), unclaimed: Int = stable, tried = 0
+  while unclaimed > 0 {
+    seed = seeds[tried]
+    tried += 1
     if notes.flags[seed] != ready { continue }
     tree.grow(graph, edit notes.flags, seed)
-    tree.cut(notes, options)
-    tree.each_part(edit scratch, part => {
-      if part.size < options.min_size {
-        strays.extend(part)
-      } else {
-        id = clusters.add(part, edit notes, now)
-        found.push((id, find_exits(graph, edit notes, part, id)))
-      }
+    unclaimed -= tree.size
+    if tree.size <= options.target_size {
+      place(tree.all(), graph, edit notes, edit clusters, edit found, edit strays, options, now)
+      continue
+    }
+
+    // The seeds that are done with are the tree's scratch space.
+    if tried < tree.size {
+      tried = keep_unclaimed(edit seeds, tried, unclaimed, notes.flags)
+    }
+
+    tree.cut(notes, options, edit seeds[..tried])
+    tree.each_part(edit seeds[..tried], part => {
+      place(part, graph, edit notes, edit clusters, edit found, edit strays, options, now)
     })
   }
 
   // Strays stayed claimed until now, so that no object's links were read twice.
   notes.clear(marked, strays)
   strays
+}
+
+// Moves the seeds that are still unclaimed to the end, and returns where they start.
+fn keep_unclaimed(edit seeds: [ObjectId], tried: Int, unclaimed: Int, flags: [Flags]) -> Int {
+  var start = seeds.size
+  for at in reverse tried..seeds.size {
+    if seeds.size - start == unclaimed { break }
+    if flags[seeds[at]] == ready {
+      start -= 1
+      seeds[start] = seeds[at]
+    }
+  }
+
+  start
+}
+
+inline fn place(
+  part: [ObjectId],
+  graph: Graph,
+  edit notes: States,
+  edit clusters: Clusters,
+  edit found: List<(ClusterId, List<ObjectId>)>,
+  edit strays: List<ObjectId>,
+  options: Options,
+  now: Int,
+) {
+  if part.size < options.min_size {
+    strays.extend(part)
+  } else {
+    id = clusters.add(part, edit notes, now)
+    found.push((id, find_exits(graph, edit notes, part, id)))
+  }
 }
 
 fn find_exits(

@@ -24,8 +24,17 @@ fn summarized(links: [List<u32>], unstable: [Int], options: Options) -> Sample {
     if not unstable.has(at) { sample.notes.flags[object] = ready }
   }
 
-  reached = List.filled_by(links.size, at => first + u32(at))
-  _ = summarize(sample.graph, edit sample.notes, edit sample.clusters, reached, options, now: 0)
+  stable = sample.notes.flags.count(flags => flags == ready)
+  var reached = List.filled_by(links.size, at => first + u32(at))
+  _ = summarize(
+    sample.graph,
+    edit sample.notes,
+    edit sample.clusters,
+    edit reached,
+    stable,
+    options,
+    now: 0,
+  )
   sample
 }
 

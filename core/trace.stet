@@ -21,7 +21,7 @@ pub type Trace {
 
 pub fn Trace.new() -> Trace { Trace {} }
 
-pub fn Trace.reached(self) -> [ObjectId] { @queue[..@tail] }
+pub fn Trace.reached(self) -> edit [ObjectId] { @queue[..@tail] }
 
 // Afterward, an object is reachable exactly if it's marked or its cluster is accepted. Returns the
 // number of visits.

@@ -1,67 +1,103 @@
 // A spanning tree of the ready objects that one seed leads to, and where to cut it into clusters.
 // Any part of the tree is fully reachable from its top, so any cut gives sound clusters.
 
-import ./backoff
-import ./graph { Graph }
+import hint
+import ./backoff { Strikes }
+import ./graph { Graph, batch_size }
+import ./options { Options }
 import ./pages { ObjectId }
 import ./states { Flags, States, marked, ready }
-import ./options { Options }
 
 // A branch with less than this share of the target size stays with its parent, even if that makes
 // the parent too large. One cluster is much quicker to accept than a million tiny ones.
 const smallest_branch_share = 64
 
-data Node {
-  object: ObjectId,
-  // The nodes are in breadth-first order, so a node's children follow those of the node before it.
-  children_end: u32 = 0,
-  // How many nodes hang from this one and haven't been cut off, counting itself.
-  size: u32 = 1,
-  is_cut_off: Bool = false,
+// A node is a position in breadth-first order. So the children of nodes that follow each other
+// follow each other too, and a part of the tree is a few spans for each of its levels.
+data Span { start: u32, end: u32 }
+
+pub type Tree {
+  // These have room for every ready object. A node's children start at its item of first_children,
+  // and end at the next one.
+  objects: List<ObjectId>,
+  first_children: List<u32>,
+  pub readonly size: Size = 0,
+  // The nodes that were cut off from their parents, in order.
+  cuts: List<u32> = [],
+  spans: List<Span> = [],
 }
 
-pub type Tree { nodes: List<Node> = [] }
+pub fn Tree.new(room: Size) -> Tree {
+  Tree { objects: List.filled(room, 0), first_children: List.filled(room + 1, 0) }
+}
 
-pub fn Tree.new() -> Tree { Tree {} }
+pub fn Tree.all(self) -> [ObjectId] { @objects[..@size] }
 
-// Claims the seed and all the unclaimed objects that it leads to, by marking them. Going breadth
-// first keeps a container and its items together, which leaves few exits.
+// Claims the seed and all the ready objects that it leads to, by marking them. Going breadth first
+// keeps a container and its items together, which leaves few exits.
 pub fn Tree.grow(edit self, graph: Graph, edit flags: [Flags], seed: ObjectId) {
-  @nodes.clear()
-  @nodes.push(Node { object: seed })
-  flags[seed] |= marked
-  var next = 0
-  while next < @nodes.size {
-    for target in graph.links(@nodes[next].object) {
-      if flags[target] != ready { continue }
-      flags[target] |= marked
-      @nodes.push(Node { object: target })
-    }
-
-    @nodes[next].children_end = u32(@nodes.size)
-    next += 1
-  }
+  flags[seed] = ready | marked
+  @objects[0] = seed
+  @size = claim_from_top(graph, edit flags, edit @objects, edit @first_children)
 }
 
-// Works up from the leaves, and cuts the branches off any node that has too much hanging from it.
-pub fn Tree.cut(edit self, notes: States, options: Options) {
-  if @nodes.size <= options.target_size { return }
-  for parent in reverse 0..@nodes.size {
-    (first, end) = @children(parent)
-    var size = 1 + @nodes[first..end].sum(child => child.size)
-    if size > options.target_size {
-      for edit child in @nodes[first..end] {
-        child.is_cut_off = child.size >= smallest_branch(notes.strikes(child.object), options)
-        if child.is_cut_off { size -= child.size }
+fn claim_from_top(
+  graph: Graph,
+  edit flags: [Flags],
+  edit objects: [ObjectId],
+  edit first_children: [u32],
+) -> Size {
+  hint.no_inline()
+  var head = 0, tail = 1
+  while head < tail {
+    end = min(head + batch_size, tail)
+    if tail - end >= batch_size { graph.prefetch_links(objects[end..end + batch_size]) }
+    for node in head..end {
+      first_children[node] = u32(tail)
+      for target in graph.links(objects[node]) {
+        if flags[target] != ready { continue }
+        flags[target] = ready | marked
+        objects[tail] = target
+        tail += 1
       }
     }
 
-    @nodes[parent].size = u32(size)
+    head = end
   }
+
+  first_children[tail] = u32(tail)
+  tail
+}
+
+// Works up from the leaves, and cuts the branches off any node that has too much hanging from it.
+// It needs a number of scratch space for each node.
+pub fn Tree.cut(edit self, notes: States, options: Options, edit sums: [u32]) {
+  // A node's size is how many nodes hang from it and haven't been cut off, counting itself. Its sum
+  // adds up the sizes of all the later nodes. Only differences are used, so a sum may wrap.
+  var sum: u32 = 0
+  @cuts.clear()
+  for node in reverse 0..@size {
+    sums[node] = sum
+    (first, end) = (Int(@first_children[node]), Int(@first_children[node + 1]))
+    var size = 1 + (sums[first - 1] -% sums[end - 1])
+    if size > options.target_size {
+      for child in reverse first..end {
+        branch = sums[child - 1] -% sums[child]
+        if branch >= smallest_branch(notes.strikes(@objects[child]), options) {
+          @cuts.push(u32(child))
+          size -= branch
+        }
+      }
+    }
+
+    sum = sum +% size
+  }
+
+  @cuts.reverse()
 }
 
 // Once waiting longer can't protect a large cluster from writes, small ones are the better bet.
-fn smallest_branch(strikes: backoff.Strikes, options: Options) -> Int {
+inline fn smallest_branch(strikes: Strikes, options: Options) -> Int {
   is_restless = strikes > 1 and backoff.wait_for(options, strikes) == options.longest_wait
   if is_restless {
     options.min_size
@@ -70,32 +106,42 @@ fn smallest_branch(strikes: backoff.Strikes, options: Options) -> Int {
   }
 }
 
-// Passes each part of the tree to visit, with its top first. The part list is only scratch space.
-pub fn Tree.each_part(self, edit part: List<u32>, visit: fn([ObjectId])) {
-  for top, node in @nodes {
-    if top > 0 and not node.is_cut_off { continue }
-
-    // Each item is a node's position until its children have been added, and then its object.
-    part.clear()
-    part.push(u32(top))
-    var next = 0
-    while next < part.size {
-      (first, end) = @children(part[next])
-      for child in first..end {
-        if not @nodes[child].is_cut_off { part.push(u32(child)) }
-      }
-
-      part[next] = @nodes[part[next]].object
-      next += 1
-    }
-
-    visit(part)
+// After a cut, passes each part to visit, in breadth-first order. It needs the same scratch space.
+pub fn Tree.each_part(edit self, edit scratch: [ObjectId], visit: fn([ObjectId])) {
+  for number in 0..=@cuts.size {
+    size = @copy_part(if number == 0 { 0 } else { @cuts[number - 1] }, number, edit scratch)
+    visit(scratch[..size])
   }
 }
 
-fn Tree.children(self, parent: Int) -> (Int, Int) {
-  (
-    if parent == 0 { 1 } else { Int(@nodes[parent - 1].children_end) },
-    Int(@nodes[parent].children_end),
-  )
+// `first_cut` is the position in `cuts` of the first one after the top. Returns the part's size.
+fn Tree.copy_part(edit self, top: u32, first_cut: Int, edit part: [ObjectId]) -> Size {
+  @spans.clear()
+  @spans.push(Span { start: top, end: top + 1 })
+  var size = 0, next_span = 0, next_cut = first_cut
+  while next_span < @spans.size {
+    span = @spans[next_span]
+    next_span += 1
+    for object in @objects[span.start..span.end] {
+      part[size] = object
+      size += 1
+    }
+
+    var start = @first_children[span.start]
+    end = @first_children[span.end]
+    if start == end { continue }
+    if next_cut < @cuts.size and @cuts[next_cut] < start {
+      next_cut += @cuts[next_cut..].partition_point(cut => cut < start)
+    }
+
+    while next_cut < @cuts.size and @cuts[next_cut] < end {
+      if start < @cuts[next_cut] { @spans.push(Span { start, end: @cuts[next_cut] }) }
+      start = @cuts[next_cut] + 1
+      next_cut += 1
+    }
+
+    if start < end { @spans.push(Span { start, end }) }
+  }
+
+  size
 }
