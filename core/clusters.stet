@@ -1,6 +1,6 @@
 // The clusters that exist, and their summaries.
 
-import ./pages { ObjectId }
+import ./pages { ObjectId, no_object }
 import ./states { ClusterId, Members, States, no_cluster }
 
 // Fewer exits than this are as quick to follow as a border is to check.
@@ -53,11 +53,14 @@ pub type Clusters {
   pub statuses: List<Status> = [],
   pub readonly in_use: List<ClusterId> = [],
   vacant: List<ClusterId> = [],
+  // Scratch space for record, by ClusterId. It's left full of zeros.
+  tallies: List<u32> = [],
 }
 
 pub fn Clusters.new() -> Clusters { Clusters {} }
 
-// Makes a cluster of ready objects, whose entry is the first. It has no summary yet.
+// Makes a cluster of ready objects, whose entry is the first. It leaves them listed, and has no
+// summary yet.
 pub fn Clusters.add(edit self, members: [ObjectId], edit notes: States, now: Int) -> ClusterId {
   cluster = Cluster { summarized_at: now }
   status = Status { entry: members[0] }
@@ -65,6 +68,7 @@ pub fn Clusters.add(edit self, members: [ObjectId], edit notes: States, now: Int
   if id == @table.size {
     @table.push(cluster)
     @statuses.push(status)
+    @tallies.push(0)
   } else {
     @table[id] = cluster
     @statuses[id] = status
@@ -72,53 +76,76 @@ pub fn Clusters.add(edit self, members: [ObjectId], edit notes: States, now: Int
 
   @in_use.push(id)
   notes.join(members, id, edit @table[id].members)
-  notes.flags[members[0]] = states.entry
+  notes.flags[members[0]] = states.entry | states.listed
   id
 }
 
-// Records a cluster's summary, along with any members that it has just taken in.
+pub fn Clusters.add_members(edit self, id: ClusterId, added: [ObjectId], edit notes: States) {
+  notes.join(added, id, edit @table[id].members)
+}
+
+// Records a cluster's summary.
 pub fn Clusters.record(
   edit self,
   id: ClusterId,
-  added: [ObjectId],
   take exits: List<ObjectId>,
-  edit notes: States,
+  notes: States,
   now: Int,
 ) {
   @statuses[id].has_exits = not exits.is_empty()
-  notes.join(added, id, edit @table[id].members)
-  borders = @take_borders(edit exits, notes)
+  var borders = List<Border>()
+  if exits.size >= smallest_border { (exits, borders) = @sort_exits(exits, notes) }
   edit cluster = @table[id]
   cluster.exits = exits
   cluster.borders = borders
   cluster.summarized_at = now
 }
 
-// Moves the exits that belong in borders out of the list. One that leads to an entry stays.
-fn Clusters.take_borders(self, edit exits: List<ObjectId>, notes: States) -> List<Border> {
-  var borders = List<Border>()
-  if exits.size < smallest_border { return borders }
+// Groups exits by the neighbor whose middle they lead into, and makes a border of each large group.
+// Returns the rest too, with those that lead into no middle last.
+fn Clusters.sort_exits(
+  edit self,
+  exits: [ObjectId],
+  notes: States,
+) -> (List<ObjectId>, List<Border>) {
+  entered = exits.map(exit => entered_from_side(exit, notes))
+  var neighbors = List<ClusterId>()
+  for neighbor in entered {
+    if neighbor == no_cluster { continue }
+    if @tallies[neighbor] == 0 { neighbors.push(neighbor) }
+    @tallies[neighbor] += 1
+  }
 
-  var by_neighbor = exits.take().map(exit => (entered_from_side(exit, notes), exit))
-  by_neighbor.sort_by_int(pair => Int(pair.0))
-  for run in by_neighbor.chunks_by(pair => pair.0) {
-    neighbor = run[0].0
-    targets = run.map(pair => pair.1)
-    if neighbor == no_cluster or run.size < smallest_border {
-      exits.append(targets)
+  // Each tally becomes the position of its group, and moves on as the group is filled in.
+  neighbors.sort()
+  var last: u32 = 0, sorted = List.filled(exits.size, no_object)
+  for neighbor in neighbors {
+    (@tallies[neighbor], last) = (last, last + @tallies[neighbor])
+  }
+
+  for at, neighbor in entered {
+    edit position = if neighbor == no_cluster { last } else { @tallies[neighbor] }
+    sorted[position] = exits[at]
+    position += 1
+  }
+
+  var rest = List<ObjectId>(), borders = List<Border>(), start = 0
+  for neighbor in neighbors {
+    group = sorted[start..replace(edit @tallies[neighbor], 0)]
+    start += group.size
+    if group.size < smallest_border {
+      rest.extend(group)
     } else {
-      borders.push(Border {
-        neighbor,
-        neighbor_summarized_at: @table[neighbor].summarized_at,
-        exits: targets,
-      })
+      summarized_at = @table[neighbor].summarized_at
+      borders.push(Border { neighbor, neighbor_summarized_at: summarized_at, exits: copy group })
     }
   }
 
-  borders
+  rest.extend(sorted[start..])
+  (rest, borders)
 }
 
-fn entered_from_side(target: ObjectId, notes: States) -> ClusterId {
+inline fn entered_from_side(target: ObjectId, notes: States) -> ClusterId {
   if notes.flags[target] == states.member { notes.cluster_of(target) } else { no_cluster }
 }
 

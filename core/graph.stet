@@ -304,6 +304,12 @@ pub inline fn Graph.slot_count(self, object: ObjectId) -> Size { @block(object).
 // An empty slot holds no_object.
 pub inline fn Graph.links(self, object: ObjectId) -> [ObjectId] { @pool.links(@block(object)) }
 
+// All the slots of a page of small objects, or none if they're large.
+pub inline fn Graph.page_links(self, page: PageId) -> [ObjectId]? {
+  Layout { start, class, .. } = @layouts[page]
+  if class == large { none } else { @pool.links(Block { start, size: u32(class) * page_size }) }
+}
+
 // A walk takes this many objects at a time, and first asks for the links of the next batch.
 pub const batch_size = 32
 

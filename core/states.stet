@@ -1,6 +1,7 @@
 // What the collector notes about each object. A trace reads only a byte of flags. The rest is kept
 // by page, so that sweeping or dissolving mostly deals with 64 objects at a time.
 
+import hint
 import masks
 import ./backoff { Strikes }
 import ./column { Column, Rows }
@@ -24,7 +25,7 @@ pub type Flags = u8
 // empty slot needs no test of its own.
 pub const marked: Flags = 1
 
-// A second mark, for the exits of the cluster that's being summarized.
+// A second mark, for the members and the exits of the cluster that's being summarized.
 pub const listed: Flags = 32
 
 // Loose, and allocated or written since the last collection. A vacant id has this state too.
@@ -106,31 +107,43 @@ pub fn States.restart_wait(edit self, object: ObjectId, options: Options) {
   })
 }
 
-// Puts ready objects in a cluster, and clears their marks.
+// Puts claimed objects in a cluster. They're left listed, and with no other mark.
 pub fn States.join(edit self, objects: [ObjectId], id: ClusterId, edit members: Members) {
-  for object in objects {
-    edit joining = @notes[page_of(object)].joining
-    if joining == 0 { @joining_pages.push(page_of(object)) }
-    joining |= bit_of(object)
-  }
-
+  gather(objects, edit @notes, edit @joining_pages)
   for page in @joining_pages {
     edit notes = @notes[page]
     lanes = replace(edit notes.joining, 0)
     if lanes == all_lanes {
       @rows.reset(edit notes.clusters, id)
-      @flags.chunk(page, page_size).fill(member)
+      @flags.chunk(page, page_size).fill(member | listed)
       members.whole_pages.push(page)
     } else {
       @rows.update(edit notes.clusters, lanes, kept: ~lanes, _ => id)
       each_lane(lanes, lane => {
-        @flags[first_of(page) + lane] = member
+        @flags[first_of(page) + lane] = member | listed
         members.others.push(u32(first_of(page) + lane))
       })
     }
   }
 
   @joining_pages.clear()
+}
+
+fn gather(objects: [ObjectId], edit notes: [PageNotes], edit touched: List<PageId>) {
+  hint.no_inline()
+  for object in objects {
+    edit joining = notes[page_of(object)].joining
+    if joining == 0 { touched.push(page_of(object)) }
+    joining |= bit_of(object)
+  }
+}
+
+pub fn States.unlist(edit self, members: Members) {
+  for page in members.whole_pages {
+    for edit flags in @flags.chunk(page, page_size) { flags &= ~listed }
+  }
+
+  @clear(listed, members.others)
 }
 
 // Makes the members loose, as their cluster is dissolved at the given age. They keep their marks.

@@ -1,10 +1,11 @@
 // Gathers stable objects into clusters, and records the links that leave each.
 
+import hint
 import ./clusters { Cluster, Clusters }
-import ./graph { Graph }
+import ./graph { Graph, batch_size }
 import ./pages { ObjectId, no_object }
 import ./options { Options }
-import ./states { ClusterId, Flags, States, listed, marked, ready }
+import ./states { ClusterId, Flags, Members, States, listed, marked, ready }
 import ./tree { Tree }
 
 // A cluster only takes in stray objects if it links to at least one for this many members. A write
@@ -36,7 +37,7 @@ pub fn summarize(
 
   var joined: Size = 0
   for (id, exits) in take found {
-    clusters.record(id, added: [], exits, edit notes, now)
+    clusters.record(id, exits, notes, now)
     joined += clusters.table[id].members.size()
   }
 
@@ -120,22 +121,45 @@ inline fn place(
     strays.extend(part)
   } else {
     id = clusters.add(part, edit notes, now)
-    found.push((id, find_exits(graph, edit notes, part, id)))
+    members = clusters.table[id].members
+    var exits = List<ObjectId>()
+    if not is_plainly_closed(graph, notes.flags, members) {
+      exits = list_exits(graph, edit notes.flags, part)
+    }
+
+    notes.unlist(members)
+    notes.clear(listed, exits)
+    found.push((id, exits))
   }
 }
 
-fn find_exits(
-  graph: Graph,
-  edit notes: States,
-  members: [ObjectId],
-  id: ClusterId,
-) -> List<ObjectId> {
+// A quick test for a cluster with no exits, which reads whole pages straight through.
+fn is_plainly_closed(graph: Graph, flags: [Flags], members: Members) -> Bool {
+  not members.whole_pages.is_empty()
+    and members.whole_pages.all(
+      page => graph.page_links(page) is some(links) and are_listed(links, flags)
+    )
+    and members.others.all(member => are_listed(graph.links(member), flags))
+}
+
+inline fn are_listed(targets: [ObjectId], flags: [Flags]) -> Bool {
+  var common = listed
+  for target in targets { common &= flags[target] }
+  common != 0
+}
+
+// Lists the members' targets that aren't listed yet, and returns those.
+fn list_exits(graph: Graph, edit flags: [Flags], members: [ObjectId]) -> List<ObjectId> {
+  hint.no_inline()
   var exits = List<ObjectId>()
-  for member in members {
-    for target in graph.links(member) { add_exit(edit notes, target, id, edit exits) }
+  for start in 0..members.size by batch_size {
+    end = min(start + batch_size, members.size)
+    if members.size - end >= batch_size { graph.prefetch_links(members[end..end + batch_size]) }
+    for member in members[start..end] {
+      for target in graph.links(member) { add_exit(edit flags, target, edit exits) }
+    }
   }
 
-  notes.clear(listed, exits)
   exits
 }
 
@@ -159,24 +183,20 @@ fn adopt_strays(
       notes.flags[target] |= listed
       added.push(target)
       pending.extend(graph.links(target))
-    } else {
-      add_exit(edit notes, target, id, edit exits)
+    } else if notes.cluster_of(target) != id {
+      add_exit(edit notes.flags, target, edit exits)
     }
   }
 
+  clusters.add_members(id, added, edit notes)
+  notes.clear(listed, added)
   notes.clear(listed, exits)
-  clusters.record(id, added, exits, edit notes, now)
+  clusters.record(id, exits, notes, now)
   added.size
 }
 
-// An exit is marked once it's listed, so that it's listed once however many members link to it.
-inline fn add_exit(
-  edit notes: States,
-  target: ObjectId,
-  id: ClusterId,
-  edit exits: List<ObjectId>,
-) {
-  if notes.cluster_of(target) == id or notes.flags[target] & listed != 0 { return }
-  notes.flags[target] |= listed
+inline fn add_exit(edit flags: [Flags], target: ObjectId, edit exits: List<ObjectId>) {
+  if flags[target] & listed != 0 { return }
+  flags[target] |= listed
   exits.push(target)
 }
