@@ -36,7 +36,7 @@ data Layout {
   start: u32 = 0,
   class: Class = 0,
   // Its class if its objects are small and all were added since the last collection, and else 0.
-  new_slots: u8 = 0,
+  new_slots: u16 = 0,
 }
 
 data Page {
@@ -313,21 +313,44 @@ pub inline fn Graph.page_links(self, page: PageId) -> [ObjectId]? {
 // A walk takes this many objects at a time, and first asks for the links of the next batch.
 pub const batch_size = 32
 
-// The processor needs no help with objects whose ids are this close together on average.
+// Objects whose ids are this close together on average have their links in one stretch.
 const near = 16
+
+// How many objects ahead such a stretch is asked for.
+const lookahead = 128
+
+const slots_per_cache_line = 16
 
 pub inline fn is_scattered(batch: [ObjectId]) -> Bool {
   (Int(batch[batch.size - 1]) - batch[0]).abs() >= near * batch.size
 }
 
-pub fn Graph.prefetch_links(self, batch: [ObjectId]) {
+// `pending` has the objects that a walk will come to after its current batch.
+pub inline fn Graph.prefetch_links(self, pending: [ObjectId]) {
+  if pending.size >= batch_size { @prefetch_batch(pending) }
+}
+
+fn Graph.prefetch_batch(self, pending: [ObjectId]) {
   hint.no_inline()
-  if not is_scattered(batch) { return }
-  for object in batch {
-    block = @block(object)
-    @pool.slots.prefetch(block.start)
-    @pool.slots.prefetch(Int(block.start) + block.size - 1)
+  if is_scattered(pending[..batch_size]) {
+    for object in pending[..batch_size] {
+      block = @block(object)
+      @pool.slots.prefetch(block.start)
+      @pool.slots.prefetch(Int(block.start) + block.size - 1)
+    }
+  } else if pending.size > lookahead + batch_size {
+    start = Int(@block(pending[lookahead]).start)
+    end = min(Int(@block(pending[lookahead + batch_size]).start), start + 2 * near * batch_size)
+    for at in start..end by slots_per_cache_line { @pool.slots.prefetch(at) }
   }
+}
+
+// The same as links, but none for a large object, so that a hot loop has less to keep track of.
+pub inline fn Graph.small_links(self, object: ObjectId) -> [ObjectId]? {
+  layout = @layouts[page_of(object)]
+  if layout.class == large { return none }
+  start = Int(layout.start) + lane_of(object) * layout.class
+  @pool.slots[start..start + layout.class]
 }
 
 // Stores a link in one of a block's slots, and returns the link that was there.

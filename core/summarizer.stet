@@ -154,7 +154,7 @@ fn list_exits(graph: Graph, edit flags: [Flags], members: [ObjectId]) -> List<Ob
   var exits = List<ObjectId>()
   for start in 0..members.size by batch_size {
     end = min(start + batch_size, members.size)
-    if members.size - end >= batch_size { graph.prefetch_links(members[end..end + batch_size]) }
+    graph.prefetch_links(members[end..])
     for member in members[start..end] {
       for target in graph.links(member) { add_exit(edit flags, target, edit exits) }
     }

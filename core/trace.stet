@@ -15,8 +15,6 @@ pub type Trace {
   pub readonly accepted: List<ClusterId> = [],
   // The members that were reached from the side, which is anywhere but their cluster's entry.
   from_side: List<ObjectId> = [],
-  // The members that have come out of the queue, and aren't in one of those two yet.
-  members: List<ObjectId> = [],
 }
 
 pub fn Trace.new() -> Trace { Trace {} }
@@ -41,9 +39,8 @@ pub fn Trace.run(
   var head = 0, next_cluster = 0, next_with_borders = 0, next_from_side = 0, side_visits = 0
   loop {
     if head < @tail {
-      @tail = visit(graph, edit notes.flags, edit @queue, head, @tail, edit @members)
+      @empty_queue(head, graph, edit notes, edit clusters)
       head = @tail
-      @sort_members(notes, edit clusters)
     }
 
     if next_cluster < @accepted.size {
@@ -79,34 +76,57 @@ pub fn Trace.run(
   @tail - @from_side.size + side_visits
 }
 
-// Works through the queue until it's empty, and returns its new tail. This is the hot loop, so it
-// takes plain slices, and only sets members aside.
-fn visit(
+// Works through the queue from a position, until it catches up with the tail.
+fn Trace.empty_queue(
+  edit self,
+  from: Size,
+  graph: Graph,
+  edit notes: States,
+  edit clusters: Clusters,
+) {
+  hint.no_inline()
+  var head: Int = from
+  while head < @tail {
+    if not is_loose(notes.flags[@queue[head]]) {
+      head += @set_aside(head, notes, edit clusters)
+      continue
+    }
+
+    if graph.small_links(@queue[head]) is none {
+      @reach(edit notes.flags, graph.links(@queue[head]))
+      head += 1
+      continue
+    }
+
+    (head, @tail) = visit_small(graph, edit notes.flags, edit @queue, head, @tail)
+  }
+}
+
+// The hot loop. It visits objects until it comes to a large one or a member, and returns the
+// queue's new head and tail.
+fn visit_small(
   graph: Graph,
   edit flags: [Flags],
   edit queue: [ObjectId],
   first: Size,
   first_tail: Size,
-  edit members: List<ObjectId>,
-) -> Size {
+) -> (Size, Size) {
   hint.no_inline()
   var head: Int = first, tail: Int = first_tail
   while head < tail {
     end = min(head + batch_size, tail)
-    if tail - end >= batch_size { prefetch(graph, flags, queue[end..tail]) }
-    for at in head..end {
-      object = queue[at]
-      if is_loose(flags[object]) {
-        tail = mark(graph.links(object), edit flags, edit queue, tail)
-      } else {
-        members.push(object)
-      }
+    while head < end {
+      object = queue[head]
+      if not is_loose(flags[object]) { return (head, tail) }
+      targets = graph.small_links(object) else return (head, tail)
+      tail = mark(targets, edit flags, edit queue, tail)
+      head += 1
     }
 
-    head = end
+    if tail - head >= 2 * batch_size { prefetch(graph, flags, queue[head + batch_size..tail]) }
   }
 
-  tail
+  (head, tail)
 }
 
 // Asks for the next batch's links if those are scattered, or for its targets' flags if the last
@@ -115,9 +135,8 @@ fn prefetch(graph: Graph, flags: [Flags], pending: [ObjectId]) {
   hint.no_inline()
   batch = pending[..batch_size]
   if not is_loose(flags[batch[0]]) { return }
-  if is_scattered(batch) {
-    graph.prefetch_links(batch)
-  } else if is_scattered(pending.last_items(batch_size)) {
+  graph.prefetch_links(pending)
+  if not is_scattered(batch) and is_scattered(pending.last_items(batch_size)) {
     for object in batch {
       if graph.links(object).first() is some(target) { flags.prefetch(target) }
     }
@@ -146,18 +165,21 @@ inline fn Trace.reach(edit self, edit flags: [Flags], targets: [ObjectId]) {
   @tail = mark(targets, edit flags, edit @queue, @tail)
 }
 
-inline fn Trace.sort_members(edit self, notes: States, edit clusters: Clusters) {
-  for member in @members {
-    if notes.flags[member] & states.entry == 0 {
-      @from_side.push(member)
+// Deals with the members that come next in the queue, and returns how many there were.
+inline fn Trace.set_aside(edit self, head: Int, notes: States, edit clusters: Clusters) -> Size {
+  for count, object in @queue[head..@tail] {
+    flags = notes.flags[object]
+    if is_loose(flags) { return count }
+    if flags & states.entry == 0 {
+      @from_side.push(object)
     } else {
-      id = notes.cluster_of(member)
+      id = notes.cluster_of(object)
       clusters.statuses[id].is_accepted = true
       @accepted.push(id)
     }
   }
 
-  @members.clear()
+  @tail - head
 }
 
 fn Trace.has_accepted_all(self, clusters: Clusters) -> Bool {

@@ -51,7 +51,7 @@ fn claim_from_top(
   var head = 0, tail = 1
   while head < tail {
     end = min(head + batch_size, tail)
-    if tail - end >= batch_size { graph.prefetch_links(objects[end..end + batch_size]) }
+    graph.prefetch_links(objects[end..tail])
     for node in head..end {
       first_children[node] = u32(tail)
       for target in graph.links(objects[node]) {
