@@ -142,7 +142,11 @@ pub fn Collector.collect(edit self, roots: [Handle]) -> ignorable Report fails R
   objects = roots.map(root => @object(root))
   @engine.collect(objects, (page, dead) => {
     edit values = @values.chunk(page, pages.page_size)
-    pages.each_lane(dead, lane => { values[lane] = none })
+    if dead == pages.all_lanes {
+      for edit value in values { value = none }
+    } else {
+      pages.each_lane(dead, lane => { values[lane] = none })
+    }
   })
 }
 

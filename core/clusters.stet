@@ -1,10 +1,12 @@
 // The clusters that exist, and their summaries.
 
 import ./pages { ObjectId, no_object }
-import ./states { ClusterId, Members, States, no_cluster }
+import ./states { ClusterId, Members, States }
 
 // Fewer exits than this are as quick to follow as a border is to check.
 const smallest_border = 8
+
+const no_cluster: ClusterId = 0xffff_ffff
 
 // Until it's dissolved, a cluster keeps the two promises that make it safe to skip its members:
 // - The entry leads to all the members by links that stay in the cluster.

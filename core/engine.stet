@@ -126,7 +126,12 @@ fn Engine.release_dissolved(edit self) {
   if not replace(edit @has_dissolved_cluster, false) { return }
   @clusters.remove_where((edit status, cluster) => {
     if status.is_dissolved {
-      @notes.release(cluster.members, @options, @collections - cluster.summarized_at)
+      @notes.release(
+        cluster.members,
+        @options,
+        @collections - cluster.summarized_at,
+        is_after_trace: false,
+      )
     }
 
     status.is_dissolved
@@ -138,7 +143,12 @@ fn Engine.release_dissolved(edit self) {
 fn Engine.sweep_clusters(edit self) {
   @clusters.remove_where((edit status, cluster) => {
     if not status.is_accepted {
-      @notes.release(cluster.members, @options, @collections - cluster.summarized_at)
+      @notes.release(
+        cluster.members,
+        @options,
+        @collections - cluster.summarized_at,
+        is_after_trace: true,
+      )
       return true
     }
 

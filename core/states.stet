@@ -15,10 +15,7 @@ import ./timer
 // A cluster's position in the table of clusters.
 pub type ClusterId = u32
 
-// The cluster of a loose object, which is one that no summary covers.
-pub const no_cluster: ClusterId = column.max_number
-
-// One of the five states below, plus any marks.
+// One of the five states below, plus any marks. An object is loose if no summary covers it.
 pub type Flags = u8
 
 // Each phase that sets marks has them cleared again. But no_object's is always set, so that an
@@ -50,7 +47,8 @@ pub data Members { whole_pages: List<PageId> = [], others: List<ObjectId> = [] }
 pub fn Members.size(self) -> Size { @whole_pages.size * page_size + @others.size }
 
 data PageNotes {
-  clusters: Column = Column.of(no_cluster),
+  // Only the members' lanes mean anything.
+  clusters: Column = Column.of(0),
   timers: Column = Column.of(0),
   // Scratch space for join, which leaves it empty.
   joining: Lanes = 0,
@@ -78,7 +76,7 @@ pub fn States.open_page(edit self, page: PageId, vacant: Lanes, options: Options
 
   edit notes = @notes[page]
   if vacant == all_lanes {
-    @rows.reset(edit notes.clusters, no_cluster)
+    @rows.reset(edit notes.clusters, 0)
     @rows.reset(edit notes.timers, timer.start(options, 0))
   } else {
     @rows.update(edit notes.timers, vacant, kept: ~vacant, _ => timer.start(options, 0))
@@ -91,8 +89,13 @@ inline fn States.sweep_later(edit self, page: PageId) {
   if not replace(edit @is_to_sweep[page], true) { @to_sweep.push(page) }
 }
 
+// The object has to be a member.
 pub inline fn States.cluster_of(self, object: ObjectId) -> ClusterId {
   @rows.get(@notes[page_of(object)].clusters, lane_of(object))
+}
+
+pub fn States.is_in(self, object: ObjectId, id: ClusterId) -> Bool {
+  not is_loose(@flags[object]) and @cluster_of(object) == id
 }
 
 pub fn States.strikes(self, object: ObjectId) -> Strikes {
@@ -110,6 +113,7 @@ pub fn States.restart_wait(edit self, object: ObjectId, options: Options) {
 // Puts claimed objects in a cluster. They're left listed, and with no other mark.
 pub fn States.join(edit self, objects: [ObjectId], id: ClusterId, edit members: Members) {
   gather(objects, edit @notes, edit @joining_pages)
+  if objects.size < page_size { members.others.reserve(objects.size) }
   for page in @joining_pages {
     edit notes = @notes[page]
     lanes = replace(edit notes.joining, 0)
@@ -147,18 +151,27 @@ pub fn States.unlist(edit self, members: Members) {
 }
 
 // Makes the members loose, as their cluster is dissolved at the given age. They keep their marks.
-pub simd fn States.release(edit self, members: Members, options: Options, age: Int) {
+// After a trace, those with no mark are about to be freed, so their waits don't matter.
+pub fn States.release(
+  edit self,
+  members: Members,
+  options: Options,
+  age: Int,
+  is_after_trace: Bool,
+) {
   for page in members.whole_pages {
-    @rows.reset(edit @notes[page].clusters, no_cluster)
-    @strike(page, all_lanes, options, age)
     for edit flags in @flags.chunk(page, page_size) { flags &= marked }
+    @strike(page, all_lanes, options, age)
+    @sweep_later(page)
   }
 
   for object in members.others {
-    (page, bit) = (page_of(object), bit_of(object))
-    @rows.update(edit @notes[page].clusters, bit, kept: ~bit, _ => no_cluster)
-    @strike(page, bit, options, age)
     @flags[object] &= marked
+    if @flags[object] == marked or not is_after_trace {
+      @strike(page_of(object), bit_of(object), options, age)
+    }
+
+    @sweep_later(page_of(object))
   }
 }
 
@@ -166,8 +179,6 @@ inline fn States.strike(edit self, page: PageId, lanes: Lanes, options: Options,
   @rows.update(edit @notes[page].timers, lanes, kept: ~lanes, before => {
     timer.after_dissolving(before, options, age)
   })
-
-  @sweep_later(page)
 }
 
 // How many loose objects are stable after a sweep, and how many of those have just become so.

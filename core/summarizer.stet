@@ -183,7 +183,7 @@ fn adopt_strays(
       notes.flags[target] |= listed
       added.push(target)
       pending.extend(graph.links(target))
-    } else if notes.cluster_of(target) != id {
+    } else if not notes.is_in(target, id) {
       add_exit(edit notes.flags, target, edit exits)
     }
   }

@@ -62,8 +62,7 @@ test "every cluster keeps its promises" (edges: List<(Small, Small)>, unstable: 
 
   for id in sample.clusters.in_use {
     cluster = sample.clusters.table[id]
-    inside =
-      List.filled_by(12, at => first + u32(at)).filter(at => sample.notes.cluster_of(at) == id)
+    inside = List.filled_by(12, at => first + u32(at)).filter(at => sample.notes.is_in(at, id))
     expect cluster.members.others.sorted() == inside
 
     var found = Set.of([sample.clusters.statuses[id].entry]), exits = Set<u32>()
