@@ -1,16 +1,26 @@
 // Gathers stable objects into clusters, and records the links that leave each.
 
-import hint
 import ./clusters { Cluster, Clusters }
-import ./graph { Graph, batch_size }
-import ./pages { ObjectId, no_object }
+import ./exits
+import ./graph { Graph }
+import ./pages { ObjectId }
 import ./options { Options }
-import ./states { ClusterId, Flags, Members, States, listed, marked, ready }
+import ./states { ClusterId, Flags, States, listed, marked, ready }
 import ./tree { Tree }
 
 // A cluster only takes in stray objects if it links to at least one for this many members. A write
 // to any of them would dissolve it, and a few visits aren't worth that risk.
 const members_per_stray = 64
+
+type Search {
+  options: Options,
+  now: Int,
+  joined: Size = 0,
+  // The ready objects whose groups were too small.
+  strays: List<ObjectId> = [],
+  // The new clusters that have exits, which haven't been recorded yet.
+  exits: List<(ClusterId, List<ObjectId>)> = [],
+}
 
 // Puts ready objects in clusters, and returns how many. `reached` has all `stable` of them, in the
 // order that the trace came to them, and is used up. `now` is the number of this collection.
@@ -23,25 +33,21 @@ pub fn summarize(
   options: Options,
   now: Int,
 ) -> Size {
-  var found = List<(ClusterId, List<ObjectId>)>()
-
   // In the trace's order, so that the next trace comes to each new cluster by its entry.
-  var leftovers =
-    form_clusters(graph, edit notes, edit clusters, edit found, edit reached, stable, options, now)
+  var search = Search { options, now }
+  search.form_clusters(graph, edit notes, edit clusters, edit reached, stable)
 
   // Objects that only link to earlier ones have all been left over, but group well backward.
+  var leftovers = search.strays.take()
   leftovers.reverse()
   count = leftovers.size
-  strays =
-    form_clusters(graph, edit notes, edit clusters, edit found, edit leftovers, count, options, now)
+  search.form_clusters(graph, edit notes, edit clusters, edit leftovers, count)
 
-  var joined: Size = 0
-  for (id, exits) in take found {
-    clusters.record(id, exits, notes, now)
-    joined += clusters.table[id].members.size()
-  }
+  // Borders can only be made once every neighbor is known.
+  for (id, found) in take search.exits { clusters.record(id, found, notes, now) }
 
-  if strays.is_empty() { return joined }
+  var joined = search.joined
+  if search.strays.is_empty() { return joined }
   for at in 0..clusters.in_use.size {
     id = clusters.in_use[at]
     if clusters.statuses[id].is_dissolved or not should_adopt(clusters.table[id], notes) {
@@ -54,26 +60,25 @@ pub fn summarize(
   joined
 }
 
-// Tries each seed as an entry. Returns the strays: the ready objects whose groups were too small.
-fn form_clusters(
+// Tries each seed as an entry. `stable` of them are ready.
+fn Search.form_clusters(
+  edit self,
   graph: Graph,
   edit notes: States,
   edit clusters: Clusters,
-  edit found: List<(ClusterId, List<ObjectId>)>,
   edit seeds: [ObjectId],
   stable: Size,
-  options: Options,
-  now: Int,
-) -> List<ObjectId> {
-  var tree = Tree.new(stable), strays = List<ObjectId>(), unclaimed: Int = stable, tried = 0
+) {
+  if stable == 0 { return }
+  var tree = Tree.new(stable), unclaimed: Int = stable, tried = 0
   while unclaimed > 0 {
     seed = seeds[tried]
     tried += 1
     if notes.flags[seed] != ready { continue }
     tree.grow(graph, edit notes.flags, seed)
     unclaimed -= tree.size
-    if tree.size <= options.target_size {
-      place(tree.all(), graph, edit notes, edit clusters, edit found, edit strays, options, now)
+    if tree.size <= @options.target_size {
+      @place(tree.all(), graph, edit notes, edit clusters)
       continue
     }
 
@@ -82,15 +87,12 @@ fn form_clusters(
       tried = keep_unclaimed(edit seeds, tried, unclaimed, notes.flags)
     }
 
-    tree.cut(notes, options, edit seeds[..tried])
-    tree.each_part(edit seeds[..tried], part => {
-      place(part, graph, edit notes, edit clusters, edit found, edit strays, options, now)
-    })
+    tree.cut(notes, @options, edit seeds[..tried])
+    tree.each_part(edit seeds[..tried], part => @place(part, graph, edit notes, edit clusters))
   }
 
   // Strays stayed claimed until now, so that no object's links were read twice.
-  notes.clear(marked, strays)
-  strays
+  notes.clear(marked, @strays)
 }
 
 // Moves the seeds that are still unclaimed to the end, and returns where they start.
@@ -107,60 +109,22 @@ fn keep_unclaimed(edit seeds: [ObjectId], tried: Int, unclaimed: Int, flags: [Fl
   start
 }
 
-inline fn place(
+inline fn Search.place(
+  edit self,
   part: [ObjectId],
   graph: Graph,
   edit notes: States,
   edit clusters: Clusters,
-  edit found: List<(ClusterId, List<ObjectId>)>,
-  edit strays: List<ObjectId>,
-  options: Options,
-  now: Int,
 ) {
-  if part.size < options.min_size {
-    strays.extend(part)
-  } else {
-    id = clusters.add(part, edit notes, now)
-    members = clusters.table[id].members
-    var exits = List<ObjectId>()
-    if not is_plainly_closed(graph, notes.flags, members) {
-      exits = list_exits(graph, edit notes.flags, part)
-    }
-
-    notes.unlist(members)
-    notes.clear(listed, exits)
-    found.push((id, exits))
-  }
-}
-
-// A quick test for a cluster with no exits, which reads whole pages straight through.
-fn is_plainly_closed(graph: Graph, flags: [Flags], members: Members) -> Bool {
-  not members.whole_pages.is_empty()
-    and members.whole_pages.all(
-      page => graph.page_links(page) is some(links) and are_listed(links, flags)
-    )
-    and members.others.all(member => are_listed(graph.links(member), flags))
-}
-
-inline fn are_listed(targets: [ObjectId], flags: [Flags]) -> Bool {
-  var common = listed
-  for target in targets { common &= flags[target] }
-  common != 0
-}
-
-// Lists the members' targets that aren't listed yet, and returns those.
-fn list_exits(graph: Graph, edit flags: [Flags], members: [ObjectId]) -> List<ObjectId> {
-  hint.no_inline()
-  var exits = List<ObjectId>()
-  for start in 0..members.size by batch_size {
-    end = min(start + batch_size, members.size)
-    graph.prefetch_links(members[end..])
-    for member in members[start..end] {
-      for target in graph.links(member) { add_exit(edit flags, target, edit exits) }
-    }
+  if part.size < @options.min_size {
+    for stray in part { @strays.push(stray) }
+    return
   }
 
-  exits
+  id = clusters.add(part, edit notes, @now)
+  @joined += part.size
+  found = exits.find(graph, edit notes, part, clusters.table[id].members)
+  if not found.is_empty() { @exits.push((id, found)) }
 }
 
 fn should_adopt(cluster: Cluster, notes: States) -> Bool {
@@ -177,26 +141,20 @@ fn adopt_strays(
   id: ClusterId,
   now: Int,
 ) -> Size {
-  var pending = clusters.table[id].all_exits(), added = List<ObjectId>(), exits = List<ObjectId>()
+  var pending = clusters.table[id].all_exits(), added = List<ObjectId>(), found = List<ObjectId>()
   while pending.pop() is some(target) {
     if notes.flags[target] == ready {
       notes.flags[target] |= listed
       added.push(target)
       pending.extend(graph.links(target))
     } else if not notes.is_in(target, id) {
-      add_exit(edit notes.flags, target, edit exits)
+      exits.add(edit notes.flags, target, edit found)
     }
   }
 
   clusters.add_members(id, added, edit notes)
   notes.clear(listed, added)
-  notes.clear(listed, exits)
-  clusters.record(id, exits, notes, now)
+  notes.clear(listed, found)
+  clusters.record(id, found, notes, now)
   added.size
-}
-
-inline fn add_exit(edit flags: [Flags], target: ObjectId, edit exits: List<ObjectId>) {
-  if flags[target] & listed != 0 { return }
-  flags[target] |= listed
-  exits.push(target)
 }

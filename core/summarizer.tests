@@ -65,14 +65,14 @@ test "every cluster keeps its promises" (edges: List<(Small, Small)>, unstable: 
     inside = List.filled_by(12, at => first + u32(at)).filter(at => sample.notes.is_in(at, id))
     expect cluster.members.others.sorted() == inside
 
-    var found = Set.of([sample.clusters.statuses[id].entry]), exits = Set<u32>()
+    var found = Set.of([sample.clusters.statuses[id].entry]), outside = Set<u32>()
     for _ in inside {
       for target in found.keys().flat_map(member => links[member - first].map(at => first + at)) {
-        if inside.has(target) { found.add(target) } else { exits.add(target) }
+        if inside.has(target) { found.add(target) } else { outside.add(target) }
       }
     }
 
     expect found.keys().sorted() == inside
-    expect cluster.all_exits().sorted() == exits.keys().sorted()
+    expect cluster.all_exits().sorted() == outside.keys().sorted()
   }
 }
