@@ -50,8 +50,9 @@ data Page {
 // Vacant ids that follow each other in one page, and go to the next objects of a class.
 data Run {
   next: ObjectId = no_object,
-  left: u32 = 0,
-  version: Version = 0,
+  end: ObjectId = no_object,
+  // An object's version less its id, modulo 2^32.
+  offset: u32 = 0,
   // The page whose stamp each new object moves on. Page 0 stands in for one that has no stamp.
   stamped: PageId = 0,
   // The page, or 0 if another has to be opened.
@@ -81,23 +82,19 @@ pub type Graph {
 pub fn Graph.new() -> Graph { Graph {} }
 
 pub fn Graph.count(self) -> Size {
-  if @opened.is_empty() { @taken } else { @taken - @runs.sum(run => Int(run.left)) }
+  if @opened.is_empty() { @taken } else { @taken - @runs.sum(run => run.left()) }
 }
 
 // Whether an object can be added without a call of make_room.
 pub inline fn Graph.has_room(self, slot_count: Size) -> Bool {
-  slot_count < large and @runs[slot_count].left > 0
+  slot_count < large and @runs[slot_count].next < @runs[slot_count].end
 }
 
 // Adds an object whose slots are empty, after has_room or make_room has returned true for it.
 pub inline fn Graph.add(edit self, slot_count: Size) -> (ObjectId, Version) {
   edit run = @runs[min(slot_count, large)]
-  Run { next, version, .. } = run
-  run.left -= 1
-
-  // These wrap only after the last id of all, and then aren't used.
-  run.next = next +% 1
-  run.version = version +% 1
+  (next, version) = (run.next, run.next +% run.offset)
+  run.next += 1
   @stamps[run.stamped] = version
   (next, version)
 }
@@ -109,7 +106,7 @@ pub fn Graph.make_room(edit self, slot_count: Size, on_open: fn(PageId, Lanes)) 
 
   class: Class = u8(min(slot_count, large))
   run = @runs[class]
-  must_open = run.left == 0 and (run.page == 0 or @pages[run.page].live == all_lanes)
+  must_open = run.left() == 0 and (run.page == 0 or @pages[run.page].live == all_lanes)
   must_add = must_open and not @should_fill_holes(class)
   if must_add and not @has_spare_page() { return false }
 
@@ -131,7 +128,7 @@ pub fn Graph.make_room(edit self, slot_count: Size, on_open: fn(PageId, Lanes)) 
     on_open(id, ~@pages[id].live)
   }
 
-  if run.left == 0 { @start_run(class) }
+  if run.left() == 0 { @start_run(class) }
   if class == large {
     next = @runs[large].next
     @large_blocks[Int(@layouts[page_of(next)].start) + lane_of(next)] = block
@@ -192,14 +189,16 @@ fn Graph.start_run(edit self, class: Class) {
   lane = (~page.live).trailing_zeros()
   length = min((page.live >> lane).trailing_zeros(), page_size - lane)
   run.next = u32(first_of(run.page) + lane)
-  run.left = u32(length)
-  run.version = version_of(@generations.get(page.generations, lane), lane)
+  run.end = run.next + u32(length)
+  run.offset = version_of(@generations.get(page.generations, lane), lane) -% run.next
   page.live |= run.lanes()
   @taken += length
 }
 
+fn Run.left(self) -> Int { Int(@end) - @next }
+
 fn Run.lanes(self) -> Lanes {
-  if @left == 0 { 0 } else { (all_lanes >> (page_size - @left)) << lane_of(@next) }
+  if @left() == 0 { 0 } else { (all_lanes >> (page_size - @left())) << lane_of(@next) }
 }
 
 fn Graph.offer_page(edit self, id: PageId) {
@@ -226,7 +225,7 @@ pub fn Graph.close_pages(edit self) {
     edit run = @runs[@layouts[id].class]
     if run.page != id { continue }
     @pages[id].live &= ~run.lanes()
-    @taken -= run.left
+    @taken -= run.left()
     run = Run {}
     if @pages[id].live != all_lanes { @offer_page(id) }
   }
@@ -283,7 +282,7 @@ fn Graph.has_without_stamp(self, object: ObjectId, version: Version) -> Bool {
   run = @runs[@layouts[page_of(object)].class]
   has_lane(page.live, lane_of(object))
     and @version(object) == version
-    and not run.next <= object < Int(run.next) + run.left
+    and not run.next <= object < run.end
 }
 
 inline fn Layout.small_block(self, lane: Lane) -> Block {

@@ -10,8 +10,8 @@ pub const no_object: ObjectId = 0
 
 pub const page_size = 64
 
-// As many as 32-bit ids can name.
-pub const max_pages = 1 << 26
+// As many as 32-bit ids can name, with one to spare for the end of the last.
+pub const max_pages = (1 << 26) - 1
 
 pub type PageId = u32
 
