@@ -6,7 +6,6 @@
 
 pub module
 
-import hint
 import ./core/engine { Engine }
 import ./core/graph { Version }
 import ./core/pages { ObjectId, no_object }
@@ -49,10 +48,9 @@ pub fn Collector.new(options: Options = Options {}) -> Collector<T> {
 // Adds an object whose slots are all empty. Nothing is freed until the next call of collect.
 pub inline fn Collector.allocate(edit self, take value: T, slots: Size = 0) -> Handle
     fails Refusal {
-  tested claim if fails { identical(self, old self) }
+  claim if fails { identical(self, old self) }
 
   if not @engine.graph.has_room(slots) {
-    hint.cold_path()
     if not @make_room(slots) { fail :full }
   }
 
@@ -62,9 +60,8 @@ pub inline fn Collector.allocate(edit self, take value: T, slots: Size = 0) -> H
 }
 
 fn Collector.make_room(edit self, slots: Size) -> Bool {
-  tested claim result or identical(self, old self)
+  claim result or identical(self, old self)
 
-  hint.no_inline()
   @engine.make_room(slots, page => {
     for _ in @values.size..pages.first_of(page + 1) { @values.push(none) }
   })
@@ -96,11 +93,13 @@ pub fn Collector.link(self, source: Handle, slot: Int) -> Handle? fails Refusal 
 // dissolves the summary that covers the source.
 pub inline fn Collector.set_link(edit self, source: Handle, slot: Int, target: Handle?)
     fails Refusal {
-  tested claim if fails { identical(self, old self) }
-  tested claim succeeds
-    == ((old self).has(source)
-      and 0 <= slot < (old @engine).graph.slot_count(source.object)
-      and not (target is some(handle) and not (old self).has(handle)))
+  claim if fails { identical(self, old self) }
+  tested claim if (old @engine).is_container_current() {
+    succeeds
+      == ((old self).has(source)
+        and 0 <= slot < (old @engine).graph.slot_count(source.object)
+        and not (target is some(handle) and not (old self).has(handle)))
+  }
 
   is_target_good =
     not (target is some(handle) and not @engine.graph.is_stamped(handle.object, handle.version))
@@ -114,12 +113,10 @@ pub inline fn Collector.set_link(edit self, source: Handle, slot: Int, target: H
     return
   }
 
-  hint.cold_path()
   @set_link_slowly(source, slot, target)
 }
 
 fn Collector.set_link_slowly(edit self, source: Handle, slot: Int, target: Handle?) fails Refusal {
-  hint.no_inline()
   object = @object_with_slot(source, slot)
   @engine.set_link(
     object,
@@ -136,8 +133,8 @@ pub fn Collector.entry_of(self, handle: Handle) -> Handle? fails Refusal {
 
 // Frees every object that the roots don't lead to, and drops its value.
 pub fn Collector.collect(edit self, roots: [Handle]) -> ignorable Report fails Refusal {
-  tested claim fails == roots.any(root => not (old self).has(root))
-  tested claim if fails { identical(self, old self) }
+  claim fails == roots.any(root => not (old self).has(root))
+  claim if fails { identical(self, old self) }
 
   objects = roots.map(root => @object(root))
   @engine.collect(objects, (page, dead) => {

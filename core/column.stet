@@ -27,6 +27,11 @@ pub inline fn Rows.get(self, column: Column, lane: Lane) -> u32 {
   if column.is_uniform() { column.code } else { @rows[column.code - first_row][lane] }
 }
 
+pub inline fn Rows.has(self, column: Column, lane: Lane, number: u32) -> Bool {
+  if column.is_uniform() { return column.code == number }
+  @rows.get(column.code - first_row) is some(row) and row[lane] == number
+}
+
 pub fn Rows.largest(self, column: Column) -> u32 {
   if column.is_uniform() { return column.code }
   var largest: u32 = 0

@@ -27,6 +27,7 @@ test "a column keeps the numbers that an array would" (steps: List<(Bool, Step)>
     for lane in 0..page_size {
       number = numbers[lane] else continue
       expect rows.get(column, lane) == number and rows.largest(column) >= number
+      expect rows.has(column, lane, number) and not rows.has(column, lane, number + 1)
       expect rows.lanes_where(column, u64(1) << lane, other => other == number) == u64(1) << lane
       expect rows.lanes_where(column, u64(1) << lane, other => other != number) == 0
     }

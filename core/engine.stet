@@ -1,6 +1,5 @@
 // The collector without its users' values or handles: allocation, writes and a collection's phases.
 
-import hint
 import ./clusters { Cluster, Clusters, Status }
 import ./graph { Graph, Version }
 import ./link_pool { Block, most_in_small_object }
@@ -27,12 +26,19 @@ pub type Engine {
   collections: Int = 0,
 }
 
+// Only a collection frees an object, and it forgets the container, so this is always true.
+pub spec fn Engine.is_container_current(self) -> Bool {
+  @container.block.size == 0
+    or (@graph.has(@container.object, @container.version)
+      and @graph.slot_count(@container.object) == @container.block.size)
+}
+
 pub fn Engine.new(options: Options) -> Engine { Engine { options } }
 
 // Prepares for one object, or returns false if there's no room. It passes on_open each page that
 // objects are about to go in.
 pub fn Engine.make_room(edit self, slot_count: Size, on_open: fn(PageId)) -> Bool {
-  tested claim result or identical(self, old self)
+  claim result or identical(self, old self)
 
   @graph.make_room(slot_count, (page, vacant) => {
     @notes.open_page(page, vacant, @options)
@@ -77,7 +83,6 @@ pub inline fn Engine.set_link(
 }
 
 fn Engine.note_write(edit self, object: ObjectId) {
-  hint.no_inline()
   if states.is_loose(@notes.flags[object]) {
     @notes.restart_wait(object, @options)
   } else {

@@ -1,6 +1,5 @@
 // Finds the objects outside a new cluster that its members link to.
 
-import hint
 import ./graph { Graph, batch_size }
 import ./pages { ObjectId }
 import ./states { Flags, Members, States, listed }
@@ -40,7 +39,6 @@ inline fn are_listed(targets: [ObjectId], flags: [Flags]) -> Bool {
 }
 
 fn list_targets(graph: Graph, edit flags: [Flags], part: [ObjectId]) -> List<ObjectId> {
-  hint.no_inline()
   var exits = List<ObjectId>()
   for start in 0..part.size by batch_size {
     end = min(start + batch_size, part.size)

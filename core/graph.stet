@@ -4,7 +4,6 @@
 // twelve bytes say where all their links are and which handles are good, and those of millions of
 // objects fit in a cache.
 
-import hint
 import ./column { Column, Rows }
 import ./link_pool { Block, LinkPool, most_in_small_object }
 import ./pages {
@@ -37,7 +36,7 @@ data Layout {
   class: Class = 0,
   // Its class if its objects are small and all were added since the last collection, and else 0.
   new_slots: u16 = 0,
-}
+} where new_slots == 0 or (new_slots == class and class < large)
 
 data Page {
   // These include any ids that are left in a run.
@@ -102,7 +101,7 @@ pub inline fn Graph.add(edit self, slot_count: Size) -> (ObjectId, Version) {
 // Prepares for one object, or returns false if ids or slots have run out. If it opens a page, it
 // passes on_open the page, and the lanes that new objects will go in until it's closed.
 pub fn Graph.make_room(edit self, slot_count: Size, on_open: fn(PageId, Lanes)) -> Bool {
-  tested claim result or identical(self, old self)
+  claim result or identical(self, old self)
 
   class: Class = u8(min(slot_count, large))
   run = @runs[class]
@@ -277,11 +276,10 @@ pub inline fn Graph.is_stamped(self, object: ObjectId, version: Version) -> Bool
 }
 
 fn Graph.has_without_stamp(self, object: ObjectId, version: Version) -> Bool {
-  hint.no_inline()
   page = @pages.get(page_of(object)) else return false
-  run = @runs[@layouts[page_of(object)].class]
+  run = @runs[(@layouts.get(page_of(object)) else return false).class]
   has_lane(page.live, lane_of(object))
-    and @version(object) == version
+    and @generations.has(page.generations, lane_of(object), version / 128)
     and not run.next <= object < run.end
 }
 
@@ -330,7 +328,6 @@ pub inline fn Graph.prefetch_links(self, pending: [ObjectId]) {
 }
 
 fn Graph.prefetch_batch(self, pending: [ObjectId]) {
-  hint.no_inline()
   if is_scattered(pending[..batch_size]) {
     for object in pending[..batch_size] {
       block = @block(object)

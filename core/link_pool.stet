@@ -21,7 +21,7 @@ pub fn LinkPool.new() -> LinkPool { LinkPool {} }
 
 // Returns a block of empty slots, or none if the pool has no room for it.
 pub fn LinkPool.allocate(edit self, size: Size) -> Block? {
-  tested claim if result is some(block) { block.size == size } else { identical(self, old self) }
+  claim if result is some(block) { block.size == size } else { identical(self, old self) }
 
   count = try u32.of(size)
   @take_block(count, size_class(count), capacity(count))
@@ -31,7 +31,7 @@ pub fn LinkPool.release(edit self, block: Block) { @give_back(block, size_class(
 
 // The same for a page of small objects. Its size class is their number of slots.
 pub fn LinkPool.allocate_page(edit self, slot_count: u8) -> Block? {
-  tested claim if result is none { identical(self, old self) }
+  claim if result is none { identical(self, old self) }
 
   size = u32(slot_count) * page_size
   @take_block(size, slot_count, size)
@@ -46,7 +46,7 @@ pub inline fn LinkPool.links(self, block: Block) -> edit [ObjectId] {
 }
 
 fn LinkPool.take_block(edit self, size: u32, class: Int, room: Int) -> Block? {
-  tested claim if result is some(block) { block.size == size } else { identical(self, old self) }
+  claim if result is some(block) { block.size == size } else { identical(self, old self) }
 
   if size == 0 { return Block {} }
   if edit @vacant.get(class) is some(starts) and starts.pop() is some(start) {

@@ -1,7 +1,6 @@
 // What the collector notes about each object. A trace reads only a byte of flags. The rest is kept
 // by page, so that sweeping or dissolving mostly deals with 64 objects at a time.
 
-import hint
 import masks
 import ./backoff { Strikes }
 import ./column { Column, Rows }
@@ -134,7 +133,6 @@ pub fn States.join(edit self, objects: [ObjectId], id: ClusterId, edit members: 
 }
 
 fn gather(objects: [ObjectId], edit notes: [PageNotes], edit touched: List<PageId>) {
-  hint.no_inline()
   for object in objects {
     edit joining = notes[page_of(object)].joining
     if joining == 0 { touched.push(page_of(object)) }

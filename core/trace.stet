@@ -1,7 +1,6 @@
 // Finds all that the roots lead to. It accepts a whole cluster when it reaches the entry, and marks
 // other objects one by one.
 
-import hint
 import ./clusters { Border, Clusters }
 import ./graph { Graph, batch_size, is_scattered }
 import ./pages { ObjectId }
@@ -84,7 +83,6 @@ fn Trace.empty_queue(
   edit notes: States,
   edit clusters: Clusters,
 ) {
-  hint.no_inline()
   var head: Int = from
   while head < @tail {
     if not is_loose(notes.flags[@queue[head]]) {
@@ -111,7 +109,6 @@ fn visit_small(
   first: Size,
   first_tail: Size,
 ) -> (Size, Size) {
-  hint.no_inline()
   var head: Int = first, tail: Int = first_tail
   while head < tail {
     end = min(head + batch_size, tail)
@@ -132,7 +129,6 @@ fn visit_small(
 // Asks for the next batch's links if those are scattered, or for its targets' flags if the last
 // targets were, as a selection's are.
 fn prefetch(graph: Graph, flags: [Flags], pending: [ObjectId]) {
-  hint.no_inline()
   batch = pending[..batch_size]
   if not is_loose(flags[batch[0]]) { return }
   graph.prefetch_links(pending)

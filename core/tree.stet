@@ -1,7 +1,6 @@
 // A spanning tree of the ready objects that one seed leads to, and where to cut it into clusters.
 // Any part of the tree is fully reachable from its top, so any cut gives sound clusters.
 
-import hint
 import ./backoff { Strikes }
 import ./graph { Graph, batch_size }
 import ./options { Options }
@@ -47,7 +46,6 @@ fn claim_from_top(
   edit objects: [ObjectId],
   edit first_children: [u32],
 ) -> Size {
-  hint.no_inline()
   var head = 0, tail = 1
   while head < tail {
     end = min(head + batch_size, tail)

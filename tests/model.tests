@@ -247,6 +247,43 @@ test "a scene with large groups gets the plain version's answers" {
   _ = pair.collect()
 }
 
+test "a write is refused exactly for a freed handle or a missing slot" {
+  var rng = random.new(each(0..6)), pair = Pair.new(Options {})
+  pair.roots.push(pair.allocate(2))
+  for _ in 0..30 {
+    pair.set_link(pair.roots[0], rng.below(2), pair.add_group(edit rng))
+
+    // The object that was written to last is the likeliest to take a shortcut.
+    source = if rng.below(2) == 0 { pair.objects.size - 1 } else { pair.any_object(edit rng) }
+    container = pair.allocate(20)
+    pair.set_link(container, 0, source)
+    if rng.below(2) == 0 { _ = pair.collect() }
+    for number in [container, source] {
+      slots = pair.objects[number].links.size
+      for slot in [-1, slots, slots - 1] {
+        pair.try_write(number, slot, target: rng.below(pair.objects.size))
+      }
+    }
+  }
+
+  _ = pair.collect()
+}
+
+fn Pair.try_write(edit self, source: Int, slot: Int, target: Int) {
+  (from, to) = (@objects[source].handle, @objects[target].handle)
+
+  // A negative slot is refused before the source is looked at.
+  if slot >= 0 and not @alive.has(source) {
+    expect @heap.set_link(from, slot, to) fails :freed(handle) and handle == from
+  } else if not 0 <= slot < @objects[source].links.size {
+    expect @heap.set_link(from, slot, to) fails :no_such_slot(_)
+  } else if not @alive.has(target) {
+    expect @heap.set_link(from, slot, to) fails :freed(handle) and handle == to
+  } else {
+    @set_link(source, slot, target)
+  }
+}
+
 fn Pair.any_object(self, edit rng: random.Rng) -> Int { @alive[rng.below(@alive.size)] }
 
 fn Pair.add_grid(edit self, width: Int, size: Int) -> Int {
