@@ -101,19 +101,13 @@ pub inline fn Collector.set_link(edit self, source: Handle, slot: Int, target: H
         and not (target is some(handle) and not (old self).has(handle)))
   }
 
-  is_target_good =
-    not (target is some(handle) and not @engine.graph.is_stamped(handle.object, handle.version))
-  if is_target_good
-      and @engine.set_link_quickly(
-        source.object,
-        source.version,
-        slot,
-        target?.object else no_object,
-      ) {
-    return
+  is_stored = match target {
+    some(handle) => @engine.graph.is_stamped(handle.object, handle.version)
+      and @engine.set_link_quickly(source.object, source.version, slot, handle.object)
+    none => @engine.set_link_quickly(source.object, source.version, slot, no_object)
   }
 
-  @set_link_slowly(source, slot, target)
+  if not is_stored { @set_link_slowly(source, slot, target) }
 }
 
 fn Collector.set_link_slowly(edit self, source: Handle, slot: Int, target: Handle?) fails Refusal {
