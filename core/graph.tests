@@ -73,3 +73,12 @@ test "objects start empty, never overlap, and are never found again" (steps: Lis
     expect graph.has(object, version) and graph.links(object) == List.filled(slot_count, object)
   }
 }
+
+test "filling a page's holes doesn't change which versions its older objects have" {
+  var graph = Graph.new()
+  objects = List.filled_by(4 * page_size, _ => graph.add_one(1))
+  for at in 5..objects.size by page_size { graph.free_one(objects[at]) }
+  added = graph.add_one(1)
+  expect objects.has(added) and graph.has(added - 1, version_of(0, 4))
+  expect not graph.has(added - 1, version_of(1, 4))
+}

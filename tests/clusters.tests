@@ -156,3 +156,25 @@ test "what only a border leads to survives when its neighbor is replaced" {
     for _ in 0..20 { expect heap.collect([first[0], second[0]]).survivors == 40 }
   }
 }
+
+test "a border still keeps what it leads to once the new neighbor's entry is lost" {
+  var heap = Collector<Int>.new()
+  (first, second) = neighbors(edit heap)
+  heap.set_link(second[13], 0, none)
+  for _ in 0..20 { heap.collect([first[0], second[0]]) }
+  expect heap.entry_of(second[10]) == second[0]
+  expect heap.collect([first[0]]).freed == 10 and heap.has(second[10])
+}
+
+test "an exit is found in a page that's all one cluster's, whatever its objects' size" {
+  var heap = Collector<Int>.new()
+  slots = each(2, 17)
+  objects = List.filled_by(200, at => heap.allocate(at, slots))
+  for at in 1..200 { heap.set_link(objects[at - 1], 0, objects[at]) }
+  busy = heap.allocate(0, slots: 1)
+  heap.set_link(objects[100], 1, busy)
+  for frame in 0..4 {
+    heap.set_link(busy, 0, heap.allocate(frame))
+    expect heap.collect([objects[0]]).survivors == 202
+  }
+}
