@@ -31,4 +31,7 @@
   more collections to be summarized, unless they make up an eighth of them.
 - `entry_of` shows a write's effect at once, and the next report counts the dissolved cluster.
 - A handle isn't tied to its collector, so in another one it may find an unrelated object.
-- The tables never shrink. Freed objects' ids and slots are reused.
+- The tables never shrink. A freed object's id and slots go to another with as many slots, or to any
+  once its whole page of 64 is free. Objects with over 16 slots share pages, and keep them.
+- The number in "object N has been freed" is an id, and says nothing about the order of allocation.
+- A collection drops the freed objects' values in no particular order.

@@ -47,27 +47,32 @@ A `Report` has `survivors`, `freed`, `visits`, `visits_saved()`, `clusters_accep
 A link into the middle keeps only what that member leads to. The trace puts such members off until it has nothing else to do, and skips them if it has reached the entry by then. Otherwise it visits them one by one. If the entry is never reached, the cluster is dissolved, and the members that weren't visited are freed.
 
 ## Speed
-These are one machine's times for a collection of four million objects, from bench/main.stet. "Ordinary" is this collector before it has summarized anything. The longest pause is the collection that first builds the summaries, and costs about three to six ordinary ones.
+A molecule viewer's whole session, in bench/session, takes about 0.5 s and 240 MB on one machine, on one core. It loads four million objects, edits and collects them for 2,000 frames, and closes them. Loading takes about 50 ms, and a quiet frame's collection 0.02 ms.
+
+These are that machine's times for a collection of four million objects, from bench/main.stet. "Ordinary" is this collector before it has summarized anything. The longest pause is the collection that first builds the summaries, and costs about four to eight ordinary ones.
 
 | Scene | Visits | Ordinary | Summarized | Longest pause |
 |-|-:|-:|-:|-:|
-| 2,000 proteins | 2,001 | 47 ms | 0.02 ms | 300 ms |
-| The same, with five edited each frame | 39,987 | 54 ms | 0.8 ms | 230 ms |
-| 800,000 waters in one list | 1 | 73 ms | under 0.001 ms | 310 ms |
-| 800,000 waters, each a root | 800,000 | 69 ms | 16 ms | 290 ms |
-| One polymer | 977 | 54 ms | 0.06 ms | 190 ms |
-| A cubic crystal | 1,960 | 370 ms | 0.08 ms | 1,800 ms |
-| Unlinked items in a list that changes each frame | 4,000,001 | 46 ms | 46 ms | 150 ms |
+| 2,000 proteins | 2,001 | 13 ms | 0.01 ms | 50 ms |
+| The same, with five edited each frame | 39,987 | 13 ms | 0.2 ms | 50 ms |
+| 800,000 waters in one list | 1 | 13 ms | under 0.001 ms | 55 ms |
+| 800,000 waters, each a root | 800,000 | 13 ms | 6 ms | 100 ms |
+| One polymer | 977 | 20 ms | 0.03 ms | 80 ms |
+| A cubic crystal | 1,960 | 40 ms | 0.04 ms | 280 ms |
+| Unlinked items in a list that changes each frame | 4,000,001 | 8 ms | 9 ms | 60 ms |
 
 The last has no cluster to find, since only the list leads to more than one object. Split such a list into shorter ones, and those that aren't written to will be summarized.
 
+Objects are kept in pages of 64 that have the same number of slots, and are quickest when those that are allocated together die together. Even a tiny collector has room for 128 values or more, so put a very large value in a `Box`. bench/odd times tiny collectors and random churn.
+
 ## What's proved
-- The rule for waits: when a cluster is dissolved, each member's wait doubles, up to `longest_wait`, or starts over if the summary had stood for that long. Counting the wait down, and a summary's age, are only tested.
-- A refused `allocate`, `set_link` or `collect` changes nothing. `set_link` is refused exactly for a missing slot or a handle that `has` rejects, and `collect` exactly for such a root. These are checked for a collector of Int.
+- The rule for a member's new wait when its cluster is dissolved: it doubles, up to `longest_wait`, or starts over if the summary had stood for that long. Giving each member that wait, counting it down in each collection, and a summary's age, are only tested.
+- A refused `allocate`, `set_link` or `collect` changes nothing. `collect` is refused exactly for a root that `has` rejects. These are checked for a collector of Int.
 
 ## What's only tested
 - The survivors are those of an ordinary trace, whatever is written and wherever a cluster is entered. tests/model.tests compares every object and link with a plain version after each collection of generated histories.
-- A write dissolves only its own cluster, a quiet scene saves most visits, and the report's numbers are right. test/scale.sh checks the savings in the scenes above.
+- A write dissolves only its own cluster, a quiet scene saves most visits, and the report's numbers are right. Those histories also compare every report and entry with tests/plain.tests. test/scale.sh checks the savings in the scenes above, and test/session.sh the reports of whole sessions.
+- `set_link` is refused exactly for a missing slot or a freed handle.
 - A freed object's handle never finds another object.
 
 Indexes and sums that the compiler couldn't prove safe are checked at run time.
