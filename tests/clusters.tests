@@ -1,5 +1,5 @@
 import clustermark { Collector, Handle }
-import ./shapes { chain, settle }
+import ./shapes { chain, holder, settle }
 
 test "a stable group is summarized, and then takes one visit" {
   var heap = Collector<Int>.new()
@@ -177,4 +177,18 @@ test "an exit is found in a page that's all one cluster's, whatever its objects'
     heap.set_link(busy, 0, heap.allocate(frame))
     expect heap.collect([objects[0]]).survivors == 202
   }
+}
+
+test "storing a link again doesn't hide the next change from the write barrier" {
+  var heap = Collector<Int>.new()
+  size = each(16, 17)
+  items = List.filled_by(size, at => heap.allocate(at))
+  list = holder(edit heap, items)
+  expect settle(edit heap, [list]).visits == 1
+
+  heap.set_link(list, 0, items[0])
+  added = heap.allocate(size)
+  heap.set_link(list, 1, added)
+  expect heap.entry_of(list) is none
+  expect heap.collect([list]).freed == 1 and heap.has(added) and not heap.has(items[1])
 }

@@ -88,6 +88,7 @@ type Step =
   | add_star(u8, u8)
   | link(u8, u8, u8)
   | unlink(u8, u8)
+  | link_again_then_add(u8, u8)
   | add_root(u8)
   | move_root(u8, u8)
   | drop_root(u8)
@@ -99,6 +100,14 @@ fn Pair.write(edit self, source: u8, slot: u8, target: Int?) {
   number = @pick(source)
   slot_count = @objects[number].links.size
   if slot_count > 0 { @set_link(number, Int(slot) % slot_count, target) }
+}
+
+// A write that changes nothing comes just before one that does.
+fn Pair.link_again_then_add(edit self, source: Int, choice: u8) {
+  if @objects[source].links.is_empty() { return }
+  slot = Int(choice) % @objects[source].links.size
+  @set_link(source, slot, @objects[source].links[slot])
+  @set_link(source, slot, @allocate(2))
 }
 
 // Returns the first object. Each has a spare slot for later steps to fill.
@@ -128,6 +137,7 @@ fn Pair.take_step(edit self, step: Step) {
     :add_star(size, place) => @attach(@add_star(size % 20), place)
     :link(source, slot, target) => @write(source, slot, @pick(target))
     :unlink(source, slot) => @write(source, slot, none)
+    :link_again_then_add(source, slot) => @link_again_then_add(@pick(source), slot)
     :add_root(object) => @roots.push(@pick(object))
     :move_root(root, object) => if not @roots.is_empty() {
       @roots[Int(root) % @roots.size] = @pick(object)
@@ -147,7 +157,7 @@ test "the survivors are those of an ordinary trace" (steps: List<Step>, is_eager
 
 fn random_step(edit rng: random.Rng) -> Step {
   (a, b, c) = (u8(rng.below(256)), u8(rng.below(256)), u8(rng.below(256)))
-  match rng.below(20) {
+  match rng.below(21) {
     0 => :add_chain(a, b)
     1 => :add_ring(a, b)
     2 => :add_star(a, b)
@@ -156,6 +166,7 @@ fn random_step(edit rng: random.Rng) -> Step {
     12 => :add_root(a)
     13 => :move_root(a, b)
     14 => :drop_root(a)
+    15 => :link_again_then_add(a, b)
     else => :collect(a)
   }
 }
@@ -258,6 +269,9 @@ test "a write is refused exactly for a freed handle or a missing slot" {
     container = pair.allocate(20)
     pair.set_link(container, 0, source)
     if rng.below(2) == 0 { _ = pair.collect() }
+
+    // If the container was freed, this may take its id.
+    if rng.below(2) == 0 { pair.set_link(pair.allocate(20), 0, pair.roots[0]) }
     for number in [container, source] {
       slots = pair.objects[number].links.size
       for slot in [-1, slots, slots - 1] {

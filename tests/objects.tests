@@ -44,3 +44,15 @@ test "an object with more slots than can be addressed is refused" {
   expect heap.allocate(0, slots: 1 << 32) fails :full
   expect heap.count() == 0
 }
+
+test "a freed handle can't write to the object that took its place and was just written to" {
+  var heap = Collector<Text>.new()
+  slots = each(1, 16, 17)
+  gone = heap.allocate("gone", slots)
+  heap.collect([])
+  next = heap.allocate("next", slots)
+  heap.set_link(next, 0, next)
+
+  expect heap.set_link(gone, 0, each(none, some(next))) fails :freed(handle) and handle == gone
+  expect heap.link(next, 0) == next
+}
