@@ -23,7 +23,7 @@ type Search {
 }
 
 // Puts ready objects in clusters, and returns how many. `reached` has all `stable` of them, in the
-// order that the trace came to them, and is used up. `now` is the number of this collection.
+// order that the trace visited them, and is used up. `now` is the number of this collection.
 pub fn summarize(
   graph: Graph,
   edit notes: States,

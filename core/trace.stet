@@ -8,7 +8,8 @@ import ./states { ClusterId, Flags, States, is_loose, marked }
 
 // The lists are kept from one collection to the next, for their memory.
 pub type Trace {
-  // This has room for every object. Up to `tail`, it has those that were reached, in order.
+  // Up to `tail`, this has the objects that were visited, in order, among entries and no_object. It
+  // has room for every object, and again for each that's visited from the side.
   queue: List<ObjectId> = [],
   tail: Size = 0,
   pub readonly accepted: List<ClusterId> = [],
@@ -65,6 +66,12 @@ pub fn Trace.run(
       if status.is_accepted { continue }
       status.side_visits += 1
       side_visits += 1
+
+      // It may be loose and stable by the end of this collection, so the summarizer needs its turn.
+      @queue.grow_to(graph.count() + side_visits, pages.no_object)
+      @queue[@tail] = member
+      @tail += 1
+      head = @tail
       @reach(edit notes.flags, graph.links(member))
     } else {
       break
@@ -72,7 +79,7 @@ pub fn Trace.run(
   }
 
   @unmark_accepted(edit notes, clusters)
-  @tail - @from_side.size + side_visits
+  @tail - @from_side.size
 }
 
 // Works through the queue from a position, until it catches up with the tail.
@@ -163,11 +170,13 @@ inline fn Trace.reach(edit self, edit flags: [Flags], targets: [ObjectId]) {
 
 // Deals with the members that come next in the queue, and returns how many there were.
 inline fn Trace.set_aside(edit self, head: Int, notes: States, edit clusters: Clusters) -> Size {
-  for count, object in @queue[head..@tail] {
+  for at in head..@tail {
+    object = @queue[at]
     flags = notes.flags[object]
-    if is_loose(flags) { return count }
+    if is_loose(flags) { return at - head }
     if flags & states.entry == 0 {
       @from_side.push(object)
+      @queue[at] = pages.no_object
     } else {
       id = notes.cluster_of(object)
       clusters.statuses[id].is_accepted = true

@@ -149,8 +149,11 @@ fn Pair.take_step(edit self, step: Step) {
 
 const eager = Options { first_wait: 1, longest_wait: 2, min_size: 2, target_size: 5 }
 
-test "the survivors are those of an ordinary trace" (steps: List<Step>, is_eager: Bool) {
-  var pair = Pair.new(if is_eager { eager } else { Options {} })
+// A dissolved cluster's members are stable again in the collection that releases them.
+const hasty = Options { first_wait: 1, longest_wait: 1, min_size: 2 }
+
+test "the survivors are those of an ordinary trace" (steps: List<Step>) {
+  var pair = Pair.new(each(eager, hasty, Options {}))
   for step in steps { pair.take_step(step) }
   _ = pair.collect()
 }
@@ -173,8 +176,20 @@ fn random_step(edit rng: random.Rng) -> Step {
 
 // Generated lists are short, so these runs supply the long histories.
 test "the survivors are those of an ordinary trace in long runs" {
-  var rng = random.new(each(0..40)), pair = Pair.new(each(eager, Options {}))
+  var rng = random.new(each(0..40)), pair = Pair.new(each(eager, hasty, Options {}))
   for _ in 0..300 { pair.take_step(random_step(edit rng)) }
+}
+
+test "members that were visited from the side are tried as entries in the order of their visits" {
+  var pair = Pair.new(hasty)
+  first = pair.add_chain(3, is_ring: false)
+  pair.roots = [first]
+  _ = pair.collect()
+
+  added = pair.allocate(1)
+  pair.set_link(added, 0, first + 1)
+  pair.roots = [first + 1, added]
+  expect pair.collect().newly_summarized == 3
 }
 
 test "whatever its history, a scene that goes quiet settles and saves most visits" {
