@@ -117,7 +117,8 @@ inline fn Search.place(
   edit clusters: Clusters,
 ) {
   if part.size < @options.min_size {
-    for stray in part { @strays.push(stray) }
+    // The backward pass then tries the top first, which is where the trace comes into the group.
+    for stray in reverse part { @strays.push(stray) }
     return
   }
 

@@ -1,5 +1,6 @@
 #!/bin/sh
-# Whole sessions and unusual uses, at full size, have to give the reports that they did before tuning.
+# Whole sessions and unusual uses, at full size, have to give the reports that the untuned code
+# does. That is commit 00e511e, with each later change to which clusters are made.
 set -e
 stet build bench/session/main.stet -o tmp/session
 stet build bench/odd/main.stet -o tmp/odd
@@ -14,6 +15,6 @@ Totals { survivors: 8203005000, freed: 5207102, visits: 32051675, newly_summariz
 Totals { survivors: 8203005000, freed: 5207102, visits: 31845453, newly_summarized: 8252504 }
 tiny heaps 21000000
 tiny frames 65999952
-churn of small objects 201979255
-churn of large objects 14886786
+churn of small objects 199334284
+churn of large objects 14989766
 END

@@ -192,3 +192,18 @@ test "storing a link again doesn't hide the next change from the write barrier" 
   expect heap.entry_of(list) is none
   expect heap.collect([list]).freed == 1 and heap.has(added) and not heap.has(items[1])
 }
+
+test "small groups that are gathered backward get the entry that the trace comes to first" {
+  var heap = Collector<Int>.new()
+  [a, b, c, d, e, f] = List.filled_by(6, at => heap.allocate(at, slots: 2)) else panic("six")
+  for (source, slot, target) in [(a, 0, e), (b, 0, e), (c, 0, d), (d, 0, f), (d, 1, b), (f, 0, c)] {
+    heap.set_link(source, slot, target)
+  }
+
+  roots = [a, b, c, e]
+  _ = settle(edit heap, roots)
+  for _ in 0..1000 {
+    report = heap.collect(roots)
+    expect report.clusters_dissolved == 0 and report.visits == 2
+  }
+}

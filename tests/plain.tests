@@ -182,14 +182,14 @@ fn PlainCollector.summarize(edit self, visited: [Int]) -> Int {
   joined
 }
 
-// Returns the objects whose groups were too small.
+// Returns the objects whose groups were too small, with each group's top last.
 fn PlainCollector.form_clusters(edit self, seeds: [Int]) -> List<Int> {
   var claimed = Set<Int>(), strays = List<Int>()
   for seed in seeds {
     if not @is_ready(seed) or not claimed.add(seed) { continue }
     for part in @parts(seed, edit claimed) {
       if part.size < @options.min_size {
-        strays.extend(part)
+        strays.extend(part.reversed())
         continue
       }
 
