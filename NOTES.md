@@ -8,6 +8,8 @@
   Otherwise a few edits a day would in the end keep a whole scene waiting.
 - **"Never keeps the whole cluster alive by default"** is read as "never just for having been
   reached". There's no option that does, since it would break the first rule below.
+- **Which quiet scenes save "most" visits?** One whose objects can be grouped. Objects that lead to
+  fewer than `min_size` others, and that nothing stable holds, take a visit each, however quiet.
 
 ## Rules that must always hold
 1. A collection keeps exactly the objects that an ordinary trace would: nothing that I can reach is
@@ -22,7 +24,9 @@
 - Waits belong to objects. A write to an object that's in no cluster restarts its wait without
   lengthening it, so one that keeps changing stays out while its neighbors are summarized.
 - Losing its entry counts as being dissolved, and so does having a poor one: if a trace visits over
-  an eighth of a cluster, and at least `min_size` members, before it finds the entry.
+  an eighth of a cluster, and at least `min_size` members, before it finds the entry. That only
+  counts if a link or the list of roots has changed since the summary was made, so a quiet scene
+  settles.
 - `target_size` isn't a limit. Branches under a 64th of it stay with their container, however many
   there are. Once dissolving has driven their wait to `longest_wait`, any of `min_size` is cut off.
 - Stable objects too few for a cluster join one that links to them, if it links to at least one for

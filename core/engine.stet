@@ -24,6 +24,9 @@ pub type Engine {
   tracer: Trace = Trace.new(),
   pacer: Pacer = Pacer.new(),
   collections: Int = 0,
+  last_roots: List<ObjectId> = [],
+  // The latest collection that has other roots than the one before, or a survivor's changed link.
+  last_change: Int = 0,
 }
 
 // Only a collection frees an object, and it forgets the container, so this is always true.
@@ -83,6 +86,7 @@ pub inline fn Engine.set_link(
 }
 
 fn Engine.note_write(edit self, object: ObjectId) {
+  @last_change = @collections + 1
   if states.is_loose(@notes.flags[object]) {
     @notes.restart_wait(object, @options)
   } else {
@@ -99,7 +103,7 @@ pub fn Engine.entry_of(self, object: ObjectId) -> ObjectId? {
 }
 
 // Frees all that the roots don't lead to, and calls on_free with those objects, a page at a time.
-pub fn Engine.collect(edit self, roots: [ObjectId], on_free: fn(PageId, Lanes)) -> Report {
+pub fn Engine.collect(edit self, take roots: List<ObjectId>, on_free: fn(PageId, Lanes)) -> Report {
   tested claim @graph.objects() == (old @graph).reachable_from(roots)
 
   @collections += 1
@@ -110,6 +114,8 @@ pub fn Engine.collect(edit self, roots: [ObjectId], on_free: fn(PageId, Lanes)) 
   @graph.close_pages()
   @release_dissolved()
   visits = @tracer.run(@graph, edit @notes, edit @clusters, roots)
+  if roots != @last_roots { @last_change = @collections }
+  @last_roots = roots
   @sweep_clusters()
   clusters_dissolved = clusters_before - @clusters.in_use.size
   stable = @notes.sweep(edit @graph, on_free)
@@ -157,8 +163,9 @@ fn Engine.sweep_clusters(edit self) {
       return true
     }
 
-    // Its members have no marks, so they can't become loose until the next collection.
-    if has_poor_entry(status, cluster, @options) {
+    // In a scene that hasn't changed, the same entry might be chosen again and again. The members
+    // have no marks, so they can't become loose until the next collection.
+    if has_poor_entry(status, cluster, @options) and cluster.summarized_at < @last_change {
       status.is_dissolved = true
       @has_dissolved_cluster = true
     }

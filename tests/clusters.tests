@@ -207,3 +207,17 @@ test "small groups that are gathered backward get the entry that the trace comes
     expect report.clusters_dissolved == 0 and report.visits == 2
   }
 }
+
+test "an entry that a write elsewhere has made poor is replaced, though the roots stay the same" {
+  var heap = Collector<Int>.new()
+  ring = chain(edit heap, 100)
+  heap.set_link(ring[99], 0, ring[0])
+  heap.collect([ring[0]])
+
+  // The root is a collection younger, so it's left out of the ring's cluster.
+  root = holder(edit heap, [ring[0]])
+  expect settle(edit heap, [root]).visits == 2
+  heap.set_link(root, 0, ring[10])
+  for _ in 0..10 { heap.collect([root]) }
+  expect heap.collect([root]).visits == 1 and heap.entry_of(ring[0]) == root
+}

@@ -192,7 +192,43 @@ test "members that were visited from the side are tried as entries in the order 
   expect pair.collect().newly_summarized == 3
 }
 
-test "whatever its history, a scene that goes quiet settles and saves most visits" {
+// Each object has three slots, and many objects are roots, so most clusters are entered from the
+// side.
+fn Pair.tangle(edit self, size: Int, edit rng: random.Rng) {
+  for _ in 0..size { _ = @allocate(3) }
+  for _ in 0..size + rng.below(size) {
+    @set_link(@any_object(edit rng), rng.below(3), @any_object(edit rng))
+  }
+
+  @roots = List.filled_by(1 + rng.below(size), _ => @any_object(edit rng))
+}
+
+fn Pair.expect_to_settle(edit self) {
+  for _ in 0..30 { _ = @collect() }
+  settled = @collect()
+  expect settled.clusters_dissolved == 0 and settled.newly_summarized == 0
+  for _ in 0..10 { expect @collect() == settled }
+}
+
+const patient = Options { first_wait: 1, longest_wait: 4, min_size: 2, target_size: 6 }
+
+test "whatever its shape and history, a scene that goes quiet settles" (
+  seed: Int,
+  steps: List<Step>,
+) {
+  var rng = random.new(seed), pair = Pair.new(each(patient, Options { longest_wait: 4 }))
+  pair.tangle(3 + rng.below(30), edit rng)
+  for step in steps { pair.take_step(step) }
+  pair.expect_to_settle()
+}
+
+test "a quiet scene settles even if each new summary gets a poor entry" {
+  var rng = random.new(each(0..1000)), pair = Pair.new(patient)
+  pair.tangle(8, edit rng)
+  pair.expect_to_settle()
+}
+
+test "a scene of chains and rings that goes quiet after random edits saves most visits" {
   var rng = random.new(each(0..40))
   var pair = Pair.new(Options { longest_wait: 4, target_size: each(16, 4096) })
 

@@ -26,6 +26,9 @@ pub type PlainCollector {
   now: Int = 0,
   unsearched: Int = 0,
   last_search: Int = 0,
+  last_roots: List<Int> = [],
+  first_new_object: Int = 0,
+  last_change: Int = 0,
 }
 
 pub fn PlainCollector.new(options: Options) -> PlainCollector { PlainCollector { options } }
@@ -38,6 +41,7 @@ pub fn PlainCollector.allocate(edit self, slots: Size) {
 pub fn PlainCollector.set_link(edit self, source: Int, slot: Int, target: Int?) {
   if @objects[source].links[slot] == target { return }
   @objects[source].links[slot] = target
+  if source < @first_new_object { @last_change = @now + 1 }
   if @objects[source].cluster is some(id) {
     @clusters[id].is_dissolved = true
   } else {
@@ -64,6 +68,9 @@ fn PlainCollector.is_ready(self, object: Int) -> Bool {
 
 pub fn PlainCollector.collect(edit self, roots: [Int]) -> Report {
   @now += 1
+  if roots != @last_roots { @last_change = @now }
+  @last_roots = roots
+  @first_new_object = @objects.size
   (objects_before, clusters_before) = (@alive.size, @in_use.size)
   for id in @in_use.filter(id => @clusters[id].is_dissolved) { @release(id) }
   walk = @walk(roots)
@@ -73,7 +80,7 @@ pub fn PlainCollector.collect(edit self, roots: [Int]) -> Report {
     if not walk.accepted.has(id) {
       @release(id)
     } else if side_visits >= @options.min_size and side_visits > @clusters[id].members.size / 8 {
-      @clusters[id].is_dissolved = true
+      if @clusters[id].summarized_at < @last_change { @clusters[id].is_dissolved = true }
     }
   }
 
