@@ -33,9 +33,13 @@ pub inline fn first_of(page: PageId) -> Int { Int(page) * page_size }
 
 pub inline fn has_lane(lanes: Lanes, lane: Lane) -> Bool { (lanes >> lane) & 1 == 1 }
 
-pub inline fn each_lane(lanes: Lanes, visit: fn(Lane)) {
+pub inline fn each_lane(lanes: Lanes, visit: fn(Int)) {
   var left = lanes
   while left != 0 {
+    invariant every lane in 0..page_size {
+      has_bit(left, lane) == (has_bit(lanes, lane) and lane >= masks.first_set_bit(left))
+    }
+
     visit(masks.first_set_bit(left))
     left = masks.clear_first_set_bit(left)
   }
