@@ -8,7 +8,7 @@ pub module
 
 import ./core/engine { Engine }
 import ./core/graph { Version }
-import ./core/pages { ObjectId, no_object }
+import ./core/pages { Lanes, ObjectId, PageId, no_object }
 import ./core/options as settings
 import ./core/report
 
@@ -62,9 +62,9 @@ pub inline fn Collector.allocate(edit self, take value: T, slots: Size = 0) -> H
 fn Collector.make_room(edit self, slots: Size) -> Bool {
   claim result or identical(self, old self)
 
-  @engine.make_room(slots, page => {
-    for _ in @values.size..pages.first_of(page + 1) { @values.push(none) }
-  })
+  if not @engine.make_room(slots) { return false }
+  for _ in @values.size..@engine.graph.id_limit() { @values.push(none) }
+  true
 }
 
 // The number of objects that haven't been freed.
@@ -130,15 +130,18 @@ pub fn Collector.collect(edit self, roots: [Handle]) -> ignorable Report fails R
   claim fails == roots.any(root => not (old self).has(root))
   claim if fails { identical(self, old self) }
 
-  objects = roots.map(root => @object(root))
-  @engine.collect(objects, (page, dead) => {
-    edit values = @values.chunk(page, pages.page_size)
-    if dead == pages.all_lanes {
-      for edit value in values { value = none }
-    } else {
-      pages.each_lane(dead, lane => { values[lane] = none })
-    }
-  })
+  report = @engine.collect(roots.map(root => @object(root)))
+  for freed in @engine.freed { drop_values(edit @values, freed.page, freed.lanes) }
+  report
+}
+
+inline fn drop_values<T: Owned>(edit values: [T?], page: PageId, dead: Lanes) {
+  edit in_page = values.chunk(page, pages.page_size)
+  if dead == pages.all_lanes {
+    for edit value in in_page { value = none }
+  } else {
+    pages.each_lane(dead, lane => { in_page[lane] = none })
+  }
 }
 
 inline fn Collector.handle(self, object: ObjectId) -> Handle {

@@ -1,5 +1,6 @@
 // The clusters that exist, and their summaries.
 
+import ./options { Options }
 import ./pages { ObjectId, no_object }
 import ./states { ClusterId, Members, States }
 
@@ -55,6 +56,7 @@ pub type Clusters {
   pub statuses: List<Status> = [],
   pub readonly in_use: List<ClusterId> = [],
   vacant: List<ClusterId> = [],
+  has_dissolved: Bool = false,
   // Scratch space for record, by ClusterId. It's left full of zeros.
   tallies: List<u32> = [],
 }
@@ -174,14 +176,20 @@ pub fn Clusters.replace_neighbors(edit self, notes: States) {
   }
 }
 
-// Removes each cluster for which should_remove returns true. It may also edit the status.
-pub fn Clusters.remove_where(edit self, should_remove: fn(edit Status, Cluster) -> Bool) {
+// No trace goes by its summary again, and the next collection releases its members.
+pub inline fn Clusters.dissolve(edit self, id: ClusterId) {
+  @statuses[id].is_dissolved = true
+  @has_dissolved = true
+}
+
+// Makes the members of the clusters that were dissolved since the last collection loose.
+pub fn Clusters.release_dissolved(edit self, edit notes: States, options: Options, now: Int) {
+  if not replace(edit @has_dissolved, false) { return }
   var kept = 0
   for at in 0..@in_use.size {
     id = @in_use[at]
-    if should_remove(edit @statuses[id], @table[id]) {
-      @table[id] = Cluster { summarized_at: 0 }
-      @vacant.push(id)
+    if @statuses[id].is_dissolved {
+      @release(id, edit notes, options, now, is_after_trace: false)
     } else {
       @in_use[kept] = id
       kept += 1
@@ -189,4 +197,50 @@ pub fn Clusters.remove_where(edit self, should_remove: fn(edit Status, Cluster) 
   }
 
   @in_use.truncate(kept)
+}
+
+// If a cluster's entry wasn't reached, its members become loose, and live or die by their own
+// marks. `last_change` is the latest collection that found the scene changed.
+pub fn Clusters.sweep(edit self, edit notes: States, options: Options, now: Int, last_change: Int) {
+  var kept = 0
+  for at in 0..@in_use.size {
+    id = @in_use[at]
+    if @statuses[id].is_accepted {
+      @keep(id, options, last_change)
+      @in_use[kept] = id
+      kept += 1
+    } else {
+      @release(id, edit notes, options, now, is_after_trace: true)
+    }
+  }
+
+  @in_use.truncate(kept)
+}
+
+inline fn Clusters.keep(edit self, id: ClusterId, options: Options, last_change: Int) {
+  // In a scene that hasn't changed, the same entry might be chosen again and again. The members
+  // have no marks, so they can't become loose until the next collection.
+  if @has_poor_entry(id, options) and @table[id].summarized_at < last_change { @dissolve(id) }
+  @statuses[id].is_accepted = false
+  @statuses[id].side_visits = 0
+}
+
+// Whether the trace walked so much of a cluster to find the entry that another would be better.
+inline fn Clusters.has_poor_entry(self, id: ClusterId, options: Options) -> Bool {
+  side_visits = @statuses[id].side_visits
+  side_visits >= options.min_size and side_visits > @table[id].members.size() / 8
+}
+
+// The caller takes it out of in_use.
+fn Clusters.release(
+  edit self,
+  id: ClusterId,
+  edit notes: States,
+  options: Options,
+  now: Int,
+  is_after_trace: Bool,
+) {
+  notes.release(@table[id].members, options, now - @table[id].summarized_at, is_after_trace)
+  @table[id] = Cluster { summarized_at: 0 }
+  @vacant.push(id)
 }

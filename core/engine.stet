@@ -1,13 +1,13 @@
 // The collector without its users' values or handles: allocation, writes and a collection's phases.
 
-import ./clusters { Cluster, Clusters, Status }
+import ./clusters { Clusters }
 import ./graph { Graph, Version }
 import ./link_pool { Block, most_in_small_object }
-import ./pages { Lanes, ObjectId, PageId }
+import ./pages { ObjectId }
 import ./options { Options }
 import ./pacer { Pacer }
 import ./report { Report }
-import ./states { States }
+import ./states { Freed, States }
 import ./summarizer
 import ./trace { Trace }
 
@@ -20,13 +20,14 @@ pub type Engine {
   notes: States = States.new(),
   clusters: Clusters = Clusters.new(),
   container: Container = Container {},
-  has_dissolved_cluster: Bool = false,
   tracer: Trace = Trace.new(),
   pacer: Pacer = Pacer.new(),
   collections: Int = 0,
   last_roots: List<ObjectId> = [],
   // The latest collection that has other roots than the one before, or a survivor's changed link.
   last_change: Int = 0,
+  // What the last collection freed.
+  pub readonly freed: List<Freed> = [],
 }
 
 // Only a collection frees an object, and it forgets the container, so this is always true.
@@ -38,15 +39,13 @@ pub spec fn Engine.is_container_current(self) -> Bool {
 
 pub fn Engine.new(options: Options) -> Engine { Engine { options } }
 
-// Prepares for one object, or returns false if there's no room. It passes on_open each page that
-// objects are about to go in.
-pub fn Engine.make_room(edit self, slot_count: Size, on_open: fn(PageId)) -> Bool {
+// Prepares for one object, or returns false if there's no room.
+pub fn Engine.make_room(edit self, slot_count: Size) -> Bool {
   claim result or identical(self, old self)
 
-  @graph.make_room(slot_count, (page, vacant) => {
-    @notes.open_page(page, vacant, @options)
-    on_open(page)
-  })
+  room = @graph.make_room(slot_count)
+  if room is :opened(page, vacant) { @notes.open_page(page, vacant, @options) }
+  room is not :full
 }
 
 pub inline fn Engine.add(edit self, slot_count: Size) -> (ObjectId, Version) {
@@ -90,8 +89,7 @@ fn Engine.note_write(edit self, object: ObjectId) {
   if states.is_loose(@notes.flags[object]) {
     @notes.restart_wait(object, @options)
   } else {
-    @clusters.statuses[@notes.cluster_of(object)].is_dissolved = true
-    @has_dissolved_cluster = true
+    @clusters.dissolve(@notes.cluster_of(object))
   }
 }
 
@@ -102,23 +100,21 @@ pub fn Engine.entry_of(self, object: ObjectId) -> ObjectId? {
   if status.is_dissolved { none } else { status.entry }
 }
 
-// Frees all that the roots don't lead to, and calls on_free with those objects, a page at a time.
-pub fn Engine.collect(edit self, take roots: List<ObjectId>, on_free: fn(PageId, Lanes)) -> Report {
-  tested claim @graph.objects() == (old @graph).reachable_from(roots)
-
+// Frees all that the roots don't lead to, and lists those objects in `freed`.
+pub fn Engine.collect(edit self, take roots: List<ObjectId>) -> Report {
   @collections += 1
   objects_before = @graph.count()
   clusters_before = @clusters.in_use.size
 
   @container = Container {}
   @graph.close_pages()
-  @release_dissolved()
+  @clusters.release_dissolved(edit @notes, @options, @collections)
   visits = @tracer.run(@graph, edit @notes, edit @clusters, roots)
   if roots != @last_roots { @last_change = @collections }
   @last_roots = roots
-  @sweep_clusters()
+  @clusters.sweep(edit @notes, @options, @collections, @last_change)
   clusters_dissolved = clusters_before - @clusters.in_use.size
-  stable = @notes.sweep(edit @graph, on_free)
+  stable = @notes.sweep(edit @graph, edit @freed)
   should_search = @pacer.should_search(stable.newly, stable.all, @collections)
   newly_summarized = if should_search { @summarize(stable.all) } else { 0 }
 
@@ -130,55 +126,6 @@ pub fn Engine.collect(edit self, take roots: List<ObjectId>, on_free: fn(PageId,
     clusters_dissolved,
     newly_summarized,
   }
-}
-
-// Makes the members of the clusters that were dissolved since the last collection loose.
-fn Engine.release_dissolved(edit self) {
-  if not replace(edit @has_dissolved_cluster, false) { return }
-  @clusters.remove_where((edit status, cluster) => {
-    if status.is_dissolved {
-      @notes.release(
-        cluster.members,
-        @options,
-        @collections - cluster.summarized_at,
-        is_after_trace: false,
-      )
-    }
-
-    status.is_dissolved
-  })
-}
-
-// If a cluster's entry wasn't reached, its members become loose, and live or die by their own
-// marks.
-fn Engine.sweep_clusters(edit self) {
-  @clusters.remove_where((edit status, cluster) => {
-    if not status.is_accepted {
-      @notes.release(
-        cluster.members,
-        @options,
-        @collections - cluster.summarized_at,
-        is_after_trace: true,
-      )
-      return true
-    }
-
-    // In a scene that hasn't changed, the same entry might be chosen again and again. The members
-    // have no marks, so they can't become loose until the next collection.
-    if has_poor_entry(status, cluster, @options) and cluster.summarized_at < @last_change {
-      status.is_dissolved = true
-      @has_dissolved_cluster = true
-    }
-
-    status.is_accepted = false
-    status.side_visits = 0
-    false
-  })
-}
-
-// Whether the trace walked so much of a cluster to find the entry that another would be better.
-fn has_poor_entry(status: Status, cluster: Cluster, options: Options) -> Bool {
-  status.side_visits >= options.min_size and status.side_visits > cluster.members.size() / 8
 }
 
 fn Engine.summarize(edit self, stable: Size) -> Size {

@@ -89,7 +89,7 @@ pub inline fn Graph.has_room(self, slot_count: Size) -> Bool {
   slot_count < large and @runs[slot_count].next < @runs[slot_count].end
 }
 
-// Adds an object whose slots are empty, after has_room or make_room has returned true for it.
+// Adds an object whose slots are empty, after has_room or make_room has found room for it.
 pub inline fn Graph.add(edit self, slot_count: Size) -> (ObjectId, Version) {
   edit run = @runs[min(slot_count, large)]
   (next, version) = (run.next, run.next +% run.offset)
@@ -98,24 +98,28 @@ pub inline fn Graph.add(edit self, slot_count: Size) -> (ObjectId, Version) {
   (next, version)
 }
 
-// Prepares for one object, or returns false if ids or slots have run out. If it opens a page, it
-// passes on_open the page, and the lanes that new objects will go in until it's closed.
-pub fn Graph.make_room(edit self, slot_count: Size, on_open: fn(PageId, Lanes)) -> Bool {
-  claim result or identical(self, old self)
+// A page that has just been opened comes with the lanes that new objects will go in until it's
+// closed.
+pub type Room = full | in_open_page | opened(PageId, Lanes)
+
+// Prepares for one object, unless ids or slots have run out.
+pub fn Graph.make_room(edit self, slot_count: Size) -> Room {
+  claim if result is :full { identical(self, old self) }
 
   class: Class = u8(min(slot_count, large))
   run = @runs[class]
   must_open = run.left() == 0 and (run.page == 0 or @pages[run.page].live == all_lanes)
   must_add = must_open and not @should_fill_holes(class)
-  if must_add and not @has_spare_page() { return false }
+  if must_add and not @has_spare_page() { return :full }
 
   var block = Block {}
   if class == large {
-    block = @pool.allocate(slot_count) else return false
+    block = @pool.allocate(slot_count) else return :full
   } else if must_add {
-    block = @pool.allocate_page(class) else return false
+    block = @pool.allocate_page(class) else return :full
   }
 
+  var room = Room.in_open_page
   if must_open {
     id = if must_add {
       @add_page(class, block)
@@ -124,7 +128,7 @@ pub fn Graph.make_room(edit self, slot_count: Size, on_open: fn(PageId, Lanes)) 
     }
 
     @open_page(id)
-    on_open(id, ~@pages[id].live)
+    room = :opened(id, ~@pages[id].live)
   }
 
   if run.left() == 0 { @start_run(class) }
@@ -133,8 +137,11 @@ pub fn Graph.make_room(edit self, slot_count: Size, on_open: fn(PageId, Lanes)) 
     @large_blocks[Int(@layouts[page_of(next)].start) + lane_of(next)] = block
   }
 
-  true
+  room
 }
+
+// Every object's id is less than this.
+pub fn Graph.id_limit(self) -> Int { @pages.size * page_size }
 
 fn Graph.has_spare_page(self) -> Bool { not @empty.is_empty() or @pages.size < max_pages }
 
@@ -360,25 +367,4 @@ pub inline fn Graph.set_new_link(edit self, object: ObjectId, slot: Int, target:
   if not 0 <= slot < layout.new_slots { return false }
   @pool.slots[Int(layout.start) + lane_of(object) * layout.new_slots + slot] = target
   true
-}
-
-// The rest is only for claims, and is never compiled into a program.
-
-pub spec fn Graph.objects(self) -> Set<Int> {
-  Set.of(
-    range_list(0, @pages.size * page_size)
-      .filter(object => has_lane(@pages[object / page_size].live, object % page_size))
-  )
-}
-
-// An ordinary trace.
-pub fn Graph.reachable_from(self, roots: [ObjectId]) -> Set<Int> {
-  var found = Set<Int>(), pending = copy roots
-  while pending.pop() is some(object) {
-    if object == no_object or found.has(Int(object)) { continue }
-    found.add(Int(object))
-    pending.extend(@links(object))
-  }
-
-  found
 }

@@ -1,5 +1,5 @@
 fn Graph.add_one(edit self, slot_count: Size) -> ObjectId {
-  expect @has_room(slot_count) or @make_room(slot_count, (_, _) => {})
+  expect @has_room(slot_count) or @make_room(slot_count) is not :full
   (object, version) = @add(slot_count)
   expect @version(object) == version and @has(object, version)
 

@@ -56,7 +56,8 @@ data PageNotes {
 pub type States {
   pub flags: List<Flags> = [marked | listed],
   notes: List<PageNotes> = [PageNotes {}],
-  rows: Rows = Rows.new(),
+  cluster_rows: Rows = Rows.new(),
+  timer_rows: Rows = Rows.new(),
   // These include every page that has a loose object. A sweep looks at them alone.
   to_sweep: List<PageId> = [],
   is_to_sweep: List<Bool> = [],
@@ -75,10 +76,10 @@ pub fn States.open_page(edit self, page: PageId, vacant: Lanes, options: Options
 
   edit notes = @notes[page]
   if vacant == all_lanes {
-    @rows.reset(edit notes.clusters, 0)
-    @rows.reset(edit notes.timers, timer.start(options, 0))
+    @cluster_rows.reset(edit notes.clusters, 0)
+    @timer_rows.reset(edit notes.timers, timer.start(options, 0))
   } else {
-    @rows.update(edit notes.timers, vacant, kept: ~vacant, _ => timer.start(options, 0))
+    @timer_rows.update(edit notes.timers, vacant, kept: ~vacant, _ => timer.start(options, 0))
   }
 
   @sweep_later(page)
@@ -90,7 +91,7 @@ inline fn States.sweep_later(edit self, page: PageId) {
 
 // The object has to be a member.
 pub inline fn States.cluster_of(self, object: ObjectId) -> ClusterId {
-  @rows.get(@notes[page_of(object)].clusters, lane_of(object))
+  @cluster_rows.get(@notes[page_of(object)].clusters, lane_of(object))
 }
 
 pub fn States.is_in(self, object: ObjectId, id: ClusterId) -> Bool {
@@ -98,13 +99,13 @@ pub fn States.is_in(self, object: ObjectId, id: ClusterId) -> Bool {
 }
 
 pub fn States.strikes(self, object: ObjectId) -> Strikes {
-  timer.strikes(@rows.get(@notes[page_of(object)].timers, lane_of(object)))
+  timer.strikes(@timer_rows.get(@notes[page_of(object)].timers, lane_of(object)))
 }
 
 pub fn States.restart_wait(edit self, object: ObjectId, options: Options) {
   @flags[object] = fresh
   bit = bit_of(object)
-  @rows.update(edit @notes[page_of(object)].timers, bit, kept: ~bit, before => {
+  @timer_rows.update(edit @notes[page_of(object)].timers, bit, kept: ~bit, before => {
     timer.start(options, timer.strikes(before))
   })
 }
@@ -117,11 +118,11 @@ pub fn States.join(edit self, objects: [ObjectId], id: ClusterId, edit members: 
     edit notes = @notes[page]
     lanes = replace(edit notes.joining, 0)
     if lanes == all_lanes {
-      @rows.reset(edit notes.clusters, id)
+      @cluster_rows.reset(edit notes.clusters, id)
       @flags.chunk(page, page_size).fill(member | listed)
       members.whole_pages.push(page)
     } else {
-      @rows.update(edit notes.clusters, lanes, kept: ~lanes, _ => id)
+      @cluster_rows.update(edit notes.clusters, lanes, kept: ~lanes, _ => id)
       each_lane(lanes, lane => {
         @flags[first_of(page) + lane] = member | listed
         members.others.push(u32(first_of(page) + lane))
@@ -174,7 +175,7 @@ pub fn States.release(
 }
 
 inline fn States.strike(edit self, page: PageId, lanes: Lanes, options: Options, age: Int) {
-  @rows.update(edit @notes[page].timers, lanes, kept: ~lanes, before => {
+  @timer_rows.update(edit @notes[page].timers, lanes, kept: ~lanes, before => {
     timer.after_dissolving(before, options, age)
   })
 }
@@ -182,8 +183,11 @@ inline fn States.strike(edit self, page: PageId, lanes: Lanes, options: Options,
 // How many loose objects are stable after a sweep, and how many of those have just become so.
 pub data Stable { all: Size = 0, newly: Size = 0 }
 
-// Passes the loose objects that aren't marked to free, and counts down the waits of the rest.
-pub simd fn States.sweep(edit self, edit graph: Graph, on_free: fn(PageId, Lanes)) -> Stable {
+pub data Freed { page: PageId, lanes: Lanes }
+
+// Frees the loose objects that aren't marked, and counts down the waits of the rest.
+pub simd fn States.sweep(edit self, edit graph: Graph, edit freed: List<Freed>) -> Stable {
+  freed.clear()
   var stable = Stable {}, kept = 0
   for at in 0..@to_sweep.size {
     page = @to_sweep[at]
@@ -196,13 +200,18 @@ pub simd fn States.sweep(edit self, edit graph: Graph, on_free: fn(PageId, Lanes
     dead = graph.live(page) & ~members & ~survivors
     if dead != 0 {
       graph.free(page, dead)
-      on_free(page, dead)
+      freed.push(Freed { page, lanes: dead })
     }
 
     edit timers = @notes[page].timers
     counting = survivors & ~was_ready
-    @rows.update(edit timers, counting, kept: members | was_ready, left => timer.count_down(left))
-    finished = @rows.lanes_where(timers, counting, left => timer.wait(left) == 0)
+    @timer_rows.update(
+      edit timers,
+      counting,
+      kept: members | was_ready,
+      left => timer.count_down(left),
+    )
+    finished = @timer_rows.lanes_where(timers, counting, left => timer.wait(left) == 0)
     if finished == all_lanes {
       flags.fill(ready)
     } else {

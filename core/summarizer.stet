@@ -88,7 +88,10 @@ fn Search.form_clusters(
     }
 
     tree.cut(notes, @options, edit seeds[..tried])
-    tree.each_part(edit seeds[..tried], part => @place(part, graph, edit notes, edit clusters))
+    for number in 0..tree.part_count() {
+      size = tree.copy_part(number, edit seeds[..tried])
+      @place(seeds[..size], graph, edit notes, edit clusters)
+    }
   }
 
   // Strays stayed claimed until now, so that no object's links were read twice.

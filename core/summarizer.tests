@@ -12,10 +12,10 @@ fn summarized(links: [List<u32>], unstable: [Int], options: Options) -> Sample {
   var sample = Sample {}
   slot_count = links.map(targets => targets.size).max() else 0
   for at, targets in links {
-    expect sample.graph.make_room(
-      slot_count,
-      (page, vacant) => sample.notes.open_page(page, vacant, options),
-    )
+    if sample.graph.make_room(slot_count) is :opened(page, vacant) {
+      sample.notes.open_page(page, vacant, options)
+    }
+
     (object, _) = sample.graph.add(slot_count)
     for slot, target in targets {
       _ = sample.graph.set_link(sample.graph.block(object), slot, first + target)

@@ -104,19 +104,15 @@ inline fn smallest_branch(strikes: Strikes, options: Options) -> Int {
   }
 }
 
-// After a cut, passes each part to visit, in breadth-first order. It needs the same scratch space.
-pub fn Tree.each_part(edit self, edit scratch: [ObjectId], visit: fn([ObjectId])) {
-  for number in 0..=@cuts.size {
-    size = @copy_part(if number == 0 { 0 } else { @cuts[number - 1] }, number, edit scratch)
-    visit(scratch[..size])
-  }
-}
+// How many parts the last cut made.
+pub fn Tree.part_count(self) -> Int { @cuts.size + 1 }
 
-// `first_cut` is the position in `cuts` of the first one after the top. Returns the part's size.
-fn Tree.copy_part(edit self, top: u32, first_cut: Int, edit part: [ObjectId]) -> Size {
+// Copies a part out in breadth-first order, and returns its size. It needs the same scratch space.
+pub fn Tree.copy_part(edit self, number: Int, edit part: [ObjectId]) -> Size {
+  top: u32 = if number == 0 { 0 } else { @cuts[number - 1] }
   @spans.clear()
   @spans.push(Span { start: top, end: top + 1 })
-  var size = 0, next_span = 0, next_cut = first_cut
+  var size = 0, next_span = 0, next_cut = number
   while next_span < @spans.size {
     span = @spans[next_span]
     next_span += 1
