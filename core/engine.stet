@@ -63,7 +63,7 @@ pub inline fn Engine.set_link_quickly(
 ) -> Bool {
   if object == @container.object and version == @container.version {
     if not 0 <= slot < @container.block.size { return false }
-    _ = @graph.set_link(@container.block, slot, target)
+    _ = @graph.set_link(object, @container.block, slot, target)
     return true
   }
 
@@ -79,7 +79,7 @@ pub inline fn Engine.set_link(
   target: ObjectId,
 ) {
   block = @graph.block(object)
-  if @graph.set_link(block, slot, target) == target { return }
+  if @graph.set_link(object, block, slot, target) == target { return }
   if block.size > most_in_small_object { @container = Container { object, version, block } }
   if @notes.flags[object] != states.fresh { @note_write(object) }
 }

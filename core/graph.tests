@@ -56,7 +56,10 @@ test "objects start empty, never overlap, and are never found again" (steps: Lis
         slot_count = [0, 1, 2, 16, 17, 40][size % 6]
         object = graph.add_one(slot_count)
         expect graph.links(object) == List.filled(slot_count, no_object)
-        for slot in 0..slot_count { _ = graph.set_link(graph.block(object), slot, object) }
+        for slot in 0..slot_count {
+          _ = graph.set_link(object, graph.block(object), slot, object)
+        }
+
         held.push((object, graph.version(object), slot_count))
       }
       :free(count, pick) => for _ in 0..min(Int(count), held.size) {

@@ -190,6 +190,7 @@ spec fn is_lent(vacant: [List<u32>], pool_size: Int, region: Region) -> Bool {
 // The region overlaps none that was lent before, and its first `size` slots have been emptied.
 pub spec fn LinkPool.has_lent(self, before: LinkPool, region: Region, size: Int) -> Bool {
   @is_valid()
+    and (before.slots.size > max_slots or @slots.size <= max_slots)
     and @holds(region)
     and (every other: Region {
       if before.holds(other) { @holds(other) and are_disjoint(other, region) }

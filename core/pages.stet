@@ -44,3 +44,14 @@ pub inline fn each_lane(lanes: Lanes, visit: fn(Int)) {
     left = masks.clear_first_set_bit(left)
   }
 }
+
+// This is only for claims.
+pub spec fn object_at(page: PageId, lane: Int) -> ObjectId {
+  opaque
+
+  claim if page < 1 << 26 and 0 <= lane < page_size {
+    result == page * page_size + lane and page_of(result) == page and lane_of(result) == lane
+  }
+
+  if page < 1 << 26 and 0 <= lane < page_size { u32(page * page_size + lane) } else { no_object }
+}

@@ -18,7 +18,7 @@ fn summarized(links: [List<u32>], unstable: [Int], options: Options) -> Sample {
 
     (object, _) = sample.graph.add(slot_count)
     for slot, target in targets {
-      _ = sample.graph.set_link(sample.graph.block(object), slot, first + target)
+      _ = sample.graph.set_link(object, sample.graph.block(object), slot, first + target)
     }
 
     if not unstable.has(at) { sample.notes.flags[object] = ready }

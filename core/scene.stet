@@ -1,0 +1,42 @@
+// What the claims mean by a graph and by an ordinary trace of it. None of this is compiled.
+
+import ./pages { Lanes, ObjectId, PageId, lane_of, no_object, page_of, page_size }
+
+// The objects that exist, each with what its slots hold.
+pub type Scene = SpecMap<ObjectId, List<ObjectId>>
+
+pub spec fn slots_in(scene: Scene, object: ObjectId) -> Int {
+  if scene.has(object) { scene[object].size } else { 0 }
+}
+
+// This is no_object for a slot that's empty or missing.
+pub spec fn link_in(scene: Scene, object: ObjectId, slot: Int) -> ObjectId {
+  if 0 <= slot < slots_in(scene, object) { scene[object][slot] } else { no_object }
+}
+
+pub spec fn with_link(scene: Scene, object: ObjectId, slot: Int, target: ObjectId) -> Scene {
+  if not 0 <= slot < slots_in(scene, object) { return scene }
+  scene.with_entry(object, scene[object].with_item_at(slot, target))
+}
+
+pub spec fn with_object(scene: Scene, object: ObjectId, slot_count: Size) -> Scene {
+  scene.with_entry(object, List.filled(slot_count, no_object))
+}
+
+pub spec fn is_among(object: ObjectId, page: PageId, lanes: Lanes) -> Bool {
+  page_of(object) == page and has_bit(lanes, lane_of(object))
+}
+
+// `after` is the scene without the objects in the first `count` of a page's lanes.
+pub spec fn without_lanes(scene: Scene, page: PageId, lanes: Lanes, count: Int) -> Scene {
+  require page < 1 << 26, 0 <= count <= page_size
+  claim every object: ObjectId {
+    is_gone = is_among(object, page, lanes) and lane_of(object) < count
+    result.has(object) == (scene.has(object) and not is_gone)
+      and (not result.has(object) or result[object] == scene[object])
+  }
+
+  if count == 0 { return scene }
+  rest = without_lanes(scene, page, lanes, count - 1)
+  if has_bit(lanes, count - 1) { rest.without(u32(page * page_size + count - 1)) } else { rest }
+}
