@@ -376,12 +376,16 @@ pub fn Graph.close_pages(edit self) {
 
 pub fn Graph.free(edit self, id: PageId, dead: Lanes) {
   proved require @is_valid() and @is_closed() and dead != 0
-  proved require every lane in 0..page_size {
-    if has_bit(dead, lane) { has_bit(@live(id), lane) }
+  proved require id < max_pages and every object: ObjectId {
+    if scene.is_among(object, id, dead) { @scene.has(object) }
   }
 
   claim @is_valid()
   claim identical(@scene, without_lanes(old @scene, id, dead, page_size))
+
+  prove every lane in 0..page_size {
+    if has_bit(dead, lane) { @is_object(object_at(id, lane)) }
+  }
 
   @withdraw_page(id)
   newest = @remove_objects(id, dead)

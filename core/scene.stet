@@ -14,6 +14,10 @@ pub spec fn link_in(scene: Scene, object: ObjectId, slot: Int) -> ObjectId {
   if 0 <= slot < slots_in(scene, object) { scene[object][slot] } else { no_object }
 }
 
+pub spec fn agree_on(a: Scene, b: Scene, object: ObjectId) -> Bool {
+  a.has(object) == b.has(object) and (not a.has(object) or a[object] == b[object])
+}
+
 pub spec fn with_link(scene: Scene, object: ObjectId, slot: Int, target: ObjectId) -> Scene {
   if not 0 <= slot < slots_in(scene, object) { return scene }
   scene.with_entry(object, scene[object].with_item_at(slot, target))
@@ -39,4 +43,10 @@ pub spec fn without_lanes(scene: Scene, page: PageId, lanes: Lanes, count: Int) 
   if count == 0 { return scene }
   rest = without_lanes(scene, page, lanes, count - 1)
   if has_bit(lanes, count - 1) { rest.without(u32(page * page_size + count - 1)) } else { rest }
+}
+
+pub spec fn are_distinct(ids: [u32]) -> Bool {
+  every at in 0..ids.size {
+    every earlier in 0..at { ids[earlier] != ids[at] }
+  }
 }

@@ -1,0 +1,196 @@
+// The terms that the claims about States use. None of this is compiled.
+
+part of states
+
+pub spec fn flags_of(flags: [Flags], object: ObjectId) -> Flags { flags.get(object) else fresh }
+
+pub spec fn is_marked(flags: Flags) -> Bool { flags & marked != 0 }
+
+pub spec fn is_listed(flags: Flags) -> Bool { flags & listed != 0 }
+
+// One of the five states.
+pub spec fn state_in(flags: Flags) -> Flags { flags & ~(marked | listed) }
+
+pub spec fn is_state(flags: Flags) -> Bool {
+  flags == fresh or flags == waiting or flags == ready or flags == member or flags == entry
+}
+
+pub spec fn States.flag(self, object: ObjectId) -> Flags { flags_of(@flags, object) }
+
+pub spec fn States.is_member(self, object: ObjectId) -> Bool {
+  @flag(object) & (member | entry) != 0
+}
+
+pub spec fn States.cluster_number(self, object: ObjectId) -> ClusterId {
+  @cluster_rows.number(@page(page_of(object)).clusters, lane_of(object))
+}
+
+pub spec fn States.timer_of(self, object: ObjectId) -> u32 {
+  @timer_rows.number(@page(page_of(object)).timers, lane_of(object))
+}
+
+pub spec fn States.will_sweep(self, page: PageId) -> Bool { @is_to_sweep.get(page) == true }
+
+spec fn States.page(self, page: PageId) -> PageNotes { @notes.get(page) else PageNotes {} }
+
+pub spec fn States.is_valid(self) -> Bool {
+  @has_own_rows()
+    and @joining_pages.size == 0
+    and (every page: PageId { @page(page).joining == 0 })
+    and not @will_sweep(0)
+    and are_distinct(@to_sweep)
+    and every page: PageId { @will_sweep(page) == @to_sweep.has(page) }
+}
+
+spec fn States.has_own_rows(self) -> Bool {
+  @cluster_rows.is_valid()
+    and @timer_rows.is_valid()
+    and (every page: PageId {
+      @cluster_rows.holds(@page(page).clusters) and @timer_rows.holds(@page(page).timers)
+    })
+    and every a: PageId {
+      every b: PageId {
+        a == b
+          or (column.are_apart(@page(a).clusters, @page(b).clusters)
+            and column.are_apart(@page(a).timers, @page(b).timers))
+      }
+    }
+}
+
+pub spec fn States.keeps_cluster_numbers(self, before: States) -> Bool {
+  every object: ObjectId { @cluster_number(object) == before.cluster_number(object) }
+}
+
+pub spec fn States.keeps_timers(self, before: States) -> Bool {
+  every object: ObjectId { @timer_of(object) == before.timer_of(object) }
+}
+
+pub spec fn Members.has(self, object: ObjectId) -> Bool {
+  @had(object, @whole_pages.size, @others.size)
+}
+
+// Whether it's among the first so many pages, or the first so many others.
+spec fn Members.had(self, object: ObjectId, page_count: Int, other_count: Int) -> Bool {
+  require 0 <= page_count <= @whole_pages.size and 0 <= other_count <= @others.size
+
+  (any at in 0..page_count { @whole_pages[at] == page_of(object) })
+    or any at in 0..other_count { @others[at] == object }
+}
+
+// No member is listed twice, and none is in page 0.
+pub spec fn Members.is_valid(self) -> Bool {
+  are_distinct(@whole_pages)
+    and are_distinct(@others)
+    and (every page in @whole_pages { 0 < page < 1 << 26 })
+    and every object in @others {
+      object >= page_size and not @whole_pages.has(page_of(object))
+    }
+}
+
+// The object is a new member of the cluster if `is_new`, and otherwise as it was.
+pub spec fn States.has_joined(
+  self,
+  before: States,
+  object: ObjectId,
+  id: ClusterId,
+  members: Members,
+  members_before: Members,
+  is_new: Bool,
+) -> Bool {
+  members.has(object) == (is_new or members_before.has(object))
+    and @flag(object) == (if is_new { member | listed } else { before.flag(object) })
+    and @cluster_number(object) == if is_new { id } else { before.cluster_number(object) }
+}
+
+// The objects are in their pages' `joining`, and those pages are in `touched`.
+spec fn has_gathered(
+  objects: [ObjectId],
+  before: [PageNotes],
+  notes: [PageNotes],
+  touched: [PageId],
+) -> Bool {
+  notes.size == before.size
+    and are_distinct(touched)
+    and (every page in touched {
+      0 < page < min(notes.size, 1 << 26) and notes[page].joining != 0
+    })
+    and (every page: PageId {
+      if page < notes.size {
+        notes[page].clusters == before[page].clusters
+          and notes[page].timers == before[page].timers
+          and (notes[page].joining == 0 or touched.has(page))
+      }
+    })
+    and every object: ObjectId {
+      objects.has(object)
+        == (page_of(object) < notes.size
+          and has_bit(notes[page_of(object)].joining, lane_of(object)))
+    }
+}
+
+// The member is loose and not ready, has kept its mark, and has its new wait if it may survive.
+pub spec fn States.has_released(
+  self,
+  before: States,
+  object: ObjectId,
+  options: Options,
+  age: Int,
+  is_after_trace: Bool,
+) -> Bool {
+  was_marked = is_marked(before.flag(object))
+  @flag(object) == (if was_marked { fresh | marked } else { fresh })
+    and @will_sweep(page_of(object))
+    and if was_marked or not is_after_trace {
+      timer.is_struck(before.timer_of(object), @timer_of(object), options, age)
+    } else {
+      true
+    }
+}
+
+pub spec fn States.leaves_alone(self, before: States, object: ObjectId) -> Bool {
+  @flag(object) == before.flag(object) and @timer_of(object) == before.timer_of(object)
+}
+
+pub spec fn States.survives(self, object: ObjectId) -> Bool {
+  @is_member(object) or is_marked(@flag(object))
+}
+
+// Only loose objects have marks, and a sweep will come to every loose object.
+pub spec fn States.can_sweep(self, scene: Scene, object: ObjectId) -> Bool {
+  flags = @flag(object)
+  object == pages.no_object
+    or (is_state(flags & ~marked)
+      and (scene.has(object) or flags == fresh)
+      and if @is_member(object) {
+        not is_marked(flags)
+      } else {
+        not scene.has(object) or @will_sweep(page_of(object))
+      })
+}
+
+pub spec fn States.has_swept(
+  self,
+  before: States,
+  scene: Scene,
+  scene_before: Scene,
+  object: ObjectId,
+) -> Bool {
+  flags = before.flag(object)
+  if object == pages.no_object {
+    @flag(object) == flags and scene.has(object) == scene_before.has(object)
+  } else if not before.survives(object) {
+    not scene.has(object) and @flag(object) == fresh
+  } else if before.is_member(object) or flags == ready | marked {
+    agree_on(scene, scene_before, object)
+      and @flag(object) == flags & ~marked
+      and @timer_of(object) == before.timer_of(object)
+  } else {
+    agree_on(scene, scene_before, object)
+      and timer.is_counted_down(before.timer_of(object), @timer_of(object))
+      and @flag(object) == if timer.is_over(@timer_of(object)) { ready } else { waiting }
+  }
+}
+
+pub spec fn is_freed(freed: [Freed], object: ObjectId) -> Bool {
+  any each in freed { is_among(object, each.page, each.lanes) }
+}
