@@ -1,13 +1,12 @@
 // The clusters that exist, and their summaries.
 
+import ./grouping { no_cluster }
 import ./options { Options }
-import ./pages { ObjectId, no_object }
+import ./pages { ObjectId }
 import ./states { ClusterId, Members, States }
 
 // Fewer exits than this are as quick to follow as a border is to check.
 const smallest_border = 8
-
-const no_cluster: ClusterId = 0xffff_ffff
 
 // Until it's dissolved, a cluster keeps the two promises that make it safe to skip its members:
 // - The entry leads to all the members by links that stay in the cluster.
@@ -113,26 +112,7 @@ fn Clusters.sort_exits(
   notes: States,
 ) -> (List<ObjectId>, List<Border>) {
   entered = exits.map(exit => entered_from_side(exit, notes))
-  var neighbors = List<ClusterId>()
-  for neighbor in entered {
-    if neighbor == no_cluster { continue }
-    if @tallies[neighbor] == 0 { neighbors.push(neighbor) }
-    @tallies[neighbor] += 1
-  }
-
-  // Each tally becomes the position of its group, and moves on as the group is filled in.
-  neighbors.sort()
-  var last: u32 = 0, sorted = List.filled(exits.size, no_object)
-  for neighbor in neighbors {
-    (@tallies[neighbor], last) = (last, last + @tallies[neighbor])
-  }
-
-  for at, neighbor in entered {
-    edit position = if neighbor == no_cluster { last } else { @tallies[neighbor] }
-    sorted[position] = exits[at]
-    position += 1
-  }
-
+  (neighbors, sorted) = grouping.by_neighbor(exits, entered, edit @tallies)
   var rest = List<ObjectId>(), borders = List<Border>(), start = 0
   for neighbor in neighbors {
     group = sorted[start..replace(edit @tallies[neighbor], 0)]
