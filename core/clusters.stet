@@ -1,5 +1,7 @@
 // The clusters that exist, and their summaries.
 
+import ./exits
+import ./graph { Graph }
 import ./grouping { no_cluster }
 import ./options { Options }
 import ./pages { ObjectId }
@@ -56,71 +58,78 @@ pub type Clusters {
   pub readonly in_use: List<ClusterId> = [],
   vacant: List<ClusterId> = [],
   has_dissolved: Bool = false,
-  // Scratch space for record, by ClusterId. It's left full of zeros.
+  // Scratch space for sort_exits, by ClusterId. It's left full of zeros.
   tallies: List<u32> = [],
 }
 
 pub fn Clusters.new() -> Clusters { Clusters {} }
 
-// Makes a cluster of ready objects, whose entry is the first. It leaves them listed, and has no
-// summary yet.
-pub fn Clusters.add(edit self, members: [ObjectId], edit notes: States, now: Int) -> ClusterId {
-  cluster = Cluster { summarized_at: now }
-  status = Status { entry: members[0] }
-  id = @vacant.pop() else u32(@table.size)
-  if id == @table.size {
-    @table.push(cluster)
-    @statuses.push(status)
-    @tallies.push(0)
-  } else {
-    @table[id] = cluster
-    @statuses[id] = status
-  }
-
+// Makes a cluster of ready objects, whose entry is the first. Its exits aren't in borders yet.
+pub fn Clusters.add(edit self, part: [ObjectId], graph: Graph, edit notes: States, now: Int) {
+  id = @take_id()
+  edit cluster = @table[id]
+  notes.join(part, id, edit cluster.members)
+  notes.flags[part[0]] = states.entry | states.listed
+  cluster.exits = exits.find(graph, edit notes, part, cluster.members)
+  cluster.summarized_at = now
+  @statuses[id] = Status { entry: part[0], has_exits: not cluster.exits.is_empty() }
   @in_use.push(id)
-  notes.join(members, id, edit @table[id].members)
-  notes.flags[members[0]] = states.entry | states.listed
-  id
 }
 
-pub fn Clusters.add_members(edit self, id: ClusterId, added: [ObjectId], edit notes: States) {
-  notes.join(added, id, edit @table[id].members)
+inline fn Clusters.take_id(edit self) -> ClusterId {
+  if @vacant.pop() is some(id) { return id }
+  if @table.size >= no_cluster { panic("there are fewer clusters than objects") }
+  @table.push(Cluster { summarized_at: 0 })
+  @statuses.push(Status { entry: pages.no_object })
+  @tallies.push(0)
+  u32(@table.size - 1)
 }
 
-// Records a cluster's summary.
-pub fn Clusters.record(
+// Adds ready objects that the cluster leads to. `found` has all its exits from now on.
+pub fn Clusters.extend(
   edit self,
   id: ClusterId,
-  take exits: List<ObjectId>,
-  notes: States,
+  added: [ObjectId],
+  take found: List<ObjectId>,
+  edit notes: States,
   now: Int,
 ) {
-  @statuses[id].has_exits = not exits.is_empty()
-  var borders = List<Border>()
-  if exits.size >= smallest_border { (exits, borders) = @sort_exits(exits, notes) }
   edit cluster = @table[id]
-  cluster.exits = exits
-  cluster.borders = borders
+  notes.join(added, id, edit cluster.members)
+  notes.clear(states.listed, added)
+  @statuses[id].has_exits = not found.is_empty()
+  cluster.exits = found
+  cluster.borders = []
   cluster.summarized_at = now
+}
+
+// Moves some of a cluster's exits into borders, if it has none yet.
+pub fn Clusters.make_borders(edit self, id: ClusterId, notes: States) {
+  if not @statuses[id].has_exits or @table[id].exits.size < smallest_border { return }
+  if not @table[id].borders.is_empty() { return }
+  (rest, borders) = sort_exits(@table[id].exits, notes, @table, edit @tallies)
+  @table[id].exits = rest
+  @table[id].borders = borders
 }
 
 // Groups exits by the neighbor whose middle they lead into, and makes a border of each large group.
 // Returns the rest too, with those that lead into no middle last.
-fn Clusters.sort_exits(
-  edit self,
-  exits: [ObjectId],
+fn sort_exits(
+  found: [ObjectId],
   notes: States,
+  table: [Cluster],
+  edit tallies: [u32],
 ) -> (List<ObjectId>, List<Border>) {
-  entered = exits.map(exit => entered_from_side(exit, notes))
-  (neighbors, sorted) = grouping.by_neighbor(exits, entered, edit @tallies)
+  entered = found.map(exit => entered_from_side(exit, notes))
+  (neighbors, sorted) = grouping.by_neighbor(found, entered, edit tallies)
   var rest = List<ObjectId>(), borders = List<Border>(), start = 0
   for neighbor in neighbors {
-    group = sorted[start..replace(edit @tallies[neighbor], 0)]
+    group = sorted[start..replace(edit tallies[neighbor], 0)]
     start += group.size
     if group.size < smallest_border {
       rest.extend(group)
     } else {
-      summarized_at = @table[neighbor].summarized_at
+      summarized_at = table[neighbor].summarized_at
       borders.push(Border { neighbor, neighbor_summarized_at: summarized_at, exits: copy group })
     }
   }

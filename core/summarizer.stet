@@ -18,8 +18,6 @@ type Search {
   joined: Size = 0,
   // The ready objects whose groups were too small.
   strays: List<ObjectId> = [],
-  // The new clusters that have exits, which haven't been recorded yet.
-  exits: List<(ClusterId, List<ObjectId>)> = [],
 }
 
 // Puts ready objects in clusters, and returns how many. `reached` has all `stable` of them, in the
@@ -35,6 +33,7 @@ pub fn summarize(
 ) -> Size {
   // In the trace's order, so that the next trace comes to each new cluster by its entry.
   var search = Search { options, now }
+  first_new = clusters.in_use.size
   search.form_clusters(graph, edit notes, edit clusters, edit reached, stable)
 
   // Objects that only link to earlier ones have all been left over, but group well backward.
@@ -44,7 +43,7 @@ pub fn summarize(
   search.form_clusters(graph, edit notes, edit clusters, edit leftovers, count)
 
   // Borders can only be made once every neighbor is known.
-  for (id, found) in take search.exits { clusters.record(id, found, notes, now) }
+  for at in first_new..clusters.in_use.size { clusters.make_borders(clusters.in_use[at], notes) }
 
   var joined = search.joined
   if search.strays.is_empty() { return joined }
@@ -125,10 +124,8 @@ inline fn Search.place(
     return
   }
 
-  id = clusters.add(part, edit notes, @now)
+  clusters.add(part, graph, edit notes, @now)
   @joined += part.size
-  found = exits.find(graph, edit notes, part, clusters.table[id].members)
-  if not found.is_empty() { @exits.push((id, found)) }
 }
 
 fn should_adopt(cluster: Cluster, notes: States) -> Bool {
@@ -145,7 +142,20 @@ fn adopt_strays(
   id: ClusterId,
   now: Int,
 ) -> Size {
-  var pending = clusters.table[id].all_exits(), added = List<ObjectId>(), found = List<ObjectId>()
+  (added, found) = find_strays(graph, edit notes, clusters.table[id], id)
+  clusters.extend(id, added, found, edit notes, now)
+  clusters.make_borders(id, notes)
+  added.size
+}
+
+// Returns the strays that the cluster leads to, and the exits that it would have with them.
+fn find_strays(
+  graph: Graph,
+  edit notes: States,
+  cluster: Cluster,
+  id: ClusterId,
+) -> (List<ObjectId>, List<ObjectId>) {
+  var pending = cluster.all_exits(), added = List<ObjectId>(), found = List<ObjectId>()
   while pending.pop() is some(target) {
     if notes.flags[target] == ready {
       notes.flags[target] |= listed
@@ -156,9 +166,7 @@ fn adopt_strays(
     }
   }
 
-  clusters.add_members(id, added, edit notes)
   notes.clear(listed, added)
   notes.clear(listed, found)
-  clusters.record(id, found, notes, now)
-  added.size
+  (added, found)
 }
