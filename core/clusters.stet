@@ -1,10 +1,13 @@
 // The clusters that exist, and their summaries.
 
+part proofs/clusters
+
 import ./exits
 import ./graph { Graph }
 import ./grouping { no_cluster }
 import ./options { Options }
 import ./pages { ObjectId }
+import ./scene { Scene, agree_on, are_distinct, is_connected, is_linked_from }
 import ./states { ClusterId, Members, States }
 
 // Fewer exits than this are as quick to follow as a border is to check.
@@ -19,6 +22,8 @@ pub data Cluster {
   borders: List<Border> = [],
   // The number of the collection that recorded the summary, or last added to it.
   summarized_at: Int,
+  // The members, from the entry on, in an order that shows how it leads to each.
+  order: ProofOnly<List<ObjectId>> = proof_only([]),
 }
 
 // Exits that led into the middle of one neighbor when they were recorded, as thousands do in a
@@ -36,6 +41,8 @@ pub data Border {
 }
 
 pub fn Cluster.all_exits(self) -> List<ObjectId> {
+  claim every target: ObjectId { result.has(target) == @has_exit(target) }
+
   @exits + @borders.flat_map(border => copy border.exits)
 }
 
@@ -62,21 +69,86 @@ pub type Clusters {
   tallies: List<u32> = [],
 }
 
-pub fn Clusters.new() -> Clusters { Clusters {} }
+pub fn Clusters.new() -> Clusters {
+  claim result.has_good_records() and result.lists_those_in_use()
+  claim every id: ClusterId { not result.is_in_use(id) }
+
+  Clusters {}
+}
 
 // Makes a cluster of ready objects, whose entry is the first. Its exits aren't in borders yet.
 pub fn Clusters.add(edit self, part: [ObjectId], graph: Graph, edit notes: States, now: Int) {
+  proved require graph.is_valid() and @can_grow(notes, graph.scene, now)
+  proved require is_connected(graph.scene, part)
+  proved require every object in part { notes.flag(object) == states.ready | states.marked }
+  claim @can_grow(notes, graph.scene, now)
+  claim every object: ObjectId {
+    if part.has(object) {
+      not states.is_marked(notes.flag(object)) and notes.is_member(object)
+    } else {
+      notes.flag(object) == (old notes).flag(object)
+    }
+  }
+
   id = @take_id()
-  edit cluster = @table[id]
-  notes.join(part, id, edit cluster.members)
-  notes.flags[part[0]] = states.entry | states.listed
-  cluster.exits = exits.find(graph, edit notes, part, cluster.members)
-  cluster.summarized_at = now
+  spec before = self
+  cluster = form_cluster(part, id, graph, edit notes, now)
   @statuses[id] = Status { entry: part[0], has_exits: not cluster.exits.is_empty() }
+  @table[id] = cluster
   @in_use.push(id)
+  prove every other: ClusterId {
+    other == id
+      or (@is_in_use(other) == before.is_in_use(other)
+        and identical(@cluster(other), before.cluster(other)))
+  }
+
+  prove @has_good_records()
+  prove @agrees_with(notes)
+}
+
+inline fn form_cluster(
+  part: [ObjectId],
+  id: ClusterId,
+  graph: Graph,
+  edit notes: States,
+  now: Int,
+) -> Cluster {
+  proved require graph.is_valid() and notes.is_valid() and notes.fits(graph.scene)
+  proved require is_connected(graph.scene, part)
+  proved require every object in part { notes.flag(object) == states.ready | states.marked }
+  claim notes.is_valid() and notes.fits(graph.scene) and result.is_sound(graph.scene)
+  claim result.order == part and result.summarized_at == now and result.borders.size == 0
+  claim result.members.is_valid()
+    and every object: ObjectId { result.members.has(object) == part.has(object) }
+  claim every object: ObjectId {
+    if part.has(object) {
+      notes.flag(object) == (if object == part[0] { states.entry } else { states.member })
+        and notes.cluster_number(object) == id
+    } else {
+      notes.flag(object) == (old notes).flag(object)
+        and notes.cluster_number(object) == (old notes).cluster_number(object)
+    }
+  }
+
+  var members = Members {}
+  notes.join(part, id, edit members)
+  notes.flags[part[0]] = states.entry | states.listed
+  found = exits.find(graph, edit notes, part, members)
+  Cluster { members, exits: found, summarized_at: now, order: proof_only(part) }
 }
 
 inline fn Clusters.take_id(edit self) -> ClusterId {
+  proved require @has_good_records()
+  claim @has_good_records()
+    and result < @table.size
+    and not @is_in_use(result)
+    and not @vacant.has(result)
+  claim every id: ClusterId {
+    @is_in_use(id) == (old self).is_in_use(id)
+      and identical(@cluster(id), (old self).cluster(id))
+      and @status(id) == (old self).status(id)
+  }
+
   if @vacant.pop() is some(id) { return id }
   if @table.size >= no_cluster { panic("there are fewer clusters than objects") }
   @table.push(Cluster { summarized_at: 0 })
@@ -92,8 +164,14 @@ pub fn Clusters.extend(
   added: [ObjectId],
   take found: List<ObjectId>,
   edit notes: States,
+  scene: ProofOnly<Scene>,
   now: Int,
 ) {
+  proved require @can_grow(notes, scene, now) and notes.has_no_marks() and @is_in_use(id)
+  proved require every object in added { notes.flag(object) == states.ready }
+  proved require is_summary(scene, @table[id].order + added, found)
+  claim @can_grow(notes, scene, now) and notes.has_no_marks()
+
   edit cluster = @table[id]
   notes.join(added, id, edit cluster.members)
   notes.clear(states.listed, added)
@@ -101,15 +179,39 @@ pub fn Clusters.extend(
   cluster.exits = found
   cluster.borders = []
   cluster.summarized_at = now
+  cluster.order = proof_only(cluster.order + added)
+  prove every object: ObjectId {
+    notes.flag(object) == if added.has(object) { states.member } else { (old notes).flag(object) }
+  }
+
+  prove every object: ObjectId {
+    cluster.order.has(object) == ((old @table)[id].order.has(object) or added.has(object))
+  }
+
+  prove cluster.is_sound(scene)
+  prove @has_good_records()
+  prove @agrees_with(notes)
 }
 
 // Moves some of a cluster's exits into borders, if it has none yet.
-pub fn Clusters.make_borders(edit self, id: ClusterId, notes: States) {
+pub fn Clusters.make_borders(
+  edit self,
+  id: ClusterId,
+  notes: States,
+  scene: ProofOnly<Scene>,
+  now: ProofOnly<Int>,
+) {
+  proved require @can_grow(notes, scene, now) and @is_in_use(id)
+  claim @can_grow(notes, scene, now)
+
   if not @statuses[id].has_exits or @table[id].exits.size < smallest_border { return }
   if not @table[id].borders.is_empty() { return }
   (rest, borders) = sort_exits(@table[id].exits, notes, @table, edit @tallies)
   @table[id].exits = rest
   @table[id].borders = borders
+  proof has_same_summary((old @table)[id], @table[id], scene)
+  prove every border in @table[id].borders { @is_good_border(border) }
+  prove @has_good_records()
 }
 
 // Groups exits by the neighbor whose middle they lead into, and makes a border of each large group.
@@ -120,11 +222,43 @@ fn sort_exits(
   table: [Cluster],
   edit tallies: [u32],
 ) -> (List<ObjectId>, List<Border>) {
+  proved require tallies.size <= no_cluster and every tally in tallies { tally == 0 }
+  claim every tally in tallies { tally == 0 }
+  claim every target: ObjectId {
+    is_among_exits(result.0, result.1, target) == found.has(target)
+  }
+
+  claim every border in result.1 { border.is_new(notes, table) }
+
   entered = found.map(exit => entered_from_side(exit, notes))
   (neighbors, sorted) = grouping.by_neighbor(found, entered, edit tallies)
   var rest = List<ObjectId>(), borders = List<Border>(), start = 0
-  for neighbor in neighbors {
+  proof grouping.groups_follow_on(neighbors, entered)
+  spec ends = tallies
+  for at, neighbor in neighbors {
+    invariant start == grouping.start_of(entered, neighbors.get(at) else no_cluster)
+    invariant every id: ClusterId {
+      if id < tallies.size {
+        tallies[id] == if neighbors[..at].has(id) { 0 } else { ends[id] }
+      }
+    }
+
+    invariant every target: ObjectId {
+      is_among_exits(rest, borders, target) == sorted[..start].has(target)
+    }
+
+    invariant every border in borders { border.is_new(notes, table) }
+    invariant every target: ObjectId {
+      if is_among_exits(rest, borders, target) { found.has(target) }
+    }
+
     group = sorted[start..replace(edit tallies[neighbor], 0)]
+    prove every target in group { found.has(target) }
+    prove every target in group {
+      notes.flag(target) == states.member and notes.cluster_number(target) == neighbor
+    }
+
+    spec (rest_before, borders_before) = (rest, borders)
     start += group.size
     if group.size < smallest_border {
       rest.extend(group)
@@ -132,8 +266,14 @@ fn sort_exits(
       summarized_at = table[neighbor].summarized_at
       borders.push(Border { neighbor, neighbor_summarized_at: summarized_at, exits: copy group })
     }
+
+    prove every target: ObjectId {
+      is_among_exits(rest, borders, target)
+        == (is_among_exits(rest_before, borders_before, target) or group.has(target))
+    }
   }
 
+  prove every target in sorted[start..] { found.has(target) }
   rest.extend(sorted[start..])
   (rest, borders)
 }
@@ -148,21 +288,51 @@ pub fn Clusters.has_neighbor(self, border: Border) -> Bool {
 }
 
 // Gives each border that has lost its neighbor the cluster that has taken its place, if any has.
-pub fn Clusters.replace_neighbors(edit self, notes: States) {
-  for id in @in_use {
+pub fn Clusters.replace_neighbors(
+  edit self,
+  notes: States,
+  scene: ProofOnly<Scene>,
+  now: ProofOnly<Int>,
+) {
+  proved require @can_grow(notes, scene, now)
+  claim @can_grow(notes, scene, now)
+
+  for position in 0..@in_use.size {
+    invariant @can_grow(notes, scene, now)
+
+    id = @in_use[position]
     if not @statuses[id].has_exits { continue }
     for at in 0..@table[id].borders.size {
-      if @has_neighbor(@table[id].borders[at]) { continue }
-      inside = @table[id].borders[at].exits.first_where(exit => notes.flags[exit] == states.member)
-      neighbor = notes.cluster_of(inside else continue)
-      summarized_at = @table[neighbor].summarized_at
-      edit border = @table[id].borders[at]
-      border.neighbor = neighbor
-      border.neighbor_summarized_at = summarized_at
-      border.others = border.exits.filter(exit => entered_from_side(exit, notes) != neighbor)
-      border.has_entry = border.others.has(@statuses[neighbor].entry)
+      invariant @can_grow(notes, scene, now)
+
+      if not @has_neighbor(@table[id].borders[at]) { @replace_neighbor(id, at, notes, scene, now) }
     }
   }
+}
+
+inline fn Clusters.replace_neighbor(
+  edit self,
+  id: ClusterId,
+  at: Int,
+  notes: States,
+  scene: ProofOnly<Scene>,
+  now: ProofOnly<Int>,
+) {
+  proved require @can_grow(notes, scene, now) and @is_in_use(id)
+  claim @can_grow(notes, scene, now)
+
+  inside = @table[id].borders[at].exits.first_where(exit => notes.flags[exit] == states.member)
+  neighbor = notes.cluster_of(inside else return)
+  prove @is_in_use(neighbor)
+  summarized_at = @table[neighbor].summarized_at
+  edit border = @table[id].borders[at]
+  border.neighbor = neighbor
+  border.neighbor_summarized_at = summarized_at
+  border.others = border.exits.filter(exit => entered_from_side(exit, notes) != neighbor)
+  border.has_entry = border.others.has(@statuses[neighbor].entry)
+  proof has_same_summary((old @table)[id], @table[id], scene)
+  prove @is_good_border(@table[id].borders[at])
+  prove @has_good_records()
 }
 
 // No trace goes by its summary again, and the next collection releases its members.
@@ -173,10 +343,33 @@ pub inline fn Clusters.dissolve(edit self, id: ClusterId) {
 
 // Makes the members of the clusters that were dissolved since the last collection loose.
 pub fn Clusters.release_dissolved(edit self, edit notes: States, options: Options, now: Int) {
+  proved require notes.is_valid() and @is_valid(notes) and @are_at_rest()
+  claim notes.is_valid() and @is_valid(notes) and @keeps_summaries(old self)
+  claim notes.keeps_sweeping(old notes)
+  claim every id: ClusterId {
+    @is_in_use(id) == ((old self).is_in_use(id) and not @status(id).is_dissolved)
+  }
+
+  claim every object: ObjectId {
+    if (old notes).is_member(object) and @status((old notes).cluster_number(object)).is_dissolved {
+      (old self).has_released(notes, old notes, object, options, now, is_after_trace: false)
+    } else {
+      notes.leaves_alone(old notes, object)
+    }
+  }
+
   if not replace(edit @has_dissolved, false) { return }
   var kept = 0
+  spec ids = @in_use
   for at in 0..@in_use.size {
+    invariant @is_partway(old self, notes, old notes, ids, at, kept, options, now, false)
+    invariant every id: ClusterId {
+      @is_in_use(id)
+        == ((old self).is_in_use(id) and not (ids[..at].has(id) and @status(id).is_dissolved))
+    }
+
     id = @in_use[at]
+    prove not ids[..at].has(id) and not ids[at + 1..].has(id) and @is_in_use(id)
     if @statuses[id].is_dissolved {
       @release(id, edit notes, options, now, is_after_trace: false)
     } else {
@@ -191,9 +384,50 @@ pub fn Clusters.release_dissolved(edit self, edit notes: States, options: Option
 // If a cluster's entry wasn't reached, its members become loose, and live or die by their own
 // marks. `last_change` is the latest collection that found the scene changed.
 pub fn Clusters.sweep(edit self, edit notes: States, options: Options, now: Int, last_change: Int) {
+  proved require notes.is_valid() and @is_valid(notes)
+  proved require every id: ClusterId {
+    if @is_in_use(id) { not @status(id).is_dissolved }
+  }
+
+  claim notes.is_valid() and @is_valid(notes) and @keeps_summaries(old self) and @are_at_rest()
+  claim notes.keeps_sweeping(old notes)
+  claim every id: ClusterId {
+    @is_in_use(id) == ((old self).is_in_use(id) and (old self).status(id).is_accepted)
+  }
+
+  claim every object: ObjectId {
+    if (old notes).is_member(object)
+        and not (old self).status((old notes).cluster_number(object)).is_accepted {
+      (old self).has_released(notes, old notes, object, options, now, is_after_trace: true)
+    } else {
+      notes.leaves_alone(old notes, object)
+    }
+  }
+
+  // A summary that was made in a quiet scene is kept for as long as it stays quiet.
+  claim every id: ClusterId {
+    if @is_in_use(id) and @table[id].summarized_at >= last_change { not @status(id).is_dissolved }
+  }
+
   var kept = 0
+  spec ids = @in_use
   for at in 0..@in_use.size {
+    invariant @is_partway(old self, notes, old notes, ids, at, kept, options, now, true)
+    invariant every id: ClusterId {
+      if not ids[..at].has(id) {
+        @is_in_use(id) == (old self).is_in_use(id) and @status(id) == (old self).status(id)
+      } else if (old self).status(id).is_accepted {
+        @is_in_use(id)
+          and not @status(id).is_accepted
+          and (not @status(id).is_dissolved
+            or (@has_dissolved and @table[id].summarized_at < last_change))
+      } else {
+        not @is_in_use(id)
+      }
+    }
+
     id = @in_use[at]
+    prove not ids[..at].has(id) and not ids[at + 1..].has(id) and @is_in_use(id)
     if @statuses[id].is_accepted {
       @keep(id, options, last_change)
       @in_use[kept] = id
@@ -229,6 +463,22 @@ fn Clusters.release(
   now: Int,
   is_after_trace: Bool,
 ) {
+  proved require notes.is_valid() and @has_good_records() and @agrees_with(notes) and @is_in_use(id)
+  claim notes.is_valid() and @has_good_records() and @agrees_with(notes)
+  claim notes.keeps_cluster_numbers(old notes) and notes.keeps_sweeping(old notes)
+  claim not @is_in_use(id)
+  claim every other: ClusterId {
+    other == id or identical(@cluster(other), (old self).cluster(other))
+  }
+
+  claim every object: ObjectId {
+    if (old notes).is_member(object) and (old notes).cluster_number(object) == id {
+      (old self).has_released(notes, old notes, object, options, now, is_after_trace)
+    } else {
+      notes.leaves_alone(old notes, object)
+    }
+  }
+
   notes.release(@table[id].members, options, now - @table[id].summarized_at, is_after_trace)
   @table[id] = Cluster { summarized_at: 0 }
   @vacant.push(id)

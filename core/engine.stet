@@ -138,6 +138,9 @@ fn Engine.summarize(edit self, stable: Size) -> Size {
     @options,
     @collections,
   )
-  if joined > 0 { @clusters.replace_neighbors(@notes) }
+  if joined > 0 {
+    @clusters.replace_neighbors(@notes, @graph.scene, proof_only(@collections))
+  }
+
   joined
 }

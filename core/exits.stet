@@ -2,7 +2,8 @@
 
 import ./graph { Graph, batch_size }
 import ./pages { ObjectId }
-import ./states { Flags, Members, States, listed }
+import ./scene { is_linked_from, links_to }
+import ./states { Flags, Members, States, flags_of, is_listed, listed }
 
 // Returns each exit once, in the order of the members in `part`. The members have to be listed, as
 // join leaves them, and nothing is listed afterward.
@@ -12,11 +13,31 @@ pub fn find(
   part: [ObjectId],
   members: Members,
 ) -> List<ObjectId> {
+  proved require graph.is_valid() and every object in part { graph.scene.has(object) }
+  proved require not part.has(pages.no_object)
+  proved require every object: ObjectId {
+    members.has(object) == part.has(object)
+      and is_listed(notes.flag(object)) == (object == pages.no_object or part.has(object))
+  }
+
+  claim every target: ObjectId {
+    result.has(target)
+      == (is_linked_from(graph.scene, part, target)
+        and target != pages.no_object
+        and not part.has(target))
+  }
+
+  claim every object: ObjectId {
+    before = (old notes).flag(object)
+    notes.flag(object) == if part.has(object) { before & ~listed } else { before }
+  }
+
   var exits = List<ObjectId>()
   if not is_plainly_closed(graph, notes.flags, members) {
     exits = list_targets(graph, edit notes.flags, part)
   }
 
+  prove has_listed((old notes).flags, notes.flags, exits)
   notes.unlist(members)
   notes.clear(listed, exits)
   exits
@@ -24,8 +45,28 @@ pub fn find(
 
 // A quick test for a cluster with no exits, which reads whole pages straight through.
 fn is_plainly_closed(graph: Graph, flags: [Flags], members: Members) -> Bool {
+  proved require graph.is_valid()
+  claim if result {
+    every member: ObjectId {
+      every target: ObjectId {
+        if members.has(member) and links_to(graph.scene, member, target) {
+          is_listed(flags_of(flags, target))
+        }
+      }
+    }
+  }
+
   if members.whole_pages.is_empty() { return false }
-  for page in members.whole_pages {
+  for at, page in members.whole_pages {
+    invariant every member: ObjectId {
+      every target: ObjectId {
+        if members.whole_pages[..at].has(pages.page_of(member))
+            and links_to(graph.scene, member, target) {
+          is_listed(flags_of(flags, target))
+        }
+      }
+    }
+
     if not are_listed(graph.page_links(page) else return false, flags) { return false }
   }
 
@@ -33,18 +74,53 @@ fn is_plainly_closed(graph: Graph, flags: [Flags], members: Members) -> Bool {
 }
 
 inline fn are_listed(targets: [ObjectId], flags: [Flags]) -> Bool {
+  claim if result {
+    every target in targets { is_listed(flags_of(flags, target)) }
+  }
+
   var common = listed
-  for target in targets { common &= flags[target] }
+  for at, target in targets {
+    invariant common == 0
+      or (common == listed and every done in 0..at { is_listed(flags_of(flags, targets[done])) })
+
+    common &= flags[target]
+  }
+
   common != 0
 }
 
 fn list_targets(graph: Graph, edit flags: [Flags], part: [ObjectId]) -> List<ObjectId> {
+  proved require graph.is_valid() and every object in part { graph.scene.has(object) }
+  claim has_listed(old flags, flags, result)
+  claim every target: ObjectId {
+    result.has(target)
+      == (is_linked_from(graph.scene, part, target) and not is_listed(flags_of(old flags, target)))
+  }
+
   var exits = List<ObjectId>()
-  for start in 0..part.size by batch_size {
-    end = min(start + batch_size, part.size)
-    graph.prefetch_links(part[end..])
-    for member in part[start..end] {
-      for target in graph.links(member) { add(edit flags, target, edit exits) }
+  for at, member in part {
+    invariant has_listed(old flags, flags, exits)
+    invariant every target: ObjectId {
+      exits.has(target)
+        == (is_linked_from(graph.scene, part[..at], target)
+          and not is_listed(flags_of(old flags, target)))
+    }
+
+    if at % batch_size == 0 {
+      graph.prefetch_links(part[min(at + batch_size, part.size)..])
+    }
+
+    targets = graph.links(member)
+    spec before = exits
+    for slot, target in targets {
+      invariant has_listed(old flags, flags, exits)
+      invariant every other: ObjectId {
+        exits.has(other)
+          == (before.has(other)
+            or (targets[..slot].has(other) and not is_listed(flags_of(old flags, other))))
+      }
+
+      add(edit flags, target, edit exits)
     }
   }
 
@@ -53,7 +129,34 @@ fn list_targets(graph: Graph, edit flags: [Flags], part: [ObjectId]) -> List<Obj
 
 // Lists the target as an exit, unless it's listed already.
 pub inline fn add(edit flags: [Flags], target: ObjectId, edit exits: List<ObjectId>) {
+  spec is_new = not is_listed(flags_of(old flags, target))
+
+  claim every object: ObjectId {
+    exits.has(object) == ((old exits).has(object) or (is_new and object == target))
+  }
+
+  claim is_listed(flags_of(flags, target))
+  claim every object: ObjectId {
+    if is_new and object == target {
+      flags_of(flags, object) & ~listed == flags_of(old flags, object)
+    } else {
+      flags_of(flags, object) == flags_of(old flags, object)
+    }
+  }
+
   if flags[target] & listed != 0 { return }
   flags[target] |= listed
   exits.push(target)
+}
+
+// The flags differ only in that the exits are now listed.
+spec fn has_listed(before: [Flags], flags: [Flags], exits: [ObjectId]) -> Bool {
+  every object: ObjectId {
+    (was, now) = (flags_of(before, object), flags_of(flags, object))
+    if exits.has(object) {
+      is_listed(now) and not is_listed(was) and now & ~listed == was
+    } else {
+      now == was
+    }
+  }
 }

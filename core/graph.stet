@@ -595,7 +595,9 @@ pub inline fn Graph.page_links(self, page: PageId) -> [ObjectId]? {
   claim if @is_valid() and result is some(targets) {
     every object: ObjectId {
       if page_of(object) == page {
-        every slot in 0..slots_in(@scene, object) { targets.has(link_in(@scene, object, slot)) }
+        every target: ObjectId {
+          if scene.links_to(@scene, object, target) { targets.has(target) }
+        }
       }
     }
   }

@@ -50,3 +50,19 @@ pub spec fn are_distinct(ids: [u32]) -> Bool {
     every earlier in 0..at { ids[earlier] != ids[at] }
   }
 }
+
+pub spec fn links_to(scene: Scene, source: ObjectId, target: ObjectId) -> Bool {
+  scene.has(source) and scene[source].has(target)
+}
+
+// One of the sources links to the target.
+pub spec fn is_linked_from(scene: Scene, sources: [ObjectId], target: ObjectId) -> Bool {
+  any at in 0..sources.size { links_to(scene, sources[at], target) }
+}
+
+// Each but the first is linked from an earlier one, so the first leads to them all.
+pub spec fn is_connected(scene: Scene, objects: [ObjectId]) -> Bool {
+  objects.size > 0 and every at in 1..objects.size {
+    any earlier in 0..at { links_to(scene, objects[earlier], objects[at]) }
+  }
+}

@@ -43,7 +43,9 @@ pub fn summarize(
   search.form_clusters(graph, edit notes, edit clusters, edit leftovers, count)
 
   // Borders can only be made once every neighbor is known.
-  for at in first_new..clusters.in_use.size { clusters.make_borders(clusters.in_use[at], notes) }
+  for at in first_new..clusters.in_use.size {
+    clusters.make_borders(clusters.in_use[at], notes, graph.scene, proof_only(now))
+  }
 
   var joined = search.joined
   if search.strays.is_empty() { return joined }
@@ -143,8 +145,8 @@ fn adopt_strays(
   now: Int,
 ) -> Size {
   (added, found) = find_strays(graph, edit notes, clusters.table[id], id)
-  clusters.extend(id, added, found, edit notes, now)
-  clusters.make_borders(id, notes)
+  clusters.extend(id, added, found, edit notes, graph.scene, now)
+  clusters.make_borders(id, notes, graph.scene, proof_only(now))
   added.size
 }
 

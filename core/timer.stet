@@ -44,6 +44,7 @@ pub inline fn after_dissolving(timer: Timer, options: Options, age: Int) -> Time
 pub spec fn is_struck(before: u32, after: u32, options: Options, age: Int) -> Bool {
   opaque
   earlier = Timer.of(before) else return true
+  if not Int.min_value() <= age <= Int.max_value() { return true }
   Timer.of(after) is some(later)
     and strikes(later) == backoff.strikes_after_dissolving(options, strikes(earlier), age)
     and wait(later) == backoff.wait_for(options, strikes(later))

@@ -61,6 +61,12 @@ pub spec fn States.keeps_cluster_numbers(self, before: States) -> Bool {
   every object: ObjectId { @cluster_number(object) == before.cluster_number(object) }
 }
 
+pub spec fn States.keeps_sweeping(self, before: States) -> Bool {
+  every page: PageId {
+    if before.will_sweep(page) { @will_sweep(page) }
+  }
+}
+
 pub spec fn States.keeps_timers(self, before: States) -> Bool {
   every object: ObjectId { @timer_of(object) == before.timer_of(object) }
 }
@@ -155,7 +161,27 @@ pub spec fn States.survives(self, object: ObjectId) -> Bool {
   @is_member(object) or is_marked(@flag(object))
 }
 
-// Only loose objects have marks, and a sweep will come to every loose object.
+// Nothing is listed, a vacant id is fresh, and a sweep will come to every loose object.
+pub spec fn States.fits(self, scene: Scene) -> Bool {
+  every object: ObjectId {
+    flags = @flag(object)
+    if object == pages.no_object {
+      flags == marked | listed
+    } else if scene.has(object) {
+      object >= page_size
+        and is_state(flags & ~marked)
+        and (@is_member(object) or @will_sweep(page_of(object)))
+    } else {
+      flags == fresh
+    }
+  }
+}
+
+pub spec fn States.has_no_marks(self) -> Bool {
+  every object: ObjectId { object == pages.no_object or not is_marked(@flag(object)) }
+}
+
+// As fits says, and only a loose object has a mark.
 pub spec fn States.can_sweep(self, scene: Scene, object: ObjectId) -> Bool {
   flags = @flag(object)
   object == pages.no_object
