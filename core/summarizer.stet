@@ -79,7 +79,7 @@ fn Search.form_clusters(
     tree.grow(graph, edit notes.flags, seed)
     unclaimed -= tree.size
     if tree.size <= @options.target_size {
-      @place(tree.all(), graph, edit notes, edit clusters)
+      @place(tree.all(graph.scene), graph, edit notes, edit clusters)
       continue
     }
 
@@ -90,7 +90,7 @@ fn Search.form_clusters(
 
     tree.cut(notes, @options, edit seeds[..tried])
     for number in 0..tree.part_count() {
-      size = tree.copy_part(number, edit seeds[..tried])
+      size = tree.copy_part(number, edit seeds[..tried], graph.scene)
       @place(seeds[..size], graph, edit notes, edit clusters)
     }
   }
