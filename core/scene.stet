@@ -66,3 +66,12 @@ pub spec fn is_connected(scene: Scene, objects: [ObjectId]) -> Bool {
     any earlier in 0..at { links_to(scene, objects[earlier], objects[at]) }
   }
 }
+
+pub proof fn one_more(scene: Scene, objects: [ObjectId], added: ObjectId) {
+  require is_connected(scene, objects) and is_linked_from(scene, objects, added)
+  claim is_connected(scene, objects + [added])
+  claim every target: ObjectId {
+    is_linked_from(scene, objects + [added], target)
+      == (is_linked_from(scene, objects, target) or links_to(scene, added, target))
+  }
+}

@@ -1,11 +1,12 @@
 // Gathers stable objects into clusters, and records the links that leave each.
 
-import ./clusters { Cluster, Clusters }
+import ./clusters { Cluster, Clusters, is_summary }
 import ./exits
 import ./graph { Graph }
 import ./pages { ObjectId }
 import ./options { Options }
-import ./states { ClusterId, Flags, States, listed, marked, ready }
+import ./scene { is_connected, is_linked_from }
+import ./states { ClusterId, Flags, States, is_listed, listed, marked, ready }
 import ./tree { Tree }
 
 // A cluster only takes in stray objects if it links to at least one for this many members. A write
@@ -31,6 +32,11 @@ pub fn summarize(
   options: Options,
   now: Int,
 ) -> Size {
+  proved require graph.is_valid()
+    and clusters.can_grow(notes, graph.scene, now)
+    and notes.has_no_marks()
+  claim clusters.can_grow(notes, graph.scene, now) and notes.has_no_marks()
+
   // In the trace's order, so that the next trace comes to each new cluster by its entry.
   var search = Search { options, now }
   first_new = clusters.in_use.size
@@ -44,12 +50,16 @@ pub fn summarize(
 
   // Borders can only be made once every neighbor is known.
   for at in first_new..clusters.in_use.size {
+    invariant clusters.can_grow(notes, graph.scene, now)
+
     clusters.make_borders(clusters.in_use[at], notes, graph.scene, proof_only(now))
   }
 
   var joined = search.joined
   if search.strays.is_empty() { return joined }
   for at in 0..clusters.in_use.size {
+    invariant clusters.can_grow(notes, graph.scene, now) and notes.has_no_marks()
+
     id = clusters.in_use[at]
     if clusters.statuses[id].is_dissolved or not should_adopt(clusters.table[id], notes) {
       continue
@@ -70,9 +80,16 @@ fn Search.form_clusters(
   edit seeds: [ObjectId],
   stable: Size,
 ) {
+  proved require graph.is_valid() and clusters.can_grow(notes, graph.scene, @now)
+  proved require notes.has_no_marks() and @strays.size == 0
+  claim clusters.can_grow(notes, graph.scene, @now) and notes.has_no_marks()
+
   if stable == 0 { return }
   var tree = Tree.new(stable), unclaimed: Int = stable, tried = 0
   while unclaimed > 0 {
+    invariant clusters.can_grow(notes, graph.scene, @now) and not @strays.has(pages.no_object)
+    invariant every object: ObjectId { @will_unclaim(notes, object) }
+
     seed = seeds[tried]
     tried += 1
     if notes.flags[seed] != ready { continue }
@@ -88,10 +105,22 @@ fn Search.form_clusters(
       tried = keep_unclaimed(edit seeds, tried, unclaimed, notes.flags)
     }
 
-    tree.cut(notes, @options, edit seeds[..tried])
+    edit scratch = seeds[..tried]
+    tree.cut(notes, @options, edit scratch)
     for number in 0..tree.part_count() {
-      size = tree.copy_part(number, edit seeds[..tried], graph.scene)
-      @place(seeds[..size], graph, edit notes, edit clusters)
+      invariant clusters.can_grow(notes, graph.scene, @now) and not @strays.has(pages.no_object)
+      invariant tree.is_grown(graph.scene) and tree.is_cut()
+      invariant every object: ObjectId {
+        if tree.is_in_parts(object, number, tree.part_count()) {
+          notes.flag(object) == ready | marked
+        } else {
+          @will_unclaim(notes, object)
+        }
+      }
+
+      size = tree.copy_part(number, edit scratch, graph.scene)
+      prove every object in scratch[..size] { tree.is_in_parts(object, number, tree.part_count()) }
+      @place(scratch[..size], graph, edit notes, edit clusters)
     }
   }
 
@@ -120,9 +149,29 @@ inline fn Search.place(
   edit notes: States,
   edit clusters: Clusters,
 ) {
+  proved require graph.is_valid() and clusters.can_grow(notes, graph.scene, @now)
+  proved require is_connected(graph.scene, part)
+  proved require every object in part { notes.flag(object) == ready | marked }
+  claim clusters.can_grow(notes, graph.scene, @now)
+  claim every object: ObjectId {
+    if part.has(object) {
+      @will_unclaim(notes, object)
+    } else {
+      notes.flag(object) == (old notes).flag(object)
+        and @strays.has(object) == (old @strays).has(object)
+    }
+  }
+
   if part.size < @options.min_size {
     // The backward pass then tries the top first, which is where the trace comes into the group.
-    for stray in reverse part { @strays.push(stray) }
+    for at, stray in reverse part {
+      invariant every object: ObjectId {
+        @strays.has(object) == ((old @strays).has(object) or part[at..].has(object))
+      }
+
+      @strays.push(stray)
+    }
+
     return
   }
 
@@ -144,6 +193,12 @@ fn adopt_strays(
   id: ClusterId,
   now: Int,
 ) -> Size {
+  proved require graph.is_valid()
+    and clusters.can_grow(notes, graph.scene, now)
+    and notes.has_no_marks()
+  proved require clusters.is_in_use(id) and not clusters.status(id).is_dissolved
+  claim clusters.can_grow(notes, graph.scene, now) and notes.has_no_marks()
+
   (added, found) = find_strays(graph, edit notes, clusters.table[id], id)
   clusters.extend(id, added, found, edit notes, graph.scene, now)
   clusters.make_borders(id, notes, graph.scene, proof_only(now))
@@ -157,11 +212,49 @@ fn find_strays(
   cluster: Cluster,
   id: ClusterId,
 ) -> (List<ObjectId>, List<ObjectId>) {
+  proved require graph.is_valid() and notes.fits(graph.scene) and cluster.is_sound(graph.scene)
+  proved require every object: ObjectId {
+    cluster.order.has(object) == (notes.is_member(object) and notes.cluster_number(object) == id)
+  }
+
+  claim every object: ObjectId { notes.flag(object) == (old notes).flag(object) }
+  claim every object in result.0 { notes.flag(object) == ready }
+  claim is_summary(graph.scene, cluster.order + result.0, result.1)
+
   var pending = cluster.all_exits(), added = List<ObjectId>(), found = List<ObjectId>()
+  spec var order = cluster.order
+  proof unfold cluster.is_sound(graph.scene)
   while pending.pop() is some(target) {
+    invariant order == cluster.order + added and is_connected(graph.scene, order)
+    invariant every object: ObjectId {
+      order.has(object) == (cluster.order.has(object) or added.has(object))
+    }
+
+    invariant every object: ObjectId {
+      (was, now) = ((old notes).flag(object), notes.flag(object))
+      if added.has(object) {
+        was == ready and now == ready | listed
+      } else if found.has(object) {
+        was != ready and is_listed(now) and now & ~listed == was
+      } else {
+        now == was
+      }
+    }
+
+    invariant every object: ObjectId {
+      is_known = found.has(object) or pending.has(object)
+      if is_linked_from(graph.scene, order, object) {
+        is_known or object == pages.no_object or order.has(object)
+      } else {
+        not is_known
+      }
+    }
+
     if notes.flags[target] == ready {
       notes.flags[target] |= listed
       added.push(target)
+      proof scene.one_more(graph.scene, order, target)
+      spec order = order + [target]
       pending.extend(graph.links(target))
     } else if not notes.is_in(target, id) {
       exits.add(edit notes.flags, target, edit found)
@@ -171,4 +264,9 @@ fn find_strays(
   notes.clear(listed, added)
   notes.clear(listed, found)
   (added, found)
+}
+
+// A mark that was left behind would make the next trace skip the object.
+spec fn Search.will_unclaim(self, notes: States, object: ObjectId) -> Bool {
+  object == pages.no_object or not states.is_marked(notes.flag(object)) or @strays.has(object)
 }
