@@ -75,3 +75,95 @@ pub proof fn one_more(scene: Scene, objects: [ObjectId], added: ObjectId) {
       == (is_linked_from(scene, objects, target) or links_to(scene, added, target))
   }
 }
+
+// Each object in a path links to the next.
+pub spec data Path { objects: List<ObjectId> }
+
+spec fn Path.leads(self, scene: Scene, roots: [ObjectId], object: ObjectId) -> Bool {
+  @objects.size > 0
+    and roots.has(@objects[0])
+    and @objects[@objects.size - 1] == object
+    and every at in 1..@objects.size { links_to(scene, @objects[at - 1], @objects[at]) }
+}
+
+// An ordinary trace would find the object, since a path leads to it from a root.
+pub spec fn is_reachable(scene: Scene, roots: [ObjectId], object: ObjectId) -> Bool {
+  opaque
+
+  any path: Path { path.leads(scene, roots, object) }
+}
+
+// Each slot is empty, or links to an object that exists.
+pub spec fn is_whole(scene: Scene) -> Bool {
+  every source: ObjectId {
+    every target: ObjectId {
+      if links_to(scene, source, target) { target == no_object or scene.has(target) }
+    }
+  }
+}
+
+pub proof fn root_is_reachable(scene: Scene, roots: [ObjectId], root: ObjectId) {
+  require roots.has(root)
+  claim is_reachable(scene, roots, root)
+
+  prove Path { objects: [root] }.leads(scene, roots, root)
+}
+
+pub proof fn targets_are_reachable(scene: Scene, roots: [ObjectId], source: ObjectId) {
+  require is_reachable(scene, roots, source)
+  claim every target: ObjectId {
+    if links_to(scene, source, target) { is_reachable(scene, roots, target) }
+  } by {
+    unfold is_reachable(scene, roots, source)
+    prove every path: Path {
+      if path.leads(scene, roots, source) and links_to(scene, source, target) {
+        is_reachable(scene, roots, target)
+      }
+    } by {
+      if path.leads(scene, roots, source) and links_to(scene, source, target) {
+        prove Path { objects: path.objects + [target] }.leads(scene, roots, target)
+      }
+    }
+  }
+}
+
+pub proof fn all_are_reachable(scene: Scene, roots: [ObjectId], objects: [ObjectId], count: Int) {
+  require is_connected(scene, objects) and is_reachable(scene, roots, objects[0])
+  require 1 <= count <= objects.size
+  decreases count
+  claim every at in 0..count { is_reachable(scene, roots, objects[at]) }
+
+  if count > 1 {
+    all_are_reachable(scene, roots, objects, count - 1)
+    prove every at in 0..count - 1 {
+      if links_to(scene, objects[at], objects[count - 1]) {
+        is_reachable(scene, roots, objects[count - 1])
+      }
+    } by {
+      targets_are_reachable(scene, roots, objects[at])
+    }
+  }
+}
+
+// A set that has the roots, and all that its objects link to, has all that's reachable.
+pub proof fn nothing_else_is_reachable(scene: Scene, roots: [ObjectId], has: fn(ObjectId) -> Bool) {
+  require every root in roots { has(root) }
+  require every source: ObjectId {
+    every target: ObjectId {
+      if has(source) and links_to(scene, source, target) { has(target) }
+    }
+  }
+
+  claim every object: ObjectId {
+    if is_reachable(scene, roots, object) { has(object) }
+  } by {
+    unfold is_reachable(scene, roots, object)
+    prove every path: Path {
+      if path.leads(scene, roots, object) { has(object) }
+    } by {
+      if path.leads(scene, roots, object) {
+        prove every at in 0..path.objects.size { has(path.objects[at]) }
+      }
+    }
+  }
+}

@@ -1,20 +1,29 @@
 // Finds all that the roots lead to. It accepts a whole cluster when it reaches the entry, and marks
 // other objects one by one.
 
+part proofs/trace
+
 import ./clusters { Border, Clusters }
 import ./graph { Graph, batch_size, is_scattered }
 import ./pages { ObjectId }
-import ./states { ClusterId, Flags, States, is_loose, marked }
+import ./scene {
+  Scene, all_are_reachable, are_distinct, is_linked_from, is_reachable, is_whole, links_to,
+  nothing_else_is_reachable, root_is_reachable, targets_are_reachable,
+}
+import ./states { ClusterId, Flags, States, flags_of, is_loose, is_marked, marked }
 
 // The lists are kept from one collection to the next, for their memory.
 pub type Trace {
   // Up to `tail`, this has the objects that were visited, in order, among entries and no_object. It
   // has room for every object, and again for each that's visited from the side.
   queue: List<ObjectId> = [],
+  // The objects from `head` on have yet to be dealt with.
+  head: Size = 0,
   tail: Size = 0,
   pub readonly accepted: List<ClusterId> = [],
   // The members that were reached from the side, which is anywhere but their cluster's entry.
   from_side: List<ObjectId> = [],
+  roots: ProofOnly<List<ObjectId>> = proof_only([]),
 }
 
 pub fn Trace.new() -> Trace { Trace {} }
@@ -30,81 +39,206 @@ pub fn Trace.run(
   edit clusters: Clusters,
   roots: [ObjectId],
 ) -> Size {
+  proved require graph.is_valid()
+    and is_whole(graph.scene)
+    and every root in roots { graph.scene.has(root) }
+  proved require notes.fits(graph.scene)
+    and notes.has_no_marks()
+    and not graph.scene.has(pages.no_object)
+  proved require clusters.agrees_with(notes)
+    and can_go_by(clusters, graph.scene)
+    and clusters.are_at_rest()
+  claim every object: ObjectId {
+    if graph.scene.has(object) {
+      is_kept(notes, clusters, object) == is_reachable(graph.scene, roots, object)
+    }
+  }
+
+  claim notes.fits(graph.scene) and clusters.agrees_with(notes) and can_go_by(clusters, graph.scene)
+  claim adds_marks((old notes).flags, notes.flags) and only_accepts(old clusters, clusters)
+  claim every object: ObjectId {
+    not (is_in_accepted(notes, clusters, object) and is_marked(notes.flag(object)))
+  }
+
   @queue.grow_to(graph.count(), pages.no_object)
+  @head = 0
   @tail = 0
   @accepted.clear()
   @from_side.clear()
-  @reach(edit notes.flags, roots)
+  @roots = proof_only(roots)
+  prove every root in roots { is_reachable(graph.scene, roots, root) } by {
+    root_is_reachable(graph.scene, roots, root)
+  }
 
-  var head = 0, next_cluster = 0, next_with_borders = 0, next_from_side = 0, side_visits = 0
+  @reach(roots, graph, edit notes, clusters)
+
+  var next_cluster = 0, next_with_borders = 0, next_from_side = 0, side_visits = 0
   loop {
-    if head < @tail {
-      @empty_queue(head, graph, edit notes, edit clusters)
-      head = @tail
-    }
+    invariant @is_on_track(graph.scene, notes, clusters) and can_go_by(clusters, graph.scene)
+    invariant adds_marks((old notes).flags, notes.flags) and only_accepts(old clusters, clusters)
+    invariant every root in roots { is_marked(notes.flag(root)) }
+    invariant @has_followed(
+      graph.scene, notes, clusters, next_cluster, next_with_borders, next_from_side,
+    )
 
-    if next_cluster < @accepted.size {
-      id = @accepted[next_cluster]
-      if clusters.statuses[id].has_exits { @reach(edit notes.flags, clusters.table[id].exits) }
+    if @head < @tail {
+      @empty_queue(graph, edit notes, edit clusters)
+    } else if next_cluster < @accepted.size {
+      @follow_exits(@accepted[next_cluster], graph, edit notes, clusters)
       next_cluster += 1
     } else if next_with_borders < @accepted.size {
       // By now, every neighbor that can be accepted without a visit has been.
-      id = @accepted[next_with_borders]
+      @follow_borders(@accepted[next_with_borders], graph, edit notes, clusters)
       next_with_borders += 1
-      if not clusters.statuses[id].has_exits { continue }
-      for border in clusters.table[id].borders {
-        @reach(
-          edit notes.flags,
-          if can_skip(border, clusters) { border.others[..] } else { border.exits[..] },
-        )
-      }
     } else if next_from_side < @from_side.size and not @has_accepted_all(clusters) {
       // These come last, since any other work may still reach the entry and save the visit.
       member = @from_side[next_from_side]
       next_from_side += 1
-      edit status = clusters.statuses[notes.cluster_of(member)]
-      if status.is_accepted { continue }
-      status.side_visits += 1
+      if clusters.statuses[notes.cluster_of(member)].is_accepted { continue }
       side_visits += 1
-
-      // It may be loose and stable by the end of this collection, so the summarizer needs its turn.
       @queue.grow_to(graph.count() + side_visits, pages.no_object)
-      @queue[@tail] = member
-      @tail += 1
-      head = @tail
-      @reach(edit notes.flags, graph.links(member))
+      @visit_from_side(member, graph, edit notes, edit clusters)
     } else {
       break
     }
   }
 
-  @unmark_accepted(edit notes, clusters)
+  proof kept_is_reachable(self, graph.scene, notes, clusters, next_from_side)
+  @unmark_accepted(graph, edit notes, clusters)
   @tail - @from_side.size
 }
 
-// Works through the queue from a position, until it catches up with the tail.
-fn Trace.empty_queue(
+inline fn Trace.follow_exits(
   edit self,
-  from: Size,
+  id: ClusterId,
+  graph: Graph,
+  edit notes: States,
+  clusters: Clusters,
+) {
+  proved require @is_on_track(graph.scene, notes, clusters) and can_go_by(clusters, graph.scene)
+  proved require @accepted.has(id)
+  claim @is_on_track(graph.scene, notes, clusters) and adds_marks((old notes).flags, notes.flags)
+  claim every target in clusters.cluster(id).exits { is_marked(notes.flag(target)) }
+
+  proof accepted_is_reachable(self, graph.scene, notes, clusters, id)
+  if clusters.statuses[id].has_exits {
+    @reach(clusters.table[id].exits, graph, edit notes, clusters)
+  }
+}
+
+inline fn Trace.follow_borders(
+  edit self,
+  id: ClusterId,
+  graph: Graph,
+  edit notes: States,
+  clusters: Clusters,
+) {
+  spec borders = clusters.cluster(id).borders
+
+  proved require @is_on_track(graph.scene, notes, clusters) and can_go_by(clusters, graph.scene)
+  proved require @accepted.has(id)
+  claim @is_on_track(graph.scene, notes, clusters) and adds_marks((old notes).flags, notes.flags)
+  claim every border in borders {
+    every target in border.exits { is_covered(notes, clusters, target) }
+  }
+
+  if not clusters.statuses[id].has_exits { return }
+  proof accepted_is_reachable(self, graph.scene, notes, clusters, id)
+  for at, border in clusters.table[id].borders {
+    invariant @is_on_track(graph.scene, notes, clusters)
+      and adds_marks((old notes).flags, notes.flags)
+    invariant every done in 0..at {
+      every target in borders[done].exits { is_covered(notes, clusters, target) }
+    }
+
+    prove clusters.is_good_border(border) and can_reach(graph.scene, @roots, border.exits)
+    is_skipped = can_skip(border, clusters)
+    prove if is_skipped { clusters.is_in_use(border.neighbor) }
+    @reach(
+      if is_skipped { border.others[..] } else { border.exits[..] },
+      graph,
+      edit notes,
+      clusters,
+    )
+    prove if is_skipped {
+      is_marked(notes.flag(clusters.status(border.neighbor).entry))
+    }
+
+    prove every target in border.exits { is_covered(notes, clusters, target) }
+  }
+}
+
+inline fn Trace.visit_from_side(
+  edit self,
+  member: ObjectId,
   graph: Graph,
   edit notes: States,
   edit clusters: Clusters,
 ) {
-  var head: Int = from
-  while head < @tail {
-    if not is_loose(notes.flags[@queue[head]]) {
-      head += @set_aside(head, notes, edit clusters)
-      continue
-    }
+  proved require graph.is_valid() and @is_on_track(graph.scene, notes, clusters)
+  proved require @head == @tail and @from_side.has(member)
+  claim @is_on_track(graph.scene, notes, clusters) and adds_marks((old notes).flags, notes.flags)
+  claim only_accepts(old clusters, clusters) and is_visited(graph.scene, notes.flags, member)
 
-    if graph.small_links(@queue[head]) is none {
-      @reach(edit notes.flags, graph.links(@queue[head]))
-      head += 1
-      continue
-    }
+  clusters.statuses[notes.cluster_of(member)].side_visits += 1
 
-    (head, @tail) = visit_small(graph, edit notes.flags, edit @queue, head, @tail)
+  // It may be loose and stable by the end of this collection, so the summarizer needs its turn.
+  @queue[@tail] = member
+  @tail += 1
+  @head = @tail
+  @visit(member, graph, edit notes, clusters)
+}
+
+inline fn Trace.visit(
+  edit self,
+  object: ObjectId,
+  graph: Graph,
+  edit notes: States,
+  clusters: Clusters,
+) {
+  proved require graph.is_valid() and @is_on_track(graph.scene, notes, clusters)
+  proved require is_found(graph.scene, @roots, object)
+  claim @is_on_track(graph.scene, notes, clusters) and adds_marks((old notes).flags, notes.flags)
+  claim is_visited(graph.scene, notes.flags, object)
+  claim @tail >= old @tail and every at in 0..old @tail { @queue[at] == (old @queue)[at] }
+
+  proof targets_are_reachable(graph.scene, @roots, object)
+  @reach(graph.links(object), graph, edit notes, clusters)
+}
+
+// Works through the queue until it catches up with the tail.
+fn Trace.empty_queue(edit self, graph: Graph, edit notes: States, edit clusters: Clusters) {
+  proved require graph.is_valid() and @is_on_track(graph.scene, notes, clusters)
+  claim @is_on_track(graph.scene, notes, clusters) and @follows(old self)
+  claim adds_marks((old notes).flags, notes.flags) and only_accepts(old clusters, clusters)
+
+  while @head < @tail {
+    invariant @is_on_track(graph.scene, notes, clusters) and @follows(old self)
+    invariant adds_marks((old notes).flags, notes.flags) and only_accepts(old clusters, clusters)
+
+    object = @queue[@head]
+    if not is_loose(notes.flags[object]) {
+      @set_aside(graph, notes, edit clusters)
+    } else if graph.small_links(object) is none {
+      @visit(object, graph, edit notes, clusters)
+      @head += 1
+    } else {
+      @visit_small_objects(graph, edit notes, clusters)
+    }
   }
+}
+
+inline fn Trace.visit_small_objects(
+  edit self,
+  graph: Graph,
+  edit notes: States,
+  clusters: Clusters,
+) {
+  proved require graph.is_valid() and @is_on_track(graph.scene, notes, clusters)
+  claim @is_on_track(graph.scene, notes, clusters) and adds_marks((old notes).flags, notes.flags)
+
+  (@head, @tail) = visit_small(graph, edit notes.flags, edit @queue, @head, @tail, @roots)
+  proof marking_keeps_track(old self, self, graph.scene, old notes, notes, clusters)
 }
 
 // The hot loop. It visits objects until it comes to a large one or a member, and returns the
@@ -115,14 +249,34 @@ fn visit_small(
   edit queue: [ObjectId],
   first: Size,
   first_tail: Size,
+  roots: ProofOnly<List<ObjectId>>,
 ) -> (Size, Size) {
+  proved require graph.is_valid()
+    and is_whole(graph.scene)
+    and is_marked(flags_of(flags, pages.no_object))
+  proved require first <= first_tail <= queue.size
+    and are_found(graph.scene, roots, queue, first, first_tail)
+  claim has_queued(old flags, old queue, flags, queue, first_tail, result.1)
+  claim has_visited(graph.scene, flags, queue, first, result.0) and result.0 <= result.1
+  claim are_found(graph.scene, roots, queue, first, result.1)
+
   var head: Int = first, tail: Int = first_tail
   while head < tail {
+    invariant has_queued(old flags, old queue, flags, queue, first_tail, tail)
+    invariant has_visited(graph.scene, flags, queue, first, head) and head <= tail
+    invariant are_found(graph.scene, roots, queue, first, tail)
+
     end = min(head + batch_size, tail)
     while head < end {
+      invariant has_queued(old flags, old queue, flags, queue, first_tail, tail)
+      invariant has_visited(graph.scene, flags, queue, first, head) and head <= end <= tail
+      invariant are_found(graph.scene, roots, queue, first, tail)
+
       object = queue[head]
       if not is_loose(flags[object]) { return (head, tail) }
       targets = graph.small_links(object) else return (head, tail)
+      proof targets_are_reachable(graph.scene, roots, object)
+      prove can_reach(graph.scene, roots, targets)
       tail = mark(targets, edit flags, edit queue, tail)
       head += 1
     }
@@ -153,9 +307,19 @@ inline fn mark(
   edit queue: [ObjectId],
   first_tail: Int,
 ) -> Int {
+  proved require 0 <= first_tail <= queue.size
+  claim has_queued(old flags, old queue, flags, queue, first_tail, result)
+  claim every at in first_tail..result { targets.has(queue[at]) }
+  claim every target in targets { is_marked(flags_of(flags, target)) }
+
   var tail = first_tail
-  for target in targets {
+  for slot, target in targets {
+    invariant has_queued(old flags, old queue, flags, queue, first_tail, tail)
+    invariant every at in first_tail..tail { targets.has(queue[at]) }
+    invariant every done in 0..slot { is_marked(flags_of(flags, targets[done])) }
+
     if flags[target] & marked != 0 { continue }
+    prove gets_mark(flags[target], flags[target] | marked)
     flags[target] |= marked
     queue[tail] = target
     tail += 1
@@ -164,27 +328,49 @@ inline fn mark(
   tail
 }
 
-inline fn Trace.reach(edit self, edit flags: [Flags], targets: [ObjectId]) {
-  @tail = mark(targets, edit flags, edit @queue, @tail)
+inline fn Trace.reach(
+  edit self,
+  targets: [ObjectId],
+  graph: Graph,
+  edit notes: States,
+  clusters: Clusters,
+) {
+  proved require @is_on_track(graph.scene, notes, clusters)
+    and can_reach(graph.scene, @roots, targets)
+  claim @is_on_track(graph.scene, notes, clusters) and adds_marks((old notes).flags, notes.flags)
+  claim every target in targets { is_marked(notes.flag(target)) }
+  claim @tail >= old @tail and every at in 0..old @tail { @queue[at] == (old @queue)[at] }
+
+  @tail = mark(targets, edit notes.flags, edit @queue, @tail)
+  proof marking_keeps_track(old self, self, graph.scene, old notes, notes, clusters)
 }
 
-// Deals with the members that come next in the queue, and returns how many there were.
-inline fn Trace.set_aside(edit self, head: Int, notes: States, edit clusters: Clusters) -> Size {
-  for at in head..@tail {
-    object = @queue[at]
+// Deals with the members that come next in the queue.
+inline fn Trace.set_aside(edit self, graph: Graph, notes: States, edit clusters: Clusters) {
+  proved require @is_on_track(graph.scene, notes, clusters)
+  claim @is_on_track(graph.scene, notes, clusters) and @follows(old self)
+  claim only_accepts(old clusters, clusters)
+
+  while @head < @tail {
+    invariant @is_on_track(graph.scene, notes, clusters) and @follows(old self)
+    invariant only_accepts(old clusters, clusters)
+
+    object = @queue[@head]
     flags = notes.flags[object]
-    if is_loose(flags) { return at - head }
+    if is_loose(flags) { return }
+    prove notes.is_member(object)
+      and (flags == states.member | marked or flags == states.entry | marked)
     if flags & states.entry == 0 {
       @from_side.push(object)
-      @queue[at] = pages.no_object
+      @queue[@head] = pages.no_object
     } else {
       id = notes.cluster_of(object)
       clusters.statuses[id].is_accepted = true
       @accepted.push(id)
     }
-  }
 
-  @tail - head
+    @head += 1
+  }
 }
 
 fn Trace.has_accepted_all(self, clusters: Clusters) -> Bool {
@@ -192,9 +378,37 @@ fn Trace.has_accepted_all(self, clusters: Clusters) -> Bool {
 }
 
 // No sweep looks at an accepted cluster's members, so none would clear their marks.
-fn Trace.unmark_accepted(self, edit notes: States, clusters: Clusters) {
-  for id in @accepted { notes.flags[clusters.statuses[id].entry] = states.entry }
-  for member in @from_side {
+fn Trace.unmark_accepted(self, graph: Graph, edit notes: States, clusters: Clusters) {
+  proved require @is_on_track(graph.scene, notes, clusters)
+    and can_go_by(clusters, graph.scene)
+    and @head == @tail
+  claim every object: ObjectId {
+    before = (old notes).flag(object)
+    notes.flag(object)
+      == if is_in_accepted(old notes, clusters, object) { before & ~marked } else { before }
+  }
+
+  proof if @has_accepted_all(clusters) { as_many_is_all(@accepted, clusters.in_use) }
+  for at, id in @accepted {
+    invariant every object: ObjectId {
+      before = (old notes).flag(object)
+      is_done =
+        before == states.entry | marked and @accepted[..at].has(notes.cluster_number(object))
+      notes.flag(object) == if is_done { states.entry } else { before }
+    }
+
+    prove clusters.cluster(id).order.has(clusters.status(id).entry)
+    prove (old notes).flag(clusters.status(id).entry) == states.entry | marked
+    notes.flags[clusters.statuses[id].entry] = states.entry
+  }
+
+  spec halfway = notes
+  for at, member in @from_side {
+    invariant every object: ObjectId {
+      is_done = @from_side[..at].has(object) and is_in_accepted(old notes, clusters, object)
+      notes.flag(object) == if is_done { states.member } else { halfway.flag(object) }
+    }
+
     if @has_accepted_all(clusters) or clusters.statuses[notes.cluster_of(member)].is_accepted {
       notes.flags[member] = states.member
     }

@@ -68,7 +68,7 @@ pub spec fn Clusters.is_valid(self, notes: States) -> Bool {
   @has_good_records() and @agrees_with(notes) and @lists_those_in_use()
 }
 
-spec fn Clusters.lists_those_in_use(self) -> Bool {
+pub spec fn Clusters.lists_those_in_use(self) -> Bool {
   are_distinct(@in_use) and every id: ClusterId { @in_use.has(id) == @is_in_use(id) }
 }
 
@@ -105,7 +105,7 @@ pub spec fn Clusters.is_good_border(self, border: Border) -> Bool {
 }
 
 // The objects' flags and cluster ids say what the clusters' own lists do.
-spec fn Clusters.agrees_with(self, notes: States) -> Bool {
+pub spec fn Clusters.agrees_with(self, notes: States) -> Bool {
   (every object: ObjectId {
     id = notes.cluster_number(object)
     if notes.is_member(object) {

@@ -67,6 +67,11 @@ pub spec fn States.keeps_sweeping(self, before: States) -> Bool {
   }
 }
 
+pub spec fn States.differs_only_in_flags(self, before: States) -> Bool {
+  @keeps_cluster_numbers(before)
+    and every page: PageId { @will_sweep(page) == before.will_sweep(page) }
+}
+
 pub spec fn States.keeps_timers(self, before: States) -> Bool {
   every object: ObjectId { @timer_of(object) == before.timer_of(object) }
 }
