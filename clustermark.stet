@@ -11,6 +11,7 @@ import ./core/graph { Version }
 import ./core/pages { Lanes, ObjectId, PageId, no_object }
 import ./core/options as settings
 import ./core/report
+import ./core/scene { link_in, slots_in }
 
 pub type ClusterSize = settings.ClusterSize
 
@@ -23,6 +24,7 @@ pub type Report = report.Report
 // freed, its handle never finds anything again. Use a handle only with the collector that it came
 // from.
 pub type Handle { object: ObjectId, version: Version }
+  claim graph.is_well_formed(@object, @version)
 
 Handle is Equal
 
@@ -40,6 +42,7 @@ Refusal is Shown {
 }
 
 pub type Collector<T: Owned> { engine: Engine, values: List<T?> }
+  claim @engine.is_valid()
 
 pub fn Collector.new(options: Options = Options {}) -> Collector<T> {
   Collector { engine: Engine.new(options), values: [] }
@@ -71,6 +74,8 @@ fn Collector.make_room(edit self, slots: Size) -> Bool {
 pub fn Collector.count(self) -> Size { @engine.graph.count() }
 
 pub inline fn Collector.has(self, handle: Handle) -> Bool {
+  claim result == @engine.graph.names(handle.object, handle.version)
+
   @engine.graph.has(handle.object, handle.version)
 }
 
@@ -80,11 +85,16 @@ pub inline fn Collector.get(self, handle: Handle) -> edit T? {
 }
 
 pub inline fn Collector.slot_count(self, handle: Handle) -> Size fails Refusal {
+  claim if @has(handle) { succeeds and result == @slots(handle) } else { fails :freed(_) }
+
   @engine.graph.slot_count(@object(handle))
 }
 
 // Returns what a slot links to, or none if it's empty.
 pub fn Collector.link(self, source: Handle, slot: Int) -> Handle? fails Refusal {
+  claim succeeds == @has_slot(source, slot)
+  claim if succeeds { @is_link(source, slot, result) }
+
   target = @engine.graph.links(@object_with_slot(source, slot))[slot]
   if target == no_object { none } else { @handle(target) }
 }
@@ -94,12 +104,10 @@ pub fn Collector.link(self, source: Handle, slot: Int) -> Handle? fails Refusal 
 pub inline fn Collector.set_link(edit self, source: Handle, slot: Int, target: Handle?)
     fails Refusal {
   claim if fails { identical(self, old self) }
-  tested claim if (old @engine).is_container_current() {
-    succeeds
-      == ((old self).has(source)
-        and 0 <= slot < (old @engine).graph.slot_count(source.object)
-        and not (target is some(handle) and not (old self).has(handle)))
-  }
+  claim succeeds
+    == ((old self).has_slot(source, slot)
+      and not (target is some(handle) and not (old self).has(handle)))
+  claim if succeeds { @has_written(old self, source, slot, target) }
 
   is_stored = match target {
     some(handle) => @engine.graph.is_stamped(handle.object, handle.version)
@@ -111,6 +119,15 @@ pub inline fn Collector.set_link(edit self, source: Handle, slot: Int, target: H
 }
 
 fn Collector.set_link_slowly(edit self, source: Handle, slot: Int, target: Handle?) fails Refusal {
+  claim succeeds
+    == ((old self).has_slot(source, slot)
+      and not (target is some(handle) and not (old self).has(handle)))
+  claim if succeeds {
+    @has_written(old self, source, slot, target)
+  } else {
+    identical(self, old self)
+  }
+
   object = @object_with_slot(source, slot)
   @engine.set_link(
     object,
@@ -122,7 +139,12 @@ fn Collector.set_link_slowly(edit self, source: Handle, slot: Int, target: Handl
 
 // Returns the entry of the cluster that the object is in, or none if no summary covers it.
 pub fn Collector.entry_of(self, handle: Handle) -> Handle? fails Refusal {
-  @engine.entry_of(@object(handle)).map(entry => @handle(entry))
+  claim succeeds == @has(handle)
+  claim if succeeds {
+    @is_handle_of(result, @engine.entry_for(handle.object) else no_object)
+  }
+
+  if @engine.entry_of(@object(handle)) is some(entry) { @handle(entry) } else { none }
 }
 
 // Frees every object that the roots don't lead to, and drops its value.
@@ -130,7 +152,33 @@ pub fn Collector.collect(edit self, roots: [Handle]) -> ignorable Report fails R
   claim fails == roots.any(root => not (old self).has(root))
   claim if fails { identical(self, old self) }
 
-  report = @engine.collect(roots.map(root => @object(root)))
+  // The survivors are exactly those of an ordinary trace, and keep their links.
+  claim if succeeds {
+    every handle: Handle {
+      @has(handle) == ((old self).has(handle) and (old self).is_reachable(roots, handle))
+    }
+  }
+
+  claim every handle: Handle {
+    if @has(handle) { @keeps_links(old self, handle) }
+  }
+
+  // So no root is lost, and no survivor is left with a link to nothing.
+  claim if succeeds {
+    every root in roots { @has(root) }
+  }
+
+  claim scene.is_whole(@engine.graph.scene)
+
+  objects = roots.map(root => @object(root))
+  prove objects == objects_of(roots)
+  prove every root in roots {
+    scene.is_reachable(@engine.graph.scene, objects, root.object)
+  } by {
+    scene.root_is_reachable(@engine.graph.scene, objects, root.object)
+  }
+
+  report = @engine.collect(objects)
   for freed in @engine.freed { drop_values(edit @values, freed.page, freed.lanes) }
   report
 }
@@ -145,6 +193,9 @@ inline fn drop_values<T: Owned>(edit values: [T?], page: PageId, dead: Lanes) {
 }
 
 inline fn Collector.handle(self, object: ObjectId) -> Handle {
+  proved require @engine.graph.scene.has(object)
+  claim result.object == object and @has(result)
+
   Handle { object, version: @engine.graph.version(object) }
 }
 
@@ -155,3 +206,45 @@ inline fn Collector.object(self, handle: Handle) -> ObjectId fails Refusal {
 inline fn Collector.object_with_slot(self, handle: Handle, slot: Int) -> ObjectId fails Refusal {
   if 0 <= slot < @slot_count(handle) { handle.object } else { fail :no_such_slot(slot) }
 }
+
+// The rest is only for claims, and is never compiled into a program.
+
+pub spec fn Collector.slots(self, handle: Handle) -> Int {
+  slots_in(@engine.graph.scene, handle.object)
+}
+
+pub spec fn Collector.has_slot(self, handle: Handle, slot: Int) -> Bool {
+  @has(handle) and 0 <= slot < @slots(handle)
+}
+
+// Whether the slot holds a link to the target, or is empty if that's none.
+pub spec fn Collector.is_link(self, source: Handle, slot: Int, target: Handle?) -> Bool {
+  @is_handle_of(target, link_in(@engine.graph.scene, source.object, slot))
+}
+
+spec fn Collector.is_handle_of(self, handle: Handle?, object: ObjectId) -> Bool {
+  if handle is some(found) { @has(found) and found.object == object } else { object == no_object }
+}
+
+pub spec fn Collector.keeps_links(self, before: Collector<T>, handle: Handle) -> Bool {
+  scene.agree_on(before.engine.graph.scene, @engine.graph.scene, handle.object)
+}
+
+// Only that slot has changed. If it holds another link now, the summary that covered the source is
+// gone, and every other is as it was.
+pub spec fn Collector.has_written(
+  self,
+  before: Collector<T>,
+  source: Handle,
+  slot: Int,
+  target: Handle?,
+) -> Bool {
+  @engine.has_written(before.engine, source.object, slot, target?.object else no_object)
+}
+
+// Whether a path of links leads to the object from one of the roots.
+pub spec fn Collector.is_reachable(self, roots: [Handle], handle: Handle) -> Bool {
+  scene.is_reachable(@engine.graph.scene, objects_of(roots), handle.object)
+}
+
+spec fn objects_of(handles: [Handle]) -> [ObjectId] { handles.map(handle => handle.object) }

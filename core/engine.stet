@@ -1,13 +1,19 @@
 // The collector without its users' values or handles: allocation, writes and a collection's phases.
 
-import ./clusters { Clusters }
-import ./graph { Graph, Version }
+part proofs/engine
+
+import ./clusters { Clusters, stays_sound }
+import ./graph { Graph, Version, is_well_formed }
 import ./link_pool { Block, most_in_small_object }
-import ./pages { ObjectId }
+import ./pages { ObjectId, PageId }
 import ./options { Options }
 import ./pacer { Pacer }
 import ./report { Report }
-import ./states { Freed, States }
+import ./scene {
+  Scene, agree_on, has_only_reachable, is_reachable, is_whole, link_in, links_to, slots_in,
+  targets_are_reachable, with_link,
+}
+import ./states { ClusterId, Freed, Stable, States, is_freed }
 import ./summarizer
 import ./trace { Trace }
 
@@ -30,18 +36,17 @@ pub type Engine {
   pub readonly freed: List<Freed> = [],
 }
 
-// Only a collection frees an object, and it forgets the container, so this is always true.
-pub spec fn Engine.is_container_current(self) -> Bool {
-  @container.block.size == 0
-    or (@graph.has(@container.object, @container.version)
-      and @graph.slot_count(@container.object) == @container.block.size)
-}
+pub fn Engine.new(options: Options) -> Engine {
+  claim result.is_valid() and every object: ObjectId { not result.graph.scene.has(object) }
 
-pub fn Engine.new(options: Options) -> Engine { Engine { options } }
+  Engine { options }
+}
 
 // Prepares for one object, or returns false if there's no room.
 pub fn Engine.make_room(edit self, slot_count: Size) -> Bool {
-  claim result or identical(self, old self)
+  proved require @is_valid()
+  claim if result { @graph.is_ready_for(slot_count) } else { identical(self, old self) }
+  claim @is_valid() and @keeps_entries(old self)
 
   room = @graph.make_room(slot_count)
   if room is :opened(page, vacant) { @notes.open_page(page, vacant, @options) }
@@ -49,11 +54,17 @@ pub fn Engine.make_room(edit self, slot_count: Size) -> Bool {
 }
 
 pub inline fn Engine.add(edit self, slot_count: Size) -> (ObjectId, Version) {
-  @graph.add(slot_count)
+  proved require @is_valid() and @graph.is_ready_for(slot_count)
+  claim @is_valid() and @keeps_entries(old self)
+  claim @graph.has_added(old @graph, result.0, result.1, slot_count)
+
+  added = @graph.add(slot_count)
+  proof summaries_stay_sound(@clusters, @clusters, (old @graph).scene, @graph.scene)
+  added
 }
 
 // Stores a link if that's quick and the write barrier would have nothing to do, which is so for
-// most writes while a scene is being built. The target has to exist.
+// most writes while a scene is being built.
 pub inline fn Engine.set_link_quickly(
   edit self,
   object: ObjectId,
@@ -61,16 +72,30 @@ pub inline fn Engine.set_link_quickly(
   slot: Int,
   target: ObjectId,
 ) -> Bool {
+  proved require @is_valid() and is_well_formed(object, version)
+  proved require target == pages.no_object or @graph.scene.has(target)
+  claim if result {
+    (old @graph).names(object, version)
+      and 0 <= slot < slots_in((old @graph).scene, object)
+      and @is_valid()
+      and @has_written(old self, object, slot, target)
+  } else {
+    identical(self, old self)
+  }
+
   if object == @container.object and version == @container.version {
     if not 0 <= slot < @container.block.size { return false }
     _ = @graph.set_link(object, @container.block, slot, target)
-    return true
+  } else if not (@graph.is_stamped(object, version) and @graph.set_new_link(object, slot, target)) {
+    return false
   }
 
-  @graph.is_stamped(object, version) and @graph.set_new_link(object, slot, target)
+  proof write_keeps_whole((old @graph).scene, object, slot, target)
+  proof summaries_stay_sound(@clusters, @clusters, (old @graph).scene, @graph.scene)
+  true
 }
 
-// This is the write barrier. The object has to have the slot.
+// This is the write barrier.
 pub inline fn Engine.set_link(
   edit self,
   object: ObjectId,
@@ -78,13 +103,34 @@ pub inline fn Engine.set_link(
   slot: Int,
   target: ObjectId,
 ) {
+  proved require @is_valid() and @graph.names(object, version)
+  proved require 0 <= slot < slots_in(@graph.scene, object)
+  proved require target == pages.no_object or @graph.scene.has(target)
+  claim @is_valid() and @has_written(old self, object, slot, target)
+
   block = @graph.block(object)
-  if @graph.set_link(object, block, slot, target) == target { return }
-  if block.size > most_in_small_object { @container = Container { object, version, block } }
-  if @notes.flags[object] != states.fresh { @note_write(object) }
+  proof write_keeps_whole(@graph.scene, object, slot, target)
+  if @graph.set_link(object, block, slot, target) != target {
+    if @notes.flags[object] != states.fresh { @note_write(object) }
+    if block.size > most_in_small_object { @container = Container { object, version, block } }
+  }
+
+  proof summaries_stay_sound(old @clusters, @clusters, (old @graph).scene, @graph.scene)
 }
 
 fn Engine.note_write(edit self, object: ObjectId) {
+  proved require @is_consistent() and @graph.scene.has(object)
+  claim @is_consistent() and @has_noted_write(object)
+  claim every id: ClusterId {
+    is_its_cluster = (old @notes).is_member(object) and id == (old @notes).cluster_number(object)
+    @clusters.status(id).is_dissolved == (is_its_cluster or (old @clusters).status(id).is_dissolved)
+  }
+
+  claim every other: ObjectId {
+    entry = (old self).entry_for(other)
+    @entry_for(other) == if entry == (old self).entry_for(object) { none } else { entry }
+  }
+
   @last_change = @collections + 1
   if states.is_loose(@notes.flags[object]) {
     @notes.restart_wait(object, @options)
@@ -95,6 +141,10 @@ fn Engine.note_write(edit self, object: ObjectId) {
 
 // Returns the entry of the cluster whose summary covers the object, if there is one.
 pub fn Engine.entry_of(self, object: ObjectId) -> ObjectId? {
+  proved require @is_valid() and @graph.scene.has(object)
+  claim result == @entry_for(object)
+    and if result is some(entry) { @graph.scene.has(entry) } else { true }
+
   if states.is_loose(@notes.flags[object]) { return none }
   status = @clusters.statuses[@notes.cluster_of(object)]
   if status.is_dissolved { none } else { status.entry }
@@ -102,19 +152,23 @@ pub fn Engine.entry_of(self, object: ObjectId) -> ObjectId? {
 
 // Frees all that the roots don't lead to, and lists those objects in `freed`.
 pub fn Engine.collect(edit self, take roots: List<ObjectId>) -> Report {
-  @collections += 1
+  spec before = (old @graph).scene
+
+  proved require @is_valid() and every root in roots { @graph.scene.has(root) }
+  claim @is_valid() and has_only_reachable(before, roots, @graph.scene)
+  claim every object: ObjectId {
+    is_freed(@freed, object) == (before.has(object) and not @graph.scene.has(object))
+  }
+
   objects_before = @graph.count()
   clusters_before = @clusters.in_use.size
 
-  @container = Container {}
-  @graph.close_pages()
-  @clusters.release_dissolved(edit @notes, @options, @collections)
+  @prepare()
   visits = @tracer.run(@graph, edit @notes, edit @clusters, roots)
   if roots != @last_roots { @last_change = @collections }
+  stable = @sweep(proof_only(roots))
   @last_roots = roots
-  @clusters.sweep(edit @notes, @options, @collections, @last_change)
   clusters_dissolved = clusters_before - @clusters.in_use.size
-  stable = @notes.sweep(edit @graph, edit @freed)
   should_search = @pacer.should_search(stable.newly, stable.all, @collections)
   newly_summarized = if should_search { @summarize(stable.all) } else { 0 }
 
@@ -128,7 +182,55 @@ pub fn Engine.collect(edit self, take roots: List<ObjectId>) -> Report {
   }
 }
 
+// Ends the shortcuts for writes, and gets rid of the summaries that writes have dissolved.
+inline fn Engine.prepare(edit self) {
+  proved require @is_valid()
+  claim @is_collecting() and @notes.has_no_marks() and @clusters.are_at_rest()
+
+  @collections += 1
+  @container = Container {}
+  @graph.close_pages()
+  @clusters.release_dissolved(edit @notes, @options, @collections)
+}
+
+// Frees what the trace didn't keep.
+inline fn Engine.sweep(edit self, roots: ProofOnly<List<ObjectId>>) -> Stable {
+  spec before = (old @graph).scene
+
+  proved require @is_collecting()
+  proved require trace.has_kept_reachable(@graph.scene, roots, @notes, @clusters)
+  claim @can_summarize() and has_only_reachable(before, roots, @graph.scene)
+  claim every object: ObjectId {
+    is_freed(@freed, object) == (before.has(object) and not @graph.scene.has(object))
+  }
+
+  @clusters.sweep(edit @notes, @options, @collections, @last_change)
+  prove every object: ObjectId {
+    if before.has(object) {
+      @notes.survives(object) == is_reachable(before, roots, object)
+    }
+  }
+
+  spec released = @notes
+  stable = @notes.sweep(edit @graph, edit @freed)
+  prove has_only_reachable(before, roots, @graph.scene)
+  prove every object: ObjectId {
+    if released.is_member(object) {
+      @notes.flag(object) == released.flag(object)
+    } else {
+      not @notes.is_member(object)
+    }
+  }
+
+  proof collection_keeps_whole(before, roots, @graph.scene)
+  proof summaries_stay_sound(old @clusters, @clusters, before, @graph.scene)
+  stable
+}
+
 fn Engine.summarize(edit self, stable: Size) -> Size {
+  proved require @can_summarize()
+  claim @can_summarize()
+
   joined = summarizer.summarize(
     @graph,
     edit @notes,

@@ -111,11 +111,7 @@ pub inline fn Graph.has_room(self, slot_count: Size) -> Bool {
 pub inline fn Graph.add(edit self, slot_count: Size) -> (ObjectId, Version) {
   proved require @is_valid() and @is_ready_for(slot_count)
   claim @is_valid()
-  claim is_well_formed(result.0, result.1) and @was_opened(page_of(result.0))
-  claim not (old @scene).has(result.0)
-  claim identical(@scene, with_object(old @scene, result.0, slot_count))
-  claim identical(@versions, (old @versions).with_entry(result.0, result.1))
-  claim if (old @versions).get(result.0) is some(earlier) { earlier < result.1 }
+  claim @has_added(old self, result.0, result.1, slot_count) and @was_opened(page_of(result.0))
 
   edit run = @runs[min(slot_count, large)]
   (next, version) = (run.next, run.next +% run.offset)
@@ -481,14 +477,18 @@ inline fn Graph.release_blocks(edit self, id: PageId, dead: Lanes) {
   claim @is_valid()
 
   start = Int(@layouts[id].start)
-  each_lane(dead, lane => {
+  var left = dead
+  while left != 0 {
     invariant @has_good_regions() and identical(@pool.slots, old @pool.slots)
-    invariant every later in lane..page_size {
-      if has_bit(dead, later) { @pool.holds(large_region(@large_blocks[start + later])) }
+    invariant every lane in 0..page_size {
+      if has_bit(left, lane) {
+        has_bit(dead, lane) and @pool.holds(large_region(@large_blocks[start + lane]))
+      }
     }
 
-    @pool.release(@large_blocks[start + lane])
-  })
+    @pool.release(@large_blocks[start + masks.first_set_bit(left)])
+    left = masks.clear_first_set_bit(left)
+  }
 }
 
 inline fn Graph.empty_slots(edit self, id: PageId, dead: Lanes) {

@@ -93,6 +93,17 @@ pub spec fn is_reachable(scene: Scene, roots: [ObjectId], object: ObjectId) -> B
   any path: Path { path.leads(scene, roots, object) }
 }
 
+// `after` has just the reachable objects, with the links that they had.
+pub spec fn has_only_reachable(before: Scene, roots: [ObjectId], after: Scene) -> Bool {
+  every object: ObjectId {
+    if is_reachable(before, roots, object) {
+      agree_on(before, after, object)
+    } else {
+      not after.has(object)
+    }
+  }
+}
+
 // Each slot is empty, or links to an object that exists.
 pub spec fn is_whole(scene: Scene) -> Bool {
   every source: ObjectId {

@@ -48,17 +48,9 @@ pub fn Trace.run(
   proved require clusters.agrees_with(notes)
     and can_go_by(clusters, graph.scene)
     and clusters.are_at_rest()
-  claim every object: ObjectId {
-    if graph.scene.has(object) {
-      is_kept(notes, clusters, object) == is_reachable(graph.scene, roots, object)
-    }
-  }
-
+  claim has_kept_reachable(graph.scene, roots, notes, clusters)
   claim notes.fits(graph.scene) and clusters.agrees_with(notes) and can_go_by(clusters, graph.scene)
   claim adds_marks((old notes).flags, notes.flags) and only_accepts(old clusters, clusters)
-  claim every object: ObjectId {
-    not (is_in_accepted(notes, clusters, object) and is_marked(notes.flag(object)))
-  }
 
   @queue.grow_to(graph.count(), pages.no_object)
   @head = 0

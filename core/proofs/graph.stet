@@ -39,6 +39,22 @@ pub spec fn is_well_formed(object: ObjectId, version: Version) -> Bool {
   object >= page_size and version % 128 == object % page_size
 }
 
+// There's one more object, whose slots are empty, and whose id has never had this version or a
+// later one.
+pub spec fn Graph.has_added(
+  self,
+  before: Graph,
+  object: ObjectId,
+  version: Version,
+  slot_count: Size,
+) -> Bool {
+  is_well_formed(object, version)
+    and not before.scene.has(object)
+    and not (before.versions.get(object) is some(earlier) and earlier >= version)
+    and identical(@scene, with_object(before.scene, object, slot_count))
+    and identical(@versions, before.versions.with_entry(object, version))
+}
+
 // Whether the page's objects may be written to without the barrier.
 pub spec fn Graph.is_new(self, page: PageId) -> Bool { @layout(page).new_slots != 0 }
 

@@ -3,6 +3,21 @@
 
 part of trace
 
+// Just the reachable objects are kept, and none in both ways.
+pub spec fn has_kept_reachable(
+  scene: Scene,
+  roots: [ObjectId],
+  notes: States,
+  clusters: Clusters,
+) -> Bool {
+  every object: ObjectId {
+    if scene.has(object) {
+      is_kept(notes, clusters, object) == is_reachable(scene, roots, object)
+        and not (is_in_accepted(notes, clusters, object) and is_marked(notes.flag(object)))
+    }
+  }
+}
+
 // A trace has marked the object, or has accepted its cluster.
 pub spec fn is_kept(notes: States, clusters: Clusters, object: ObjectId) -> Bool {
   is_marked(notes.flag(object)) or is_in_accepted(notes, clusters, object)
