@@ -12,6 +12,7 @@ import ./core/pages { Lanes, ObjectId, PageId, no_object }
 import ./core/options as settings
 import ./core/report
 import ./core/scene { link_in, slots_in }
+import ./core/states { is_freed }
 
 pub type ClusterSize = settings.ClusterSize
 
@@ -43,8 +44,20 @@ Refusal is Shown {
 
 pub type Collector<T: Owned> { engine: Engine, values: List<T?> }
   claim @engine.is_valid()
+  // A value is kept for just as long as its object.
+  claim every object: ObjectId {
+    has_value(@values, object) == @engine.graph.scene.has(object)
+  }
+  // A handle that has expired stays so, whatever is called.
+  claim every method except [get] {
+    every handle: Handle {
+      if (old self).has_expired(handle) { @has_expired(handle) }
+    }
+  }
 
 pub fn Collector.new(options: Options = Options {}) -> Collector<T> {
+  claim every handle: Handle { not result.has(handle) }
+
   Collector { engine: Engine.new(options), values: [] }
 }
 
@@ -52,6 +65,19 @@ pub fn Collector.new(options: Options = Options {}) -> Collector<T> {
 pub inline fn Collector.allocate(edit self, take value: T, slots: Size = 0) -> Handle
     fails Refusal {
   claim if fails { identical(self, old self) }
+  claim if succeeds {
+    not (old self).has(result)
+      and not (old self).has_expired(result)
+      and identical(@get(result), some(old value))
+      and @slots(result) == slots
+      and every slot in 0..slots { @is_link(result, slot, none) }
+  }
+
+  claim if succeeds {
+    @engine.keeps_entries((old self).engine) and every other: Handle {
+      other == result or (@has(other) == (old self).has(other) and @keeps(old self, other))
+    }
+  }
 
   if not @engine.graph.has_room(slots) {
     if not @make_room(slots) { fail :full }
@@ -63,10 +89,21 @@ pub inline fn Collector.allocate(edit self, take value: T, slots: Size = 0) -> H
 }
 
 fn Collector.make_room(edit self, slots: Size) -> Bool {
-  claim result or identical(self, old self)
+  claim if result { @engine.graph.is_ready_for(slots) } else { identical(self, old self) }
+  claim @engine.keeps_entries((old self).engine)
+  claim every object: ObjectId {
+    identical(value_in(@values, object), value_in(old @values, object))
+  }
 
   if not @engine.make_room(slots) { return false }
-  for _ in @values.size..@engine.graph.id_limit() { @values.push(none) }
+  for _ in @values.size..@engine.graph.id_limit() {
+    invariant every object: ObjectId {
+      identical(value_in(@values, object), value_in(old @values, object))
+    }
+
+    @values.push(none)
+  }
+
   true
 }
 
@@ -107,7 +144,13 @@ pub inline fn Collector.set_link(edit self, source: Handle, slot: Int, target: H
   claim succeeds
     == ((old self).has_slot(source, slot)
       and not (target is some(handle) and not (old self).has(handle)))
-  claim if succeeds { @has_written(old self, source, slot, target) }
+  claim if succeeds {
+    @has_written(old self, source, slot, target) and @is_link(source, slot, target)
+  }
+
+  claim every handle: Handle {
+    @has(handle) == (old self).has(handle) and identical(@get(handle), (old self).get(handle))
+  }
 
   is_stored = match target {
     some(handle) => @engine.graph.is_stamped(handle.object, handle.version)
@@ -152,15 +195,17 @@ pub fn Collector.collect(edit self, roots: [Handle]) -> ignorable Report fails R
   claim fails == roots.any(root => not (old self).has(root))
   claim if fails { identical(self, old self) }
 
-  // The survivors are exactly those of an ordinary trace, and keep their links.
+  // The survivors are exactly those of an ordinary trace, and keep their values and links.
   claim if succeeds {
     every handle: Handle {
       @has(handle) == ((old self).has(handle) and (old self).is_reachable(roots, handle))
     }
   }
 
+  claim every handle: Handle { @keeps(old self, handle) }
+
   claim every handle: Handle {
-    if @has(handle) { @keeps_links(old self, handle) }
+    if (old self).has(handle) { @has(handle) or @has_expired(handle) }
   }
 
   // So no root is lost, and no survivor is left with a link to nothing.
@@ -179,16 +224,46 @@ pub fn Collector.collect(edit self, roots: [Handle]) -> ignorable Report fails R
   }
 
   report = @engine.collect(objects)
-  for freed in @engine.freed { drop_values(edit @values, freed.page, freed.lanes) }
+  for at, freed in @engine.freed {
+    invariant every object: ObjectId {
+      if is_freed(@engine.freed[..at], object) {
+        not has_value(@values, object)
+      } else {
+        identical(value_in(@values, object), value_in(old @values, object))
+      }
+    }
+
+    drop_values(edit @values, freed.page, freed.lanes)
+  }
+
   report
 }
 
 inline fn drop_values<T: Owned>(edit values: [T?], page: PageId, dead: Lanes) {
+  claim every object: ObjectId {
+    if scene.is_among(object, page, dead) {
+      not has_value(values, object)
+    } else {
+      identical(value_in(values, object), value_in(old values, object))
+    }
+  }
+
   edit in_page = values.chunk(page, pages.page_size)
   if dead == pages.all_lanes {
     for edit value in in_page { value = none }
   } else {
-    pages.each_lane(dead, lane => { in_page[lane] = none })
+    spec before = in_page
+    pages.each_lane(dead, lane => {
+      invariant every other in 0..pages.page_size {
+        if other < lane and has_bit(dead, other) {
+          in_page[other] is none
+        } else {
+          identical(in_page[other], before[other])
+        }
+      }
+
+      in_page[lane] = none
+    })
   }
 }
 
@@ -226,8 +301,26 @@ spec fn Collector.is_handle_of(self, handle: Handle?, object: ObjectId) -> Bool 
   if handle is some(found) { @has(found) and found.object == object } else { object == no_object }
 }
 
-pub spec fn Collector.keeps_links(self, before: Collector<T>, handle: Handle) -> Bool {
-  scene.agree_on(before.engine.graph.scene, @engine.graph.scene, handle.object)
+// If the object still exists, it has the value and the links that it had.
+pub spec fn Collector.keeps(self, before: Collector<T>, handle: Handle) -> Bool {
+  not @has(handle)
+    or (identical(@get(handle), before.get(handle))
+      and scene.agree_on(before.engine.graph.scene, @engine.graph.scene, handle.object))
+}
+
+// The handle's id has had its version or a later one, but the handle refers to nothing.
+pub spec fn Collector.has_expired(self, handle: Handle) -> Bool {
+  @engine.graph.versions.get(handle.object) is some(latest)
+    and handle.version <= latest
+    and not @has(handle)
+}
+
+spec fn value_in<T: Owned>(values: [T?], object: ObjectId) -> T? {
+  if object < values.size { values[object] } else { none }
+}
+
+spec fn has_value<T: Owned>(values: [T?], object: ObjectId) -> Bool {
+  value_in(values, object) is not none
 }
 
 // Only that slot has changed. If it holds another link now, the summary that covered the source is
