@@ -108,7 +108,11 @@ fn Collector.make_room(edit self, slots: Size) -> Bool {
 }
 
 // The number of objects that haven't been freed.
-pub fn Collector.count(self) -> Size { @engine.graph.count() }
+pub fn Collector.count(self) -> Size {
+  claim result == @size()
+
+  @engine.graph.count()
+}
 
 pub inline fn Collector.has(self, handle: Handle) -> Bool {
   claim result == @engine.graph.names(handle.object, handle.version)
@@ -208,6 +212,10 @@ pub fn Collector.collect(edit self, roots: [Handle]) -> ignorable Report fails R
     if (old self).has(handle) { @has(handle) or @has_expired(handle) }
   }
 
+  claim if succeeds {
+    result.survivors == @size() and result.freed == (old self).size() - @size()
+  }
+
   // So no root is lost, and no survivor is left with a link to nothing.
   claim if succeeds {
     every root in roots { @has(root) }
@@ -283,6 +291,8 @@ inline fn Collector.object_with_slot(self, handle: Handle, slot: Int) -> ObjectI
 }
 
 // The rest is only for claims, and is never compiled into a program.
+
+pub spec fn Collector.size(self) -> Int { @engine.graph.scene.size() }
 
 pub spec fn Collector.slots(self, handle: Handle) -> Int {
   slots_in(@engine.graph.scene, handle.object)

@@ -156,6 +156,8 @@ pub fn Engine.collect(edit self, take roots: List<ObjectId>) -> Report {
 
   proved require @is_valid() and every root in roots { @graph.scene.has(root) }
   claim @is_valid() and has_only_reachable(before, roots, @graph.scene)
+  claim result.survivors == @graph.scene.size()
+    and result.freed == before.size() - @graph.scene.size()
   claim every object: ObjectId {
     is_freed(@freed, object) == (before.has(object) and not @graph.scene.has(object))
   }

@@ -97,6 +97,8 @@ pub fn Graph.new() -> Graph {
 }
 
 pub fn Graph.count(self) -> Size {
+  claim if @is_valid() { result == @scene.size() }
+
   if @opened.is_empty() { @taken } else { @taken - @runs.sum(run => run.left()) }
 }
 
@@ -418,6 +420,7 @@ inline fn Graph.remove_objects(edit self, id: PageId, dead: Lanes) -> u32 {
   page.live &= ~dead
   @scene = proof_only(without_lanes(@scene, id, dead, page_size))
   @taken -= dead.count_ones()
+  proof scene.size_without_lanes(old @scene, id, dead, page_size)
   @stamps[id] = no_stamp
   @generations.update(edit page.generations, dead, kept: page.live, generation => generation + 1)
   newest = @generations.largest(page.generations)

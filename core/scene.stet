@@ -45,6 +45,40 @@ pub spec fn without_lanes(scene: Scene, page: PageId, lanes: Lanes, count: Int) 
   if has_bit(lanes, count - 1) { rest.without(u32(page * page_size + count - 1)) } else { rest }
 }
 
+// Taking a page's objects away makes the scene smaller by as many.
+pub proof fn size_without_lanes(scene: Scene, page: PageId, lanes: Lanes, count: Int) {
+  require page < 1 << 26, 0 <= count <= page_size
+  require every lane in 0..page_size {
+    if has_bit(lanes, lane) { scene.has(pages.object_at(page, lane)) }
+  }
+
+  decreases count
+  claim without_lanes(scene, page, lanes, count).size()
+    == scene.size() - lanes.count_ones() + ones_from(lanes, count)
+
+  if count > 0 {
+    size_without_lanes(scene, page, lanes, count - 1)
+    count_one_lane(lanes, count - 1)
+    prove pages.object_at(page, count - 1) == page * page_size + count - 1
+  }
+}
+
+spec fn ones_from(lanes: Lanes, first: Int) -> Int {
+  if 0 <= first < page_size { (lanes >> first).count_ones() } else { 0 }
+}
+
+proof fn count_one_lane(lanes: Lanes, lane: Int) {
+  require 0 <= lane < page_size
+  claim ones_from(lanes, lane) == ones_from(lanes, lane + 1) + Int(has_bit(lanes, lane))
+
+  count_lowest_bit(lanes >> lane)
+  prove lane == 63 or (lanes >> lane) >> 1 == lanes >> (lane + 1)
+}
+
+proof fn count_lowest_bit(word: u64) {
+  claim word.count_ones() == (word >> 1).count_ones() + Int(word & 1) by bits
+}
+
 pub spec fn are_distinct(ids: [u32]) -> Bool {
   every at in 0..ids.size {
     every earlier in 0..at { ids[earlier] != ids[at] }

@@ -27,6 +27,7 @@ spec fn Graph.has_good_structure(self) -> Bool {
     and @has_good_lists()
     and @has_good_regions()
     and @matches_scene()
+    and @taken == @scene.size() + @runs.sum(run => Int(run.end) - run.next)
 }
 
 // Whether a handle with this id and version refers to an object.
