@@ -35,6 +35,28 @@ test "an empty page goes to objects of another size" {
   expect graph.pages.size == 2
 }
 
+test "objects that come and go reuse their slots" {
+  var graph = Graph.new()
+  slot_count = each(1, 16, 17, 100)
+  sizes = List.filled_by(5, _ => {
+    for object in List.filled_by(200, _ => graph.add_one(slot_count)) { graph.free_one(object) }
+    graph.pool.slots.size
+  })
+
+  expect sizes.all(size => size == sizes[0])
+}
+
+test "a page that a collection leaves part full is filled later" {
+  var graph = Graph.new()
+  slot_count = each(1, 17)
+  for _ in 0..640 {
+    _ = graph.add_one(slot_count)
+    graph.close_pages()
+  }
+
+  expect graph.pages.size <= 15
+}
+
 test "pages don't pile up when one object in each frame lasts" {
   var graph = Graph.new()
   for _ in 0..640 {

@@ -180,6 +180,19 @@ test "the survivors are those of an ordinary trace in long runs" {
   for _ in 0..300 { pair.take_step(random_step(edit rng)) }
 }
 
+test "any options get the plain version's answers" (seed: Int) {
+  var rng = random.new(seed)
+  first_wait = 1 + rng.below(3)
+  var pair = Pair.new(Options {
+    first_wait,
+    longest_wait: first_wait + rng.below(5),
+    min_size: 2 + rng.below(5),
+    target_size: 2 + rng.below(200),
+  })
+
+  for _ in 0..100 { pair.take_step(random_step(edit rng)) }
+}
+
 test "members that were visited from the side are tried as entries in the order of their visits" {
   var pair = Pair.new(hasty)
   first = pair.add_chain(3, is_ring: false)
