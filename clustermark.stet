@@ -96,13 +96,7 @@ fn Collector.make_room(edit self, slots: Size) -> Bool {
   }
 
   if not @engine.make_room(slots) { return false }
-  for _ in @values.size..@engine.graph.id_limit() {
-    invariant every object: ObjectId {
-      identical(value_in(@values, object), value_in(old @values, object))
-    }
-
-    @values.push(none)
-  }
+  for _ in @values.size..@engine.graph.id_limit() { @values.push(none) }
 
   true
 }

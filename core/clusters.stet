@@ -7,7 +7,7 @@ import ./graph { Graph }
 import ./grouping { no_cluster }
 import ./options { Options }
 import ./pages { ObjectId }
-import ./scene { Scene, agree_on, are_distinct, is_connected, is_linked_from }
+import ./scene { Scene, are_distinct, is_connected, is_linked_from }
 import ./states { ClusterId, Members, States }
 
 // Fewer exits than this are as quick to follow as a border is to check.
@@ -298,13 +298,9 @@ pub fn Clusters.replace_neighbors(
   claim @can_grow(notes, scene, now)
 
   for position in 0..@in_use.size {
-    invariant @can_grow(notes, scene, now)
-
     id = @in_use[position]
     if not @statuses[id].has_exits { continue }
     for at in 0..@table[id].borders.size {
-      invariant @can_grow(notes, scene, now)
-
       if not @has_neighbor(@table[id].borders[at]) { @replace_neighbor(id, at, notes, scene, now) }
     }
   }

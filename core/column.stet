@@ -44,18 +44,13 @@ pub fn Rows.largest(self, column: Column) -> u32 {
   claim every lane in 0..page_size { @number(column, lane) <= result }
   claim any lane in 0..page_size { @number(column, lane) == result }
 
-  if column.is_uniform() {
-    prove @number(column, 0) == column.code
-    return column.code
-  }
+  if column.is_uniform() { return column.code }
 
   var largest: u32 = 0
   for lane, number in @rows[column.code - first_row] {
-    invariant every done in 0..lane { @number(column, done) <= largest }
     invariant (lane == 0 and largest == 0)
       or any done in 0..lane { @number(column, done) == largest }
 
-    prove @number(column, lane) == number
     largest = max(largest, number)
   }
 

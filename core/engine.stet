@@ -2,7 +2,7 @@
 
 part proofs/engine
 
-import ./clusters { Clusters, stays_sound }
+import ./clusters { Clusters }
 import ./graph { Graph, Version, is_well_formed }
 import ./link_pool { Block, most_in_small_object }
 import ./pages { ObjectId, PageId }
@@ -143,7 +143,7 @@ fn Engine.note_write(edit self, object: ObjectId) {
 pub fn Engine.entry_of(self, object: ObjectId) -> ObjectId? {
   proved require @is_valid() and @graph.scene.has(object)
   claim result == @entry_for(object)
-    and if result is some(entry) { @graph.scene.has(entry) } else { true }
+  claim if result is some(entry) { @graph.scene.has(entry) }
 
   if states.is_loose(@notes.flags[object]) { return none }
   status = @clusters.statuses[@notes.cluster_of(object)]

@@ -37,7 +37,6 @@ pub fn find(
     exits = list_targets(graph, edit notes.flags, part)
   }
 
-  prove has_listed((old notes).flags, notes.flags, exits)
   notes.unlist(members)
   notes.clear(listed, exits)
   exits
@@ -113,7 +112,6 @@ fn list_targets(graph: Graph, edit flags: [Flags], part: [ObjectId]) -> List<Obj
     targets = graph.links(member)
     spec before = exits
     for slot, target in targets {
-      invariant has_listed(old flags, flags, exits)
       invariant every other: ObjectId {
         exits.has(other)
           == (before.has(other)

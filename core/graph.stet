@@ -187,9 +187,6 @@ inline fn Graph.give_block_to_next(edit self, block: Block) {
   next = @runs[large].next
   @large_blocks[Int(@layouts[page_of(next)].start) + lane_of(next)] = block
   prove not @scene.has(next) and @layout(page_of(next)).class == large
-  prove every object: ObjectId {
-    object == next or @block_of(object) == (old self).block_of(object)
-  }
 }
 
 // Every object's id is less than this.

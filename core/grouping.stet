@@ -53,7 +53,6 @@ pub fn by_neighbor(
 
     proof next_place_is_unused(entered, at)
     edit position = if neighbor == no_cluster { last } else { tallies[neighbor] }
-    prove position == filled_to(entered, neighbor, at)
     sorted[position] = exits[at]
     position += 1
   }
@@ -185,10 +184,6 @@ pub spec fn is_filled(
   }
 }
 
-proof fn group_size(entered: [ClusterId], id: ClusterId) {
-  claim start_of(entered, id + 1) == start_of(entered, id) + entered.count_of(id)
-}
-
 proof fn starts_are_in_order(entered: [ClusterId], low: Int, high: Int) {
   require low <= high
   claim start_of(entered, low) <= start_of(entered, high)
@@ -200,16 +195,7 @@ proof fn starts_are_in_order(entered: [ClusterId], low: Int, high: Int) {
 proof fn groups_fill_up(entered: [ClusterId]) {
   claim every id: ClusterId {
     filled_to(entered, id, entered.size) == start_of(entered, id + 1)
-  } by {
-    group_size(entered, id)
   }
-}
-
-proof fn stays_in_its_group(entered: [ClusterId], id: ClusterId, placed: Int) {
-  require 0 <= placed <= entered.size
-  claim start_of(entered, id) <= filled_to(entered, id, placed) <= start_of(entered, id + 1)
-
-  group_size(entered, id)
 }
 
 proof fn next_place_is_unused(entered: [ClusterId], at: Int) {
@@ -219,34 +205,23 @@ proof fn next_place_is_unused(entered: [ClusterId], at: Int) {
       == filled_to(entered, id, at) + if id == entered[at] { 1 } else { 0 }
   }
 
-  claim start_of(entered, entered[at]) <= filled_to(entered, entered[at], at) by {
-    stays_in_its_group(entered, entered[at], at)
-  }
+  claim start_of(entered, entered[at]) <= filled_to(entered, entered[at], at)
 
   claim every id: ClusterId {
     not start_of(entered, id) <= filled_to(entered, entered[at], at) < filled_to(entered, id, at)
-  } by {
-    stays_in_its_group(entered, id, at)
-    stays_in_its_group(entered, entered[at], at)
-    stays_in_its_group(entered, entered[at], at + 1)
-    if id < entered[at] { starts_are_in_order(entered, id + 1, entered[at]) }
-    if id > entered[at] { starts_are_in_order(entered, entered[at] + 1, id) }
   }
 }
 
 // Each group starts where the one before it ends, and the last ends where the exits do.
 pub proof fn groups_follow_on(neighbors: [ClusterId], entered: [ClusterId]) {
   require are_the_neighbors(neighbors, entered)
-  claim start_of(entered, neighbors.get(0) else no_cluster) == 0 by {
-    starts_are_in_order(entered, 0, neighbors.get(0) else no_cluster)
-  }
+  claim start_of(entered, neighbors.get(0) else no_cluster) == 0
 
   claim every at in 0..neighbors.size {
     end = start_of(entered, neighbors[at] + 1)
     end == start_of(entered, neighbors[at]) + entered.count_of(neighbors[at])
       and end == start_of(entered, neighbors.get(at + 1) else no_cluster)
   } by {
-    group_size(entered, neighbors[at])
     starts_are_in_order(entered, neighbors[at] + 1, neighbors.get(at + 1) else no_cluster)
   }
 

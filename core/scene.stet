@@ -59,7 +59,6 @@ pub proof fn size_without_lanes(scene: Scene, page: PageId, lanes: Lanes, count:
   if count > 0 {
     size_without_lanes(scene, page, lanes, count - 1)
     count_one_lane(lanes, count - 1)
-    prove pages.object_at(page, count - 1) == page * page_size + count - 1
   }
 }
 
@@ -70,13 +69,6 @@ spec fn ones_from(lanes: Lanes, first: Int) -> Int {
 proof fn count_one_lane(lanes: Lanes, lane: Int) {
   require 0 <= lane < page_size
   claim ones_from(lanes, lane) == ones_from(lanes, lane + 1) + Int(has_bit(lanes, lane))
-
-  count_lowest_bit(lanes >> lane)
-  prove lane == 63 or (lanes >> lane) >> 1 == lanes >> (lane + 1)
-}
-
-proof fn count_lowest_bit(word: u64) {
-  claim word.count_ones() == (word >> 1).count_ones() + Int(word & 1) by bits
 }
 
 pub spec fn are_distinct(ids: [u32]) -> Bool {
@@ -159,7 +151,6 @@ pub proof fn targets_are_reachable(scene: Scene, roots: [ObjectId], source: Obje
   claim every target: ObjectId {
     if links_to(scene, source, target) { is_reachable(scene, roots, target) }
   } by {
-    unfold is_reachable(scene, roots, source)
     prove every path: Path {
       if path.leads(scene, roots, source) and links_to(scene, source, target) {
         is_reachable(scene, roots, target)
@@ -202,7 +193,6 @@ pub proof fn nothing_else_is_reachable(scene: Scene, roots: [ObjectId], has: fn(
   claim every object: ObjectId {
     if is_reachable(scene, roots, object) { has(object) }
   } by {
-    unfold is_reachable(scene, roots, object)
     prove every path: Path {
       if path.leads(scene, roots, object) { has(object) }
     } by {

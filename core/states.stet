@@ -166,7 +166,6 @@ pub fn States.join(edit self, objects: [ObjectId], id: ClusterId, edit members: 
   gather(objects, edit @notes, edit @joining_pages)
   if objects.size < page_size { members.others.reserve(objects.size) }
   for at in 0..@joining_pages.size {
-    invariant @has_own_rows() and members.is_valid() and @keeps_timers(old self)
     invariant every page: PageId { @page(page).joining == 0 or @joining_pages[at..].has(page) }
     invariant every object: ObjectId {
       is_done = @joining_pages[..at].has(page_of(object))
@@ -230,9 +229,7 @@ fn gather(objects: [ObjectId], edit notes: [PageNotes], edit touched: List<PageI
   proved require every object in objects { object >= page_size }
   claim has_gathered(objects, old notes, notes, touched)
 
-  for at, object in objects {
-    invariant has_gathered(objects[..at], old notes, notes, touched)
-
+  for object in objects {
     edit joining = notes[page_of(object)].joining
     if joining == 0 { touched.push(page_of(object)) }
     joining |= bit_of(object)
@@ -289,9 +286,6 @@ pub fn States.release(
   }
 
   for at, page in members.whole_pages {
-    invariant @is_valid() and @keeps_cluster_numbers(old self)
-    invariant @keeps_sweeping(old self)
-
     invariant every object: ObjectId {
       if members.had(object, at, 0) {
         @has_released(old self, object, options, age, is_after_trace)
@@ -306,9 +300,6 @@ pub fn States.release(
   }
 
   for at, object in members.others {
-    invariant @is_valid() and @keeps_cluster_numbers(old self)
-    invariant @keeps_sweeping(old self)
-
     invariant every other: ObjectId {
       if members.had(other, members.whole_pages.size, at) {
         @has_released(old self, other, options, age, is_after_trace)
@@ -446,9 +437,6 @@ inline fn States.sweep_page(
   if dead != 0 {
     graph.free(page, dead)
     freed.push(Freed { page, lanes: dead })
-    prove every object: ObjectId {
-      is_freed(freed, object) == (is_freed(old freed, object) or is_among(object, page, dead))
-    }
   }
 
   finished = @count_down(page, survivors & ~was_ready, kept: members | was_ready)

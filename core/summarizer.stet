@@ -50,16 +50,12 @@ pub fn summarize(
 
   // Borders can only be made once every neighbor is known.
   for at in first_new..clusters.in_use.size {
-    invariant clusters.can_grow(notes, graph.scene, now)
-
     clusters.make_borders(clusters.in_use[at], notes, graph.scene, proof_only(now))
   }
 
   var joined = search.joined
   if search.strays.is_empty() { return joined }
   for at in 0..clusters.in_use.size {
-    invariant clusters.can_grow(notes, graph.scene, now) and notes.has_no_marks()
-
     id = clusters.in_use[at]
     if clusters.statuses[id].is_dissolved or not should_adopt(clusters.table[id], notes) {
       continue
@@ -164,13 +160,7 @@ inline fn Search.place(
 
   if part.size < @options.min_size {
     // The backward pass then tries the top first, which is where the trace comes into the group.
-    for at, stray in reverse part {
-      invariant every object: ObjectId {
-        @strays.has(object) == ((old @strays).has(object) or part[at..].has(object))
-      }
-
-      @strays.push(stray)
-    }
+    for stray in reverse part { @strays.push(stray) }
 
     return
   }
@@ -223,7 +213,6 @@ fn find_strays(
 
   var pending = cluster.all_exits(), added = List<ObjectId>(), found = List<ObjectId>()
   spec var order = cluster.order
-  proof unfold cluster.is_sound(graph.scene)
   while pending.pop() is some(target) {
     invariant order == cluster.order + added and is_connected(graph.scene, order)
     invariant every object: ObjectId {

@@ -205,9 +205,6 @@ fn Trace.empty_queue(edit self, graph: Graph, edit notes: States, edit clusters:
   claim adds_marks((old notes).flags, notes.flags) and only_accepts(old clusters, clusters)
 
   while @head < @tail {
-    invariant @is_on_track(graph.scene, notes, clusters) and @follows(old self)
-    invariant adds_marks((old notes).flags, notes.flags) and only_accepts(old clusters, clusters)
-
     object = @queue[@head]
     if not is_loose(notes.flags[object]) {
       @set_aside(graph, notes, edit clusters)
@@ -254,10 +251,6 @@ fn visit_small(
 
   var head: Int = first, tail: Int = first_tail
   while head < tail {
-    invariant has_queued(old flags, old queue, flags, queue, first_tail, tail)
-    invariant has_visited(graph.scene, flags, queue, first, head) and head <= tail
-    invariant are_found(graph.scene, roots, queue, first, tail)
-
     end = min(head + batch_size, tail)
     while head < end {
       invariant has_queued(old flags, old queue, flags, queue, first_tail, tail)
@@ -268,7 +261,6 @@ fn visit_small(
       if not is_loose(flags[object]) { return (head, tail) }
       targets = graph.small_links(object) else return (head, tail)
       proof targets_are_reachable(graph.scene, roots, object)
-      prove can_reach(graph.scene, roots, targets)
       tail = mark(targets, edit flags, edit queue, tail)
       head += 1
     }
@@ -305,13 +297,8 @@ inline fn mark(
   claim every target in targets { is_marked(flags_of(flags, target)) }
 
   var tail = first_tail
-  for slot, target in targets {
-    invariant has_queued(old flags, old queue, flags, queue, first_tail, tail)
-    invariant every at in first_tail..tail { targets.has(queue[at]) }
-    invariant every done in 0..slot { is_marked(flags_of(flags, targets[done])) }
-
+  for target in targets {
     if flags[target] & marked != 0 { continue }
-    prove gets_mark(flags[target], flags[target] | marked)
     flags[target] |= marked
     queue[tail] = target
     tail += 1
@@ -344,14 +331,9 @@ inline fn Trace.set_aside(edit self, graph: Graph, notes: States, edit clusters:
   claim only_accepts(old clusters, clusters)
 
   while @head < @tail {
-    invariant @is_on_track(graph.scene, notes, clusters) and @follows(old self)
-    invariant only_accepts(old clusters, clusters)
-
     object = @queue[@head]
     flags = notes.flags[object]
     if is_loose(flags) { return }
-    prove notes.is_member(object)
-      and (flags == states.member | marked or flags == states.entry | marked)
     if flags & states.entry == 0 {
       @from_side.push(object)
       @queue[@head] = pages.no_object

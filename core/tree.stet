@@ -92,9 +92,6 @@ fn claim_from(
     end = min(head + batch_size, tail)
     graph.prefetch_links(objects[end..tail])
     for node in head..end {
-      invariant end <= tail
-        and tail == parents.size
-        and has_claimed(old flags, flags, objects, tail)
       invariant has_links(graph.scene, objects, parents, tail)
         and is_in_order(first_children, parents, node)
 
@@ -102,11 +99,6 @@ fn claim_from(
       source = objects[node]
       prove graph.scene.has(source)
       for target in graph.links(source) {
-        invariant end <= tail
-          and tail == parents.size
-          and has_claimed(old flags, flags, objects, tail)
-        invariant has_links(graph.scene, objects, parents, tail)
-          and is_in_order(first_children, parents, node + 1)
         invariant objects[node] == source
 
         if flags[target] != ready { continue }
@@ -135,8 +127,6 @@ pub fn Tree.cut(edit self, notes: States, options: Options, edit sums: [u32]) {
   var sum: u32 = 0
   @cuts.clear()
   for node in reverse 0..@size {
-    invariant are_falling(@cuts, @first_children[node], @size)
-
     sums[node] = sum
     (first, end) = (Int(@first_children[node]), Int(@first_children[node + 1]))
     var size = 1 + (sums[first - 1] -% sums[end - 1])
@@ -195,7 +185,6 @@ pub fn Tree.copy_part(
 
   // The part's nodes before `done` have been copied, and their children are in the spans.
   spec var done: Int = top
-  proof part_rule(old self, number, top)
   prove every node in 0..@size {
     if @is_of(number, node) { node == top or top < @first_children[top] <= node }
   } by {
@@ -221,7 +210,6 @@ pub fn Tree.copy_part(
       and every at in 0..next_cut { @cuts[at] < @first_children[done] }
 
     span = @spans[next_span]
-    prove every node in done..span.end { @is_of(number, node) == (node >= span.start) }
     prove every node in span.start..span.end {
       node == top or (0 <= @parents[node] < done and @is_of(number, @parents[node]))
     } by {
@@ -275,15 +263,8 @@ inline fn append(
     part[..result].has(object) == ((old part)[..size].has(object) or objects.has(object))
   }
 
-  for at, object in objects {
-    invariant size + at <= part.size
-    invariant every earlier in 0..size { part[earlier] == (old part)[earlier] }
-    invariant every done in 0..at { part[size + done] == objects[done] }
+  for at, object in objects { part[size + at] = object }
 
-    part[size + at] = object
-  }
-
-  prove every at in size..size + objects.size { part[at] == objects[at - size] }
   size + objects.size
 }
 

@@ -223,18 +223,7 @@ spec fn Clusters.is_partway(
     }
 }
 
-// A summary stays sound as long as its members keep their links.
-pub proof fn stays_sound(cluster: Cluster, before: Scene, after: Scene) {
-  require cluster.is_sound(before)
-  require every object in cluster.order { agree_on(before, after, object) }
-  claim cluster.is_sound(after)
-
-  prove every target: ObjectId {
-    is_linked_from(after, cluster.order, target) == is_linked_from(before, cluster.order, target)
-  }
-}
-
-// It also stays sound however its exits are divided among borders.
+// A summary stays sound however its exits are divided among borders.
 proof fn has_same_summary(before: Cluster, after: Cluster, scene: Scene) {
   require identical(before.order, after.order)
   require every target: ObjectId { before.has_exit(target) == after.has_exit(target) }

@@ -108,16 +108,6 @@ proof fn summaries_stay_sound(
   }
 
   claim clusters.are_sound(scene)
-
-  prove every id: ClusterId {
-    if clusters.is_in_use(id) and not clusters.status(id).is_dissolved {
-      clusters.cluster(id).is_sound(scene)
-    }
-  } by {
-    if clusters.is_in_use(id) and not clusters.status(id).is_dissolved {
-      stays_sound(clusters.cluster(id), scene_before, scene)
-    }
-  }
 }
 
 proof fn write_keeps_whole(scene: Scene, source: ObjectId, slot: Int, target: ObjectId) {

@@ -151,11 +151,8 @@ pub spec fn States.has_released(
   was_marked = is_marked(before.flag(object))
   @flag(object) == (if was_marked { fresh | marked } else { fresh })
     and @will_sweep(page_of(object))
-    and if was_marked or not is_after_trace {
-      timer.is_struck(before.timer_of(object), @timer_of(object), options, age)
-    } else {
-      true
-    }
+    and ((is_after_trace and not was_marked)
+      or timer.is_struck(before.timer_of(object), @timer_of(object), options, age))
 }
 
 pub spec fn States.leaves_alone(self, before: States, object: ObjectId) -> Bool {

@@ -132,8 +132,6 @@ proof fn part_rule(tree: Tree, number: Int, node: Int) {
   claim tree.is_of(number, node)
     == (node == tree.top_of(number)
       or (node > 0 and not is_cut_off(tree.cuts, node) and tree.is_of(number, tree.parents[node])))
-
-  unfold part_of(tree.parents, tree.cuts, node)
 }
 
 proof fn top_comes_first(tree: Tree, number: Int, node: Int) {
@@ -145,7 +143,6 @@ proof fn top_comes_first(tree: Tree, number: Int, node: Int) {
   claim node == tree.top_of(number)
     or tree.top_of(number) < tree.first_children[tree.top_of(number)] <= node
 
-  part_rule(tree, number, node)
   if node != tree.top_of(number) { top_comes_first(tree, number, tree.parents[node]) }
 }
 
@@ -158,7 +155,6 @@ proof fn part_has_ended(tree: Tree, number: Int, done: Int, node: Int) {
   decreases node
   claim not tree.is_of(number, node)
 
-  part_rule(tree, number, node)
   if tree.parents[node] >= done { part_has_ended(tree, number, done, tree.parents[node]) }
 }
 
@@ -170,7 +166,4 @@ proof fn next_children(tree: Tree, number: Int, done: Int, span: Span, node: Int
   require tree.first_children[done] <= node < tree.first_children[span.end]
   claim tree.is_of(number, node)
     == (node >= tree.first_children[span.start] and not is_cut_off(tree.cuts, node))
-
-  part_rule(tree, number, node)
-  prove done <= tree.parents[node] < span.end
 }
