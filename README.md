@@ -66,13 +66,23 @@ The last has no cluster to find, since only the list leads to more than one obje
 Objects are kept in pages of 64 that have the same number of slots, and are quickest when those that are allocated together die together. Even a tiny collector has room for 128 values or more, so put a very large value in a `Box`. bench/odd times tiny collectors and random churn.
 
 ## What's proved
-- The rule for a member's new wait when its cluster is dissolved: it doubles, up to `longest_wait`, or starts over if the summary had stood for that long. Giving each member that wait, counting it down in each collection, and a summary's age, are only tested.
-- A refused `allocate`, `set_link` or `collect` changes nothing. `collect` is refused exactly for a root that `has` rejects. These are checked for a collector of Int.
+These hold for any options and after any sequence of calls. The claims are in clustermark.stet and proved.stet.
+
+- **The survivors are exactly those of an ordinary trace.** `collect` keeps an object if and only if a path of links leads to it from a root, wherever a cluster is entered and whatever was written. The survivors keep their values and links, and none is left with a link to a freed object.
+- **A write dissolves its own cluster's summary, and no other.** `set_link` changes just that slot. If the link is a new one, `entry_of` is then none for all of the source's cluster. It's unchanged for every other object, and for all of them if the link was already there.
+- **A freed object's handle never finds anything again,** and the collector no longer holds its value.
+- **A new object** has the value that it was given and empty slots, and adding it changes no other.
+- **A refused call changes nothing.** `set_link` and `link` are refused exactly for a missing slot or a freed handle, and `collect`, `slot_count` and `entry_of` exactly for a freed handle.
+- **`count`, and a report's `survivors` and `freed`,** are the true numbers.
+- **Each step of the waiting.** When a dissolved cluster is broken up, each member becomes loose and not stable, and keeps its mark. If it may survive, its wait doubles, up to `longest_wait`, or starts over if the summary had stood for that long. A sweep takes one off a waiting survivor's wait, and makes it stable at 0. Only stable objects are put in clusters.
+
+The proofs are about calls that return, so they don't rule out a panic or an endless loop. Indexes and sums that the compiler couldn't prove safe are checked at run time, and so is that a timer is in range. The proofs are checked for the types of value that this project uses, such as Int and Text. They don't stop a handle from another collector from finding an object.
 
 ## What's only tested
-- The survivors are those of an ordinary trace, whatever is written and wherever a cluster is entered. tests/model.tests compares every object and link with a plain version after each collection of generated histories.
-- A write dissolves only its own cluster, a quiet scene saves most visits, and the report's numbers are right. Those histories also compare every report and entry with tests/plain.tests. test/scale.sh checks the savings in the scenes above, and test/session.sh the reports of whole sessions.
-- `set_link` is refused exactly for a missing slot or a freed handle.
-- A freed object's handle never finds another object.
+A collector that never summarized anything would keep the first six promises, so what it saves rests on tests. tests/model.tests compares every object, link, entry and report with an ordinary trace and with tests/plain.tests, after each collection of generated histories.
 
-Indexes and sums that the compiler couldn't prove safe are checked at run time.
+- Which clusters are made and when, so that those steps add up to waits of 2, 4, 8 and so on.
+- A scene that goes quiet settles, with no more clusters made or dissolved. Most visits are then saved in scenes of chains and rings, and in those above but the last, which test/scale.sh checks. That isn't so of every scene: objects that can't make a group of `min_size` take a visit each.
+- A report's `visits` and its three counts of what happened to clusters. test/session.sh checks the totals of whole sessions.
+- Which `Refusal` a call fails with, and that `allocate` succeeds while there's room.
+- Ids and slots are reused, and an id is retired before its versions run out.
