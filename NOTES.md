@@ -8,8 +8,8 @@
   Otherwise a few edits a day would in the end keep a whole scene waiting.
 - **"Never keeps the whole cluster alive by default"** is read as "never just for having been
   reached". There's no option that does, since it would break the first rule below.
-- **Which quiet scenes save "most" visits?** One whose objects can be grouped. Objects that lead to
-  fewer than `min_size` others, and that nothing stable holds, take a visit each, however quiet.
+- **Which quiet scenes save "most" visits?** Those whose objects can be grouped. Objects that
+  can't make a group of `min_size`, such as many unlinked roots, take a visit each, however quiet.
 
 ## Rules that must always hold
 1. A collection keeps exactly the objects that an ordinary trace would: nothing that I can reach is

@@ -76,7 +76,7 @@ These hold for any options and after any sequence of calls. The claims are in cl
 - **`count`, and a report's `survivors` and `freed`,** are the true numbers.
 - **Each step of the waiting.** When a dissolved cluster is broken up, each member becomes loose and not stable, and keeps its mark. If it may survive, its wait doubles, up to `longest_wait`, or starts over if the summary had stood for that long. A sweep takes one off a waiting survivor's wait, and makes it stable at 0. Only stable objects are put in clusters.
 
-The proofs are about calls that return, so they don't rule out a panic or an endless loop. Indexes and sums that the compiler couldn't prove safe are checked at run time, and so is that a timer is in range. The proofs are checked for the types of value that this project uses, such as Int and Text. They don't stop a handle from another collector from finding an object.
+The proofs are about calls that return, so they don't rule out a panic or an endless loop. Indexes and sums that the compiler couldn't prove safe are checked at run time, and so is that a timer is in range. The proofs are checked for the types of value that this project uses, such as Int and Text. They don't stop a handle from another collector from finding an object. A program that imports the package proves part of them again, which adds about half a minute to its first `stet prove`.
 
 ## What's only tested
 A collector that never summarized anything would keep the first six promises, so what it saves rests on tests. tests/model.tests compares every object, link, entry and report with an ordinary trace and with tests/plain.tests, after each collection of generated histories.
