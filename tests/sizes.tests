@@ -48,6 +48,20 @@ test "items that become stable after their container join its cluster" {
   expect report.visits == 2 and report.freed == 0
 }
 
+test "items whose list is dropped join the cluster of another list that has them" {
+  var heap = Collector<Int>.new()
+  size = each(7, 8, 1000)
+  items = List.filled_by(size, at => heap.allocate(at))
+  dropped = holder(edit heap, items)
+  view = chain(edit heap, 4)[0]
+  heap.set_link(view, 1, holder(edit heap, items))
+  expect settle(edit heap, [dropped, view]).visits == 2
+
+  for _ in 0..4 { heap.collect([view]) }
+  report = heap.collect([view])
+  expect report.survivors == size + 5 and report.visits == 1
+}
+
 test "objects that only link to earlier ones are still grouped" {
   var heap = Collector<Int>.new()
   roots = chain(edit heap, 100).reversed()
