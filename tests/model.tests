@@ -221,7 +221,25 @@ fn Pair.expect_to_settle(edit self) {
   settled = @collect()
   expect settled.clusters_dissolved == 0 and settled.newly_summarized == 0
   for _ in 0..10 { expect @collect() == settled }
+  @expect_no_strays_left()
 }
+
+// A settled scene has no cluster that links to a loose object for every 64 of its members. This
+// goes by the links and entry_of alone, so a slip that the plain version shares can't hide it.
+fn Pair.expect_no_strays_left(self) {
+  var sizes = Map<Handle, Int>(), strays = Map<Handle, Set<Int>>()
+  for number in @alive {
+    entry = @entry_of(number) else continue
+    sizes.increment(entry)
+    for target in @objects[number].links.filter_map(link => link) {
+      if @entry_of(target) is none { strays.get_or_insert(entry, Set()).add(target) }
+    }
+  }
+
+  for entry, size in sizes { expect 64 * (strays.get(entry)?.size else 0) < size }
+}
+
+fn Pair.entry_of(self, number: Int) -> Handle? { @heap.entry_of(@objects[number].handle) }
 
 const patient = Options { first_wait: 1, longest_wait: 4, min_size: 2, target_size: 6 }
 
@@ -238,6 +256,28 @@ test "whatever its shape and history, a scene that goes quiet settles" (
 test "a quiet scene settles even if each new summary gets a poor entry" {
   var rng = random.new(each(0..1000)), pair = Pair.new(patient)
   pair.tangle(8, edit rng)
+  pair.expect_to_settle()
+}
+
+// Returns a chain that leads to a list of some of the items.
+fn Pair.add_view(edit self, items: [Int], edit rng: random.Rng) -> Int {
+  (view, list) = (@add_chain(1 + rng.below(6), is_ring: false), @allocate(1 + rng.below(60)))
+  @set_link(view, 1, list)
+  for slot in 0..@objects[list].links.size { @set_link(list, slot, items[rng.below(items.size)]) }
+  view
+}
+
+test "a scene settles after lists that share their items have come and gone" (seed: Int) {
+  var rng = random.new(seed), pair = Pair.new(each(patient, Options { longest_wait: 4 }))
+  var items = List<Int>()
+  for _ in 0..1 + rng.below(8) {
+    items.retain(item => pair.alive.has(item))
+    for _ in 0..1 + rng.below(20) { items.push(pair.allocate(0)) }
+    pair.roots.push(pair.add_view(items, edit rng))
+    for _ in 0..rng.below(6) { _ = pair.collect() }
+    if rng.below(2) == 0 { pair.take_step(:drop_root(u8(rng.below(256)))) }
+  }
+
   pair.expect_to_settle()
 }
 
