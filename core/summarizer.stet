@@ -57,10 +57,7 @@ pub fn summarize(
   if search.strays.is_empty() { return joined }
   for at in 0..clusters.in_use.size {
     id = clusters.in_use[at]
-    if clusters.statuses[id].is_dissolved or not should_adopt(clusters.table[id], notes) {
-      continue
-    }
-
+    if clusters.statuses[id].is_dissolved or not should_adopt(clusters, id, notes) { continue }
     joined += adopt_strays(graph, edit notes, edit clusters, id, now)
   }
 
@@ -169,9 +166,21 @@ inline fn Search.place(
   @joined += part.size
 }
 
-fn should_adopt(cluster: Cluster, notes: States) -> Bool {
-  cluster.exits.count(exit => notes.flags[exit] == ready) * members_per_stray
-    >= cluster.members.size()
+fn should_adopt(clusters: Clusters, id: ClusterId, notes: States) -> Bool {
+  cluster = clusters.table[id]
+  var strays = count_ready(cluster.exits, notes)
+
+  // While a border has its neighbor, only its other exits can lead to a loose object.
+  for border in cluster.borders {
+    targets = if clusters.has_neighbor(border) { border.others[..] } else { border.exits[..] }
+    strays += count_ready(targets, notes)
+  }
+
+  strays * members_per_stray >= cluster.members.size()
+}
+
+fn count_ready(objects: [ObjectId], notes: States) -> Int {
+  objects.count(object => notes.flags[object] == ready)
 }
 
 // Adds the strays that the cluster leads to, and returns how many. Without this, items that became

@@ -182,7 +182,7 @@ fn PlainCollector.summarize(edit self, visited: [Int]) -> Int {
   if strays.is_empty() { return joined }
   for id in copy @in_use {
     cluster = @clusters[id]
-    ready = cluster.exits.count(exit => @is_ready(exit))
+    ready = (cluster.exits + cluster.border_exits).count(exit => @is_ready(exit))
     if not cluster.is_dissolved and ready * 64 >= cluster.members.size { joined += @adopt(id) }
   }
 
