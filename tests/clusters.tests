@@ -70,6 +70,18 @@ test "a cluster whose entry has become a long way round gets a new one" {
   expect visits == [91, 100, 100, 100, 100, 1, 1] and heap.entry_of(ring[0]) == ring[10]
 }
 
+test "a small cluster gets a new entry too, if its old one no longer saves most visits" {
+  var heap = Collector<Int>.new()
+  size = each(4..=8)
+  ring = chain(edit heap, size)
+  heap.set_link(ring[size - 1], 0, ring[0])
+  _ = settle(edit heap, [ring[0]])
+
+  root = ring[size - 3]
+  for _ in 0..5 { heap.collect([root]) }
+  expect heap.collect([root]).visits == 1 and heap.entry_of(ring[0]) == root
+}
+
 test "a cluster that's about to get a new entry takes in no strays" {
   var heap = Collector<Int>.new()
   ring = chain(edit heap, 20)
