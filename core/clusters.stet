@@ -405,6 +405,13 @@ pub fn Clusters.sweep(edit self, edit notes: States, options: Options, now: Int,
     if @is_in_use(id) and @table[id].summarized_at >= last_change { not @status(id).is_dissolved }
   }
 
+  // An older one is only kept if it has just saved most of its members' visits, or all that it can.
+  claim every id: ClusterId {
+    if @is_in_use(id) and @table[id].summarized_at < last_change and not @status(id).is_dissolved {
+      (old self).has_paid_off(id)
+    }
+  }
+
   var kept = 0
   spec ids = @in_use
   for at in 0..@in_use.size {
@@ -417,6 +424,9 @@ pub fn Clusters.sweep(edit self, edit notes: States, options: Options, now: Int,
           and not @status(id).is_accepted
           and (not @status(id).is_dissolved
             or (@has_dissolved and @table[id].summarized_at < last_change))
+          and (@status(id).is_dissolved
+            or @table[id].summarized_at >= last_change
+            or (old self).has_paid_off(id))
       } else {
         not @is_in_use(id)
       }

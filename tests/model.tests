@@ -305,6 +305,21 @@ test "a scene of chains and rings that goes quiet after random edits saves most 
   }
 }
 
+test "a ring that can be a cluster saves most visits, wherever its roots have been" (seed: Int) {
+  var rng = random.new(seed)
+  min_size = 3 + rng.below(each(3, 30))
+  size = min_size + rng.below(2 * min_size)
+  var pair = Pair.new(Options { longest_wait: 4, min_size })
+  _ = pair.add_chain(size, is_ring: true)
+  for _ in 0..1 + rng.below(4) {
+    pair.roots = List.filled_by(1 + rng.below(2), _ => pair.any_object(edit rng))
+    for _ in 0..rng.below(8) { _ = pair.collect() }
+  }
+
+  pair.expect_to_settle()
+  expect 2 * pair.collect().visits_saved() > size
+}
+
 // Only dense links make enough exits between two clusters for a trace to skip them together.
 test "the survivors are those of an ordinary trace in a dense mesh" {
   var rng = random.new(each(0..30))

@@ -57,6 +57,12 @@ pub spec fn Clusters.status(self, id: ClusterId) -> Status {
   @statuses.get(id) else Status { entry: pages.no_object }
 }
 
+// The trace that accepted the cluster took one visit, or fewer visits than it saved.
+pub spec fn Clusters.has_paid_off(self, id: ClusterId) -> Bool {
+  visits = 1 + @status(id).side_visits
+  visits == 1 or visits < @cluster(id).members.size() - visits
+}
+
 // Every summary that hasn't been dissolved is true of the scene.
 pub spec fn Clusters.are_sound(self, scene: Scene) -> Bool {
   every id: ClusterId {
