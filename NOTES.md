@@ -24,9 +24,9 @@
 - Waits belong to objects. A write to an object that's in no cluster restarts its wait without
   lengthening it, so one that keeps changing stays out while its neighbors are summarized.
 - Losing its entry counts as being dissolved, and so does having a poor one: if a trace visits over
-  an eighth of a cluster, and at least `min_size` members, before it finds the entry. That only
-  counts if a link or the list of roots has changed since the summary was made, so a quiet scene
-  settles.
+  an eighth of a cluster, and at least `min_size` members, before it finds the entry, or so many
+  that no more than half of the cluster's visits are saved. That only counts if a link or the list
+  of roots has changed since the summary was made, so a quiet scene settles.
 - `target_size` isn't a limit. Branches under a 64th of it stay with their container, however many
   there are. Once dissolving has driven their wait to `longest_wait`, any of `min_size` is cut off.
 - Stable objects too few for a cluster join one that links to them, if it links to at least one for

@@ -456,8 +456,12 @@ inline fn Clusters.keep(edit self, id: ClusterId, options: Options, last_change:
 
 // Whether the trace walked so much of a cluster to find the entry that another would be better.
 inline fn Clusters.has_poor_entry(self, id: ClusterId, options: Options) -> Bool {
-  side_visits = @statuses[id].side_visits
-  side_visits >= options.min_size and side_visits > @table[id].members.size() / 8
+  side_visits: Int = @statuses[id].side_visits
+  if side_visits == 0 { return false }
+  size = @table[id].members.size()
+
+  // A few visits aren't worth a new wait, unless the cluster is so small that they're half of it.
+  (side_visits >= options.min_size and side_visits > size / 8) or 2 * (side_visits + 1) >= size
 }
 
 // The caller takes it out of in_use.

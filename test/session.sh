@@ -15,6 +15,6 @@ Totals { survivors: 8203005000, freed: 5207102, visits: 32051675, newly_summariz
 Totals { survivors: 8203005000, freed: 5207102, visits: 31845453, newly_summarized: 8252504 }
 tiny heaps 21000000
 tiny frames 65999952
-churn of small objects 199334284
-churn of large objects 14989766
+churn of small objects 199446167
+churn of large objects 14992238
 END

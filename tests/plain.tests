@@ -76,11 +76,10 @@ pub fn PlainCollector.collect(edit self, roots: [Int]) -> Report {
   walk = @walk(roots)
 
   for id in copy @in_use {
-    side_visits = walk.visited.count(object => @objects[object].cluster == id)
     if not walk.accepted.has(id) {
       @release(id)
-    } else if side_visits >= @options.min_size and side_visits > @clusters[id].members.size / 8 {
-      if @clusters[id].summarized_at < @last_change { @clusters[id].is_dissolved = true }
+    } else if @has_poor_entry(id, walk) and @clusters[id].summarized_at < @last_change {
+      @clusters[id].is_dissolved = true
     }
   }
 
@@ -95,6 +94,13 @@ pub fn PlainCollector.collect(edit self, roots: [Int]) -> Report {
     clusters_dissolved,
     newly_summarized,
   }
+}
+
+fn PlainCollector.has_poor_entry(self, id: Int, walk: Walk) -> Bool {
+  side_visits = walk.visited.count(object => @objects[object].cluster == id)
+  size = @clusters[id].members.size
+  saved = size - side_visits - 1
+  (side_visits > 0 and saved <= size / 2) or side_visits >= max(@options.min_size, size / 8 + 1)
 }
 
 fn PlainCollector.release(edit self, id: Int) {
