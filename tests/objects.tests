@@ -31,6 +31,15 @@ test "a freed object isn't mistaken for the one that takes its place" {
   expect heap.get(next) == "next" and heap.link(next, 0) is none
 }
 
+test "a freed handle is refused as freed, whatever the slot" {
+  var heap = Collector<Int>.new()
+  gone = heap.allocate(0, slots: 2)
+  heap.collect([])
+  slot = each(-1, 0, 2)
+  expect heap.link(gone, slot) fails :freed(_)
+  expect heap.set_link(gone, slot, none) fails :freed(_)
+}
+
 test "a slot that the object doesn't have is refused" {
   var heap = Collector<Int>.new()
   object = heap.allocate(0, slots: 2)
