@@ -129,6 +129,8 @@ pub inline fn Collector.slot_count(self, handle: Handle) -> Size fails Refusal {
 pub fn Collector.link(self, source: Handle, slot: Int) -> Handle? fails Refusal {
   claim succeeds == @has_slot(source, slot)
   claim if succeeds { @is_link(source, slot, result) }
+  claim (fails :no_such_slot(_)) == @lacks_slot(source, slot)
+  claim never (fails :full)
 
   target = @engine.graph.links(@object_with_slot(source, slot))[slot]
   if target == no_object { none } else { @handle(target) }
@@ -142,6 +144,8 @@ pub inline fn Collector.set_link(edit self, source: Handle, slot: Int, target: H
   claim succeeds
     == ((old self).has_slot(source, slot)
       and not (target is some(handle) and not (old self).has(handle)))
+  claim (fails :no_such_slot(_)) == (old self).lacks_slot(source, slot)
+  claim never (fails :full)
   claim if succeeds {
     @has_written(old self, source, slot, target) and @is_link(source, slot, target)
   }
@@ -163,6 +167,8 @@ fn Collector.set_link_slowly(edit self, source: Handle, slot: Int, target: Handl
   claim succeeds
     == ((old self).has_slot(source, slot)
       and not (target is some(handle) and not (old self).has(handle)))
+  claim (fails :no_such_slot(_)) == (old self).lacks_slot(source, slot)
+  claim never (fails :full)
   claim if succeeds {
     @has_written(old self, source, slot, target)
   } else {
@@ -180,7 +186,7 @@ fn Collector.set_link_slowly(edit self, source: Handle, slot: Int, target: Handl
 
 // Returns the entry of the cluster that the object is in, or none if no summary covers it.
 pub fn Collector.entry_of(self, handle: Handle) -> Handle? fails Refusal {
-  claim succeeds == @has(handle)
+  claim if @has(handle) { succeeds } else { fails :freed(_) }
   claim if succeeds {
     @is_handle_of(result, @engine.entry_for(handle.object) else no_object)
   }
@@ -191,7 +197,7 @@ pub fn Collector.entry_of(self, handle: Handle) -> Handle? fails Refusal {
 // Frees every object that the roots don't lead to, and drops its value.
 pub fn Collector.collect(edit self, roots: [Handle]) -> ignorable Report fails Refusal {
   claim fails == roots.any(root => not (old self).has(root))
-  claim if fails { identical(self, old self) }
+  claim if fails { identical(self, old self) and fails :freed(_) }
 
   // The survivors are exactly those of an ordinary trace, and keep their values and links.
   claim if succeeds {
@@ -294,6 +300,11 @@ pub spec fn Collector.slots(self, handle: Handle) -> Int {
 
 pub spec fn Collector.has_slot(self, handle: Handle, slot: Int) -> Bool {
   @has(handle) and 0 <= slot < @slots(handle)
+}
+
+// The object exists, but has no such slot.
+pub spec fn Collector.lacks_slot(self, handle: Handle, slot: Int) -> Bool {
+  @has(handle) and not @has_slot(handle, slot)
 }
 
 // Whether the slot holds a link to the target, or is empty if that's none.

@@ -404,9 +404,7 @@ test "a write is refused exactly for a freed handle or a missing slot" {
 
 fn Pair.try_write(edit self, source: Int, slot: Int, target: Int) {
   (from, to) = (@objects[source].handle, @objects[target].handle)
-
-  // A negative slot is refused before the source is looked at.
-  if slot >= 0 and not @alive.has(source) {
+  if not @alive.has(source) {
     expect @heap.set_link(from, slot, to) fails :freed(handle) and handle == from
   } else if not 0 <= slot < @objects[source].links.size {
     expect @heap.set_link(from, slot, to) fails :no_such_slot(_)
