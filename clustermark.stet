@@ -287,7 +287,9 @@ inline fn Collector.object(self, handle: Handle) -> ObjectId fails Refusal {
 }
 
 inline fn Collector.object_with_slot(self, handle: Handle, slot: Int) -> ObjectId fails Refusal {
-  if 0 <= slot < @slot_count(handle) { handle.object } else { fail :no_such_slot(slot) }
+  // A freed handle is refused before the slot is looked at.
+  count = @slot_count(handle)
+  if 0 <= slot < count { handle.object } else { fail :no_such_slot(slot) }
 }
 
 // The rest is only for claims, and is never compiled into a program.
