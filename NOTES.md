@@ -1,6 +1,20 @@
 # Notes
 
 ## Open questions about the spec
+- **Is a scene quiet if its roots or its selection keep moving?** Here it isn't. A new cluster's
+  entry is where the trace comes in first, even by a root that's gone in the next frame. If only
+  that cluster's own links lead there, it's dissolved again, for as long as the moving goes on. A
+  chain of 2,000 atoms with a random one rooted ahead of it in each frame saves 6% of its visits.
+  A hundred chains that were each edited once save 52% under a moving selection of 300 atoms, and
+  over 99.9% without it. The alternative is to remember which roots and links have lasted, and pick
+  entries by those, which adds state and work to every collection.
+- **Should neighboring clusters merge?** Here they never do, and a cluster never takes in the objects
+  above it. So a scene that was built in stages can save less than the same one built at once. Rings
+  of four that each get a parent with two leaves later take 4 visits for every 7 objects. Regrouping
+  would mean giving up summaries that no write has touched.
+- **Should a handle from another collector be refused?** Here it isn't, and since all collectors
+  count their ids from the same start, it often reads or writes an unrelated object. The alternative
+  is a tag in each handle, from the caller or a port, which makes handles larger.
 - **Which writes dissolve a summary?** Only one that changes a link. A summary says nothing about
   an object's value, so moving an atom keeps it, and so does storing the link that's already there.
 - **Does a cluster ever live down its past?** The spec only says that the waits grow. Here they stop
@@ -8,8 +22,8 @@
   Otherwise a few edits a day would in the end keep a whole scene waiting.
 - **"Never keeps the whole cluster alive by default"** is read as "never just for having been
   reached". There's no option that does, since it would break the first rule below.
-- **Which quiet scenes save "most" visits?** Those whose objects can be grouped. Objects that
-  can't make a group of `min_size`, such as many unlinked roots, take a visit each, however quiet.
+- **Which quiet scenes save "most" visits?** Those whose objects get grouped. Objects that
+  aren't in a group of `min_size`, such as many unlinked roots, take a visit each, however quiet.
 
 ## Rules that must always hold
 1. A collection keeps exactly the objects that an ordinary trace would: nothing that I can reach is
@@ -33,9 +47,10 @@
   every 64 of its members. That restarts the summary's age.
 - Among more than 4,096 stable objects that are in no cluster, newly stable ones may wait up to 32
   more collections to be summarized, unless they make up an eighth of them.
+- A call with several faults is refused for the first: the source, the slot, and then the target.
 - `entry_of` shows a write's effect at once, and the next report counts the dissolved cluster.
-- A handle isn't tied to its collector, so in another one it may find an unrelated object.
-- The tables never shrink. A freed object's id and slots go to another with as many slots, or to any
-  once its whole page of 64 is free. Objects with over 16 slots share pages, and keep them.
+- The tables never shrink. A freed object's slots only go to another with as many, counting any
+  number over 16 as the next power of two. So does its id, until its whole page of 64 is free.
+  Objects with over 16 slots share pages, and keep them.
 - The number in "object N has been freed" is an id, and says nothing about the order of allocation.
 - A collection drops the freed objects' values in no particular order.

@@ -32,7 +32,7 @@ demo/main.stet is a longer example. Build it with `stet build demo/main.stet -o 
 | `has(handle)`, `count()` | Say whether an object still exists, and how many do. |
 | `entry_of(handle)` | Returns the entry of the object's cluster, or none if it's in no cluster. |
 
-Only roots and links keep an object alive. A handle that you hold elsewhere, even inside a value, doesn't. Once its object is freed, `get` returns none for it, `has` is false, and the other calls fail with `:freed`. A collector has room for about 2^32 objects and 2^32 slots.
+Only roots and links keep an object alive. A handle that you hold elsewhere, even inside a value, doesn't. Once its object is freed, `get` returns none for it, `has` is false, and the other calls fail with `:freed`. A collector has room for about 2^32 objects and 2^32 slots. An object with over 16 slots takes up the next power of two, so none can have more than 2^31.
 
 A `Report` has `survivors`, `freed`, `visits`, `visits_saved()`, `clusters_accepted`, `clusters_dissolved` and `newly_summarized`. Accepting a cluster counts as one visit, and `visits_saved()` is how many more an ordinary trace would have made.
 
@@ -45,6 +45,8 @@ A `Report` has `survivors`, `freed`, `visits`, `visits_saved()`, `clusters_accep
 
 ## Reaching the middle of a cluster
 A link into the middle keeps only what that member leads to. The trace puts such members off until it has nothing else to do, and skips them if it has reached the entry by then. Otherwise it visits them one by one. If the entry is never reached, the cluster is dissolved, and the members that weren't visited are freed.
+
+A new cluster's entry is wherever the trace comes in first. So list your lasting roots first, and don't root an object that the scene already keeps alive, such as the atom under the pointer. A root or a selection that keeps moving within a chain or a mesh can stop that part from staying summarized.
 
 ## Speed
 A molecule viewer's whole session, in bench/session, takes about 0.5 s and 240 MB on one machine, on one core. It loads four million objects, edits and collects them for 2,000 frames, and closes them. Loading takes about 50 ms, and a quiet frame's collection 0.02 ms.
@@ -72,7 +74,7 @@ These hold for any options and after any sequence of calls. The claims are in cl
 - **A write dissolves its own cluster's summary, and no other.** `set_link` changes just that slot. If the link is a new one, `entry_of` is then none for all of the source's cluster. It's unchanged for every other object, and for all of them if the link was already there.
 - **A freed object's handle never finds anything again,** and the collector no longer holds its value.
 - **A new object** has the value that it was given and empty slots, and adding it changes no other.
-- **A refused call changes nothing.** `set_link` and `link` are refused exactly for a missing slot or a freed handle, and `collect`, `slot_count` and `entry_of` exactly for a freed handle.
+- **A refused call changes nothing.** `set_link` and `link` are refused exactly for a missing slot or a freed handle, and `collect`, `slot_count` and `entry_of` exactly for a freed handle. The failure is `:no_such_slot` if the object exists and lacks the slot, and otherwise `:freed`.
 - **`count`, and a report's `survivors` and `freed`,** are the true numbers.
 - **Each step of the waiting.** When a dissolved cluster is broken up, each member becomes loose and not stable, and keeps its mark. If it may survive, its wait doubles, up to `longest_wait`, or starts over if the summary had stood for that long. A sweep takes one off a waiting survivor's wait, and makes it stable at 0. Only stable objects are put in clusters.
 
@@ -82,7 +84,8 @@ The proofs are about calls that return, so they don't rule out a panic or an end
 A collector that never summarized anything would keep the first six promises, so what it saves rests on tests. tests/model.tests compares every object, link, entry and report with an ordinary trace and with tests/plain.tests, after each collection of generated histories.
 
 - Which clusters are made and when, so that those steps add up to waits of 2, 4, 8 and so on.
-- A scene that goes quiet settles, with no more clusters made or dissolved. Most visits are then saved in scenes of chains and rings, and in those above but the last, which test/scale.sh checks. That isn't so of every scene: objects that can't make a group of `min_size` take a visit each.
+- A scene that goes quiet settles, with no more clusters made or dissolved. Most visits are then saved in scenes of chains and rings, and in those above but the last, which test/scale.sh checks. That isn't so of every scene: objects that are left out of every group of `min_size` take a visit each, and clusters never merge.
+- Once a scene has settled, no cluster links to a loose object for every 64 of its members.
 - A report's `visits` and its three counts of what happened to clusters. test/session.sh checks the totals of whole sessions.
-- Which `Refusal` a call fails with, and that `allocate` succeeds while there's room.
+- Which handle a `:freed` names, and that `allocate` succeeds while there's room.
 - Ids and slots are reused, and an id is retired before its versions run out.
