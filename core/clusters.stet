@@ -247,6 +247,7 @@ fn sort_exits(
       is_among_exits(rest, borders, target) == sorted[..start].has(target)
     }
 
+    // Each border so far leads into just one neighbor's middle.
     invariant every border in borders { border.is_new(notes, table) }
     invariant every target: ObjectId {
       if is_among_exits(rest, borders, target) { found.has(target) }

@@ -86,6 +86,8 @@ fn claim_from(
   var head = 0, tail = 1
   while head < tail {
     invariant head <= tail and tail == parents.size and has_claimed(old flags, flags, objects, tail)
+
+    // The nodes so far are a breadth-first tree of real links.
     invariant has_links(graph.scene, objects, parents, tail)
       and is_in_order(first_children, parents, head)
 
@@ -216,6 +218,7 @@ pub fn Tree.copy_part(
       part_rule(old self, number, node)
     }
 
+    // The part goes on with this span's children, apart from those that are cut off.
     prove every node in @first_children[done]..@first_children[span.end] {
       @is_of(number, node) == (node >= @first_children[span.start] and not is_cut_off(@cuts, node))
     } by {

@@ -255,7 +255,6 @@ proof fn accepted_is_reachable(
 
   order = clusters.cluster(id).order
   unfold clusters.cluster(id).is_sound(scene)
-  prove notes.is_member(order[0])
 
   // The entry is reachable, and the cluster's first promise is that it leads to the rest.
   all_are_reachable(scene, trace.roots, order, order.size)
