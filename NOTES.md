@@ -8,10 +8,10 @@
   A hundred chains that were each edited once save 52% under a moving selection of 300 atoms, and
   over 99.9% without it. The alternative is to remember which roots and links have lasted, and pick
   entries by those, which adds state and work to every collection.
-- **Should neighboring clusters merge?** Here they never do, and a cluster never takes in the objects
-  above it. So a scene that was built in stages can save less than the same one built at once. Rings
-  of four that each get a parent with two leaves later take 4 visits for every 7 objects. Regrouping
-  would mean giving up summaries that no write has touched.
+- **Should neighboring clusters merge?** Here they never do, and a cluster only takes in objects
+  that it leads to. So a scene that was built in stages can save less than the same one built at
+  once. Rings of four that each get a parent with two leaves later take 4 visits for every 7
+  objects. Regrouping would mean giving up summaries that no write has touched.
 - **Should a handle from another collector be refused?** Here it isn't, and since all collectors
   count their ids from the same start, it often reads or writes an unrelated object. The alternative
   is a tag in each handle, from the caller or a port, which makes handles larger.
