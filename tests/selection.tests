@@ -1,0 +1,142 @@
+// Scenes whose molecules stay as they are while a selection moves across them.
+
+import clustermark { Collector, Handle, Report }
+import ./shapes { holder }
+
+const atoms_per_chain = 2000
+
+// An atom's slots.
+const next_atom = 0
+const previous_atom = 1
+const label = 2
+
+fn add_atoms(edit heap: Collector<Int>, count: Size, has_links_back: Bool = true) -> List<Handle> {
+  atoms = List.filled_by(count, at => heap.allocate(at, slots: 3))
+  for at in 1..count {
+    heap.set_link(atoms[at - 1], next_atom, atoms[at])
+    if has_links_back { heap.set_link(atoms[at], previous_atom, atoms[at - 1]) }
+  }
+
+  atoms
+}
+
+fn expect_settled(reports: [Report]) {
+  late = reports[500..1000]
+  expect late.sum(report => report.clusters_dissolved + report.newly_summarized) == 0
+  expect 100 * late.sum(report => report.visits_saved()) >= 99 * late.sum(each => each.survivors)
+}
+
+// A hundred chains, and a scene that links to the first atom of each.
+data Viewer { heap: Collector<Int>, atoms: List<Handle>, scene: Handle }
+
+fn Viewer.new() -> Viewer {
+  var heap = Collector<Int>.new()
+  chains = List.filled_by(100, _ => add_atoms(edit heap, atoms_per_chain))
+  scene = holder(edit heap, chains.map(chain => chain[0]))
+  Viewer { heap, atoms: chains.flat_map(chain => copy chain), scene }
+}
+
+fn Viewer.warm_up(edit self, root: Handle) {
+  for _ in 0..5 { @heap.collect([root]) }
+}
+
+// Each chain is edited once, in the frame that has its number.
+fn Viewer.end_frame(edit self, frame: Int, roots: [Handle]) -> Report {
+  if frame < 100 {
+    @heap.set_link(@atoms[frame * atoms_per_chain + 1000], label, @heap.allocate(0))
+  }
+
+  @heap.collect(roots)
+}
+
+fn Viewer.select(edit self, selection: Handle, frame: Int) {
+  for slot in 0..300 {
+    @heap.set_link(selection, slot, @atoms[(7919 * frame + 661 * slot) % @atoms.size])
+  }
+}
+
+fn Viewer.new_selection(edit self, frame: Int) -> Handle {
+  selection = @heap.allocate(0, slots: 300)
+  @select(selection, frame)
+  selection
+}
+
+test "a scene settles under a new selection in each frame, wherever that's listed" {
+  var viewer = Viewer.new()
+  viewer.warm_up(viewer.scene)
+  is_first = each(false, true)
+  reports = List.filled_by(1000, frame => {
+    (scene, selection) = (viewer.scene, viewer.new_selection(frame))
+    viewer.end_frame(frame, if is_first { [selection, scene] } else { [scene, selection] })
+  })
+
+  expect_settled(reports)
+  expect reports[999].survivors == 200_102 and reports[999].freed == 1
+}
+
+test "a scene settles behind a selection that's rewritten in each frame" {
+  var viewer = Viewer.new()
+  viewer.warm_up(viewer.scene)
+  selection = viewer.heap.allocate(0, slots: 300)
+  reports = List.filled_by(1000, frame => {
+    viewer.select(selection, frame)
+    viewer.end_frame(frame, [selection, viewer.scene])
+  })
+
+  expect_settled(reports)
+  expect reports[999].freed == 0
+}
+
+test "a scene settles in a window that's given a new selection in each frame" {
+  var viewer = Viewer.new()
+  window = viewer.heap.allocate(0, slots: 2)
+  viewer.heap.set_link(window, 1, viewer.scene)
+  viewer.warm_up(window)
+  reports = List.filled_by(1000, frame => {
+    viewer.heap.set_link(window, 0, viewer.new_selection(frame))
+    viewer.end_frame(frame, [window])
+  })
+
+  expect_settled(reports)
+  expect reports[999].survivors == 200_103
+}
+
+test "a scene settles ahead of a selection that's replaced in every fifth frame" {
+  var viewer = Viewer.new(), roots: List<Handle> = []
+  viewer.warm_up(viewer.scene)
+  expect_settled(List.filled_by(1000, frame => {
+    if frame % 5 == 0 { roots = [viewer.scene, viewer.new_selection(frame)] }
+    viewer.end_frame(frame, roots)
+  }))
+}
+
+fn under_pointer(atoms: [Handle], frame: Int) -> Handle {
+  atoms[(7919 * frame + 1000) % atoms.size]
+}
+
+test "a chain settles behind a root that's another atom in each frame" {
+  var heap = Collector<Int>.new()
+  atoms = add_atoms(edit heap, atoms_per_chain)
+  expect_settled(List.filled_by(1000, at => heap.collect([under_pointer(atoms, at), atoms[0]])))
+  for atom in atoms { expect heap.entry_of(atom) == atoms[0] }
+}
+
+test "a lasting root keeps nothing alive once it's dropped" {
+  var heap = Collector<Int>.new()
+  atoms = add_atoms(edit heap, atoms_per_chain, has_links_back: false)
+  for frame in 0..1000 { heap.collect([under_pointer(atoms, frame), atoms[0]]) }
+  report = heap.collect([atoms[1500]])
+  expect report.survivors == 500 and report.freed == 1500
+}
+
+test "a chain settles on the atom where its only root comes to rest" {
+  var heap = Collector<Int>.new()
+  atoms = add_atoms(edit heap, atoms_per_chain)
+  reports = List.filled_by(1000, frame => {
+    heap.collect([if frame < 100 { under_pointer(atoms, frame) } else { atoms[700] }])
+  })
+
+  expect_settled(reports)
+  expect reports.all(report => report.survivors == atoms_per_chain)
+  for atom in atoms { expect heap.entry_of(atom) == atoms[700] }
+}
