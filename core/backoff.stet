@@ -13,6 +13,13 @@ pub fn wait_for(options: Options, strikes: Strikes) -> Wait {
   min(options.first_wait << strikes, options.longest_wait)
 }
 
+// How many lists in a row a root has to be in, to count as lasting for an object whose wait has
+// just ended. A root that made an entry poor came one collection before the wait began, and mustn't
+// count.
+pub fn collections_to_last(options: Options, strikes: Strikes) -> Int {
+  wait_for(options, strikes) + if strikes > 0 { 2 } else { 0 }
+}
+
 // `age` is the number of collections for which the cluster's summary had stood unchanged.
 pub fn strikes_after_dissolving(options: Options, strikes: Strikes, age: Int) -> Strikes {
   spec before = wait_for(options, strikes)

@@ -2,6 +2,7 @@
 
 part proofs/engine
 
+import ./backoff
 import ./clusters { Clusters }
 import ./graph { Graph, Version, is_well_formed }
 import ./link_pool { Block, most_in_small_object }
@@ -9,10 +10,12 @@ import ./pages { ObjectId, PageId }
 import ./options { Options }
 import ./pacer { Pacer }
 import ./report { Report }
+import ./roots { Roots }
 import ./scene {
   Scene, agree_on, has_only_reachable, is_reachable, is_whole, link_in, links_to, slots_in,
   targets_are_reachable, with_link,
 }
+import ./seeds { Seeds }
 import ./states { ClusterId, Freed, Stable, States, is_freed }
 import ./summarizer
 import ./trace { Trace }
@@ -28,8 +31,12 @@ pub type Engine {
   container: Container = Container {},
   tracer: Trace = Trace.new(),
   pacer: Pacer = Pacer.new(),
+  seeds: Seeds = Seeds.new(),
   collections: Int = 0,
-  last_roots: List<ObjectId> = [],
+  last_roots: Roots = Roots.new(),
+  // A root has lasted, for all the objects that have become stable since the last search, if it has
+  // been listed since this collection.
+  lasting_since: Int = Int.max_value(),
   // The latest collection that has other roots than the one before, or a survivor's changed link.
   last_change: Int = 0,
   // What the last collection freed.
@@ -151,7 +158,7 @@ pub fn Engine.entry_of(self, object: ObjectId) -> ObjectId? {
 }
 
 // Frees all that the roots don't lead to, and lists those objects in `freed`.
-pub fn Engine.collect(edit self, take roots: List<ObjectId>) -> Report {
+pub fn Engine.collect(edit self, roots: List<ObjectId>) -> Report {
   spec before = (old @graph).scene
 
   proved require @is_valid() and every root in roots { @graph.scene.has(root) }
@@ -167,9 +174,13 @@ pub fn Engine.collect(edit self, take roots: List<ObjectId>) -> Report {
 
   @prepare()
   visits = @tracer.run(@graph, edit @notes, edit @clusters, roots)
-  if roots != @last_roots { @last_change = @collections }
+  if @last_roots.replace(roots, @collections) { @last_change = @collections }
   stable = @sweep(proof_only(roots))
-  @last_roots = roots
+  if stable.newly > 0 {
+    since = @collections - backoff.collections_to_last(@options, stable.strikes) + 1
+    @lasting_since = min(@lasting_since, since)
+  }
+
   clusters_dissolved = clusters_before - @clusters.in_use.size
   should_search = @pacer.should_search(stable.newly, stable.all, @collections)
   newly_summarized = if should_search { @summarize(stable.all) } else { 0 }
@@ -233,11 +244,15 @@ fn Engine.summarize(edit self, stable: Size) -> Size {
   proved require @can_summarize()
   claim @can_summarize()
 
+  // The walk is thorough once some objects have been dissolved so often that their wait can't grow.
+  since = replace(edit @lasting_since, Int.max_value())
+  @seeds.start(@last_roots.rank(since), is_thorough: @collections - since > @options.longest_wait)
   joined = summarizer.summarize(
     @graph,
     edit @notes,
     edit @clusters,
-    edit @tracer.reached(),
+    edit @seeds,
+    edit @tracer.scratch(),
     stable,
     @options,
     @collections,

@@ -53,6 +53,10 @@ data PageNotes {
   // Only the members' lanes mean anything.
   clusters: Column = Column.of(0),
   timers: Column = Column.of(0),
+  // The survivors whose waits began with the last collection.
+  changed: Lanes = 0,
+  // The members that a trace has visited from the side since they joined their clusters.
+  walked: Lanes = 0,
   // Scratch space for join, which leaves it empty.
   joining: Lanes = 0,
 }
@@ -135,6 +139,19 @@ pub fn States.is_in(self, object: ObjectId, id: ClusterId) -> Bool {
 
 pub fn States.strikes(self, object: ObjectId) -> Strikes {
   timer.strikes(@timer_rows.get(@notes[page_of(object)].timers, lane_of(object)))
+}
+
+// Whether the last collection found the object new, written to or just out of a dissolved cluster.
+pub inline fn States.has_changed(self, object: ObjectId) -> Bool {
+  @notes[page_of(object)].changed & bit_of(object) != 0
+}
+
+pub inline fn States.was_walked(self, object: ObjectId) -> Bool {
+  @notes[page_of(object)].walked & bit_of(object) != 0
+}
+
+pub inline fn States.note_walk(edit self, object: ObjectId) {
+  @notes[page_of(object)].walked |= bit_of(object)
 }
 
 pub fn States.restart_wait(edit self, object: ObjectId, options: Options) {
@@ -338,7 +355,12 @@ inline fn States.strike(edit self, page: PageId, lanes: Lanes, options: Options,
 }
 
 // How many loose objects are stable after a sweep, and how many of those have just become so.
-pub data Stable { all: Size = 0, newly: Size = 0 }
+pub data Stable {
+  all: Size = 0,
+  newly: Size = 0,
+  // The most that any of the newly stable has.
+  strikes: Strikes = 0,
+}
 
 pub data Freed { page: PageId, lanes: Lanes }
 
@@ -426,7 +448,9 @@ inline fn States.sweep_page(
         or ((old graph).scene.has(object) and not graph.scene.has(object)))
   }
 
-  Found { members, survivors, was_ready } = clear_marks(edit @flags, page)
+  Found { members, survivors, was_fresh, was_ready } = clear_marks(edit @flags, page)
+  @notes[page].changed = was_fresh
+  @notes[page].walked &= members
   dead = graph.live(page) & ~members & ~survivors
   prove every object: ObjectId {
     if page_of(object) == page {
@@ -441,11 +465,23 @@ inline fn States.sweep_page(
 
   finished = @count_down(page, survivors & ~was_ready, kept: members | was_ready)
   stable.newly += finished.count_ones()
+  stable.strikes = max(stable.strikes, @most_strikes(page, finished))
   stable.all += (finished | was_ready).count_ones()
   survivors != 0
 }
 
-data Found { members: Lanes, survivors: Lanes, was_ready: Lanes }
+inline fn States.most_strikes(self, page: PageId, lanes: Lanes) -> Strikes {
+  timers = @notes[page].timers
+  struck = @timer_rows.lanes_where(timers, lanes, each => timer.strikes(each) > 0)
+  var most: Strikes = 0
+  each_lane(struck, lane => {
+    most = max(most, timer.strikes(@timer_rows.get(timers, lane)))
+  })
+
+  most
+}
+
+data Found { members: Lanes, survivors: Lanes, was_fresh: Lanes, was_ready: Lanes }
 
 // Returns what the page's flags said.
 inline fn clear_marks(edit all_flags: [Flags], page: PageId) -> Found {
@@ -464,9 +500,10 @@ inline fn clear_marks(edit all_flags: [Flags], page: PageId) -> Found {
   edit flags = all_flags.chunk(page, page_size)
   members = masks.bitmask_x64(lane => not is_loose(flags[lane]))
   survivors = masks.bitmask_x64(lane => flags[lane] & marked != 0)
+  was_fresh = masks.bitmask_x64(lane => flags[lane] == fresh | marked)
   was_ready = masks.bitmask_x64(lane => flags[lane] == ready | marked)
   for edit state in flags { state = after_sweep(state) }
-  Found { members, survivors, was_ready }
+  Found { members, survivors, was_fresh, was_ready }
 }
 
 // Makes those whose waits are over ready, and returns them. The timers in `kept` stay as they are.

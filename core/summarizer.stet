@@ -6,6 +6,7 @@ import ./graph { Graph }
 import ./pages { ObjectId }
 import ./options { Options }
 import ./scene { is_connected, is_linked_from }
+import ./seeds { Seeds }
 import ./states { ClusterId, Flags, States, is_listed, listed, marked, ready }
 import ./tree { Tree }
 
@@ -21,13 +22,14 @@ type Search {
   strays: List<ObjectId> = [],
 }
 
-// Puts ready objects in clusters, and returns how many. `reached` has all `stable` of them, in the
-// order that the trace visited them, and is used up. `now` is the number of this collection.
+// Puts ready objects in clusters, and returns how many. There are `stable` of them, and `scratch`
+// has room for as many. `now` is the number of this collection.
 pub fn summarize(
   graph: Graph,
   edit notes: States,
   edit clusters: Clusters,
-  edit reached: [ObjectId],
+  edit seeds: Seeds,
+  edit scratch: [ObjectId],
   stable: Size,
   options: Options,
   now: Int,
@@ -37,16 +39,10 @@ pub fn summarize(
     and notes.has_no_marks()
   claim clusters.can_grow(notes, graph.scene, now) and notes.has_no_marks()
 
-  // In the trace's order, so that the next trace comes to each new cluster by its entry.
+  if stable == 0 { return 0 }
   var search = Search { options, now }
   first_new = clusters.in_use.size
-  search.form_clusters(graph, edit notes, edit clusters, edit reached, stable)
-
-  // Objects that only link to earlier ones have all been left over, but group well backward.
-  var leftovers = search.strays.take()
-  leftovers.reverse()
-  count = leftovers.size
-  search.form_clusters(graph, edit notes, edit clusters, edit leftovers, count)
+  search.form_clusters(graph, edit notes, edit clusters, edit seeds, edit scratch, stable)
 
   // Borders can only be made once every neighbor is known.
   for at in first_new..clusters.in_use.size {
@@ -64,75 +60,84 @@ pub fn summarize(
   joined
 }
 
-// Tries each seed as an entry. `stable` of them are ready.
+// Tries the seeds as entries, until all `stable` ready objects have been claimed.
 fn Search.form_clusters(
   edit self,
   graph: Graph,
   edit notes: States,
   edit clusters: Clusters,
-  edit seeds: [ObjectId],
+  edit seeds: Seeds,
+  edit scratch: [ObjectId],
   stable: Size,
 ) {
   proved require graph.is_valid() and clusters.can_grow(notes, graph.scene, @now)
   proved require notes.has_no_marks() and @strays.size == 0
   claim clusters.can_grow(notes, graph.scene, @now) and notes.has_no_marks()
 
-  if stable == 0 { return }
-  var tree = Tree.new(stable), unclaimed: Int = stable, tried = 0
+  var tree = Tree.new(stable), unclaimed: Int = stable, steady_strays = 0
   while unclaimed > 0 {
-    invariant clusters.can_grow(notes, graph.scene, @now) and not @strays.has(pages.no_object)
-    invariant every object: ObjectId { @will_unclaim(notes, object) }
+    invariant @is_under_way(graph, notes, clusters)
 
-    seed = seeds[tried]
-    tried += 1
-    if notes.flags[seed] != ready { continue }
-    tree.grow(graph, edit notes.flags, seed)
+    seed = seeds.next(graph, notes, clusters)
+    @try_entry(seed, graph, edit notes, edit clusters, edit tree, edit scratch)
     unclaimed -= tree.size
-    if tree.size <= @options.target_size {
-      @place(tree.all(graph.scene), graph, edit notes, edit clusters)
-      continue
-    }
-
-    // The seeds that are done with are the tree's scratch space.
-    if tried < tree.size {
-      tried = keep_unclaimed(edit seeds, tried, unclaimed, notes.flags)
-    }
-
-    edit scratch = seeds[..tried]
-    tree.cut(notes, @options, edit scratch)
-    for number in 0..tree.part_count() {
-      invariant clusters.can_grow(notes, graph.scene, @now) and not @strays.has(pages.no_object)
-      invariant tree.is_grown(graph.scene) and tree.is_cut()
-      invariant every object: ObjectId {
-        if tree.is_in_parts(object, number, tree.part_count()) {
-          notes.flag(object) == ready | marked
-        } else {
-          @will_unclaim(notes, object)
-        }
-      }
-
-      size = tree.copy_part(number, edit scratch, graph.scene)
-      prove every object in scratch[..size] { tree.is_in_parts(object, number, tree.part_count()) }
-      @place(scratch[..size], graph, edit notes, edit clusters)
-    }
+    if seeds.are_steady() { steady_strays = @strays.size }
   }
 
-  // Strays stayed claimed until now, so that no object's links were read twice.
+  // Strays stayed claimed until now, so that no tree took them again.
+  notes.clear(marked, @strays)
+
+  // Objects that only link to earlier ones have all been left over, but group well backward. The
+  // steadily held ones go first, or a selection would take them.
+  var leftovers = @strays.take()
+  leftovers[..steady_strays].reverse()
+  leftovers[steady_strays..].reverse()
+  for seed in leftovers {
+    invariant @is_under_way(graph, notes, clusters)
+
+    if notes.flags[seed] != ready { continue }
+    @try_entry(seed, graph, edit notes, edit clusters, edit tree, edit scratch)
+  }
+
   notes.clear(marked, @strays)
 }
 
-// Moves the seeds that are still unclaimed to the end, and returns where they start.
-fn keep_unclaimed(edit seeds: [ObjectId], tried: Int, unclaimed: Int, flags: [Flags]) -> Int {
-  var start = seeds.size
-  for at in reverse tried..seeds.size {
-    if seeds.size - start == unclaimed { break }
-    if flags[seeds[at]] == ready {
-      start -= 1
-      seeds[start] = seeds[at]
-    }
+// Claims the ready objects that the seed leads to, and makes clusters or strays of them.
+fn Search.try_entry(
+  edit self,
+  seed: ObjectId,
+  graph: Graph,
+  edit notes: States,
+  edit clusters: Clusters,
+  edit tree: Tree,
+  edit scratch: [ObjectId],
+) {
+  proved require graph.is_valid() and notes.flag(seed) == ready
+  proved require @is_under_way(graph, notes, clusters)
+  claim @is_under_way(graph, notes, clusters)
+
+  tree.grow(graph, edit notes.flags, seed)
+  if tree.size <= @options.target_size {
+    @place(tree.all(graph.scene), graph, edit notes, edit clusters)
+    return
   }
 
-  start
+  tree.cut(notes, @options, edit scratch)
+  for number in 0..tree.part_count() {
+    invariant clusters.can_grow(notes, graph.scene, @now) and not @strays.has(pages.no_object)
+    invariant tree.is_grown(graph.scene) and tree.is_cut()
+    invariant every object: ObjectId {
+      if tree.is_in_parts(object, number, tree.part_count()) {
+        notes.flag(object) == ready | marked
+      } else {
+        @will_unclaim(notes, object)
+      }
+    }
+
+    size = tree.copy_part(number, edit scratch, graph.scene)
+    prove every object in scratch[..size] { tree.is_in_parts(object, number, tree.part_count()) }
+    @place(scratch[..size], graph, edit notes, edit clusters)
+  }
 }
 
 inline fn Search.place(
@@ -262,6 +267,12 @@ fn find_strays(
   notes.clear(listed, added)
   notes.clear(listed, found)
   (added, found)
+}
+
+spec fn Search.is_under_way(self, graph: Graph, notes: States, clusters: Clusters) -> Bool {
+  clusters.can_grow(notes, graph.scene, @now)
+    and not @strays.has(pages.no_object)
+    and every object: ObjectId { @will_unclaim(notes, object) }
 }
 
 // A mark that was left behind would make the next trace skip the object.

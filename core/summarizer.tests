@@ -1,3 +1,5 @@
+import ./roots { Ranked }
+
 type Sample {
   graph: Graph = Graph.new(),
   notes: States = States.new(),
@@ -25,12 +27,14 @@ fn summarized(links: [List<u32>], unstable: [Int], options: Options) -> Sample {
   }
 
   stable = sample.notes.flags.count(flags => flags == ready)
-  var reached = List.filled_by(links.size, at => first + u32(at))
+  var objects = List.filled_by(links.size, at => first + u32(at)), seeds = Seeds.new()
+  seeds.start(Ranked { lasting: objects, recent: [] }, is_thorough: false)
   _ = summarize(
     sample.graph,
     edit sample.notes,
     edit sample.clusters,
-    edit reached,
+    edit seeds,
+    edit objects,
     stable,
     options,
     now: 0,

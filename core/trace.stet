@@ -14,8 +14,7 @@ import ./states { ClusterId, Flags, States, flags_of, is_loose, is_marked, marke
 
 // The lists are kept from one collection to the next, for their memory.
 pub type Trace {
-  // Up to `tail`, this has the objects that were visited, in order, among entries and no_object. It
-  // has room for every object, and again for each that's visited from the side.
+  // Up to `tail`, this has the objects that were marked, in order. It has room for every object.
   queue: List<ObjectId> = [],
   // The objects from `head` on have yet to be dealt with.
   head: Size = 0,
@@ -28,7 +27,8 @@ pub type Trace {
 
 pub fn Trace.new() -> Trace { Trace {} }
 
-pub fn Trace.reached(self) -> edit [ObjectId] { @queue[..@tail] }
+// Between traces, the queue is free for other uses.
+pub fn Trace.scratch(self) -> edit [ObjectId] { @queue[..] }
 
 // Afterward, an object is reachable exactly if it's marked or its cluster is accepted. Returns the
 // number of visits.
@@ -65,6 +65,7 @@ pub fn Trace.run(
   @reach(roots, graph, edit notes, clusters)
 
   var next_cluster = 0, next_with_borders = 0, next_from_side = 0, side_visits = 0
+  var searched = 0
   loop {
     invariant @is_on_track(graph.scene, notes, clusters) and can_go_by(clusters, graph.scene)
     invariant adds_marks((old notes).flags, notes.flags) and only_accepts(old clusters, clusters)
@@ -84,11 +85,11 @@ pub fn Trace.run(
       next_with_borders += 1
     } else if next_from_side < @from_side.size and not @has_accepted_all(clusters) {
       // These come last, since any other work may still reach the entry and save the visit.
+      searched = @bring_forward(next_from_side, max(searched, next_from_side), notes)
       member = @from_side[next_from_side]
       next_from_side += 1
       if clusters.statuses[notes.cluster_of(member)].is_accepted { continue }
       side_visits += 1
-      @queue.grow_to(graph.count() + side_visits, pages.no_object)
       @visit_from_side(member, graph, edit notes, edit clusters)
     } else {
       break
@@ -97,7 +98,21 @@ pub fn Trace.run(
 
   proof kept_is_reachable(self, graph.scene, notes, clusters, next_from_side)
   @unmark_accepted(graph, edit notes, clusters)
-  @tail - @from_side.size
+  @tail - @from_side.size + side_visits
+}
+
+// Swaps the next member that an earlier trace has visited into position `next`. A lasting way in
+// goes over the same members each time, and so finds its entries before a selection costs any
+// visits. There's no such member left before `first`, or before the position that's returned.
+inline fn Trace.bring_forward(edit self, next: Int, first: Int, notes: States) -> Int {
+  for at in first..@from_side.size {
+    if notes.was_walked(@from_side[at]) {
+      @from_side.swap(next, at)
+      return at + 1
+    }
+  }
+
+  @from_side.size
 }
 
 inline fn Trace.follow_exits(
@@ -173,11 +188,7 @@ inline fn Trace.visit_from_side(
   claim only_accepts(old clusters, clusters) and is_visited(graph.scene, notes.flags, member)
 
   clusters.statuses[notes.cluster_of(member)].side_visits += 1
-
-  // It may be loose and stable by the end of this collection, so the summarizer needs its turn.
-  @queue[@tail] = member
-  @tail += 1
-  @head = @tail
+  notes.note_walk(member)
   @visit(member, graph, edit notes, clusters)
 }
 
@@ -336,7 +347,6 @@ inline fn Trace.set_aside(edit self, graph: Graph, notes: States, edit clusters:
     if is_loose(flags) { return }
     if flags & states.entry == 0 {
       @from_side.push(object)
-      @queue[@head] = pages.no_object
     } else {
       id = notes.cluster_of(object)
       clusters.statuses[id].is_accepted = true

@@ -173,7 +173,7 @@ test "a border still keeps what it leads to once the new neighbor's entry is los
   var heap = Collector<Int>.new()
   (first, second) = neighbors(edit heap)
   heap.set_link(second[13], 0, none)
-  for _ in 0..20 { heap.collect([first[0], second[0]]) }
+  for _ in 0..20 { heap.collect([second[0], first[0]]) }
   expect heap.entry_of(second[10]) == second[0]
   expect heap.collect([first[0]]).freed == 10 and heap.has(second[10])
 }

@@ -193,7 +193,7 @@ test "any options get the plain version's answers" (seed: Int) {
   for _ in 0..100 { pair.take_step(random_step(edit rng)) }
 }
 
-test "members that were visited from the side are tried as entries in the order of their visits" {
+test "members that were visited from the side are tried as entries in the order of the roots" {
   var pair = Pair.new(hasty)
   first = pair.add_chain(3, is_ring: false)
   pair.roots = [first]
@@ -201,8 +201,9 @@ test "members that were visited from the side are tried as entries in the order 
 
   added = pair.allocate(1)
   pair.set_link(added, 0, first + 1)
-  pair.roots = [first + 1, added]
-  expect pair.collect().newly_summarized == 3
+  (roots, summarized) = each(([first + 1, added], 2), ([added, first + 1], 3))
+  pair.roots = copy roots
+  expect pair.collect().newly_summarized == summarized
 }
 
 // Each object has three slots, and many objects are roots, so most clusters are entered from the

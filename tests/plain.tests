@@ -4,7 +4,16 @@
 
 import clustermark { Options, Report }
 
-data Object { links: List<Int?>, wait: Int, strikes: Int = 0, cluster: Int? = none }
+data Object {
+  links: List<Int?>,
+  wait: Int,
+  // The first collection that counts toward its wait.
+  waiting_since: Int,
+  strikes: Int = 0,
+  cluster: Int? = none,
+  // Whether it has been visited from the side since it joined its cluster.
+  was_walked: Bool = false,
+}
 
 data Cluster {
   members: List<Int>,
@@ -27,6 +36,10 @@ pub type PlainCollector {
   unsearched: Int = 0,
   last_search: Int = 0,
   last_roots: List<Int> = [],
+  // The collection since which each root has been listed, with the earliest first.
+  arrivals: List<(Int, Int)> = [],
+  // The objects that have become stable since the last search need a root to be as old as these.
+  lasting_since: List<Int> = [],
   first_new_object: Int = 0,
   last_change: Int = 0,
 }
@@ -35,7 +48,8 @@ pub fn PlainCollector.new(options: Options) -> PlainCollector { PlainCollector {
 
 pub fn PlainCollector.allocate(edit self, slots: Size) {
   @alive.push(@objects.size)
-  @objects.push(Object { links: List<Int?>.filled(slots, none), wait: @options.first_wait })
+  links = List<Int?>.filled(slots, none)
+  @objects.push(Object { links, wait: @options.first_wait, waiting_since: @now + 1 })
 }
 
 pub fn PlainCollector.set_link(edit self, source: Int, slot: Int, target: Int?) {
@@ -46,6 +60,7 @@ pub fn PlainCollector.set_link(edit self, source: Int, slot: Int, target: Int?) 
     @clusters[id].is_dissolved = true
   } else {
     @objects[source].wait = @full_wait(source)
+    @objects[source].waiting_since = @now + 1
   }
 }
 
@@ -70,10 +85,15 @@ pub fn PlainCollector.collect(edit self, roots: [Int]) -> Report {
   @now += 1
   if roots != @last_roots { @last_change = @now }
   @last_roots = roots
+  @arrivals.retain(((root, _)) => roots.has(root))
+  for root in roots {
+    if not @arrivals.any(arrival => arrival.0 == root) { @arrivals.push((root, @now)) }
+  }
+
   @first_new_object = @objects.size
   (objects_before, clusters_before) = (@alive.size, @in_use.size)
   for id in @in_use.filter(id => @clusters[id].is_dissolved) { @release(id) }
-  walk = @walk(roots)
+  walk = @trace(roots)
 
   for id in copy @in_use {
     if not walk.accepted.has(id) {
@@ -85,7 +105,7 @@ pub fn PlainCollector.collect(edit self, roots: [Int]) -> Report {
 
   clusters_dissolved = clusters_before - @in_use.size
   @alive = @alive.filter(object => walk.seen.has(object) or @objects[object].cluster is not none)
-  newly_summarized = if @count_waits_down() { @summarize(walk.visited) } else { 0 }
+  newly_summarized = if @count_waits_down() { @summarize() } else { 0 }
   Report {
     survivors: @alive.size,
     freed: objects_before - @alive.size,
@@ -107,8 +127,10 @@ fn PlainCollector.release(edit self, id: Int) {
   has_lasted = @now - @clusters[id].summarized_at >= @options.longest_wait
   for member in copy @clusters[id].members {
     @objects[member].cluster = none
+    @objects[member].was_walked = false
     @objects[member].strikes = if has_lasted { 1 } else { min(@objects[member].strikes + 1, 16) }
     @objects[member].wait = @full_wait(member)
+    @objects[member].waiting_since = @now
   }
 
   @in_use.retain(other => other != id)
@@ -123,7 +145,7 @@ data Walk {
 }
 
 // Always does the first kind of work that there is: objects, exits, borders, and then members.
-fn PlainCollector.walk(self, roots: [Int]) -> Walk {
+fn PlainCollector.trace(edit self, roots: [Int]) -> Walk {
   var walk = Walk {}, objects = 0, exits = 0, borders = 0, members = 0
   @reach(edit walk, roots)
   loop {
@@ -137,9 +159,13 @@ fn PlainCollector.walk(self, roots: [Int]) -> Walk {
       @reach(edit walk, @clusters[walk.accepted[borders]].border_exits)
       borders += 1
     } else if members < walk.from_side.size {
+      preferred = walk.from_side[members..].find_where(member => @objects[member].was_walked)
+      walk.from_side.swap(members, members + (preferred else 0))
       member = walk.from_side[members]
-      if not walk.accepted.any(id => @objects[member].cluster == id) { walk.visited.push(member) }
       members += 1
+      if walk.accepted.any(id => @objects[member].cluster == id) { continue }
+      walk.visited.push(member)
+      @objects[member].was_walked = true
     } else {
       return walk
     }
@@ -163,7 +189,9 @@ fn PlainCollector.count_waits_down(edit self) -> Bool {
     edit object = @objects[number]
     if object.cluster is not none or object.wait == 0 { continue }
     object.wait -= 1
-    if object.wait == 0 { @unsearched += 1 }
+    if object.wait > 0 { continue }
+    @unsearched += 1
+    @lasting_since.push(object.waiting_since - if object.strikes > 0 { 2 } else { 0 })
   }
 
   stable = @alive.count(object => @is_ready(object))
@@ -174,18 +202,106 @@ fn PlainCollector.count_waits_down(edit self) -> Bool {
   true
 }
 
-fn PlainCollector.summarize(edit self, visited: [Int]) -> Int {
+// A search for entries.
+data Search {
+  // Whether it goes in from the side even where no trace has.
+  is_thorough: Bool = false,
+  seen: Set<Int> = Set(),
+  claimed: Set<Int> = Set(),
+  // The objects whose groups were too small, with each group's top last.
+  strays: List<Int> = [],
+  // Changed objects are put off. Those that link to one with no strikes are taken up first.
+  holders: List<Int> = [],
+  other_changed: List<Int> = [],
+}
+
+fn PlainCollector.has_changed(self, object: Int) -> Bool { @objects[object].waiting_since == @now }
+
+// Returns the targets that haven't been seen, and aren't put off.
+fn PlainCollector.come_to(self, edit search: Search, targets: [Int]) -> List<Int> {
+  var found = List<Int>()
+  for target in targets {
+    if not search.seen.add(target) { continue }
+    if not @has_changed(target) {
+      found.push(target)
+    } else if @targets(target).any(held => @has_changed(held) and @objects[held].strikes == 0) {
+      search.holders.push(target)
+    } else {
+      search.other_changed.push(target)
+    }
+  }
+
+  found
+}
+
+// Follows one way to its end, in a trace's order, and tries each object as an entry.
+fn PlainCollector.follow(edit self, edit search: Search, take objects: List<Int>) {
+  var exits = List<Int>(), borders = List<Int>(), members = List<Int>()
+  loop {
+    if not objects.is_empty() {
+      object = objects.remove(0)
+      @try_entry(edit search, object)
+      match @objects[object].cluster {
+        none => objects.append(@come_to(edit search, @targets(object)))
+        some(id) if @clusters[id].members[0] == object => exits.push(id)
+        some(_) => members.push(object)
+      }
+    } else if not exits.is_empty() {
+      borders.push(exits[0])
+      objects = @come_to(edit search, @clusters[exits.remove(0)].exits)
+    } else if not borders.is_empty() {
+      objects = @come_to(edit search, @clusters[borders.remove(0)].border_exits)
+    } else if not members.is_empty() {
+      member = members.remove(0)
+      entry = @clusters[@middle_of(member) else panic("it's a member")].members[0]
+      if (search.is_thorough or @objects[member].was_walked) and not search.seen.has(entry) {
+        objects = @come_to(edit search, @targets(member))
+      }
+    } else {
+      return
+    }
+  }
+}
+
+fn PlainCollector.follow_changed(edit self, edit search: Search) {
+  loop {
+    edit changed = if search.holders.is_empty() { search.other_changed } else { search.holders }
+    if changed.is_empty() { return }
+    object = changed.remove(0)
+    @follow(edit search, [object])
+  }
+}
+
+fn PlainCollector.summarize(edit self) -> Int {
   first_new = @in_use.size
-  leftovers = @form_clusters(visited)
-  strays = @form_clusters(leftovers.reversed())
+  since = @lasting_since.take().min() else panic("something has become stable")
+  recent = @arrivals
+    .filter(((_, arrived)) => arrived > since and arrived > @arrivals[0].1)
+    .map(((root, _)) => root)
+
+  var forward = Search { is_thorough: @now - since > @options.longest_wait }, backward = Search {}
+  for root in @last_roots.filter(root => not recent.has(root)) {
+    @follow(edit forward, @come_to(edit forward, [root]))
+  }
+
+  steady_strays = forward.strays.take()
+  @follow_changed(edit forward)
+  for root in recent {
+    @follow(edit forward, @come_to(edit forward, [root]))
+    @follow_changed(edit forward)
+  }
+
+  for seed in steady_strays.reversed() + forward.strays.reversed() {
+    @try_entry(edit backward, seed)
+  }
 
   var joined = 0
   for id in copy @in_use[first_new..] {
-    @record_exits(id, @clusters[id].members.flat_map(member => @targets(member)))
+    @record_exits(id, copy @clusters[id].exits)
     joined += @clusters[id].members.size
   }
 
-  if strays.is_empty() { return joined }
+  if backward.strays.is_empty() { return joined }
   for id in copy @in_use {
     cluster = @clusters[id]
     ready = (cluster.exits + cluster.border_exits).count(exit => @is_ready(exit))
@@ -195,26 +311,22 @@ fn PlainCollector.summarize(edit self, visited: [Int]) -> Int {
   joined
 }
 
-// Returns the objects whose groups were too small, with each group's top last.
-fn PlainCollector.form_clusters(edit self, seeds: [Int]) -> List<Int> {
-  var claimed = Set<Int>(), strays = List<Int>()
-  for seed in seeds {
-    if not @is_ready(seed) or not claimed.add(seed) { continue }
-    for part in @parts(seed, edit claimed) {
-      if part.size < @options.min_size {
-        strays.extend(part.reversed())
-        continue
-      }
-
-      id = @vacant.pop() else @clusters.size
-      cluster = Cluster { members: part, summarized_at: @now }
-      if id == @clusters.size { @clusters.push(cluster) } else { @clusters[id] = cluster }
-      @in_use.push(id)
-      for member in part { @objects[member].cluster = id }
+fn PlainCollector.try_entry(edit self, edit search: Search, seed: Int) {
+  if not @is_ready(seed) or not search.claimed.add(seed) { return }
+  for part in @parts(seed, edit search.claimed) {
+    if part.size < @options.min_size {
+      search.strays.extend(part.reversed())
+      continue
     }
-  }
 
-  strays
+    // Its exits are sorted out once all its neighbors are known.
+    id = @vacant.pop() else @clusters.size
+    exits = part.flat_map(member => @targets(member)).filter(target => not part.has(target))
+    cluster = Cluster { members: part, exits, summarized_at: @now }
+    if id == @clusters.size { @clusters.push(cluster) } else { @clusters[id] = cluster }
+    @in_use.push(id)
+    for member in part { @objects[member].cluster = id }
+  }
 }
 
 data Node { object: Int, parent: Int, children: List<Int> = [], size: Int = 1, is_top: Bool }

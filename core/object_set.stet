@@ -1,0 +1,33 @@
+// A set of objects, with a bit for each. Emptying it only takes as long as filling it did.
+
+import ./pages { Lanes, ObjectId, PageId, bit_of, page_of }
+
+pub type ObjectSet { lanes: List<Lanes> = [], used: List<PageId> = [] }
+
+pub fn ObjectSet.new() -> ObjectSet { ObjectSet {} }
+
+pub inline fn ObjectSet.has(self, object: ObjectId) -> Bool {
+  @lanes.get(page_of(object)) is some(lanes) and lanes & bit_of(object) != 0
+}
+
+// Returns false if it's there already.
+pub inline fn ObjectSet.add(edit self, object: ObjectId) -> Bool {
+  if page_of(object) >= @lanes.size { @lanes.grow_to(page_of(object) + 1, 0) }
+  edit lanes = @lanes[page_of(object)]
+  if lanes & bit_of(object) != 0 { return false }
+  if lanes == 0 { @used.push(page_of(object)) }
+  lanes |= bit_of(object)
+  true
+}
+
+// Returns false if it wasn't there.
+pub inline fn ObjectSet.remove(edit self, object: ObjectId) -> Bool {
+  if not @has(object) { return false }
+  @lanes[page_of(object)] &= ~bit_of(object)
+  true
+}
+
+pub fn ObjectSet.clear(edit self) {
+  for page in @used { @lanes[page] = 0 }
+  @used.clear()
+}

@@ -1,0 +1,144 @@
+// Finds the ready objects in the order that they're tried as entries.
+//
+// The trace's order won't do, since it comes to a molecule by the shortest way, which is often a
+// selection that's gone in the next frame. This walk takes the ways that are likeliest to last
+// first, and follows each to its end before it starts the next. It has no say in what survives.
+
+import ./clusters { Clusters }
+import ./graph { Graph }
+import ./object_set { ObjectSet }
+import ./pages { ObjectId, no_object }
+import ./roots { Ranked }
+import ./states { ClusterId, States }
+
+// First in, first out.
+type Queue { items: List<u32> = [], taken: Size = 0 }
+
+inline fn Queue.push(edit self, item: u32) { @items.push(item) }
+
+inline fn Queue.pop(edit self) -> u32? {
+  item = try @items.get(@taken)
+  @taken += 1
+  item
+}
+
+fn Queue.clear(edit self) {
+  @items.clear()
+  @taken = 0
+}
+
+// It's kept from one search to the next, for its memory.
+pub type Seeds {
+  seen: ObjectSet = ObjectSet.new(),
+  // The work on the current way, in the order that a trace does it.
+  objects: Queue = Queue {},
+  exits: Queue = Queue {},
+  borders: Queue = Queue {},
+  from_side: Queue = Queue {},
+  // How many of the objects have had their turn to be a seed.
+  tried: Size = 0,
+  // The ways that are left, from the likeliest to last. An object that holds a new one may have
+  // changed only to take it, as a window does that's given a new selection.
+  lasting_roots: Queue = Queue {},
+  changed_holders: Queue = Queue {},
+  other_changed: Queue = Queue {},
+  recent_roots: Queue = Queue {},
+  is_thorough: Bool = false,
+}
+
+pub fn Seeds.new() -> Seeds { Seeds {} }
+
+// Going through a cluster from the side is slow, so the walk only does that where a trace has had
+// to. But no trace has to if a selection holds the entry, so a thorough walk does it everywhere.
+pub fn Seeds.start(edit self, take roots: Ranked, is_thorough: Bool) {
+  @is_thorough = is_thorough
+  @seen.clear()
+  _ = @seen.add(no_object)
+  @objects.clear()
+  @tried = 0
+  @exits.clear()
+  @borders.clear()
+  @from_side.clear()
+  @changed_holders.clear()
+  @other_changed.clear()
+  @lasting_roots = Queue { items: take roots.lasting }
+  @recent_roots = Queue { items: take roots.recent }
+}
+
+// Whether all the seeds so far are steadily held: by a lasting root, through unchanged objects.
+pub fn Seeds.are_steady(self) -> Bool {
+  @changed_holders.taken == 0 and @other_changed.taken == 0 and @recent_roots.taken == 0
+}
+
+// There has to be a ready object left. The caller claims it, and may make clusters, before it calls
+// again.
+pub fn Seeds.next(edit self, graph: Graph, notes: States, clusters: Clusters) -> ObjectId {
+  claim notes.flag(result) == states.ready
+
+  loop {
+    // Trying comes before visiting, since the walk ends with its last seed.
+    if @tried < @objects.items.size {
+      object = @objects.items[@tried]
+      @tried += 1
+      if notes.flags[object] == states.ready { return object }
+    } else if @objects.pop() is some(object) {
+      @visit(object, graph, notes)
+    } else if @exits.pop() is some(id) {
+      if clusters.statuses[id].has_exits {
+        @reach(clusters.table[id].exits, graph, notes)
+        @borders.push(id)
+      }
+    } else if @borders.pop() is some(id) {
+      @follow_borders(id, graph, notes, clusters)
+    } else if @from_side.pop() is some(member) {
+      entry = clusters.statuses[notes.cluster_of(member)].entry
+      if (@is_thorough or notes.was_walked(member)) and not @seen.has(entry) {
+        @reach(graph.links(member), graph, notes)
+      }
+    } else if @lasting_roots.pop() is some(root) {
+      @reach([root], graph, notes)
+    } else if (@changed_holders.pop() else @other_changed.pop()) is some(object) {
+      @objects.push(object)
+    } else {
+      @reach([@recent_roots.pop() else panic("the roots lead to every survivor")], graph, notes)
+    }
+  }
+}
+
+inline fn Seeds.visit(edit self, object: ObjectId, graph: Graph, notes: States) {
+  if states.is_loose(notes.flags[object]) {
+    @reach(graph.links(object), graph, notes)
+  } else if notes.flags[object] == states.entry {
+    @exits.push(notes.cluster_of(object))
+  } else {
+    @from_side.push(object)
+  }
+}
+
+// A neighbor's middle is of no interest once its entry is sure to be reached.
+fn Seeds.follow_borders(edit self, id: ClusterId, graph: Graph, notes: States, clusters: Clusters) {
+  for border in clusters.table[id].borders {
+    is_covered = clusters.has_neighbor(border)
+      and (border.has_entry or @seen.has(clusters.statuses[border.neighbor].entry))
+    @reach(if is_covered { border.others[..] } else { border.exits[..] }, graph, notes)
+  }
+}
+
+// An object that has just changed starts a way of its own.
+inline fn Seeds.reach(edit self, targets: [ObjectId], graph: Graph, notes: States) {
+  for target in targets {
+    if not @seen.add(target) { continue }
+    if not notes.has_changed(target) {
+      @objects.push(target)
+    } else if graph.links(target).any(held => looks_new(held, notes)) {
+      @changed_holders.push(target)
+    } else {
+      @other_changed.push(target)
+    }
+  }
+}
+
+// The strikes leave out a dissolved cluster's members, which any selection may link to.
+inline fn looks_new(object: ObjectId, notes: States) -> Bool {
+  notes.has_changed(object) and notes.strikes(object) == 0
+}
