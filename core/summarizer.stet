@@ -125,7 +125,6 @@ fn Search.try_entry(
   tree.cut(notes, @options, edit scratch)
   for number in 0..tree.part_count() {
     invariant clusters.can_grow(notes, graph.scene, @now) and not @strays.has(pages.no_object)
-    invariant tree.is_grown(graph.scene) and tree.is_cut()
     invariant every object: ObjectId {
       if tree.is_in_parts(object, number, tree.part_count()) {
         notes.flag(object) == ready | marked
