@@ -1,40 +1,35 @@
 # Notes
 
-## Open questions about the spec
-- **Is a scene quiet if its roots or its selection keep moving?** Here it isn't. A new cluster's
-  entry is where the trace comes in first, even by a root that's gone in the next frame. If only
-  that cluster's own links lead there, it's dissolved again, for as long as the moving goes on. A
-  chain of 2,000 atoms with a random one rooted ahead of it in each frame saves 6% of its visits.
-  A hundred chains that were each edited once save 52% under a moving selection of 300 atoms, and
-  over 99.9% without it. The alternative is to remember which roots and links have lasted, and pick
-  entries by those, which adds state and work to every collection.
-- **Should neighboring clusters merge?** Here they never do, and a cluster only takes in objects
-  that it leads to. So a scene that was built in stages can save less than the same one built at
-  once. Rings of four that each get a parent with two leaves later take 4 visits for every 7
-  objects. Regrouping would mean giving up summaries that no write has touched.
-- **Should a handle from another collector be refused?** Here it isn't, and since all collectors
-  count their ids from the same start, it often reads or writes an unrelated object. The alternative
-  is a tag in each handle, from the caller or a port, which makes handles larger.
-- **Which writes dissolve a summary?** Only one that changes a link. A summary says nothing about
-  an object's value, so moving an atom keeps it, and so does storing the link that's already there.
-- **Does a cluster ever live down its past?** The spec only says that the waits grow. Here they stop
-  growing at `longest_wait`, and start over once a summary has stood unchanged for that long.
-  Otherwise a few edits a day would in the end keep a whole scene waiting.
-- **"Never keeps the whole cluster alive by default"** is read as "never just for having been
-  reached". There's no option that does, since it would break the first rule below.
-- **Which quiet scenes save "most" visits?** Those whose objects get grouped. Objects that
-  aren't in a group of `min_size`, such as many unlinked roots, take a visit each, however quiet.
-
 ## Rules that must always hold
 1. A collection keeps exactly the objects that an ordinary trace would: nothing that I can reach is
-   freed, and nothing that I can't reach is kept.
+   freed, and nothing that I can't reach is kept. A root that I've dropped keeps nothing alive.
 2. Holding an object in the middle of a cluster keeps only what that object leads to.
 3. Once I change a link, no collection goes by the old summary. Other clusters keep theirs.
 4. A cluster that keeps being dissolved waits longer each time before it's summarized again.
 5. In a quiet scene most visits are saved, and the report's numbers are true.
 6. A freed object's handle never finds another object, and a refused call changes nothing.
+7. Moving my selection doesn't keep a steadily held molecule from staying summarized. It's steadily
+   held if its links have stopped changing, and a root that stays in the list leads to it through
+   objects whose links have stopped changing too. README.md says which selections that covers.
 
 ## Other rules that a user would notice
+- Only a write that changes a link dissolves a summary. A new value doesn't, and nor does storing
+  the link that's already there.
+- Waits stop growing at `longest_wait`, and start over once a summary has stood that long.
+- No option keeps a cluster alive from its middle.
+- Most visits are saved only among objects that can be grouped. Those that aren't in a group of
+  `min_size`, such as many unlinked roots, take a visit each, however quiet the scene.
+- Neighboring clusters don't merge, and a cluster only takes in objects that it leads to. So a scene
+  that was built in stages can save less than the same one built at once.
+- A handle is only for the collector that it came from. Another's isn't detected, and often reads or
+  writes an unrelated object.
+- When entries are chosen, a root counts as lasting if it has been listed throughout the waits of
+  the objects that have just become stable, and for two collections before a wait that dissolving
+  has lengthened. If no root has, those that have been listed longest do.
+- An object counts as changed in the collection that starts its wait. Changed objects are followed
+  in the order that they're found, but first those that link to a changed one that has never been in
+  a dissolved cluster, as a window links to its new selection.
+- Among the members that a trace has put off, it first visits those that an earlier trace visited.
 - Waits belong to objects. A write to an object that's in no cluster restarts its wait without
   lengthening it, so one that keeps changing stays out while its neighbors are summarized.
 - Losing its entry counts as being dissolved, and so does having a poor one: if a trace visits over

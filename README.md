@@ -46,22 +46,35 @@ A `Report` has `survivors`, `freed`, `visits`, `visits_saved()`, `clusters_accep
 ## Reaching the middle of a cluster
 A link into the middle keeps only what that member leads to. The trace puts such members off until it has nothing else to do, and skips them if it has reached the entry by then. Otherwise it visits them one by one. If the entry is never reached, the cluster is dissolved, and the members that weren't visited are freed.
 
-A new cluster's entry is wherever the trace comes in first. So list your lasting roots first, and don't root an object that the scene already keeps alive, such as the atom under the pointer. A root or a selection that keeps moving within a chain or a mesh can stop that part from staying summarized.
+## Selections
+A molecule is steadily held if its links have stopped changing, and a root that stays in the list leads to it through objects whose links have stopped changing too. It then settles, and saves about as many visits as it would with no selection, while any of these leads into its middle:
+
+- a root that's another object in each collection, wherever it's listed
+- an object that's new, or has its links rewritten, in each collection, wherever it's listed or held
+- a selection that changes at any slower pace, if it's listed after the lasting root
+
+The lasting root may also be a window that's given a new selection in each collection, while another of its slots keeps the scene.
+
+That's because a new cluster's entry is on the way in that's likeliest to last. The collector follows each root that has lasted as far as it leads through unchanged objects, then the objects that have just changed, and then the recent roots. **Where two ways look alike, the first wins:** the root that's listed first, or within one root, the shorter way and then the lower slot.
+
+So a selection can still keep a molecule from staying summarized if it changes slowly and is listed first, or is held by the lasting root, or is listed beside a window that keeps changing. So can one changing object that links straight to both the molecule and a moving atom. To avoid all of these, **list the scene itself as the first root, keep the selection out of it, and list the window or the selection after it.**
+
+A cluster of just a few objects may not settle even then, since a visit or two from the side makes its entry a poor one. And a selection that stays for `first_wait` collections is summarized like anything else, so its own cluster is dissolved when it moves.
 
 ## Speed
-A molecule viewer's whole session, in bench/session, takes about 0.5 s and 240 MB on one machine, on one core. It loads four million objects, edits and collects them for 2,000 frames, and closes them. Loading takes about 50 ms, and a quiet frame's collection 0.02 ms.
+A molecule viewer's whole session, in bench/session, takes about 1.1 s and 230 MB on one machine, on one core. It loads four million objects, edits and collects them for 2,000 frames, and closes them. Loading takes about 120 ms.
 
-These are that machine's times for a collection of four million objects, from bench/main.stet. "Ordinary" is this collector before it has summarized anything. The longest pause is the collection that first builds the summaries, and costs about four to eight ordinary ones.
+These are that machine's times for a collection of four million objects, from bench/main.stet. "Ordinary" is this collector before it has summarized anything. The longest pause is the collection that first builds the summaries, and costs about four to thirteen ordinary ones. Any collection that looks for new clusters may walk the scene a second time, to choose their entries.
 
 | Scene | Visits | Ordinary | Summarized | Longest pause |
 |-|-:|-:|-:|-:|
-| 2,000 proteins | 2,001 | 13 ms | 0.01 ms | 50 ms |
-| The same, with five edited each frame | 39,987 | 13 ms | 0.2 ms | 50 ms |
-| 800,000 waters in one list | 1 | 13 ms | under 0.001 ms | 55 ms |
-| 800,000 waters, each a root | 800,000 | 13 ms | 6 ms | 100 ms |
-| One polymer | 977 | 20 ms | 0.03 ms | 80 ms |
-| A cubic crystal | 1,960 | 40 ms | 0.04 ms | 280 ms |
-| Unlinked items in a list that changes each frame | 4,000,001 | 8 ms | 9 ms | 60 ms |
+| 2,000 proteins | 2,001 | 25 ms | 0.02 ms | 110 ms |
+| The same, with five edited each frame | 39,987 | 25 ms | 0.7 ms | 110 ms |
+| 800,000 waters in one list | 1 | 30 ms | under 0.001 ms | 100 ms |
+| 800,000 waters, each a root | 800,000 | 30 ms | 13 ms | 340 ms |
+| One polymer | 977 | 40 ms | 0.05 ms | 170 ms |
+| A cubic crystal | 1,960 | 135 ms | 0.09 ms | 840 ms |
+| Unlinked items in a list that changes each frame | 4,000,001 | 20 ms | 26 ms | 250 ms |
 
 The last has no cluster to find, since only the list leads to more than one object. Split such a list into shorter ones, and those that aren't written to will be summarized.
 
@@ -85,6 +98,7 @@ A collector that never summarized anything would keep the first six promises, so
 
 - Which clusters are made and when, so that those steps add up to waits of 2, 4, 8 and so on.
 - A scene that goes quiet settles, with no more clusters made or dissolved. Most visits are then saved in scenes of chains and rings, and in those above but the last, which test/scale.sh checks. That isn't so of every scene: objects that are left out of every group of `min_size` take a visit each, and clusters never merge.
+- Which objects become entries, and so that a steadily held molecule settles under a moving selection. tests/settling.tests draws scenes and selections, and tests/selection.tests has large examples and tries the advice above.
 - Once a scene has settled, no cluster links to a loose object for every 64 of its members.
 - A report's `visits` and its three counts of what happened to clusters. test/session.sh checks the totals of whole sessions.
 - Which handle a `:freed` names, and that `allocate` succeeds while there's room.
