@@ -11,6 +11,12 @@
 7. Moving my selection doesn't keep a steadily held molecule from staying summarized. It's steadily
    held if its links have stopped changing, and a root that stays in the list leads to it through
    objects whose links have stopped changing too. README.md says which selections that covers.
+   I accept two exceptions: a slow selection beside a window that keeps changing, and a cluster of
+   just a few objects.
+8. No collection or idle call puts more objects in clusters than its budget allows.
+9. An idle call changes no object, value or link. Whatever I do while the work is half done, the
+   next collection keeps exactly what an ordinary trace would.
+10. A budget only delays the work: a quiet scene still settles.
 
 ## Other rules that a user would notice
 - Only a write that changes a link dissolves a summary. A new value doesn't, and nor does storing
@@ -41,7 +47,12 @@
 - Stable objects too few for a cluster join one that links to them, if it links to at least one for
   every 64 of its members. That restarts the summary's age.
 - Among more than 4,096 stable objects that are in no cluster, newly stable ones may wait up to 32
-  more collections to be summarized, unless they make up an eighth of them.
+  more collections to be summarized, unless they make up an eighth of them. Work is left meanwhile,
+  and an idle call does it at once.
+- Objects that a budget leaves over stay stable, and their waits neither restart nor lengthen.
+- Edits to one molecule in every frame don't hold up the work on the others.
+- An idle call moves no wait on, and leaves out objects that were allocated or written to since the
+  last collection. It chooses entries by that collection's roots.
 - A call with several faults is refused for the first: the source, the slot, and then the target.
 - `entry_of` shows a write's effect at once, and the next report counts the dissolved cluster.
 - The tables never shrink. A freed object's slots only go to another with as many, counting any
