@@ -192,6 +192,7 @@ pub fn Engine.collect(edit self, roots: List<ObjectId>) -> Report {
     clusters_accepted: @tracer.accepted.size,
     clusters_dissolved,
     newly_summarized,
+    has_work_left: stable.untried > 0 and not should_search,
   }
 }
 
@@ -243,6 +244,8 @@ inline fn Engine.sweep(edit self, roots: ProofOnly<List<ObjectId>>) -> Stable {
 fn Engine.summarize(edit self, stable: Size) -> Size {
   proved require @can_summarize()
   claim @can_summarize()
+
+  @notes.note_search()
 
   // The walk is thorough once some objects have been dissolved so often that their wait can't grow.
   since = replace(edit @lasting_since, Int.max_value())

@@ -11,6 +11,8 @@ pub data Report {
   clusters_dissolved: Size,
   // The objects that this collection put in clusters, for later ones to skip.
   newly_summarized: Size,
+  // Whether some stable object has yet to be tried for a cluster.
+  has_work_left: Bool,
 }
 
 pub fn Report.visits_saved(self) -> Int { @survivors - @visits }

@@ -55,6 +55,8 @@ data PageNotes {
   timers: Column = Column.of(0),
   // The survivors whose waits began with the last collection.
   changed: Lanes = 0,
+  // The ready objects that had become so since the last search began, as of the last sweep.
+  untried: Lanes = 0,
   // The members that a trace has visited from the side since they joined their clusters.
   walked: Lanes = 0,
   // Scratch space for join, which leaves it empty.
@@ -70,6 +72,8 @@ pub type States {
   to_sweep: List<PageId> = [],
   is_to_sweep: List<Bool> = [],
   joining_pages: List<PageId> = [],
+  // A search has begun since the last sweep, which makes every page's `untried` out of date.
+  has_searched: Bool = false,
 }
 
 pub fn States.new() -> States {
@@ -145,6 +149,13 @@ pub fn States.strikes(self, object: ObjectId) -> Strikes {
 pub inline fn States.has_changed(self, object: ObjectId) -> Bool {
   @notes[page_of(object)].changed & bit_of(object) != 0
 }
+
+// Whether no search has begun since the object became ready, which it has to be.
+pub inline fn States.is_untried(self, object: ObjectId) -> Bool {
+  not @has_searched and @notes[page_of(object)].untried & bit_of(object) != 0
+}
+
+pub inline fn States.note_search(edit self) { @has_searched = true }
 
 pub inline fn States.was_walked(self, object: ObjectId) -> Bool {
   @notes[page_of(object)].walked & bit_of(object) != 0
@@ -358,6 +369,8 @@ inline fn States.strike(edit self, page: PageId, lanes: Lanes, options: Options,
 pub data Stable {
   all: Size = 0,
   newly: Size = 0,
+  // Those that have become stable since the last search began.
+  untried: Size = 0,
   // The most that any of the newly stable has.
   strikes: Strikes = 0,
 }
@@ -414,6 +427,7 @@ pub simd fn States.sweep(edit self, edit graph: Graph, edit freed: List<Freed>) 
   }
 
   @to_sweep.truncate(kept)
+  @has_searched = false
   stable
 }
 
@@ -464,6 +478,9 @@ inline fn States.sweep_page(
   }
 
   finished = @count_down(page, survivors & ~was_ready, kept: members | was_ready)
+  untried = finished | if @has_searched { 0 } else { @notes[page].untried & was_ready }
+  @notes[page].untried = untried
+  stable.untried += untried.count_ones()
   stable.newly += finished.count_ones()
   stable.strikes = max(stable.strikes, @most_strikes(page, finished))
   stable.all += (finished | was_ready).count_ones()

@@ -13,6 +13,8 @@ data Object {
   cluster: Int? = none,
   // Whether it has been visited from the side since it joined its cluster.
   was_walked: Bool = false,
+  // Whether there has been a search since its wait ended.
+  was_tried: Bool = false,
 }
 
 data Cluster {
@@ -113,6 +115,7 @@ pub fn PlainCollector.collect(edit self, roots: [Int]) -> Report {
     clusters_accepted: walk.accepted.size,
     clusters_dissolved,
     newly_summarized,
+    has_work_left: @alive.any(object => @is_ready(object) and not @objects[object].was_tried),
   }
 }
 
@@ -190,6 +193,7 @@ fn PlainCollector.count_waits_down(edit self) -> Bool {
     if object.cluster is not none or object.wait == 0 { continue }
     object.wait -= 1
     if object.wait > 0 { continue }
+    object.was_tried = false
     @unsearched += 1
     @lasting_since.push(object.waiting_since - if object.strikes > 0 { 2 } else { 0 })
   }
@@ -273,6 +277,8 @@ fn PlainCollector.follow_changed(edit self, edit search: Search) {
 }
 
 fn PlainCollector.summarize(edit self) -> Int {
+  for object in @alive { @objects[object].was_tried = true }
+
   first_new = @in_use.size
   since = @lasting_since.take().min() else panic("something has become stable")
   recent = @arrivals

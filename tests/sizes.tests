@@ -90,3 +90,22 @@ test "among many objects that can't be grouped, only a large group is summarized
     expect heap.collect(roots).newly_summarized == if number == summarized_in { size } else { 0 }
   }
 }
+
+test "work is left while a search is put off, unless the new objects are written to or freed" {
+  var heap = Collector<Int>.new()
+  var roots = List.filled_by(5000, at => heap.allocate(at))
+  expect not settle(edit heap, roots).has_work_left
+
+  added = heap.allocate(0, slots: 1)
+  roots.push(added)
+  expect not heap.collect(roots).has_work_left
+  for _ in 5..33 { expect heap.collect(roots).has_work_left }
+
+  match each(0..3) {
+    0 => expect heap.collect(roots).has_work_left
+    1 => heap.set_link(added, 0, added)
+    else => _ = roots.pop()
+  }
+
+  expect not heap.collect(roots).has_work_left
+}
