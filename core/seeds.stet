@@ -8,6 +8,7 @@ import ./clusters { Clusters }
 import ./graph { Graph }
 import ./object_set { ObjectSet }
 import ./pages { ObjectId, no_object }
+import ./reader { Reader }
 import ./roots { Ranked }
 import ./states { ClusterId, States }
 
@@ -31,6 +32,7 @@ fn Queue.clear(edit self) {
 pub type Seeds {
   seen: ObjectSet = ObjectSet.new(),
   // The work on the current way, in the order that a trace does it.
+  reading: Reader = Reader {},
   objects: Queue = Queue {},
   exits: Queue = Queue {},
   borders: Queue = Queue {},
@@ -43,6 +45,9 @@ pub type Seeds {
   changed_holders: Queue = Queue {},
   other_changed: Queue = Queue {},
   recent_roots: Queue = Queue {},
+  // The changed objects that aren't in either of their two queues yet.
+  sorting: Reader = Reader {},
+  changed: Queue = Queue {},
   is_thorough: Bool = false,
 }
 
@@ -54,11 +59,14 @@ pub fn Seeds.start(edit self, take roots: Ranked, is_thorough: Bool) {
   @is_thorough = is_thorough
   @seen.clear()
   _ = @seen.add(no_object)
+  @reading = Reader {}
   @objects.clear()
   @tried = 0
   @exits.clear()
   @borders.clear()
   @from_side.clear()
+  @sorting = Reader {}
+  @changed.clear()
   @changed_holders.clear()
   @other_changed.clear()
   @lasting_roots = Queue { items: take roots.lasting }
@@ -77,65 +85,104 @@ pub fn Seeds.next(edit self, graph: Graph, notes: States, clusters: Clusters) ->
 
   loop {
     // Trying comes before visiting, since the walk ends with its last seed.
-    if @tried < @objects.items.size {
-      object = @objects.items[@tried]
-      @tried += 1
+    if @next_found() is some(object) {
       if notes.flags[object] == states.ready { return object }
-    } else if @objects.pop() is some(object) {
-      @visit(object, graph, notes)
-    } else if @exits.pop() is some(id) {
-      if clusters.statuses[id].has_exits {
-        @reach(clusters.table[id].exits, graph, notes)
-        @borders.push(id)
-      }
-    } else if @borders.pop() is some(id) {
-      @follow_borders(id, graph, notes, clusters)
-    } else if @from_side.pop() is some(member) {
-      entry = clusters.statuses[notes.cluster_of(member)].entry
-      if (@is_thorough or notes.was_walked(member)) and not @seen.has(entry) {
-        @reach(graph.links(member), graph, notes)
-      }
-    } else if @lasting_roots.pop() is some(root) {
-      @reach([root], graph, notes)
-    } else if (@changed_holders.pop() else @other_changed.pop()) is some(object) {
-      @objects.push(object)
-    } else {
-      @reach([@recent_roots.pop() else panic("the roots lead to every survivor")], graph, notes)
+    } else if @advance(graph, notes, clusters) is none {
+      panic("the roots lead to every survivor")
     }
   }
 }
 
-inline fn Seeds.visit(edit self, object: ObjectId, graph: Graph, notes: States) {
-  if states.is_loose(notes.flags[object]) {
-    @reach(graph.links(object), graph, notes)
-  } else if notes.flags[object] == states.entry {
+// The next object whose turn it is to be a seed, among those that the walk has found so far.
+pub inline fn Seeds.next_found(edit self) -> ObjectId? {
+  object = try @objects.items.get(@tried)
+  @tried += 1
+  object
+}
+
+// Walks a little further, and returns how many links it looked at, or none if the walk has ended.
+pub inline fn Seeds.advance(edit self, graph: Graph, notes: States, clusters: Clusters) -> Int? {
+  if @reading.object != no_object {
+    @reach(@reading.next_links(graph), notes)
+  } else if @objects.pop() is some(object) {
+    @visit(object, graph, notes)
+  } else if @exits.pop() is some(id) {
+    if not clusters.statuses[id].has_exits { return 0 }
+    @borders.push(id)
+    @reach(clusters.table[id].exits, notes)
+  } else if @borders.pop() is some(id) {
+    @follow_borders(id, notes, clusters)
+  } else if @from_side.pop() is some(member) {
+    entry = clusters.statuses[notes.cluster_of(member)].entry
+    is_way = (@is_thorough or notes.was_walked(member)) and not @seen.has(entry)
+    if is_way { @follow_links(member, graph, notes) } else { 0 }
+  } else if @lasting_roots.pop() is some(root) {
+    @reach([root], notes)
+  } else if @sorting.object != no_object {
+    @sort_changed(graph, notes)
+  } else if @changed.pop() is some(object) {
+    @sorting = Reader { object }
+    @sort_changed(graph, notes)
+  } else if (@changed_holders.pop() else @other_changed.pop()) is some(object) {
+    @objects.push(object)
+    0
+  } else {
+    @reach([try @recent_roots.pop()], notes)
+  }
+}
+
+inline fn Seeds.visit(edit self, object: ObjectId, graph: Graph, notes: States) -> Int {
+  if states.is_loose(notes.flags[object]) { return @follow_links(object, graph, notes) }
+  if notes.flags[object] == states.entry {
     @exits.push(notes.cluster_of(object))
   } else {
     @from_side.push(object)
   }
+
+  0
+}
+
+inline fn Seeds.follow_links(edit self, object: ObjectId, graph: Graph, notes: States) -> Int {
+  targets = graph.links(object)
+  if targets.size <= reader.most_at_once { return @reach(targets, notes) }
+  @reading = Reader { object }
+  0
 }
 
 // A neighbor's middle is of no interest once its entry is sure to be reached.
-fn Seeds.follow_borders(edit self, id: ClusterId, graph: Graph, notes: States, clusters: Clusters) {
+fn Seeds.follow_borders(edit self, id: ClusterId, notes: States, clusters: Clusters) -> Int {
+  var count = 0
   for border in clusters.table[id].borders {
     is_covered = clusters.has_neighbor(border)
       and (border.has_entry or @seen.has(clusters.statuses[border.neighbor].entry))
-    @reach(if is_covered { border.others[..] } else { border.exits[..] }, graph, notes)
+    count += 1 + @reach(if is_covered { border.others[..] } else { border.exits[..] }, notes)
   }
+
+  count
 }
 
 // An object that has just changed starts a way of its own.
-inline fn Seeds.reach(edit self, targets: [ObjectId], graph: Graph, notes: States) {
+inline fn Seeds.reach(edit self, targets: [ObjectId], notes: States) -> Int {
   for target in targets {
     if not @seen.add(target) { continue }
-    if not notes.has_changed(target) {
-      @objects.push(target)
-    } else if graph.links(target).any(held => looks_new(held, notes)) {
-      @changed_holders.push(target)
-    } else {
-      @other_changed.push(target)
-    }
+    if notes.has_changed(target) { @changed.push(target) } else { @objects.push(target) }
   }
+
+  targets.size
+}
+
+// Reads on in a changed object, until it's known whether that holds a new one.
+fn Seeds.sort_changed(edit self, graph: Graph, notes: States) -> Int {
+  object = @sorting.object
+  targets = @sorting.next_links(graph)
+  if targets.any(held => looks_new(held, notes)) {
+    @changed_holders.push(object)
+    @sorting = Reader {}
+  } else if @sorting.object == no_object {
+    @other_changed.push(object)
+  }
+
+  targets.size
 }
 
 // The strikes leave out a dissolved cluster's members, which any selection may link to.

@@ -246,3 +246,18 @@ test "a chain settles though the selection always holds the entry that its root 
     heap.collect([atoms[100], holder(edit heap, selected + [atoms[0]])])
   }))
 }
+
+test "a window is followed before a rewritten selection, however late the slot of its new object" {
+  var heap = Collector<Int>.new()
+  atoms = add_atoms(edit heap, atoms_per_chain)
+  slots = each(256, 257, 1000)
+  (window, selection) = (heap.allocate(0, slots), heap.allocate(0, slots: 1))
+  heap.set_link(window, slots - 2, atoms[0])
+  for frame in 0..2 {
+    heap.set_link(window, slots - 1, heap.allocate(0))
+    heap.set_link(selection, 0, under_pointer(atoms, frame))
+    heap.collect([selection, window])
+  }
+
+  expect heap.entry_of(atoms[1000]) == atoms[0]
+}
