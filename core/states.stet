@@ -155,6 +155,11 @@ pub inline fn States.is_untried(self, object: ObjectId) -> Bool {
   not @has_searched and @notes[page_of(object)].untried & bit_of(object) != 0
 }
 
+// Whether the object is ready, and has been since the last search began.
+pub inline fn States.is_in_search(self, object: ObjectId) -> Bool {
+  @flags[object] == ready and not @is_untried(object)
+}
+
 pub inline fn States.note_search(edit self) { @has_searched = true }
 
 pub inline fn States.was_walked(self, object: ObjectId) -> Bool {

@@ -151,7 +151,7 @@ pub fn Tree.cut(edit self, notes: States, options: Options, edit sums: [u32]) {
 }
 
 // Once waiting longer can't protect a large cluster from writes, small ones are the better bet.
-inline fn smallest_branch(strikes: Strikes, options: Options) -> Int {
+pub inline fn smallest_branch(strikes: Strikes, options: Options) -> Int {
   is_restless = strikes > 1 and backoff.wait_for(options, strikes) == options.longest_wait
   if is_restless {
     options.min_size

@@ -1,0 +1,58 @@
+import random
+import ./tree { Tree }
+
+// The objects all have the same number of slots, so their ids follow on from this one.
+const first: u32 = 64
+
+// Each object has a few links, and the first has many. Most of them are ready.
+fn tangle(size: Int, edit rng: random.Rng) -> (Graph, States) {
+  var graph = Graph.new(), notes = States.new()
+  slot_count = 20 + rng.below(600)
+  for at in 0..size {
+    if graph.make_room(slot_count) is :opened(page, vacant) {
+      notes.open_page(page, vacant, Options {})
+    }
+
+    (object, _) = graph.add(slot_count)
+    for _ in 0..rng.below(if at == 0 { 30 } else { 4 }) {
+      target = first + u32(rng.below(size))
+      _ = graph.set_link(object, graph.block(object), rng.below(slot_count), target)
+    }
+
+    if at == 0 or rng.below(10) > 0 { notes.flags[object] = states.ready }
+  }
+
+  (graph, notes)
+}
+
+// Each part's top, and its members in the order of their ids.
+type Parts = List<(ObjectId, List<ObjectId>)>
+
+fn parts_of_tree(graph: Graph, take notes: States, options: Options, size: Int) -> Parts {
+  var tree = Tree.new(size), scratch = List.filled(size, no_object)
+  tree.grow(graph, edit notes.flags, first)
+  tree.cut(notes, options, edit scratch)
+  List.filled_by(tree.part_count(), number => {
+    part_size = tree.copy_part(number, edit scratch, graph.scene)
+    (scratch[0], scratch[..part_size].sorted())
+  })
+}
+
+test "a plan has the parts that a tree does, however often it stops" (seed: Int) {
+  var rng = random.new(seed)
+  size = 1 + rng.below(300)
+  options = Options { min_size: 2 + rng.below(4), target_size: 2 + rng.below(size) }
+  (graph, notes) = tangle(size, edit rng)
+
+  var plan = Plan.new(size), parts = Parts()
+  plan.start(first)
+  while not plan.is_done() {
+    var steps = rng.below(20)
+    part = plan.next_part(graph, notes, options, edit steps) else continue
+    members = List.filled_by(size, at => first + u32(at)).filter(at => plan.members.has(at))
+    expect part.size == members.size
+    parts.push((part.top, members))
+  }
+
+  expect parts.sorted() == parts_of_tree(graph, notes, options, size).sorted()
+}
