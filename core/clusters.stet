@@ -2,6 +2,7 @@
 
 part proofs/clusters
 
+import ./allowance { Allowance }
 import ./exits
 import ./graph { Graph }
 import ./grouping { no_cluster }
@@ -15,7 +16,8 @@ const smallest_border = 8
 
 // Until it's dissolved, a cluster keeps the two promises that make it safe to skip its members:
 // - The entry leads to all the members by links that stay in the cluster.
-// - Its exits and its borders' exits are exactly the objects outside it that its members link to.
+// - Its exits and its borders' exits have all the objects outside it that its members link to, and
+//   none that they don't link to. While it's growing, they may also have members and repeats.
 pub data Cluster {
   members: Members = Members {},
   exits: List<ObjectId> = [],
@@ -157,8 +159,64 @@ inline fn Clusters.take_id(edit self) -> ClusterId {
   u32(@table.size - 1)
 }
 
+// The first `settled` of the cluster's exits have been looked at, and lead to nothing that's
+// wanted.
+pub data Growth { added: List<ObjectId>, settled: Size }
+
+// Adds the wanted ready objects that the cluster leads to, as far as the allowance goes. It has
+// finished once all its exits are settled. They aren't in borders afterward.
+pub fn Clusters.grow(
+  edit self,
+  id: ClusterId,
+  settled: Size,
+  is_wanted: fn(ObjectId) -> Bool,
+  graph: Graph,
+  edit notes: States,
+  edit allowance: Allowance,
+  now: Int,
+) -> Growth {
+  proved require graph.is_valid() and @can_grow(notes, graph.scene, now) and notes.has_no_marks()
+  proved require @is_in_use(id) and not @status(id).is_dissolved
+  claim @can_grow(notes, graph.scene, now) and notes.has_no_marks()
+
+  edit cluster = @table[id]
+  var pending = if cluster.borders.is_empty() { cluster.exits.take() } else { cluster.all_exits() }
+  (added, found) = exits.follow(
+    edit pending,
+    settled,
+    is_wanted,
+    id,
+    cluster.order,
+    graph,
+    edit notes,
+    edit allowance,
+  )
+  growth = Growth { added, settled: settled + found.size }
+  @extend(id, growth.added, with_inserted(pending, settled, found), edit notes, graph.scene, now)
+  growth
+}
+
+// Puts the found exits at a position, and the ones that were there at the end.
+fn with_inserted(
+  take all: List<ObjectId>,
+  first: Size,
+  take found: List<ObjectId>,
+) -> List<ObjectId> {
+  claim every target: ObjectId {
+    result.has(target) == ((old all).has(target) or (old found).has(target))
+  }
+
+  if all.is_empty() { return found }
+  for at, target in found {
+    all.push(target)
+    all.swap(first + at, all.size - 1)
+  }
+
+  all
+}
+
 // Adds ready objects that the cluster leads to. `found` has all its exits from now on.
-pub fn Clusters.extend(
+fn Clusters.extend(
   edit self,
   id: ClusterId,
   added: [ObjectId],
@@ -167,7 +225,14 @@ pub fn Clusters.extend(
   scene: ProofOnly<Scene>,
   now: Int,
 ) {
-  proved require @can_grow(notes, scene, now) and notes.has_no_marks() and @is_in_use(id)
+  proved require notes.is_valid() and notes.fits(scene) and notes.has_no_marks()
+  proved require @is_valid(notes) and @are_at_rest() and @are_up_to(now) and @is_in_use(id)
+  proved require every other: ClusterId {
+    if other != id and @is_in_use(other) and not @status(other).is_dissolved {
+      @table[other].is_sound(scene)
+    }
+  }
+
   proved require every object in added { notes.flag(object) == states.ready }
   proved require is_summary(scene, @table[id].order + added, found)
   claim @can_grow(notes, scene, now) and notes.has_no_marks()

@@ -1,9 +1,11 @@
-// Finds the objects outside a new cluster that its members link to.
+// Finds the objects outside a new or growing cluster that its members link to.
 
+import ./allowance { Allowance }
+import ./clusters { is_summary }
 import ./graph { Graph, batch_size }
 import ./pages { ObjectId }
-import ./scene { is_linked_from, links_to }
-import ./states { Flags, Members, States, flags_of, is_listed, listed }
+import ./scene { is_connected, is_linked_from, links_to }
+import ./states { ClusterId, Flags, Members, States, flags_of, is_listed, listed, ready }
 
 // Returns each exit once, in the order of the members in `part`. The members have to be listed, as
 // join leaves them, and nothing is listed afterward.
@@ -125,8 +127,81 @@ fn list_targets(graph: Graph, edit flags: [Flags], part: [ObjectId]) -> List<Obj
   exits
 }
 
+// Takes a cluster's exits off the end of `pending`, down to `floor` or until the allowance runs
+// out. Returns the wanted ready objects, whose links it adds to `pending`, and those that are still
+// exits.
+pub fn follow(
+  edit pending: List<ObjectId>,
+  floor: Size,
+  is_wanted: fn(ObjectId) -> Bool,
+  id: ClusterId,
+  members: ProofOnly<List<ObjectId>>,
+  graph: Graph,
+  edit notes: States,
+  edit allowance: Allowance,
+) -> (List<ObjectId>, List<ObjectId>) {
+  proved require graph.is_valid() and notes.fits(graph.scene)
+  proved require is_summary(graph.scene, members, pending)
+  proved require every object: ObjectId {
+    members.has(object) == (notes.is_member(object) and notes.cluster_number(object) == id)
+  }
+
+  claim every object: ObjectId { notes.flag(object) == (old notes).flag(object) }
+  claim every object in result.0 { notes.flag(object) == ready }
+  claim is_summary(graph.scene, members + result.0, pending + result.1)
+
+  var added = List<ObjectId>(), found = List<ObjectId>()
+  spec var order: List<ObjectId> = members
+  while pending.size > floor and allowance.steps > 0 {
+    invariant order == members + added and is_connected(graph.scene, order)
+    invariant every object: ObjectId {
+      order.has(object) == (members.has(object) or added.has(object))
+    }
+
+    invariant every object: ObjectId {
+      (was, now) = ((old notes).flag(object), notes.flag(object))
+      if added.has(object) {
+        was == ready and now == ready | listed
+      } else if found.has(object) {
+        is_listed(now) and now & ~listed == was
+      } else {
+        now == was
+      }
+    }
+
+    invariant every object: ObjectId {
+      is_known = found.has(object) or pending.has(object)
+      if is_linked_from(graph.scene, order, object) {
+        is_known or object == pages.no_object or order.has(object)
+      } else {
+        not is_known
+      }
+    }
+
+    target = pending[pending.size - 1]
+    is_joining = notes.flags[target] == ready and is_wanted(target)
+    if is_joining and allowance.objects == 0 { break }
+    _ = pending.pop()
+    allowance.steps -= 1
+    if is_joining {
+      notes.flags[target] |= listed
+      added.push(target)
+      allowance.objects -= 1
+      proof scene.one_more(graph.scene, order, target)
+      spec order = order + [target]
+      pending.extend(graph.links(target))
+    } else if not notes.is_in(target, id) {
+      add(edit notes.flags, target, edit found)
+    }
+  }
+
+  notes.clear(listed, added)
+  notes.clear(listed, found)
+  (added, found)
+}
+
 // Lists the target as an exit, unless it's listed already.
-pub inline fn add(edit flags: [Flags], target: ObjectId, edit exits: List<ObjectId>) {
+inline fn add(edit flags: [Flags], target: ObjectId, edit exits: List<ObjectId>) {
   spec is_new = not is_listed(flags_of(old flags, target))
 
   claim every object: ObjectId {

@@ -1,5 +1,6 @@
 // Gathers stable objects into clusters, and records the links that leave each.
 
+import ./allowance { Allowance }
 import ./clusters { Cluster, Clusters, is_summary }
 import ./exits
 import ./graph { Graph }
@@ -202,70 +203,10 @@ fn adopt_strays(
   proved require clusters.is_in_use(id) and not clusters.status(id).is_dissolved
   claim clusters.can_grow(notes, graph.scene, now) and notes.has_no_marks()
 
-  (added, found) = find_strays(graph, edit notes, clusters.table[id], id)
-  clusters.extend(id, added, found, edit notes, graph.scene, now)
+  var unlimited = Allowance(allowance.no_limit)
+  growth = clusters.grow(id, 0, _ => true, graph, edit notes, edit unlimited, now)
   clusters.make_borders(id, notes, graph.scene, proof_only(now))
-  added.size
-}
-
-// Returns the strays that the cluster leads to, and the exits that it would have with them.
-fn find_strays(
-  graph: Graph,
-  edit notes: States,
-  cluster: Cluster,
-  id: ClusterId,
-) -> (List<ObjectId>, List<ObjectId>) {
-  proved require graph.is_valid() and notes.fits(graph.scene) and cluster.is_sound(graph.scene)
-  proved require every object: ObjectId {
-    cluster.order.has(object) == (notes.is_member(object) and notes.cluster_number(object) == id)
-  }
-
-  claim every object: ObjectId { notes.flag(object) == (old notes).flag(object) }
-  claim every object in result.0 { notes.flag(object) == ready }
-  claim is_summary(graph.scene, cluster.order + result.0, result.1)
-
-  var pending = cluster.all_exits(), added = List<ObjectId>(), found = List<ObjectId>()
-  spec var order = cluster.order
-  while pending.pop() is some(target) {
-    invariant order == cluster.order + added and is_connected(graph.scene, order)
-    invariant every object: ObjectId {
-      order.has(object) == (cluster.order.has(object) or added.has(object))
-    }
-
-    invariant every object: ObjectId {
-      (was, now) = ((old notes).flag(object), notes.flag(object))
-      if added.has(object) {
-        was == ready and now == ready | listed
-      } else if found.has(object) {
-        was != ready and is_listed(now) and now & ~listed == was
-      } else {
-        now == was
-      }
-    }
-
-    invariant every object: ObjectId {
-      is_known = found.has(object) or pending.has(object)
-      if is_linked_from(graph.scene, order, object) {
-        is_known or object == pages.no_object or order.has(object)
-      } else {
-        not is_known
-      }
-    }
-
-    if notes.flags[target] == ready {
-      notes.flags[target] |= listed
-      added.push(target)
-      proof scene.one_more(graph.scene, order, target)
-      spec order = order + [target]
-      pending.extend(graph.links(target))
-    } else if not notes.is_in(target, id) {
-      exits.add(edit notes.flags, target, edit found)
-    }
-  }
-
-  notes.clear(listed, added)
-  notes.clear(listed, found)
-  (added, found)
+  growth.added.size
 }
 
 spec fn Search.is_under_way(self, graph: Graph, notes: States, clusters: Clusters) -> Bool {

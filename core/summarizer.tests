@@ -60,10 +60,44 @@ test "every cluster keeps its promises" (edges: List<(Small, Small)>, unstable: 
     target_size: each(3, 4096),
   })
 
-  expect sample.notes.flags[first..].all(flags => flags & (marked | listed) == 0)
   expect states.is_loose(sample.notes.flags[first + unstable.0])
     and states.is_loose(sample.notes.flags[first + unstable.1])
+  expect_promises_kept(sample, links, is_growing: false)
+}
 
+test "a cluster keeps its promises after each step of its growth" (
+  edges: List<(Small, Small)>,
+  unwanted: Small,
+) {
+  links = List.filled_by(12, from => {
+    edges.filter(edge => edge.0 == from).map(edge => u32(edge.1)) + [u32((from + 1) % 12)]
+  })
+
+  var sample = summarized(links, List.filled_by(10, at => at + 2), Options { min_size: 2 })
+  sample.notes.flags[first + 2..first + 12].fill(ready)
+  (objects, steps) = each((1, 100), (100, 1), (3, 5))
+  var settled = 0
+  while settled < sample.clusters.table[0].exits.size {
+    var left = Allowance { objects, steps }
+    growth = sample.clusters.grow(
+      0,
+      settled,
+      at => at != first + unwanted,
+      sample.graph,
+      edit sample.notes,
+      edit left,
+      now: 0,
+    )
+    settled = growth.settled
+    expect growth.added.size <= objects and not growth.added.has(first + u32(unwanted))
+    expect_promises_kept(sample, links, is_growing: true)
+  }
+
+  expect sample.clusters.table[0].exits.all(exit => exit == first + unwanted)
+}
+
+fn expect_promises_kept(sample: Sample, links: [List<u32>], is_growing: Bool) {
+  expect sample.notes.flags[first..].all(flags => flags & (marked | listed) == 0)
   for id in sample.clusters.in_use {
     cluster = sample.clusters.table[id]
     inside = List.filled_by(12, at => first + u32(at)).filter(at => sample.notes.is_in(at, id))
@@ -77,6 +111,12 @@ test "every cluster keeps its promises" (edges: List<(Small, Small)>, unstable: 
     }
 
     expect found.keys().sorted() == inside
-    expect cluster.all_exits().sorted() == outside.keys().sorted()
+    var recorded = cluster.all_exits().sorted()
+    if is_growing {
+      recorded.dedup()
+      recorded.retain(exit => exit != pages.no_object and not inside.has(exit))
+    }
+
+    expect recorded == outside.keys().sorted()
   }
 }
