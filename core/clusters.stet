@@ -348,6 +348,19 @@ inline fn entered_from_side(target: ObjectId, notes: States) -> ClusterId {
   if notes.flags[target] == states.member { notes.cluster_of(target) } else { no_cluster }
 }
 
+// Whether a cluster has the id, and hasn't been dissolved.
+pub inline fn Clusters.stands(self, id: ClusterId) -> Bool {
+  @table[id].summarized_at > 0 and not @statuses[id].is_dissolved
+}
+
+// About how many steps it takes to look over a cluster's exits, where a border that has its
+// neighbor is mostly skipped.
+pub fn Clusters.exits_to_check(self, id: ClusterId) -> Int {
+  @table[id].exits.size + @table[id].borders.sum(border => {
+    1 + if @has_neighbor(border) { border.others.size } else { border.exits.size }
+  })
+}
+
 // Whether the border's neighbor is still there, unchanged.
 pub fn Clusters.has_neighbor(self, border: Border) -> Bool {
   @table[border.neighbor].summarized_at == border.neighbor_summarized_at
@@ -365,10 +378,23 @@ pub fn Clusters.replace_neighbors(
 
   for position in 0..@in_use.size {
     id = @in_use[position]
-    if not @statuses[id].has_exits { continue }
-    for at in 0..@table[id].borders.size {
-      if not @has_neighbor(@table[id].borders[at]) { @replace_neighbor(id, at, notes, scene, now) }
-    }
+    if @statuses[id].has_exits { @replace_neighbors_of(id, notes, scene, now) }
+  }
+}
+
+// The same for one cluster's borders.
+pub fn Clusters.replace_neighbors_of(
+  edit self,
+  id: ClusterId,
+  notes: States,
+  scene: ProofOnly<Scene>,
+  now: ProofOnly<Int>,
+) {
+  proved require @can_grow(notes, scene, now) and @is_in_use(id)
+  claim @can_grow(notes, scene, now)
+
+  for at in 0..@table[id].borders.size {
+    if not @has_neighbor(@table[id].borders[at]) { @replace_neighbor(id, at, notes, scene, now) }
   }
 }
 

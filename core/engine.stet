@@ -2,6 +2,8 @@
 
 part proofs/engine
 
+import ./allowance { Allowance }
+import ./backlog { Backlog }
 import ./backoff
 import ./clusters { Clusters }
 import ./graph { Graph, Version, is_well_formed }
@@ -32,6 +34,7 @@ pub type Engine {
   tracer: Trace = Trace.new(),
   pacer: Pacer = Pacer.new(),
   seeds: Seeds = Seeds.new(),
+  backlog: Backlog = Backlog.new(),
   collections: Int = 0,
   last_roots: Roots = Roots.new(),
   // A root has lasted, for all the objects that have become stable since the last search, if it has
@@ -183,7 +186,12 @@ pub fn Engine.collect(edit self, roots: List<ObjectId>) -> Report {
 
   clusters_dissolved = clusters_before - @clusters.in_use.size
   should_search = @pacer.should_search(stable.newly, stable.all, @collections)
-  newly_summarized = if should_search { @summarize(stable.all) } else { 0 }
+  has_changed = @last_change == @collections or clusters_dissolved > 0
+  @backlog.note_sweep(stable, should_search, has_changed)
+  newly_summarized = match @options.summary_budget {
+    some(budget) => @summarize_within(budget)
+    none => if should_search { @summarize(stable.all) } else { 0 }
+  }
 
   Report {
     survivors: @graph.count(),
@@ -192,7 +200,7 @@ pub fn Engine.collect(edit self, roots: List<ObjectId>) -> Report {
     clusters_accepted: @tracer.accepted.size,
     clusters_dissolved,
     newly_summarized,
-    has_work_left: stable.untried > 0 and not should_search,
+    has_work_left: @backlog.has_work(),
   }
 }
 
@@ -245,11 +253,7 @@ fn Engine.summarize(edit self, stable: Size) -> Size {
   proved require @can_summarize()
   claim @can_summarize()
 
-  @notes.note_search()
-
-  // The walk is thorough once some objects have been dissolved so often that their wait can't grow.
-  since = replace(edit @lasting_since, Int.max_value())
-  @seeds.start(@last_roots.rank(since), is_thorough: @collections - since > @options.longest_wait)
+  @start_walk()
   joined = summarizer.summarize(
     @graph,
     edit @notes,
@@ -264,5 +268,44 @@ fn Engine.summarize(edit self, stable: Size) -> Size {
     @clusters.replace_neighbors(@notes, @graph.scene, proof_only(@collections))
   }
 
+  @backlog.note_whole_search(joined)
   joined
+}
+
+// Carries on with the search that's under way, and with any that's due after it.
+fn Engine.summarize_within(edit self, budget: Size) -> Size {
+  proved require @can_summarize()
+  claim @can_summarize()
+
+  var left = Allowance(budget)
+  while left.steps > 0 {
+    if not @backlog.is_searching() {
+      if not @backlog.is_due() { break }
+      @start_walk()
+      @backlog.start(@options, @collections)
+    }
+
+    @backlog.work(
+      @graph,
+      edit @notes,
+      edit @clusters,
+      edit @seeds,
+      edit left,
+      @options,
+      @collections,
+    )
+    if @backlog.is_searching() { break }
+  }
+
+  budget - left.objects
+}
+
+// Every search begins with this, and takes in all the objects that are ready by then.
+inline fn Engine.start_walk(edit self) {
+  @notes.note_search()
+  @pacer.note_search(@collections)
+
+  // The walk is thorough once some objects have been dissolved so often that their wait can't grow.
+  since = replace(edit @lasting_since, Int.max_value())
+  @seeds.start(@last_roots.rank(since), is_thorough: @collections - since > @options.longest_wait)
 }

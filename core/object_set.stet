@@ -27,6 +27,22 @@ pub inline fn ObjectSet.remove(edit self, object: ObjectId) -> Bool {
   true
 }
 
+pub inline fn ObjectSet.add_all(edit self, other: ObjectSet) {
+  for page in other.used {
+    if page >= @lanes.size { @lanes.grow_to(page + 1, 0) }
+    if @lanes[page] == 0 { @used.push(page) }
+    @lanes[page] |= other.lanes[page]
+  }
+}
+
+pub fn ObjectSet.remove_all(edit self, other: ObjectSet) {
+  for page in other.used { @remove_lanes(page, other.lanes[page]) }
+}
+
+pub inline fn ObjectSet.remove_lanes(edit self, page: PageId, lanes: Lanes) {
+  if page < @lanes.size { @lanes[page] &= ~lanes }
+}
+
 pub fn ObjectSet.clear(edit self) {
   for page in @used { @lanes[page] = 0 }
   @used.clear()

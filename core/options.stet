@@ -17,4 +17,7 @@ pub data Options {
   // A larger group is cut into several clusters, so that one write dissolves less. A container with
   // many small items is still kept whole.
   target_size: ClusterSize = 4096,
+  // The most objects that one collection may put in clusters, which limits its searching too. Later
+  // collections carry on with the rest. With none, there's no limit.
+  summary_budget: Size? = none,
 } where first_wait <= longest_wait

@@ -31,7 +31,11 @@ pub fn Pacer.should_search(edit self, newly_stable: Size, stable: Size, now: Int
   @unsearched += newly_stable
   is_worthwhile = stable <= small_search or @unsearched >= stable / 8
   if @unsearched == 0 or not (is_worthwhile or now - @last_search >= longest_gap) { return false }
+  @note_search(now)
+  true
+}
+
+pub inline fn Pacer.note_search(edit self, now: Int) {
   @unsearched = 0
   @last_search = now
-  true
 }

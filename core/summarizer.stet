@@ -54,7 +54,8 @@ pub fn summarize(
   if search.strays.is_empty() { return joined }
   for at in 0..clusters.in_use.size {
     id = clusters.in_use[at]
-    if clusters.statuses[id].is_dissolved or not should_adopt(clusters, id, notes) { continue }
+    if clusters.statuses[id].is_dissolved { continue }
+    if not should_adopt(clusters, id, exit => notes.flags[exit] == ready) { continue }
     joined += adopt_strays(graph, edit notes, edit clusters, id, now)
   }
 
@@ -171,21 +172,17 @@ inline fn Search.place(
   @joined += part.size
 }
 
-fn should_adopt(clusters: Clusters, id: ClusterId, notes: States) -> Bool {
+pub fn should_adopt(clusters: Clusters, id: ClusterId, is_stray: fn(ObjectId) -> Bool) -> Bool {
   cluster = clusters.table[id]
-  var strays = count_ready(cluster.exits, notes)
+  var strays = cluster.exits.count(is_stray)
 
   // While a border has its neighbor, only its other exits can lead to a loose object.
   for border in cluster.borders {
     targets = if clusters.has_neighbor(border) { border.others[..] } else { border.exits[..] }
-    strays += count_ready(targets, notes)
+    strays += targets.count(is_stray)
   }
 
   strays * members_per_stray >= cluster.members.size()
-}
-
-fn count_ready(objects: [ObjectId], notes: States) -> Int {
-  objects.count(object => notes.flags[object] == ready)
 }
 
 // Adds the strays that the cluster leads to, and returns how many. Without this, items that became

@@ -1,24 +1,7 @@
 // Scenes whose molecules stay as they are while a selection moves across them.
 
 import clustermark { Collector, Handle, Report }
-import ./shapes { holder }
-
-const atoms_per_chain = 2000
-
-// An atom's slots.
-const next_atom = 0
-const previous_atom = 1
-const label = 2
-
-fn add_atoms(edit heap: Collector<Int>, count: Size, has_links_back: Bool = true) -> List<Handle> {
-  atoms = List.filled_by(count, at => heap.allocate(at, slots: 3))
-  for at in 1..count {
-    heap.set_link(atoms[at - 1], next_atom, atoms[at])
-    if has_links_back { heap.set_link(atoms[at], previous_atom, atoms[at - 1]) }
-  }
-
-  atoms
-}
+import ./shapes { add_atoms, add_scene, atoms_per_chain, holder, label }
 
 fn expect_settled(reports: [Report]) {
   late = reports[500..1000]
@@ -31,9 +14,8 @@ data Viewer { heap: Collector<Int>, atoms: List<Handle>, scene: Handle }
 
 fn Viewer.new() -> Viewer {
   var heap = Collector<Int>.new()
-  chains = List.filled_by(100, _ => add_atoms(edit heap, atoms_per_chain))
-  scene = holder(edit heap, chains.map(chain => chain[0]))
-  Viewer { heap, atoms: chains.flat_map(chain => copy chain), scene }
+  (scene, atoms) = add_scene(edit heap)
+  Viewer { heap, atoms, scene }
 }
 
 fn Viewer.warm_up(edit self, root: Handle) {

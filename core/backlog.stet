@@ -1,0 +1,147 @@
+// The stable objects that have yet to be tried for clusters, and the work on them under a budget.
+
+import ./allowance { Allowance }
+import ./clusters { Clusters }
+import ./graph { Graph }
+import ./options { Options }
+import ./pages { ObjectId }
+import ./planner { Planner }
+import ./scene { is_connected }
+import ./seeds { Seeds }
+import ./states { Flags, Stable, States, flags_of, marked, ready }
+
+// A cluster starts with up to this many members, and grows from there.
+const first_members = 64
+
+// The ready objects, and those of them that have become so since the last search began.
+data Counts { stable: Size = 0, untried: Size = 0 }
+
+pub type Backlog {
+  counts: Counts = Counts {},
+  search: Planner? = none,
+  // The pacer has asked for a search, which hasn't begun yet.
+  is_requested: Bool = false,
+  // The last search left some of its objects untried.
+  must_retry: Bool = false,
+}
+
+pub fn Backlog.new() -> Backlog { Backlog {} }
+
+pub inline fn Backlog.has_work(self) -> Bool {
+  @counts.untried > 0 or (@counts.stable > 0 and @is_unfinished())
+}
+
+pub inline fn Backlog.is_searching(self) -> Bool { @search is not none }
+
+// Whether work under a budget has begun, and hasn't come to its end.
+pub inline fn Backlog.is_unfinished(self) -> Bool { @is_searching() or @must_retry }
+
+// Whether a collection should begin a search, once none is under way.
+pub fn Backlog.is_due(self) -> Bool { @must_retry or (@is_requested and @counts.untried > 0) }
+
+pub inline fn Backlog.note_sweep(
+  edit self,
+  stable: Stable,
+  should_search: Bool,
+  has_changed: Bool,
+) {
+  @counts = Counts { stable: stable.all, untried: stable.untried }
+  if should_search { @is_requested = true }
+  if has_changed and @search.take() is not none { @must_retry = true }
+}
+
+// A search has tried every object at once, and put this many in clusters.
+pub fn Backlog.note_whole_search(edit self, joined: Size) {
+  @counts = Counts { stable: @counts.stable - joined }
+  @is_requested = false
+}
+
+// Begins a search of all the ready objects.
+pub fn Backlog.start(edit self, options: Options, now: Int) {
+  @counts.untried = 0
+  @is_requested = false
+  @must_retry = false
+  @search = Planner.new(@counts.stable, options, now)
+}
+
+// Goes on with the search, until it ends or the allowance does.
+pub fn Backlog.work(
+  edit self,
+  graph: Graph,
+  edit notes: States,
+  edit clusters: Clusters,
+  edit seeds: Seeds,
+  edit allowance: Allowance,
+  options: Options,
+  now: Int,
+) {
+  proved require graph.is_valid() and clusters.can_grow(notes, graph.scene, now)
+  proved require notes.has_no_marks()
+  claim clusters.can_grow(notes, graph.scene, now) and notes.has_no_marks()
+
+  edit search = @search else return
+  var part = List<ObjectId>()
+  loop {
+    left = @counts.stable - @counts.untried
+    task = search.next_task(edit seeds, graph, notes, clusters, left, edit allowance) else break
+    match task {
+      :start(entry) => {
+        most = min(allowance.objects, max(options.min_size, first_members))
+        gather(entry, most, search, graph, edit notes.flags, edit part)
+        clusters.add(part, graph, edit notes, now)
+        allowance.objects -= part.size
+        allowance.steps -= part.sum(member => graph.slot_count(member))
+        @counts.stable -= part.size
+        search.note_start(part.size, clusters)
+      }
+      :grow(id, settled) => {
+        growth = clusters.grow(
+          id,
+          settled,
+          exit => search.wants(exit),
+          graph,
+          edit notes,
+          edit allowance,
+          now,
+        )
+        @counts.stable -= growth.added.size
+        search.note_growth(growth.settled, clusters.table[id].exits.size, clusters)
+      }
+      :tidy(id) => {
+        allowance.steps -= 2 * clusters.exits_to_check(id)
+        if clusters.table[id].summarized_at >= search.started_at {
+          clusters.make_borders(id, notes, graph.scene, proof_only(now))
+        }
+
+        clusters.replace_neighbors_of(id, notes, graph.scene, proof_only(now))
+      }
+    }
+  }
+
+  if search.is_done() { @search = none }
+}
+
+// Claims the entry and the wanted objects that it leads to, up to `most` in all, by marking them.
+fn gather(
+  entry: ObjectId,
+  most: Size,
+  search: Planner,
+  graph: Graph,
+  edit flags: [Flags],
+  edit part: List<ObjectId>,
+) {
+  flags[entry] = ready | marked
+  part.clear()
+  part.push(entry)
+  var next = 0
+  while next < part.size {
+    for target in graph.links(part[next]) {
+      if part.size == most { return }
+      if flags[target] != ready or not search.wants(target) { continue }
+      flags[target] = ready | marked
+      part.push(target)
+    }
+
+    next += 1
+  }
+}

@@ -1,0 +1,186 @@
+// One search for clusters, done in steps. It goes through the same stages as summarizer.stet, but
+// only proposes tasks, and has no say in whether a summary is sound.
+
+import ./allowance { Allowance }
+import ./clusters { Clusters }
+import ./graph { Graph }
+import ./object_set { ObjectSet }
+import ./options { Options }
+import ./pages { ObjectId }
+import ./plan { Part, Plan }
+import ./seeds { Seeds }
+import ./states { ClusterId, States }
+import ./summarizer { should_adopt }
+
+pub type Task =
+  // Make a cluster with this entry, of a few wanted objects.
+  | start(ObjectId)
+  // Add more to the cluster, which has this many settled exits.
+  | grow(ClusterId, Size)
+  // Bring the cluster's borders up to date.
+  | tidy(ClusterId)
+
+type Stage = forward | backward | adopting | finishing | done
+
+// A cluster that's taking in the rest of its part, or strays.
+data Growing {
+  entry: ObjectId,
+  settled: Size = 0,
+  // It has all its members, and one more look at its exits will drop the repeats.
+  is_full: Bool = false,
+}
+
+pub type Planner {
+  options: Options,
+  pub readonly started_at: Int,
+  stage: Stage = :forward,
+  plan: Plan,
+  unclaimed: Int,
+  next_part: Part? = none,
+  growing: Growing? = none,
+  // The objects whose groups were too small, and those groups' tops.
+  strays: ObjectSet = ObjectSet.new(),
+  steady_tops: List<ObjectId> = [],
+  other_tops: List<ObjectId> = [],
+  next_adopter: Size = 0,
+  // The clusters with lower ids than this have yet to be tidied.
+  untidy: Size = 0,
+}
+
+pub fn Planner.new(stable: Size, options: Options, now: Int) -> Planner {
+  Planner { options, started_at: now, plan: Plan.new(stable), unclaimed: stable }
+}
+
+pub fn Planner.is_done(self) -> Bool { @stage is :done }
+
+// Whether the current task may put the object in its cluster.
+pub inline fn Planner.wants(self, object: ObjectId) -> Bool {
+  if @stage is :adopting { @strays.has(object) } else { @plan.members.has(object) }
+}
+
+// Returns none once the search is done, or the allowance is too small to go on. `left` is how many
+// of the search's objects are still ready.
+pub fn Planner.next_task(
+  edit self,
+  edit seeds: Seeds,
+  graph: Graph,
+  notes: States,
+  clusters: Clusters,
+  left: Size,
+  edit allowance: Allowance,
+) -> Task? {
+  while allowance.steps > 0 and not @is_done() {
+    allowance.steps -= 1
+    if @growing is some(growing) {
+      id = notes.cluster_of(growing.entry)
+      if growing.is_full {
+        allowance.steps = max(allowance.steps, clusters.table[id].exits.size)
+      } else if allowance.objects == 0 {
+        return none
+      }
+
+      return :grow(id, growing.settled)
+    } else if @untidy > 0 and @should_tidy(left) {
+      @untidy -= 1
+      id = u32(@untidy)
+      if clusters.statuses[id].has_exits and clusters.stands(id) { return :tidy(id) }
+    } else if left == 0 or @stage is :finishing {
+      @stage = :done
+    } else if @next_part is some(part) {
+      return if allowance.objects < @options.min_size { none } else { :start(part.top) }
+    } else if not @plan.is_done() {
+      part = @plan.next_part(graph, notes, @options, edit allowance.steps) else continue
+      @take_part(part, seeds)
+    } else if @stage is :forward {
+      @walk(edit seeds, graph, notes, clusters, edit allowance.steps)
+    } else if @stage is :backward {
+      @try_next_stray(notes)
+    } else {
+      @try_next_adopter(notes, clusters, edit allowance.steps)
+    }
+  }
+
+  none
+}
+
+// Borders are best made once every neighbor is known. But the caller may stop once no object is
+// left, so they're also made before the last part, and before the strays are taken in.
+inline fn Planner.should_tidy(self, left: Size) -> Bool {
+  left <= (@next_part?.size else 0)
+    or (@stage is :adopting and @next_adopter == 0)
+    or @stage is :finishing
+}
+
+inline fn Planner.walk(
+  edit self,
+  edit seeds: Seeds,
+  graph: Graph,
+  notes: States,
+  clusters: Clusters,
+  edit steps: Int,
+) {
+  if @unclaimed == 0 {
+    @plan.claimed.remove_all(@strays)
+    @strays.clear()
+    @stage = :backward
+  } else if seeds.next_found() is some(seed) {
+    if notes.is_in_search(seed) { @plan.start(seed) }
+  } else {
+    steps -= seeds.advance(graph, notes, clusters) else panic("the roots lead to every survivor")
+  }
+}
+
+inline fn Planner.take_part(edit self, part: Part, seeds: Seeds) {
+  @unclaimed -= part.size
+  if part.size >= @options.min_size {
+    @next_part = part
+    return
+  }
+
+  @strays.add_all(@plan.members)
+  if @stage is :forward {
+    edit tops = if seeds.are_steady() { @steady_tops } else { @other_tops }
+    tops.push(part.top)
+  }
+}
+
+inline fn Planner.try_next_stray(edit self, notes: States) {
+  if (@steady_tops.pop() else @other_tops.pop()) is some(seed) {
+    if notes.is_in_search(seed) { @plan.start(seed) }
+  } else {
+    @stage = :adopting
+  }
+}
+
+inline fn Planner.try_next_adopter(edit self, notes: States, clusters: Clusters, edit steps: Int) {
+  if @next_adopter == clusters.table.size {
+    @stage = :finishing
+    return
+  }
+
+  id = u32(@next_adopter)
+  @next_adopter += 1
+  if not (clusters.statuses[id].has_exits and clusters.stands(id)) { return }
+  steps -= clusters.exits_to_check(id)
+  if should_adopt(clusters, id, exit => notes.flags[exit] == states.ready and @strays.has(exit)) {
+    @growing = Growing { entry: clusters.statuses[id].entry }
+  }
+}
+
+// The caller has done a :start, and the new cluster has this many members.
+pub fn Planner.note_start(edit self, size: Size, clusters: Clusters) {
+  part = @next_part.take() else panic("the task was to start it")
+  @untidy = clusters.table.size
+  if size < part.size { @growing = Growing { entry: part.top } }
+}
+
+// The caller has done a :grow, and the cluster has this many exits now.
+pub fn Planner.note_growth(edit self, settled: Size, exits: Size, clusters: Clusters) {
+  growing = @growing.take() else panic("the task was to grow it")
+  @untidy = clusters.table.size
+  if settled < exits {
+    @growing = Growing { entry: growing.entry, settled }
+  } else if growing.settled > 0 {
+    @growing = Growing { entry: growing.entry, is_full: true }
+  }
+}
