@@ -20,6 +20,7 @@ pub type Wait = settings.Wait
 
 pub type Options = settings.Options
 pub type Report = report.Report
+pub type Progress = report.Progress
 
 // Refers to an object, but doesn't keep it alive: only roots and links do. Once the object is
 // freed, its handle never finds anything again. Use a handle only with the collector that it came
@@ -245,6 +246,13 @@ pub fn Collector.collect(edit self, roots: [Handle]) -> ignorable Report fails R
   }
 
   report
+}
+
+// Does the work of building summaries between collections, as when a viewer is idle. It puts at
+// most `budget` objects in clusters, whatever the options say. It frees nothing and moves no wait
+// on.
+pub fn Collector.summarize(edit self, budget: Size) -> ignorable Progress {
+  @engine.summarize_while_idle(budget)
 }
 
 inline fn drop_values<T: Owned>(edit values: [T?], page: PageId, dead: Lanes) {

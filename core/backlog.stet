@@ -19,7 +19,7 @@ data Counts { stable: Size = 0, untried: Size = 0 }
 pub type Backlog {
   counts: Counts = Counts {},
   search: Planner? = none,
-  // The pacer has asked for a search, which hasn't begun yet.
+  // A search has been asked for, and hasn't begun yet.
   is_requested: Bool = false,
   // The last search left some of its objects untried.
   must_retry: Bool = false,
@@ -36,7 +36,7 @@ pub inline fn Backlog.is_searching(self) -> Bool { @search is not none }
 // Whether work under a budget has begun, and hasn't come to its end.
 pub inline fn Backlog.is_unfinished(self) -> Bool { @is_searching() or @must_retry }
 
-// Whether a collection should begin a search, once none is under way.
+// Whether a search should begin, once none is under way.
 pub fn Backlog.is_due(self) -> Bool { @must_retry or (@is_requested and @counts.untried > 0) }
 
 pub inline fn Backlog.note_sweep(
@@ -45,10 +45,20 @@ pub inline fn Backlog.note_sweep(
   should_search: Bool,
   has_changed: Bool,
 ) {
+  @is_requested = should_search or (@is_requested and @counts.untried > 0)
   @counts = Counts { stable: stable.all, untried: stable.untried }
-  if should_search { @is_requested = true }
   if has_changed and @search.take() is not none { @must_retry = true }
 }
+
+// A ready object is about to be written to.
+pub fn Backlog.note_write(edit self, is_untried: Bool) {
+  @counts.stable -= 1
+  @counts.untried -= Int(is_untried)
+  if @search.take() is not none { @must_retry = true }
+}
+
+// An idle call doesn't wait for the pacer.
+pub fn Backlog.request(edit self) { @is_requested = true }
 
 // A search has tried every object at once, and put this many in clusters.
 pub fn Backlog.note_whole_search(edit self, joined: Size) {

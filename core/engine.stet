@@ -11,7 +11,7 @@ import ./link_pool { Block, most_in_small_object }
 import ./pages { ObjectId, PageId }
 import ./options { Options }
 import ./pacer { Pacer }
-import ./report { Report }
+import ./report { Progress, Report }
 import ./roots { Roots }
 import ./scene {
   Scene, agree_on, has_only_reachable, is_reachable, is_whole, link_in, links_to, slots_in,
@@ -143,6 +143,7 @@ fn Engine.note_write(edit self, object: ObjectId) {
 
   @last_change = @collections + 1
   if states.is_loose(@notes.flags[object]) {
+    if @notes.flags[object] == states.ready { @backlog.note_write(@notes.is_untried(object)) }
     @notes.restart_wait(object, @options)
   } else {
     @clusters.dissolve(@notes.cluster_of(object))
@@ -190,6 +191,7 @@ pub fn Engine.collect(edit self, roots: List<ObjectId>) -> Report {
   @backlog.note_sweep(stable, should_search, has_changed)
   newly_summarized = match @options.summary_budget {
     some(budget) => @summarize_within(budget)
+    none if @backlog.is_unfinished() => @summarize_within(allowance.no_limit)
     none => if should_search { @summarize(stable.all) } else { 0 }
   }
 
@@ -202,6 +204,17 @@ pub fn Engine.collect(edit self, roots: List<ObjectId>) -> Report {
     newly_summarized,
     has_work_left: @backlog.has_work(),
   }
+}
+
+// Works on summaries between collections, by the last one's roots.
+pub fn Engine.summarize_while_idle(edit self, budget: Size) -> Progress {
+  proved require @is_valid()
+  claim @is_valid()
+
+  if @collections == 0 { return Progress { summarized: 0, has_work_left: false } }
+  if budget > 0 { @backlog.request() }
+  summarized = @summarize_within(budget)
+  Progress { summarized, has_work_left: @backlog.has_work() }
 }
 
 // Ends the shortcuts for writes, and gets rid of the summaries that writes have dissolved.

@@ -36,6 +36,7 @@ pub type Planner {
   stage: Stage = :forward,
   plan: Plan,
   unclaimed: Int,
+  next_guess: Size = 0,
   next_part: Part? = none,
   growing: Growing? = none,
   // The objects whose groups were too small, and those groups' tops.
@@ -125,8 +126,23 @@ inline fn Planner.walk(
     @stage = :backward
   } else if seeds.next_found() is some(seed) {
     if notes.is_in_search(seed) { @plan.start(seed) }
+  } else if seeds.advance(graph, notes, clusters) is some(links) {
+    steps -= links
   } else {
-    steps -= seeds.advance(graph, notes, clusters) else panic("the roots lead to every survivor")
+    @guess(notes)
+  }
+}
+
+// The links have changed since the last collection, and its roots no longer lead to some objects.
+// Those are tried in the order of their ids.
+fn Planner.guess(edit self, notes: States) {
+  if @next_guess >= notes.flags.size {
+    @unclaimed = 0
+  } else if not notes.may_have_loose(pages.page_of(u32(@next_guess))) {
+    @next_guess = (@next_guess + 1).round_up(pages.page_size)
+  } else {
+    if notes.is_in_search(u32(@next_guess)) { @plan.start(u32(@next_guess)) }
+    @next_guess += 1
   }
 }
 

@@ -1,5 +1,6 @@
-// What one collection did.
+// What the collector's calls say they did.
 
+// What one collection did.
 pub data Report {
   // An ordinary trace would have visited each of these once.
   survivors: Size,
@@ -22,4 +23,12 @@ Report is Shown {
     kept = "kept {@survivors.with_commas()} and freed {@freed.with_commas()}"
     "{kept} in {@visits.with_noun("visit", "visits")}, saving {@visits_saved().with_commas()}"
   }
+}
+
+// What one idle call did.
+pub data Progress {
+  // The objects that it put in clusters. No report counts them.
+  summarized: Size,
+  // Whether some stable object has yet to be tried for a cluster.
+  has_work_left: Bool,
 }

@@ -1,7 +1,7 @@
 // Large scenes whose summaries are built a little at a time.
 
-import clustermark { Collector, Handle, Options, Report }
-import ./shapes { add_scene, holder }
+import clustermark { Collector, Handle, Options, Progress, Report }
+import ./shapes { add_atoms, add_scene, atoms_per_chain, holder, label, next_atom }
 
 fn with_budget(budget: Size) -> Collector<Int> { Collector.new(Options { summary_budget: budget }) }
 
@@ -56,4 +56,99 @@ test "a collection with a budget of 0 leaves all the work" {
     expect report.newly_summarized == 0 and report.has_work_left
     expect "{report}" == "kept 51 and freed 0 in 51 visits, saving 0"
   }
+}
+
+const nothing_to_do = Progress { summarized: 0, has_work_left: false }
+
+// Makes idle calls until no work is left, and returns how many objects each put in clusters.
+fn drain(edit heap: Collector<Int>) -> List<Int> {
+  var counts = List<Int>()
+  loop {
+    progress = heap.summarize(5000)
+    expect progress.summarized <= 5000 and counts.size < 1000
+    counts.push(progress.summarized)
+    if not progress.has_work_left { return counts }
+  }
+}
+
+test "idle calls summarize a chain once it's stable, and again once its doubled wait is over" {
+  var heap = with_budget(0)
+  atoms = add_atoms(edit heap, atoms_per_chain)
+  roots = [atoms[0]]
+  for _ in 0..10 { expect heap.summarize(5000) == nothing_to_do }
+  heap.collect(roots)
+  for _ in 0..10 { expect heap.summarize(5000) == nothing_to_do }
+
+  second = heap.collect(roots)
+  expect second.newly_summarized == 0 and second.has_work_left
+  expect heap.summarize(0) == Progress { summarized: 0, has_work_left: true }
+  expect drain(edit heap).sum() == 2000
+  for atom in atoms { expect heap.entry_of(atom) == atoms[0] }
+  third = heap.collect(roots)
+  expect third.visits == 1 and third.newly_summarized == 0
+
+  heap.set_link(atoms[1000], label, atoms[0])
+  for _ in 0..4 {
+    expect drain(edit heap).sum() == 0
+    heap.collect(roots)
+  }
+
+  expect drain(edit heap).sum() == 2000
+}
+
+test "a link that's emptied while the work is half done loses nothing until the next collection" {
+  var heap = with_budget(0)
+  atoms = add_atoms(edit heap, atoms_per_chain)
+  for _ in 0..2 { heap.collect([atoms[0]]) }
+  first = heap.summarize(500)
+  expect first.summarized <= 500 and first.has_work_left
+
+  heap.set_link(atoms[1499], next_atom, none)
+  _ = drain(edit heap)
+  expect atoms.all(atom => heap.has(atom)) and heap.entry_of(atoms[1499]) is none
+  report = heap.collect([atoms[0]])
+  expect report.survivors == 1500 and report.freed == 500
+}
+
+test "idle calls come to an end where nothing can be grouped" {
+  var heap = with_budget(0)
+  roots = List.filled_by(100_000, at => heap.allocate(at))
+  for _ in 0..2 { heap.collect(roots) }
+  counts = drain(edit heap)
+
+  // The budget limits the searching too, so one call isn't enough.
+  expect 10 <= counts.size <= 100 and counts.all(count => count == 0)
+  report = heap.collect(roots)
+  expect report.visits == 100_000 and not report.has_work_left
+}
+
+test "an idle call goes by its own budget, and no report counts its objects" {
+  var heap = Collector<Int>.new(Options { summary_budget: each(some(0), some(4), none) })
+  var roots = List.filled_by(5000, at => heap.allocate(at))
+  for _ in 0..2 { heap.collect(roots) }
+  _ = drain(edit heap)
+
+  // So few among so many are put off by a collection, even with no budget.
+  atoms = add_atoms(edit heap, 100)
+  roots.push(atoms[0])
+  for _ in 0..2 { expect heap.collect(roots).newly_summarized == 0 }
+  expect drain(edit heap).sum() == 100
+  for _ in 0..40 {
+    report = heap.collect(roots)
+    expect report.visits == 5001 and report.newly_summarized == 0 and not report.has_work_left
+  }
+}
+
+test "a collection with no budget finishes what an idle call began" {
+  var heap = Collector<Int>.new()
+  var roots = List.filled_by(5000, at => heap.allocate(at))
+  for _ in 0..2 { heap.collect(roots) }
+  roots.insert(0, holder(edit heap, add_waters(edit heap, 100)))
+  for _ in 0..2 { heap.collect(roots) }
+
+  var summarized = 0
+  for _ in 0..each(1, 6, 8) { summarized += heap.summarize(50).summarized }
+  report = heap.collect(roots)
+  expect summarized + report.newly_summarized == 501 and not report.has_work_left
+  expect heap.collect(roots).visits == 5001
 }
