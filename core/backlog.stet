@@ -1,6 +1,7 @@
 // The stable objects that have yet to be tried for clusters, and the work on them under a budget.
 
 import ./allowance { Allowance }
+import ./backoff
 import ./clusters { Clusters }
 import ./graph { Graph }
 import ./options { Options }
@@ -8,13 +9,21 @@ import ./pages { ObjectId }
 import ./planner { Planner }
 import ./scene { is_connected }
 import ./seeds { Seeds }
-import ./states { Flags, Stable, States, flags_of, marked, ready }
+import ./states { Flags, Freed, Stable, States, flags_of, marked, ready }
 
 // A cluster starts with up to this many members, and grows from there.
 const first_members = 64
 
 // The ready objects, and those of them that have become so since the last search began.
 data Counts { stable: Size = 0, untried: Size = 0 }
+
+// The objects are no longer ready, or are about to be written to.
+inline fn Counts.remove(edit self, objects: [ObjectId], notes: States) {
+  @stable -= objects.size
+  if @untried > 0 {
+    @untried -= objects.count(object => notes.is_untried(object))
+  }
+}
 
 pub type Backlog {
   counts: Counts = Counts {},
@@ -23,6 +32,9 @@ pub type Backlog {
   is_requested: Bool = false,
   // The last search left some of its objects untried.
   must_retry: Bool = false,
+  last_since: Int = 0,
+  // The collection after the last one whose clusters may have been planned for an earlier scene.
+  pub readonly last_doubt: Int = 0,
 }
 
 pub fn Backlog.new() -> Backlog { Backlog {} }
@@ -39,22 +51,15 @@ pub inline fn Backlog.is_unfinished(self) -> Bool { @is_searching() or @must_ret
 // Whether a search should begin, once none is under way.
 pub fn Backlog.is_due(self) -> Bool { @must_retry or (@is_requested and @counts.untried > 0) }
 
-pub inline fn Backlog.note_sweep(
-  edit self,
-  stable: Stable,
-  should_search: Bool,
-  has_changed: Bool,
-) {
+pub inline fn Backlog.note_sweep(edit self, stable: Stable, freed: [Freed], should_search: Bool) {
   @is_requested = should_search or (@is_requested and @counts.untried > 0)
   @counts = Counts { stable: stable.all, untried: stable.untried }
-  if has_changed and @search.take() is not none { @must_retry = true }
+  if edit @search is some(search) { search.forget(freed) }
 }
 
 // A ready object is about to be written to.
-pub fn Backlog.note_write(edit self, is_untried: Bool) {
-  @counts.stable -= 1
-  @counts.untried -= Int(is_untried)
-  if @search.take() is not none { @must_retry = true }
+pub fn Backlog.note_write(edit self, object: ObjectId, notes: States) {
+  @counts.remove([object], notes)
 }
 
 // An idle call doesn't wait for the pacer.
@@ -64,6 +69,15 @@ pub fn Backlog.request(edit self) { @is_requested = true }
 pub fn Backlog.note_whole_search(edit self, joined: Size) {
   @counts = Counts { stable: @counts.stable - joined }
   @is_requested = false
+}
+
+// A root is lasting for the next search if it has been listed since the collection that's returned.
+// The untried objects ask for `since`, and those that the last search missed for what it went by.
+pub inline fn Backlog.take_since(edit self, since: Int, options: Options, now: Int) -> Int {
+  // However many searches in a row miss something, every root comes to count as lasting.
+  earliest = now - backoff.collections_to_last(options, 16)
+  @last_since = if @must_retry { min(since, max(@last_since, earliest)) } else { since }
+  @last_since
 }
 
 // Begins a search of all the ready objects.
@@ -84,6 +98,7 @@ pub fn Backlog.work(
   edit allowance: Allowance,
   options: Options,
   now: Int,
+  last_change: Int,
 ) {
   proved require graph.is_valid() and clusters.can_grow(notes, graph.scene, now)
   proved require notes.has_no_marks()
@@ -98,10 +113,15 @@ pub fn Backlog.work(
       :start(entry) => {
         most = min(allowance.objects, max(options.min_size, first_members))
         gather(entry, most, search, graph, edit notes.flags, edit part)
-        clusters.add(part, graph, edit notes, now)
-        allowance.objects -= part.size
         allowance.steps -= part.sum(member => graph.slot_count(member))
-        @counts.stable -= part.size
+        if part.size >= options.min_size {
+          clusters.add(part, graph, edit notes, now)
+          allowance.objects -= part.size
+          @counts.remove(part, notes)
+        } else {
+          notes.clear(marked, part)
+        }
+
         search.note_start(part.size, clusters)
       }
       :grow(id, settled) => {
@@ -114,8 +134,8 @@ pub fn Backlog.work(
           edit allowance,
           now,
         )
-        @counts.stable -= growth.added.size
-        search.note_growth(growth.settled, clusters.table[id].exits.size, clusters)
+        @counts.remove(growth.added, notes)
+        search.note_growth(growth, clusters.table[id].exits.size, clusters)
       }
       :tidy(id) => {
         allowance.steps -= 2 * clusters.exits_to_check(id)
@@ -128,7 +148,11 @@ pub fn Backlog.work(
     }
   }
 
-  if search.is_done() { @search = none }
+  if search.is_out_of_date(last_change) { @last_doubt = now + 1 }
+  if search.is_done() {
+    @must_retry = search.has_missed
+    @search = none
+  }
 }
 
 // Claims the entry and the wanted objects that it leads to, up to `most` in all, by marking them.

@@ -143,7 +143,7 @@ fn Engine.note_write(edit self, object: ObjectId) {
 
   @last_change = @collections + 1
   if states.is_loose(@notes.flags[object]) {
-    if @notes.flags[object] == states.ready { @backlog.note_write(@notes.is_untried(object)) }
+    if @notes.flags[object] == states.ready { @backlog.note_write(object, @notes) }
     @notes.restart_wait(object, @options)
   } else {
     @clusters.dissolve(@notes.cluster_of(object))
@@ -178,7 +178,8 @@ pub fn Engine.collect(edit self, roots: List<ObjectId>) -> Report {
 
   @prepare()
   visits = @tracer.run(@graph, edit @notes, edit @clusters, roots)
-  if @last_roots.replace(roots, @collections) { @last_change = @collections }
+  has_new_roots = @last_roots.replace(roots, @collections)
+  if has_new_roots { @last_change = @collections }
   stable = @sweep(proof_only(roots))
   if stable.newly > 0 {
     since = @collections - backoff.collections_to_last(@options, stable.strikes) + 1
@@ -187,8 +188,12 @@ pub fn Engine.collect(edit self, roots: List<ObjectId>) -> Report {
 
   clusters_dissolved = clusters_before - @clusters.in_use.size
   should_search = @pacer.should_search(stable.newly, stable.all, @collections)
-  has_changed = @last_change == @collections or clusters_dissolved > 0
-  @backlog.note_sweep(stable, should_search, has_changed)
+  @backlog.note_sweep(stable, @freed, should_search)
+  if @backlog.is_searching() {
+    @seeds.forget(@freed)
+    if has_new_roots { @seeds.note_roots(roots) }
+  }
+
   newly_summarized = match @options.summary_budget {
     some(budget) => @summarize_within(budget)
     none if @backlog.is_unfinished() => @summarize_within(allowance.no_limit)
@@ -239,7 +244,7 @@ inline fn Engine.sweep(edit self, roots: ProofOnly<List<ObjectId>>) -> Stable {
     is_freed(@freed, object) == (before.has(object) and not @graph.scene.has(object))
   }
 
-  @clusters.sweep(edit @notes, @options, @collections, @last_change)
+  @clusters.sweep(edit @notes, @options, @collections, max(@last_change, @backlog.last_doubt))
   prove every object: ObjectId {
     if before.has(object) {
       @notes.survives(object) == is_reachable(before, roots, object)
@@ -306,6 +311,7 @@ fn Engine.summarize_within(edit self, budget: Size) -> Size {
       edit left,
       @options,
       @collections,
+      @last_change,
     )
     if @backlog.is_searching() { break }
   }
@@ -319,6 +325,6 @@ inline fn Engine.start_walk(edit self) {
   @pacer.note_search(@collections)
 
   // The walk is thorough once some objects have been dissolved so often that their wait can't grow.
-  since = replace(edit @lasting_since, Int.max_value())
+  since = @backlog.take_since(replace(edit @lasting_since, Int.max_value()), @options, @collections)
   @seeds.start(@last_roots.rank(since), is_thorough: @collections - since > @options.longest_wait)
 }

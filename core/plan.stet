@@ -8,7 +8,7 @@ import ./object_set { ObjectSet }
 import ./options { Options }
 import ./pages { ObjectId, no_object }
 import ./reader { Reader }
-import ./states { States }
+import ./states { Freed, States }
 import ./tree { smallest_branch }
 
 // The nodes are in breadth-first order, so a node's children end where the next one's start.
@@ -65,6 +65,12 @@ pub inline fn Plan.start(edit self, seed: ObjectId) {
   @stage = :growing
 }
 
+// A freed object is no longer claimed, which is how its node is told from a new object with its id.
+pub inline fn Plan.forget(edit self, freed: Freed) {
+  @claimed.remove_lanes(freed.page, freed.lanes)
+  @members.remove_lanes(freed.page, freed.lanes)
+}
+
 pub inline fn Plan.is_done(self) -> Bool { @stage is :done }
 
 // Returns none if the steps run out first. A part comes after the one that it hangs from.
@@ -86,6 +92,13 @@ inline fn Plan.grow(edit self, graph: Graph, notes: States, options: Options, ed
     if @reading.object == no_object {
       @nodes[@grown].first_child = u32(@nodes.size)
       @reading = Reader { object: @nodes[@grown].object }
+    }
+
+    if not @claimed.has(@reading.object) {
+      @reading = Reader {}
+      @grown += 1
+      steps -= 1
+      continue
     }
 
     targets = @reading.next_links(graph)
@@ -149,7 +162,7 @@ inline fn Plan.list_part(edit self, notes: States, options: Options, edit steps:
     if span.is_split and is_large(node, notes, options) {
       @tops.push(span.start)
     } else {
-      _ = @members.add(node.object)
+      if @claimed.has(node.object) { _ = @members.add(node.object) }
       end = @nodes.get(span.start + 1)?.first_child else u32(@nodes.size)
       if node.first_child < end {
         @spans.push(Span { start: node.first_child, end, is_split: node.is_split })

@@ -1,15 +1,18 @@
 // One search for clusters, done in steps. It goes through the same stages as summarizer.stet, but
 // only proposes tasks, and has no say in whether a summary is sound.
+//
+// It's only of the objects that were ready when it began, and it carries on whatever changes, so
+// that edits to some can't hold up the rest. What a change cuts off is left for the next search.
 
 import ./allowance { Allowance }
-import ./clusters { Clusters }
+import ./clusters { Clusters, Growth }
 import ./graph { Graph }
 import ./object_set { ObjectSet }
 import ./options { Options }
 import ./pages { ObjectId }
 import ./plan { Part, Plan }
 import ./seeds { Seeds }
-import ./states { ClusterId, States }
+import ./states { ClusterId, Freed, States }
 import ./summarizer { should_adopt }
 
 pub type Task =
@@ -25,6 +28,8 @@ type Stage = forward | backward | adopting | finishing | done
 // A cluster that's taking in the rest of its part, or strays.
 data Growing {
   entry: ObjectId,
+  // How many of its part's objects it still lacks.
+  missing: Int = 0,
   settled: Size = 0,
   // It has all its members, and one more look at its exits will drop the repeats.
   is_full: Bool = false,
@@ -46,6 +51,8 @@ pub type Planner {
   next_adopter: Size = 0,
   // The clusters with lower ids than this have yet to be tidied.
   untidy: Size = 0,
+  // Some part's objects didn't all get into its cluster.
+  pub readonly has_missed: Bool = false,
 }
 
 pub fn Planner.new(stable: Size, options: Options, now: Int) -> Planner {
@@ -53,6 +60,20 @@ pub fn Planner.new(stable: Size, options: Options, now: Int) -> Planner {
 }
 
 pub fn Planner.is_done(self) -> Bool { @stage is :done }
+
+// Whether its entries may be poor for the scene as it is now, which last changed in that
+// collection.
+pub fn Planner.is_out_of_date(self, last_change: Int) -> Bool {
+  @started_at < last_change or @next_guess > 0
+}
+
+// A new object may be given a freed one's id.
+pub fn Planner.forget(edit self, freed: [Freed]) {
+  for each_page in freed {
+    @plan.forget(each_page)
+    @strays.remove_lanes(each_page.page, each_page.lanes)
+  }
+}
 
 // Whether the current task may put the object in its cluster.
 pub inline fn Planner.wants(self, object: ObjectId) -> Bool {
@@ -74,6 +95,11 @@ pub fn Planner.next_task(
     allowance.steps -= 1
     if @growing is some(growing) {
       id = notes.cluster_of(growing.entry)
+      if notes.flags[growing.entry] != states.entry or not clusters.stands(id) {
+        @end_part(growing.missing)
+        continue
+      }
+
       if growing.is_full {
         allowance.steps = max(allowance.steps, clusters.table[id].exits.size)
       } else if allowance.objects == 0 {
@@ -88,6 +114,11 @@ pub fn Planner.next_task(
     } else if left == 0 or @stage is :finishing {
       @stage = :done
     } else if @next_part is some(part) {
+      if notes.flags[part.top] != states.ready or not @wants(part.top) {
+        @end_part(part.size)
+        continue
+      }
+
       return if allowance.objects < @options.min_size { none } else { :start(part.top) }
     } else if not @plan.is_done() {
       part = @plan.next_part(graph, notes, @options, edit allowance.steps) else continue
@@ -133,8 +164,8 @@ inline fn Planner.walk(
   }
 }
 
-// The links have changed since the last collection, and its roots no longer lead to some objects.
-// Those are tried in the order of their ids.
+// Links or roots have changed, and the walk has missed some objects, which may be unreachable now.
+// They're tried in the order of their ids.
 fn Planner.guess(edit self, notes: States) {
   if @next_guess >= notes.flags.size {
     @unclaimed = 0
@@ -183,20 +214,36 @@ inline fn Planner.try_next_adopter(edit self, notes: States, clusters: Clusters,
   }
 }
 
-// The caller has done a :start, and the new cluster has this many members.
+// The caller has done a :start, and found this many members. Too few make no cluster.
 pub fn Planner.note_start(edit self, size: Size, clusters: Clusters) {
   part = @next_part.take() else panic("the task was to start it")
+  if size < @options.min_size {
+    @end_part(part.size)
+    return
+  }
+
   @untidy = clusters.table.size
-  if size < part.size { @growing = Growing { entry: part.top } }
+  if size < part.size {
+    @growing = Growing { entry: part.top, missing: part.size - size }
+  }
 }
 
 // The caller has done a :grow, and the cluster has this many exits now.
-pub fn Planner.note_growth(edit self, settled: Size, exits: Size, clusters: Clusters) {
-  growing = @growing.take() else panic("the task was to grow it")
+pub fn Planner.note_growth(edit self, growth: Growth, exits: Size, clusters: Clusters) {
+  before = @growing else panic("the task was to grow it")
+  (entry, missing) = (before.entry, before.missing - growth.added.size)
   @untidy = clusters.table.size
-  if settled < exits {
-    @growing = Growing { entry: growing.entry, settled }
-  } else if growing.settled > 0 {
-    @growing = Growing { entry: growing.entry, is_full: true }
+  if growth.settled < exits {
+    @growing = Growing { entry, missing, settled: growth.settled }
+  } else if before.settled > 0 {
+    @growing = Growing { entry, missing, is_full: true }
+  } else {
+    @end_part(missing)
   }
+}
+
+fn Planner.end_part(edit self, missing: Int) {
+  @next_part = none
+  @growing = none
+  if missing > 0 { @has_missed = true }
 }

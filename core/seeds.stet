@@ -3,6 +3,9 @@
 // The trace's order won't do, since it comes to a molecule by the shortest way, which is often a
 // selection that's gone in the next frame. This walk takes the ways that are likeliest to last
 // first, and follows each to its end before it starts the next. It has no say in what survives.
+//
+// Under a budget, the walk goes on across writes and collections. So an object in a queue may have
+// been freed by the time that its turn comes, and a member may have become loose.
 
 import ./clusters { Clusters }
 import ./graph { Graph }
@@ -10,7 +13,7 @@ import ./object_set { ObjectSet }
 import ./pages { ObjectId, no_object }
 import ./reader { Reader }
 import ./roots { Ranked }
-import ./states { ClusterId, States }
+import ./states { ClusterId, Freed, States }
 
 // First in, first out.
 type Queue { items: List<u32> = [], taken: Size = 0 }
@@ -23,6 +26,13 @@ inline fn Queue.pop(edit self) -> u32? {
   item
 }
 
+// The others become no_object, which the walk has always seen.
+fn Queue.keep_only(edit self, kept: ObjectSet) {
+  for edit item in @items[@taken..] {
+    if not kept.has(item) { item = no_object }
+  }
+}
+
 fn Queue.clear(edit self) {
   @items.clear()
   @taken = 0
@@ -31,7 +41,7 @@ fn Queue.clear(edit self) {
 // It's kept from one search to the next, for its memory.
 pub type Seeds {
   seen: ObjectSet = ObjectSet.new(),
-  // The work on the current way, in the order that a trace does it.
+  // The work on the current way, in the order that a trace does it. A cluster goes by its entry.
   reading: Reader = Reader {},
   objects: Queue = Queue {},
   exits: Queue = Queue {},
@@ -45,6 +55,8 @@ pub type Seeds {
   changed_holders: Queue = Queue {},
   other_changed: Queue = Queue {},
   recent_roots: Queue = Queue {},
+  // The roots that have come since the walk began. It only takes these once, so that it ends.
+  later_roots: Queue = Queue {},
   // The changed objects that aren't in either of their two queues yet.
   sorting: Reader = Reader {},
   changed: Queue = Queue {},
@@ -71,11 +83,32 @@ pub fn Seeds.start(edit self, take roots: Ranked, is_thorough: Bool) {
   @other_changed.clear()
   @lasting_roots = Queue { items: take roots.lasting }
   @recent_roots = Queue { items: take roots.recent }
+  @later_roots.clear()
+}
+
+// The list of roots has changed since the walk began.
+pub fn Seeds.note_roots(edit self, roots: [ObjectId]) {
+  var listed = ObjectSet.new()
+  for root in roots { _ = listed.add(root) }
+  @lasting_roots.keep_only(listed)
+  @recent_roots.keep_only(listed)
+  if @later_roots.taken > 0 {
+    @later_roots.keep_only(listed)
+  } else {
+    @later_roots = Queue { items: roots.filter(root => not @seen.has(root)) }
+  }
+}
+
+// A freed object no longer counts as seen, which is how it's told from a new one with its id.
+pub fn Seeds.forget(edit self, freed: [Freed]) {
+  for each_page in freed { @seen.remove_lanes(each_page.page, each_page.lanes) }
+  if not @seen.has(@reading.object) { @reading = Reader {} }
+  if not @seen.has(@sorting.object) { @sorting = Reader {} }
 }
 
 // Whether all the seeds so far are steadily held: by a lasting root, through unchanged objects.
 pub fn Seeds.are_steady(self) -> Bool {
-  @changed_holders.taken == 0 and @other_changed.taken == 0 and @recent_roots.taken == 0
+  @changed_holders.taken + @other_changed.taken + @recent_roots.taken + @later_roots.taken == 0
 }
 
 // There has to be a ready object left. The caller claims it, and may make clusters, before it calls
@@ -106,39 +139,43 @@ pub inline fn Seeds.advance(edit self, graph: Graph, notes: States, clusters: Cl
     @reach(@reading.next_links(graph), notes)
   } else if @objects.pop() is some(object) {
     @visit(object, graph, notes)
-  } else if @exits.pop() is some(id) {
+  } else if @exits.pop() is some(entry) {
+    if notes.flags[entry] != states.entry { return @visit(entry, graph, notes) }
+    id = notes.cluster_of(entry)
     if not clusters.statuses[id].has_exits { return 0 }
-    @borders.push(id)
+    @borders.push(entry)
     @reach(clusters.table[id].exits, notes)
-  } else if @borders.pop() is some(id) {
-    @follow_borders(id, notes, clusters)
+  } else if @borders.pop() is some(entry) {
+    if notes.flags[entry] != states.entry { return @visit(entry, graph, notes) }
+    @follow_borders(notes.cluster_of(entry), notes, clusters)
   } else if @from_side.pop() is some(member) {
-    entry = clusters.statuses[notes.cluster_of(member)].entry
-    is_way = (@is_thorough or notes.was_walked(member)) and not @seen.has(entry)
-    if is_way { @follow_links(member, graph, notes) } else { 0 }
+    if notes.flags[member] != states.member { return @visit(member, graph, notes) }
+    if @seen.has(clusters.statuses[notes.cluster_of(member)].entry) { return 0 }
+    if @is_thorough or notes.was_walked(member) { return @follow_links(member, graph, notes) }
+
+    // The way may come back here, if the cluster is dissolved before its entry is found.
+    _ = @seen.remove(member)
+    0
   } else if @lasting_roots.pop() is some(root) {
     @reach([root], notes)
   } else if @sorting.object != no_object {
     @sort_changed(graph, notes)
   } else if @changed.pop() is some(object) {
-    @sorting = Reader { object }
-    @sort_changed(graph, notes)
+    if @seen.has(object) { @sorting = Reader { object } }
+    0
   } else if (@changed_holders.pop() else @other_changed.pop()) is some(object) {
     @objects.push(object)
     0
   } else {
-    @reach([try @recent_roots.pop()], notes)
+    @reach([try (@recent_roots.pop() else @later_roots.pop())], notes)
   }
 }
 
 inline fn Seeds.visit(edit self, object: ObjectId, graph: Graph, notes: States) -> Int {
-  if states.is_loose(notes.flags[object]) { return @follow_links(object, graph, notes) }
-  if notes.flags[object] == states.entry {
-    @exits.push(notes.cluster_of(object))
-  } else {
-    @from_side.push(object)
-  }
-
+  if not @seen.has(object) { return 0 }
+  flags = notes.flags[object]
+  if states.is_loose(flags) { return @follow_links(object, graph, notes) }
+  if flags == states.entry { @exits.push(object) } else { @from_side.push(object) }
   0
 }
 

@@ -53,7 +53,7 @@ data PageNotes {
   // Only the members' lanes mean anything.
   clusters: Column = Column.of(0),
   timers: Column = Column.of(0),
-  // The survivors whose waits began with the last collection.
+  // The survivors whose waits began with the last collection, and the objects that are newer.
   changed: Lanes = 0,
   // The ready objects that had become so since the last search began, as of the last sweep.
   untried: Lanes = 0,
@@ -110,6 +110,7 @@ pub fn States.open_page(edit self, page: PageId, vacant: Lanes, options: Options
   }
 
   edit notes = @notes[page]
+  notes.changed |= vacant
   if vacant == all_lanes {
     @cluster_rows.reset(edit notes.clusters, 0)
     @timer_rows.reset(edit notes.timers, timer.start(options, 0))
@@ -147,7 +148,8 @@ pub fn States.strikes(self, object: ObjectId) -> Strikes {
   timer.strikes(@timer_rows.get(@notes[page_of(object)].timers, lane_of(object)))
 }
 
-// Whether the last collection found the object new, written to or just out of a dissolved cluster.
+// Whether the last collection found the object new, written to or just out of a dissolved cluster,
+// or came before it.
 pub inline fn States.has_changed(self, object: ObjectId) -> Bool {
   @notes[page_of(object)].changed & bit_of(object) != 0
 }

@@ -152,3 +152,79 @@ test "a collection with no budget finishes what an idle call began" {
   expect summarized + report.newly_summarized == 501 and not report.has_work_left
   expect heap.collect(roots).visits == 5001
 }
+
+test "a scene that's dropped while the work is half done makes way for the next" {
+  var heap = with_budget(5000)
+  (scene, atoms) = add_scene(edit heap)
+  for _ in 0..each(10, 3, 25) { heap.collect([scene]) }
+  dropped = heap.collect([atoms[1500]])
+  expect dropped.survivors == 2000 and dropped.freed == 198_001
+
+  (second, _) = add_scene(edit heap)
+  reports = List.filled_by(300, _ => heap.collect([second]))
+  expect reports[0].survivors == 200_001 and reports[0].freed == 2000
+  expect reports[1..].all(report => report.clusters_dissolved == 0)
+  expect_finished(reports[200..], survivors: 200_001)
+}
+
+test "an edit and a new selection in every frame don't hold up the work" {
+  var heap = with_budget(5000)
+  (scene, atoms) = add_scene(edit heap)
+  reports = List.filled_by(1000, frame => {
+    heap.set_link(atoms[1000], label, heap.allocate(0))
+    selected = List.filled_by(300, slot => atoms[(7919 * frame + 661 * slot) % 200_000])
+    heap.collect([holder(edit heap, selected), scene])
+  })
+
+  expect reports.all(report => report.newly_summarized <= 5000)
+  expect reports[500..].all(report => report.clusters_dissolved == 0)
+  expect_finished(reports[500..], survivors: 200_003)
+  expect reports[999].freed == 2
+}
+
+test "edits all over one chain don't hold up the others, or dissolve them" {
+  var heap = with_budget(each(500, 5000))
+  (scene, atoms) = add_scene(edit heap)
+  var is_summarized = false
+  for frame in 0..700 {
+    heap.set_link(atoms[7919 * frame % atoms_per_chain], label, heap.allocate(0))
+    heap.collect([scene])
+    was_summarized = is_summarized
+    is_summarized = heap.entry_of(atoms[atoms_per_chain]) is not none
+    expect is_summarized or not was_summarized
+  }
+
+  for at in atoms_per_chain..atoms.size {
+    expect heap.entry_of(atoms[at]) == atoms[at - at % atoms_per_chain]
+  }
+}
+
+test "what a write cuts off from a half-built cluster stays stable" {
+  var heap = with_budget(0)
+  atoms = add_atoms(edit heap, atoms_per_chain)
+  for _ in 0..2 { heap.collect([atoms[0]]) }
+  while heap.summarize(500).summarized == 0 {}
+
+  heap.set_link(atoms[1000], label, atoms[0])
+  _ = drain(edit heap)
+  expect heap.entry_of(atoms[999]) == atoms[0] and heap.entry_of(atoms[1000]) is none
+  expect heap.entry_of(atoms[1999]) == atoms[1001]
+}
+
+test "an entry that was planned before a write made it poor is replaced" {
+  var heap = with_budget(100)
+  atoms = add_atoms(edit heap, atoms_per_chain)
+  scene = holder(edit heap, [atoms[0]])
+  for _ in 0..3 { heap.collect([scene]) }
+  heap.set_link(scene, 0, atoms[1999])
+  expect_finished(List.filled_by(200, _ => heap.collect([scene]))[150..], survivors: 2001)
+}
+
+test "a scene is summarized behind a window that's new in every frame" {
+  var heap = with_budget(1000)
+  strays = holder(edit heap, List.filled_by(20_000, at => heap.allocate(at)))
+  atoms = add_atoms(edit heap, 20_000)
+  reports = List.filled_by(200, _ => heap.collect([strays, holder(edit heap, [atoms[19_999]])]))
+  expect reports.all(report => report.clusters_dissolved == 0)
+  expect_finished(reports[150..], survivors: 40_002)
+}
