@@ -1,22 +1,39 @@
 // Runs the collector beside an ordinary trace and a plain version, which share no code with it.
 
-import clustermark { Collector, Handle, Options, Report }
+import clustermark { Collector, Handle, Options, Progress, Report }
 import random
 import ./plain { PlainCollector }
 
 // An object's value is its number, which is never reused.
-data PlainObject { handle: Handle, links: List<Int?> }
+data PlainObject {
+  handle: Handle,
+  links: List<Int?>,
+  // The collections since it was allocated, or its links last changed.
+  quiet_for: Int = 0,
+}
 
 type Pair {
   heap: Collector<Int>,
   plain: PlainCollector,
+  first_wait: Int,
+  budget: Size?,
+  // A budget doesn't say which objects go first, so the plain version only speaks for a collector
+  // that has none and has made no idle call.
+  is_plain: Bool,
   objects: List<PlainObject> = [],
   alive: List<Int> = [],
   roots: List<Int> = [],
 }
 
 fn Pair.new(options: Options) -> Pair {
-  Pair { heap: Collector.new(options), plain: PlainCollector.new(options) }
+  budget = options.summary_budget
+  Pair {
+    heap: Collector.new(options),
+    plain: PlainCollector.new(options),
+    first_wait: options.first_wait,
+    budget,
+    is_plain: budget is none,
+  }
 }
 
 fn ordinary_trace(objects: [PlainObject], roots: [Int]) -> List<Bool> {
@@ -42,7 +59,7 @@ fn Pair.allocate(edit self, slots: Size) -> Int {
 fn Pair.set_link(edit self, source: Int, slot: Int, target: Int?) {
   @heap.set_link(@objects[source].handle, slot, target.map(number => @objects[number].handle))
   @plain.set_link(source, slot, target)
-  @objects[source].links[slot] = target
+  if replace(edit @objects[source].links[slot], target) != target { @objects[source].quiet_for = 0 }
 }
 
 // Collects in both, and compares every object that there has ever been.
@@ -50,9 +67,10 @@ fn Pair.collect(edit self) -> Report {
   is_reached = ordinary_trace(@objects, @roots)
   entries = @alive.map(number => (number, @heap.entry_of(@objects[number].handle)))
   report = @heap.collect(@roots.map(number => @objects[number].handle))
-  expect report == @plain.collect(@roots)
+  if @is_plain { expect report == @plain.collect(@roots) }
   count_before = @alive.size
   @alive.retain(number => is_reached[number])
+  for number in @alive { @objects[number].quiet_for += 1 }
   expect report.survivors == @alive.size and @heap.count() == @alive.size
   expect report.freed == count_before - @alive.size
 
@@ -69,16 +87,47 @@ fn Pair.collect(edit self) -> Report {
   expect report.clusters_accepted == accepted.size
   expect outside + accepted.size <= report.visits <= report.survivors
 
+  joined = entries.count(((number, entry)) => {
+    entry is none and is_reached[number] and @entry_of(number) is not none
+  })
+
+  expect joined <= report.newly_summarized <= (@budget else report.survivors)
+  @expect_objects(is_reached, report.has_work_left)
+  report
+}
+
+fn Pair.expect_objects(self, exists: [Bool], has_work_left: Bool) {
+  if has_work_left { expect @alive.any(number => @entry_of(number) is none) }
   for number, object in @objects {
-    expect @heap.get(object.handle) == if is_reached[number] { some(number) } else { none }
-    if not is_reached[number] { continue }
-    expect @heap.entry_of(object.handle) == @plain.entry_of(number).map(at => @objects[at].handle)
+    expect @heap.get(object.handle) == if exists[number] { some(number) } else { none }
+    if not exists[number] { continue }
+    if @is_plain {
+      expect @heap.entry_of(object.handle) == @plain.entry_of(number).map(at => @objects[at].handle)
+    }
+
     for slot, link in object.links {
       expect @heap.link(object.handle, slot) == link.map(target => @objects[target].handle)
     }
   }
+}
 
-  report
+// Makes an idle call, which may only put objects in clusters if they're old enough and unchanged.
+fn Pair.summarize(edit self, budget: Size) -> Progress {
+  before = @alive.map(number => @entry_of(number))
+  progress = @heap.summarize(budget)
+  @is_plain = false
+
+  var exists = List.filled(@objects.size, false), joined = 0
+  for at, number in @alive {
+    exists[number] = true
+    if @entry_of(number) == before[at] { continue }
+    expect before[at] is none and @objects[number].quiet_for >= @first_wait
+    joined += 1
+  }
+
+  expect joined == progress.summarized and joined <= budget
+  @expect_objects(exists, progress.has_work_left)
+  progress
 }
 
 // Each u8 picks among the objects, slots or roots that there are at the time.
@@ -444,4 +493,87 @@ fn Pair.add_group(edit self, edit rng: random.Rng) -> Int {
   }
 
   container
+}
+
+// Any budget may be drawn, but few are large enough to do all the work at once.
+fn random_options(edit rng: random.Rng) -> Options {
+  first_wait = 1 + rng.below(2)
+  Options {
+    first_wait,
+    longest_wait: first_wait + rng.below(3),
+    min_size: 2 + rng.below(4),
+    target_size: 2 + rng.below(4 << rng.below(7)),
+    summary_budget: if rng.below(6) == 0 { none } else { rng.below(2 << rng.below(7)) },
+  }
+}
+
+// Works in whichever way the options allow, until nothing has happened for longer than any wait.
+fn Pair.finish(edit self, options: Options) {
+  var quiet = 0
+  for _ in 0..5000 {
+    if (@budget else options.min_size) < options.min_size { @drain(options.min_size) }
+    report = @collect()
+    is_busy = report.has_work_left or report.clusters_dissolved + report.newly_summarized > 0
+    quiet = if is_busy { 0 } else { quiet + 1 }
+    if quiet > 2 * options.longest_wait { break }
+  }
+
+  expect quiet > 2 * options.longest_wait
+}
+
+fn Pair.drain(edit self, budget: Size) {
+  var calls = 0
+  while @summarize(budget).has_work_left {
+    calls += 1
+    expect calls < 5000
+  }
+}
+
+test "whatever is done while the work is half done, the right objects survive and then settle" (
+  seed: Int,
+) {
+  var rng = random.new(seed)
+  options = random_options(edit rng)
+  var pair = Pair.new(options)
+  scene = pair.allocate(4)
+  pair.set_link(scene, 0, pair.add_grid(width: 12, size: 1 + rng.below(150)))
+  pair.roots.push(scene)
+  for _ in 0..80 {
+    match rng.below(12) {
+      0..=2 => _ = pair.summarize(rng.below(2 << rng.below(7)))
+      3 => if pair.alive.has(scene) {
+        pair.set_link(scene, 1 + rng.below(3), pair.add_group(edit rng))
+      }
+      4 => if rng.below(4) == 0 { pair.drain(options.min_size + rng.below(20)) }
+      else => pair.take_step(random_step(edit rng))
+    }
+  }
+
+  pair.finish(options)
+  pair.expect_to_settle()
+}
+
+fn Pair.add_any_scene(edit self, edit rng: random.Rng) {
+  @tangle(1 + rng.below(40), edit rng)
+  @roots.push(@add_grid(width: 12, size: 1 + rng.below(300)))
+  for _ in 0..rng.below(4) { @roots.insert(rng.below(2), @add_group(edit rng)) }
+}
+
+test "a quiet scene ends up with as much in clusters as with no budget" {
+  seed = each(List.filled_by(150, at => at) + [2145386495])
+  var rng = random.new(seed), same_rng = random.new(seed)
+  options = random_options(edit rng)
+  _ = random_options(edit same_rng)
+  var pair = Pair.new(options), unlimited = Pair.new(Options { ..options, summary_budget: none })
+  pair.add_any_scene(edit rng)
+  unlimited.add_any_scene(edit same_rng)
+  pair.finish(options)
+  unlimited.finish(options)
+
+  // A cluster that grew in steps has its exits in another order, which can cost a side visit.
+  (report, best) = (pair.collect(), unlimited.collect())
+  expect report.visits <= best.visits + best.survivors / 20
+
+  // With a wait of 1, the objects count as changed if the search finds them at once, but not later.
+  if options.first_wait > 1 { expect report.clusters_accepted == best.clusters_accepted }
 }
