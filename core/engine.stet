@@ -300,6 +300,7 @@ fn Engine.summarize_within(edit self, budget: Size) -> Size {
     if not @backlog.is_searching() {
       if not @backlog.is_due() { break }
       @start_walk()
+      @seeds.reserve(@graph.count())
       @backlog.start(@options, @collections)
     }
 

@@ -23,6 +23,10 @@ pub type Task =
   // Bring the cluster's borders up to date.
   | tidy(ClusterId)
 
+// Choosing what to do next takes about as long as so many steps, and so does setting up a part.
+const steps_per_choice = 3
+const steps_per_part = 8
+
 type Stage = forward | backward | adopting | finishing | done
 
 // A cluster that's taking in the rest of its part, or strays.
@@ -56,7 +60,12 @@ pub type Planner {
 }
 
 pub fn Planner.new(stable: Size, options: Options, now: Int) -> Planner {
-  Planner { options, started_at: now, plan: Plan.new(stable), unclaimed: stable }
+  var planner = Planner { options, started_at: now, plan: Plan.new(stable), unclaimed: stable }
+
+  // No step should have to move a huge list to make room.
+  planner.steady_tops.reserve(stable)
+  planner.other_tops.reserve(stable)
+  planner
 }
 
 pub fn Planner.is_done(self) -> Bool { @stage is :done }
@@ -92,7 +101,7 @@ pub fn Planner.next_task(
   edit allowance: Allowance,
 ) -> Task? {
   while allowance.steps > 0 and not @is_done() {
-    allowance.steps -= 1
+    allowance.steps -= steps_per_choice
     if @growing is some(growing) {
       id = notes.cluster_of(growing.entry)
       if notes.flags[growing.entry] != states.entry or not clusters.stands(id) {
@@ -122,6 +131,7 @@ pub fn Planner.next_task(
       return if allowance.objects < @options.min_size { none } else { :start(part.top) }
     } else if not @plan.is_done() {
       part = @plan.next_part(graph, notes, @options, edit allowance.steps) else continue
+      allowance.steps -= steps_per_part
       @take_part(part, seeds)
     } else if @stage is :forward {
       @walk(edit seeds, graph, notes, clusters, edit allowance.steps)

@@ -86,6 +86,9 @@ pub fn Seeds.start(edit self, take roots: Ranked, is_thorough: Bool) {
   @later_roots.clear()
 }
 
+// No step of a walk under a budget should have to move a huge queue to make room.
+pub fn Seeds.reserve(edit self, count: Size) { @objects.items.reserve(count) }
+
 // The list of roots has changed since the walk began.
 pub fn Seeds.note_roots(edit self, roots: [ObjectId]) {
   var listed = ObjectSet.new()
