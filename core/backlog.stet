@@ -33,6 +33,9 @@ pub type Backlog {
   // The last search left some of its objects untried.
   must_retry: Bool = false,
   last_since: Int = 0,
+  // How many searches have begun, and the number of the last that was given up.
+  searches: Int = 0,
+  last_given_up: Int = -1,
   // The collection after the last one whose clusters may have been planned for an earlier scene.
   pub readonly last_doubt: Int = 0,
 }
@@ -55,6 +58,14 @@ pub inline fn Backlog.note_sweep(edit self, stable: Stable, freed: [Freed], shou
   @is_requested = should_search or (@is_requested and @counts.untried > 0)
   @counts = Counts { stable: stable.all, untried: stable.untried }
   if edit @search is some(search) { search.forget(freed) }
+}
+
+// The root that the search is following has been dropped, so its entries are better chosen afresh.
+// But that's never done twice in a row, or a root that keeps moving would hold up the work for
+// good.
+pub fn Backlog.note_lost_root(edit self) {
+  edit search = @search else return
+  if @last_given_up < @searches - 1 and search.give_up() { @last_given_up = @searches }
 }
 
 // A ready object is about to be written to.
@@ -85,6 +96,7 @@ pub fn Backlog.start(edit self, options: Options, now: Int) {
   @counts.untried = 0
   @is_requested = false
   @must_retry = false
+  @searches += 1
   @search = Planner.new(@counts.stable, options, now)
 }
 

@@ -191,7 +191,7 @@ pub fn Engine.collect(edit self, roots: List<ObjectId>) -> Report {
   @backlog.note_sweep(stable, @freed, should_search)
   if @backlog.is_searching() {
     @seeds.forget(@freed)
-    if has_new_roots { @seeds.note_roots(roots) }
+    if has_new_roots and @seeds.note_roots(roots) { @backlog.note_lost_root() }
   }
 
   newly_summarized = match @options.summary_budget {

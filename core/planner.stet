@@ -76,6 +76,14 @@ pub fn Planner.is_out_of_date(self, last_change: Int) -> Bool {
   @started_at < last_change or @next_guess > 0
 }
 
+// Ends the search early, unless it has chosen all its entries. Returns whether it did.
+pub fn Planner.give_up(edit self) -> Bool {
+  if @stage is not :forward { return false }
+  @stage = :finishing
+  @has_missed = true
+  true
+}
+
 // A new object may be given a freed one's id.
 pub fn Planner.forget(edit self, freed: [Freed]) {
   for each_page in freed {

@@ -41,6 +41,8 @@ fn Queue.clear(edit self) {
 // It's kept from one search to the next, for its memory.
 pub type Seeds {
   seen: ObjectSet = ObjectSet.new(),
+  // The root that the current way starts at, or no_object if it starts at a changed object.
+  root: ObjectId = no_object,
   // The work on the current way, in the order that a trace does it. A cluster goes by its entry.
   reading: Reader = Reader {},
   objects: Queue = Queue {},
@@ -71,6 +73,7 @@ pub fn Seeds.start(edit self, take roots: Ranked, is_thorough: Bool) {
   @is_thorough = is_thorough
   @seen.clear()
   _ = @seen.add(no_object)
+  @root = no_object
   @reading = Reader {}
   @objects.clear()
   @tried = 0
@@ -89,8 +92,9 @@ pub fn Seeds.start(edit self, take roots: Ranked, is_thorough: Bool) {
 // No step of a walk under a budget should have to move a huge queue to make room.
 pub fn Seeds.reserve(edit self, count: Size) { @objects.items.reserve(count) }
 
-// The list of roots has changed since the walk began.
-pub fn Seeds.note_roots(edit self, roots: [ObjectId]) {
+// The list of roots has changed since the walk began. Returns whether it has lost the current
+// way's.
+pub fn Seeds.note_roots(edit self, roots: [ObjectId]) -> Bool {
   var listed = ObjectSet.new()
   for root in roots { _ = listed.add(root) }
   @lasting_roots.keep_only(listed)
@@ -100,6 +104,8 @@ pub fn Seeds.note_roots(edit self, roots: [ObjectId]) {
   } else {
     @later_roots = Queue { items: roots.filter(root => not @seen.has(root)) }
   }
+
+  @root != no_object and not listed.has(@root)
 }
 
 // A freed object no longer counts as seen, which is how it's told from a new one with its id.
@@ -160,18 +166,24 @@ pub inline fn Seeds.advance(edit self, graph: Graph, notes: States, clusters: Cl
     _ = @seen.remove(member)
     0
   } else if @lasting_roots.pop() is some(root) {
-    @reach([root], notes)
+    @follow_root(root, notes)
   } else if @sorting.object != no_object {
     @sort_changed(graph, notes)
   } else if @changed.pop() is some(object) {
     if @seen.has(object) { @sorting = Reader { object } }
     0
   } else if (@changed_holders.pop() else @other_changed.pop()) is some(object) {
+    @root = no_object
     @objects.push(object)
     0
   } else {
-    @reach([try (@recent_roots.pop() else @later_roots.pop())], notes)
+    @follow_root(try (@recent_roots.pop() else @later_roots.pop()), notes)
   }
+}
+
+inline fn Seeds.follow_root(edit self, root: ObjectId, notes: States) -> Int {
+  @root = root
+  @reach([root], notes)
 }
 
 inline fn Seeds.visit(edit self, object: ObjectId, graph: Graph, notes: States) -> Int {

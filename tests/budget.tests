@@ -228,3 +228,29 @@ test "a scene is summarized behind a window that's new in every frame" {
   expect reports.all(report => report.clusters_dissolved == 0)
   expect_finished(reports[150..], survivors: 40_002)
 }
+
+test "idle calls go by the last collection's roots, though the work began under others" {
+  var heap = with_budget(0)
+  chains = List.filled_by(3, _ => add_atoms(edit heap, atoms_per_chain))
+  firsts = chains.map(atoms => atoms[0])
+  before = if each(false, true) { firsts } else { [holder(edit heap, firsts)] }
+  for _ in 0..2 { heap.collect(before) }
+  for _ in 0..each(1, 3) { heap.summarize(500) }
+
+  heap.collect([firsts[0], chains[1][700], chains[2][1999]])
+  _ = drain(edit heap)
+  expect chains.map(atoms => heap.entry_of(atoms[5]))
+    == [firsts[0], chains[1][700], chains[2][1999]]
+}
+
+test "a scene is summarized though its only root is replaced every few frames" {
+  var heap = with_budget(500), roots: List<Handle> = []
+  atoms = add_atoms(edit heap, 20_000)
+  pace = each(1, 2, 5)
+  reports = List.filled_by(300, frame => {
+    if frame % pace == 0 { roots = [holder(edit heap, [atoms[0]])] }
+    heap.collect(roots)
+  })
+
+  expect reports[200..].sum(report => report.visits_saved()) >= 100 * 15_000
+}
