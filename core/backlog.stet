@@ -4,6 +4,7 @@ import ./allowance { Allowance }
 import ./backoff
 import ./clusters { Clusters }
 import ./graph { Graph }
+import ./holds { Holds }
 import ./options { Options }
 import ./pages { ObjectId }
 import ./planner { Planner }
@@ -28,9 +29,10 @@ inline fn Counts.remove(edit self, objects: [ObjectId], notes: States) {
 pub type Backlog {
   counts: Counts = Counts {},
   search: Planner? = none,
+  holds: Holds = Holds.new(),
   // A search has been asked for, and hasn't begun yet.
   is_requested: Bool = false,
-  // The last search left some of its objects untried.
+  // A search has missed some of its objects, or a hold has ended.
   must_retry: Bool = false,
   last_since: Int = 0,
   // How many searches have begun, and the number of the last that was given up.
@@ -42,22 +44,32 @@ pub type Backlog {
 
 pub fn Backlog.new() -> Backlog { Backlog {} }
 
+// Held objects don't count, since they've been tried, and only collections can end the hold.
 pub inline fn Backlog.has_work(self) -> Bool {
-  @counts.untried > 0 or (@counts.stable > 0 and @is_unfinished())
+  @counts.untried > 0 or (@counts.stable > 0 and (@is_searching() or @must_retry))
 }
 
 pub inline fn Backlog.is_searching(self) -> Bool { @search is not none }
 
 // Whether work under a budget has begun, and hasn't come to its end.
-pub inline fn Backlog.is_unfinished(self) -> Bool { @is_searching() or @must_retry }
+pub inline fn Backlog.is_unfinished(self) -> Bool {
+  @is_searching() or @must_retry or not @holds.is_empty()
+}
 
 // Whether a search should begin, once none is under way.
 pub fn Backlog.is_due(self) -> Bool { @must_retry or (@is_requested and @counts.untried > 0) }
 
-pub inline fn Backlog.note_sweep(edit self, stable: Stable, freed: [Freed], should_search: Bool) {
+pub inline fn Backlog.note_sweep(
+  edit self,
+  stable: Stable,
+  freed: [Freed],
+  should_search: Bool,
+  now: Int,
+) {
   @is_requested = should_search or (@is_requested and @counts.untried > 0)
   @counts = Counts { stable: stable.all, untried: stable.untried }
   if edit @search is some(search) { search.forget(freed) }
+  if not @holds.is_empty() and @holds.move_on(freed, now) { @must_retry = true }
 }
 
 // The root that the search is following has been dropped, so its entries are better chosen afresh.
@@ -97,7 +109,7 @@ pub fn Backlog.start(edit self, options: Options, now: Int) {
   @is_requested = false
   @must_retry = false
   @searches += 1
-  @search = Planner.new(@counts.stable, options, now)
+  @search = Planner.new(@counts.stable, @holds, options, now)
 }
 
 // Goes on with the search, until it ends or the allowance does.
@@ -120,7 +132,16 @@ pub fn Backlog.work(
   var part = List<ObjectId>()
   loop {
     left = @counts.stable - @counts.untried
-    task = search.next_task(edit seeds, graph, notes, clusters, left, edit allowance) else break
+    task = search.next_task(
+      edit seeds,
+      edit @holds,
+      graph,
+      notes,
+      clusters,
+      left,
+      now,
+      edit allowance,
+    ) else break
     match task {
       :start(entry) => {
         most = min(allowance.objects, max(options.min_size, first_members))
@@ -162,7 +183,7 @@ pub fn Backlog.work(
 
   if search.is_out_of_date(last_change) { @last_doubt = now + 1 }
   if search.is_done() {
-    @must_retry = search.has_missed
+    if search.has_missed { @must_retry = true }
     @search = none
   }
 }

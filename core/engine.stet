@@ -188,7 +188,7 @@ pub fn Engine.collect(edit self, roots: List<ObjectId>) -> Report {
 
   clusters_dissolved = clusters_before - @clusters.in_use.size
   should_search = @pacer.should_search(stable.newly, stable.all, @collections)
-  @backlog.note_sweep(stable, @freed, should_search)
+  @backlog.note_sweep(stable, @freed, should_search, @collections)
   if @backlog.is_searching() {
     @seeds.forget(@freed)
     if has_new_roots and @seeds.note_roots(roots) { @backlog.note_lost_root() }

@@ -5,8 +5,10 @@
 // that edits to some can't hold up the rest. What a change cuts off is left for the next search.
 
 import ./allowance { Allowance }
+import ./backoff { Strikes }
 import ./clusters { Clusters, Growth }
 import ./graph { Graph }
+import ./holds { Holds }
 import ./object_set { ObjectSet }
 import ./options { Options }
 import ./pages { ObjectId }
@@ -14,6 +16,7 @@ import ./plan { Part, Plan }
 import ./seeds { Seeds }
 import ./states { ClusterId, Freed, States }
 import ./summarizer { should_adopt }
+import ./tree { smallest_branch }
 
 pub type Task =
   // Make a cluster with this entry, of a few wanted objects.
@@ -46,7 +49,10 @@ pub type Planner {
   plan: Plan,
   unclaimed: Int,
   next_guess: Size = 0,
+  has_guessed: Bool = false,
   next_part: Part? = none,
+  // How long the latest part has to be held if it loses its top, or none if it needn't be.
+  hold_for: Int? = none,
   growing: Growing? = none,
   // The objects whose groups were too small, and those groups' tops.
   strays: ObjectSet = ObjectSet.new(),
@@ -59,8 +65,9 @@ pub type Planner {
   pub readonly has_missed: Bool = false,
 }
 
-pub fn Planner.new(stable: Size, options: Options, now: Int) -> Planner {
+pub fn Planner.new(stable: Size, holds: Holds, options: Options, now: Int) -> Planner {
   var planner = Planner { options, started_at: now, plan: Plan.new(stable), unclaimed: stable }
+  holds.add_to(edit planner.plan.claimed)
 
   // No step should have to move a huge list to make room.
   planner.steady_tops.reserve(stable)
@@ -73,7 +80,7 @@ pub fn Planner.is_done(self) -> Bool { @stage is :done }
 // Whether its entries may be poor for the scene as it is now, which last changed in that
 // collection.
 pub fn Planner.is_out_of_date(self, last_change: Int) -> Bool {
-  @started_at < last_change or @next_guess > 0
+  @started_at < last_change or @has_guessed
 }
 
 // Ends the search early, unless it has chosen all its entries. Returns whether it did.
@@ -102,10 +109,12 @@ pub inline fn Planner.wants(self, object: ObjectId) -> Bool {
 pub fn Planner.next_task(
   edit self,
   edit seeds: Seeds,
+  edit holds: Holds,
   graph: Graph,
   notes: States,
   clusters: Clusters,
   left: Size,
+  now: Int,
   edit allowance: Allowance,
 ) -> Task? {
   while allowance.steps > 0 and not @is_done() {
@@ -113,7 +122,7 @@ pub fn Planner.next_task(
     if @growing is some(growing) {
       id = notes.cluster_of(growing.entry)
       if notes.flags[growing.entry] != states.entry or not clusters.stands(id) {
-        @end_part(growing.missing)
+        @lose_top(growing.missing, edit holds, now)
         continue
       }
 
@@ -132,7 +141,7 @@ pub fn Planner.next_task(
       @stage = :done
     } else if @next_part is some(part) {
       if notes.flags[part.top] != states.ready or not @wants(part.top) {
-        @end_part(part.size)
+        @lose_top(part.size, edit holds, now)
         continue
       }
 
@@ -140,7 +149,7 @@ pub fn Planner.next_task(
     } else if not @plan.is_done() {
       part = @plan.next_part(graph, notes, @options, edit allowance.steps) else continue
       allowance.steps -= steps_per_part
-      @take_part(part, seeds)
+      @take_part(part, seeds, notes)
     } else if @stage is :forward {
       @walk(edit seeds, graph, notes, clusters, edit allowance.steps)
     } else if @stage is :backward {
@@ -191,14 +200,16 @@ fn Planner.guess(edit self, notes: States) {
     @next_guess = (@next_guess + 1).round_up(pages.page_size)
   } else {
     if notes.is_in_search(u32(@next_guess)) { @plan.start(u32(@next_guess)) }
+    if not @plan.is_done() { @has_guessed = true }
     @next_guess += 1
   }
 }
 
-inline fn Planner.take_part(edit self, part: Part, seeds: Seeds) {
+inline fn Planner.take_part(edit self, part: Part, seeds: Seeds, notes: States) {
   @unclaimed -= part.size
   if part.size >= @options.min_size {
     @next_part = part
+    @hold_for = time_to_hold(part.size, notes.strikes(part.top), @options)
     return
   }
 
@@ -207,6 +218,16 @@ inline fn Planner.take_part(edit self, part: Part, seeds: Seeds) {
     edit tops = if seeds.are_steady() { @steady_tops } else { @other_tops }
     tops.push(part.top)
   }
+}
+
+// A part is only over the target size if it's a container with many small branches. Those are no
+// better off with it once it's restless, since they'd be cut off anyway.
+inline fn time_to_hold(size: Size, strikes: Strikes, options: Options) -> Int? {
+  if size <= options.target_size or smallest_branch(strikes, options) == options.min_size {
+    return none
+  }
+
+  backoff.wait_for(options, backoff.strikes_after_dissolving(options, strikes, age: 0))
 }
 
 inline fn Planner.try_next_stray(edit self, notes: States) {
@@ -255,6 +276,16 @@ pub fn Planner.note_growth(edit self, growth: Growth, exits: Size, clusters: Clu
     @growing = Growing { entry, missing, settled: growth.settled }
   } else if before.settled > 0 {
     @growing = Growing { entry, missing, is_full: true }
+  } else {
+    @end_part(missing)
+  }
+}
+
+// The part's top has been written to or freed, or its half-built cluster has been dissolved.
+fn Planner.lose_top(edit self, missing: Int, edit holds: Holds, now: Int) {
+  if missing > 0 and @hold_for is some(wait) {
+    holds.add(replace(edit @plan.members, ObjectSet.new()), until: now + wait)
+    @end_part(missing: 0)
   } else {
     @end_part(missing)
   }

@@ -254,3 +254,29 @@ test "a scene is summarized though its only root is replaced every few frames" {
 
   expect reports[200..].sum(report => report.visits_saved()) >= 100 * 15_000
 }
+
+test "a write to a long list that's half summarized doesn't leave its molecules in tiny clusters" {
+  var heap = with_budget(5000)
+  oxygens = add_waters(edit heap, 40_000)
+  list = holder(edit heap, oxygens + [oxygens[0]])
+  for _ in 0..each(3, 20, 40) { heap.collect([list]) }
+
+  (source, slot) = each((list, 40_000), (oxygens[0], 0), (oxygens[39_999], 0))
+  heap.set_link(source, slot, none)
+  if each(false, true) { _ = drain(edit heap) }
+  last = List.filled_by(200, _ => heap.collect([list]))[199]
+  expect_finished([last], survivors: if source == list { 200_001 } else { 199_999 })
+}
+
+test "a list that starts to change in every frame doesn't hold up its molecules for long" {
+  var heap = with_budget(5000)
+  oxygens = add_waters(edit heap, 4000)
+  list = holder(edit heap, oxygens + [oxygens[0]])
+  for _ in 0..each(2, 4) { heap.collect([list]) }
+  for frame in 1..20 {
+    heap.set_link(list, 4000, oxygens[frame])
+    heap.collect([list])
+  }
+
+  for oxygen in oxygens { expect heap.entry_of(oxygen) == oxygen }
+}

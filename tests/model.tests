@@ -502,7 +502,7 @@ fn random_options(edit rng: random.Rng) -> Options {
     first_wait,
     longest_wait: first_wait + rng.below(3),
     min_size: 2 + rng.below(4),
-    target_size: 2 + rng.below(4 << rng.below(7)),
+    target_size: 2 + rng.below(4 << rng.below(8)),
     summary_budget: if rng.below(6) == 0 { none } else { rng.below(2 << rng.below(7)) },
   }
 }
