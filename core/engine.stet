@@ -271,7 +271,7 @@ fn Engine.summarize(edit self, stable: Size) -> Size {
   proved require @can_summarize()
   claim @can_summarize()
 
-  @start_walk()
+  @start_walk(is_thorough: false)
   joined = summarizer.summarize(
     @graph,
     edit @notes,
@@ -299,7 +299,10 @@ fn Engine.summarize_within(edit self, budget: Size) -> Size {
   while left.steps > 0 {
     if not @backlog.is_searching() {
       if not @backlog.is_due() { break }
-      @start_walk()
+
+      // The budget spreads the cost of a thorough walk, and no trace may have seen the latest
+      // clusters.
+      @start_walk(is_thorough: true)
       @seeds.reserve(@graph.count())
       @backlog.start(@options, @collections)
     }
@@ -321,11 +324,11 @@ fn Engine.summarize_within(edit self, budget: Size) -> Size {
 }
 
 // Every search begins with this, and takes in all the objects that are ready by then.
-inline fn Engine.start_walk(edit self) {
+inline fn Engine.start_walk(edit self, is_thorough: Bool) {
   @notes.note_search()
   @pacer.note_search(@collections)
 
-  // The walk is thorough once some objects have been dissolved so often that their wait can't grow.
+  // Any walk is thorough once some objects have been dissolved so often that their wait can't grow.
   since = @backlog.take_since(replace(edit @lasting_since, Int.max_value()), @options, @collections)
-  @seeds.start(@last_roots.rank(since), is_thorough: @collections - since > @options.longest_wait)
+  @seeds.start(@last_roots.rank(since), is_thorough or @collections - since > @options.longest_wait)
 }
