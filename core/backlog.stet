@@ -26,14 +26,20 @@ inline fn Counts.remove(edit self, objects: [ObjectId], notes: States) {
   }
 }
 
+// What has to be searched again, after a search has missed some objects or a hold has ended.
+// Leftovers are first tried without the newly stable objects. Otherwise one that's only ever stable
+// for a moment could be the top of every plan, and be gone before any of them was carried out.
+type Retry = no_retry | leftovers | everything
+
 pub type Backlog {
   counts: Counts = Counts {},
   search: Planner? = none,
   holds: Holds = Holds.new(),
   // A search has been asked for, and hasn't begun yet.
   is_requested: Bool = false,
-  // A search has missed some of its objects, or a hold has ended.
-  must_retry: Bool = false,
+  retry: Retry = :no_retry,
+  // The latest search is of leftovers alone.
+  is_of_leftovers: Bool = false,
   last_since: Int = 0,
   // How many searches have begun, and the number of the last that was given up.
   searches: Int = 0,
@@ -46,18 +52,23 @@ pub fn Backlog.new() -> Backlog { Backlog {} }
 
 // Held objects don't count, since they've been tried, and only collections can end the hold.
 pub inline fn Backlog.has_work(self) -> Bool {
-  @counts.untried > 0 or (@counts.stable > 0 and (@is_searching() or @must_retry))
+  @counts.untried > 0 or (@counts.stable > 0 and (@is_searching() or @must_retry()))
 }
 
 pub inline fn Backlog.is_searching(self) -> Bool { @search is not none }
 
+inline fn Backlog.must_retry(self) -> Bool { @retry is not :no_retry }
+
+// Whether the next search leaves out the objects that have become stable since the last began.
+pub inline fn Backlog.wants_only_leftovers(self) -> Bool { @retry is :leftovers }
+
 // Whether work under a budget has begun, and hasn't come to its end.
 pub inline fn Backlog.is_unfinished(self) -> Bool {
-  @is_searching() or @must_retry or not @holds.is_empty()
+  @is_searching() or @must_retry() or not @holds.is_empty()
 }
 
 // Whether a search should begin, once none is under way.
-pub fn Backlog.is_due(self) -> Bool { @must_retry or (@is_requested and @counts.untried > 0) }
+pub fn Backlog.is_due(self) -> Bool { @must_retry() or (@is_requested and @counts.untried > 0) }
 
 pub inline fn Backlog.note_sweep(
   edit self,
@@ -69,7 +80,7 @@ pub inline fn Backlog.note_sweep(
   @is_requested = should_search or (@is_requested and @counts.untried > 0)
   @counts = Counts { stable: stable.all, untried: stable.untried }
   if edit @search is some(search) { search.forget(freed) }
-  if not @holds.is_empty() and @holds.move_on(freed, now) { @must_retry = true }
+  if not @holds.is_empty() and @holds.move_on(freed, now) { @retry = :everything }
 }
 
 // The root that the search is following has been dropped, so its entries are better chosen afresh.
@@ -99,17 +110,21 @@ pub fn Backlog.note_whole_search(edit self, joined: Size) {
 pub inline fn Backlog.take_since(edit self, since: Int, options: Options, now: Int) -> Int {
   // However many searches in a row miss something, every root comes to count as lasting.
   earliest = now - backoff.collections_to_last(options, 16)
-  @last_since = if @must_retry { min(since, max(@last_since, earliest)) } else { since }
+  @last_since = if @must_retry() { min(since, max(@last_since, earliest)) } else { since }
   @last_since
 }
 
-// Begins a search of all the ready objects.
+// Begins the next search.
 pub fn Backlog.start(edit self, options: Options, now: Int) {
-  @counts.untried = 0
-  @is_requested = false
-  @must_retry = false
+  @is_of_leftovers = @wants_only_leftovers()
+  if not @is_of_leftovers {
+    @counts.untried = 0
+    @is_requested = false
+  }
+
+  @retry = :no_retry
   @searches += 1
-  @search = Planner.new(@counts.stable, @holds, options, now)
+  @search = Planner.new(@counts.stable - @counts.untried, @holds, options, now)
 }
 
 // Goes on with the search, until it ends or the allowance does.
@@ -183,7 +198,10 @@ pub fn Backlog.work(
 
   if search.is_out_of_date(last_change) { @last_doubt = now + 1 }
   if search.is_done() {
-    if search.has_missed { @must_retry = true }
+    if search.has_missed and not @must_retry() {
+      @retry = if @is_of_leftovers { :everything } else { :leftovers }
+    }
+
     @search = none
   }
 }

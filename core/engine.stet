@@ -323,12 +323,16 @@ fn Engine.summarize_within(edit self, budget: Size) -> Size {
   budget - left.objects
 }
 
-// Every search begins with this, and takes in all the objects that are ready by then.
+// Every search begins with this.
 inline fn Engine.start_walk(edit self, is_thorough: Bool) {
-  @notes.note_search()
-  @pacer.note_search(@collections)
+  var since = Int.max_value()
+  if not @backlog.wants_only_leftovers() {
+    @notes.note_search()
+    @pacer.note_search(@collections)
+    swap(edit since, edit @lasting_since)
+  }
 
   // Any walk is thorough once some objects have been dissolved so often that their wait can't grow.
-  since = @backlog.take_since(replace(edit @lasting_since, Int.max_value()), @options, @collections)
+  since = @backlog.take_since(since, @options, @collections)
   @seeds.start(@last_roots.rank(since), is_thorough or @collections - since > @options.longest_wait)
 }

@@ -203,7 +203,7 @@ test "a steadily held scene settles under any selection, and saves about as much
 
 // The idle calls come after a frame's writes, so they go by roots that may have been replaced.
 test "it settles as well under a budget, in collections or in idle calls" {
-  seed = each(0, 1, 2, 3, 4, 5, 6, 7, 149)
+  seed = each(0, 1, 2, 3, 4, 5, 6, 7, 149, 705, 1724)
   budget = 30 << (seed % 4)
   (saved_alone, atoms) = settle_under(:no_way, seed)
   way = each(Way.all)
