@@ -9,7 +9,11 @@ import ./states { Freed }
 // Searches leave the objects alone until this collection.
 data Hold { objects: ObjectSet, until: Int }
 
-pub type Holds { list: List<Hold> = [] }
+// A container that's lost before its cluster is begun gets no longer wait, so that could go on for
+// good. Its molecules are only held this many times in a row.
+const most_false_starts = 2
+
+pub type Holds { list: List<Hold> = [], false_starts: Int = 0 }
 
 pub fn Holds.new() -> Holds { Holds {} }
 
@@ -17,6 +21,15 @@ pub inline fn Holds.is_empty(self) -> Bool { @list.is_empty() }
 
 pub fn Holds.add(edit self, take objects: ObjectSet, until: Int) {
   @list.push(Hold { objects, until })
+}
+
+// A container's cluster has been begun.
+pub fn Holds.note_start(edit self) { @false_starts = 0 }
+
+// A container was lost before its cluster was begun. Returns whether its molecules may be held.
+pub fn Holds.note_false_start(edit self) -> Bool {
+  @false_starts = (@false_starts + 1) % (most_false_starts + 1)
+  @false_starts > 0
 }
 
 pub fn Holds.add_to(self, edit set: ObjectSet) {

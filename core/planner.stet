@@ -141,11 +141,14 @@ pub fn Planner.next_task(
       @stage = :done
     } else if @next_part is some(part) {
       if notes.flags[part.top] != states.ready or not @wants(part.top) {
+        if @hold_for is not none and not holds.note_false_start() { @hold_for = none }
         @lose_top(part.size, edit holds, now)
         continue
       }
 
-      return if allowance.objects < @options.min_size { none } else { :start(part.top) }
+      if allowance.objects < @options.min_size { return none }
+      if @hold_for is not none { holds.note_start() }
+      return :start(part.top)
     } else if not @plan.is_done() {
       part = @plan.next_part(graph, notes, @options, edit allowance.steps) else continue
       allowance.steps -= steps_per_part

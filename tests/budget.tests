@@ -280,3 +280,16 @@ test "a list that starts to change in every frame doesn't hold up its molecules 
 
   for oxygen in oxygens { expect heap.entry_of(oxygen) == oxygen }
 }
+
+test "nor does one that's only ever stable for a moment" {
+  var heap = with_budget(4096)
+  oxygens = add_waters(edit heap, 20_000)
+  list = holder(edit heap, oxygens + [oxygens[0]])
+  pace = each(3..8)
+  for frame in 0..120 {
+    if frame % pace == 0 { heap.set_link(list, 20_000, heap.allocate(0)) }
+    heap.collect([list])
+  }
+
+  for oxygen in oxygens { expect heap.entry_of(oxygen) == oxygen }
+}
