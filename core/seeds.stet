@@ -160,11 +160,7 @@ pub inline fn Seeds.advance(edit self, graph: Graph, notes: States, clusters: Cl
   } else if @from_side.pop() is some(member) {
     if notes.flags[member] != states.member { return @visit(member, graph, notes) }
     if @seen.has(clusters.statuses[notes.cluster_of(member)].entry) { return 0 }
-    if @is_thorough or notes.was_walked(member) { return @follow_links(member, graph, notes) }
-
-    // The way may come back here, if the cluster is dissolved before its entry is found.
-    _ = @seen.remove(member)
-    0
+    if @is_thorough or notes.was_walked(member) { @follow_links(member, graph, notes) } else { 0 }
   } else if @lasting_roots.pop() is some(root) {
     @follow_root(root, notes)
   } else if @sorting.object != no_object {
