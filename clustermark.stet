@@ -49,6 +49,7 @@ pub type Collector<T: Owned> { engine: Engine, values: List<T?> }
   claim every object: ObjectId {
     has_value(@values, object) == @engine.graph.scene.has(object)
   }
+  claim every method except [get] { @engine.options == (old self).engine.options }
   // A handle that has expired stays so, whatever is called.
   claim every method except [get] {
     every handle: Handle {
@@ -58,6 +59,7 @@ pub type Collector<T: Owned> { engine: Engine, values: List<T?> }
 
 pub fn Collector.new(options: Options = Options {}) -> Collector<T> {
   claim every handle: Handle { not result.has(handle) }
+  claim result.engine.options == options
 
   Collector { engine: Engine.new(options), values: [] }
 }
@@ -217,6 +219,11 @@ pub fn Collector.collect(edit self, roots: [Handle]) -> ignorable Report fails R
     result.survivors == @size() and result.freed == (old self).size() - @size()
   }
 
+  claim if succeeds and (old self).engine.options.summary_budget is some(budget) {
+    result.newly_summarized <= budget
+      and @engine.has_added_at_most((old self).engine, result.newly_summarized)
+  }
+
   // So no root is lost, and no survivor is left with a link to nothing.
   claim if succeeds {
     every root in roots { @has(root) }
@@ -252,6 +259,14 @@ pub fn Collector.collect(edit self, roots: [Handle]) -> ignorable Report fails R
 // most `budget` objects in clusters, whatever the options say. It frees nothing and moves no wait
 // on.
 pub fn Collector.summarize(edit self, budget: Size) -> ignorable Progress {
+  claim result.summarized <= budget and @engine.has_added((old self).engine, result.summarized)
+
+  // No object, value or link changes.
+  claim identical(@engine.graph.scene, (old self).engine.graph.scene)
+  claim every handle: Handle {
+    @has(handle) == (old self).has(handle) and identical(@get(handle), (old self).get(handle))
+  }
+
   @engine.summarize_while_idle(budget)
 }
 

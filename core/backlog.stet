@@ -5,10 +5,11 @@ import ./backoff
 import ./clusters { Clusters }
 import ./graph { Graph }
 import ./holds { Holds }
+import ./object_set { ObjectSet }
 import ./options { Options }
 import ./pages { ObjectId }
 import ./planner { Planner }
-import ./scene { is_connected }
+import ./scene { Scene, is_connected }
 import ./seeds { Seeds }
 import ./states { Flags, Freed, Stable, States, flags_of, marked, ready }
 
@@ -127,7 +128,7 @@ pub fn Backlog.start(edit self, options: Options, now: Int) {
   @search = Planner.new(@counts.stable - @counts.untried, @holds, options, now)
 }
 
-// Goes on with the search, until it ends or the allowance does.
+// Goes on with the search, until it ends or the allowance does. Returns what it put in clusters.
 pub fn Backlog.work(
   edit self,
   graph: Graph,
@@ -138,14 +139,21 @@ pub fn Backlog.work(
   options: Options,
   now: Int,
   last_change: Int,
-) {
+) -> ProofOnly<List<ObjectId>> {
   proved require graph.is_valid() and clusters.can_grow(notes, graph.scene, now)
   proved require notes.has_no_marks()
   claim clusters.can_grow(notes, graph.scene, now) and notes.has_no_marks()
+  claim notes.has_only_joined(old notes, result) and clusters.keeps_statuses(old clusters)
+  claim allowance.objects + result.size == old allowance.objects
 
-  edit search = @search else return
+  var joined: ProofOnly<List<ObjectId>> = proof_only([])
+  edit search = @search else return joined
   var part = List<ObjectId>()
   loop {
+    invariant clusters.can_grow(notes, graph.scene, now) and notes.has_no_marks()
+    invariant notes.has_only_joined(old notes, joined) and clusters.keeps_statuses(old clusters)
+    invariant allowance.objects + joined.size == old allowance.objects
+
     left = @counts.stable - @counts.untried
     task = search.next_task(
       edit seeds,
@@ -160,11 +168,12 @@ pub fn Backlog.work(
     match task {
       :start(entry) => {
         most = min(allowance.objects, max(options.min_size, first_members))
-        gather(entry, most, search, graph, edit notes.flags, edit part)
+        gather(entry, most, search.wanted(), graph, edit notes.flags, edit part)
         allowance.steps -= part.sum(member => graph.slot_count(member))
         if part.size >= options.min_size {
           clusters.add(part, graph, edit notes, now)
           allowance.objects -= part.size
+          joined = proof_only(joined + part)
           @counts.remove(part, notes)
         } else {
           notes.clear(marked, part)
@@ -173,15 +182,8 @@ pub fn Backlog.work(
         search.note_start(part.size, clusters)
       }
       :grow(id, settled) => {
-        growth = clusters.grow(
-          id,
-          settled,
-          exit => search.wants(exit),
-          graph,
-          edit notes,
-          edit allowance,
-          now,
-        )
+        growth = clusters.grow(id, settled, search.wanted(), graph, edit notes, edit allowance, now)
+        joined = proof_only(joined + growth.added)
         @counts.remove(growth.added, notes)
         search.note_growth(growth, clusters.table[id].exits.size, clusters)
       }
@@ -204,29 +206,56 @@ pub fn Backlog.work(
 
     @search = none
   }
+
+  joined
 }
 
 // Claims the entry and the wanted objects that it leads to, up to `most` in all, by marking them.
 fn gather(
   entry: ObjectId,
   most: Size,
-  search: Planner,
+  wanted: ObjectSet,
   graph: Graph,
   edit flags: [Flags],
   edit part: List<ObjectId>,
 ) {
+  proved require graph.is_valid() and flags_of(flags, entry) == ready and most > 0
+  proved require every object: ObjectId {
+    if flags_of(flags, object) == ready { graph.scene.has(object) }
+  }
+
+  claim has_gathered(old flags, flags, part, graph.scene) and part.size <= most
+
   flags[entry] = ready | marked
   part.clear()
   part.push(entry)
   var next = 0
   while next < part.size {
-    for target in graph.links(part[next]) {
+    invariant has_gathered(old flags, flags, part, graph.scene) and part.size <= most and next >= 0
+
+    source = part[next]
+    for target in graph.links(source) {
+      invariant has_gathered(old flags, flags, part, graph.scene) and part.size <= most
+      invariant next < part.size and part[next] == source
+
       if part.size == most { return }
-      if flags[target] != ready or not search.wants(target) { continue }
+      if flags[target] != ready or not wanted.has(target) { continue }
       flags[target] = ready | marked
+      proof scene.one_more(graph.scene, part, target)
       part.push(target)
     }
 
     next += 1
+  }
+}
+
+// The first leads to the rest. They were ready and are now claimed, and no other has changed.
+spec fn has_gathered(before: [Flags], flags: [Flags], part: [ObjectId], scene: Scene) -> Bool {
+  is_connected(scene, part) and every object: ObjectId {
+    if part.has(object) {
+      flags_of(before, object) == ready and flags_of(flags, object) == ready | marked
+    } else {
+      flags_of(flags, object) == flags_of(before, object)
+    }
   }
 }

@@ -6,6 +6,7 @@ import ./allowance { Allowance }
 import ./exits
 import ./graph { Graph }
 import ./grouping { no_cluster }
+import ./object_set { ObjectSet }
 import ./options { Options }
 import ./pages { ObjectId }
 import ./scene { Scene, are_distinct, is_connected, is_linked_from }
@@ -84,11 +85,13 @@ pub fn Clusters.add(edit self, part: [ObjectId], graph: Graph, edit notes: State
   proved require is_connected(graph.scene, part)
   proved require every object in part { notes.flag(object) == states.ready | states.marked }
   claim @can_grow(notes, graph.scene, now)
+  claim @keeps_statuses(old self) and notes.keeps_timers(old notes)
   claim every object: ObjectId {
     if part.has(object) {
       not states.is_marked(notes.flag(object)) and notes.is_member(object)
     } else {
       notes.flag(object) == (old notes).flag(object)
+        and notes.cluster_number(object) == (old notes).cluster_number(object)
     }
   }
 
@@ -119,6 +122,7 @@ inline fn form_cluster(
   proved require is_connected(graph.scene, part)
   proved require every object in part { notes.flag(object) == states.ready | states.marked }
   claim notes.is_valid() and notes.fits(graph.scene) and result.is_sound(graph.scene)
+  claim notes.keeps_timers(old notes)
   claim result.order == part and result.summarized_at == now and result.borders.size == 0
   claim result.members.is_valid()
     and every object: ObjectId { result.members.has(object) == part.has(object) }
@@ -164,12 +168,13 @@ inline fn Clusters.take_id(edit self) -> ClusterId {
 pub data Growth { added: List<ObjectId>, settled: Size }
 
 // Adds the wanted ready objects that the cluster leads to, as far as the allowance goes. It has
-// finished once all its exits are settled. They aren't in borders afterward.
+// finished once all its exits are settled. They aren't in borders afterward. If `wanted` is none,
+// any ready object is.
 pub fn Clusters.grow(
   edit self,
   id: ClusterId,
   settled: Size,
-  is_wanted: fn(ObjectId) -> Bool,
+  wanted: read ObjectSet?,
   graph: Graph,
   edit notes: States,
   edit allowance: Allowance,
@@ -178,13 +183,15 @@ pub fn Clusters.grow(
   proved require graph.is_valid() and @can_grow(notes, graph.scene, now) and notes.has_no_marks()
   proved require @is_in_use(id) and not @status(id).is_dissolved
   claim @can_grow(notes, graph.scene, now) and notes.has_no_marks()
+  claim @keeps_statuses(old self) and notes.has_only_joined(old notes, result.added)
+  claim allowance.objects + result.added.size == old allowance.objects
 
   edit cluster = @table[id]
   var pending = if cluster.borders.is_empty() { cluster.exits.take() } else { cluster.all_exits() }
   (added, found) = exits.follow(
     edit pending,
     settled,
-    is_wanted,
+    wanted,
     id,
     cluster.order,
     graph,
@@ -236,6 +243,7 @@ fn Clusters.extend(
   proved require every object in added { notes.flag(object) == states.ready }
   proved require is_summary(scene, @table[id].order + added, found)
   claim @can_grow(notes, scene, now) and notes.has_no_marks()
+  claim @keeps_statuses(old self) and notes.has_only_joined(old notes, added)
 
   edit cluster = @table[id]
   notes.join(added, id, edit cluster.members)
@@ -267,7 +275,7 @@ pub fn Clusters.make_borders(
   now: ProofOnly<Int>,
 ) {
   proved require @can_grow(notes, scene, now) and @is_in_use(id)
-  claim @can_grow(notes, scene, now)
+  claim @can_grow(notes, scene, now) and @keeps_statuses(old self)
 
   if not @statuses[id].has_exits or @table[id].exits.size < smallest_border { return }
   if not @table[id].borders.is_empty() { return }
@@ -391,7 +399,7 @@ pub fn Clusters.replace_neighbors_of(
   now: ProofOnly<Int>,
 ) {
   proved require @can_grow(notes, scene, now) and @is_in_use(id)
-  claim @can_grow(notes, scene, now)
+  claim @can_grow(notes, scene, now) and @keeps_statuses(old self)
 
   for at in 0..@table[id].borders.size {
     if not @has_neighbor(@table[id].borders[at]) { @replace_neighbor(id, at, notes, scene, now) }
@@ -407,7 +415,7 @@ inline fn Clusters.replace_neighbor(
   now: ProofOnly<Int>,
 ) {
   proved require @can_grow(notes, scene, now) and @is_in_use(id)
-  claim @can_grow(notes, scene, now)
+  claim @can_grow(notes, scene, now) and @keeps_statuses(old self)
 
   inside = @table[id].borders[at].exits.first_where(exit => notes.flags[exit] == states.member)
   neighbor = notes.cluster_of(inside else return)

@@ -26,7 +26,7 @@ import ./trace { Trace }
 data Container { object: ObjectId = pages.no_object, version: Version = 0, block: Block = Block {} }
 
 pub type Engine {
-  options: Options,
+  pub readonly options: Options,
   pub readonly graph: Graph = Graph.new(),
   notes: States = States.new(),
   clusters: Clusters = Clusters.new(),
@@ -44,10 +44,13 @@ pub type Engine {
   last_change: Int = 0,
   // What the last collection freed.
   pub readonly freed: List<Freed> = [],
+  // What the last call with a budget put in clusters.
+  joined: ProofOnly<List<ObjectId>> = proof_only([]),
 }
 
 pub fn Engine.new(options: Options) -> Engine {
   claim result.is_valid() and every object: ObjectId { not result.graph.scene.has(object) }
+  claim result.options == options
 
   Engine { options }
 }
@@ -173,6 +176,10 @@ pub fn Engine.collect(edit self, roots: List<ObjectId>) -> Report {
     is_freed(@freed, object) == (before.has(object) and not @graph.scene.has(object))
   }
 
+  claim if @options.summary_budget is some(budget) {
+    result.newly_summarized <= budget and @has_added_at_most(old self, result.newly_summarized)
+  }
+
   objects_before = @graph.count()
   clusters_before = @clusters.in_use.size
 
@@ -214,8 +221,9 @@ pub fn Engine.collect(edit self, roots: List<ObjectId>) -> Report {
 // Works on summaries between collections, by the last one's roots.
 pub fn Engine.summarize_while_idle(edit self, budget: Size) -> Progress {
   proved require @is_valid()
-  claim @is_valid()
+  claim @is_valid() and result.summarized <= budget and @has_added(old self, result.summarized)
 
+  @joined = proof_only([])
   if @collections == 0 { return Progress { summarized: 0, has_work_left: false } }
   if budget > 0 { @backlog.request() }
   summarized = @summarize_within(budget)
@@ -226,6 +234,9 @@ pub fn Engine.summarize_while_idle(edit self, budget: Size) -> Progress {
 inline fn Engine.prepare(edit self) {
   proved require @is_valid()
   claim @is_collecting() and @notes.has_no_marks() and @clusters.are_at_rest()
+  claim every object: ObjectId {
+    if @notes.is_member(object) { (old self).entry_for(object) is not none }
+  }
 
   @collections += 1
   @container = Container {}
@@ -240,6 +251,10 @@ inline fn Engine.sweep(edit self, roots: ProofOnly<List<ObjectId>>) -> Stable {
   proved require @is_collecting()
   proved require trace.has_kept_reachable(@graph.scene, roots, @notes, @clusters)
   claim @can_summarize() and has_only_reachable(before, roots, @graph.scene)
+  claim every object: ObjectId {
+    if @notes.is_member(object) { (old @notes).is_member(object) }
+  }
+
   claim every object: ObjectId {
     is_freed(@freed, object) == (before.has(object) and not @graph.scene.has(object))
   }
@@ -292,11 +307,20 @@ fn Engine.summarize(edit self, stable: Size) -> Size {
 
 // Carries on with the search that's under way, and with any that's due after it.
 fn Engine.summarize_within(edit self, budget: Size) -> Size {
-  proved require @can_summarize()
-  claim @can_summarize()
+  proved require @graph.is_valid() and @clusters.can_grow(@notes, @graph.scene, @collections)
+  proved require @notes.has_no_marks()
+  claim @clusters.can_grow(@notes, @graph.scene, @collections) and @notes.has_no_marks()
+  claim result <= budget and @joined.size == result
+  claim @notes.has_only_joined(old @notes, @joined) and @clusters.keeps_statuses(old @clusters)
 
   var left = Allowance(budget)
+  @joined = proof_only([])
   while left.steps > 0 {
+    invariant @clusters.can_grow(@notes, @graph.scene, @collections) and @notes.has_no_marks()
+    invariant @joined.size + left.objects == budget
+    invariant @notes.has_only_joined(old @notes, @joined)
+      and @clusters.keeps_statuses(old @clusters)
+
     if not @backlog.is_searching() {
       if not @backlog.is_due() { break }
 
@@ -307,7 +331,7 @@ fn Engine.summarize_within(edit self, budget: Size) -> Size {
       @backlog.start(@options, @collections)
     }
 
-    @backlog.work(
+    more = @backlog.work(
       @graph,
       edit @notes,
       edit @clusters,
@@ -317,6 +341,7 @@ fn Engine.summarize_within(edit self, budget: Size) -> Size {
       @collections,
       @last_change,
     )
+    @joined = proof_only(@joined + more)
     if @backlog.is_searching() { break }
   }
 

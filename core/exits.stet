@@ -3,6 +3,7 @@
 import ./allowance { Allowance }
 import ./clusters { is_summary }
 import ./graph { Graph, batch_size }
+import ./object_set { ObjectSet }
 import ./pages { ObjectId }
 import ./scene { is_connected, is_linked_from, links_to }
 import ./states { ClusterId, Flags, Members, States, flags_of, is_listed, listed, ready }
@@ -133,7 +134,7 @@ fn list_targets(graph: Graph, edit flags: [Flags], part: [ObjectId]) -> List<Obj
 pub fn follow(
   edit pending: List<ObjectId>,
   floor: Size,
-  is_wanted: fn(ObjectId) -> Bool,
+  wanted: read ObjectSet?,
   id: ClusterId,
   members: ProofOnly<List<ObjectId>>,
   graph: Graph,
@@ -148,11 +149,13 @@ pub fn follow(
 
   claim every object: ObjectId { notes.flag(object) == (old notes).flag(object) }
   claim every object in result.0 { notes.flag(object) == ready }
+  claim allowance.objects + result.0.size == old allowance.objects
   claim is_summary(graph.scene, members + result.0, pending + result.1)
 
   var added = List<ObjectId>(), found = List<ObjectId>()
   spec var order: List<ObjectId> = members
   while pending.size > floor and allowance.steps > 0 {
+    invariant allowance.objects + added.size == old allowance.objects
     invariant order == members + added and is_connected(graph.scene, order)
     invariant every object: ObjectId {
       order.has(object) == (members.has(object) or added.has(object))
@@ -179,7 +182,7 @@ pub fn follow(
     }
 
     target = pending[pending.size - 1]
-    is_joining = notes.flags[target] == ready and is_wanted(target)
+    is_joining = notes.flags[target] == ready and not (wanted is some(set) and not set.has(target))
     if is_joining and allowance.objects == 0 { break }
     _ = pending.pop()
     allowance.steps -= 1

@@ -99,9 +99,9 @@ pub fn Planner.forget(edit self, freed: [Freed]) {
   }
 }
 
-// Whether the current task may put the object in its cluster.
-pub inline fn Planner.wants(self, object: ObjectId) -> Bool {
-  if @stage is :adopting { @strays.has(object) } else { @plan.members.has(object) }
+// The objects that the current task may put in its cluster.
+pub inline fn Planner.wanted(self) -> read ObjectSet {
+  if @stage is :adopting { @strays } else { @plan.members }
 }
 
 // Returns none once the search is done, or the allowance is too small to go on. `left` is how many
@@ -117,6 +117,17 @@ pub fn Planner.next_task(
   now: Int,
   edit allowance: Allowance,
 ) -> Task? {
+  claim allowance.objects == old allowance.objects
+  claim if result is some(:start(entry)) {
+    notes.flag(entry) == states.ready and allowance.objects >= 2
+  }
+
+  claim if result is some(:grow(id, _)) {
+    clusters.is_in_use(id) and not clusters.status(id).is_dissolved
+  }
+
+  claim if result is some(:tidy(id)) { clusters.is_in_use(id) }
+
   while allowance.steps > 0 and not @is_done() {
     allowance.steps -= steps_per_choice
     if @growing is some(growing) {
@@ -140,7 +151,7 @@ pub fn Planner.next_task(
     } else if left == 0 or @stage is :finishing {
       @stage = :done
     } else if @next_part is some(part) {
-      if notes.flags[part.top] != states.ready or not @wants(part.top) {
+      if notes.flags[part.top] != states.ready or not @plan.members.has(part.top) {
         if @hold_for is not none and not holds.note_false_start() { @hold_for = none }
         @lose_top(part.size, edit holds, now)
         continue

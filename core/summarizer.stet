@@ -201,7 +201,7 @@ fn adopt_strays(
   claim clusters.can_grow(notes, graph.scene, now) and notes.has_no_marks()
 
   var unlimited = Allowance(allowance.no_limit)
-  growth = clusters.grow(id, 0, _ => true, graph, edit notes, edit unlimited, now)
+  growth = clusters.grow(id, 0, none, graph, edit notes, edit unlimited, now)
   clusters.make_borders(id, notes, graph.scene, proof_only(now))
   growth.added.size
 }

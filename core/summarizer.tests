@@ -1,3 +1,4 @@
+import ./object_set { ObjectSet }
 import ./roots { Ranked }
 
 type Sample {
@@ -76,18 +77,15 @@ test "a cluster keeps its promises after each step of its growth" (
   var sample = summarized(links, List.filled_by(10, at => at + 2), Options { min_size: 2 })
   sample.notes.flags[first + 2..first + 12].fill(ready)
   (objects, steps) = each((1, 100), (100, 1), (3, 5))
-  var settled = 0
+  var wanted = ObjectSet.new(), settled = 0
+  for at in 0..12 {
+    if at != unwanted { _ = wanted.add(first + u32(at)) }
+  }
+
   while settled < sample.clusters.table[0].exits.size {
     var left = Allowance { objects, steps }
-    growth = sample.clusters.grow(
-      0,
-      settled,
-      at => at != first + unwanted,
-      sample.graph,
-      edit sample.notes,
-      edit left,
-      now: 0,
-    )
+    growth =
+      sample.clusters.grow(0, settled, wanted, sample.graph, edit sample.notes, edit left, now: 0)
     settled = growth.settled
     expect growth.added.size <= objects and not growth.added.has(first + u32(unwanted))
     expect_promises_kept(sample, links, is_growing: true)

@@ -194,6 +194,17 @@ pub spec fn Clusters.keeps_summaries(self, before: Clusters) -> Bool {
   }
 }
 
+// Each cluster that was in use still is, with the same entry, and no other has been dissolved.
+pub spec fn Clusters.keeps_statuses(self, before: Clusters) -> Bool {
+  every id: ClusterId {
+    if before.is_in_use(id) {
+      @is_in_use(id)
+        and @status(id).entry == before.status(id).entry
+        and @status(id).is_dissolved == before.status(id).is_dissolved
+    }
+  }
+}
+
 // A pass has dealt with the first `at` of the clusters that were in use, and left `kept` of them.
 spec fn Clusters.is_partway(
   self,

@@ -14,6 +14,26 @@ pub spec fn Engine.keeps_entries(self, before: Engine) -> Bool {
   every object: ObjectId { @entry_for(object) == before.entry_for(object) }
 }
 
+// So many objects have gone from being stable to being in clusters. Every other has the entry that
+// it had, and no wait has moved.
+pub spec fn Engine.has_added(self, before: Engine, count: Int) -> Bool {
+  @joined.size == count and @notes.keeps_timers(before.notes) and every object: ObjectId {
+    if @joined.has(object) {
+      before.notes.flag(object) == states.ready
+    } else {
+      @entry_for(object) == before.entry_for(object)
+        and @notes.flag(object) == before.notes.flag(object)
+    }
+  }
+}
+
+// No more than so many objects are in clusters now that weren't before.
+pub spec fn Engine.has_added_at_most(self, before: Engine, count: Int) -> Bool {
+  @joined.size == count and every object: ObjectId {
+    @entry_for(object) is none or before.entry_for(object) is not none or @joined.has(object)
+  }
+}
+
 // The link has been stored. If that changed it, the source's summary is gone, and no other.
 pub spec fn Engine.has_written(
   self,
@@ -43,6 +63,7 @@ spec fn Engine.is_consistent(self) -> Bool {
     and @clusters.are_at_rest()
     and @collections >= 0
     and @clusters.are_before(@collections + 1)
+    and (@collections == 0 or @clusters.are_up_to(@collections))
     and (every page: PageId {
       if @graph.was_opened(page) { @notes.will_sweep(page) }
     })

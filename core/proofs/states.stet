@@ -76,6 +76,18 @@ pub spec fn States.keeps_timers(self, before: States) -> Bool {
   every object: ObjectId { @timer_of(object) == before.timer_of(object) }
 }
 
+// The objects were ready and are now members, and nothing else about any object has changed.
+pub spec fn States.has_only_joined(self, before: States, objects: [ObjectId]) -> Bool {
+  @keeps_timers(before) and every object: ObjectId {
+    if objects.has(object) {
+      before.flag(object) == ready and @is_member(object)
+    } else {
+      @flag(object) == before.flag(object)
+        and @cluster_number(object) == before.cluster_number(object)
+    }
+  }
+}
+
 pub spec fn Members.has(self, object: ObjectId) -> Bool {
   @had(object, @whole_pages.size, @others.size)
 }
