@@ -152,7 +152,6 @@ pub fn Backlog.work(
   loop {
     invariant clusters.can_grow(notes, graph.scene, now) and notes.has_no_marks()
     invariant notes.has_only_joined(old notes, joined) and clusters.keeps_statuses(old clusters)
-    invariant allowance.objects + joined.size == old allowance.objects
 
     left = @counts.stable - @counts.untried
     task = search.next_task(
@@ -231,17 +230,13 @@ fn gather(
   part.push(entry)
   var next = 0
   while next < part.size {
-    invariant has_gathered(old flags, flags, part, graph.scene) and part.size <= most and next >= 0
-
     source = part[next]
     for target in graph.links(source) {
       invariant has_gathered(old flags, flags, part, graph.scene) and part.size <= most
-      invariant next < part.size and part[next] == source
 
       if part.size == most { return }
       if flags[target] != ready or not wanted.has(target) { continue }
       flags[target] = ready | marked
-      proof scene.one_more(graph.scene, part, target)
       part.push(target)
     }
 

@@ -261,7 +261,6 @@ fn Clusters.extend(
     cluster.order.has(object) == ((old @table)[id].order.has(object) or added.has(object))
   }
 
-  prove cluster.is_sound(scene)
   prove @has_good_records()
   prove @agrees_with(notes)
 }

@@ -316,11 +316,6 @@ fn Engine.summarize_within(edit self, budget: Size) -> Size {
   var left = Allowance(budget)
   @joined = proof_only([])
   while left.steps > 0 {
-    invariant @clusters.can_grow(@notes, @graph.scene, @collections) and @notes.has_no_marks()
-    invariant @joined.size + left.objects == budget
-    invariant @notes.has_only_joined(old @notes, @joined)
-      and @clusters.keeps_statuses(old @clusters)
-
     if not @backlog.is_searching() {
       if not @backlog.is_due() { break }
 

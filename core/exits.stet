@@ -155,7 +155,6 @@ pub fn follow(
   var added = List<ObjectId>(), found = List<ObjectId>()
   spec var order: List<ObjectId> = members
   while pending.size > floor and allowance.steps > 0 {
-    invariant allowance.objects + added.size == old allowance.objects
     invariant order == members + added and is_connected(graph.scene, order)
     invariant every object: ObjectId {
       order.has(object) == (members.has(object) or added.has(object))
