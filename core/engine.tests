@@ -25,3 +25,28 @@ test "a border can be skipped again once its neighbor has been replaced" {
   borders = engine.clusters.table[engine.notes.cluster_of(first[0])].borders
   expect borders is [border] and engine.clusters.has_neighbor(border) and border.others.is_empty()
 }
+
+// No report shows these either, but a trace has to look at every exit that isn't in a border.
+test "idle calls have made the borders by the time that no work is left" {
+  var engine = Engine.new(Options { summary_budget: 0 })
+  chains = List.filled_by(3, _ => engine.add_chain(200))
+  for at in 100..200 { engine.write(chains[1][at], 1, chains[0][at]) }
+  for _ in 0..2 { _ = engine.collect(chains.map(chain => chain[0])) }
+
+  budget = each(4, 30, 200)
+  while engine.summarize_while_idle(budget).has_work_left {}
+  cluster = engine.clusters.table[engine.notes.cluster_of(chains[1][0])]
+  expect cluster.exits.is_empty() and cluster.borders is [border] and border.exits.size == 100
+}
+
+test "a cluster that grew in steps lists each exit once, and none of its own members" {
+  var engine = Engine.new(Options { summary_budget: each(4, 30) })
+  (chain, busy) = (engine.add_chain(200), engine.add_chain(1)[0])
+  for object in chain { engine.write(object, 1, busy) }
+  for frame in 0..100 {
+    engine.write(busy, 0, chain[frame])
+    _ = engine.collect([chain[0]])
+  }
+
+  expect engine.clusters.table[0].members.size() == 200 and engine.clusters.table[0].exits == [busy]
+}

@@ -293,3 +293,23 @@ test "nor does one that's only ever stable for a moment" {
 
   for oxygen in oxygens { expect heap.entry_of(oxygen) == oxygen }
 }
+
+test "the smallest budget comes to an end too, in about as many calls as it has to" {
+  var heap = with_budget(0)
+  oxygens = add_waters(edit heap, 10_000)
+  roots = match each(0..3) {
+    0 => [holder(edit heap, oxygens)]
+    1 => oxygens
+    else => add_atoms(edit heap, 50_000, has_links_back: false).reversed()
+  }
+
+  for _ in 0..2 { heap.collect(roots) }
+  var summarized = 0
+  for _ in 0..60_000 {
+    progress = heap.summarize(4)
+    expect progress.summarized <= 4
+    summarized += progress.summarized
+  }
+
+  expect summarized == heap.count() and heap.summarize(4) == nothing_to_do
+}

@@ -553,6 +553,29 @@ test "whatever is done while the work is half done, the right objects survive an
   pair.expect_to_settle()
 }
 
+// Only a container of over 64 times `min_size` keeps molecules that could be clusters themselves.
+test "the same holds while long lists of small molecules are half summarized" {
+  var rng = random.new(each(0..30))
+  options = Options { ..random_options(edit rng), longest_wait: 8, min_size: 2, target_size: 256 }
+  var pair = Pair.new(options)
+  for _ in 0..40 {
+    if pair.alive.size < 200 {
+      list = pair.allocate(100)
+      for slot in 0..100 { pair.set_link(list, slot, pair.add_chain(3, is_ring: false)) }
+      pair.roots.push(list)
+    }
+
+    match rng.below(4) {
+      0 => _ = pair.summarize(rng.below(150))
+      1 => _ = pair.collect()
+      else => pair.take_step(random_step(edit rng))
+    }
+  }
+
+  pair.finish(options)
+  pair.expect_to_settle()
+}
+
 fn Pair.add_any_scene(edit self, edit rng: random.Rng) {
   @tangle(1 + rng.below(40), edit rng)
   @roots.push(@add_grid(width: 12, size: 1 + rng.below(300)))
@@ -576,4 +599,22 @@ test "a quiet scene ends up with as much in clusters as with no budget" {
 
   // With a wait of 1, the objects count as changed if the search finds them at once, but not later.
   if options.first_wait > 1 { expect report.clusters_accepted == best.clusters_accepted }
+}
+
+test "a ring saves most visits under a budget too, wherever its roots have been" (seed: Int) {
+  var rng = random.new(seed)
+  options = Options { longest_wait: 4, summary_budget: rng.below(30) }
+
+  // So small a budget may split the ring, and the halves of a tiny one would save too little.
+  size = 20 + rng.below(100)
+  var pair = Pair.new(options)
+  _ = pair.add_chain(size, is_ring: true)
+  for _ in 0..1 + rng.below(6) {
+    pair.roots = List.filled_by(1 + rng.below(2), _ => pair.any_object(edit rng))
+    for _ in 0..rng.below(5) { _ = pair.collect() }
+    _ = pair.summarize(rng.below(10))
+  }
+
+  pair.finish(options)
+  expect 2 * pair.collect().visits_saved() > size
 }
