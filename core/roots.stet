@@ -38,6 +38,7 @@ pub data Ranked { lasting: List<ObjectId>, recent: List<ObjectId> }
 pub fn Roots.rank(edit self, since: Int) -> Ranked {
   latest = max(since, @arrivals.first()?.collection else since)
   first_recent = @arrivals.partition_point(arrival => arrival.collection <= latest)
+  if first_recent == @arrivals.size { return Ranked { lasting: @list, recent: [] } }
   recent = @arrivals[first_recent..].map(arrival => arrival.root)
   for root in recent { _ = @scratch.add(root) }
   lasting = @list.filter(root => not @scratch.has(root))
