@@ -1,5 +1,11 @@
 # Notes
 
+## Open questions
+- Should a long list's small molecules wait for the list? If a write interrupts its half-built
+  cluster, trying the rest at once would leave them in tiny clusters for good, saving 80% of the
+  visits in place of 99%. So they're held back for a few collections, as below. They stay stable, but
+  no work counts as left meanwhile, or draining couldn't end.
+
 ## Rules that must always hold
 1. A collection keeps exactly the objects that an ordinary trace would: nothing that I can reach is
    freed, and nothing that I can't reach is kept. A root that I've dropped keeps nothing alive.
@@ -41,7 +47,7 @@
 - Losing its entry counts as being dissolved, and so does having a poor one: if a trace visits over
   an eighth of a cluster, and at least `min_size` members, before it finds the entry, or so many
   that no more than half of the cluster's visits are saved. That only counts if a link or the list
-  of roots has changed since the summary was made, so a quiet scene settles.
+  of roots has changed since the summary was planned, so a quiet scene settles.
 - `target_size` isn't a limit. Branches under a 64th of it stay with their container, however many
   there are. Once dissolving has driven their wait to `longest_wait`, any of `min_size` is cut off.
 - Stable objects too few for a cluster join one that links to them, if it links to at least one for
@@ -51,8 +57,17 @@
   and an idle call does it at once.
 - Objects that a budget leaves over stay stable, and their waits neither restart nor lengthen.
 - Edits to one molecule in every frame don't hold up the work on the others.
-- An idle call moves no wait on, and leaves out objects that were allocated or written to since the
-  last collection. It chooses entries by that collection's roots.
+- Under a budget, one search ends before the next begins, so objects that become stable during it
+  may have to wait. What a write cuts off from a planned cluster is searched again straight after.
+- A cluster may grow over several calls, each of which restarts its age. A write dissolves it like
+  any other, and only lengthens the waits of those that had joined.
+- If that cluster is a container over `target_size`, or the container is written to once it has been
+  planned, its small molecules are held back for as long as dissolving makes the container wait.
+  That stops once its wait is the longest, or if it's lost three times in a row before it's begun.
+- A search begins again if the root that it's following is dropped, but never twice in a row. The
+  second keeps the entries that it has planned, and any that prove poor are replaced as usual.
+- Stable objects that the roots no longer lead to may still be put in clusters by an idle call.
+- With no budget, a collection finishes any search that an idle call began.
 - A call with several faults is refused for the first: the source, the slot, and then the target.
 - `entry_of` shows a write's effect at once, and the next report counts the dissolved cluster.
 - The tables never shrink. A freed object's slots only go to another with as many, counting any

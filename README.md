@@ -29,12 +29,13 @@ demo/main.stet is a longer example. Build it with `stet build demo/main.stet -o 
 | `link(source, slot)`, `slot_count(handle)` | Read an object's links. |
 | `get(handle)` | Returns the value, which you can change in place without dissolving anything. |
 | `collect(roots)` | Frees all that the roots don't lead to, and returns a `Report`. Nothing else frees. |
+| `summarize(budget)` | Builds summaries between collections, and returns a `Progress`. See Spreading the work. |
 | `has(handle)`, `count()` | Say whether an object still exists, and how many do. |
 | `entry_of(handle)` | Returns the entry of the object's cluster, or none if it's in no cluster. |
 
 Only roots and links keep an object alive. A handle that you hold elsewhere, even inside a value, doesn't. Once its object is freed, `get` returns none for it, `has` is false, and the other calls fail with `:freed`. A collector has room for about 2^32 objects and 2^32 slots. An object with over 16 slots takes up the next power of two, so none can have more than 2^31.
 
-A `Report` has `survivors`, `freed`, `visits`, `visits_saved()`, `clusters_accepted`, `clusters_dissolved` and `newly_summarized`. Accepting a cluster counts as one visit, and `visits_saved()` is how many more an ordinary trace would have made.
+A `Report` has `survivors`, `freed`, `visits`, `visits_saved()`, `clusters_accepted`, `clusters_dissolved`, `newly_summarized` and `has_work_left`. Accepting a cluster counts as one visit, and `visits_saved()` is how many more an ordinary trace would have made.
 
 | Option | Default | Meaning |
 |-|-:|-|
@@ -42,6 +43,55 @@ A `Report` has `survivors`, `freed`, `visits`, `visits_saved()`, `clusters_accep
 | `longest_wait` | 64 | The wait doubles each time its cluster is dissolved, up to this. It can't be less than `first_wait`, or more than 65,535. |
 | `min_size` | 4 | The smallest cluster. |
 | `target_size` | 4096 | Larger groups are cut up, so that one write dissolves less. |
+| `summary_budget` | none | The most objects that one collection may put in clusters, from 0 up. |
+
+## Spreading the work
+With no budget, one collection soon after a load builds all the summaries, and that's a long pause. To spread the work over frames, give collections a budget. Later ones carry on by themselves.
+
+```stet
+var heap = Collector<Text>.new(Options { summary_budget: 50_000 })
+
+// In each frame:
+heap.collect(roots)
+```
+
+Or keep it out of collections, and do it while you're idle. You can also do both.
+
+```stet
+var heap = Collector<Text>.new(Options { summary_budget: 0 })
+
+// In each frame:
+var has_work_left = heap.collect(roots).has_work_left
+while has_work_left and has_time_to_spare() { has_work_left = heap.summarize(50_000).has_work_left }
+```
+
+`has_work_left` says whether some stable object has yet to be tried for a cluster. An idle call's `Progress` has that too, and `summarized`, the objects that it put in clusters. The call goes by its own budget, whatever the option says, and by the last collection's roots. It frees nothing, moves no wait on, and leaves out objects that were allocated or written to since that collection. You may allocate, write and change your roots while the work is half done.
+
+**A budget limits the searching too,** to about 16 objects or links for each object in it. A group of linked objects is searched in full before any of it is summarized, so **the first calls after a large load may summarize nothing.** Go by `has_work_left`, and not by the count. A collection's trace and freeing are never cut short, so frames cost about an ordinary collection until their objects are summarized.
+
+**To choose a budget,** start from the time that you can spare in a call. On the machine below, 50,000 takes up to 7 ms, or 15 in the crystal, and 5,000 takes 1 to 4 ms. A load then needs about 1.5 times its objects divided by the budget in calls, or three times where nothing can be grouped. Keep the budget well above the objects that your edits dissolve in a frame, or the work won't catch up. Under `min_size` it can't begin a cluster, and so may never end. A scene that's left alone gets about the same clusters as with no budget, since a cluster can grow over many calls.
+
+These are the scenes under Speed, with a budget of 50,000. Each call's time is the best of five runs, by `bench/main.stet 5`. The work takes about as many idle calls as it does frames.
+
+| Scene | Ordinary | Frames | Longest collection | Longest idle call |
+|-|-:|-:|-:|-:|
+| 2,000 proteins | 29 ms | 107 | 36 ms | 7 ms |
+| The same, with five edited each frame | 32 ms | 132 | 38 ms | 7 ms |
+| 800,000 waters in one list | 29 ms | 112 | 35 ms | 7 ms |
+| 800,000 waters, each a root | 31 ms | 83 | 39 ms | 7 ms |
+| One polymer | 39 ms | 102 | 45 ms | 5 ms |
+| A cubic crystal | 93 ms | 142 | 110 ms | 15 ms |
+| Unlinked items in a list that changes each frame | 17 ms | no end | 17 ms | 3 ms |
+
+The last always has work left, since a new item becomes stable in every frame. One search of it takes about 220 frames, and newly stable objects wait for the next.
+
+**A huge list sets a limit that no budget lowers.** These are each done in one go, and take up to about twice as long as tracing that list does:
+
+- The call that begins a search copies the list of roots, which takes 15 to 30 ms for four million. During a search, a collection with new roots reads them twice more.
+- The call that puts an object in a cluster reads all its slots. For a list of four million, that's 15 to 35 ms.
+- A cluster's exits are sorted, and looked over by a search, all at once.
+
+A search also takes about 16 bytes for each stable object until it ends. And if you write to a long list of small molecules after they become stable but before a search has come to it, they may get a cluster each, as in a scene that was built in stages.
 
 ## Reaching the middle of a cluster
 A link into the middle keeps only what that member leads to. The trace puts such members off until it has nothing else to do, and skips them if it has reached the entry by then. Otherwise it visits them one by one. If the entry is never reached, the cluster is dissolved, and the members that weren't visited are freed.
@@ -64,7 +114,7 @@ A cluster of just a few objects may not settle even then, since a visit or two f
 ## Speed
 A molecule viewer's whole session, in bench/session, takes about 1.1 s and 230 MB on one machine, on one core. It loads four million objects, edits and collects them for 2,000 frames, and closes them. Loading takes about 120 ms.
 
-These are that machine's times for a collection of four million objects, from bench/main.stet. "Ordinary" is this collector before it has summarized anything. The longest pause is the collection that first builds the summaries, and costs about four to thirteen ordinary ones. Any collection that looks for new clusters may walk the scene a second time, to choose their entries.
+These are that machine's times for a collection of four million objects, from bench/main.stet. "Ordinary" is this collector before it has summarized anything. With no budget, the longest pause is the collection that first builds the summaries, and costs about four to thirteen ordinary ones. Any collection that looks for new clusters may walk the scene a second time, to choose their entries.
 
 | Scene | Visits | Ordinary | Summarized | Longest pause |
 |-|-:|-:|-:|-:|
@@ -83,10 +133,12 @@ Objects are kept in pages of 64 that have the same number of slots, and are quic
 ## What's proved
 These hold for any options and after any sequence of calls. The claims are in clustermark.stet and proved.stet.
 
-- **The survivors are exactly those of an ordinary trace.** `collect` keeps an object if and only if a path of links leads to it from a root, wherever a cluster is entered and whatever was written. The survivors keep their values and links, and none is left with a link to a freed object.
+- **The survivors are exactly those of an ordinary trace.** `collect` keeps an object if and only if a path of links leads to it from a root, wherever a cluster is entered, whatever was written, and however much work is half done. The survivors keep their values and links, and none is left with a link to a freed object.
 - **A write dissolves its own cluster's summary, and no other.** `set_link` changes just that slot. If the link is a new one, `entry_of` is then none for all of the source's cluster. It's unchanged for every other object, and for all of them if the link was already there.
 - **A freed object's handle never finds anything again,** and the collector no longer holds its value.
 - **A new object** has the value that it was given and empty slots, and adding it changes no other.
+- **No collection or idle call goes over its budget.** It reports no more than that, and no more objects than it reports are in a cluster afterward that were in none before.
+- **An idle call changes no object, value or link,** and no wait. It only puts stable objects in clusters, and every other object keeps its entry.
 - **A refused call changes nothing.** `set_link` and `link` are refused exactly for a missing slot or a freed handle, and `collect`, `slot_count` and `entry_of` exactly for a freed handle. The failure is `:no_such_slot` if the object exists and lacks the slot, and otherwise `:freed`.
 - **`count`, and a report's `survivors` and `freed`,** are the true numbers.
 - **Each step of the waiting.** When a dissolved cluster is broken up, each member becomes loose and not stable, and keeps its mark. If it may survive, its wait doubles, up to `longest_wait`, or starts over if the summary had stood for that long. A sweep takes one off a waiting survivor's wait, and makes it stable at 0. Only stable objects are put in clusters.
@@ -94,11 +146,13 @@ These hold for any options and after any sequence of calls. The claims are in cl
 The proofs are about calls that return, so they don't rule out a panic or an endless loop. Indexes and sums that the compiler couldn't prove safe are checked at run time, and so is that a timer is in range. The proofs are checked for the types of value that this project uses, such as Int and Text. They don't stop a handle from another collector from finding an object. A program that imports the package proves part of them again, which adds about half a minute to its first `stet prove`.
 
 ## What's only tested
-A collector that never summarized anything would keep the first six promises, so what it saves rests on tests. tests/model.tests compares every object, link, entry and report with an ordinary trace and with tests/plain.tests, after each collection of generated histories.
+A collector that never summarized anything would keep all but the last of those promises, so what it saves rests on tests. tests/model.tests compares every object, link, entry and report with an ordinary trace and with tests/plain.tests, after each collection of generated histories. Once a budget or an idle call is involved, it leaves out tests/plain.tests, since the clusters may differ.
 
 - Which clusters are made and when, so that those steps add up to waits of 2, 4, 8 and so on.
 - A scene that goes quiet settles, with no more clusters made or dissolved. Most visits are then saved in scenes of chains and rings, and in those above but the last, which test/scale.sh checks. That isn't so of every scene: objects that are left out of every group of `min_size` take a visit each, and clusters never merge.
 - Which objects become entries, and so that a steadily held molecule settles under a moving selection. tests/settling.tests draws scenes and selections, and tests/selection.tests has large examples and tries the advice above.
+- That a budget only delays the work: it comes to an end, edits and selections don't hold it up, and the scene then saves about as much as with none. tests/budget.tests has large examples, and test/budget.sh checks the scenes above. The times are only measured.
+- `has_work_left`, and that a call puts no fewer objects in clusters than it reports.
 - Once a scene has settled, no cluster links to a loose object for every 64 of its members.
 - A report's `visits` and its three counts of what happened to clusters. test/session.sh checks the totals of whole sessions.
 - Which handle a `:freed` names, and that `allocate` succeeds while there's room.
