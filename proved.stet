@@ -7,6 +7,7 @@ pub type Call =
   | set_link(Handle, Int, Handle?)
   | change_value(Handle, Text)
   | collect(List<Handle>)
+  | summarize(Size)
 
 fn make(edit heap: Collector<Text>, call: Call) {
   claim every handle: Handle {
@@ -18,6 +19,7 @@ fn make(edit heap: Collector<Text>, call: Call) {
     :set_link(source, slot, target) => heap.set_link(source, slot, target) catch _ {}
     :change_value(handle, text) => if edit heap.get(handle) is some(value) { value = text }
     :collect(roots) => _ = heap.collect(roots) catch _ { return }
+    :summarize(budget) => _ = heap.summarize(budget)
   }
 }
 
