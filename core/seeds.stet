@@ -129,7 +129,7 @@ pub fn Seeds.next(edit self, graph: Graph, notes: States, clusters: Clusters) ->
     // Trying comes before visiting, since the walk ends with its last seed.
     if @next_found() is some(object) {
       if notes.flags[object] == states.ready { return object }
-    } else if @advance(graph, notes, clusters) is none {
+    } else if @advance(graph, notes, clusters, has_budget: false) is none {
       panic("the roots lead to every survivor")
     }
   }
@@ -143,29 +143,42 @@ pub inline fn Seeds.next_found(edit self) -> ObjectId? {
 }
 
 // Walks a little further, and returns how many links it looked at, or none if the walk has ended.
-pub inline fn Seeds.advance(edit self, graph: Graph, notes: States, clusters: Clusters) -> Int? {
-  if @reading.object != no_object {
-    @reach(@reading.next_links(graph), notes)
+// Without a budget, it saves time by taking each object's links at once.
+pub inline fn Seeds.advance(
+  edit self,
+  graph: Graph,
+  notes: States,
+  clusters: Clusters,
+  has_budget: Bool,
+) -> Int? {
+  if has_budget and @reading.object != no_object {
+    @reach(@reading.next_links(graph), graph, notes, has_budget)
   } else if @objects.pop() is some(object) {
-    @visit(object, graph, notes)
+    if has_budget and not @seen.has(object) { return 0 }
+    flags = notes.flags[object]
+    if states.is_loose(flags) { return @follow_links(object, graph, notes, has_budget) }
+    if flags == states.entry { @exits.push(object) } else { @from_side.push(object) }
+    0
   } else if @exits.pop() is some(entry) {
-    if notes.flags[entry] != states.entry { return @visit(entry, graph, notes) }
+    if notes.flags[entry] != states.entry { return @visit_again(entry) }
     id = notes.cluster_of(entry)
     if not clusters.statuses[id].has_exits { return 0 }
     @borders.push(entry)
-    @reach(clusters.table[id].exits, notes)
+    @reach(clusters.table[id].exits, graph, notes, has_budget)
   } else if @borders.pop() is some(entry) {
-    if notes.flags[entry] != states.entry { return @visit(entry, graph, notes) }
-    @follow_borders(notes.cluster_of(entry), notes, clusters)
+    if notes.flags[entry] != states.entry { return @visit_again(entry) }
+    @follow_borders(notes.cluster_of(entry), graph, notes, clusters, has_budget)
   } else if @from_side.pop() is some(member) {
-    if notes.flags[member] != states.member { return @visit(member, graph, notes) }
-    if @seen.has(clusters.statuses[notes.cluster_of(member)].entry) { return 0 }
-    if @is_thorough or notes.was_walked(member) { @follow_links(member, graph, notes) } else { 0 }
+    if notes.flags[member] != states.member { return @visit_again(member) }
+    entry = clusters.statuses[notes.cluster_of(member)].entry
+    is_way = (@is_thorough or notes.was_walked(member)) and not @seen.has(entry)
+    if is_way { @follow_links(member, graph, notes, has_budget) } else { 0 }
   } else if @lasting_roots.pop() is some(root) {
-    @follow_root(root, notes)
-  } else if @sorting.object != no_object {
+    @root = root
+    @reach([root], graph, notes, has_budget)
+  } else if has_budget and @sorting.object != no_object {
     @sort_changed(graph, notes)
-  } else if @changed.pop() is some(object) {
+  } else if has_budget and @changed.pop() is some(object) {
     if @seen.has(object) { @sorting = Reader { object } }
     0
   } else if (@changed_holders.pop() else @other_changed.pop()) is some(object) {
@@ -173,47 +186,72 @@ pub inline fn Seeds.advance(edit self, graph: Graph, notes: States, clusters: Cl
     @objects.push(object)
     0
   } else {
-    @follow_root(try (@recent_roots.pop() else @later_roots.pop()), notes)
+    @root = try (@recent_roots.pop() else @later_roots.pop())
+    @reach([@root], graph, notes, has_budget)
   }
 }
 
-inline fn Seeds.follow_root(edit self, root: ObjectId, notes: States) -> Int {
-  @root = root
-  @reach([root], notes)
-}
-
-inline fn Seeds.visit(edit self, object: ObjectId, graph: Graph, notes: States) -> Int {
-  if not @seen.has(object) { return 0 }
-  flags = notes.flags[object]
-  if states.is_loose(flags) { return @follow_links(object, graph, notes) }
-  if flags == states.entry { @exits.push(object) } else { @from_side.push(object) }
+// Its cluster has been broken up since it was queued.
+fn Seeds.visit_again(edit self, object: ObjectId) -> Int {
+  @objects.push(object)
   0
 }
 
-inline fn Seeds.follow_links(edit self, object: ObjectId, graph: Graph, notes: States) -> Int {
+inline fn Seeds.follow_links(
+  edit self,
+  object: ObjectId,
+  graph: Graph,
+  notes: States,
+  has_budget: Bool,
+) -> Int {
   targets = graph.links(object)
-  if targets.size <= reader.most_at_once { return @reach(targets, notes) }
+  if not has_budget or targets.size <= reader.most_at_once {
+    return @reach(targets, graph, notes, has_budget)
+  }
+
   @reading = Reader { object }
   0
 }
 
 // A neighbor's middle is of no interest once its entry is sure to be reached.
-fn Seeds.follow_borders(edit self, id: ClusterId, notes: States, clusters: Clusters) -> Int {
+fn Seeds.follow_borders(
+  edit self,
+  id: ClusterId,
+  graph: Graph,
+  notes: States,
+  clusters: Clusters,
+  has_budget: Bool,
+) -> Int {
   var count = 0
   for border in clusters.table[id].borders {
     is_covered = clusters.has_neighbor(border)
       and (border.has_entry or @seen.has(clusters.statuses[border.neighbor].entry))
-    count += 1 + @reach(if is_covered { border.others[..] } else { border.exits[..] }, notes)
+    targets = if is_covered { border.others[..] } else { border.exits[..] }
+    count += 1 + @reach(targets, graph, notes, has_budget)
   }
 
   count
 }
 
 // An object that has just changed starts a way of its own.
-inline fn Seeds.reach(edit self, targets: [ObjectId], notes: States) -> Int {
+inline fn Seeds.reach(
+  edit self,
+  targets: [ObjectId],
+  graph: Graph,
+  notes: States,
+  has_budget: Bool,
+) -> Int {
   for target in targets {
     if not @seen.add(target) { continue }
-    if notes.has_changed(target) { @changed.push(target) } else { @objects.push(target) }
+    if not notes.has_changed(target) {
+      @objects.push(target)
+    } else if has_budget {
+      @changed.push(target)
+    } else if graph.links(target).any(held => looks_new(held, notes)) {
+      @changed_holders.push(target)
+    } else {
+      @other_changed.push(target)
+    }
   }
 
   targets.size

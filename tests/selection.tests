@@ -1,6 +1,6 @@
 // Scenes whose molecules stay as they are while a selection moves across them.
 
-import clustermark { Collector, Handle, Report }
+import clustermark { Collector, Handle, Options, Report }
 import ./shapes { add_atoms, add_scene, atoms_per_chain, holder, label }
 
 fn expect_settled(reports: [Report]) {
@@ -230,7 +230,7 @@ test "a chain settles though the selection always holds the entry that its root 
 }
 
 test "a window is followed before a rewritten selection, however late the slot of its new object" {
-  var heap = Collector<Int>.new()
+  var heap = Collector<Int>.new(Options { summary_budget: each(none, some(5000)) })
   atoms = add_atoms(edit heap, atoms_per_chain)
   slots = each(256, 257, 1000)
   (window, selection) = (heap.allocate(0, slots), heap.allocate(0, slots: 1))
