@@ -1,10 +1,7 @@
 # Notes
 
 ## Open questions
-- Should a long list's small molecules wait for the list? If a write interrupts its half-built
-  cluster, trying the rest at once would leave them in tiny clusters for good, saving 80% of the
-  visits in place of 99%. So they're held back for a few collections, as below. They stay stable, but
-  no work counts as left meanwhile, or draining couldn't end.
+None.
 
 ## Rules that must always hold
 1. A collection keeps exactly the objects that an ordinary trace would: nothing that I can reach is
@@ -13,7 +10,8 @@
 3. Once I change a link, no collection goes by the old summary. Other clusters keep theirs.
 4. A cluster that keeps being dissolved waits longer each time before it's summarized again.
 5. In a quiet scene most visits are saved, and the report's numbers are true.
-6. A freed object's handle never finds another object, and a refused call changes nothing.
+6. A freed object's handle never finds another object, even once the collector has been emptied, and
+   a refused call changes nothing.
 7. Moving my selection doesn't keep a steadily held molecule from staying summarized. It's steadily
    held if its links have stopped changing, and a root that stays in the list leads to it through
    objects whose links have stopped changing too. README.md says which selections that covers.
@@ -23,6 +21,9 @@
 9. An idle call changes no object, value or link. Whatever I do while the work is half done, the
    next collection keeps exactly what an ordinary trace would.
 10. A budget only delays the work: a quiet scene still settles.
+11. Emptying leaves no object, and the collector holds none of their values.
+12. After emptying, a scene gets the same reports and clusters as it would in a new collector with
+    those options.
 
 ## Other rules that a user would notice
 - Only a write that changes a link dissolves a summary. A new value doesn't, and nor does storing
@@ -64,14 +65,16 @@
 - If that cluster is a container over `target_size`, or the container is written to once it has been
   planned, its small molecules are held back for as long as dissolving makes the container wait.
   That stops once its wait is the longest, or if it's lost three times in a row before it's begun.
+  They stay stable, but no work counts as left meanwhile.
 - A search begins again if the root that it's following is dropped, but never twice in a row. The
   second keeps the entries that it has planned, and any that prove poor are replaced as usual.
 - Stable objects that the roots no longer lead to may still be put in clusters by an idle call.
 - With no budget, a collection finishes any search that an idle call began.
 - A call with several faults is refused for the first: the source, the slot, and then the target.
 - `entry_of` shows a write's effect at once, and the next report counts the dissolved cluster.
-- The tables never shrink. A freed object's slots only go to another with as many, counting any
-  number over 16 as the next power of two. So does its id, until its whole page of 64 is free.
-  Objects with over 16 slots share pages, and keep them.
+- Only emptying shrinks the tables. Until then, a freed object's slots only go to another with as
+  many, counting any number over 16 as the next power of two. So does its id, until its whole page
+  of 64 is free. Objects with over 16 slots share pages, and keep them.
+- Emptying isn't a collection, so no report counts its objects as freed or its clusters as dissolved.
 - The number in "object N has been freed" is an id, and says nothing about the order of allocation.
-- A collection drops the freed objects' values in no particular order.
+- Freed objects' values are dropped in no particular order.
