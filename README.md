@@ -69,7 +69,7 @@ while has_work_left and has_time_to_spare() { has_work_left = heap.summarize(50_
 
 **A budget limits the searching too,** to about 16 objects or links for each object in it. A group of linked objects is searched in full before any of it is summarized, so **the first calls after a large load may summarize nothing.** Go by `has_work_left`, and not by the count. A collection's trace and freeing are never cut short, so frames cost about an ordinary collection until their objects are summarized.
 
-**To choose a budget,** start from the time that you can spare in a call. On the machine below, 50,000 takes up to 7 ms, or 15 in the crystal, and 5,000 takes 1 to 4 ms. A load then needs about 1.5 times its objects divided by the budget in calls, or three times where nothing can be grouped. Keep the budget well above the objects that your edits dissolve in a frame, or the work won't catch up. Under `min_size` it can't begin a cluster, and so may never end. A scene that's left alone gets about the same clusters as with no budget, since a cluster can grow over many calls.
+**To choose a budget,** start from the time that you can spare in a call. On the machine below, 50,000 takes up to 7 ms, or 15 in the crystal, and 5,000 takes 1 to 4 ms. A load then needs about 1.5 times its objects divided by the budget in calls, or three times where nothing can be grouped. Keep the budget well above the objects that your edits dissolve in a frame, or the work won't catch up. Under `min_size` it can't begin a cluster, and so may never end. A budget near `min_size` can split a small ring, and cost it half of its savings, or a little more. Otherwise a scene that's left alone gets about the same clusters as with no budget, since a cluster can grow over many calls.
 
 These are the scenes under Speed, with a budget of 50,000. Each call's time is the best of five runs, by `bench/main.stet 5`. The work takes about as many idle calls as it does frames.
 
