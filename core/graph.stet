@@ -73,6 +73,9 @@ pub type Graph {
   layouts: List<Layout> = [Layout {}],
   pages: List<Page> = [Page {}],
   generations: Rows = Rows.new(),
+  // The generation that each page starts at when it's added, if that's not 0. This is all that
+  // outlasts a clear, so that no old handle finds a new object.
+  first_generations: List<u32> = [],
   pool: LinkPool = LinkPool.new(),
   large_blocks: List<Block> = [],
   runs: [Run; large + 1] = [Run {}; large + 1],
@@ -94,6 +97,20 @@ pub fn Graph.new() -> Graph {
   claim every object: ObjectId { not result.scene.has(object) }
 
   Graph {}
+}
+
+// Frees every object, and the tables too. Ids are then given out as in a new graph, but with later
+// versions. Each page goes on from its own generation, so that a busy one doesn't use up the
+// rest's.
+pub fn Graph.clear(edit self) {
+  var first_generations = replace(edit @first_generations, [])
+  first_generations.grow_to(@pages.size, 0)
+  for id, page in @pages {
+    first_generations[id] = @generations.largest(page.generations) + u32(page.live != 0)
+  }
+
+  self = Graph { first_generations, versions: @versions }
+  @skip_retired_pages()
 }
 
 pub fn Graph.count(self) -> Size {
@@ -215,9 +232,8 @@ fn Graph.add_page(edit self, class: Class, block: Block) -> PageId {
 
   id = @empty.pop() else u32(@pages.size)
   if id == @pages.size {
-    @pages.push(Page {})
-    @layouts.push(Layout {})
-    @stamps.push(no_stamp)
+    @push_page()
+    @skip_retired_pages()
   }
 
   @pages[id].is_spare = proof_only(false)
@@ -229,6 +245,22 @@ fn Graph.add_page(edit self, class: Class, block: Block) -> PageId {
   }
 
   id
+}
+
+inline fn Graph.first_generation(self, id: Int) -> u32 { @first_generations.get(id) else 0 }
+
+// Adds a page that has no slots yet.
+inline fn Graph.push_page(edit self) {
+  generations = Column.of(@first_generation(@pages.size))
+  @pages.push(Page { generations, is_spare: proof_only(true) })
+  @layouts.push(Layout {})
+  @stamps.push(no_stamp)
+}
+
+// A page that was retired before a clear stays so. It's put in the tables as soon as it's next, but
+// is never offered.
+inline fn Graph.skip_retired_pages(edit self) {
+  while @first_generation(@pages.size) >= last_generation { @push_page() }
 }
 
 fn Graph.open_page(edit self, id: PageId) {

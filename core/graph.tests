@@ -29,6 +29,30 @@ test "an id is retired before its generations start over" {
   expect not graph.has(first, version_of(each(0, 1, last_generation - 1, last_generation), 0))
 }
 
+test "a page that has run out of generations stays retired after a clear, and no other is" {
+  var graph = Graph.new()
+  for _ in 0..4 * page_size { _ = graph.add_one(1) }
+  retired: List<PageId> = each([1], [2, 3], [4])
+  for page in retired {
+    graph.pages[page].generations = Column.of(last_generation - 1)
+  }
+
+  // A page may run out in the clear or before it, and may then have objects left.
+  freed = each(0, 1, all_lanes)
+  graph.close_pages()
+  if freed != 0 {
+    for page in retired { graph.free(page, freed) }
+  }
+
+  usable = List.filled_by(7, at => u32(at + 1)).filter(page => not retired.has(page))
+  for _ in 0..3 {
+    graph.clear()
+    added = List.filled_by(5 * page_size, _ => graph.add_one(1))
+    expect Set.of(added.map(page_of)).keys() == usable[..5]
+    expect added.all(object => graph.version(object) < version_of(4, 0))
+  }
+}
+
 test "an empty page goes to objects of another size" {
   var graph = Graph.new()
   for slot_count in 0..=most_in_small_object { graph.free_one(graph.add_one(slot_count)) }
@@ -67,7 +91,7 @@ test "pages don't pile up when one object in each frame lasts" {
   expect graph.count() == 640 and graph.pages.size <= 15
 }
 
-type Step = add(u8, u8) | free(u8, u8)
+type Step = add(u8, u8) | free(u8, u8) | clear
 
 test "objects start empty, never overlap, and are never found again" (steps: List<Step>) {
   // Each object links to itself in every slot.
@@ -88,6 +112,10 @@ test "objects start empty, never overlap, and are never found again" (steps: Lis
         gone = held.remove(Int(pick) % held.size)
         graph.free_one(gone.0)
         freed.push(gone)
+      }
+      :clear => {
+        graph.clear()
+        freed.append(held.take())
       }
     }
   }

@@ -93,6 +93,7 @@ spec fn Graph.layout(self, page: PageId) -> Layout { @layouts.get(page) else Lay
 spec fn Graph.page(self, id: PageId) -> Page { @pages.get(id) else Page {} }
 
 spec fn Graph.generation(self, page: PageId, lane: Int) -> Int {
+  if page >= @pages.size { return @first_generation(page) }
   @generations.number(@page(page).generations, lane)
 }
 
