@@ -64,7 +64,7 @@ pub fn Collector.new(options: Options = Options {}) -> Collector<T> {
   Collector { engine: Engine.new(options), values: [] }
 }
 
-// Adds an object whose slots are all empty. Nothing is freed until the next call of collect.
+// Adds an object whose slots are all empty. Nothing is freed until collect or clear is called.
 pub inline fn Collector.allocate(edit self, take value: T, slots: Size = 0) -> Handle
     fails Refusal {
   claim if fails { identical(self, old self) }
@@ -268,6 +268,15 @@ pub fn Collector.summarize(edit self, budget: Size) -> ignorable Progress {
   }
 
   @engine.summarize_while_idle(budget)
+}
+
+// Frees every object, drops its value and gives the memory back. Returns how many there were. The
+// collector is then as good as new, with the same options, and no old handle finds anything again.
+pub fn Collector.clear(edit self) -> ignorable Size {
+  freed = @count()
+  @engine.clear()
+  @values = []
+  freed
 }
 
 inline fn drop_values<T: Owned>(edit values: [T?], page: PageId, dead: Lanes) {

@@ -18,3 +18,11 @@ test "the values that are left are just the survivors', however many of a page's
   heap.collect(objects[..kept])
   expect heap.values.filter_map(value => value).sorted() == List.filled_by(kept, at => at)
 }
+
+test "emptying drops every value" {
+  var heap = Collector<Text>.new()
+  root = heap.allocate("root", slots: 5)
+  for slot in 0..5 { heap.set_link(root, slot, heap.allocate("item")) }
+  for _ in 0..each(0, 3) { heap.collect([root]) }
+  expect heap.clear() == 6 and heap.values.is_empty()
+}

@@ -55,6 +55,12 @@ pub fn Engine.new(options: Options) -> Engine {
   Engine { options }
 }
 
+// Frees every object, and starts again with nothing but the options and the ids' generations.
+pub fn Engine.clear(edit self) {
+  @graph.clear()
+  self = Engine { options: @options, graph: @graph }
+}
+
 // Prepares for one object, or returns false if there's no room.
 pub fn Engine.make_room(edit self, slot_count: Size) -> Bool {
   proved require @is_valid()

@@ -50,3 +50,22 @@ test "a cluster that grew in steps lists each exit once, and none of its own mem
 
   expect engine.clusters.table[0].members.size() == 200 and engine.clusters.table[0].exits == [busy]
 }
+
+test "a scene is collected and summarized around the pages that were retired before a clear" {
+  options = Options { summary_budget: each(none, some(30)) }
+  var engine = Engine.new(options)
+  _ = engine.add_chain(300)
+  retired: List<PageId> = each([1], [2, 3])
+  for page in retired { graph.wear_out(edit engine.graph, page) }
+  engine.clear()
+
+  var new = Engine.new(options)
+  (chain, same_chain) = (engine.add_chain(300), new.add_chain(300))
+  expect not chain.any(object => retired.has(pages.page_of(object)))
+  for _ in 0..30 {
+    expect engine.collect([chain[0]]) == new.collect([same_chain[0]])
+  }
+
+  expect engine.collect([chain[0]]).visits == 1
+  expect engine.collect([chain[100]]).freed == 100
+}

@@ -18,7 +18,7 @@ test "an id is retired before its generations start over" {
   var graph = Graph.new()
   slot_count = each(0, 100)
   graph.free_one(graph.add_one(slot_count))
-  graph.pages[1].generations = Column.of(last_generation - 1)
+  wear_out(edit graph, 1)
   first = graph.add_one(slot_count)
   neighbors = List.filled_by(each(0, 2), _ => graph.add_one(slot_count))
   for object in [first] + neighbors {
@@ -33,9 +33,7 @@ test "a page that has run out of generations stays retired after a clear, and no
   var graph = Graph.new()
   for _ in 0..4 * page_size { _ = graph.add_one(1) }
   retired: List<PageId> = each([1], [2, 3], [4])
-  for page in retired {
-    graph.pages[page].generations = Column.of(last_generation - 1)
-  }
+  for page in retired { wear_out(edit graph, page) }
 
   // A page may run out in the clear or before it, and may then have objects left.
   freed = each(0, 1, all_lanes)

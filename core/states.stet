@@ -103,8 +103,9 @@ pub fn States.open_page(edit self, page: PageId, vacant: Lanes, options: Options
     }
   }
 
-  if page == @notes.size {
-    @notes.push(PageNotes {})
+  // The graph may have skipped some retired pages.
+  if page >= @notes.size {
+    @notes.grow_to(page + 1, PageNotes {})
     @flags.grow_to(first_of(page + 1), fresh)
     @is_to_sweep.grow_to(@notes.size, false)
   }
