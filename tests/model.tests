@@ -23,6 +23,9 @@ type Pair {
   objects: List<PlainObject> = [],
   alive: List<Int> = [],
   roots: List<Int> = [],
+  // What each collection and idle call has returned.
+  reports: List<Report> = [],
+  progress: List<Progress> = [],
 }
 
 fn Pair.new(options: Options) -> Pair {
@@ -93,6 +96,7 @@ fn Pair.collect(edit self) -> Report {
 
   expect joined <= report.newly_summarized <= (@budget else report.survivors)
   @expect_objects(is_reached, report.has_work_left)
+  @reports.push(report)
   report
 }
 
@@ -127,6 +131,7 @@ fn Pair.summarize(edit self, budget: Size) -> Progress {
 
   expect joined == progress.summarized and joined <= budget
   @expect_objects(exists, progress.has_work_left)
+  @progress.push(progress)
   progress
 }
 
@@ -529,26 +534,28 @@ fn Pair.drain(edit self, budget: Size) {
   }
 }
 
+// Builds a scene, and then mixes edits, collections and idle calls.
+fn Pair.run_busy_scene(edit self, options: Options, steps: Size, edit rng: random.Rng) {
+  scene = @allocate(4)
+  @set_link(scene, 0, @add_grid(width: 12, size: 1 + rng.below(150)))
+  @roots.push(scene)
+  for _ in 0..steps {
+    match rng.below(12) {
+      0..=2 => _ = @summarize(rng.below(2 << rng.below(7)))
+      3 => if @alive.has(scene) { @set_link(scene, 1 + rng.below(3), @add_group(edit rng)) }
+      4 => if rng.below(4) == 0 { @drain(options.min_size + rng.below(20)) }
+      else => @take_step(random_step(edit rng))
+    }
+  }
+}
+
 test "whatever is done while the work is half done, the right objects survive and then settle" (
   seed: Int,
 ) {
   var rng = random.new(seed)
   options = random_options(edit rng)
   var pair = Pair.new(options)
-  scene = pair.allocate(4)
-  pair.set_link(scene, 0, pair.add_grid(width: 12, size: 1 + rng.below(150)))
-  pair.roots.push(scene)
-  for _ in 0..80 {
-    match rng.below(12) {
-      0..=2 => _ = pair.summarize(rng.below(2 << rng.below(7)))
-      3 => if pair.alive.has(scene) {
-        pair.set_link(scene, 1 + rng.below(3), pair.add_group(edit rng))
-      }
-      4 => if rng.below(4) == 0 { pair.drain(options.min_size + rng.below(20)) }
-      else => pair.take_step(random_step(edit rng))
-    }
-  }
-
+  pair.run_busy_scene(options, steps: 80, edit rng)
   pair.finish(options)
   pair.expect_to_settle()
 }
@@ -617,4 +624,62 @@ test "a ring saves most visits under a budget too, wherever its roots have been"
 
   pair.finish(options)
   expect 2 * pair.collect().visits_saved() > size
+}
+
+// Empties the collector and starts the rest again. Returns every handle that there has been.
+fn Pair.clear(edit self, options: Options) -> List<Handle> {
+  expect @heap.clear() == @alive.size and @heap.count() == 0
+  handles = @objects.map(object => object.handle)
+  self = Pair { ..Pair.new(options), heap: @heap }
+  handles
+}
+
+// The number of each object's entry.
+fn Pair.entries(self) -> List<Int?> { @alive.map(number => @heap.get(try @entry_of(number))) }
+
+test "whatever came before, an emptied collector does just what a new one does" (seed: Int) {
+  var rng = random.new(seed)
+  options = random_options(edit rng)
+  var pair = Pair.new(options), gone = List<Handle>()
+  for _ in 0..3 {
+    var new = Pair.new(options)
+    steps = rng.below(60)
+    var same_rng = copy rng
+    pair.run_busy_scene(options, steps, edit rng)
+    new.run_busy_scene(options, steps, edit same_rng)
+    expect pair.reports == new.reports and pair.progress == new.progress
+    expect pair.entries() == new.entries()
+    expect not gone.any(handle => pair.heap.has(handle))
+    gone.append(pair.clear(options))
+  }
+}
+
+test "an emptied collector gets the plain version's answers" {
+  var rng = random.new(each(0..10))
+  options = each(eager, hasty, Options {})
+  var pair = Pair.new(options)
+  for _ in 0..4 {
+    for _ in 0..rng.below(100) { pair.take_step(random_step(edit rng)) }
+    _ = pair.clear(options)
+  }
+}
+
+// The order of ids can decide a search under a budget, and a large table has its holes filled
+// later.
+test "after a large scene, an emptied collector reuses ids as a new one does" {
+  var rng = random.new(each(0..20))
+  options = Options { ..random_options(edit rng), summary_budget: 5 + rng.below(20) }
+  var pair = Pair.new(options), new = Pair.new(options), same_rng = copy rng
+  for _ in 0..100_000 { _ = pair.allocate(0) }
+  _ = pair.clear(options)
+
+  pair.run_busy_scene(options, steps: 150, edit rng)
+  new.run_busy_scene(options, steps: 150, edit same_rng)
+  expect pair.reports == new.reports and pair.entries() == new.entries()
+  expect pair.ids() == new.ids()
+}
+
+// A refusal's text shows the id.
+fn Pair.ids(self) -> List<Text> {
+  @objects.map(object => "{clustermark.Refusal.freed(object.handle)}")
 }
