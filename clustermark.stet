@@ -273,10 +273,23 @@ pub fn Collector.summarize(edit self, budget: Size) -> ignorable Progress {
 // Frees every object, drops its value and gives the memory back. Returns how many there were. The
 // collector is then as good as new, with the same options, and no old handle finds anything again.
 pub fn Collector.clear(edit self) -> ignorable Size {
-  freed = @count()
+  (freed, ids) = (@count(), @values.size)
   @engine.clear()
   @values = []
+  return_spare_memory(bytes_per_id * ids)
   freed
+}
+
+// About what the tables take for each id.
+const bytes_per_id = 32
+
+// The runtime may keep freed memory for reuse, at times over half of a scene's, and has no call
+// that returns it to the system. But it does that when it's asked for a block that's too large to
+// fit in what it has kept. The block is never written to, so it takes up only addresses.
+// test/memory.sh fails without this.
+fn return_spare_memory(bytes: Size) {
+  var block = List<u8>()
+  block.reserve(bytes)
 }
 
 inline fn drop_values<T: Owned>(edit values: [T?], page: PageId, dead: Lanes) {

@@ -1,10 +1,9 @@
-// Measures how much memory emptying gives back, over three scenes of four million objects in one
-// collector. It exits with 1 if the program is ever left with a fifth of what it held, or more.
+// Measures how much memory emptying gives back, for three scenes of each shape in one collector. It
+// exits with 1 if the program is ever left with a fifth of what it held, or more.
 
-import clustermark { Collector, Handle }
+import clustermark { Handle }
 import io
-
-type Scene = Collector<Int>
+import ../shapes { Scene, Shape }
 
 const chains = 2000
 const atoms_per_chain = 2000
@@ -20,6 +19,12 @@ fn add_chain(edit scene: Scene) -> Handle {
   atoms[0]
 }
 
+fn add_chains(edit scene: Scene) -> Handle {
+  root = scene.allocate(0, slots: chains)
+  for slot in 0..chains { scene.set_link(root, slot, add_chain(edit scene)) }
+  root
+}
+
 // The program's resident memory, as Linux counts it.
 fn kilobytes_held() -> Int {
   for line in io.read_text("/proc/self/status").lines() {
@@ -31,20 +36,31 @@ fn kilobytes_held() -> Int {
   panic("the status has no VmRSS")
 }
 
+// Summarizes the scene, empties it, and returns whether enough came back.
+fn gives_back(name: Str, edit scene: Scene, roots: [Handle]) -> Bool {
+  built = scene.count()
+  for _ in 0..3 { scene.collect(roots) }
+
+  (before, start) = (kilobytes_held(), Clock.monotonic())
+  freed = scene.clear()
+  (elapsed, after) = (Clock.monotonic() - start, kilobytes_held())
+  memory = "{before.with_commas()} kB, then {after.with_commas()} kB"
+  Console.print("{name.pad_end(16)}freed {freed.with_commas()} in {elapsed.ms()} ms: {memory}")
+  freed == built and 5 * after < before
+}
+
 fn main() -> u8 {
   var scene = Scene.new()
   for _ in 0..3 {
-    root = scene.allocate(0, slots: chains)
-    for slot in 0..chains { scene.set_link(root, slot, add_chain(edit scene)) }
-    for _ in 0..3 { scene.collect([root]) }
+    root = add_chains(edit scene)
+    if scene.count() != 4_000_001 or not gives_back("chains", edit scene, [root]) { return 1 }
+  }
 
-    before = kilobytes_held()
-    start = Clock.monotonic()
-    freed = scene.clear()
-    elapsed = Clock.monotonic() - start
-    after = kilobytes_held()
-    Console.print("freed {freed.with_commas()} in {elapsed.ms()} ms: {before} kB, then {after} kB")
-    if freed != chains * atoms_per_chain + 1 or 5 * after >= before { return 1 }
+  for shape in Shape.all {
+    for _ in 0..3 {
+      roots = shapes.build(edit scene, shape)
+      if not gives_back(shape.name, edit scene, roots) { return 1 }
+    }
   }
 
   0
