@@ -59,7 +59,7 @@ pub type Collector<T: Owned> { engine: Engine, values: List<T?> }
 
 pub fn Collector.new(options: Options = Options {}) -> Collector<T> {
   claim every handle: Handle { not result.has(handle) }
-  claim result.engine.options == options
+  claim result.engine.options == options and result.engine.is_as_new()
 
   Collector { engine: Engine.new(options), values: [] }
 }
@@ -273,6 +273,14 @@ pub fn Collector.summarize(edit self, budget: Size) -> ignorable Progress {
 // Frees every object, drops its value and gives the memory back. Returns how many there were. The
 // collector is then as good as new, with the same options, and no old handle finds anything again.
 pub fn Collector.clear(edit self) -> ignorable Size {
+  claim result == (old self).size() and @size() == 0 and @values.size == 0
+  claim every handle: Handle { not @has(handle) }
+  claim every handle: Handle {
+    if (old self).has(handle) { @has_expired(handle) }
+  }
+
+  claim @engine.is_as_new()
+
   (freed, ids) = (@count(), @values.size)
   @engine.clear()
   @values = []

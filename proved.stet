@@ -8,6 +8,7 @@ pub type Call =
   | change_value(Handle, Text)
   | collect(List<Handle>)
   | summarize(Size)
+  | clear
 
 fn make(edit heap: Collector<Text>, call: Call) {
   claim every handle: Handle {
@@ -20,6 +21,7 @@ fn make(edit heap: Collector<Text>, call: Call) {
     :change_value(handle, text) => if edit heap.get(handle) is some(value) { value = text }
     :collect(roots) => _ = heap.collect(roots) catch _ { return }
     :summarize(budget) => _ = heap.summarize(budget)
+    :clear => _ = heap.clear()
   }
 }
 
@@ -35,6 +37,19 @@ pub fn collect_then_call(
   }
 
   heap.collect(roots)
+  spec was_freed = heap.has_expired(handle)
+  for call in calls {
+    invariant not was_freed or heap.has_expired(handle)
+
+    make(edit heap, call)
+  }
+}
+
+// Nor does any handle from before the collector was emptied.
+pub fn clear_then_call(edit heap: Collector<Text>, handle: Handle, calls: [Call]) {
+  claim if (old heap).has(handle) { not heap.has(handle) and heap.get(handle) is none }
+
+  heap.clear()
   spec was_freed = heap.has_expired(handle)
   for call in calls {
     invariant not was_freed or heap.has_expired(handle)

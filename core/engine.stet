@@ -50,13 +50,17 @@ pub type Engine {
 
 pub fn Engine.new(options: Options) -> Engine {
   claim result.is_valid() and every object: ObjectId { not result.graph.scene.has(object) }
-  claim result.options == options
+  claim result.options == options and result.is_as_new()
 
   Engine { options }
 }
 
 // Frees every object, and starts again with nothing but the options and the ids' generations.
 pub fn Engine.clear(edit self) {
+  proved require @is_valid()
+  claim @is_valid() and @is_as_new() and @options == old @options
+  claim identical(@graph.versions, old @graph.versions)
+
   @graph.clear()
   self = Engine { options: @options, graph: @graph }
 }

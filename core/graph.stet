@@ -93,7 +93,7 @@ pub type Graph {
 }
 
 pub fn Graph.new() -> Graph {
-  claim result.is_valid() and result.is_closed()
+  claim result.is_valid() and result.is_closed() and result.is_as_new()
   claim every object: ObjectId { not result.scene.has(object) }
 
   Graph {}
@@ -103,9 +103,22 @@ pub fn Graph.new() -> Graph {
 // versions. Each page goes on from its own generation, so that a busy one doesn't use up the
 // rest's.
 pub fn Graph.clear(edit self) {
+  proved require @is_valid()
+  claim @is_valid() and @is_closed() and @is_as_new() and identical(@versions, old @versions)
+
   var first_generations = replace(edit @first_generations, [])
   first_generations.grow_to(@pages.size, 0)
   for id, page in @pages {
+    invariant first_generations.size == max(@pages.size, old @first_generations.size)
+    invariant every object: ObjectId {
+      first = first_generations.get(page_of(object)) else 0
+      if page_of(object) < id {
+        first >= (old self).generation(page_of(object), lane_of(object)) + Int(@scene.has(object))
+      } else {
+        first == (old self).first_generation(page_of(object))
+      }
+    }
+
     first_generations[id] = @generations.largest(page.generations) + u32(page.live != 0)
   }
 
@@ -251,6 +264,9 @@ inline fn Graph.first_generation(self, id: Int) -> u32 { @first_generations.get(
 
 // Adds a page that has no slots yet.
 inline fn Graph.push_page(edit self) {
+  proved require @is_valid() and @pages.size < max_pages
+  claim @is_valid() and @has_only_added_spares(old self) and @pages.size == old @pages.size + 1
+
   generations = Column.of(@first_generation(@pages.size))
   @pages.push(Page { generations, is_spare: proof_only(true) })
   @layouts.push(Layout {})
@@ -260,7 +276,16 @@ inline fn Graph.push_page(edit self) {
 // A page that was retired before a clear stays so. It's put in the tables as soon as it's next, but
 // is never offered.
 inline fn Graph.skip_retired_pages(edit self) {
-  while @first_generation(@pages.size) >= last_generation { @push_page() }
+  proved require @is_valid()
+  claim @is_valid() and @has_only_added_spares(old self)
+  claim @first_generation(old @pages.size) >= last_generation or identical(self, old self)
+
+  while @first_generation(@pages.size) >= last_generation {
+    invariant @is_valid() and @has_only_added_spares(old self)
+    invariant @first_generation(old @pages.size) >= last_generation or identical(self, old self)
+
+    @push_page()
+  }
 }
 
 fn Graph.open_page(edit self, id: PageId) {

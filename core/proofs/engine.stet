@@ -4,6 +4,11 @@ part of engine
 
 pub spec fn Engine.is_valid(self) -> Bool { @is_consistent() and @clusters.are_sound(@graph.scene) }
 
+// It has nothing that a new engine with these options wouldn't, apart from its ids' past.
+pub spec fn Engine.is_as_new(self) -> Bool {
+  identical(self, Engine { options: @options, graph: @graph }) and @graph.is_as_new()
+}
+
 // The entry of the cluster whose summary covers the object.
 pub spec fn Engine.entry_for(self, object: ObjectId) -> ObjectId? {
   status = @clusters.status(@notes.cluster_number(object))

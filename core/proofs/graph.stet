@@ -63,6 +63,15 @@ pub spec fn Graph.was_opened(self, page: PageId) -> Bool { @opened.has(page) }
 
 pub spec fn Graph.is_closed(self) -> Bool { @opened.size == 0 }
 
+// It has no object. Unless its first page is retired, it differs from a new graph only in what its
+// ids' versions have been.
+pub spec fn Graph.is_as_new(self) -> Bool {
+  @scene.size() == 0
+    and (every object: ObjectId { not @scene.has(object) })
+    and (@first_generation(1) >= last_generation
+      or identical(self, Graph { first_generations: @first_generations, versions: @versions }))
+}
+
 // What add needs.
 pub spec fn Graph.is_ready_for(self, slot_count: Int) -> Bool {
   run = @runs[if 0 <= slot_count < large { slot_count } else { large }]
@@ -85,6 +94,18 @@ pub spec fn Graph.block_of(self, object: ObjectId) -> Block {
 pub spec fn Graph.keeps_blocks(self, before: Graph) -> Bool {
   every object: ObjectId {
     if before.scene.has(object) { @block_of(object) == before.block_of(object) }
+  }
+}
+
+// Any new pages have no slots, and the rest are as they were.
+spec fn Graph.has_only_added_spares(self, before: Graph) -> Bool {
+  @pages.size >= before.pages.size and every id: PageId {
+    @layout(id) == before.layout(id)
+      and if before.pages.size <= id < @pages.size {
+        @page(id).is_spare
+      } else {
+        identical(@page(id), before.page(id))
+      }
   }
 }
 
@@ -115,6 +136,7 @@ spec fn Graph.has_good_tables(self) -> Bool {
   1 <= @pages.size <= max_pages
     and @layouts.size == @pages.size
     and @stamps.size == @pages.size
+    and @first_generations.size <= max_pages
     and @pages[0].live == 0
     and not @was_opened(0)
     and (every id: PageId {
@@ -269,7 +291,8 @@ spec fn Graph.matches_scene(self) -> Bool {
       if @scene.has(object) {
         @versions.has(object) and @versions[object] == @version_for(object)
       } else {
-        not @versions.has(object) or @versions[object] < @version_for(object)
+        not @versions.has(object)
+          or (object >= page_size and @versions[object] < @version_for(object))
       }
     })
     and every object: ObjectId {
