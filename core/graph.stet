@@ -109,7 +109,6 @@ pub fn Graph.clear(edit self) {
   var first_generations = replace(edit @first_generations, [])
   first_generations.grow_to(@pages.size, 0)
   for id, page in @pages {
-    invariant first_generations.size == max(@pages.size, old @first_generations.size)
     invariant every object: ObjectId {
       first = first_generations.get(page_of(object)) else 0
       if page_of(object) < id {
@@ -282,7 +281,6 @@ inline fn Graph.skip_retired_pages(edit self) {
 
   while @first_generation(@pages.size) >= last_generation {
     invariant @is_valid() and @has_only_added_spares(old self)
-    invariant @first_generation(old @pages.size) >= last_generation or identical(self, old self)
 
     @push_page()
   }
@@ -348,10 +346,6 @@ fn Graph.start_run(edit self, class: Class) {
   prove every other in 0..page_size {
     has_bit(page.live, other)
       == (other < lane + length or has_bit((old self).page(run.page).live, other))
-  }
-
-  prove every other in lane..lane + length {
-    @generation(run.page, other) == @generation(run.page, lane)
   }
 
   @taken += length

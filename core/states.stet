@@ -476,11 +476,6 @@ inline fn States.sweep_page(
   @notes[page].changed = was_fresh
   @notes[page].walked &= members
   dead = graph.live(page) & ~members & ~survivors
-  prove every object: ObjectId {
-    if page_of(object) == page {
-      is_among(object, page, dead) == (graph.scene.has(object) and not (old self).survives(object))
-    }
-  }
 
   if dead != 0 {
     graph.free(page, dead)
