@@ -1,7 +1,12 @@
 # Notes
 
 ## Open questions
-None.
+- Is this exception to rule 12 acceptable? A page of 64 ids is retired once one of them has been
+  reused about 33 million times, and emptying can't bring it back without breaking rule 6. So a
+  collector that has had that much churn places objects differently from a new one. With a budget or
+  idle calls, that can change the pace of a search, and so its reports and clusters.
+- Must the memory be back by the time that emptying returns? In a program that uses `tasks`, Stet's
+  runtime may keep over half for a few seconds more. It was back within three in every trial.
 
 ## Rules that must always hold
 1. A collection keeps exactly the objects that an ordinary trace would: nothing that I can reach is

@@ -28,7 +28,8 @@ demo/main.stet is a longer example. Build it with `stet build demo/main.stet -o 
 | `set_link(source, slot, target)` | Stores a link, or `none`, in constant time. A change dissolves the source's cluster. |
 | `link(source, slot)`, `slot_count(handle)` | Read an object's links. |
 | `get(handle)` | Returns the value, which you can change in place without dissolving anything. |
-| `collect(roots)` | Frees all that the roots don't lead to, and returns a `Report`. Nothing else frees. |
+| `collect(roots)` | Frees all that the roots don't lead to, and returns a `Report`. |
+| `clear()` | Frees every object, gives the memory back, and returns how many it freed. Only this and `collect` free anything. See Emptying the collector. |
 | `summarize(budget)` | Builds summaries between collections, and returns a `Progress`. See Spreading the work. |
 | `has(handle)`, `count()` | Say whether an object still exists, and how many do. |
 | `entry_of(handle)` | Returns the entry of the object's cluster, or none if it's in no cluster. |
@@ -93,6 +94,22 @@ The last always has work left, since a new item becomes stable in every frame. O
 
 A search also takes about 16 bytes for each stable object until it ends. And if you write to a long list of small molecules after they become stable but before a search has come to it, they may get a cluster each, as in a scene that was built in stages.
 
+## Emptying the collector
+When a file is closed, `clear` frees every object and drops its value. It's never refused, and you can go on with the same collector.
+
+```stet
+freed = heap.clear()                            // How many objects there were.
+molecule = heap.allocate("next", slots: 1000)   // Handles from before find nothing.
+```
+
+The collector keeps its options, and is otherwise as good as new. Its summaries, waits, last roots and any half-done work are gone. The call isn't a collection, so no report counts what it freed.
+
+**Prefer it to `collect([])` when you want the memory back.** A collection with no roots frees the same objects, but keeps the tables at their full size for the next ones. That's only better if you want a `Report`, or are about to load as much again and would rather not grow the tables afresh. Prefer it to making a new collector too, since a new one may take an old handle for one of its own.
+
+With four million objects, the call takes 2 to 20 ms, plus the time to drop values that own memory, and a program that held 112 MB is left with under 2. The collector itself keeps four bytes for every 64 objects that it once had room for, which is how it tells old handles from new ones.
+
+Stet's runtime has the last word on when freed memory goes back to the system. `clear` prompts it by reserving 32 bytes an object for a moment, and never touches them. **In a program that uses `tasks`, much of the memory may only go back a few seconds later,** which frames that sleep in between don't hold up. Tens of MB may also stay after a scene of only a million objects.
+
 ## Reaching the middle of a cluster
 A link into the middle keeps only what that member leads to. The trace puts such members off until it has nothing else to do, and skips them if it has reached the entry by then. Otherwise it visits them one by one. If the entry is never reached, the cluster is dissolved, and the members that weren't visited are freed.
 
@@ -135,7 +152,8 @@ These hold for any options and after any sequence of calls. The claims are in cl
 
 - **The survivors are exactly those of an ordinary trace.** `collect` keeps an object if and only if a path of links leads to it from a root, wherever a cluster is entered, whatever was written, and however much work is half done. The survivors keep their values and links, and none is left with a link to a freed object.
 - **A write dissolves its own cluster's summary, and no other.** `set_link` changes just that slot. If the link is a new one, `entry_of` is then none for all of the source's cluster. It's unchanged for every other object, and for all of them if the link was already there.
-- **A freed object's handle never finds anything again,** and the collector no longer holds its value.
+- **A freed object's handle never finds anything again,** whether `collect` or `clear` freed it, and the collector no longer holds its value.
+- **Emptying leaves no object and no value,** and returns how many objects there were. The options are kept, and the summaries, waits, roots and half-done work are exactly those of a new collector.
 - **A new object** has the value that it was given and empty slots, and adding it changes no other.
 - **No collection or idle call goes over its budget.** It reports no more than that, and no more objects than it reports are in a cluster afterward that were in none before.
 - **An idle call changes no object, value or link,** and no wait. It only puts stable objects in clusters, and every other object keeps its entry.
@@ -155,5 +173,7 @@ A collector that never summarized anything would keep all but the last of those 
 - `has_work_left`, and that a call puts no fewer objects in clusters than it reports.
 - Once a scene has settled, no cluster links to a loose object for every 64 of its members.
 - A report's `visits` and its three counts of what happened to clusters. test/session.sh checks the totals of whole sessions.
+- That a scene then gets the same reports and clusters in an emptied collector as in a new one. tests/model.tests runs the two side by side, with budgets and idle calls too. NOTES.md has one rare exception.
+- That emptying leaves the program with under a fifth of its memory. test/memory.sh checks three scenes in a row of each shape above, on Linux.
 - Which handle a `:freed` names, and that `allocate` succeeds while there's room.
 - Ids and slots are reused, and an id is retired before its versions run out.
