@@ -148,25 +148,25 @@ The last has no cluster to find, since only the list leads to more than one obje
 Objects are kept in pages of 64 that have the same number of slots, and are quickest when those that are allocated together die together. Even a tiny collector has room for 128 values or more, so put a very large value in a `Box`. bench/odd times tiny collectors and random churn.
 
 ## What's proved
-These hold for any options and after any sequence of calls. The claims are in clustermark.stet and proved.stet.
+These hold for any options and after any sequence of calls. The claims are in clustermark.stet and proved.stet, and those on waits are in core/.
 
 - **The survivors are exactly those of an ordinary trace.** `collect` keeps an object if and only if a path of links leads to it from a root, wherever a cluster is entered, whatever was written, and however much work is half done. The survivors keep their values and links, and none is left with a link to a freed object.
 - **A write dissolves its own cluster's summary, and no other.** `set_link` changes just that slot. If the link is a new one, `entry_of` is then none for all of the source's cluster. It's unchanged for every other object, and for all of them if the link was already there.
 - **A freed object's handle never finds anything again,** whether `collect` or `clear` freed it, and the collector no longer holds its value.
 - **Emptying leaves no object and no value,** and returns how many objects there were. The options are kept, and the summaries, waits, roots and half-done work are exactly those of a new collector.
 - **A new object** has the value that it was given and empty slots, and adding it changes no other.
-- **No collection or idle call goes over its budget.** It reports no more than that, and no more objects than it reports are in a cluster afterward that were in none before.
-- **An idle call changes no object, value or link,** and no wait. It only puts stable objects in clusters, and every other object keeps its entry.
+- **No collection or idle call puts more objects in clusters than its budget,** or than it reports. This counts the objects that were in no cluster before the call. That a budget also limits the searching is only tested.
+- **An idle call changes no object, value or link,** and no wait. It only puts objects in clusters once their waits are over, and every other object keeps its entry.
 - **A refused call changes nothing.** `set_link` and `link` are refused exactly for a missing slot or a freed handle, and `collect`, `slot_count` and `entry_of` exactly for a freed handle. The failure is `:no_such_slot` if the object exists and lacks the slot, and otherwise `:freed`.
 - **`count`, and a report's `survivors` and `freed`,** are the true numbers.
-- **Each step of the waiting.** When a dissolved cluster is broken up, each member becomes loose and not stable, and keeps its mark. If it may survive, its wait doubles, up to `longest_wait`, or starts over if the summary had stood for that long. A sweep takes one off a waiting survivor's wait, and makes it stable at 0. Only stable objects are put in clusters.
+- **Dissolving a cluster doubles its members' waits,** up to `longest_wait`. If the summary had stood for that long, they go back to twice `first_wait` instead. Each collection takes one off a wait, and no object is put in a cluster until its wait is over. These steps are proved one at a time. That they add up to the right number of collections is only tested, and so is that a write restarts a wait.
 
-The proofs are about calls that return, so they don't rule out a panic or an endless loop. Indexes and sums that the compiler couldn't prove safe are checked at run time, and so is that a timer is in range. The proofs are checked for the types of value that this project uses, such as Int and Text. They don't stop a handle from another collector from finding an object. A program that imports the package proves part of them again, which adds about half a minute to its first `stet prove`.
+The proofs are about calls that return, so they don't rule out a panic, an endless loop or running out of memory, even in `clear`. Indexes, sums and waits that the compiler couldn't prove to be in range are checked at run time. The proofs are checked for the types of value that this project uses, such as Int and Text. They don't stop a handle from another collector from finding an object. A program that imports the package proves part of them again, which adds about half a minute to its first `stet prove`.
 
 ## What's only tested
-A collector that never summarized anything would keep all but the last of those promises, so what it saves rests on tests. tests/model.tests compares every object, link, entry and report with an ordinary trace and with tests/plain.tests, after each collection of generated histories. Once a budget or an idle call is involved, it leaves out tests/plain.tests, since the clusters may differ.
+A collector that never summarized anything would keep all of those promises, so what it saves rests on tests. REVIEWS.md has quiet scenes in which it saves next to nothing. tests/model.tests compares every object, link, entry and report with an ordinary trace and with tests/plain.tests, after each collection of generated histories. Once a budget or an idle call is involved, it leaves out tests/plain.tests, since the clusters may differ.
 
-- Which clusters are made and when, so that those steps add up to waits of 2, 4, 8 and so on.
+- Which clusters are made and when: that the waits come to 2, 4, 8 collections and so on, and that an idle call leaves out objects that were just allocated or written to.
 - A scene that goes quiet settles, with no more clusters made or dissolved. Most visits are then saved in scenes of chains and rings, and in those above but the last, which test/scale.sh checks. That isn't so of every scene: objects that are left out of every group of `min_size` take a visit each, and clusters never merge.
 - Which objects become entries, and so that a steadily held molecule settles under a moving selection. tests/settling.tests draws scenes and selections, and tests/selection.tests has large examples and tries the advice above.
 - That a budget only delays the work: it comes to an end, edits and selections don't hold it up, and the scene then saves about as much as with none. tests/budget.tests has large examples, and test/budget.sh checks the scenes above. The times are only measured.
