@@ -76,3 +76,70 @@ README.md or NOTES.md names each of these. I tried them, and they could hurt a u
 - The memory after emptying two to four million objects, with eight kinds of value and 2 to 40 slots.
 - 34 million reuses of one id by collections, and as many by emptying. No old handle came back.
 - Optional values, a collector inside a collector, a copied collector, and a budget of 2^56.
+
+## 2027-01-09, at 1fd6e05
+I looked where the review above didn't, and found three more bugs. None loses or wrongly keeps an
+object. Options are the defaults unless given. A chain's atoms each link to the next and the one
+before, and are allocated in that order.
+
+### Bugs, worst first
+**1. Under a budget, molecules never settle behind a long list that's rebuilt in each frame.**
+- Input: the summary budget is 5,000. Build 60,000 chains of 10 atoms, and never change them. The
+  only root is a window of one slot. In each of 5,000 frames, give it a new list that links to every
+  chain's last atom, and collect.
+- Right answer: 60,002 visits and no cluster dissolved, as with no budget, or if the list links to
+  each chain's first atom. The way into each molecule never moves. README.md says that a budget only
+  delays the work, that edits don't hold it up, and that the scene then saves about as much as with
+  none. The limits that it gives for huge lists don't include this one.
+- It did: over the last 500 frames, it averaged 597,698 visits for 600,002 objects, and dissolved
+  216,597 clusters that nobody wrote to. So it saves 0.4% in place of 90%, and did no better than
+  after 1,500 frames. It settles once the list stops being replaced.
+- It's as bad if the list links to each chain's middle, or is itself the root, or with a budget of 0
+  and an idle call of 5,000 in each frame. At README.md's own scale, 400,000 chains with a budget of
+  50,000 average 3,847,324 visits, where no budget gives 400,002.
+
+**2. Writing to many long lists between idle calls takes gigabytes, and makes those calls stall.**
+- Input: the summary budget is 0. The only root links to 4,000 lists, each with 4,100 ions of no
+  slots and one spare slot. Allocate each list and then its ions. Collect twice, and make idle calls
+  of 50,000 until one summarizes something. Give each list's spare slot a new object, and go on with
+  idle calls until no work is left, as README.md's loop does while there's time to spare.
+- Right answer: about 635 MB at the peak and 2 ms a call, as without the writes. README.md lets me
+  write while the work is half done. It says that a search takes about 16 bytes for each stable
+  object, and that a call of 50,000 takes up to 7 ms, or 15 in the crystal.
+- It did: the program went from 368 MB to 4,668 MB, which is over 270 bytes an object. The longest
+  call took about 335 ms in each of four runs. The scene does settle afterward.
+- The extra memory grows as the square of the scene: 1,000 such lists peak at 346 MB in place of
+  162, with a call of 40 ms. With a `target_size` of 512, four million objects in 8,000 lists of 520
+  peak at 2,641 MB in place of 172. With the budget in collections, and no idle calls, it's slight.
+
+**3. With a `first_wait` of 1, selecting everything keeps a steadily held scene from settling.**
+- Input: `first_wait` is 1. The scene links to the first atoms of 100 chains of 2,000. The only root
+  is a window whose slot 1 keeps the scene. In each of 3,000 frames, from the very first collection,
+  give its slot 0 a new selection that links to all 200,000 atoms, and collect.
+- Right answer: about 103 visits, as with a `first_wait` of 2. With no selection it's 102. Rule 7 of
+  NOTES.md holds for any options, and README.md says that the lasting root may be just such a window.
+  None of their exceptions applies.
+- It did: "kept 200,003 and freed 1 in 200,003 visits, saving 0" in each of the last 500 frames, in
+  which it dissolved 7 clusters. Swapping the window's two slots saves only 100 visits.
+- Three chains are enough to show it. Those do settle if the scene is collected five times before
+  the first selection, or if only nine tenths of the atoms are selected.
+
+### A gap for the owner to decide
+- **After `collect([])`, a large file slows the summarizing of the next, however small.** README.md
+  says that the tables keep their size, but not that this costs frames. Summarize 800,000 molecules
+  of five objects, each a root, and free them with `collect([])`. With a budget of 5,000, two chains
+  of 2,000 then take 33 frames to settle in place of 3. With 500 they take 311 in place of 11.
+
+### What else I tried
+- 30,000 drawn scenes of one-way and two-way chains, rings, trees, lists with links back, random
+  graphs, and lists of atoms and bonds. Each ran for 900 frames under six or eight kinds of
+  selection, with and without a budget, and none panicked. In the 10,000 with the default options, no
+  selection cost more than a sixth of the visits. The rest had drawn options, and led me to bug 3.
+  Some others of those also lost a third of their savings or more, nearly all of them scenes of
+  under 600 objects. I didn't follow those up.
+- Twenty dissolvings in a row, with waits from 1 to 65,535. Every wait was right.
+- An object of 2^31 slots, with a link in its last. It was traced, summarized and emptied, and a
+  second was refused as full.
+- Emptying few objects with many slots: 20,000 of 1,000 slots went from 81 MB to 1, three times over.
+- A separate program that adds the package, with values that hold NaN, Maps and handles, and with
+  values that can't be copied. It passed `stet release`, and its answers were right.
