@@ -2,4 +2,6 @@
 # Emptying has to succeed under any memory limit that the scene fitted in.
 set -e
 stet build bench/limits/main.stet -o tmp/limits
-tmp/limits
+
+# The runtime logs each task that's stopped on the way to finding a scene's tightest limit.
+tmp/limits 2> tmp/limits.log

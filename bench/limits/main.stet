@@ -1,6 +1,7 @@
 // Empties collectors in tasks whose memory is limited. It exits with 1 if that ever stops a task.
 
-import clustermark { Collector, Handle, Refusal }
+import clustermark { Collector, Handle, Options, Refusal }
+import random
 import tasks
 
 // Returns a root that links to the first object of each chain. An object's slots are for the next
@@ -46,7 +47,66 @@ fn empties_four_million(megabytes: Int, collections: Int) -> Bool {
   freed == 4_000_001
 }
 
+// Builds a scene that the seed decides, and leaves it at any stage of its life.
+fn any_scene<T: Owned + Copy>(value: T, seed: Int) -> Collector<T> {
+  var rng = random.new(seed)
+  budget = if rng.below(2) == 0 { none } else { some(rng.below(5000)) }
+  var heap = Collector<T>.new(Options { summary_budget: budget })
+  for _ in 0..1 + rng.below(2) {
+    if rng.below(3) == 0 { heap.clear() }
+    length = 1 + rng.below(2 << rng.below(10))
+    count = 1 + rng.below(2 << rng.below(18)) / length
+    root = add_chains(edit heap, value, count, length, slots: rng.below(2 << rng.below(5)))
+    for _ in 0..rng.below(5) { heap.collect([root]) }
+    if rng.below(4) == 0 { heap.collect([]) }
+  }
+
+  heap
+}
+
+const drawn_limit = 256 << 20
+
+// The task takes up more memory beside its scene, and then says how many objects it had.
+fn count_beside<T: Owned + Copy>(value: T, seed: Int, bytes: Size, should_empty: Bool) -> Int? {
+  with_limit(drawn_limit, () => {
+    var heap = any_scene(value, seed), other = List<u8>()
+    other.reserve(bytes)
+    count = if should_empty { heap.clear() } else { heap.count() }
+
+    // The optimizer would leave out a block that was never read.
+    other.extend("{count}")
+    other.to_int() else panic("it's a number")
+  })
+}
+
+// The rest of the task takes all the memory that the scene leaves, to the last byte.
+fn empties_with_none_to_spare<T: Owned + Copy>(name: Str, value: T) -> Bool {
+  var stopped = List<Int>()
+  for seed in 0..40 {
+    var fits = 1, too_much = drawn_limit
+    while fits + 1 < too_much {
+      bytes = (fits + too_much) / 2
+      is_stopped = count_beside(value, seed, bytes, should_empty: false) is none
+      if is_stopped { too_much = bytes } else { fits = bytes }
+    }
+
+    count = any_scene(value, seed).count()
+    if count_beside(value, seed, fits, should_empty: true) != count { stopped.push(seed) }
+  }
+
+  Console.print("values of {name}: the seeds that were stopped are {stopped}")
+  stopped.is_empty()
+}
+
 fn main() -> u8 {
-  results = [empties_four_million(120, collections: 3), empties_four_million(100, collections: 0)]
+  results = [
+    empties_four_million(120, collections: 3),
+    empties_four_million(100, collections: 0),
+    empties_with_none_to_spare("Bool", true),
+    empties_with_none_to_spare("u32", u32(0)),
+    empties_with_none_to_spare("i128", i128(0)),
+    empties_with_none_to_spare("Text", Text("an atom whose name is too long to be kept inline")),
+  ]
+
   if results.has(false) { 1 } else { 0 }
 }
