@@ -29,6 +29,8 @@
 11. Emptying leaves no object, and the collector holds none of their values.
 12. After emptying, a scene gets the same reports and clusters as it would in a new collector with
     those options.
+13. Emptying succeeds under any memory limit that the scene fitted in. That comes before giving the
+    memory back.
 
 ## Other rules that a user would notice
 - Only a write that changes a link dissolves a summary. A new value doesn't, and nor does storing

@@ -108,7 +108,11 @@ The collector keeps its options, and is otherwise as good as new. Its summaries,
 
 With four million objects, the call takes 2 to 20 ms, plus the time to drop values that own memory, and a program that held 112 MB is left with under 2. The collector itself keeps four bytes for every 64 objects that it once had room for, which is how it tells old handles from new ones.
 
-Stet's runtime has the last word on when freed memory goes back to the system. `clear` prompts it by reserving 32 bytes an object for a moment, and never touches them. **In a program that uses `tasks`, much of the memory may only go back a few seconds later,** which frames that sleep in between don't hold up. Tens of MB may also stay after a scene of only a million objects.
+Stet's runtime has the last word on when freed memory goes back to the system. `clear` prompts it by reserving memory for a moment, but never as much as it has just freed, so it succeeds under any memory limit that the scene fitted in. That has these limits:
+
+- **A scene that took under about 80 MB may give little or nothing back,** since the runtime ignores so small a prompt. That's up to two million small objects, or four million with tiny values and no slots. The program reuses that memory, and it doesn't count toward a task's limit.
+- **In a program that uses `tasks`, much of the memory may only go back after `clear` has returned.** The runtime decides when.
+- The runtime counts small blocks some 12 KB at a time. If a task's other data has brought it within 64 KB of its limit, any allocation may stop it, and so may emptying fewer than 10,000 objects.
 
 ## Reaching the middle of a cluster
 A link into the middle keeps only what that member leads to. The trace puts such members off until it has nothing else to do, and skips them if it has reached the entry by then. Otherwise it visits them one by one. If the entry is never reached, the cluster is dissolved, and the members that weren't visited are freed.
@@ -175,5 +179,6 @@ A collector that never summarized anything would keep all of those promises, so 
 - A report's `visits` and its three counts of what happened to clusters. test/session.sh checks the totals of whole sessions.
 - That a scene then gets the same reports and clusters in an emptied collector as in a new one. tests/model.tests runs the two side by side, with budgets and idle calls too. NOTES.md has one rare exception.
 - That emptying leaves the program with under a fifth of its memory. test/memory.sh checks three scenes in a row of each shape above, on Linux.
+- That emptying stops no task. test/limits.sh draws scenes, and empties each under the tightest limit that it fits in, and beside other data that takes the rest of a limit.
 - Which handle a `:freed` names, and that `allocate` succeeds while there's room.
 - Ids and slots are reused, and an id is retired before its versions run out.

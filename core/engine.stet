@@ -65,6 +65,15 @@ pub fn Engine.clear(edit self) {
   self = Engine { options: @options, graph: @graph }
 }
 
+// Clearing frees at least this much memory, so these must never count more than a table takes. Each
+// page of ids has 64 bytes of flags, and some 64 more of notes here and in the graph.
+pub fn Engine.least_bytes(self) -> Size {
+  (bytes_per_page, bytes_per_cluster) = (112, 64)
+  4 * (@graph.pool_size() + @tracer.scratch().size)
+    + bytes_per_page * (@notes.flags.size / pages.page_size)
+    + bytes_per_cluster * @clusters.table.size
+}
+
 // Prepares for one object, or returns false if there's no room.
 pub fn Engine.make_room(edit self, slot_count: Size) -> Bool {
   proved require @is_valid()

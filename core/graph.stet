@@ -221,6 +221,9 @@ inline fn Graph.give_block_to_next(edit self, block: Block) {
 // Every object's id is less than this.
 pub fn Graph.id_limit(self) -> Int { @pages.size * page_size }
 
+// How many slots there's room for, whether or not an object has them.
+pub fn Graph.pool_size(self) -> Size { @pool.slots.size }
+
 fn Graph.has_spare_page(self) -> Bool { not @empty.is_empty() or @pages.size < max_pages }
 
 // A few pages are left with their holes. If all were filled at once, each frame's short-lived

@@ -64,13 +64,19 @@ fn any_scene<T: Owned + Copy>(value: T, seed: Int) -> Collector<T> {
   heap
 }
 
-const drawn_limit = 256 << 20
+const ample = 256 << 20
 
 // The task takes up more memory beside its scene, and then says how many objects it had.
-fn count_beside<T: Owned + Copy>(value: T, seed: Int, bytes: Size, should_empty: Bool) -> Int? {
-  with_limit(drawn_limit, () => {
+fn count_in_task<T: Owned + Copy>(
+  value: T,
+  seed: Int,
+  limit: Int,
+  beside: Size,
+  should_empty: Bool,
+) -> Int? {
+  with_limit(limit, () => {
     var heap = any_scene(value, seed), other = List<u8>()
-    other.reserve(bytes)
+    other.reserve(beside)
     count = if should_empty { heap.clear() } else { heap.count() }
 
     // The optimizer would leave out a block that was never read.
@@ -79,19 +85,32 @@ fn count_beside<T: Owned + Copy>(value: T, seed: Int, bytes: Size, should_empty:
   })
 }
 
-// The rest of the task takes all the memory that the scene leaves, to the last byte.
+// The least number of bytes that passes the test.
+fn least(passes: fn(Int) -> Bool fails Refusal) -> Int {
+  var low = 0, high = ample
+  while low + 1 < high {
+    middle = (low + high) / 2
+    if passes(middle) { high = middle } else { low = middle }
+  }
+
+  high
+}
+
+// Tries the tightest limit that each scene fits in, and then a task whose other data takes all the
+// memory that the scene leaves.
 fn empties_with_none_to_spare<T: Owned + Copy>(name: Str, value: T) -> Bool {
   var stopped = List<Int>()
   for seed in 0..40 {
-    var fits = 1, too_much = drawn_limit
-    while fits + 1 < too_much {
-      bytes = (fits + too_much) / 2
-      is_stopped = count_beside(value, seed, bytes, should_empty: false) is none
-      if is_stopped { too_much = bytes } else { fits = bytes }
-    }
-
     count = any_scene(value, seed).count()
-    if count_beside(value, seed, fits, should_empty: true) != count { stopped.push(seed) }
+    limit = least(bytes => count_in_task(value, seed, bytes, 0, false) is not none)
+    taken = least(bytes => count_in_task(value, seed, ample, ample - bytes, false) is not none)
+
+    // README.md gives this limit. So few values may not make up for the runtime's rounding.
+    spare = if count < 10_000 { 64 << 10 } else { 0 }
+    if count_in_task(value, seed, limit, 0, should_empty: true) != count
+        or count_in_task(value, seed, ample, ample - taken - spare, should_empty: true) != count {
+      stopped.push(seed)
+    }
   }
 
   Console.print("values of {name}: the seeds that were stopped are {stopped}")
