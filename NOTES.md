@@ -1,12 +1,7 @@
 # Notes
 
 ## Open questions
-- Is this exception to rule 12 acceptable? A page of 64 ids is retired once one of them has been
-  reused about 33 million times, and emptying can't bring it back without breaking rule 6. So a
-  collector that has had that much churn places objects differently from a new one. With a budget or
-  idle calls, that can change the pace of a search, and so its reports and clusters.
-- Must the memory be back by the time that emptying returns? In a program that uses `tasks`, Stet's
-  runtime may keep over half for a few seconds more. It was back within three in every trial.
+None.
 
 ## Rules that must always hold
 1. A collection keeps exactly the objects that an ordinary trace would: nothing that I can reach is
@@ -28,7 +23,9 @@
 10. A budget only delays the work: a quiet scene still settles.
 11. Emptying leaves no object, and the collector holds none of their values.
 12. After emptying, a scene gets the same reports and clusters as it would in a new collector with
-    those options.
+    those options. The exception is that retired ids stay retired, since rule 6 comes first. A page
+    of 64 is retired once one of them has been reused about 33 million times. Objects are then
+    placed differently, which can change the pace of a search under a budget.
 13. Emptying succeeds under any memory limit that the scene fitted in. That comes before giving the
     memory back.
 
@@ -82,6 +79,8 @@
 - Only emptying shrinks the tables. Until then, a freed object's slots only go to another with as
   many, counting any number over 16 as the next power of two. So does its id, until its whole page
   of 64 is free. Objects with over 16 slots share pages, and keep them.
+- In a program that uses `tasks`, the memory may go back after emptying has returned. No time is
+  promised for that.
 - Emptying isn't a collection, so no report counts its objects as freed or its clusters as dissolved.
 - The number in "object N has been freed" is an id, and says nothing about the order of allocation.
 - Freed objects' values are dropped in no particular order.

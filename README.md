@@ -102,7 +102,7 @@ freed = heap.clear()                            // How many objects there were.
 molecule = heap.allocate("next", slots: 1000)   // Handles from before find nothing.
 ```
 
-The collector keeps its options, and is otherwise as good as new. Its summaries, waits, last roots and any half-done work are gone. The call isn't a collection, so no report counts what it freed.
+The collector keeps its options, and is otherwise as good as new, except that an id that has been retired, after some 33 million uses, stays so. Its summaries, waits, last roots and any half-done work are gone. The call isn't a collection, so no report counts what it freed.
 
 **Prefer it to `collect([])` when you want the memory back.** A collection with no roots frees the same objects, but keeps the tables at their full size for the next ones. That's only better if you want a `Report`, or are about to load as much again and would rather not grow the tables afresh. Prefer it to making a new collector too, since a new one may take an old handle for one of its own.
 
@@ -177,7 +177,7 @@ A collector that never summarized anything would keep all of those promises, so 
 - `has_work_left`, and that a call puts no fewer objects in clusters than it reports.
 - Once a scene has settled, no cluster links to a loose object for every 64 of its members.
 - A report's `visits` and its three counts of what happened to clusters. test/session.sh checks the totals of whole sessions.
-- That a scene then gets the same reports and clusters in an emptied collector as in a new one. tests/model.tests runs the two side by side, with budgets and idle calls too. NOTES.md has one rare exception.
+- That a scene then gets the same reports and clusters in an emptied collector as in a new one. tests/model.tests runs the two side by side, with budgets and idle calls too. Retired ids are the one exception.
 - That emptying leaves the program with under a fifth of its memory. test/memory.sh checks three scenes in a row of each shape above, on Linux.
 - That emptying stops no task. test/limits.sh draws scenes, and empties each under the tightest limit that it fits in, and beside other data that takes the rest of a limit.
 - Which handle a `:freed` names, and that `allocate` succeeds while there's room.

@@ -271,7 +271,8 @@ pub fn Collector.summarize(edit self, budget: Size) -> ignorable Progress {
 }
 
 // Frees every object, drops its value and gives the memory back. Returns how many there were. The
-// collector is then as good as new, with the same options, and no old handle finds anything again.
+// collector is then as good as new, with the same options. But no old handle finds anything again,
+// so retired ids stay retired.
 pub fn Collector.clear(edit self) -> ignorable Size {
   claim result == (old self).size() and @size() == 0 and @values.size == 0
   claim every handle: Handle { not @has(handle) }
