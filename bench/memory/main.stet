@@ -2,7 +2,7 @@
 // exits with 1 if the program is ever left with a fifth of what it held, or more.
 
 import clustermark { Handle }
-import io
+import ../resident { kilobytes_held }
 import ../shapes { Scene, Shape }
 
 const chains = 2000
@@ -23,17 +23,6 @@ fn add_chains(edit scene: Scene) -> Handle {
   root = scene.allocate(0, slots: chains)
   for slot in 0..chains { scene.set_link(root, slot, add_chain(edit scene)) }
   root
-}
-
-// The program's resident memory, as Linux counts it.
-fn kilobytes_held() -> Int {
-  for line in io.read_text("/proc/self/status").lines() {
-    if line.words().list() is ["VmRSS:", amount, "kB"] {
-      return amount.to_int() else panic("it's a number")
-    }
-  }
-
-  panic("the status has no VmRSS")
 }
 
 // Summarizes the scene, empties it, and returns whether enough came back.
