@@ -1,5 +1,6 @@
 #!/bin/sh
-# Emptying has to succeed under any memory limit that the scene fitted in.
+# Emptying has to succeed under any memory limit that the scene fitted in, and no writes may make
+# the work on summaries take memory out of proportion to the scene.
 set -e
 stet build bench/limits/main.stet -o tmp/limits
 

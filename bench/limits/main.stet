@@ -1,8 +1,10 @@
-// Empties collectors in tasks whose memory is limited. It exits with 1 if that ever stops a task.
+// Uses collectors in tasks whose memory is limited. It exits with 1 if emptying ever stops a task,
+// or if writes make the work on summaries take memory out of proportion to the scene.
 
 import clustermark { Collector, Handle, Options, Refusal }
 import random
 import tasks
+import ./writing { Writes }
 
 // Returns a root that links to the first object of each chain. An object's slots are for the next
 // one and the one before.
@@ -117,6 +119,22 @@ fn empties_with_none_to_spare<T: Owned + Copy>(name: Str, value: T) -> Bool {
   stopped.is_empty()
 }
 
+// This covers the scene itself too, and the spare room in its tables.
+const bytes_per_object = 120
+
+fn stays_in_proportion(writes: Writes) -> Bool {
+  var stopped = List<Int>()
+  for seed in 0..8 {
+    objects = writing.run(writes, seed)
+    if with_limit(bytes_per_object * objects, () => writing.run(writes, seed)) is none {
+      stopped.push(seed)
+    }
+  }
+
+  Console.print("writes {writes.name}: the seeds that were stopped are {stopped}")
+  stopped.is_empty()
+}
+
 fn main() -> u8 {
   results = [
     empties_four_million(120, collections: 3),
@@ -127,5 +145,7 @@ fn main() -> u8 {
     empties_with_none_to_spare("Text", Text("an atom whose name is too long to be kept inline")),
   ]
 
-  if results.has(false) { 1 } else { 0 }
+  failures = results.count(has_passed => not has_passed)
+    + Writes.all.count(writes => not stays_in_proportion(writes))
+  u8(min(failures, 1))
 }
