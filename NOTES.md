@@ -28,6 +28,8 @@ None.
     placed differently, which can change the pace of a search under a budget.
 13. Emptying succeeds under any memory limit that the scene fitted in. That comes before giving the
     memory back.
+14. Whatever I write while the work is half done, the memory that the work takes stays in
+    proportion to the scene.
 
 ## Other rules that a user would notice
 - Only a write that changes a link dissolves a summary. A new value doesn't, and nor does storing

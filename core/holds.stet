@@ -4,10 +4,11 @@
 // them alone for as long as they would have waited, had the cluster been finished and dissolved.
 
 import ./object_set { ObjectSet }
+import ./pages { Lanes, PageId }
 import ./states { Freed }
 
 // Searches leave the objects alone until this collection.
-data Hold { objects: ObjectSet, until: Int }
+data Hold { objects: List<(PageId, Lanes)>, until: Int }
 
 // A container that's lost before its cluster is begun gets no longer wait, so that could go on for
 // good. Its molecules are only held this many times in a row.
@@ -19,8 +20,8 @@ pub fn Holds.new() -> Holds { Holds {} }
 
 pub inline fn Holds.is_empty(self) -> Bool { @list.is_empty() }
 
-pub fn Holds.add(edit self, take objects: ObjectSet, until: Int) {
-  @list.push(Hold { objects, until })
+pub fn Holds.add(edit self, objects: ObjectSet, until: Int) {
+  @list.push(Hold { objects: objects.by_page(), until })
 }
 
 // A container's cluster has been begun.
@@ -33,15 +34,21 @@ pub fn Holds.note_false_start(edit self) -> Bool {
 }
 
 pub fn Holds.add_to(self, edit set: ObjectSet) {
-  for hold in @list { set.add_all(hold.objects) }
+  for hold in @list {
+    for (page, lanes) in hold.objects { set.add_lanes(page, lanes) }
+  }
 }
 
 // Called in each collection, and returns whether any hold has ended.
 pub fn Holds.move_on(edit self, freed: [Freed], now: Int) -> Bool {
   count = @list.size
   @list.retain(hold => hold.until > now)
+
+  // A new object may be given a freed one's id.
+  var gone = ObjectSet.new()
+  for each_page in freed { gone.add_lanes(each_page.page, each_page.lanes) }
   for edit hold in @list {
-    for each_page in freed { hold.objects.remove_lanes(each_page.page, each_page.lanes) }
+    for edit held in hold.objects { held.1 &= ~gone.lanes_in(held.0) }
   }
 
   @list.size < count

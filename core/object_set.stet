@@ -1,4 +1,7 @@
 // A set of objects, with a bit for each. Emptying it only takes as long as filling it did.
+//
+// It takes room for every id up to its highest, however few it has. So never keep one for each of
+// many groups.
 
 import ./pages { Lanes, ObjectId, PageId, bit_of, page_of }
 
@@ -28,12 +31,19 @@ pub inline fn ObjectSet.remove(edit self, object: ObjectId) -> Bool {
 }
 
 pub inline fn ObjectSet.add_all(edit self, other: ObjectSet) {
-  for page in other.used {
-    if page >= @lanes.size { @lanes.grow_to(page + 1, 0) }
-    if @lanes[page] == 0 { @used.push(page) }
-    @lanes[page] |= other.lanes[page]
-  }
+  for page in other.used { @add_lanes(page, other.lanes[page]) }
 }
+
+pub inline fn ObjectSet.add_lanes(edit self, page: PageId, lanes: Lanes) {
+  if page >= @lanes.size { @lanes.grow_to(page + 1, 0) }
+  if @lanes[page] == 0 { @used.push(page) }
+  @lanes[page] |= lanes
+}
+
+pub inline fn ObjectSet.lanes_in(self, page: PageId) -> Lanes { @lanes.get(page) else 0 }
+
+// Takes room for just the pages that have been used.
+pub fn ObjectSet.by_page(self) -> List<(PageId, Lanes)> { @used.map(page => (page, @lanes[page])) }
 
 pub fn ObjectSet.remove_all(edit self, other: ObjectSet) {
   for page in other.used { @remove_lanes(page, other.lanes[page]) }

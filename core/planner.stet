@@ -298,7 +298,7 @@ pub fn Planner.note_growth(edit self, growth: Growth, exits: Size, clusters: Clu
 // The part's top has been written to or freed, or its half-built cluster has been dissolved.
 fn Planner.lose_top(edit self, missing: Int, edit holds: Holds, now: Int) {
   if missing > 0 and @hold_for is some(wait) {
-    holds.add(replace(edit @plan.members, ObjectSet.new()), until: now + wait)
+    holds.add(@plan.members, until: now + wait)
     @end_part(missing: 0)
   } else {
     @end_part(missing)
