@@ -92,7 +92,7 @@ The last always has work left, since a new item becomes stable in every frame. O
 - The call that puts an object in a cluster reads all its slots. For a list of four million, that's 15 to 35 ms.
 - A cluster's exits are sorted, and looked over by a search, all at once.
 
-A search also takes about 16 bytes for each stable object until it ends. And if you write to a long list of small molecules after they become stable but before a search has come to it, they may get a cluster each, as in a scene that was built in stages.
+A search also takes about 16 bytes for each stable object until it ends, and whatever you write meanwhile, the work's memory stays in proportion to the scene. And if you write to a long list of small molecules after they become stable but before a search has come to it, they may get a cluster each, as in a scene that was built in stages.
 
 ## Emptying the collector
 When a file is closed, `clear` frees every object and drops its value. It's never refused, and you can go on with the same collector.
@@ -174,6 +174,7 @@ A collector that never summarized anything would keep all of those promises, so 
 - A scene that goes quiet settles, with no more clusters made or dissolved. Most visits are then saved in scenes of chains and rings, and in those above but the last, which test/scale.sh checks. That isn't so of every scene: objects that are left out of every group of `min_size` take a visit each, and clusters never merge.
 - Which objects become entries, and so that a steadily held molecule settles under a moving selection. tests/settling.tests draws scenes and selections, and tests/selection.tests has large examples and tries the advice above.
 - That a budget only delays the work: it comes to an end, edits and selections don't hold it up, and the scene then saves about as much as with none. tests/budget.tests has large examples, and test/budget.sh checks the scenes above. The times are only measured.
+- That the work's memory stays in proportion to the scene. test/peak.sh writes to thousands of long lists between idle calls, and test/limits.sh draws scenes and writes under a limit.
 - `has_work_left`, and that a call puts no fewer objects in clusters than it reports.
 - Once a scene has settled, no cluster links to a loose object for every 64 of its members.
 - A report's `visits` and its three counts of what happened to clusters. test/session.sh checks the totals of whole sessions.

@@ -198,7 +198,8 @@ inline fn Planner.walk(
     @stage = :backward
   } else if seeds.next_found() is some(seed) {
     if notes.is_in_search(seed) { @plan.start(seed) }
-  } else if seeds.advance(graph, notes, clusters, has_budget: true) is some(links) {
+  } else if not seeds.has_overrun(notes)
+      and seeds.advance(graph, notes, clusters, has_budget: true) is some(links) {
     steps -= links
   } else {
     @guess(notes)

@@ -120,6 +120,12 @@ pub fn Seeds.are_steady(self) -> Bool {
   @changed_holders.taken + @other_changed.taken + @recent_roots.taken + @later_roots.taken == 0
 }
 
+// An object is seldom queued more than twice, so a longer walk is following new objects that come
+// as fast as it goes. That might never end.
+pub inline fn Seeds.has_overrun(self, notes: States) -> Bool {
+  @objects.items.size + @changed.items.size > 2 * notes.flags.size
+}
+
 // There has to be a ready object left. The caller claims it, and may make clusters, before it calls
 // again.
 pub fn Seeds.next(edit self, graph: Graph, notes: States, clusters: Clusters) -> ObjectId {
