@@ -17,7 +17,7 @@ pub table Shape   | least_saved: Int {
   busy_list       | 0
 }
 
-fn holder(edit scene: Scene, items: [Handle]) -> Handle {
+pub fn holder(edit scene: Scene, items: [Handle]) -> Handle {
   object = scene.allocate(0, slots: items.size)
   for slot, item in items { scene.set_link(object, slot, item) }
   object
