@@ -74,6 +74,8 @@ None.
   They stay stable, but no work counts as left meanwhile.
 - A search begins again if the root that it's following is dropped, but never twice in a row. The
   second keeps the entries that it has planned, and any that prove poor are replaced as usual.
+- If a search's way is cut off, as when a long list is replaced before it has all been read, what it
+  missed is tried last, in the order that a collection's trace came to it.
 - Stable objects that the roots no longer lead to may still be put in clusters by an idle call.
 - With no budget, a collection finishes any search that an idle call began.
 - A call with several faults is refused for the first: the source, the slot, and then the target.

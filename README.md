@@ -173,7 +173,7 @@ A collector that never summarized anything would keep all of those promises, so 
 - Which clusters are made and when: that the waits come to 2, 4, 8 collections and so on, and that an idle call leaves out objects that were just allocated or written to.
 - A scene that goes quiet settles, with no more clusters made or dissolved. Most visits are then saved in scenes of chains and rings, and in those above but the last, which test/scale.sh checks. That isn't so of every scene: objects that are left out of every group of `min_size` take a visit each, and clusters never merge.
 - Which objects become entries, and so that a steadily held molecule settles under a moving selection. tests/settling.tests draws scenes and selections, and tests/selection.tests has large examples and tries the advice above.
-- That a budget only delays the work: it comes to an end, edits and selections don't hold it up, and the scene then saves about as much as with none. tests/budget.tests has large examples, and test/budget.sh checks the scenes above. The times are only measured.
+- That a budget only delays the work: it comes to an end, edits and selections don't hold it up, and the scene then saves about as much as with none. tests/budget.tests has large examples, tests/rebuilt.tests draws molecules behind lists that are rebuilt in every frame, and test/budget.sh checks the scenes above. The times are only measured.
 - That the work's memory stays in proportion to the scene. test/peak.sh writes to thousands of long lists between idle calls, and test/limits.sh draws scenes and writes under a limit.
 - `has_work_left`, and that a call puts no fewer objects in clusters than it reports.
 - Once a scene has settled, no cluster links to a loose object for every 64 of its members.

@@ -71,6 +71,11 @@ pub inline fn Backlog.is_unfinished(self) -> Bool {
 // Whether a search should begin, once none is under way.
 pub fn Backlog.is_due(self) -> Bool { @must_retry() or (@is_requested and @counts.untried > 0) }
 
+// A collection is about to begin. `traced` is what the last one's trace came to.
+pub inline fn Backlog.note_collection(edit self, traced: [ObjectId], notes: States) {
+  if edit @search is some(search) { search.keep_guesses(traced, notes) }
+}
+
 pub inline fn Backlog.note_sweep(
   edit self,
   stable: Stable,
@@ -135,6 +140,7 @@ pub fn Backlog.work(
   edit notes: States,
   edit clusters: Clusters,
   edit seeds: Seeds,
+  traced: [ObjectId],
   edit allowance: Allowance,
   options: Options,
   now: Int,
@@ -160,6 +166,7 @@ pub fn Backlog.work(
       graph,
       notes,
       clusters,
+      traced,
       left,
       now,
       edit allowance,

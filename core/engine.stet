@@ -202,6 +202,7 @@ pub fn Engine.collect(edit self, roots: List<ObjectId>) -> Report {
   objects_before = @graph.count()
   clusters_before = @clusters.in_use.size
 
+  @backlog.note_collection(@tracer.order(), @notes)
   @prepare()
   visits = @tracer.run(@graph, edit @notes, edit @clusters, roots)
   has_new_roots = @last_roots.replace(roots, @collections)
@@ -350,6 +351,7 @@ fn Engine.summarize_within(edit self, budget: Size) -> Size {
       edit @notes,
       edit @clusters,
       edit @seeds,
+      @tracer.order(),
       edit left,
       @options,
       @collections,

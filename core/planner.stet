@@ -48,6 +48,8 @@ pub type Planner {
   stage: Stage = :forward,
   plan: Plan,
   unclaimed: Int,
+  // What's left to guess from an earlier trace. Until there is one, the guesses are the latest's.
+  guesses: List<ObjectId>? = none,
   next_guess: Size = 0,
   has_guessed: Bool = false,
   next_part: Part? = none,
@@ -99,13 +101,21 @@ pub fn Planner.forget(edit self, freed: [Freed]) {
   }
 }
 
+// The next trace is about to replace this one, and will come to its objects at other positions.
+pub fn Planner.keep_guesses(edit self, traced: [ObjectId], notes: States) {
+  if @stage is not :forward or @next_guess == 0 or @guesses is not none { return }
+  rest = traced[@next_guess..]
+  @guesses = rest.filter(object => notes.is_in_search(object) and not @plan.claimed.has(object))
+  @next_guess = 0
+}
+
 // The objects that the current task may put in its cluster.
 pub inline fn Planner.wanted(self) -> read ObjectSet {
   if @stage is :adopting { @strays } else { @plan.members }
 }
 
 // Returns none once the search is done, or the allowance is too small to go on. `left` is how many
-// of the search's objects are still ready.
+// of the search's objects are still ready, and `traced` is what the last trace came to, in order.
 pub fn Planner.next_task(
   edit self,
   edit seeds: Seeds,
@@ -113,6 +123,7 @@ pub fn Planner.next_task(
   graph: Graph,
   notes: States,
   clusters: Clusters,
+  traced: [ObjectId],
   left: Size,
   now: Int,
   edit allowance: Allowance,
@@ -165,7 +176,7 @@ pub fn Planner.next_task(
       allowance.steps -= steps_per_part
       @take_part(part, seeds, notes)
     } else if @stage is :forward {
-      @walk(edit seeds, graph, notes, clusters, edit allowance.steps)
+      @walk(edit seeds, graph, notes, clusters, traced, edit allowance.steps)
     } else if @stage is :backward {
       @try_next_stray(notes)
     } else {
@@ -190,6 +201,7 @@ inline fn Planner.walk(
   graph: Graph,
   notes: States,
   clusters: Clusters,
+  traced: [ObjectId],
   edit steps: Int,
 ) {
   if @unclaimed == 0 {
@@ -202,21 +214,21 @@ inline fn Planner.walk(
       and seeds.advance(graph, notes, clusters, has_budget: true) is some(links) {
     steps -= links
   } else {
-    @guess(notes)
+    @guess(traced, notes)
   }
 }
 
-// Links or roots have changed, and the walk has missed some objects, which may be unreachable now.
-// They're tried in the order of their ids.
-fn Planner.guess(edit self, notes: States) {
-  if @next_guess >= notes.flags.size {
-    @unclaimed = 0
-  } else if not notes.may_have_loose(pages.page_of(u32(@next_guess))) {
-    @next_guess = (@next_guess + 1).round_up(pages.page_size)
-  } else {
-    if notes.is_in_search(u32(@next_guess)) { @plan.start(u32(@next_guess)) }
+// Links or roots have changed, and the walk has missed some objects, as it does behind a long list
+// that's replaced before it has all been read. A trace is never cut short, so they're tried in the
+// order that it came to them, which puts a real way into each molecule first.
+fn Planner.guess(edit self, traced: [ObjectId], notes: States) {
+  order = if @guesses is some(kept) { kept[..] } else { traced }
+  if order.get(@next_guess) is some(seed) {
+    if notes.is_in_search(seed) { @plan.start(seed) }
     if not @plan.is_done() { @has_guessed = true }
     @next_guess += 1
+  } else {
+    @unclaimed = 0
   }
 }
 

@@ -132,8 +132,6 @@ inline fn States.sweep_later(edit self, page: PageId) {
   if not replace(edit @is_to_sweep[page], true) { @to_sweep.push(page) }
 }
 
-pub inline fn States.may_have_loose(self, page: PageId) -> Bool { @is_to_sweep[page] }
-
 // The object has to be a member.
 pub inline fn States.cluster_of(self, object: ObjectId) -> ClusterId {
   claim result == @cluster_number(object)

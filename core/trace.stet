@@ -27,6 +27,10 @@ pub type Trace {
 
 pub fn Trace.new() -> Trace { Trace {} }
 
+// What the last trace came to, in order, until the queue is used as scratch space. That includes
+// every survivor that's loose.
+pub fn Trace.order(self) -> [ObjectId] { @queue[..@tail] }
+
 // Between traces, the queue is free for other uses.
 pub fn Trace.scratch(self) -> edit [ObjectId] { @queue[..] }
 
