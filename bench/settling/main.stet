@@ -7,6 +7,7 @@ import ../shapes { Scene, holder }
 // The budget of each collection, and that of an idle call after it.
 data Budgets { collection: Size?, idle: Size = 0 }
 
+const no_budget = Budgets { collection: none }
 const in_collections = Budgets { collection: 5000 }
 const in_idle_calls = Budgets { collection: 0, idle: 5000 }
 
@@ -50,8 +51,60 @@ fn behind_a_rebuilt_list(budgets: Budgets, linked_atom: Int) -> Bool {
   })
 }
 
+fn add_ions(edit scene: Scene, count: Size) -> List<Handle> {
+  List.filled_by(count, _ => scene.allocate(0))
+}
+
+fn add_labels(edit scene: Scene, ions: [Handle]) -> List<Handle> {
+  ions.map(ion => holder(edit scene, [ion]))
+}
+
+// Collects from the root alone, and returns the last report.
+fn Budgets.leave_alone(self, edit scene: Scene, root: Handle) -> Report {
+  for _ in 1..1000 { _ = @end_frame(edit scene, [root]) }
+  scene.collect([root])
+}
+
+fn is_settled(report: Report, survivors: Size, most_visits: Size = 100) -> Bool {
+  report.survivors == survivors and report.visits <= most_visits and not report.has_work_left
+}
+
+fn after_roots_beside_a_window(budgets: Budgets, count: Size, frames: Int) -> Bool {
+  var scene = budgets.new_scene()
+  ions = add_ions(edit scene, count)
+  (list, window) = (holder(edit scene, ions), scene.allocate(0, slots: 2))
+  scene.set_link(window, 0, list)
+  for _ in 0..frames {
+    scene.set_link(window, 1, scene.allocate(0))
+    _ = budgets.end_frame(edit scene, [window] + ions)
+  }
+
+  last = budgets.leave_alone(edit scene, list)
+  check("after {count} roots beside a window", last, is_settled(last, count + 1, most_visits: 1))
+}
+
+fn after_labels_as_roots() -> Bool {
+  var scene = no_budget.new_scene()
+  ions = add_ions(edit scene, 100_000)
+  list = holder(edit scene, ions)
+  roots = ions + [list] + add_labels(edit scene, ions)
+  for _ in 0..10 { scene.collect(roots) }
+  last = no_budget.leave_alone(edit scene, list)
+
+  scene.set_link(list, 7, none)
+  next = scene.collect([list])
+  check("after labels as roots", last, is_settled(last, 100_001))
+    and check("after a write to that list", next, next.survivors == 100_000 and next.freed == 1)
+}
+
 fn main() -> u8 {
-  var results = List<Bool>()
+  var results: List<Bool> = [
+    after_roots_beside_a_window(no_budget, count: 100_000, frames: 10),
+    after_roots_beside_a_window(in_collections, count: 100_000, frames: 200),
+    after_roots_beside_a_window(no_budget, count: 3, frames: 10),
+    after_labels_as_roots(),
+  ]
+
   for budgets in [in_collections, in_idle_calls] {
     for atom in [9, 5] { results.push(behind_a_rebuilt_list(budgets, atom)) }
   }
