@@ -16,6 +16,7 @@ type Pair {
   heap: Collector<Int>,
   plain: PlainCollector,
   first_wait: Int,
+  min_size: Int,
   budget: Size?,
   // A budget doesn't say which objects go first, so the plain version only speaks for a collector
   // that has none and has made no idle call.
@@ -34,6 +35,7 @@ fn Pair.new(options: Options) -> Pair {
     heap: Collector.new(options),
     plain: PlainCollector.new(options),
     first_wait: options.first_wait,
+    min_size: options.min_size,
     budget,
     is_plain: budget is none,
   }
@@ -277,6 +279,7 @@ fn Pair.expect_to_settle(edit self) {
   expect settled.clusters_dissolved == 0 and settled.newly_summarized == 0
   for _ in 0..10 { expect @collect() == settled }
   @expect_no_strays_left()
+  @expect_no_groups_left()
 }
 
 // A settled scene has no cluster that links to a loose object for every 64 of its members. This
@@ -292,6 +295,19 @@ fn Pair.expect_no_strays_left(self) {
   }
 
   for entry, size in sizes { expect 64 * (strays.get(entry)?.size else 0) < size }
+}
+
+// Nor has it a loose object that leads to enough others for a cluster.
+fn Pair.expect_no_groups_left(self) {
+  for top in @alive.filter(number => @entry_of(number) is none) {
+    var group = Set<Int>(), pending: List<Int> = [top]
+    while pending.pop() is some(number) {
+      if @entry_of(number) is not none or not group.add(number) { continue }
+      pending.extend(@objects[number].links.filter_map(link => link))
+    }
+
+    expect group.size < @min_size
+  }
 }
 
 fn Pair.entry_of(self, number: Int) -> Handle? { @heap.entry_of(@objects[number].handle) }
@@ -624,6 +640,78 @@ test "a ring saves most visits under a budget too, wherever its roots have been"
 
   pair.finish(options)
   expect 2 * pair.collect().visits_saved() > size
+}
+
+fn Pair.add_holder(edit self, items: [Int]) -> Int {
+  object = @allocate(items.size)
+  for slot, item in items { @set_link(object, slot, item) }
+  object
+}
+
+// Its last object is the top, and leads to all the others.
+type Container = list | list_of_lists | linked_list
+
+fn Pair.add_container(edit self, kind: Container, size: Int) -> List<Int> {
+  items = List.filled_by(size, _ => @allocate(0))
+  var holders = List<Int>()
+  match kind {
+    :list => holders.push(@add_holder(items))
+    :list_of_lists => {
+      holders = items.chunks(2).map(two => @add_holder(two))
+      holders.push(@add_holder(copy holders))
+    }
+    :linked_list => for item in items { holders.push(@add_holder([item] + holders.last_items(1))) }
+  }
+
+  items + holders
+}
+
+// Returns a changing window that holds the top, then the objects, and then labels for them, with
+// some of those left out or in another order.
+fn Pair.any_roots(edit self, objects: [Int], window: Int, edit rng: random.Rng) -> List<Int> {
+  var kinds = [copy [window][..], copy objects, objects.map(object => @add_holder([object]))]
+  for edit roots in kinds {
+    match rng.below(6) {
+      0 => roots.reverse()
+      1 => rng.shuffle(edit roots)
+      2 => roots.truncate(rng.below(roots.size))
+      else => {}
+    }
+  }
+
+  if rng.below(3) == 0 { rng.shuffle(edit kinds) }
+  kinds[0] + kinds[1] + kinds[2]
+}
+
+// Collects from drawn roots for so many frames, and then leaves the container alone.
+fn expect_to_be_summarized(kind: Container, options: Options, frames: Int, edit rng: random.Rng) {
+  var pair = Pair.new(options)
+  objects = pair.add_container(kind, size: options.min_size + rng.below(12))
+  top = objects[objects.size - 1]
+  window = pair.add_holder([top, top])
+  pair.roots = pair.any_roots(objects, window, edit rng)
+  if not pair.roots.has(window) { pair.roots.push_unique(top) }
+  for _ in 0..frames {
+    if pair.alive.has(window) { pair.set_link(window, 1, pair.allocate(0)) }
+    _ = pair.collect()
+  }
+
+  pair.roots = [top]
+  pair.finish(options)
+  pair.expect_to_settle()
+  if kind is :list { expect pair.collect().visits == 1 }
+}
+
+test "a quiet container and its items end up summarized, whatever the roots once were" {
+  var rng = random.new(each(0..60))
+  options = Options {
+    longest_wait: 4,
+    min_size: 2 + rng.below(5),
+    target_size: 4 << rng.below(6),
+    summary_budget: each(none, some(50)),
+  }
+
+  expect_to_be_summarized(each(Container.all), options, frames: 12, edit rng)
 }
 
 // Empties the collector and starts the rest again. Returns every handle that there has been.

@@ -74,9 +74,10 @@ fn after_roots_beside_a_window(budgets: Budgets, count: Size, frames: Int) -> Bo
   ions = add_ions(edit scene, count)
   (list, window) = (holder(edit scene, ions), scene.allocate(0, slots: 2))
   scene.set_link(window, 0, list)
+  roots = [window] + ions
   for _ in 0..frames {
     scene.set_link(window, 1, scene.allocate(0))
-    _ = budgets.end_frame(edit scene, [window] + ions)
+    _ = budgets.end_frame(edit scene, roots)
   }
 
   last = budgets.leave_alone(edit scene, list)
