@@ -30,6 +30,8 @@ None.
     memory back.
 14. Whatever I write while the work is half done, the memory that the work takes stays in
     proportion to the scene.
+15. A quiet list and its items end up summarized, whatever my roots once were, and whenever I
+    dropped them.
 
 ## Other rules that a user would notice
 - Only a write that changes a link dissolves a summary. A new value doesn't, and nor does storing
@@ -59,6 +61,8 @@ None.
   there are. Once dissolving has driven their wait to `longest_wait`, any of `min_size` is cut off.
 - Stable objects too few for a cluster join one that links to them, if it links to at least one for
   every 64 of its members. That restarts the summary's age.
+- Those that are still left make a cluster wherever one of them leads to `min_size`, even if it's a
+  slow selection and the others are roots.
 - Among more than 4,096 stable objects that are in no cluster, newly stable ones may wait up to 32
   more collections to be summarized, unless they make up an eighth of them. Work is left meanwhile,
   and an idle call does it at once.

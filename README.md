@@ -176,7 +176,7 @@ A collector that never summarized anything would keep all of those promises, so 
 - That a budget only delays the work: it comes to an end, edits and selections don't hold it up, and the scene then saves about as much as with none. tests/budget.tests has large examples, tests/rebuilt.tests draws molecules behind lists that are rebuilt in every frame, and test/budget.sh checks the scenes above. The times are only measured.
 - That the work's memory stays in proportion to the scene. test/peak.sh writes to thousands of long lists between idle calls, and test/limits.sh draws scenes and writes under a limit.
 - `has_work_left`, and that a call puts no fewer objects in clusters than it reports.
-- Once a scene has settled, no cluster links to a loose object for every 64 of its members.
+- Once a scene has settled, no cluster links to a loose object for every 64 of its members, and no loose object leads to enough others for a cluster. So a quiet list and its items end up summarized, whatever the roots once were. test/settling.sh has large examples.
 - A report's `visits` and its three counts of what happened to clusters. test/session.sh checks the totals of whole sessions.
 - That a scene then gets the same reports and clusters in an emptied collector as in a new one. tests/model.tests runs the two side by side, with budgets and idle calls too. Retired ids are the one exception.
 - That emptying leaves the program with under a fifth of its memory. test/memory.sh checks three scenes in a row of each shape above, on Linux.

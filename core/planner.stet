@@ -13,6 +13,7 @@ import ./object_set { ObjectSet }
 import ./options { Options }
 import ./pages { ObjectId }
 import ./plan { Part, Plan }
+import ./probe { Probe }
 import ./seeds { Seeds }
 import ./states { ClusterId, Freed, States }
 import ./summarizer { should_adopt }
@@ -30,7 +31,8 @@ pub type Task =
 const steps_per_choice = 3
 const steps_per_part = 8
 
-type Stage = forward | backward | adopting | finishing | done
+// If regrouping makes a cluster, adopting is done again after it.
+type Stage = forward | backward | adopting | regrouping | finishing | done
 
 // A cluster that's taking in the rest of its part, or strays.
 data Growing {
@@ -56,11 +58,16 @@ pub type Planner {
   // How long the latest part has to be held if it loses its top, or none if it needn't be.
   hold_for: Int? = none,
   growing: Growing? = none,
-  // The objects whose groups were too small, and those groups' tops.
+  // The objects whose groups were too small.
   strays: ObjectSet = ObjectSet.new(),
-  steady_tops: List<ObjectId> = [],
-  other_tops: List<ObjectId> = [],
+  // The forward stage's small groups' tops, of which so many at the start are steadily held.
+  leftovers: List<ObjectId> = [],
+  steady_leftovers: Size = 0,
+  // How many of them the current stage has tried.
+  tried: Size = 0,
   next_adopter: Size = 0,
+  probe: Probe,
+  has_regrouped: Bool = false,
   // The clusters with lower ids than this have yet to be tidied.
   untidy: Size = 0,
   // Some part's objects didn't all get into its cluster.
@@ -68,12 +75,18 @@ pub type Planner {
 }
 
 pub fn Planner.new(stable: Size, holds: Holds, options: Options, now: Int) -> Planner {
-  var planner = Planner { options, started_at: now, plan: Plan.new(stable), unclaimed: stable }
+  var planner = Planner {
+    options,
+    started_at: now,
+    plan: Plan.new(stable),
+    unclaimed: stable,
+    probe: Probe.new(options.min_size),
+  }
+
   holds.add_to(edit planner.plan.claimed)
 
   // No step should have to move a huge list to make room.
-  planner.steady_tops.reserve(stable)
-  planner.other_tops.reserve(stable)
+  planner.leftovers.reserve(stable)
   planner
 }
 
@@ -179,6 +192,8 @@ pub fn Planner.next_task(
       @walk(edit seeds, graph, notes, clusters, traced, edit allowance.steps)
     } else if @stage is :backward {
       @try_next_stray(notes)
+    } else if @stage is :regrouping {
+      @probe_next_stray(graph, notes, edit allowance.steps)
     } else {
       @try_next_adopter(notes, clusters, edit allowance.steps)
     }
@@ -242,8 +257,10 @@ inline fn Planner.take_part(edit self, part: Part, seeds: Seeds, notes: States) 
 
   @strays.add_all(@plan.members)
   if @stage is :forward {
-    edit tops = if seeds.are_steady() { @steady_tops } else { @other_tops }
-    tops.push(part.top)
+    @leftovers.push(part.top)
+    if seeds.are_steady() { @steady_leftovers = @leftovers.size }
+  } else if @stage is :regrouping {
+    @plan.claimed.remove_all(@plan.members)
   }
 }
 
@@ -257,17 +274,46 @@ inline fn time_to_hold(size: Size, strikes: Strikes, options: Options) -> Int? {
   backoff.wait_for(options, backoff.strikes_after_dissolving(options, strikes, age: 0))
 }
 
+// They're tried from the last to the first, but the steadily held ones before the others.
+inline fn Planner.next_leftover(self) -> ObjectId? {
+  if @tried == @leftovers.size { return none }
+  end = if @tried < @steady_leftovers {
+    @steady_leftovers
+  } else {
+    @steady_leftovers + @leftovers.size
+  }
+
+  @leftovers[end - 1 - @tried]
+}
+
 inline fn Planner.try_next_stray(edit self, notes: States) {
-  if (@steady_tops.pop() else @other_tops.pop()) is some(seed) {
+  if @next_leftover() is some(seed) {
+    @tried += 1
     if notes.is_in_search(seed) { @plan.start(seed) }
   } else {
     @stage = :adopting
   }
 }
 
+inline fn Planner.probe_next_stray(edit self, graph: Graph, notes: States, edit steps: Int) {
+  if @next_leftover() is some(seed) {
+    is_top = @probe.leads_to_enough(seed, @plan.claimed, graph, notes, edit steps) else return
+    @tried += 1
+    if is_top and notes.is_in_search(seed) {
+      @plan.start(seed)
+      @has_regrouped = true
+    }
+  } else {
+    @next_adopter = 0
+    @stage = if @has_regrouped { :adopting } else { :finishing }
+  }
+}
+
 inline fn Planner.try_next_adopter(edit self, notes: States, clusters: Clusters, edit steps: Int) {
   if @next_adopter == clusters.table.size {
-    @stage = :finishing
+    @plan.claimed.remove_all(@strays)
+    @tried = 0
+    @stage = if @has_regrouped { :finishing } else { :regrouping }
     return
   }
 

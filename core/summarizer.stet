@@ -4,8 +4,10 @@ import ./allowance { Allowance }
 import ./clusters { Cluster, Clusters, is_summary }
 import ./exits
 import ./graph { Graph }
+import ./object_set { ObjectSet }
 import ./pages { ObjectId }
 import ./options { Options }
+import ./probe { Probe }
 import ./scene { is_connected, is_linked_from }
 import ./seeds { Seeds }
 import ./states { ClusterId, Flags, States, is_listed, listed, marked, ready }
@@ -18,6 +20,8 @@ const members_per_stray = 64
 type Search {
   options: Options,
   now: Int,
+  // The ready objects that it began with, and how many of those it has put in clusters.
+  stable: Size,
   joined: Size = 0,
   // The ready objects whose groups were too small.
   strays: List<ObjectId> = [],
@@ -41,28 +45,50 @@ pub fn summarize(
   claim clusters.can_grow(notes, graph.scene, now) and notes.has_no_marks()
 
   if stable == 0 { return 0 }
-  var search = Search { options, now }
+  var search = Search { options, now, stable }
   first_new = clusters.in_use.size
-  search.form_clusters(graph, edit notes, edit clusters, edit seeds, edit scratch, stable)
+  leftovers = search.form_clusters(graph, edit notes, edit clusters, edit seeds, edit scratch)
+  search.finish_clusters(first_new, graph, edit notes, edit clusters)
+  if stable - search.joined < options.min_size { return search.joined }
+
+  // This comes last, so that a selection only gets the strays that no other cluster has taken in.
+  first_late = clusters.in_use.size
+  search.regroup(leftovers, graph, edit notes, edit clusters, edit scratch)
+  if clusters.in_use.size > first_late {
+    search.finish_clusters(first_late, graph, edit notes, edit clusters)
+  }
+
+  search.joined
+}
+
+// Makes the borders of the clusters from `first_new` on, and has any cluster take in its strays.
+fn Search.finish_clusters(
+  edit self,
+  first_new: Size,
+  graph: Graph,
+  edit notes: States,
+  edit clusters: Clusters,
+) {
+  proved require graph.is_valid() and clusters.can_grow(notes, graph.scene, @now)
+  proved require notes.has_no_marks()
+  claim clusters.can_grow(notes, graph.scene, @now) and notes.has_no_marks()
 
   // Borders can only be made once every neighbor is known.
   for at in first_new..clusters.in_use.size {
-    clusters.make_borders(clusters.in_use[at], notes, graph.scene, proof_only(now))
+    clusters.make_borders(clusters.in_use[at], notes, graph.scene, proof_only(@now))
   }
 
-  var joined = search.joined
-  if search.strays.is_empty() { return joined }
+  if @joined == @stable { return }
   for at in 0..clusters.in_use.size {
     id = clusters.in_use[at]
     if clusters.statuses[id].is_dissolved { continue }
     if not should_adopt(clusters, id, exit => notes.flags[exit] == ready) { continue }
-    joined += adopt_strays(graph, edit notes, edit clusters, id, now)
+    @joined += adopt_strays(graph, edit notes, edit clusters, id, @now)
   }
-
-  joined
 }
 
-// Tries the seeds as entries, until all `stable` ready objects have been claimed.
+// Tries the seeds as entries, until every ready object has been claimed. Returns those that were
+// left over at first, in the order that they were tried again.
 fn Search.form_clusters(
   edit self,
   graph: Graph,
@@ -70,13 +96,12 @@ fn Search.form_clusters(
   edit clusters: Clusters,
   edit seeds: Seeds,
   edit scratch: [ObjectId],
-  stable: Size,
-) {
+) -> List<ObjectId> {
   proved require graph.is_valid() and clusters.can_grow(notes, graph.scene, @now)
   proved require notes.has_no_marks() and @strays.size == 0
   claim clusters.can_grow(notes, graph.scene, @now) and notes.has_no_marks()
 
-  var tree = Tree.new(stable), unclaimed: Int = stable, steady_strays = 0
+  var tree = Tree.new(@stable), unclaimed: Int = @stable, steady_strays = 0
   while unclaimed > 0 {
     invariant @is_under_way(graph, notes, clusters)
 
@@ -101,7 +126,40 @@ fn Search.form_clusters(
     @try_entry(seed, graph, edit notes, edit clusters, edit tree, edit scratch)
   }
 
-  notes.clear(marked, @strays)
+  notes.clear(marked, @strays.take())
+  leftovers
+}
+
+// Makes clusters of the strays that are only too few because another group took some of them. No
+// ready object leads to `min_size` afterward, so there's nothing to try again when the roots
+// change.
+fn Search.regroup(
+  edit self,
+  leftovers: [ObjectId],
+  graph: Graph,
+  edit notes: States,
+  edit clusters: Clusters,
+  edit scratch: [ObjectId],
+) {
+  proved require graph.is_valid() and clusters.can_grow(notes, graph.scene, @now)
+  proved require notes.has_no_marks() and @strays.size == 0
+  claim clusters.can_grow(notes, graph.scene, @now) and notes.has_no_marks()
+
+  var probe = Probe.new(@options.min_size), steps: Int = Int.max_value(), tree: Tree? = none
+  nothing = ObjectSet.new()
+  for seed in leftovers {
+    invariant clusters.can_grow(notes, graph.scene, @now) and notes.has_no_marks()
+    invariant @strays.size == 0
+
+    if notes.flags[seed] != ready { continue }
+    if probe.leads_to_enough(seed, claimed: nothing, graph, notes, edit steps) != true { continue }
+
+    // Most searches never need a tree here.
+    var grown = tree.take() else Tree.new(@stable - @joined)
+    @try_entry(seed, graph, edit notes, edit clusters, edit grown, edit scratch)
+    tree = grown
+    notes.clear(marked, @strays.take())
+  }
 }
 
 // Claims the ready objects that the seed leads to, and makes clusters or strays of them.

@@ -15,6 +15,6 @@ Totals { survivors: 8203005000, freed: 5207102, visits: 32051675, newly_summariz
 Totals { survivors: 8203005000, freed: 5207102, visits: 31845453, newly_summarized: 8252504 }
 tiny heaps 21000000
 tiny frames 65999952
-churn of small objects 206797185
-churn of large objects 14712928
+churn of small objects 198433432
+churn of large objects 14903711
 END

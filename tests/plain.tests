@@ -297,17 +297,28 @@ fn PlainCollector.summarize(edit self) -> Int {
     @follow_changed(edit forward)
   }
 
-  for seed in steady_strays.reversed() + forward.strays.reversed() {
-    @try_entry(edit backward, seed)
+  leftovers = steady_strays.reversed() + forward.strays.reversed()
+  for seed in leftovers { @try_entry(edit backward, seed) }
+  joined = @finish_clusters(first_new)
+
+  // What's still loose is tried once more, and now a group that's too small keeps nothing.
+  first_late = @in_use.size
+  for seed in leftovers {
+    var alone = Search {}
+    @try_entry(edit alone, seed)
   }
 
+  joined + @finish_clusters(first_late)
+}
+
+// Returns how many objects the new clusters have, and any cluster has taken in.
+fn PlainCollector.finish_clusters(edit self, first_new: Int) -> Int {
   var joined = 0
   for id in copy @in_use[first_new..] {
     @record_exits(id, copy @clusters[id].exits)
     joined += @clusters[id].members.size
   }
 
-  if backward.strays.is_empty() { return joined }
   for id in copy @in_use {
     cluster = @clusters[id]
     ready = (cluster.exits + cluster.border_exits).count(exit => @is_ready(exit))

@@ -1,0 +1,67 @@
+import random
+import ./options { Options }
+
+// The objects all have the same number of slots, so their ids follow on from this one.
+const first: u32 = 64
+
+// Every object is ready, and has a link in each of its listed slots.
+fn build(links: [List<(Int, Int)>], slot_count: Size) -> (Graph, States) {
+  var graph = Graph.new(), notes = States.new()
+  for slots in links {
+    if graph.make_room(slot_count) is :opened(page, vacant) {
+      notes.open_page(page, vacant, Options {})
+    }
+
+    (object, _) = graph.add(slot_count)
+    notes.flags[object] = states.ready
+    for (slot, target) in slots {
+      _ = graph.set_link(object, graph.block(object), slot, first + u32(target))
+    }
+  }
+
+  (graph, notes)
+}
+
+fn count_reached(seed: ObjectId, claimed: ObjectSet, graph: Graph) -> Int {
+  var reached = Set<ObjectId>(), pending: List<ObjectId> = [seed]
+  while pending.pop() is some(object) {
+    if object != no_object and not claimed.has(object) and reached.add(object) {
+      pending.extend(graph.links(object))
+    }
+  }
+
+  reached.size
+}
+
+test "a probe agrees with a plain count, however often it stops" (seed: Int) {
+  var rng = random.new(seed)
+  (size, slot_count, min_size) = (1 + rng.below(40), each(3, 600), 2 + rng.below(8))
+  links = List.filled_by(size, _ => {
+    List.filled_by(rng.below(3), _ => (rng.below(slot_count), rng.below(size)))
+  })
+
+  (graph, notes) = build(links, slot_count)
+  var probe = Probe.new(min_size), claimed = ObjectSet.new()
+  for _ in 0..100 {
+    if rng.below(20) == 0 { _ = claimed.add(first + u32(rng.below(size))) }
+    top = first + u32(rng.below(size))
+    var answer: Bool? = none
+    while answer is none {
+      var steps = rng.below(400)
+      answer = probe.leads_to_enough(top, claimed, graph, notes, edit steps)
+    }
+
+    expect answer == (count_reached(top, claimed, graph) >= min_size)
+  }
+}
+
+test "a large object that many seeds lead to is only read twice" {
+  (graph, notes) = build(List.filled(100, [(0, 0)]), slot_count: 1000)
+  var probe = Probe.new(4), steps = 1_000_000
+  for at in 1..100 {
+    top = first + u32(at)
+    expect probe.leads_to_enough(top, ObjectSet.new(), graph, notes, edit steps) == false
+  }
+
+  expect 1_000_000 - steps < (99 + 3) * 1000
+}
