@@ -98,6 +98,18 @@ fn after_labels_as_roots() -> Bool {
     and check("after a write to that list", next, next.survivors == 100_000 and next.freed == 1)
 }
 
+fn after_dropping_labels(budgets: Budgets, frames: Int) -> Bool {
+  var scene = budgets.new_scene()
+  ions = add_ions(edit scene, 100_000)
+  labels = add_labels(edit scene, ions)
+  top = holder(edit scene, ions + [add_chain(edit scene, 2000)[0]])
+  roots = labels + [top]
+  for _ in 0..frames { _ = budgets.end_frame(edit scene, roots) }
+
+  last = budgets.leave_alone(edit scene, top)
+  check("after dropping labels in frame {frames}", last, is_settled(last, 102_001))
+}
+
 fn main() -> u8 {
   var results: List<Bool> = [
     after_roots_beside_a_window(no_budget, count: 100_000, frames: 10),
@@ -108,6 +120,7 @@ fn main() -> u8 {
 
   for budgets in [in_collections, in_idle_calls] {
     for atom in [9, 5] { results.push(behind_a_rebuilt_list(budgets, atom)) }
+    for frames in 1..=80 { results.push(after_dropping_labels(budgets, frames)) }
   }
 
   if results.has(false) { 1 } else { 0 }
