@@ -714,6 +714,18 @@ test "a quiet container and its items end up summarized, whatever the roots once
   expect_to_be_summarized(each(Container.all), options, frames: 12, edit rng)
 }
 
+// The work takes up to some thirty frames, so this interrupts each stage of a search.
+test "they do whenever the roots are dropped, under a budget too" {
+  var rng = random.new(each(0..12))
+  options = Options {
+    longest_wait: 4,
+    min_size: 3 + rng.below(2),
+    summary_budget: 4 + rng.below(4),
+  }
+
+  expect_to_be_summarized(each(Container.all), options, frames: each(2..30), edit rng)
+}
+
 // Empties the collector and starts the rest again. Returns every handle that there has been.
 fn Pair.clear(edit self, options: Options) -> List<Handle> {
   expect @heap.clear() == @alive.size and @heap.count() == 0
