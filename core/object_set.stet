@@ -3,7 +3,7 @@
 // It takes room for every id up to its highest, however few it has. So never keep one for each of
 // many groups.
 
-import ./pages { Lanes, ObjectId, PageId, bit_of, page_of }
+import ./pages { Lanes, ObjectId, PageId, bit_of, each_lane, first_of, page_of }
 
 pub type ObjectSet { lanes: List<Lanes> = [], used: List<PageId> = [] }
 
@@ -41,6 +41,12 @@ pub inline fn ObjectSet.add_lanes(edit self, page: PageId, lanes: Lanes) {
 }
 
 pub inline fn ObjectSet.lanes_in(self, page: PageId) -> Lanes { @lanes.get(page) else 0 }
+
+pub inline fn ObjectSet.for_each(self, visit: fn(ObjectId)) {
+  for page in @used {
+    each_lane(@lanes[page], lane => visit(u32(first_of(page) + lane)))
+  }
+}
 
 // Takes room for just the pages that have been used.
 pub fn ObjectSet.by_page(self) -> List<(PageId, Lanes)> { @used.map(page => (page, @lanes[page])) }

@@ -60,7 +60,7 @@ pub type Planner {
   growing: Growing? = none,
   // The objects whose groups were too small.
   strays: ObjectSet = ObjectSet.new(),
-  // The forward stage's small groups' tops, of which so many at the start are steadily held.
+  // Those of the forward stage, with each group's top last. So many at the start are steadily held.
   leftovers: List<ObjectId> = [],
   steady_leftovers: Size = 0,
   // How many of them the current stage has tried.
@@ -257,6 +257,8 @@ inline fn Planner.take_part(edit self, part: Part, seeds: Seeds, notes: States) 
 
   @strays.add_all(@plan.members)
   if @stage is :forward {
+    // The top leads to the rest for now, but may be gone by its turn.
+    @plan.members.for_each(member => if member != part.top { @leftovers.push(member) })
     @leftovers.push(part.top)
     if seeds.are_steady() { @steady_leftovers = @leftovers.size }
   } else if @stage is :regrouping {
