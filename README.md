@@ -77,7 +77,7 @@ These are the scenes under Speed, with a budget of 50,000. Each call's time is t
 | Scene | Ordinary | Frames | Longest collection | Longest idle call |
 |-|-:|-:|-:|-:|
 | 2,000 proteins | 29 ms | 107 | 36 ms | 7 ms |
-| The same, with five edited each frame | 32 ms | 132 | 38 ms | 7 ms |
+| The same, with five edited each frame | 32 ms | 130 | 38 ms | 7 ms |
 | 800,000 waters in one list | 29 ms | 112 | 35 ms | 7 ms |
 | 800,000 waters, each a root | 31 ms | 83 | 39 ms | 7 ms |
 | One polymer | 39 ms | 102 | 45 ms | 5 ms |
@@ -90,6 +90,7 @@ The last always has work left, since a new item becomes stable in every frame. O
 
 - The call that begins a search copies the list of roots, which takes 15 to 30 ms for four million. During a search, a collection with new roots reads them twice more.
 - The call that puts an object in a cluster reads all its slots. For a list of four million, that's 15 to 35 ms.
+- If a search's way has been cut off, one collection may look over all that the last trace visited.
 - A cluster's exits are sorted, and looked over by a search, all at once.
 
 A search also takes about 16 bytes for each stable object until it ends, and whatever you write meanwhile, the work's memory stays in proportion to the scene. And if you write to a long list of small molecules after they become stable but before a search has come to it, they may get a cluster each, as in a scene that was built in stages.
@@ -108,7 +109,7 @@ The collector keeps its options, and is otherwise as good as new, except that an
 
 With four million objects, the call takes 2 to 20 ms, plus the time to drop values that own memory, and a program that held 112 MB is left with under 2. The collector itself keeps four bytes for every 64 objects that it once had room for, which is how it tells old handles from new ones.
 
-Stet's runtime has the last word on when freed memory goes back to the system. `clear` prompts it by reserving memory for a moment, but never as much as it has just freed, so it succeeds under any memory limit that the scene fitted in. That has these limits:
+Stet's runtime has the last word on when freed memory goes back to the system. `clear` prompts it by reserving memory for a moment, but never as much as it has just freed, so it succeeds under any memory limit that the scene fitted in. Keeping your task alive comes first, and there are three things to know:
 
 - **A scene that took under about 80 MB may give little or nothing back,** since the runtime ignores so small a prompt. That's up to two million small objects, or four million with tiny values and no slots. The program reuses that memory, and it doesn't count toward a task's limit.
 - **In a program that uses `tasks`, much of the memory may only go back after `clear` has returned.** The runtime decides when.
@@ -168,7 +169,7 @@ These hold for any options and after any sequence of calls. The claims are in cl
 The proofs are about calls that return, so they don't rule out a panic, an endless loop or running out of memory, even in `clear`. Indexes, sums and waits that the compiler couldn't prove to be in range are checked at run time. The proofs are checked for the types of value that this project uses, such as Int and Text. They don't stop a handle from another collector from finding an object. A program that imports the package proves part of them again, which adds about half a minute to its first `stet prove`.
 
 ## What's only tested
-A collector that never summarized anything would keep all of those promises, so what it saves rests on tests. REVIEWS.md has quiet scenes in which it saves next to nothing. tests/model.tests compares every object, link, entry and report with an ordinary trace and with tests/plain.tests, after each collection of generated histories. Once a budget or an idle call is involved, it leaves out tests/plain.tests, since the clusters may differ.
+A collector that never summarized anything would keep all of those promises, so what it saves rests on tests. REVIEWS.md has scenes in which it saves much less than it could. tests/model.tests compares every object, link, entry and report with an ordinary trace and with tests/plain.tests, after each collection of generated histories. Once a budget or an idle call is involved, it leaves out tests/plain.tests, since the clusters may differ.
 
 - Which clusters are made and when: that the waits come to 2, 4, 8 collections and so on, and that an idle call leaves out objects that were just allocated or written to.
 - A scene that goes quiet settles, with no more clusters made or dissolved. Most visits are then saved in scenes of chains and rings, and in those above but the last, which test/scale.sh checks. That isn't so of every scene: objects that are left out of every group of `min_size` take a visit each, and clusters never merge.

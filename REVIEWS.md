@@ -1,5 +1,8 @@
 # Reviews
 
+Of the bugs below, only the second review's third is still open. README.md says what emptying gives
+back today.
+
 ## 2027-01-09, at 442e350
 I found three bugs. None loses or wrongly keeps an object. Options are the defaults unless given.
 
