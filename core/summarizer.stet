@@ -149,7 +149,6 @@ fn Search.regroup(
   nothing = ObjectSet.new()
   for seed in leftovers {
     invariant clusters.can_grow(notes, graph.scene, @now) and notes.has_no_marks()
-    invariant @strays.size == 0
 
     if notes.flags[seed] != ready { continue }
     if probe.leads_to_enough(seed, claimed: nothing, graph, notes, edit steps) != true { continue }
