@@ -35,6 +35,7 @@ pub inline fn ObjectSet.add_all(edit self, other: ObjectSet) {
 }
 
 pub inline fn ObjectSet.add_lanes(edit self, page: PageId, lanes: Lanes) {
+  if lanes == 0 { return }
   if page >= @lanes.size { @lanes.grow_to(page + 1, 0) }
   if @lanes[page] == 0 { @used.push(page) }
   @lanes[page] |= lanes
@@ -42,6 +43,7 @@ pub inline fn ObjectSet.add_lanes(edit self, page: PageId, lanes: Lanes) {
 
 pub inline fn ObjectSet.lanes_in(self, page: PageId) -> Lanes { @lanes.get(page) else 0 }
 
+// A page's objects come up again if removing has emptied it, and some were added after that.
 pub inline fn ObjectSet.for_each(self, visit: fn(ObjectId)) {
   for page in @used {
     each_lane(@lanes[page], lane => visit(u32(first_of(page) + lane)))
