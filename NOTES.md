@@ -5,45 +5,36 @@ None.
 
 ## Rules that must always hold
 1. A collection keeps exactly the objects that an ordinary trace would: nothing that I can reach is
-   freed, and nothing that I can't reach is kept. A root that I've dropped keeps nothing alive.
-2. Holding an object in the middle of a cluster keeps only what that object leads to.
-3. Once I change a link, no collection goes by the old summary. Other clusters keep theirs.
-4. A cluster that keeps being dissolved waits longer each time before it's summarized again.
-5. In a quiet scene most visits are saved, and the report's numbers are true.
-6. A freed object's handle never finds another object, even once the collector has been emptied, and
-   a refused call changes nothing.
-7. Moving my selection doesn't keep a steadily held molecule from staying summarized. It's steadily
+   freed, and nothing that I can't reach is kept. That's so if I drop a root, hold an object in the
+   middle of a cluster, or do anything while the work is half done. An idle call changes no object,
+   value or link.
+2. Once I change a link, no collection goes by the old summary. Other clusters keep theirs.
+3. A cluster that keeps being dissolved waits longer each time before it's summarized again.
+4. A quiet scene settles, and most of its visits are then saved, within README.md's limits. A budget
+   only delays that. A quiet list and its items end up summarized, whatever my roots once were, and
+   whenever I dropped them.
+5. A report's numbers are true.
+6. A freed object's handle never finds another object, even once the collector has been emptied.
+7. A refused call changes nothing.
+8. Moving my selection doesn't keep a steadily held molecule from staying summarized. It's steadily
    held if its links have stopped changing, and a root that stays in the list leads to it through
    objects whose links have stopped changing too. README.md says which selections that covers.
    I accept two exceptions: a slow selection beside a window that keeps changing, and a cluster of
-   just a few objects.
-8. No collection or idle call puts more objects in clusters than its budget allows.
-9. An idle call changes no object, value or link. Whatever I do while the work is half done, the
-   next collection keeps exactly what an ordinary trace would.
-10. A budget only delays the work: a quiet scene still settles.
-11. Emptying leaves no object, and the collector holds none of their values.
-12. After emptying, a scene gets the same reports and clusters as it would in a new collector with
-    those options. The exception is that retired ids stay retired, since rule 6 comes first. A page
-    of 64 is retired once one of them has been reused about 33 million times. Objects are then
-    placed differently, which can change the pace of a search under a budget.
-13. Emptying succeeds under any memory limit that the scene fitted in. That comes before giving the
-    memory back.
-14. Whatever I write while the work is half done, the memory that the work takes stays in
+   just a few objects. One known fault breaks this rule: with a `first_wait` of 1, a window that's
+   given a selection of every atom from the first frame saves nothing.
+9. No collection or idle call puts more objects in clusters than its budget allows.
+10. Whatever I write while the work is half done, the memory that the work takes stays in
     proportion to the scene.
-15. A quiet list and its items end up summarized, whatever my roots once were, and whenever I
-    dropped them.
+11. Emptying leaves no object, and the collector holds none of their values. A scene then gets the
+    same reports and clusters as it would in a new collector with those options. The exception is
+    that retired ids stay retired, since rule 6 comes first. A page of 64 is retired once one of
+    them has been reused about 33 million times. Objects are then placed differently, which can
+    change the pace of a search under a budget.
+12. Emptying succeeds under any memory limit that the scene fitted in. That comes before giving the
+    memory back. The exception is README.md's: if a task's other data has brought it within 64 KB
+    of its limit, emptying fewer than 10,000 objects may stop it.
 
 ## Other rules that a user would notice
-- Only a write that changes a link dissolves a summary. A new value doesn't, and nor does storing
-  the link that's already there.
-- Waits stop growing at `longest_wait`, and start over once a summary has stood that long.
-- No option keeps a cluster alive from its middle.
-- Most visits are saved only among objects that can be grouped. Those that aren't in a group of
-  `min_size`, such as many unlinked roots, take a visit each, however quiet the scene.
-- Neighboring clusters don't merge, and a cluster only takes in objects that it leads to. So a scene
-  that was built in stages can save less than the same one built at once.
-- A handle is only for the collector that it came from. Another's isn't detected, and often reads or
-  writes an unrelated object.
 - When entries are chosen, a root counts as lasting if it has been listed throughout the waits of
   the objects that have just become stable, and for two collections before a wait that dissolving
   has lengthened. If no root has, those that have been listed longest do.
@@ -60,18 +51,16 @@ None.
 - `target_size` isn't a limit. Branches under a 64th of it stay with their container, however many
   there are. Once dissolving has driven their wait to `longest_wait`, any of `min_size` is cut off.
 - Stable objects too few for a cluster join one that links to them, if it links to at least one for
-  every 64 of its members. That restarts the summary's age.
-- Those that are still left make a cluster wherever one of them leads to `min_size`, even if it's a
-  slow selection and the others are roots.
+  every 64 of its members. Those that are still left make a cluster wherever one of them leads to
+  `min_size`, even if it's a slow selection and the others are roots.
 - Among more than 4,096 stable objects that are in no cluster, newly stable ones may wait up to 32
   more collections to be summarized, unless they make up an eighth of them. Work is left meanwhile,
   and an idle call does it at once.
-- Objects that a budget leaves over stay stable, and their waits neither restart nor lengthen.
-- Edits to one molecule in every frame don't hold up the work on the others.
+- Objects that a budget puts off stay stable, and their waits neither restart nor lengthen.
 - Under a budget, one search ends before the next begins, so objects that become stable during it
   may have to wait. What a write cuts off from a planned cluster is searched again straight after.
-- A cluster may grow over several calls, each of which restarts its age. A write dissolves it like
-  any other, and only lengthens the waits of those that had joined.
+- A cluster's age restarts whenever it takes in objects, and under a budget it may grow over several
+  calls. A write dissolves it like any other, and only lengthens the waits of those that had joined.
 - If that cluster is a container over `target_size`, or the container is written to once it has been
   planned, its small molecules are held back for as long as dissolving makes the container wait.
   That stops once its wait is the longest, or if it's lost three times in a row before it's begun.
@@ -87,8 +76,5 @@ None.
 - Only emptying shrinks the tables. Until then, a freed object's slots only go to another with as
   many, counting any number over 16 as the next power of two. So does its id, until its whole page
   of 64 is free. Objects with over 16 slots share pages, and keep them.
-- In a program that uses `tasks`, the memory may go back after emptying has returned. No time is
-  promised for that.
-- Emptying isn't a collection, so no report counts its objects as freed or its clusters as dissolved.
 - The number in "object N has been freed" is an id, and says nothing about the order of allocation.
 - Freed objects' values are dropped in no particular order.
