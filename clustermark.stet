@@ -8,11 +8,11 @@ pub module
 
 import ./core/engine { Engine }
 import ./core/graph { Version }
+import ./core/notes { is_freed }
 import ./core/pages { Lanes, ObjectId, PageId, no_object }
 import ./core/options as settings
 import ./core/report
 import ./core/scene { link_in, slots_in }
-import ./core/states { is_freed }
 
 pub type ClusterSize = settings.ClusterSize
 

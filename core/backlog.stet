@@ -5,13 +5,14 @@ import ./backoff
 import ./clusters { Clusters }
 import ./graph { Graph }
 import ./holds { Holds }
+import ./notes { Freed, Notes, Stable }
 import ./object_set { ObjectSet }
 import ./options { Options }
 import ./pages { ObjectId }
 import ./planner { Planner }
 import ./scene { Scene, is_connected }
 import ./seeds { Seeds }
-import ./states { Flags, Freed, Stable, States, flags_of, marked, ready }
+import ./states { Flags, flags_of, marked, ready }
 
 // A cluster starts with up to this many members, and grows from there.
 const first_members = 64
@@ -20,7 +21,7 @@ const first_members = 64
 data Counts { stable: Size = 0, untried: Size = 0 }
 
 // The objects are no longer ready, or are about to be written to.
-inline fn Counts.remove(edit self, objects: [ObjectId], notes: States) {
+inline fn Counts.remove(edit self, objects: [ObjectId], notes: Notes) {
   @stable -= objects.size
   if @untried > 0 {
     @untried -= objects.count(object => notes.is_untried(object))
@@ -72,7 +73,7 @@ pub inline fn Backlog.is_unfinished(self) -> Bool {
 pub fn Backlog.is_due(self) -> Bool { @must_retry() or (@is_requested and @counts.untried > 0) }
 
 // A collection is about to begin. `traced` is what the last one's trace came to.
-pub inline fn Backlog.note_collection(edit self, traced: [ObjectId], notes: States) {
+pub inline fn Backlog.note_collection(edit self, traced: [ObjectId], notes: Notes) {
   if edit @search is some(search) { search.keep_guesses(traced, notes) }
 }
 
@@ -98,7 +99,7 @@ pub fn Backlog.note_lost_root(edit self) {
 }
 
 // A ready object is about to be written to.
-pub fn Backlog.note_write(edit self, object: ObjectId, notes: States) {
+pub fn Backlog.note_write(edit self, object: ObjectId, notes: Notes) {
   @counts.remove([object], notes)
 }
 
@@ -137,7 +138,7 @@ pub fn Backlog.start(edit self, options: Options, now: Int) {
 pub fn Backlog.work(
   edit self,
   graph: Graph,
-  edit notes: States,
+  edit notes: Notes,
   edit clusters: Clusters,
   edit seeds: Seeds,
   traced: [ObjectId],
@@ -174,7 +175,7 @@ pub fn Backlog.work(
     match task {
       :start(entry) => {
         most = min(allowance.objects, max(options.min_size, first_members))
-        gather(entry, most, search.wanted(), graph, edit notes.flags, edit part)
+        claim_first_members(entry, most, search.wanted(), graph, edit notes.flags, edit part)
         allowance.steps -= part.sum(member => graph.slot_count(member))
         if part.size >= options.min_size {
           clusters.add(part, graph, edit notes, now)
@@ -217,7 +218,7 @@ pub fn Backlog.work(
 }
 
 // Claims the entry and the wanted objects that it leads to, up to `most` in all, by marking them.
-fn gather(
+fn claim_first_members(
   entry: ObjectId,
   most: Size,
   wanted: ObjectSet,
@@ -230,7 +231,7 @@ fn gather(
     if flags_of(flags, object) == ready { graph.scene.has(object) }
   }
 
-  claim has_gathered(old flags, flags, part, graph.scene) and part.size <= most
+  claim has_claimed_members(old flags, flags, part, graph.scene) and part.size <= most
 
   flags[entry] = ready | marked
   part.clear()
@@ -239,7 +240,7 @@ fn gather(
   while next < part.size {
     source = part[next]
     for target in graph.links(source) {
-      invariant has_gathered(old flags, flags, part, graph.scene) and part.size <= most
+      invariant has_claimed_members(old flags, flags, part, graph.scene) and part.size <= most
 
       if part.size == most { return }
       if flags[target] != ready or not wanted.has(target) { continue }
@@ -252,7 +253,12 @@ fn gather(
 }
 
 // The first leads to the rest. They were ready and are now claimed, and no other has changed.
-spec fn has_gathered(before: [Flags], flags: [Flags], part: [ObjectId], scene: Scene) -> Bool {
+spec fn has_claimed_members(
+  before: [Flags],
+  flags: [Flags],
+  part: [ObjectId],
+  scene: Scene,
+) -> Bool {
   is_connected(scene, part) and every object: ObjectId {
     if part.has(object) {
       flags_of(before, object) == ready and flags_of(flags, object) == ready | marked

@@ -6,11 +6,12 @@ import ./allowance { Allowance }
 import ./exits
 import ./graph { Graph }
 import ./grouping { no_cluster }
+import ./notes { ClusterId, Members, Notes }
 import ./object_set { ObjectSet }
 import ./options { Options }
 import ./pages { ObjectId }
 import ./scene { Scene, are_distinct, is_connected, is_linked_from }
-import ./states { ClusterId, Members, States }
+import ./states
 
 // Fewer exits than this are as quick to follow as a border is to check.
 const smallest_border = 8
@@ -80,7 +81,7 @@ pub fn Clusters.new() -> Clusters {
 }
 
 // Makes a cluster of ready objects, whose entry is the first. Its exits aren't in borders yet.
-pub fn Clusters.add(edit self, part: [ObjectId], graph: Graph, edit notes: States, now: Int) {
+pub fn Clusters.add(edit self, part: [ObjectId], graph: Graph, edit notes: Notes, now: Int) {
   proved require graph.is_valid() and @can_grow(notes, graph.scene, now)
   proved require is_connected(graph.scene, part)
   proved require every object in part { notes.flag(object) == states.ready | states.marked }
@@ -115,7 +116,7 @@ inline fn form_cluster(
   part: [ObjectId],
   id: ClusterId,
   graph: Graph,
-  edit notes: States,
+  edit notes: Notes,
   now: Int,
 ) -> Cluster {
   proved require graph.is_valid() and notes.is_valid() and notes.fits(graph.scene)
@@ -176,7 +177,7 @@ pub fn Clusters.grow(
   settled: Size,
   wanted: read ObjectSet?,
   graph: Graph,
-  edit notes: States,
+  edit notes: Notes,
   edit allowance: Allowance,
   now: Int,
 ) -> Growth {
@@ -228,7 +229,7 @@ fn Clusters.extend(
   id: ClusterId,
   added: [ObjectId],
   take found: List<ObjectId>,
-  edit notes: States,
+  edit notes: Notes,
   scene: ProofOnly<Scene>,
   now: Int,
 ) {
@@ -269,7 +270,7 @@ fn Clusters.extend(
 pub fn Clusters.make_borders(
   edit self,
   id: ClusterId,
-  notes: States,
+  notes: Notes,
   scene: ProofOnly<Scene>,
   now: ProofOnly<Int>,
 ) {
@@ -290,7 +291,7 @@ pub fn Clusters.make_borders(
 // Returns the rest too, with those that lead into no middle last.
 fn sort_exits(
   found: [ObjectId],
-  notes: States,
+  notes: Notes,
   table: [Cluster],
   edit tallies: [u32],
 ) -> (List<ObjectId>, List<Border>) {
@@ -351,7 +352,7 @@ fn sort_exits(
   (rest, borders)
 }
 
-inline fn entered_from_side(target: ObjectId, notes: States) -> ClusterId {
+inline fn entered_from_side(target: ObjectId, notes: Notes) -> ClusterId {
   if notes.flags[target] == states.member { notes.cluster_of(target) } else { no_cluster }
 }
 
@@ -376,7 +377,7 @@ pub fn Clusters.has_neighbor(self, border: Border) -> Bool {
 // Gives each border that has lost its neighbor the cluster that has taken its place, if any has.
 pub fn Clusters.replace_neighbors(
   edit self,
-  notes: States,
+  notes: Notes,
   scene: ProofOnly<Scene>,
   now: ProofOnly<Int>,
 ) {
@@ -393,7 +394,7 @@ pub fn Clusters.replace_neighbors(
 pub fn Clusters.replace_neighbors_of(
   edit self,
   id: ClusterId,
-  notes: States,
+  notes: Notes,
   scene: ProofOnly<Scene>,
   now: ProofOnly<Int>,
 ) {
@@ -409,7 +410,7 @@ inline fn Clusters.replace_neighbor(
   edit self,
   id: ClusterId,
   at: Int,
-  notes: States,
+  notes: Notes,
   scene: ProofOnly<Scene>,
   now: ProofOnly<Int>,
 ) {
@@ -437,7 +438,7 @@ pub inline fn Clusters.dissolve(edit self, id: ClusterId) {
 }
 
 // Makes the members of the clusters that were dissolved since the last collection loose.
-pub fn Clusters.release_dissolved(edit self, edit notes: States, options: Options, now: Int) {
+pub fn Clusters.release_dissolved(edit self, edit notes: Notes, options: Options, now: Int) {
   proved require notes.is_valid() and @is_valid(notes) and @are_at_rest()
   claim notes.is_valid() and @is_valid(notes) and @keeps_summaries(old self)
   claim notes.keeps_sweeping(old notes)
@@ -478,7 +479,7 @@ pub fn Clusters.release_dissolved(edit self, edit notes: States, options: Option
 
 // If a cluster's entry wasn't reached, its members become loose, and live or die by their own
 // marks. `last_change` is the latest collection that found the scene changed.
-pub fn Clusters.sweep(edit self, edit notes: States, options: Options, now: Int, last_change: Int) {
+pub fn Clusters.sweep(edit self, edit notes: Notes, options: Options, now: Int, last_change: Int) {
   proved require notes.is_valid() and @is_valid(notes)
   proved require every id: ClusterId {
     if @is_in_use(id) { not @status(id).is_dissolved }
@@ -567,7 +568,7 @@ inline fn Clusters.has_poor_entry(self, id: ClusterId, options: Options) -> Bool
 fn Clusters.release(
   edit self,
   id: ClusterId,
-  edit notes: States,
+  edit notes: Notes,
   options: Options,
   now: Int,
   is_after_trace: Bool,

@@ -8,6 +8,7 @@ import ./backoff
 import ./clusters { Clusters }
 import ./graph { Graph, Version, is_well_formed }
 import ./link_pool { Block, most_in_small_object }
+import ./notes { ClusterId, Freed, Notes, Stable, is_freed }
 import ./pages { ObjectId, PageId }
 import ./options { Options }
 import ./pacer { Pacer }
@@ -18,7 +19,7 @@ import ./scene {
   targets_are_reachable, with_link,
 }
 import ./seeds { Seeds }
-import ./states { ClusterId, Freed, Stable, States, is_freed }
+import ./states
 import ./summarizer
 import ./trace { Trace }
 
@@ -28,7 +29,7 @@ data Container { object: ObjectId = pages.no_object, version: Version = 0, block
 pub type Engine {
   pub readonly options: Options,
   pub readonly graph: Graph = Graph.new(),
-  notes: States = States.new(),
+  notes: Notes = Notes.new(),
   clusters: Clusters = Clusters.new(),
   container: Container = Container {},
   tracer: Trace = Trace.new(),

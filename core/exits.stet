@@ -3,19 +3,15 @@
 import ./allowance { Allowance }
 import ./clusters { is_summary }
 import ./graph { Graph, batch_size }
+import ./notes { ClusterId, Members, Notes }
 import ./object_set { ObjectSet }
 import ./pages { ObjectId }
 import ./scene { is_connected, is_linked_from, links_to }
-import ./states { ClusterId, Flags, Members, States, flags_of, is_listed, listed, ready }
+import ./states { Flags, flags_of, is_listed, listed, ready }
 
 // Returns each exit once, in the order of the members in `part`. The members have to be listed, as
 // join leaves them, and nothing is listed afterward.
-pub fn find(
-  graph: Graph,
-  edit notes: States,
-  part: [ObjectId],
-  members: Members,
-) -> List<ObjectId> {
+pub fn find(graph: Graph, edit notes: Notes, part: [ObjectId], members: Members) -> List<ObjectId> {
   proved require graph.is_valid() and every object in part { graph.scene.has(object) }
   proved require not part.has(pages.no_object)
   proved require every object: ObjectId {
@@ -138,7 +134,7 @@ pub fn follow(
   id: ClusterId,
   members: ProofOnly<List<ObjectId>>,
   graph: Graph,
-  edit notes: States,
+  edit notes: Notes,
   edit allowance: Allowance,
 ) -> (List<ObjectId>, List<ObjectId>) {
   proved require graph.is_valid() and notes.fits(graph.scene)

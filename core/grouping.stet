@@ -1,8 +1,8 @@
 // Sorts a cluster's exits by the neighbor that each leads into, by counting.
 
+import ./notes { ClusterId }
 import ./pages { ObjectId, no_object }
 import ./scene { are_distinct }
-import ./states { ClusterId }
 
 // It stands for an exit that leads into no cluster's middle, and sorts last.
 pub const no_cluster: ClusterId = 0xffff_ffff

@@ -3,9 +3,9 @@
 // Tried at once, each would get a tiny cluster of its own, and those never merge. So searches leave
 // them alone for as long as they would have waited, had the cluster been finished and dissolved.
 
+import ./notes { Freed }
 import ./object_set { ObjectSet }
 import ./pages { Lanes, PageId }
-import ./states { Freed }
 
 // Searches leave the objects alone until this collection.
 data Hold { objects: List<(PageId, Lanes)>, until: Int }

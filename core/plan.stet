@@ -4,11 +4,11 @@
 // it has to follow the links again.
 
 import ./graph { Graph }
+import ./notes { Freed, Notes }
 import ./object_set { ObjectSet }
 import ./options { Options }
 import ./pages { ObjectId, no_object }
 import ./reader { Reader }
-import ./states { Freed, States }
 import ./tree { smallest_branch }
 
 // The nodes are in breadth-first order, so a node's children end where the next one's start.
@@ -77,7 +77,7 @@ pub inline fn Plan.is_done(self) -> Bool { @stage is :done }
 pub fn Plan.next_part(
   edit self,
   graph: Graph,
-  notes: States,
+  notes: Notes,
   options: Options,
   edit steps: Int,
 ) -> Part? {
@@ -86,7 +86,7 @@ pub fn Plan.next_part(
   if @stage is :listing { @list_part(notes, options, edit steps) } else { none }
 }
 
-inline fn Plan.grow(edit self, graph: Graph, notes: States, options: Options, edit steps: Int) {
+inline fn Plan.grow(edit self, graph: Graph, notes: Notes, options: Options, edit steps: Int) {
   while @grown < @nodes.size {
     if steps <= 0 { return }
     if @reading.object == no_object {
@@ -121,7 +121,7 @@ inline fn Plan.grow(edit self, graph: Graph, notes: States, options: Options, ed
 }
 
 // Works up from the leaves.
-fn Plan.weigh(edit self, notes: States, options: Options, edit steps: Int) {
+fn Plan.weigh(edit self, notes: Notes, options: Options, edit steps: Int) {
   edit scales = @scales
   while scales.node >= 0 {
     if steps <= 0 { return }
@@ -143,12 +143,12 @@ fn Plan.weigh(edit self, notes: States, options: Options, edit steps: Int) {
   @stage = :listing
 }
 
-inline fn is_large(branch: Node, notes: States, options: Options) -> Bool {
+inline fn is_large(branch: Node, notes: Notes, options: Options) -> Bool {
   branch.size >= options.min_size
     and branch.size >= smallest_branch(notes.strikes(branch.object), options)
 }
 
-inline fn Plan.list_part(edit self, notes: States, options: Options, edit steps: Int) -> Part? {
+inline fn Plan.list_part(edit self, notes: Notes, options: Options, edit steps: Int) -> Part? {
   top = @tops[@listed]
   if @spans.is_empty() {
     @members.clear()

@@ -1,12 +1,13 @@
 import random
+import ./states
 import ./tree { Tree }
 
 // The objects all have the same number of slots, so their ids follow on from this one.
 const first: u32 = 64
 
 // Each object has a few links, and the first has many. Most of them are ready.
-fn tangle(size: Int, edit rng: random.Rng) -> (Graph, States) {
-  var graph = Graph.new(), notes = States.new()
+fn tangle(size: Int, edit rng: random.Rng) -> (Graph, Notes) {
+  var graph = Graph.new(), notes = Notes.new()
   slot_count = 20 + rng.below(600)
   for at in 0..size {
     if graph.make_room(slot_count) is :opened(page, vacant) {
@@ -28,7 +29,7 @@ fn tangle(size: Int, edit rng: random.Rng) -> (Graph, States) {
 // Each part's top, and its members in the order of their ids.
 type Parts = List<(ObjectId, List<ObjectId>)>
 
-fn parts_of_tree(graph: Graph, take notes: States, options: Options, size: Int) -> Parts {
+fn parts_of_tree(graph: Graph, take notes: Notes, options: Options, size: Int) -> Parts {
   var tree = Tree.new(size), scratch = List.filled(size, no_object)
   tree.grow(graph, edit notes.flags, first)
   tree.cut(notes, options, edit scratch)

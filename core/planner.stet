@@ -9,13 +9,14 @@ import ./backoff { Strikes }
 import ./clusters { Clusters, Growth }
 import ./graph { Graph }
 import ./holds { Holds }
+import ./notes { ClusterId, Freed, Notes }
 import ./object_set { ObjectSet }
 import ./options { Options }
 import ./pages { ObjectId }
 import ./plan { Part, Plan }
 import ./probe { Probe }
 import ./seeds { Seeds }
-import ./states { ClusterId, Freed, States }
+import ./states
 import ./summarizer { should_adopt }
 import ./tree { smallest_branch }
 
@@ -115,7 +116,7 @@ pub fn Planner.forget(edit self, freed: [Freed]) {
 }
 
 // The next trace is about to replace this one, and will come to its objects at other positions.
-pub fn Planner.keep_guesses(edit self, traced: [ObjectId], notes: States) {
+pub fn Planner.keep_guesses(edit self, traced: [ObjectId], notes: Notes) {
   if @stage is not :forward or @next_guess == 0 or @guesses is not none { return }
   rest = traced[@next_guess..]
   @guesses = rest.filter(object => notes.is_in_search(object) and not @plan.claimed.has(object))
@@ -134,7 +135,7 @@ pub fn Planner.next_task(
   edit seeds: Seeds,
   edit holds: Holds,
   graph: Graph,
-  notes: States,
+  notes: Notes,
   clusters: Clusters,
   traced: [ObjectId],
   left: Size,
@@ -214,7 +215,7 @@ inline fn Planner.walk(
   edit self,
   edit seeds: Seeds,
   graph: Graph,
-  notes: States,
+  notes: Notes,
   clusters: Clusters,
   traced: [ObjectId],
   edit steps: Int,
@@ -236,7 +237,7 @@ inline fn Planner.walk(
 // Links or roots have changed, and the walk has missed some objects, as it does behind a long list
 // that's replaced before it has all been read. A trace is never cut short, so they're tried in the
 // order that it came to them, which puts a real way into each molecule first.
-fn Planner.guess(edit self, traced: [ObjectId], notes: States) {
+fn Planner.guess(edit self, traced: [ObjectId], notes: Notes) {
   order = if @guesses is some(kept) { kept[..] } else { traced }
   if order.get(@next_guess) is some(seed) {
     if notes.is_in_search(seed) { @plan.start(seed) }
@@ -247,7 +248,7 @@ fn Planner.guess(edit self, traced: [ObjectId], notes: States) {
   }
 }
 
-inline fn Planner.take_part(edit self, part: Part, seeds: Seeds, notes: States) {
+inline fn Planner.take_part(edit self, part: Part, seeds: Seeds, notes: Notes) {
   @unclaimed -= part.size
   if part.size >= @options.min_size {
     @next_part = part
@@ -288,7 +289,7 @@ inline fn Planner.next_leftover(self) -> ObjectId? {
   @leftovers[end - 1 - @tried]
 }
 
-inline fn Planner.try_next_stray(edit self, notes: States) {
+inline fn Planner.try_next_stray(edit self, notes: Notes) {
   if @next_leftover() is some(seed) {
     @tried += 1
     if notes.is_in_search(seed) { @plan.start(seed) }
@@ -297,7 +298,7 @@ inline fn Planner.try_next_stray(edit self, notes: States) {
   }
 }
 
-inline fn Planner.probe_next_stray(edit self, graph: Graph, notes: States, edit steps: Int) {
+inline fn Planner.probe_next_stray(edit self, graph: Graph, notes: Notes, edit steps: Int) {
   if @next_leftover() is some(seed) {
     is_top = @probe.leads_to_enough(seed, @plan.claimed, graph, notes, edit steps) else return
     @tried += 1
@@ -311,7 +312,7 @@ inline fn Planner.probe_next_stray(edit self, graph: Graph, notes: States, edit 
   }
 }
 
-inline fn Planner.try_next_adopter(edit self, notes: States, clusters: Clusters, edit steps: Int) {
+inline fn Planner.try_next_adopter(edit self, notes: Notes, clusters: Clusters, edit steps: Int) {
   if @next_adopter == clusters.table.size {
     @plan.claimed.remove_all(@strays)
     @tried = 0

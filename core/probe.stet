@@ -6,10 +6,10 @@
 
 import ./graph { Graph }
 import ./link_pool { most_in_small_object }
+import ./notes { Notes }
 import ./object_set { ObjectSet }
 import ./pages { ObjectId, no_object }
 import ./reader { Reader }
-import ./states { States }
 
 pub type Probe {
   min_size: Int,
@@ -34,7 +34,7 @@ pub inline fn Probe.leads_to_enough(
   seed: ObjectId,
   claimed: ObjectSet,
   graph: Graph,
-  notes: States,
+  notes: Notes,
   edit steps: Int,
 ) -> Bool? {
   if @found.is_empty() {
@@ -63,7 +63,7 @@ pub inline fn Probe.leads_to_enough(
 }
 
 // Returns how many links it looked at.
-inline fn Probe.read_on(edit self, claimed: ObjectSet, graph: Graph, notes: States) -> Int {
+inline fn Probe.read_on(edit self, claimed: ObjectSet, graph: Graph, notes: Notes) -> Int {
   // Under a budget, it may have been freed or written to since it was found.
   object = @reading.object
   if not notes.is_in_search(object) {
@@ -100,6 +100,6 @@ inline fn Probe.reach(edit self, stray: ObjectId) {
   if @is_found.add(stray) { @found.push(stray) }
 }
 
-inline fn is_stray(object: ObjectId, claimed: ObjectSet, notes: States) -> Bool {
+inline fn is_stray(object: ObjectId, claimed: ObjectSet, notes: Notes) -> Bool {
   notes.is_in_search(object) and not claimed.has(object)
 }

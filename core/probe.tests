@@ -1,12 +1,13 @@
 import random
 import ./options { Options }
+import ./states
 
 // The objects all have the same number of slots, so their ids follow on from this one.
 const first: u32 = 64
 
 // Every object is ready, and has a link in each of its listed slots.
-fn build(links: [List<(Int, Int)>], slot_count: Size) -> (Graph, States) {
-  var graph = Graph.new(), notes = States.new()
+fn build(links: [List<(Int, Int)>], slot_count: Size) -> (Graph, Notes) {
+  var graph = Graph.new(), notes = Notes.new()
   for slots in links {
     if graph.make_room(slot_count) is :opened(page, vacant) {
       notes.open_page(page, vacant, Options {})

@@ -9,11 +9,12 @@
 
 import ./clusters { Clusters }
 import ./graph { Graph }
+import ./notes { ClusterId, Freed, Notes }
 import ./object_set { ObjectSet }
 import ./pages { ObjectId, no_object }
 import ./reader { Reader }
 import ./roots { Ranked }
-import ./states { ClusterId, Freed, States }
+import ./states
 
 // First in, first out.
 type Queue { items: List<u32> = [], taken: Size = 0 }
@@ -122,13 +123,13 @@ pub fn Seeds.are_steady(self) -> Bool {
 
 // An object is seldom queued more than twice, so a longer walk is following new objects that come
 // as fast as it goes. That might never end.
-pub inline fn Seeds.has_overrun(self, notes: States) -> Bool {
+pub inline fn Seeds.has_overrun(self, notes: Notes) -> Bool {
   @objects.items.size + @changed.items.size > 2 * notes.flags.size
 }
 
 // There has to be a ready object left. The caller claims it, and may make clusters, before it calls
 // again.
-pub fn Seeds.next(edit self, graph: Graph, notes: States, clusters: Clusters) -> ObjectId {
+pub fn Seeds.next(edit self, graph: Graph, notes: Notes, clusters: Clusters) -> ObjectId {
   claim notes.flag(result) == states.ready
 
   loop {
@@ -153,7 +154,7 @@ pub inline fn Seeds.next_found(edit self) -> ObjectId? {
 pub inline fn Seeds.advance(
   edit self,
   graph: Graph,
-  notes: States,
+  notes: Notes,
   clusters: Clusters,
   has_budget: Bool,
 ) -> Int? {
@@ -207,7 +208,7 @@ inline fn Seeds.follow_links(
   edit self,
   object: ObjectId,
   graph: Graph,
-  notes: States,
+  notes: Notes,
   has_budget: Bool,
 ) -> Int {
   targets = graph.links(object)
@@ -224,7 +225,7 @@ fn Seeds.follow_borders(
   edit self,
   id: ClusterId,
   graph: Graph,
-  notes: States,
+  notes: Notes,
   clusters: Clusters,
   has_budget: Bool,
 ) -> Int {
@@ -244,7 +245,7 @@ inline fn Seeds.reach(
   edit self,
   targets: [ObjectId],
   graph: Graph,
-  notes: States,
+  notes: Notes,
   has_budget: Bool,
 ) -> Int {
   for target in targets {
@@ -264,7 +265,7 @@ inline fn Seeds.reach(
 }
 
 // Reads on in a changed object, until it's known whether that holds a new one.
-fn Seeds.sort_changed(edit self, graph: Graph, notes: States) -> Int {
+fn Seeds.sort_changed(edit self, graph: Graph, notes: Notes) -> Int {
   object = @sorting.object
   targets = @sorting.next_links(graph)
   if targets.any(held => looks_new(held, notes)) {
@@ -278,6 +279,6 @@ fn Seeds.sort_changed(edit self, graph: Graph, notes: States) -> Int {
 }
 
 // The strikes leave out a dissolved cluster's members, which any selection may link to.
-inline fn looks_new(object: ObjectId, notes: States) -> Bool {
+inline fn looks_new(object: ObjectId, notes: Notes) -> Bool {
   notes.has_changed(object) and notes.strikes(object) == 0
 }

@@ -4,13 +4,14 @@ import ./allowance { Allowance }
 import ./clusters { Cluster, Clusters, is_summary }
 import ./exits
 import ./graph { Graph }
+import ./notes { ClusterId, Notes }
 import ./object_set { ObjectSet }
 import ./pages { ObjectId }
 import ./options { Options }
 import ./probe { Probe }
 import ./scene { is_connected, is_linked_from }
 import ./seeds { Seeds }
-import ./states { ClusterId, Flags, States, is_listed, listed, marked, ready }
+import ./states { Flags, is_listed, listed, marked, ready }
 import ./tree { Tree }
 
 // A cluster only takes in stray objects if it links to at least one for this many members. A write
@@ -31,7 +32,7 @@ type Search {
 // has room for as many. `now` is the number of this collection.
 pub fn summarize(
   graph: Graph,
-  edit notes: States,
+  edit notes: Notes,
   edit clusters: Clusters,
   edit seeds: Seeds,
   edit scratch: [ObjectId],
@@ -66,7 +67,7 @@ fn Search.finish_clusters(
   edit self,
   first_new: Size,
   graph: Graph,
-  edit notes: States,
+  edit notes: Notes,
   edit clusters: Clusters,
 ) {
   proved require graph.is_valid() and clusters.can_grow(notes, graph.scene, @now)
@@ -92,7 +93,7 @@ fn Search.finish_clusters(
 fn Search.form_clusters(
   edit self,
   graph: Graph,
-  edit notes: States,
+  edit notes: Notes,
   edit clusters: Clusters,
   edit seeds: Seeds,
   edit scratch: [ObjectId],
@@ -137,7 +138,7 @@ fn Search.regroup(
   edit self,
   leftovers: [ObjectId],
   graph: Graph,
-  edit notes: States,
+  edit notes: Notes,
   edit clusters: Clusters,
   edit scratch: [ObjectId],
 ) {
@@ -166,7 +167,7 @@ fn Search.try_entry(
   edit self,
   seed: ObjectId,
   graph: Graph,
-  edit notes: States,
+  edit notes: Notes,
   edit clusters: Clusters,
   edit tree: Tree,
   edit scratch: [ObjectId],
@@ -202,7 +203,7 @@ inline fn Search.place(
   edit self,
   part: [ObjectId],
   graph: Graph,
-  edit notes: States,
+  edit notes: Notes,
   edit clusters: Clusters,
 ) {
   proved require graph.is_valid() and clusters.can_grow(notes, graph.scene, @now)
@@ -246,7 +247,7 @@ pub fn should_adopt(clusters: Clusters, id: ClusterId, is_stray: fn(ObjectId) ->
 // stable after their container did would stay loose for good.
 fn adopt_strays(
   graph: Graph,
-  edit notes: States,
+  edit notes: Notes,
   edit clusters: Clusters,
   id: ClusterId,
   now: Int,
@@ -263,13 +264,13 @@ fn adopt_strays(
   growth.added.size
 }
 
-spec fn Search.is_under_way(self, graph: Graph, notes: States, clusters: Clusters) -> Bool {
+spec fn Search.is_under_way(self, graph: Graph, notes: Notes, clusters: Clusters) -> Bool {
   clusters.can_grow(notes, graph.scene, @now)
     and not @strays.has(pages.no_object)
     and every object: ObjectId { @will_unclaim(notes, object) }
 }
 
 // A mark that was left behind would make the next trace skip the object.
-spec fn Search.will_unclaim(self, notes: States, object: ObjectId) -> Bool {
+spec fn Search.will_unclaim(self, notes: Notes, object: ObjectId) -> Bool {
   object == pages.no_object or not states.is_marked(notes.flag(object)) or @strays.has(object)
 }

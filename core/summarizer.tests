@@ -3,7 +3,7 @@ import ./roots { Ranked }
 
 type Sample {
   graph: Graph = Graph.new(),
-  notes: States = States.new(),
+  notes: Notes = Notes.new(),
   clusters: Clusters = Clusters.new(),
 }
 

@@ -5,12 +5,13 @@ part proofs/trace
 
 import ./clusters { Border, Clusters }
 import ./graph { Graph, batch_size, is_scattered }
+import ./notes { ClusterId, Notes }
 import ./pages { ObjectId }
 import ./scene {
   Scene, all_are_reachable, are_distinct, is_linked_from, is_reachable, is_whole, links_to,
   nothing_else_is_reachable, root_is_reachable, targets_are_reachable,
 }
-import ./states { ClusterId, Flags, States, flags_of, is_loose, is_marked, marked }
+import ./states { Flags, flags_of, is_loose, is_marked, marked }
 
 // The lists are kept from one collection to the next, for their memory.
 pub type Trace {
@@ -39,7 +40,7 @@ pub fn Trace.scratch(self) -> edit [ObjectId] { @queue[..] }
 pub fn Trace.run(
   edit self,
   graph: Graph,
-  edit notes: States,
+  edit notes: Notes,
   edit clusters: Clusters,
   roots: [ObjectId],
 ) -> Size {
@@ -108,7 +109,7 @@ pub fn Trace.run(
 // Swaps the next member that an earlier trace has visited into position `next`. A lasting way in
 // goes over the same members each time, and so finds its entries before a selection costs any
 // visits. There's no such member left before `first`, or before the position that's returned.
-inline fn Trace.bring_forward(edit self, next: Int, first: Int, notes: States) -> Int {
+inline fn Trace.bring_forward(edit self, next: Int, first: Int, notes: Notes) -> Int {
   for at in first..@from_side.size {
     if notes.was_walked(@from_side[at]) {
       @from_side.swap(next, at)
@@ -123,7 +124,7 @@ inline fn Trace.follow_exits(
   edit self,
   id: ClusterId,
   graph: Graph,
-  edit notes: States,
+  edit notes: Notes,
   clusters: Clusters,
 ) {
   proved require @is_on_track(graph.scene, notes, clusters) and can_go_by(clusters, graph.scene)
@@ -141,7 +142,7 @@ inline fn Trace.follow_borders(
   edit self,
   id: ClusterId,
   graph: Graph,
-  edit notes: States,
+  edit notes: Notes,
   clusters: Clusters,
 ) {
   spec borders = clusters.cluster(id).borders
@@ -183,7 +184,7 @@ inline fn Trace.visit_from_side(
   edit self,
   member: ObjectId,
   graph: Graph,
-  edit notes: States,
+  edit notes: Notes,
   edit clusters: Clusters,
 ) {
   proved require graph.is_valid() and @is_on_track(graph.scene, notes, clusters)
@@ -200,7 +201,7 @@ inline fn Trace.visit(
   edit self,
   object: ObjectId,
   graph: Graph,
-  edit notes: States,
+  edit notes: Notes,
   clusters: Clusters,
 ) {
   proved require graph.is_valid() and @is_on_track(graph.scene, notes, clusters)
@@ -214,7 +215,7 @@ inline fn Trace.visit(
 }
 
 // Works through the queue until it catches up with the tail.
-fn Trace.empty_queue(edit self, graph: Graph, edit notes: States, edit clusters: Clusters) {
+fn Trace.empty_queue(edit self, graph: Graph, edit notes: Notes, edit clusters: Clusters) {
   proved require graph.is_valid() and @is_on_track(graph.scene, notes, clusters)
   claim @is_on_track(graph.scene, notes, clusters) and @follows(old self)
   claim adds_marks((old notes).flags, notes.flags) and only_accepts(old clusters, clusters)
@@ -235,7 +236,7 @@ fn Trace.empty_queue(edit self, graph: Graph, edit notes: States, edit clusters:
 inline fn Trace.visit_small_objects(
   edit self,
   graph: Graph,
-  edit notes: States,
+  edit notes: Notes,
   clusters: Clusters,
 ) {
   proved require graph.is_valid() and @is_on_track(graph.scene, notes, clusters)
@@ -326,7 +327,7 @@ inline fn Trace.reach(
   edit self,
   targets: [ObjectId],
   graph: Graph,
-  edit notes: States,
+  edit notes: Notes,
   clusters: Clusters,
 ) {
   proved require @is_on_track(graph.scene, notes, clusters)
@@ -340,7 +341,7 @@ inline fn Trace.reach(
 }
 
 // Deals with the members that come next in the queue.
-inline fn Trace.set_aside(edit self, graph: Graph, notes: States, edit clusters: Clusters) {
+inline fn Trace.set_aside(edit self, graph: Graph, notes: Notes, edit clusters: Clusters) {
   proved require @is_on_track(graph.scene, notes, clusters)
   claim @is_on_track(graph.scene, notes, clusters) and @follows(old self)
   claim only_accepts(old clusters, clusters)
@@ -366,7 +367,7 @@ fn Trace.has_accepted_all(self, clusters: Clusters) -> Bool {
 }
 
 // No sweep looks at an accepted cluster's members, so none would clear their marks.
-fn Trace.unmark_accepted(self, graph: Graph, edit notes: States, clusters: Clusters) {
+fn Trace.unmark_accepted(self, graph: Graph, edit notes: Notes, clusters: Clusters) {
   proved require @is_on_track(graph.scene, notes, clusters)
     and can_go_by(clusters, graph.scene)
     and @head == @tail

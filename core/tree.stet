@@ -5,10 +5,11 @@ part proofs/tree
 
 import ./backoff { Strikes }
 import ./graph { Graph, batch_size }
+import ./notes { Notes }
 import ./options { Options }
 import ./pages { ObjectId }
 import ./scene { Scene, is_connected, is_linked_from, links_to }
-import ./states { Flags, States, flags_of, marked, ready }
+import ./states { Flags, flags_of, marked, ready }
 
 // A branch with less than this share of the target size stays with its parent, even if that makes
 // the parent too large. One cluster is much quicker to accept than a million tiny ones.
@@ -120,7 +121,7 @@ fn claim_from(
 
 // Works up from the leaves, and cuts the branches off any node that has too much hanging from it.
 // It needs a number of scratch space for each node.
-pub fn Tree.cut(edit self, notes: States, options: Options, edit sums: [u32]) {
+pub fn Tree.cut(edit self, notes: Notes, options: Options, edit sums: [u32]) {
   proved require @has_shape()
   claim @is_cut()
 

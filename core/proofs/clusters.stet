@@ -34,7 +34,7 @@ pub spec fn is_summary(scene: Scene, order: [ObjectId], found: [ObjectId]) -> Bo
 }
 
 // All its exits lead into the middle of its neighbor, as that is now.
-spec fn Border.is_new(self, notes: States, table: [Cluster]) -> Bool {
+spec fn Border.is_new(self, notes: Notes, table: [Cluster]) -> Bool {
   @exits.size > 0
     and @others.size == 0
     and not @has_entry
@@ -70,7 +70,7 @@ pub spec fn Clusters.are_sound(self, scene: Scene) -> Bool {
   }
 }
 
-pub spec fn Clusters.is_valid(self, notes: States) -> Bool {
+pub spec fn Clusters.is_valid(self, notes: Notes) -> Bool {
   @has_good_records() and @agrees_with(notes) and @lists_those_in_use()
 }
 
@@ -111,7 +111,7 @@ pub spec fn Clusters.is_good_border(self, border: Border) -> Bool {
 }
 
 // The objects' flags and cluster ids say what the clusters' own lists do.
-pub spec fn Clusters.agrees_with(self, notes: States) -> Bool {
+pub spec fn Clusters.agrees_with(self, notes: Notes) -> Bool {
   (every object: ObjectId {
     id = notes.cluster_number(object)
     if notes.is_member(object) {
@@ -162,7 +162,7 @@ pub spec fn Clusters.are_at_rest(self) -> Bool {
 }
 
 // All that holds of the clusters and the objects' notes while new summaries are made.
-pub spec fn Clusters.can_grow(self, notes: States, scene: Scene, now: Int) -> Bool {
+pub spec fn Clusters.can_grow(self, notes: Notes, scene: Scene, now: Int) -> Bool {
   notes.is_valid()
     and notes.fits(scene)
     and @is_valid(notes)
@@ -174,8 +174,8 @@ pub spec fn Clusters.can_grow(self, notes: States, scene: Scene, now: Int) -> Bo
 // The member has been released as its cluster was, at the age that the summary had.
 pub spec fn Clusters.has_released(
   self,
-  notes: States,
-  before: States,
+  notes: Notes,
+  before: Notes,
   object: ObjectId,
   options: Options,
   now: Int,
@@ -209,8 +209,8 @@ pub spec fn Clusters.keeps_statuses(self, before: Clusters) -> Bool {
 spec fn Clusters.is_partway(
   self,
   before: Clusters,
-  notes: States,
-  notes_before: States,
+  notes: Notes,
+  notes_before: Notes,
   ids: [ClusterId],
   at: Int,
   kept: Int,

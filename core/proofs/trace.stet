@@ -7,7 +7,7 @@ part of trace
 pub spec fn has_kept_reachable(
   scene: Scene,
   roots: [ObjectId],
-  notes: States,
+  notes: Notes,
   clusters: Clusters,
 ) -> Bool {
   every object: ObjectId {
@@ -19,11 +19,11 @@ pub spec fn has_kept_reachable(
 }
 
 // A trace has marked the object, or has accepted its cluster.
-pub spec fn is_kept(notes: States, clusters: Clusters, object: ObjectId) -> Bool {
+pub spec fn is_kept(notes: Notes, clusters: Clusters, object: ObjectId) -> Bool {
   is_marked(notes.flag(object)) or is_in_accepted(notes, clusters, object)
 }
 
-pub spec fn is_in_accepted(notes: States, clusters: Clusters, object: ObjectId) -> Bool {
+pub spec fn is_in_accepted(notes: Notes, clusters: Clusters, object: ObjectId) -> Bool {
   notes.is_member(object) and clusters.status(notes.cluster_number(object)).is_accepted
 }
 
@@ -101,7 +101,7 @@ spec fn can_reach(scene: Scene, roots: [ObjectId], targets: [ObjectId]) -> Bool 
 }
 
 // Only reachable objects have marks, and each is still in the queue or has been dealt with.
-spec fn Trace.is_on_track(self, scene: Scene, notes: States, clusters: Clusters) -> Bool {
+spec fn Trace.is_on_track(self, scene: Scene, notes: Notes, clusters: Clusters) -> Bool {
   is_whole(scene)
     and notes.fits(scene)
     and clusters.agrees_with(notes)
@@ -131,7 +131,7 @@ spec fn Trace.is_on_track(self, scene: Scene, notes: States, clusters: Clusters)
 spec fn Trace.has_dealt_with(
   self,
   scene: Scene,
-  notes: States,
+  notes: Notes,
   clusters: Clusters,
   object: ObjectId,
 ) -> Bool {
@@ -164,7 +164,7 @@ pub spec fn only_accepts(before: Clusters, clusters: Clusters) -> Bool {
 }
 
 // The object has a mark, or its cluster's entry has.
-spec fn is_covered(notes: States, clusters: Clusters, object: ObjectId) -> Bool {
+spec fn is_covered(notes: Notes, clusters: Clusters, object: ObjectId) -> Bool {
   is_marked(notes.flag(object))
     or (notes.is_member(object)
       and is_marked(notes.flag(clusters.status(notes.cluster_number(object)).entry)))
@@ -174,7 +174,7 @@ spec fn is_covered(notes: States, clusters: Clusters, object: ObjectId) -> Bool 
 spec fn Trace.has_followed(
   self,
   scene: Scene,
-  notes: States,
+  notes: Notes,
   clusters: Clusters,
   exits_done: Int,
   borders_done: Int,
@@ -209,8 +209,8 @@ proof fn marking_keeps_track(
   before: Trace,
   trace: Trace,
   scene: Scene,
-  notes_before: States,
-  notes: States,
+  notes_before: Notes,
+  notes: Notes,
   clusters: Clusters,
 ) {
   require before.is_on_track(scene, notes_before, clusters)
@@ -240,7 +240,7 @@ proof fn marking_keeps_track(
 proof fn accepted_is_reachable(
   trace: Trace,
   scene: Scene,
-  notes: States,
+  notes: Notes,
   clusters: Clusters,
   id: ClusterId,
 ) {
@@ -271,7 +271,7 @@ proof fn accepted_is_reachable(
 proof fn nothing_is_missed(
   trace: Trace,
   scene: Scene,
-  notes: States,
+  notes: Notes,
   clusters: Clusters,
   sides_done: Int,
   source: ObjectId,
@@ -311,7 +311,7 @@ proof fn nothing_is_missed(
 proof fn kept_is_reachable(
   trace: Trace,
   scene: Scene,
-  notes: States,
+  notes: Notes,
   clusters: Clusters,
   sides_done: Int,
 ) {

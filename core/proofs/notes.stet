@@ -1,39 +1,26 @@
-// The terms that the claims about States use. None of this is compiled.
+// The terms that the claims about Notes use. None of this is compiled.
 
-part of states
+part of notes
 
-pub spec fn flags_of(flags: [Flags], object: ObjectId) -> Flags { flags.get(object) else fresh }
+pub spec fn Notes.flag(self, object: ObjectId) -> Flags { flags_of(@flags, object) }
 
-pub spec fn is_marked(flags: Flags) -> Bool { flags & marked != 0 }
-
-pub spec fn is_listed(flags: Flags) -> Bool { flags & listed != 0 }
-
-// One of the five states.
-pub spec fn state_in(flags: Flags) -> Flags { flags & ~(marked | listed) }
-
-pub spec fn is_state(flags: Flags) -> Bool {
-  flags == fresh or flags == waiting or flags == ready or flags == member or flags == entry
-}
-
-pub spec fn States.flag(self, object: ObjectId) -> Flags { flags_of(@flags, object) }
-
-pub spec fn States.is_member(self, object: ObjectId) -> Bool {
+pub spec fn Notes.is_member(self, object: ObjectId) -> Bool {
   @flag(object) & (member | entry) != 0
 }
 
-pub spec fn States.cluster_number(self, object: ObjectId) -> ClusterId {
+pub spec fn Notes.cluster_number(self, object: ObjectId) -> ClusterId {
   @cluster_rows.number(@page(page_of(object)).clusters, lane_of(object))
 }
 
-pub spec fn States.timer_of(self, object: ObjectId) -> u32 {
+pub spec fn Notes.timer_of(self, object: ObjectId) -> u32 {
   @timer_rows.number(@page(page_of(object)).timers, lane_of(object))
 }
 
-pub spec fn States.will_sweep(self, page: PageId) -> Bool { @is_to_sweep.get(page) == true }
+pub spec fn Notes.will_sweep(self, page: PageId) -> Bool { @is_to_sweep.get(page) == true }
 
-spec fn States.page(self, page: PageId) -> PageNotes { @notes.get(page) else PageNotes {} }
+spec fn Notes.page(self, page: PageId) -> PageNotes { @by_page.get(page) else PageNotes {} }
 
-pub spec fn States.is_valid(self) -> Bool {
+pub spec fn Notes.is_valid(self) -> Bool {
   @has_own_rows()
     and @joining_pages.size == 0
     and (every page: PageId { @page(page).joining == 0 })
@@ -42,7 +29,7 @@ pub spec fn States.is_valid(self) -> Bool {
     and every page: PageId { @will_sweep(page) == @to_sweep.has(page) }
 }
 
-spec fn States.has_own_rows(self) -> Bool {
+spec fn Notes.has_own_rows(self) -> Bool {
   @cluster_rows.is_valid()
     and @timer_rows.is_valid()
     and (every page: PageId {
@@ -57,27 +44,27 @@ spec fn States.has_own_rows(self) -> Bool {
     }
 }
 
-pub spec fn States.keeps_cluster_numbers(self, before: States) -> Bool {
+pub spec fn Notes.keeps_cluster_numbers(self, before: Notes) -> Bool {
   every object: ObjectId { @cluster_number(object) == before.cluster_number(object) }
 }
 
-pub spec fn States.keeps_sweeping(self, before: States) -> Bool {
+pub spec fn Notes.keeps_sweeping(self, before: Notes) -> Bool {
   every page: PageId {
     if before.will_sweep(page) { @will_sweep(page) }
   }
 }
 
-pub spec fn States.differs_only_in_flags(self, before: States) -> Bool {
+pub spec fn Notes.differs_only_in_flags(self, before: Notes) -> Bool {
   @keeps_cluster_numbers(before)
     and every page: PageId { @will_sweep(page) == before.will_sweep(page) }
 }
 
-pub spec fn States.keeps_timers(self, before: States) -> Bool {
+pub spec fn Notes.keeps_timers(self, before: Notes) -> Bool {
   every object: ObjectId { @timer_of(object) == before.timer_of(object) }
 }
 
 // The objects were ready and are now members, and nothing else about any object has changed.
-pub spec fn States.has_only_joined(self, before: States, objects: [ObjectId]) -> Bool {
+pub spec fn Notes.has_only_joined(self, before: Notes, objects: [ObjectId]) -> Bool {
   @keeps_timers(before) and every object: ObjectId {
     if objects.has(object) {
       before.flag(object) == ready and @is_member(object)
@@ -111,9 +98,9 @@ pub spec fn Members.is_valid(self) -> Bool {
 }
 
 // The object is a new member of the cluster if `is_new`, and otherwise as it was.
-pub spec fn States.has_joined(
+pub spec fn Notes.has_joined(
   self,
-  before: States,
+  before: Notes,
   object: ObjectId,
   id: ClusterId,
   members: Members,
@@ -126,35 +113,35 @@ pub spec fn States.has_joined(
 }
 
 // The objects are in their pages' `joining`, and those pages are in `touched`.
-spec fn has_gathered(
+spec fn has_noted_joining(
   objects: [ObjectId],
   before: [PageNotes],
-  notes: [PageNotes],
+  by_page: [PageNotes],
   touched: [PageId],
 ) -> Bool {
-  notes.size == before.size
+  by_page.size == before.size
     and are_distinct(touched)
     and (every page in touched {
-      0 < page < min(notes.size, 1 << 26) and notes[page].joining != 0
+      0 < page < min(by_page.size, 1 << 26) and by_page[page].joining != 0
     })
     and (every page: PageId {
-      if page < notes.size {
-        notes[page].clusters == before[page].clusters
-          and notes[page].timers == before[page].timers
-          and (notes[page].joining == 0 or touched.has(page))
+      if page < by_page.size {
+        by_page[page].clusters == before[page].clusters
+          and by_page[page].timers == before[page].timers
+          and (by_page[page].joining == 0 or touched.has(page))
       }
     })
     and every object: ObjectId {
       objects.has(object)
-        == (page_of(object) < notes.size
-          and has_bit(notes[page_of(object)].joining, lane_of(object)))
+        == (page_of(object) < by_page.size
+          and has_bit(by_page[page_of(object)].joining, lane_of(object)))
     }
 }
 
 // The member is loose and not ready, has kept its mark, and has its new wait if it may survive.
-pub spec fn States.has_released(
+pub spec fn Notes.has_released(
   self,
-  before: States,
+  before: Notes,
   object: ObjectId,
   options: Options,
   age: Int,
@@ -167,16 +154,16 @@ pub spec fn States.has_released(
       or timer.is_struck(before.timer_of(object), @timer_of(object), options, age))
 }
 
-pub spec fn States.leaves_alone(self, before: States, object: ObjectId) -> Bool {
+pub spec fn Notes.leaves_alone(self, before: Notes, object: ObjectId) -> Bool {
   @flag(object) == before.flag(object) and @timer_of(object) == before.timer_of(object)
 }
 
-pub spec fn States.survives(self, object: ObjectId) -> Bool {
+pub spec fn Notes.survives(self, object: ObjectId) -> Bool {
   @is_member(object) or is_marked(@flag(object))
 }
 
 // Nothing is listed, a vacant id is fresh, and a sweep will come to every loose object.
-pub spec fn States.fits(self, scene: Scene) -> Bool {
+pub spec fn Notes.fits(self, scene: Scene) -> Bool {
   every object: ObjectId {
     flags = @flag(object)
     if object == pages.no_object {
@@ -191,12 +178,12 @@ pub spec fn States.fits(self, scene: Scene) -> Bool {
   }
 }
 
-pub spec fn States.has_no_marks(self) -> Bool {
+pub spec fn Notes.has_no_marks(self) -> Bool {
   every object: ObjectId { object == pages.no_object or not is_marked(@flag(object)) }
 }
 
 // As fits says, and only a loose object has a mark.
-pub spec fn States.can_sweep(self, scene: Scene, object: ObjectId) -> Bool {
+pub spec fn Notes.can_sweep(self, scene: Scene, object: ObjectId) -> Bool {
   flags = @flag(object)
   object == pages.no_object
     or (is_state(flags & ~marked)
@@ -208,9 +195,9 @@ pub spec fn States.can_sweep(self, scene: Scene, object: ObjectId) -> Bool {
       })
 }
 
-pub spec fn States.has_swept(
+pub spec fn Notes.has_swept(
   self,
-  before: States,
+  before: Notes,
   scene: Scene,
   scene_before: Scene,
   object: ObjectId,
