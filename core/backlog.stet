@@ -29,9 +29,9 @@ inline fn Counts.remove(edit self, objects: [ObjectId], notes: Notes) {
 }
 
 // What has to be searched again, after a search has missed some objects or a hold has ended.
-// Leftovers are first tried without the newly stable objects. Otherwise one that's only ever stable
-// for a moment could be the top of every plan, and be gone before any of them was carried out.
-type Retry = no_retry | leftovers | everything
+// What was missed is first tried without the newly stable objects. Otherwise one that's only ever
+// stable for a moment could be the top of every plan, and be gone before any was carried out.
+type Retry = no_retry | missed | everything
 
 pub type Backlog {
   counts: Counts = Counts {},
@@ -40,8 +40,8 @@ pub type Backlog {
   // A search has been asked for, and hasn't begun yet.
   is_requested: Bool = false,
   retry: Retry = :no_retry,
-  // The latest search is of leftovers alone.
-  is_of_leftovers: Bool = false,
+  // The latest search left out the newly stable objects.
+  is_of_missed: Bool = false,
   last_since: Int = 0,
   // How many searches have begun, and the number of the last that was given up.
   searches: Int = 0,
@@ -62,7 +62,7 @@ pub inline fn Backlog.is_searching(self) -> Bool { @search is not none }
 inline fn Backlog.must_retry(self) -> Bool { @retry is not :no_retry }
 
 // Whether the next search leaves out the objects that have become stable since the last began.
-pub inline fn Backlog.wants_only_leftovers(self) -> Bool { @retry is :leftovers }
+pub inline fn Backlog.wants_only_missed(self) -> Bool { @retry is :missed }
 
 // Whether work under a budget has begun, and hasn't come to its end.
 pub inline fn Backlog.is_unfinished(self) -> Bool {
@@ -123,8 +123,8 @@ pub inline fn Backlog.take_since(edit self, since: Int, options: Options, now: I
 
 // Begins the next search.
 pub fn Backlog.start(edit self, options: Options, now: Int) {
-  @is_of_leftovers = @wants_only_leftovers()
-  if not @is_of_leftovers {
+  @is_of_missed = @wants_only_missed()
+  if not @is_of_missed {
     @counts.untried = 0
     @is_requested = false
   }
@@ -208,7 +208,7 @@ pub fn Backlog.work(
   if search.is_out_of_date(last_change) { @last_doubt = now + 1 }
   if search.is_done() {
     if search.has_missed and not @must_retry() {
-      @retry = if @is_of_leftovers { :everything } else { :leftovers }
+      @retry = if @is_of_missed { :everything } else { :missed }
     }
 
     @search = none

@@ -318,10 +318,6 @@ fn Engine.summarize(edit self, stable: Size) -> Size {
     @options,
     @collections,
   )
-  if joined > 0 {
-    @clusters.replace_neighbors(@notes, @graph.scene, proof_only(@collections))
-  }
-
   @backlog.note_whole_search(joined)
   joined
 }
@@ -368,7 +364,7 @@ fn Engine.summarize_within(edit self, budget: Size) -> Size {
 // Every search begins with this.
 inline fn Engine.start_walk(edit self, is_thorough: Bool) {
   var since = Int.max_value()
-  if not @backlog.wants_only_leftovers() {
+  if not @backlog.wants_only_missed() {
     @notes.note_search()
     @pacer.note_search(@collections)
     swap(edit since, edit @lasting_since)

@@ -17,6 +17,7 @@ import ./plan { Part, Plan }
 import ./probe { Probe }
 import ./seeds { Seeds }
 import ./states
+import ./strays { StrayOrder }
 import ./summarizer { should_adopt }
 import ./tree { smallest_branch }
 
@@ -61,9 +62,7 @@ pub type Planner {
   growing: Growing? = none,
   // The objects whose groups were too small.
   strays: ObjectSet = ObjectSet.new(),
-  // Those of the forward stage, with each group's top last. So many at the start are steadily held.
-  leftovers: List<ObjectId> = [],
-  steady_leftovers: Size = 0,
+  stray_order: StrayOrder = StrayOrder {},
   // How many of them the current stage has tried.
   tried: Size = 0,
   next_adopter: Size = 0,
@@ -87,7 +86,7 @@ pub fn Planner.new(stable: Size, holds: Holds, options: Options, now: Int) -> Pl
   holds.add_to(edit planner.plan.claimed)
 
   // No step should have to move a huge list to make room.
-  planner.leftovers.reserve(stable)
+  planner.stray_order.found.reserve(stable)
   planner
 }
 
@@ -259,9 +258,9 @@ inline fn Planner.take_part(edit self, part: Part, seeds: Seeds, notes: Notes) {
   @strays.add_all(@plan.members)
   if @stage is :forward {
     // The top leads to the rest for now, but may be gone by its turn.
-    @plan.members.for_each(member => if member != part.top { @leftovers.push(member) })
-    @leftovers.push(part.top)
-    if seeds.are_steady() { @steady_leftovers = @leftovers.size }
+    @plan.members.for_each(member => if member != part.top { @stray_order.found.push(member) })
+    @stray_order.found.push(part.top)
+    if seeds.are_steady() { @stray_order.steady = @stray_order.found.size }
   } else if @stage is :regrouping {
     @plan.claimed.remove_all(@plan.members)
   }
@@ -277,20 +276,8 @@ inline fn time_to_hold(size: Size, strikes: Strikes, options: Options) -> Int? {
   backoff.wait_for(options, backoff.strikes_after_dissolving(options, strikes, age: 0))
 }
 
-// They're tried from the last to the first, but the steadily held ones before the others.
-inline fn Planner.next_leftover(self) -> ObjectId? {
-  if @tried == @leftovers.size { return none }
-  end = if @tried < @steady_leftovers {
-    @steady_leftovers
-  } else {
-    @steady_leftovers + @leftovers.size
-  }
-
-  @leftovers[end - 1 - @tried]
-}
-
 inline fn Planner.try_next_stray(edit self, notes: Notes) {
-  if @next_leftover() is some(seed) {
+  if @stray_order.get(@tried) is some(seed) {
     @tried += 1
     if notes.is_in_search(seed) { @plan.start(seed) }
   } else {
@@ -299,7 +286,7 @@ inline fn Planner.try_next_stray(edit self, notes: Notes) {
 }
 
 inline fn Planner.probe_next_stray(edit self, graph: Graph, notes: Notes, edit steps: Int) {
-  if @next_leftover() is some(seed) {
+  if @stray_order.get(@tried) is some(seed) {
     is_top = @probe.leads_to_enough(seed, @plan.claimed, graph, notes, edit steps) else return
     @tried += 1
     if is_top and notes.is_in_search(seed) {

@@ -1,4 +1,4 @@
-// Gathers stable objects into clusters, and records the links that leave each.
+// One search for clusters, done all at once. planner.stet goes through the same stages in steps.
 
 import ./allowance { Allowance }
 import ./clusters { Cluster, Clusters, is_summary }
@@ -12,6 +12,7 @@ import ./probe { Probe }
 import ./scene { is_connected, is_linked_from }
 import ./seeds { Seeds }
 import ./states { Flags, is_listed, listed, marked, ready }
+import ./strays { StrayOrder }
 import ./tree { Tree }
 
 // A cluster only takes in stray objects if it links to at least one for this many members. A write
@@ -24,7 +25,7 @@ type Search {
   // The ready objects that it began with, and how many of those it has put in clusters.
   stable: Size,
   joined: Size = 0,
-  // The ready objects whose groups were too small.
+  // The strays that are still claimed, so that no other tree takes them.
   strays: List<ObjectId> = [],
 }
 
@@ -46,38 +47,98 @@ pub fn summarize(
   claim clusters.can_grow(notes, graph.scene, now) and notes.has_no_marks()
 
   if stable == 0 { return 0 }
-  var search = Search { options, now, stable }
+  var search = Search { options, now, stable }, tree = Tree.new(stable)
   first_new = clusters.in_use.size
-  leftovers = search.form_clusters(graph, edit notes, edit clusters, edit seeds, edit scratch)
-  search.finish_clusters(first_new, graph, edit notes, edit clusters)
-  if stable - search.joined < options.min_size { return search.joined }
+  strays = search.try_forward(graph, edit notes, edit clusters, edit seeds, edit tree, edit scratch)
+  search.try_backward(strays, graph, edit notes, edit clusters, tree, edit scratch)
+  search.tidy(first_new, graph, notes, edit clusters)
+  search.adopt(graph, edit notes, edit clusters)
 
-  // This comes last, so that a selection only gets the strays that no other cluster has taken in.
   first_late = clusters.in_use.size
-  search.regroup(leftovers, graph, edit notes, edit clusters, edit scratch)
+  search.regroup(strays, graph, edit notes, edit clusters, edit scratch)
   if clusters.in_use.size > first_late {
-    search.finish_clusters(first_late, graph, edit notes, edit clusters)
+    search.tidy(first_late, graph, notes, edit clusters)
+    search.adopt(graph, edit notes, edit clusters)
+  }
+
+  if search.joined > 0 {
+    clusters.replace_neighbors(notes, graph.scene, proof_only(now))
   }
 
   search.joined
 }
 
-// Makes the borders of the clusters from `first_new` on, and has any cluster take in its strays.
-fn Search.finish_clusters(
+// Tries the seeds as entries, until every ready object has been claimed. Returns the strays.
+fn Search.try_forward(
   edit self,
-  first_new: Size,
   graph: Graph,
   edit notes: Notes,
   edit clusters: Clusters,
+  edit seeds: Seeds,
+  edit tree: Tree,
+  edit scratch: [ObjectId],
+) -> StrayOrder {
+  proved require graph.is_valid() and clusters.can_grow(notes, graph.scene, @now)
+  proved require notes.has_no_marks() and @strays.size == 0
+  claim clusters.can_grow(notes, graph.scene, @now) and notes.has_no_marks()
+  claim @strays.size == 0
+
+  var unclaimed: Int = @stable, steady = 0
+  while unclaimed > 0 {
+    invariant @is_under_way(graph, notes, clusters)
+
+    seed = seeds.next(graph, notes, clusters)
+    @try_entry(seed, graph, edit notes, edit clusters, edit tree, edit scratch)
+    unclaimed -= tree.size
+    if seeds.are_steady() { steady = @strays.size }
+  }
+
+  notes.clear(marked, @strays)
+  StrayOrder { found: @strays.take(), steady }
+}
+
+// Tries the strays as entries. It takes the tree, so that its memory is free for the later stages.
+fn Search.try_backward(
+  edit self,
+  strays: StrayOrder,
+  graph: Graph,
+  edit notes: Notes,
+  edit clusters: Clusters,
+  take tree: Tree,
+  edit scratch: [ObjectId],
 ) {
   proved require graph.is_valid() and clusters.can_grow(notes, graph.scene, @now)
-  proved require notes.has_no_marks()
+  proved require notes.has_no_marks() and @strays.size == 0
   claim clusters.can_grow(notes, graph.scene, @now) and notes.has_no_marks()
+  claim @strays.size == 0
 
-  // Borders can only be made once every neighbor is known.
+  var turn = 0
+  while strays.get(turn) is some(seed) {
+    invariant @is_under_way(graph, notes, clusters)
+
+    turn += 1
+    if notes.flags[seed] != ready { continue }
+    @try_entry(seed, graph, edit notes, edit clusters, edit tree, edit scratch)
+  }
+
+  notes.clear(marked, @strays.take())
+}
+
+// Makes the borders of the clusters from `first_new` on, now that every neighbor is known.
+fn Search.tidy(self, first_new: Size, graph: Graph, notes: Notes, edit clusters: Clusters) {
+  proved require clusters.can_grow(notes, graph.scene, @now)
+  claim clusters.can_grow(notes, graph.scene, @now)
+
   for at in first_new..clusters.in_use.size {
     clusters.make_borders(clusters.in_use[at], notes, graph.scene, proof_only(@now))
   }
+}
+
+// Has each cluster take in its strays, if it links to enough of them.
+fn Search.adopt(edit self, graph: Graph, edit notes: Notes, edit clusters: Clusters) {
+  proved require graph.is_valid() and clusters.can_grow(notes, graph.scene, @now)
+  proved require notes.has_no_marks()
+  claim clusters.can_grow(notes, graph.scene, @now) and notes.has_no_marks()
 
   if @joined == @stable { return }
   for at in 0..clusters.in_use.size {
@@ -88,55 +149,12 @@ fn Search.finish_clusters(
   }
 }
 
-// Tries the seeds as entries, until every ready object has been claimed. Returns those that were
-// left over at first, in the order that they were tried again.
-fn Search.form_clusters(
-  edit self,
-  graph: Graph,
-  edit notes: Notes,
-  edit clusters: Clusters,
-  edit seeds: Seeds,
-  edit scratch: [ObjectId],
-) -> List<ObjectId> {
-  proved require graph.is_valid() and clusters.can_grow(notes, graph.scene, @now)
-  proved require notes.has_no_marks() and @strays.size == 0
-  claim clusters.can_grow(notes, graph.scene, @now) and notes.has_no_marks()
-
-  var tree = Tree.new(@stable), unclaimed: Int = @stable, steady_strays = 0
-  while unclaimed > 0 {
-    invariant @is_under_way(graph, notes, clusters)
-
-    seed = seeds.next(graph, notes, clusters)
-    @try_entry(seed, graph, edit notes, edit clusters, edit tree, edit scratch)
-    unclaimed -= tree.size
-    if seeds.are_steady() { steady_strays = @strays.size }
-  }
-
-  // Strays stayed claimed until now, so that no tree took them again.
-  notes.clear(marked, @strays)
-
-  // Objects that only link to earlier ones have all been left over, but group well backward. The
-  // steadily held ones go first, or a selection would take them.
-  var leftovers = @strays.take()
-  leftovers[..steady_strays].reverse()
-  leftovers[steady_strays..].reverse()
-  for seed in leftovers {
-    invariant @is_under_way(graph, notes, clusters)
-
-    if notes.flags[seed] != ready { continue }
-    @try_entry(seed, graph, edit notes, edit clusters, edit tree, edit scratch)
-  }
-
-  notes.clear(marked, @strays.take())
-  leftovers
-}
-
 // Makes clusters of the strays that are only too few because another group took some of them. No
 // ready object leads to `min_size` afterward, so there's nothing to try again when the roots
-// change.
+// change. This comes after adopting, so that a selection only gets what no other cluster wants.
 fn Search.regroup(
   edit self,
-  leftovers: [ObjectId],
+  strays: StrayOrder,
   graph: Graph,
   edit notes: Notes,
   edit clusters: Clusters,
@@ -146,11 +164,16 @@ fn Search.regroup(
   proved require notes.has_no_marks() and @strays.size == 0
   claim clusters.can_grow(notes, graph.scene, @now) and notes.has_no_marks()
 
-  var probe = Probe.new(@options.min_size), steps: Int = Int.max_value(), tree: Tree? = none
+  if @stable - @joined < @options.min_size { return }
+  var turn = 0
+  var probe = Probe.new(@options.min_size)
+  var steps: Int = Int.max_value()
+  var tree: Tree? = none
   nothing = ObjectSet.new()
-  for seed in leftovers {
+  while strays.get(turn) is some(seed) {
     invariant clusters.can_grow(notes, graph.scene, @now) and notes.has_no_marks()
 
+    turn += 1
     if notes.flags[seed] != ready { continue }
     if probe.leads_to_enough(seed, claimed: nothing, graph, notes, edit steps) != true { continue }
 
@@ -220,7 +243,7 @@ inline fn Search.place(
   }
 
   if part.size < @options.min_size {
-    // The backward pass then tries the top first, which is where the trace comes into the group.
+    // The backward stage then tries the top first, which is where the trace comes into the group.
     for stray in reverse part { @strays.push(stray) }
 
     return

@@ -297,13 +297,13 @@ fn PlainCollector.summarize(edit self) -> Int {
     @follow_changed(edit forward)
   }
 
-  leftovers = steady_strays.reversed() + forward.strays.reversed()
-  for seed in leftovers { @try_entry(edit backward, seed) }
+  strays = steady_strays.reversed() + forward.strays.reversed()
+  for seed in strays { @try_entry(edit backward, seed) }
   joined = @finish_clusters(first_new)
 
   // What's still loose is tried once more, and now a group that's too small keeps nothing.
   first_late = @in_use.size
-  for seed in leftovers {
+  for seed in strays {
     var alone = Search {}
     @try_entry(edit alone, seed)
   }
