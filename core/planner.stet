@@ -287,7 +287,10 @@ inline fn Planner.try_next_stray(edit self, notes: Notes) {
 
 inline fn Planner.probe_next_stray(edit self, graph: Graph, notes: Notes, edit steps: Int) {
   if @stray_order.get(@tried) is some(seed) {
-    is_top = @probe.leads_to_enough(seed, @plan.claimed, graph, notes, edit steps) else return
+    is_top = @probe.leads_to_enough_within(edit steps, seed, graph, notes, object => {
+      notes.is_in_search(object) and not @plan.claimed.has(object)
+    }) else return
+
     @tried += 1
     if is_top and notes.is_in_search(seed) {
       @plan.start(seed)

@@ -27,33 +27,58 @@ pub type Probe {
 
 pub fn Probe.new(min_size: Int) -> Probe { Probe { min_size } }
 
-// The strays are the search's objects that aren't claimed. Returns none if the steps run out first,
-// and then has to be called with the same seed.
+// `is_stray` says which of the search's objects count.
 pub inline fn Probe.leads_to_enough(
   edit self,
   seed: ObjectId,
-  claimed: ObjectSet,
   graph: Graph,
   notes: Notes,
+  is_stray: fn(ObjectId) -> Bool,
+) -> Bool {
+  if not @begin(seed, graph, is_stray) { return false }
+  while @must_read_on() { _ = @read_on(graph, notes, is_stray) }
+
+  @finish()
+}
+
+// The same under a budget. Returns none if the steps run out first, and then has to be called with
+// the same seed.
+pub inline fn Probe.leads_to_enough_within(
+  edit self,
   edit steps: Int,
+  seed: ObjectId,
+  graph: Graph,
+  notes: Notes,
+  is_stray: fn(ObjectId) -> Bool,
 ) -> Bool? {
-  if @found.is_empty() {
-    is_worth_a_look = is_stray(seed, claimed, notes) and not @ruled_out.has(seed)
-    if not is_worth_a_look or graph.links(seed).is_empty() { return false }
-    @reach(seed)
-  }
-
-  // An object is always read to its end, so that its shortcut is whole.
-  while @reading.object != no_object or @followed < @found.size < @min_size {
+  if @found.is_empty() and not @begin(seed, graph, is_stray) { return false }
+  while @must_read_on() {
     if steps <= 0 { return none }
-    if @reading.object == no_object {
-      @reading = Reader { object: @found[@followed] }
-      @followed += 1
-    }
-
-    steps -= 1 + @read_on(claimed, graph, notes)
+    steps -= 1 + @read_on(graph, notes, is_stray)
   }
 
+  @finish()
+}
+
+// Returns false if the seed isn't worth a look.
+inline fn Probe.begin(
+  edit self,
+  seed: ObjectId,
+  graph: Graph,
+  is_stray: fn(ObjectId) -> Bool,
+) -> Bool {
+  if not is_stray(seed) or @ruled_out.has(seed) or graph.links(seed).is_empty() { return false }
+  @reach(seed)
+  true
+}
+
+// An object is always read to its end, so that its shortcut is whole.
+inline fn Probe.must_read_on(self) -> Bool {
+  @reading.object != no_object or @followed < @found.size < @min_size
+}
+
+// Returns whether the seed led to enough.
+inline fn Probe.finish(edit self) -> Bool {
   is_enough = @found.size >= @min_size
   if not is_enough { @ruled_out.add_all(@is_found) }
   @found.clear()
@@ -63,7 +88,17 @@ pub inline fn Probe.leads_to_enough(
 }
 
 // Returns how many links it looked at.
-inline fn Probe.read_on(edit self, claimed: ObjectSet, graph: Graph, notes: Notes) -> Int {
+inline fn Probe.read_on(
+  edit self,
+  graph: Graph,
+  notes: Notes,
+  is_stray: fn(ObjectId) -> Bool,
+) -> Int {
+  if @reading.object == no_object {
+    @reading = Reader { object: @found[@followed] }
+    @followed += 1
+  }
+
   // Under a budget, it may have been freed or written to since it was found.
   object = @reading.object
   if not notes.is_in_search(object) {
@@ -77,7 +112,7 @@ inline fn Probe.read_on(edit self, claimed: ObjectSet, graph: Graph, notes: Note
       @reading = Reader {}
       targets = shortcut.keys()
       for target in targets {
-        if is_stray(target, claimed, notes) { @reach(target) }
+        if is_stray(target) { @reach(target) }
       }
 
       return targets.size
@@ -88,7 +123,7 @@ inline fn Probe.read_on(edit self, claimed: ObjectSet, graph: Graph, notes: Note
 
   targets = @reading.next_links(graph)
   for target in targets {
-    if not is_stray(target, claimed, notes) { continue }
+    if not is_stray(target) { continue }
     @reach(target)
     if needs_shortcut { @shortcuts.get_or_insert(object, Set()).add(target) }
   }
@@ -98,8 +133,4 @@ inline fn Probe.read_on(edit self, claimed: ObjectSet, graph: Graph, notes: Note
 
 inline fn Probe.reach(edit self, stray: ObjectId) {
   if @is_found.add(stray) { @found.push(stray) }
-}
-
-inline fn is_stray(object: ObjectId, claimed: ObjectSet, notes: Notes) -> Bool {
-  notes.is_in_search(object) and not claimed.has(object)
 }

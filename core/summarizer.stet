@@ -5,7 +5,6 @@ import ./clusters { Cluster, Clusters, is_summary }
 import ./exits
 import ./graph { Graph }
 import ./notes { ClusterId, Notes }
-import ./object_set { ObjectSet }
 import ./pages { ObjectId }
 import ./options { Options }
 import ./probe { Probe }
@@ -165,17 +164,14 @@ fn Search.regroup(
   claim clusters.can_grow(notes, graph.scene, @now) and notes.has_no_marks()
 
   if @stable - @joined < @options.min_size { return }
-  var turn = 0
-  var probe = Probe.new(@options.min_size)
-  var steps: Int = Int.max_value()
-  var tree: Tree? = none
-  nothing = ObjectSet.new()
+  var turn = 0, probe = Probe.new(@options.min_size), tree: Tree? = none
   while strays.get(turn) is some(seed) {
     invariant clusters.can_grow(notes, graph.scene, @now) and notes.has_no_marks()
 
     turn += 1
     if notes.flags[seed] != ready { continue }
-    if probe.leads_to_enough(seed, claimed: nothing, graph, notes, edit steps) != true { continue }
+    is_top = probe.leads_to_enough(seed, graph, notes, object => notes.flags[object] == ready)
+    if not is_top { continue }
 
     // Most searches never need a tree here.
     var grown = tree.take() else Tree.new(@stable - @joined)
