@@ -207,7 +207,7 @@ pub fn Backlog.work(
 
   if search.is_out_of_date(last_change) { @last_doubt = now + 1 }
   if search.is_done() {
-    if search.has_missed and not @must_retry() {
+    if search.has_missed() and not @must_retry() {
       @retry = if @is_of_missed { :everything } else { :missed }
     }
 

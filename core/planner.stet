@@ -5,29 +5,21 @@
 // that edits to some can't hold up the rest. What a change cuts off is left for the next search.
 
 import ./allowance { Allowance }
-import ./backoff { Strikes }
+import ./builder { Builder, Task }
 import ./clusters { Clusters, Growth }
 import ./graph { Graph }
+import ./guesses { Guesses }
 import ./holds { Holds }
 import ./notes { ClusterId, Freed, Notes }
 import ./object_set { ObjectSet }
 import ./options { Options }
 import ./pages { ObjectId }
-import ./plan { Part, Plan }
+import ./plan { Plan }
 import ./probe { Probe }
 import ./seeds { Seeds }
 import ./states
 import ./strays { StrayOrder }
 import ./summarizer { should_adopt }
-import ./tree { smallest_branch }
-
-pub type Task =
-  // Make a cluster with this entry, of a few wanted objects.
-  | start(ObjectId)
-  // Add more to the cluster, which has this many settled exits.
-  | grow(ClusterId, Size)
-  // Bring the cluster's borders up to date.
-  | tidy(ClusterId)
 
 // Choosing what to do next takes about as long as so many steps, and so does setting up a part.
 const steps_per_choice = 3
@@ -36,30 +28,14 @@ const steps_per_part = 8
 // If regrouping makes a cluster, adopting is done again after it.
 type Stage = forward | backward | adopting | regrouping | finishing | done
 
-// A cluster that's taking in the rest of its part, or strays.
-data Growing {
-  entry: ObjectId,
-  // How many of its part's objects it still lacks.
-  missing: Int = 0,
-  settled: Size = 0,
-  // It has all its members, and one more look at its exits will drop the repeats.
-  is_full: Bool = false,
-}
-
 pub type Planner {
   options: Options,
   pub readonly started_at: Int,
   stage: Stage = :forward,
   plan: Plan,
   unclaimed: Int,
-  // What's left to guess from an earlier trace. Until there is one, the guesses are the latest's.
-  guesses: List<ObjectId>? = none,
-  next_guess: Size = 0,
-  has_guessed: Bool = false,
-  next_part: Part? = none,
-  // How long the latest part has to be held if it loses its top, or none if it needn't be.
-  hold_for: Int? = none,
-  growing: Growing? = none,
+  guesses: Guesses = Guesses.new(),
+  builder: Builder = Builder.new(),
   // The objects whose groups were too small.
   strays: ObjectSet = ObjectSet.new(),
   stray_order: StrayOrder = StrayOrder {},
@@ -70,8 +46,7 @@ pub type Planner {
   has_regrouped: Bool = false,
   // The clusters with lower ids than this have yet to be tidied.
   untidy: Size = 0,
-  // Some part's objects didn't all get into its cluster.
-  pub readonly has_missed: Bool = false,
+  was_given_up: Bool = false,
 }
 
 pub fn Planner.new(stable: Size, holds: Holds, options: Options, now: Int) -> Planner {
@@ -92,17 +67,20 @@ pub fn Planner.new(stable: Size, holds: Holds, options: Options, now: Int) -> Pl
 
 pub fn Planner.is_done(self) -> Bool { @stage is :done }
 
+// Whether it has left objects that another search should try.
+pub fn Planner.has_missed(self) -> Bool { @builder.has_missed or @was_given_up }
+
 // Whether its entries may be poor for the scene as it is now, which last changed in that
 // collection.
 pub fn Planner.is_out_of_date(self, last_change: Int) -> Bool {
-  @started_at < last_change or @has_guessed
+  @started_at < last_change or @guesses.were_used
 }
 
 // Ends the search early, unless it has chosen all its entries. Returns whether it did.
 pub fn Planner.give_up(edit self) -> Bool {
   if @stage is not :forward { return false }
   @stage = :finishing
-  @has_missed = true
+  @was_given_up = true
   true
 }
 
@@ -114,12 +92,9 @@ pub fn Planner.forget(edit self, freed: [Freed]) {
   }
 }
 
-// The next trace is about to replace this one, and will come to its objects at other positions.
+// The next trace is about to replace this one.
 pub fn Planner.keep_guesses(edit self, traced: [ObjectId], notes: Notes) {
-  if @stage is not :forward or @next_guess == 0 or @guesses is not none { return }
-  rest = traced[@next_guess..]
-  @guesses = rest.filter(object => notes.is_in_search(object) and not @plan.claimed.has(object))
-  @next_guess = 0
+  if @stage is :forward { @guesses.keep(traced, @plan.claimed, notes) }
 }
 
 // The objects that the current task may put in its cluster.
@@ -154,58 +129,69 @@ pub fn Planner.next_task(
 
   while allowance.steps > 0 and not @is_done() {
     allowance.steps -= steps_per_choice
-    if @growing is some(growing) {
-      id = notes.cluster_of(growing.entry)
-      if notes.flags[growing.entry] != states.entry or not clusters.stands(id) {
-        @lose_top(growing.missing, edit holds, now)
-        continue
+    match @next_job(left) {
+      :build => {
+        task = @builder.next_task(
+          @plan.members,
+          edit holds,
+          notes,
+          clusters,
+          @options,
+          now,
+          edit allowance,
+        )
+        if @builder.is_busy() { return task }
       }
-
-      if growing.is_full {
-        allowance.steps = max(allowance.steps, clusters.table[id].exits.size)
-      } else if allowance.objects == 0 {
-        return none
-      }
-
-      return :grow(id, growing.settled)
-    } else if @untidy > 0 and @should_tidy(left) {
-      @untidy -= 1
-      id = u32(@untidy)
-      if clusters.statuses[id].has_exits and clusters.stands(id) { return :tidy(id) }
-    } else if left == 0 or @stage is :finishing {
-      @stage = :done
-    } else if @next_part is some(part) {
-      if notes.flags[part.top] != states.ready or not @plan.members.has(part.top) {
-        if @hold_for is not none and not holds.note_false_start() { @hold_for = none }
-        @lose_top(part.size, edit holds, now)
-        continue
-      }
-
-      if allowance.objects < @options.min_size { return none }
-      if @hold_for is not none { holds.note_start() }
-      return :start(part.top)
-    } else if not @plan.is_done() {
-      part = @plan.next_part(graph, notes, @options, edit allowance.steps) else continue
-      allowance.steps -= steps_per_part
-      @take_part(part, seeds, notes)
-    } else if @stage is :forward {
-      @walk(edit seeds, graph, notes, clusters, traced, edit allowance.steps)
-    } else if @stage is :backward {
-      @try_next_stray(notes)
-    } else if @stage is :regrouping {
-      @probe_next_stray(graph, notes, edit allowance.steps)
-    } else {
-      @try_next_adopter(notes, clusters, edit allowance.steps)
+      :tidy => if @next_to_tidy(clusters) is some(id) { return :tidy(id) }
+      :end => @stage = :done
+      :plan => @plan_part(seeds, graph, notes, edit allowance.steps)
+      :search => @search(edit seeds, graph, notes, clusters, traced, edit allowance.steps)
     }
   }
 
   none
 }
 
+// The stage only goes on once all that it has found so far has been planned and built.
+type Job = build | tidy | end | plan | search
+
+inline fn Planner.next_job(self, left: Size) -> Job {
+  if @builder.is_growing() { return :build }
+  if @untidy > 0 and @should_tidy(left) { return :tidy }
+  if left == 0 or @stage is :finishing { return :end }
+  if @builder.is_busy() { return :build }
+  if @plan.is_done() { :search } else { :plan }
+}
+
+inline fn Planner.search(
+  edit self,
+  edit seeds: Seeds,
+  graph: Graph,
+  notes: Notes,
+  clusters: Clusters,
+  traced: [ObjectId],
+  edit steps: Int,
+) {
+  match @stage {
+    :forward => @walk(edit seeds, graph, notes, clusters, traced, edit steps)
+    :backward => @try_next_stray(notes)
+    :adopting => @try_next_adopter(notes, clusters, edit steps)
+    :regrouping => @probe_next_stray(graph, notes, edit steps)
+    :finishing | :done => {}
+  }
+}
+
+// Moves on by one cluster, and returns it if it may have borders.
+inline fn Planner.next_to_tidy(edit self, clusters: Clusters) -> ClusterId? {
+  @untidy -= 1
+  id = u32(@untidy)
+  if clusters.statuses[id].has_exits and clusters.stands(id) { id } else { none }
+}
+
 // Borders are best made once every neighbor is known. But the caller may stop once no object is
 // left, so they're also made before the last part, and before the strays are taken in.
 inline fn Planner.should_tidy(self, left: Size) -> Bool {
-  left <= (@next_part?.size else 0)
+  left <= @builder.planned_size()
     or (@stage is :adopting and @next_adopter == 0)
     or @stage is :finishing
 }
@@ -228,30 +214,21 @@ inline fn Planner.walk(
   } else if not seeds.has_overrun(notes)
       and seeds.advance(graph, notes, clusters, has_budget: true) is some(links) {
     steps -= links
-  } else {
-    @guess(traced, notes)
-  }
-}
-
-// Links or roots have changed, and the walk has missed some objects, as it does behind a long list
-// that's replaced before it has all been read. A trace is never cut short, so they're tried in the
-// order that it came to them, which puts a real way into each molecule first.
-fn Planner.guess(edit self, traced: [ObjectId], notes: Notes) {
-  order = if @guesses is some(kept) { kept[..] } else { traced }
-  if order.get(@next_guess) is some(seed) {
+  } else if @guesses.next(traced) is some(seed) {
     if notes.is_in_search(seed) { @plan.start(seed) }
-    if not @plan.is_done() { @has_guessed = true }
-    @next_guess += 1
+    if not @plan.is_done() { @guesses.were_used = true }
   } else {
     @unclaimed = 0
   }
 }
 
-inline fn Planner.take_part(edit self, part: Part, seeds: Seeds, notes: Notes) {
+// Works on the current tree, until it has a part for the builder or a group of strays.
+inline fn Planner.plan_part(edit self, seeds: Seeds, graph: Graph, notes: Notes, edit steps: Int) {
+  part = @plan.next_part(graph, notes, @options, edit steps) else return
+  steps -= steps_per_part
   @unclaimed -= part.size
   if part.size >= @options.min_size {
-    @next_part = part
-    @hold_for = time_to_hold(part.size, notes.strikes(part.top), @options)
+    @builder.take_part(part, notes, @options)
     return
   }
 
@@ -264,16 +241,6 @@ inline fn Planner.take_part(edit self, part: Part, seeds: Seeds, notes: Notes) {
   } else if @stage is :regrouping {
     @plan.claimed.remove_all(@plan.members)
   }
-}
-
-// A part is only over the target size if it's a container with many small branches. Those are no
-// better off with it once it's restless, since they'd be cut off anyway.
-inline fn time_to_hold(size: Size, strikes: Strikes, options: Options) -> Int? {
-  if size <= options.target_size or smallest_branch(strikes, options) == options.min_size {
-    return none
-  }
-
-  backoff.wait_for(options, backoff.strikes_after_dissolving(options, strikes, age: 0))
 }
 
 inline fn Planner.try_next_stray(edit self, notes: Notes) {
@@ -315,50 +282,18 @@ inline fn Planner.try_next_adopter(edit self, notes: Notes, clusters: Clusters, 
   if not (clusters.statuses[id].has_exits and clusters.stands(id)) { return }
   steps -= clusters.exits_to_check(id)
   if should_adopt(clusters, id, exit => notes.flags[exit] == states.ready and @strays.has(exit)) {
-    @growing = Growing { entry: clusters.statuses[id].entry }
+    @builder.take_adopter(clusters.statuses[id].entry)
   }
 }
 
 // The caller has done a :start, and found this many members. Too few make no cluster.
 pub fn Planner.note_start(edit self, size: Size, clusters: Clusters) {
-  part = @next_part.take() else panic("the task was to start it")
-  if size < @options.min_size {
-    @end_part(part.size)
-    return
-  }
-
-  @untidy = clusters.table.size
-  if size < part.size {
-    @growing = Growing { entry: part.top, missing: part.size - size }
-  }
+  @builder.note_start(size, @options)
+  if size >= @options.min_size { @untidy = clusters.table.size }
 }
 
 // The caller has done a :grow, and the cluster has this many exits now.
 pub fn Planner.note_growth(edit self, growth: Growth, exits: Size, clusters: Clusters) {
-  before = @growing else panic("the task was to grow it")
-  (entry, missing) = (before.entry, before.missing - growth.added.size)
+  @builder.note_growth(growth, exits)
   @untidy = clusters.table.size
-  if growth.settled < exits {
-    @growing = Growing { entry, missing, settled: growth.settled }
-  } else if before.settled > 0 {
-    @growing = Growing { entry, missing, is_full: true }
-  } else {
-    @end_part(missing)
-  }
-}
-
-// The part's top has been written to or freed, or its half-built cluster has been dissolved.
-fn Planner.lose_top(edit self, missing: Int, edit holds: Holds, now: Int) {
-  if missing > 0 and @hold_for is some(wait) {
-    holds.add(@plan.members, until: now + wait)
-    @end_part(missing: 0)
-  } else {
-    @end_part(missing)
-  }
-}
-
-fn Planner.end_part(edit self, missing: Int) {
-  @next_part = none
-  @growing = none
-  if missing > 0 { @has_missed = true }
 }
