@@ -1,5 +1,6 @@
-// One search for clusters, done in steps. It goes through the same stages as summarizer.stet, but
-// only proposes tasks, and has no say in whether a summary is sound.
+// One search for clusters, done in steps. It goes through the same stages as summarizer.stet, in
+// the order that stages.stet gives, but only proposes tasks, and has no say in whether a summary is
+// sound.
 //
 // It's only of the objects that were ready when it began, and it carries on whatever changes, so
 // that edits to some can't hold up the rest. What a change cuts off is left for the next search.
@@ -17,6 +18,7 @@ import ./pages { ObjectId }
 import ./plan { Plan }
 import ./probe { Probe }
 import ./seeds { Seeds }
+import ./stages { Stages }
 import ./states
 import ./strays { StrayOrder }
 import ./summarizer { should_adopt }
@@ -25,28 +27,21 @@ import ./summarizer { should_adopt }
 const steps_per_choice = 3
 const steps_per_part = 8
 
-// If regrouping makes a cluster, adopting is done again after it.
-type Stage = forward | backward | adopting | regrouping | finishing | done
-
 pub type Planner {
   options: Options,
   pub readonly started_at: Int,
-  stage: Stage = :forward,
+  stages: Stages = Stages.new(),
+  // A stage's seed is grown into a tree, whose parts go to the builder or become strays.
   plan: Plan,
-  unclaimed: Int,
-  guesses: Guesses = Guesses.new(),
   builder: Builder = Builder.new(),
-  // The objects whose groups were too small.
   strays: ObjectSet = ObjectSet.new(),
   stray_order: StrayOrder = StrayOrder {},
-  // How many of them the current stage has tried.
-  tried: Size = 0,
-  next_adopter: Size = 0,
+  // How many objects the forward stage has yet to find.
+  unclaimed: Int,
+  guesses: Guesses = Guesses.new(),
   probe: Probe,
-  has_regrouped: Bool = false,
   // The clusters with lower ids than this have yet to be tidied.
   untidy: Size = 0,
-  was_given_up: Bool = false,
 }
 
 pub fn Planner.new(stable: Size, holds: Holds, options: Options, now: Int) -> Planner {
@@ -65,10 +60,10 @@ pub fn Planner.new(stable: Size, holds: Holds, options: Options, now: Int) -> Pl
   planner
 }
 
-pub fn Planner.is_done(self) -> Bool { @stage is :done }
+pub fn Planner.is_done(self) -> Bool { @stages.current is :done }
 
 // Whether it has left objects that another search should try.
-pub fn Planner.has_missed(self) -> Bool { @builder.has_missed or @was_given_up }
+pub fn Planner.has_missed(self) -> Bool { @builder.has_missed or @stages.was_given_up }
 
 // Whether its entries may be poor for the scene as it is now, which last changed in that
 // collection.
@@ -77,12 +72,7 @@ pub fn Planner.is_out_of_date(self, last_change: Int) -> Bool {
 }
 
 // Ends the search early, unless it has chosen all its entries. Returns whether it did.
-pub fn Planner.give_up(edit self) -> Bool {
-  if @stage is not :forward { return false }
-  @stage = :finishing
-  @was_given_up = true
-  true
-}
+pub fn Planner.give_up(edit self) -> Bool { @stages.give_up() }
 
 // A new object may be given a freed one's id.
 pub fn Planner.forget(edit self, freed: [Freed]) {
@@ -94,12 +84,12 @@ pub fn Planner.forget(edit self, freed: [Freed]) {
 
 // The next trace is about to replace this one.
 pub fn Planner.keep_guesses(edit self, traced: [ObjectId], notes: Notes) {
-  if @stage is :forward { @guesses.keep(traced, @plan.claimed, notes) }
+  if @stages.current is :forward { @guesses.keep(traced, @plan.claimed, notes) }
 }
 
 // The objects that the current task may put in its cluster.
 pub inline fn Planner.wanted(self) -> read ObjectSet {
-  if @stage is :adopting { @strays } else { @plan.members }
+  if @stages.is_adopting() { @strays } else { @plan.members }
 }
 
 // Returns none once the search is done, or the allowance is too small to go on. `left` is how many
@@ -142,8 +132,8 @@ pub fn Planner.next_task(
         )
         if @builder.is_busy() { return task }
       }
-      :tidy => if @next_to_tidy(clusters) is some(id) { return :tidy(id) }
-      :end => @stage = :done
+      :tidy => if @tidy(clusters) is some(id) { return :tidy(id) }
+      :end => @stages.end()
       :plan => @plan_part(seeds, graph, notes, edit allowance.steps)
       :search => @search(edit seeds, graph, notes, clusters, traced, edit allowance.steps)
     }
@@ -158,31 +148,13 @@ type Job = build | tidy | end | plan | search
 inline fn Planner.next_job(self, left: Size) -> Job {
   if @builder.is_growing() { return :build }
   if @untidy > 0 and @should_tidy(left) { return :tidy }
-  if left == 0 or @stage is :finishing { return :end }
+  if left == 0 or @stages.current is :finishing { return :end }
   if @builder.is_busy() { return :build }
   if @plan.is_done() { :search } else { :plan }
 }
 
-inline fn Planner.search(
-  edit self,
-  edit seeds: Seeds,
-  graph: Graph,
-  notes: Notes,
-  clusters: Clusters,
-  traced: [ObjectId],
-  edit steps: Int,
-) {
-  match @stage {
-    :forward => @walk(edit seeds, graph, notes, clusters, traced, edit steps)
-    :backward => @try_next_stray(notes)
-    :adopting => @try_next_adopter(notes, clusters, edit steps)
-    :regrouping => @probe_next_stray(graph, notes, edit steps)
-    :finishing | :done => {}
-  }
-}
-
 // Moves on by one cluster, and returns it if it may have borders.
-inline fn Planner.next_to_tidy(edit self, clusters: Clusters) -> ClusterId? {
+inline fn Planner.tidy(edit self, clusters: Clusters) -> ClusterId? {
   @untidy -= 1
   id = u32(@untidy)
   if clusters.statuses[id].has_exits and clusters.stands(id) { id } else { none }
@@ -192,34 +164,8 @@ inline fn Planner.next_to_tidy(edit self, clusters: Clusters) -> ClusterId? {
 // left, so they're also made before the last part, and before the strays are taken in.
 inline fn Planner.should_tidy(self, left: Size) -> Bool {
   left <= @builder.planned_size()
-    or (@stage is :adopting and @next_adopter == 0)
-    or @stage is :finishing
-}
-
-inline fn Planner.walk(
-  edit self,
-  edit seeds: Seeds,
-  graph: Graph,
-  notes: Notes,
-  clusters: Clusters,
-  traced: [ObjectId],
-  edit steps: Int,
-) {
-  if @unclaimed == 0 {
-    @plan.claimed.remove_all(@strays)
-    @strays.clear()
-    @stage = :backward
-  } else if seeds.next_found() is some(seed) {
-    if notes.is_in_search(seed) { @plan.start(seed) }
-  } else if not seeds.has_overrun(notes)
-      and seeds.advance(graph, notes, clusters, has_budget: true) is some(links) {
-    steps -= links
-  } else if @guesses.next(traced) is some(seed) {
-    if notes.is_in_search(seed) { @plan.start(seed) }
-    if not @plan.is_done() { @guesses.were_used = true }
-  } else {
-    @unclaimed = 0
-  }
+    or (@stages.is_adopting() and @stages.turn == 0)
+    or @stages.current is :finishing
 }
 
 // Works on the current tree, until it has a part for the builder or a group of strays.
@@ -233,56 +179,99 @@ inline fn Planner.plan_part(edit self, seeds: Seeds, graph: Graph, notes: Notes,
   }
 
   @strays.add_all(@plan.members)
-  if @stage is :forward {
+  if @stages.current is :forward {
     // The top leads to the rest for now, but may be gone by its turn.
     @plan.members.for_each(member => if member != part.top { @stray_order.found.push(member) })
     @stray_order.found.push(part.top)
     if seeds.are_steady() { @stray_order.steady = @stray_order.found.size }
-  } else if @stage is :regrouping {
+  } else if @stages.current is :regrouping {
     @plan.claimed.remove_all(@plan.members)
   }
 }
 
-inline fn Planner.try_next_stray(edit self, notes: Notes) {
-  if @stray_order.get(@tried) is some(seed) {
-    @tried += 1
+// Takes one step of the current stage.
+inline fn Planner.search(
+  edit self,
+  edit seeds: Seeds,
+  graph: Graph,
+  notes: Notes,
+  clusters: Clusters,
+  traced: [ObjectId],
+  edit steps: Int,
+) {
+  match @stages.current {
+    :forward => @try_forward(edit seeds, graph, notes, clusters, traced, edit steps)
+    :backward => @try_backward(notes)
+    :adopting | :adopting_again => @adopt(notes, clusters, edit steps)
+    :regrouping => @regroup(graph, notes, edit steps)
+    :finishing | :done => {}
+  }
+}
+
+inline fn Planner.try_forward(
+  edit self,
+  edit seeds: Seeds,
+  graph: Graph,
+  notes: Notes,
+  clusters: Clusters,
+  traced: [ObjectId],
+  edit steps: Int,
+) {
+  if @unclaimed == 0 {
+    @plan.claimed.remove_all(@strays)
+    @strays.clear()
+    @stages.move_on()
+  } else if seeds.next_found() is some(seed) {
+    if notes.is_in_search(seed) { @plan.start(seed) }
+  } else if not seeds.has_overrun(notes)
+      and seeds.advance(graph, notes, clusters, has_budget: true) is some(links) {
+    steps -= links
+  } else if @guesses.next(traced) is some(seed) {
+    if notes.is_in_search(seed) { @plan.start(seed) }
+    if not @plan.is_done() { @guesses.were_used = true }
+  } else {
+    @unclaimed = 0
+  }
+}
+
+inline fn Planner.try_backward(edit self, notes: Notes) {
+  if @stray_order.get(@stages.turn) is some(seed) {
+    @stages.turn += 1
     if notes.is_in_search(seed) { @plan.start(seed) }
   } else {
-    @stage = :adopting
+    @stages.move_on()
   }
 }
 
-inline fn Planner.probe_next_stray(edit self, graph: Graph, notes: Notes, edit steps: Int) {
-  if @stray_order.get(@tried) is some(seed) {
-    is_top = @probe.leads_to_enough_within(edit steps, seed, graph, notes, object => {
-      notes.is_in_search(object) and not @plan.claimed.has(object)
-    }) else return
-
-    @tried += 1
-    if is_top and notes.is_in_search(seed) {
-      @plan.start(seed)
-      @has_regrouped = true
-    }
-  } else {
-    @next_adopter = 0
-    @stage = if @has_regrouped { :adopting } else { :finishing }
-  }
-}
-
-inline fn Planner.try_next_adopter(edit self, notes: Notes, clusters: Clusters, edit steps: Int) {
-  if @next_adopter == clusters.table.size {
+inline fn Planner.adopt(edit self, notes: Notes, clusters: Clusters, edit steps: Int) {
+  if @stages.turn == clusters.table.size {
     @plan.claimed.remove_all(@strays)
-    @tried = 0
-    @stage = if @has_regrouped { :finishing } else { :regrouping }
+    @stages.move_on()
     return
   }
 
-  id = u32(@next_adopter)
-  @next_adopter += 1
+  id = u32(@stages.turn)
+  @stages.turn += 1
   if not (clusters.statuses[id].has_exits and clusters.stands(id)) { return }
   steps -= clusters.exits_to_check(id)
   if should_adopt(clusters, id, exit => notes.flags[exit] == states.ready and @strays.has(exit)) {
     @builder.take_adopter(clusters.statuses[id].entry)
+  }
+}
+
+inline fn Planner.regroup(edit self, graph: Graph, notes: Notes, edit steps: Int) {
+  if @stray_order.get(@stages.turn) is some(seed) {
+    is_top = @probe.leads_to_enough_within(edit steps, seed, graph, notes, object => {
+      notes.is_in_search(object) and not @plan.claimed.has(object)
+    }) else return
+
+    @stages.turn += 1
+    if is_top and notes.is_in_search(seed) {
+      @plan.start(seed)
+      @stages.has_regrouped = true
+    }
+  } else {
+    @stages.move_on()
   }
 }
 

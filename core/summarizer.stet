@@ -1,4 +1,5 @@
-// One search for clusters, done all at once. planner.stet goes through the same stages in steps.
+// One search for clusters, done all at once. stages.stet says what each stage is for, and
+// planner.stet goes through the same ones in steps.
 
 import ./allowance { Allowance }
 import ./clusters { Cluster, Clusters, is_summary }
