@@ -307,7 +307,7 @@ fn Engine.summarize(edit self, stable: Size) -> Size {
   proved require @can_summarize()
   claim @can_summarize()
 
-  @start_walk(is_thorough: false)
+  @start_walk(has_budget: false)
   joined = summarizer.summarize(
     @graph,
     edit @notes,
@@ -336,9 +336,7 @@ fn Engine.summarize_within(edit self, budget: Size) -> Size {
     if not @backlog.is_searching() {
       if not @backlog.is_due() { break }
 
-      // The budget spreads the cost of a thorough walk, and no trace may have seen the latest
-      // clusters.
-      @start_walk(is_thorough: true)
+      @start_walk(has_budget: true)
       @seeds.reserve(@graph.count())
       @backlog.start(@options, @collections)
     }
@@ -362,7 +360,7 @@ fn Engine.summarize_within(edit self, budget: Size) -> Size {
 }
 
 // Every search begins with this.
-inline fn Engine.start_walk(edit self, is_thorough: Bool) {
+inline fn Engine.start_walk(edit self, has_budget: Bool) {
   var since = Int.max_value()
   if not @backlog.wants_only_missed() {
     @notes.note_search()
@@ -370,7 +368,10 @@ inline fn Engine.start_walk(edit self, is_thorough: Bool) {
     swap(edit since, edit @lasting_since)
   }
 
-  // Any walk is thorough once some objects have been dissolved so often that their wait can't grow.
   since = @backlog.take_since(since, @options, @collections)
-  @seeds.start(@last_roots.rank(since), is_thorough or @collections - since > @options.longest_wait)
+
+  // A budget spreads the cost of a thorough walk, and no trace may have seen the latest clusters.
+  // Any walk is thorough once some objects have been dissolved so often that their wait can't grow.
+  is_thorough = has_budget or @collections - since > @options.longest_wait
+  @seeds.start(@last_roots.rank(since), is_thorough, has_budget)
 }

@@ -223,8 +223,7 @@ inline fn Planner.try_forward(
     @stages.move_on()
   } else if seeds.next_found() is some(seed) {
     if notes.is_in_search(seed) { @plan.start(seed) }
-  } else if not seeds.has_overrun(notes)
-      and seeds.advance(graph, notes, clusters, has_budget: true) is some(links) {
+  } else if not seeds.has_overrun(notes) and seeds.advance(graph, notes, clusters) is some(links) {
     steps -= links
   } else if @guesses.next(traced) is some(seed) {
     if notes.is_in_search(seed) { @plan.start(seed) }

@@ -7,37 +7,16 @@
 // Under a budget, the walk goes on across writes and collections. So an object in a queue may have
 // been freed by the time that its turn comes, and a member may have become loose.
 
+import ./changed { Changed }
 import ./clusters { Clusters }
 import ./graph { Graph }
 import ./notes { ClusterId, Freed, Notes }
 import ./object_set { ObjectSet }
 import ./pages { ObjectId, no_object }
+import ./queue { Queue }
 import ./reader { Reader }
 import ./roots { Ranked }
 import ./states
-
-// First in, first out.
-type Queue { items: List<u32> = [], taken: Size = 0 }
-
-inline fn Queue.push(edit self, item: u32) { @items.push(item) }
-
-inline fn Queue.pop(edit self) -> u32? {
-  item = try @items.get(@taken)
-  @taken += 1
-  item
-}
-
-// The others become no_object, which the walk has always seen.
-fn Queue.keep_only(edit self, kept: ObjectSet) {
-  for edit item in @items[@taken..] {
-    if not kept.has(item) { item = no_object }
-  }
-}
-
-fn Queue.clear(edit self) {
-  @items.clear()
-  @taken = 0
-}
 
 // It's kept from one search to the next, for its memory.
 pub type Seeds {
@@ -52,17 +31,12 @@ pub type Seeds {
   from_side: Queue = Queue {},
   // How many of the objects have had their turn to be a seed.
   tried: Size = 0,
-  // The ways that are left, from the likeliest to last. An object that holds a new one may have
-  // changed only to take it, as a window does that's given a new selection.
+  // The ways that are left, from the likeliest to last.
   lasting_roots: Queue = Queue {},
-  changed_holders: Queue = Queue {},
-  other_changed: Queue = Queue {},
+  changed: Changed = Changed.new(),
   recent_roots: Queue = Queue {},
   // The roots that have come since the walk began. It only takes these once, so that it ends.
   later_roots: Queue = Queue {},
-  // The changed objects that aren't in either of their two queues yet.
-  sorting: Reader = Reader {},
-  changed: Queue = Queue {},
   is_thorough: Bool = false,
 }
 
@@ -70,7 +44,7 @@ pub fn Seeds.new() -> Seeds { Seeds {} }
 
 // Going through a cluster from the side is slow, so the walk only does that where a trace has had
 // to. But no trace has to if a selection holds the entry, so a thorough walk does it everywhere.
-pub fn Seeds.start(edit self, take roots: Ranked, is_thorough: Bool) {
+pub fn Seeds.start(edit self, take roots: Ranked, is_thorough: Bool, has_budget: Bool) {
   @is_thorough = is_thorough
   @seen.clear()
   _ = @seen.add(no_object)
@@ -81,10 +55,7 @@ pub fn Seeds.start(edit self, take roots: Ranked, is_thorough: Bool) {
   @exits.clear()
   @borders.clear()
   @from_side.clear()
-  @sorting = Reader {}
-  @changed.clear()
-  @changed_holders.clear()
-  @other_changed.clear()
+  @changed.start(sorts_in_steps: has_budget)
   @lasting_roots = Queue { items: take roots.lasting }
   @recent_roots = Queue { items: take roots.recent }
   @later_roots.clear()
@@ -113,18 +84,18 @@ pub fn Seeds.note_roots(edit self, roots: [ObjectId]) -> Bool {
 pub fn Seeds.forget(edit self, freed: [Freed]) {
   for each_page in freed { @seen.remove_lanes(each_page.page, each_page.lanes) }
   if not @seen.has(@reading.object) { @reading = Reader {} }
-  if not @seen.has(@sorting.object) { @sorting = Reader {} }
+  @changed.forget(@seen)
 }
 
 // Whether all the seeds so far are steadily held: by a lasting root, through unchanged objects.
 pub fn Seeds.are_steady(self) -> Bool {
-  @changed_holders.taken + @other_changed.taken + @recent_roots.taken + @later_roots.taken == 0
+  not @changed.were_any_taken() and @recent_roots.taken + @later_roots.taken == 0
 }
 
 // An object is seldom queued more than twice, so a longer walk is following new objects that come
 // as fast as it goes. That might never end.
 pub inline fn Seeds.has_overrun(self, notes: Notes) -> Bool {
-  @objects.items.size + @changed.items.size > 2 * notes.flags.size
+  @objects.items.size + @changed.count_put_off() > 2 * notes.flags.size
 }
 
 // There has to be a ready object left. The caller claims it, and may make clusters, before it calls
@@ -136,8 +107,8 @@ pub fn Seeds.next(edit self, graph: Graph, notes: Notes, clusters: Clusters) -> 
     // Trying comes before visiting, since the walk ends with its last seed.
     if @next_found() is some(object) {
       if notes.flags[object] == states.ready { return object }
-    } else if @advance(graph, notes, clusters, has_budget: false) is none {
-      panic("the roots lead to every survivor")
+    } else if @follow_way(graph, notes, clusters) is none {
+      if @start_late_way(graph, notes) is none { panic("the roots lead to every survivor") }
     }
   }
 }
@@ -149,21 +120,22 @@ pub inline fn Seeds.next_found(edit self) -> ObjectId? {
   object
 }
 
-// Walks a little further, and returns how many links it looked at, or none if the walk has ended.
-// Without a budget, it saves time by taking each object's links at once.
-pub inline fn Seeds.advance(
-  edit self,
-  graph: Graph,
-  notes: Notes,
-  clusters: Clusters,
-  has_budget: Bool,
-) -> Int? {
-  if has_budget and @reading.object != no_object {
-    @reach(@reading.next_links(graph), graph, notes, has_budget)
+// Walks a little further under a budget, and returns how many links it looked at, or none if the
+// walk has ended.
+pub inline fn Seeds.advance(edit self, graph: Graph, notes: Notes, clusters: Clusters) -> Int? {
+  if @reading.object == no_object and @objects.skip_unless_in(@seen) { return 0 }
+  @follow_way(graph, notes, clusters)
+    else @changed.sort_on(@seen, graph, notes)
+    else @start_late_way(graph, notes)
+}
+
+// Goes on with the current way, or starts the next lasting root's. Returns none if there's neither.
+inline fn Seeds.follow_way(edit self, graph: Graph, notes: Notes, clusters: Clusters) -> Int? {
+  if @reading.object != no_object {
+    @reach(@reading.next_links(graph), graph, notes)
   } else if @objects.pop() is some(object) {
-    if has_budget and not @seen.has(object) { return 0 }
     flags = notes.flags[object]
-    if states.is_loose(flags) { return @follow_links(object, graph, notes, has_budget) }
+    if states.is_loose(flags) { return @follow_links(object, graph, notes) }
     if flags == states.entry { @exits.push(object) } else { @from_side.push(object) }
     0
   } else if @exits.pop() is some(entry) {
@@ -171,30 +143,30 @@ pub inline fn Seeds.advance(
     id = notes.cluster_of(entry)
     if not clusters.statuses[id].has_exits { return 0 }
     @borders.push(entry)
-    @reach(clusters.table[id].exits, graph, notes, has_budget)
+    @reach(clusters.table[id].exits, graph, notes)
   } else if @borders.pop() is some(entry) {
     if notes.flags[entry] != states.entry { return @visit_again(entry) }
-    @follow_borders(notes.cluster_of(entry), graph, notes, clusters, has_budget)
+    @follow_borders(notes.cluster_of(entry), graph, notes, clusters)
   } else if @from_side.pop() is some(member) {
     if notes.flags[member] != states.member { return @visit_again(member) }
     entry = clusters.statuses[notes.cluster_of(member)].entry
     is_way = (@is_thorough or notes.was_walked(member)) and not @seen.has(entry)
-    if is_way { @follow_links(member, graph, notes, has_budget) } else { 0 }
-  } else if @lasting_roots.pop() is some(root) {
-    @root = root
-    @reach([root], graph, notes, has_budget)
-  } else if has_budget and @sorting.object != no_object {
-    @sort_changed(graph, notes)
-  } else if has_budget and @changed.pop() is some(object) {
-    if @seen.has(object) { @sorting = Reader { object } }
-    0
-  } else if (@changed_holders.pop() else @other_changed.pop()) is some(object) {
+    if is_way { @follow_links(member, graph, notes) } else { 0 }
+  } else {
+    @root = try @lasting_roots.pop()
+    @reach([@root], graph, notes)
+  }
+}
+
+// Starts a way that's less likely to last, at a changed object or a recent root, if any is left.
+inline fn Seeds.start_late_way(edit self, graph: Graph, notes: Notes) -> Int? {
+  if @changed.pop() is some(object) {
     @root = no_object
     @objects.push(object)
     0
   } else {
     @root = try (@recent_roots.pop() else @later_roots.pop())
-    @reach([@root], graph, notes, has_budget)
+    @reach([@root], graph, notes)
   }
 }
 
@@ -204,18 +176,9 @@ fn Seeds.visit_again(edit self, object: ObjectId) -> Int {
   0
 }
 
-inline fn Seeds.follow_links(
-  edit self,
-  object: ObjectId,
-  graph: Graph,
-  notes: Notes,
-  has_budget: Bool,
-) -> Int {
+inline fn Seeds.follow_links(edit self, object: ObjectId, graph: Graph, notes: Notes) -> Int {
   targets = graph.links(object)
-  if not has_budget or targets.size <= reader.most_at_once {
-    return @reach(targets, graph, notes, has_budget)
-  }
-
+  if targets.size <= reader.most_at_once { return @reach(targets, graph, notes) }
   @reading = Reader { object }
   0
 }
@@ -227,58 +190,27 @@ fn Seeds.follow_borders(
   graph: Graph,
   notes: Notes,
   clusters: Clusters,
-  has_budget: Bool,
 ) -> Int {
   var count = 0
   for border in clusters.table[id].borders {
     is_covered = clusters.has_neighbor(border)
       and (border.has_entry or @seen.has(clusters.statuses[border.neighbor].entry))
     targets = if is_covered { border.others[..] } else { border.exits[..] }
-    count += 1 + @reach(targets, graph, notes, has_budget)
+    count += 1 + @reach(targets, graph, notes)
   }
 
   count
 }
 
-// An object that has just changed starts a way of its own.
-inline fn Seeds.reach(
-  edit self,
-  targets: [ObjectId],
-  graph: Graph,
-  notes: Notes,
-  has_budget: Bool,
-) -> Int {
+inline fn Seeds.reach(edit self, targets: [ObjectId], graph: Graph, notes: Notes) -> Int {
   for target in targets {
     if not @seen.add(target) { continue }
-    if not notes.has_changed(target) {
-      @objects.push(target)
-    } else if has_budget {
-      @changed.push(target)
-    } else if graph.links(target).any(held => looks_new(held, notes)) {
-      @changed_holders.push(target)
+    if notes.has_changed(target) {
+      @changed.add(target, graph, notes)
     } else {
-      @other_changed.push(target)
+      @objects.push(target)
     }
   }
 
   targets.size
-}
-
-// Reads on in a changed object, until it's known whether that holds a new one.
-fn Seeds.sort_changed(edit self, graph: Graph, notes: Notes) -> Int {
-  object = @sorting.object
-  targets = @sorting.next_links(graph)
-  if targets.any(held => looks_new(held, notes)) {
-    @changed_holders.push(object)
-    @sorting = Reader {}
-  } else if @sorting.object == no_object {
-    @other_changed.push(object)
-  }
-
-  targets.size
-}
-
-// The strikes leave out a dissolved cluster's members, which any selection may link to.
-inline fn looks_new(object: ObjectId, notes: Notes) -> Bool {
-  notes.has_changed(object) and notes.strikes(object) == 0
 }

@@ -29,7 +29,7 @@ fn summarized(links: [List<u32>], unstable: [Int], options: Options) -> Sample {
 
   stable = sample.notes.flags.count(flags => flags == ready)
   var objects = List.filled_by(links.size, at => first + u32(at)), seeds = Seeds.new()
-  seeds.start(Ranked { lasting: objects, recent: [] }, is_thorough: false)
+  seeds.start(Ranked { lasting: objects, recent: [] }, is_thorough: false, has_budget: false)
   _ = summarize(
     sample.graph,
     edit sample.notes,
