@@ -116,7 +116,7 @@ pub fn Backlog.note_whole_search(edit self, joined: Size) {
 // The untried objects ask for `since`, and those that the last search missed for what it went by.
 pub inline fn Backlog.take_since(edit self, since: Int, options: Options, now: Int) -> Int {
   // However many searches in a row miss something, every root comes to count as lasting.
-  earliest = now - backoff.collections_to_last(options, 16)
+  earliest = now - backoff.collections_to_last(options, backoff.max_strikes)
   @last_since = if @must_retry() { min(since, max(@last_since, earliest)) } else { since }
   @last_since
 }

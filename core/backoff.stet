@@ -3,8 +3,11 @@
 
 import ./options { Options, Wait }
 
-// How many times in a row an object's cluster was dissolved. Any wait has reached its limit by 16.
-pub type Strikes = u8 where it <= 16
+// Doubling any first wait this often takes it past any longest wait.
+pub const max_strikes = 16
+
+// How many times in a row an object's cluster was dissolved.
+pub type Strikes = u8 where it <= max_strikes
 
 pub fn wait_for(options: Options, strikes: Strikes) -> Wait {
   claim options.first_wait <= result <= options.longest_wait
@@ -33,5 +36,5 @@ pub fn strikes_after_dissolving(options: Options, strikes: Strikes, age: Int) ->
   // However often it's dissolved, a short-lived cluster never gets back to a short wait.
   claim if age < options.longest_wait { after > before or after == options.longest_wait }
 
-  if age >= options.longest_wait { 1 } else { min(strikes + 1, 16) }
+  if age >= options.longest_wait { 1 } else { min(strikes + 1, max_strikes) }
 }

@@ -16,6 +16,9 @@ import ./states
 // Fewer exits than this are as quick to follow as a border is to check.
 const smallest_border = 8
 
+// Collections are numbered from 1.
+const no_collection = 0
+
 // Until it's dissolved, a cluster keeps the two promises that make it safe to skip its members:
 // - The entry leads to all the members by links that stay in the cluster.
 // - Its exits and its borders' exits have all the objects outside it that its members link to, and
@@ -29,6 +32,11 @@ pub data Cluster {
   // The members, from the entry on, in an order that shows how it leads to each.
   order: ProofOnly<List<ObjectId>> = proof_only([]),
 }
+
+// What the table holds for an id that no cluster has. No border can take it for its neighbor.
+inline fn Cluster.vacant() -> Cluster { Cluster { summarized_at: no_collection } }
+
+inline fn Cluster.is_vacant(self) -> Bool { @summarized_at <= no_collection }
 
 // Exits that led into the middle of one neighbor when they were recorded, as thousands do in a
 // crystal. A trace that has accepted the neighbor can skip all but the others.
@@ -158,7 +166,7 @@ inline fn Clusters.take_id(edit self) -> ClusterId {
 
   if @vacant.pop() is some(id) { return id }
   if @table.size >= no_cluster { panic("there are fewer clusters than objects") }
-  @table.push(Cluster { summarized_at: 0 })
+  @table.push(Cluster.vacant())
   @statuses.push(Status { entry: pages.no_object })
   @tallies.push(0)
   u32(@table.size - 1)
@@ -358,7 +366,7 @@ inline fn entered_from_side(target: ObjectId, notes: Notes) -> ClusterId {
 
 // Whether a cluster has the id, and hasn't been dissolved.
 pub inline fn Clusters.stands(self, id: ClusterId) -> Bool {
-  @table[id].summarized_at > 0 and not @statuses[id].is_dissolved
+  not @table[id].is_vacant() and not @statuses[id].is_dissolved
 }
 
 // About how many steps it takes to look over a cluster's exits, where a border that has its
@@ -590,6 +598,6 @@ fn Clusters.release(
   }
 
   notes.release(@table[id].members, options, now - @table[id].summarized_at, is_after_trace)
-  @table[id] = Cluster { summarized_at: 0 }
+  @table[id] = Cluster.vacant()
   @vacant.push(id)
 }

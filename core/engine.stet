@@ -39,8 +39,8 @@ pub type Engine {
   collections: Int = 0,
   last_roots: Roots = Roots.new(),
   // A root has lasted, for all the objects that have become stable since the last search, if it has
-  // been listed since this collection.
-  lasting_since: Int = Int.max_value(),
+  // been listed since this collection. It's none until one has.
+  lasting_since: Int? = none,
   // The latest collection that has other roots than the one before, or a survivor's changed link.
   last_change: Int = 0,
   // What the last collection freed.
@@ -211,7 +211,7 @@ pub fn Engine.collect(edit self, roots: List<ObjectId>) -> Report {
   stable = @sweep(proof_only(roots))
   if stable.newly > 0 {
     since = @collections - backoff.collections_to_last(@options, stable.strikes) + 1
-    @lasting_since = min(@lasting_since, since)
+    @lasting_since = min(since, @lasting_since else since)
   }
 
   clusters_dissolved = clusters_before - @clusters.in_use.size
@@ -361,11 +361,12 @@ fn Engine.summarize_within(edit self, budget: Size) -> Size {
 
 // Every search begins with this.
 inline fn Engine.start_walk(edit self, has_budget: Bool) {
-  var since = Int.max_value()
+  // Only the newly stable objects ask a root to be older than this collection.
+  var since = @collections
   if not @backlog.wants_only_missed() {
     @notes.note_search()
     @pacer.note_search(@collections)
-    swap(edit since, edit @lasting_since)
+    since = @lasting_since.take() else since
   }
 
   since = @backlog.take_since(since, @options, @collections)

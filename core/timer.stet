@@ -1,25 +1,28 @@
 // An object's wait and its strikes, packed into a number that a column can hold.
 
-import ./backoff { Strikes }
+import ./backoff { Strikes, max_strikes }
 import ./options { Options }
 
-pub type Timer = u32 where it < 17 << 16
+// A timer is its wait, plus this for each strike. Every wait is less.
+const per_strike = 0x1_0000
+
+pub type Timer = u32 where it < (max_strikes + 1) * per_strike
 
 // How many more collections the object has to survive unchanged before it counts as stable.
-pub inline fn wait(timer: Timer) -> Int { Int(timer % 0x1_0000) }
+pub inline fn wait(timer: Timer) -> Int { Int(timer % per_strike) }
 
 pub inline fn is_over(number: u32) -> Bool {
   claim if Timer.of(number) is some(timer) { result == (wait(timer) == 0) }
 
-  number % 0x1_0000 == 0
+  number % per_strike == 0
 }
 
-pub inline fn strikes(timer: Timer) -> Strikes { u8(timer / 0x1_0000) }
+pub inline fn strikes(timer: Timer) -> Strikes { u8(timer / per_strike) }
 
 pub inline fn start(options: Options, count: Strikes) -> Timer {
   claim strikes(result) == count and wait(result) == backoff.wait_for(options, count)
 
-  u32(count) * 0x1_0000 + u32(backoff.wait_for(options, count))
+  u32(count) * per_strike + u32(backoff.wait_for(options, count))
 }
 
 pub inline fn count_down(timer: Timer) -> Timer {

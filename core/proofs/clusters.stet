@@ -46,11 +46,11 @@ spec fn Border.is_new(self, notes: Notes, table: [Cluster]) -> Bool {
 }
 
 pub spec fn Clusters.is_in_use(self, id: ClusterId) -> Bool {
-  id < @table.size and @table[id].summarized_at > 0
+  id < @table.size and not @table[id].is_vacant()
 }
 
 pub spec fn Clusters.cluster(self, id: ClusterId) -> Cluster {
-  @table.get(id) else Cluster { summarized_at: 0 }
+  @table.get(id) else Cluster.vacant()
 }
 
 pub spec fn Clusters.status(self, id: ClusterId) -> Status {
@@ -103,7 +103,7 @@ spec fn Cluster.fits(self, status: Status) -> Bool {
 // As long as its neighbor is there, accepting that covers all its exits but the others.
 pub spec fn Clusters.is_good_border(self, border: Border) -> Bool {
   neighbor = @cluster(border.neighbor)
-  border.neighbor_summarized_at > 0
+  border.neighbor_summarized_at > no_collection
     and (every target in border.others { border.exits.has(target) })
     and (neighbor.summarized_at != border.neighbor_summarized_at
       or ((every target in border.exits { border.others.has(target) or neighbor.order.has(target) })
@@ -141,7 +141,7 @@ pub spec fn Clusters.are_before(self, now: Int) -> Bool {
 
 // A neighbor that dates from this collection is still there, so no other can be taken for it.
 pub spec fn Clusters.are_up_to(self, now: Int) -> Bool {
-  now > 0 and every id: ClusterId {
+  now > no_collection and every id: ClusterId {
     if @is_in_use(id) {
       @table[id].summarized_at <= now and every border in @table[id].borders {
         border.neighbor_summarized_at < now
