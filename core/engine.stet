@@ -70,7 +70,7 @@ pub fn Engine.clear(edit self) {
 // page of ids has 64 bytes of flags, and some 64 more of notes here and in the graph.
 pub fn Engine.least_bytes(self) -> Size {
   (bytes_per_page, bytes_per_cluster) = (112, 64)
-  4 * (@graph.pool_size() + @tracer.scratch().size)
+  4 * (@graph.pool_size() + @tracer.queue_size())
     + bytes_per_page * (@notes.flags.size / pages.page_size)
     + bytes_per_cluster * @clusters.table.size
 }
@@ -308,16 +308,21 @@ fn Engine.summarize(edit self, stable: Size) -> Size {
   claim @can_summarize()
 
   @start_walk(has_budget: false)
+
+  // No guess will miss the trace's order. No search under a budget is unfinished, and this one
+  // tries every stable object, so the next only begins after another collection has traced again.
+  var scratch = @tracer.lend_queue()
   joined = summarizer.summarize(
     @graph,
     edit @notes,
     edit @clusters,
     edit @seeds,
-    edit @tracer.scratch(),
+    edit scratch,
     stable,
     @options,
     @collections,
   )
+  @tracer.return_queue(scratch)
   @backlog.note_whole_search(joined)
   joined
 }

@@ -51,6 +51,15 @@ test "a cluster that grew in steps lists each exit once, and none of its own mem
   expect engine.clusters.table[0].members.size() == 200 and engine.clusters.table[0].exits == [busy]
 }
 
+test "a search with no budget leaves no order to guess by, and no work that would need one" {
+  var engine = Engine.new(Options { target_size: 8 })
+  roots = [engine.add_chain(100)[0], engine.add_chain(1)[0]]
+  for _ in 0..2 { _ = engine.collect(roots) }
+  expect engine.tracer.order().is_empty()
+  expect engine.summarize_while_idle(1) == Progress { summarized: 0, has_work_left: false }
+  expect not engine.backlog.is_unfinished()
+}
+
 test "a scene is collected and summarized around the pages that were retired before a clear" {
   options = Options { summary_budget: each(none, some(30)) }
   var engine = Engine.new(options)

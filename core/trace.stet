@@ -28,12 +28,21 @@ pub type Trace {
 
 pub fn Trace.new() -> Trace { Trace {} }
 
-// What the last trace came to, in order, until the queue is used as scratch space. That includes
-// every survivor that's loose.
+// What the last trace came to, in order, which includes every survivor that's loose. It's empty if
+// the queue has been lent since.
 pub fn Trace.order(self) -> [ObjectId] { @queue[..@tail] }
 
-// Between traces, the queue is free for other uses.
-pub fn Trace.scratch(self) -> edit [ObjectId] { @queue[..] }
+// Hands the queue over as scratch space, which saves making a second list as long. The order is
+// forgotten, so that nothing which is written there can be taken for it.
+pub fn Trace.lend_queue(edit self) -> List<ObjectId> {
+  (@head, @tail) = (0, 0)
+  @queue.take()
+}
+
+pub fn Trace.return_queue(edit self, take queue: List<ObjectId>) { @queue = queue }
+
+// The number of ids that the queue has room for.
+pub fn Trace.queue_size(self) -> Size { @queue.size }
 
 // Afterward, an object is reachable exactly if it's marked or its cluster is accepted. Returns the
 // number of visits.
