@@ -13,6 +13,7 @@ import ./core/pages { Lanes, ObjectId, PageId, no_object }
 import ./core/options as settings
 import ./core/report
 import ./core/scene { link_in, slots_in }
+import ./core/spare_memory
 
 pub type ClusterSize = settings.ClusterSize
 
@@ -287,31 +288,8 @@ pub fn Collector.clear(edit self) -> ignorable Size {
   // The values go first, to make room for the little that the engine keeps.
   @values = []
   @engine.clear()
-  return_spare_memory<T>(ids, table_bytes)
+  spare_memory.give_back<T>(ids, table_bytes)
   freed
-}
-
-// The runtime may keep freed memory for reuse, at times over half of a scene's, and has no call
-// that returns it to the system. But it does that when it's asked for a block that's too large to
-// fit in what it has kept. test/memory.sh fails without this.
-//
-// The block is never written to, but counts toward a limit on memory, so it mustn't be larger than
-// the values and the tables that were just freed. There's no asking for the size of a T, so these
-// come as near to that sum as they can, for tables of 8 bytes an id, 16, and many more.
-fn return_spare_memory<T: Owned>(ids: Size, table_bytes: Size) {
-  room = table_bytes - headroom
-  if room <= 0 { return }
-  reserve_briefly<(T?, [u8; 8])>(min(ids, room / 8))
-  reserve_briefly<(T?, [u8; 16])>(min(ids, room / 16))
-  reserve_briefly<u8>(ids + room)
-}
-
-// The runtime counts small blocks, such as the emptied tables, some 12 KB at a time.
-const headroom = 128 << 10
-
-fn reserve_briefly<Item: Owned>(count: Size) {
-  var block = List<Item>()
-  block.reserve(count)
 }
 
 inline fn drop_values<T: Owned>(edit values: [T?], page: PageId, dead: Lanes) {

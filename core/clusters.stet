@@ -33,6 +33,9 @@ pub data Cluster {
   order: ProofOnly<List<ObjectId>> = proof_only([]),
 }
 
+// A Cluster takes at least this much, without what its lists hold.
+const bytes_per_cluster = 64
+
 // What the table holds for an id that no cluster has. No border can take it for its neighbor.
 inline fn Cluster.vacant() -> Cluster { Cluster { summarized_at: no_collection } }
 
@@ -80,6 +83,9 @@ pub type Clusters {
   // Scratch space for sort_exits, by ClusterId. It's left full of zeros.
   tallies: List<u32> = [],
 }
+
+// Emptying could stop a task if this counted more than the tables take. See spare_memory.stet.
+pub fn Clusters.least_bytes(self) -> Size { bytes_per_cluster * @table.size }
 
 pub fn Clusters.new() -> Clusters {
   claim result.has_good_records() and result.lists_those_in_use()

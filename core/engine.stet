@@ -66,13 +66,9 @@ pub fn Engine.clear(edit self) {
   self = Engine { options: @options, graph: @graph }
 }
 
-// Clearing frees at least this much memory, so these must never count more than a table takes. Each
-// page of ids has 64 bytes of flags, and some 64 more of notes here and in the graph.
+// Clearing frees at least this much memory. spare_memory.stet says why it must never be more.
 pub fn Engine.least_bytes(self) -> Size {
-  (bytes_per_page, bytes_per_cluster) = (112, 64)
-  4 * (@graph.pool_size() + @tracer.queue_size())
-    + bytes_per_page * (@notes.flags.size / pages.page_size)
-    + bytes_per_cluster * @clusters.table.size
+  @graph.least_bytes() + @notes.least_bytes() + @clusters.least_bytes() + @tracer.least_bytes()
 }
 
 // Prepares for one object, or returns false if there's no room.

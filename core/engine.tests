@@ -1,3 +1,5 @@
+import bytes
+
 // Each object links to the next by slot 0, and has slot 1 to spare.
 fn Engine.add_chain(edit self, size: Size) -> List<ObjectId> {
   objects = List.filled_by(size, _ => {
@@ -77,4 +79,24 @@ test "a scene is collected and summarized around the pages that were retired bef
 
   expect engine.collect([chain[0]]).visits == 1
   expect engine.collect([chain[100]]).freed == 100
+}
+
+fn size_of<T: Owned>(table: T) -> Int { bytes.memory_size(table) else panic("it can be measured") }
+
+// If this fails, emptying may reserve more than it has freed, and stop a task. Lower the table's
+// least_bytes, and then run test/limits.sh and test/memory.sh.
+test "no table is counted as more memory than it takes" {
+  var engine = Engine.new(Options { target_size: each(4, 4096) })
+  root = engine.add_chain(each(1000, 60_000))[0]
+  for _ in 0..each(0, 3) { _ = engine.collect([root]) }
+  if each(false, true) { _ = engine.collect([]) }
+
+  expect engine.graph.least_bytes() <= size_of(engine.graph)
+  expect engine.notes.least_bytes() <= size_of(engine.notes)
+  expect engine.clusters.least_bytes() <= size_of(engine.clusters)
+  expect engine.tracer.least_bytes() <= size_of(engine.tracer)
+
+  (counted, before) = (engine.least_bytes(), size_of(engine))
+  engine.clear()
+  expect counted <= before - size_of(engine)
 }

@@ -44,6 +44,8 @@ data Layout {
   new_slots: u16 = 0,
 } where new_slots == 0 or (new_slots == class and class < large)
 
+const bytes_per_layout = 8
+
 data Page {
   // These include any ids that are left in a run.
   live: Lanes = 0,
@@ -91,6 +93,10 @@ pub type Graph {
   pub readonly scene: ProofOnly<Scene> = proof_only(SpecMap()),
   pub readonly versions: ProofOnly<SpecMap<ObjectId, Version>> = proof_only(SpecMap()),
 }
+
+// Emptying could stop a task if this counted more than the tables take. See spare_memory.stet.
+// The pages' other tables are left out, which more than makes up for first_generations.
+pub fn Graph.least_bytes(self) -> Size { @pool.least_bytes() + bytes_per_layout * @layouts.size }
 
 pub fn Graph.new() -> Graph {
   claim result.is_valid() and result.is_closed() and result.is_as_new()
@@ -220,9 +226,6 @@ inline fn Graph.give_block_to_next(edit self, block: Block) {
 
 // Every object's id is less than this.
 pub fn Graph.id_limit(self) -> Int { @pages.size * page_size }
-
-// How many slots there's room for, whether or not an object has them.
-pub fn Graph.pool_size(self) -> Size { @pool.slots.size }
 
 fn Graph.has_spare_page(self) -> Bool { not @empty.is_empty() or @pages.size < max_pages }
 

@@ -17,6 +17,9 @@ pub type LinkPool {
   vacant: List<List<u32>> = [],
 }
 
+// Emptying could stop a task if this counted more than the tables take. See spare_memory.stet.
+pub fn LinkPool.least_bytes(self) -> Size { pages.bytes_per_id * @slots.size }
+
 pub fn LinkPool.new() -> LinkPool {
   claim result.is_valid()
 

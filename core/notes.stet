@@ -41,6 +41,8 @@ data PageNotes {
   joining: Lanes = 0,
 }
 
+const bytes_per_page_notes = 40
+
 pub type Notes {
   pub flags: List<Flags> = [marked | listed],
   by_page: List<PageNotes> = [PageNotes {}],
@@ -53,6 +55,9 @@ pub type Notes {
   // A search has begun since the last sweep, which makes every page's `untried` out of date.
   has_searched: Bool = false,
 }
+
+// Emptying could stop a task if this counted more than the tables take. See spare_memory.stet.
+pub fn Notes.least_bytes(self) -> Size { @flags.size + bytes_per_page_notes * @by_page.size }
 
 pub fn Notes.new() -> Notes {
   claim result.is_valid()

@@ -5,6 +5,8 @@ import masks
 // An object's position in the collector's tables.
 pub type ObjectId = u32
 
+pub const bytes_per_id = 4
+
 // What an empty slot holds. No object is ever put in page 0.
 pub const no_object: ObjectId = 0
 

@@ -26,6 +26,9 @@ pub type Trace {
   roots: ProofOnly<List<ObjectId>> = proof_only([]),
 }
 
+// Emptying could stop a task if this counted more than the tables take. See spare_memory.stet.
+pub fn Trace.least_bytes(self) -> Size { pages.bytes_per_id * @queue.size }
+
 pub fn Trace.new() -> Trace { Trace {} }
 
 // What the last trace came to, in order, which includes every survivor that's loose. It's empty if
@@ -40,9 +43,6 @@ pub fn Trace.lend_queue(edit self) -> List<ObjectId> {
 }
 
 pub fn Trace.return_queue(edit self, take queue: List<ObjectId>) { @queue = queue }
-
-// The number of ids that the queue has room for.
-pub fn Trace.queue_size(self) -> Size { @queue.size }
 
 // Afterward, an object is reachable exactly if it's marked or its cluster is accepted. Returns the
 // number of visits.
