@@ -3,23 +3,23 @@
 //
 // Given a number of runs, it times the building of the summaries under a budget instead.
 
-import clustermark { Handle, Options, Report }
+import clustermark { Collector, Handle, Options, Report }
 import random
-import ./shapes { Scene, Shape, build, objects }
+import ./shapes { Shape, build, objects }
 
-fn random_item(scene: Scene, container: Handle, edit rng: random.Rng) -> Handle {
-  scene.link(container, rng.below(scene.slot_count(container))) else panic("containers are full")
+fn random_item(heap: Collector<Int>, container: Handle, edit rng: random.Rng) -> Handle {
+  heap.link(container, rng.below(heap.slot_count(container))) else panic("containers are full")
 }
 
 // Makes one frame's writes. The busy list is the worst case, as nothing in it can be summarized.
-fn change(edit scene: Scene, shape: Shape, root: Handle, edit rng: random.Rng) {
+fn change(edit heap: Collector<Int>, shape: Shape, root: Handle, edit rng: random.Rng) {
   if shape is :edited_proteins {
     for _ in 0..5 {
-      atom = random_item(scene, random_item(scene, root, edit rng), edit rng)
-      scene.set_link(atom, 2, if scene.link(atom, 2) is none { atom } else { none })
+      atom = random_item(heap, random_item(heap, root, edit rng), edit rng)
+      heap.set_link(atom, 2, if heap.link(atom, 2) is none { atom } else { none })
     }
   } else if shape is :busy_list {
-    scene.set_link(root, rng.below(objects), scene.allocate(0))
+    heap.set_link(root, rng.below(objects), heap.allocate(0))
   }
 }
 
@@ -27,19 +27,19 @@ data Timing { built: Size, last: Report, mean: Duration, longest: Duration }
 
 // The mean leaves out the first few collections, in which the scene settles.
 fn measure(shape: Shape, options: Options, frames: Int) -> Timing {
-  var scene = Scene.new(options), rng = random.new(1), total = 0s, longest = 0s
-  roots = build(edit scene, shape)
-  built = scene.count()
+  var heap = Collector<Int>.new(options), rng = random.new(1), total = 0s, longest = 0s
+  roots = build(edit heap, shape)
+  built = heap.count()
   for frame in -3..frames {
-    change(edit scene, shape, roots[0], edit rng)
+    change(edit heap, shape, roots[0], edit rng)
     start = Clock.monotonic()
-    scene.collect(roots)
+    heap.collect(roots)
     elapsed = Clock.monotonic() - start
     longest = max(longest, elapsed)
     if frame >= 0 { total += elapsed }
   }
 
-  Timing { built, last: scene.collect(roots), mean: total / frames, longest }
+  Timing { built, last: heap.collect(roots), mean: total / frames, longest }
 }
 
 const budget = 50_000
@@ -52,29 +52,29 @@ data Spread { built: Size, last: Report, calls: Int, times: List<Duration> }
 
 // The calls are either collections, or idle calls with a collection after every eighth.
 fn measure_spread(shape: Shape, is_idle: Bool) -> Spread {
-  var scene = Scene.new(Options { summary_budget: if is_idle { 0 } else { budget } })
+  var heap = Collector<Int>.new(Options { summary_budget: if is_idle { 0 } else { budget } })
   var rng = random.new(1), times = List<Duration>(), calls = most_calls
-  roots = build(edit scene, shape)
-  built = scene.count()
-  scene.collect(roots)
+  roots = build(edit heap, shape)
+  built = heap.count()
+  heap.collect(roots)
   while times.size < calls + 16 {
     if not is_idle or times.size % 8 == 0 {
-      change(edit scene, shape, roots[0], edit rng)
-      if is_idle { scene.collect(roots) }
+      change(edit heap, shape, roots[0], edit rng)
+      if is_idle { heap.collect(roots) }
     }
 
     start = Clock.monotonic()
     has_work_left = if is_idle {
-      scene.summarize(budget).has_work_left
+      heap.summarize(budget).has_work_left
     } else {
-      scene.collect(roots).has_work_left
+      heap.collect(roots).has_work_left
     }
 
     times.push(Clock.monotonic() - start)
     if not has_work_left { calls = min(calls, times.size) }
   }
 
-  Spread { built, last: scene.collect(roots), calls, times }
+  Spread { built, last: heap.collect(roots), calls, times }
 }
 
 fn column(time: Duration) -> Text {

@@ -4,8 +4,6 @@
 import clustermark { Collector, Handle, Report }
 import random
 
-type Scene = Collector<Int>
-
 fn digest(report: Report) -> Int {
   report.survivors + 3 * report.freed + 5 * report.visits + 7 * report.newly_summarized
 }
@@ -14,7 +12,7 @@ fn digest(report: Report) -> Int {
 fn tiny_heaps() -> Int {
   var total = 0
   for _ in 0..200_000 {
-    var heap = Scene.new()
+    var heap = Collector<Int>.new()
     root = heap.allocate(0, slots: 4)
     for slot in 0..4 { heap.set_link(root, slot, heap.allocate(slot)) }
     for _ in 0..3 { total += digest(heap.collect([root])) }
@@ -25,7 +23,7 @@ fn tiny_heaps() -> Int {
 
 // One small collector, with a collection after every allocation.
 fn tiny_frames() -> Int {
-  var heap = Scene.new(), total = 0
+  var heap = Collector<Int>.new(), total = 0
   root = heap.allocate(0, slots: 4)
   for frame in 0..2_000_000 {
     heap.set_link(root, frame % 4, heap.allocate(frame, slots: frame % 3))
@@ -38,7 +36,7 @@ fn tiny_frames() -> Int {
 // Objects of mixed sizes link to each other at random, and some are replaced in every frame. Every
 // page ends up with holes and mixed generations.
 fn random_churn(count: Size, most_slots: Int, frames: Int) -> Int {
-  var heap = Scene.new(), rng = random.new(1), total = 0
+  var heap = Collector<Int>.new(), rng = random.new(1), total = 0
   var objects = List.filled_by(count, at => heap.allocate(at, slots: 1 + rng.below(most_slots)))
   for object in objects { link_at_random(edit heap, object, objects, edit rng) }
   for _ in 0..frames {
@@ -54,7 +52,12 @@ fn random_churn(count: Size, most_slots: Int, frames: Int) -> Int {
   total
 }
 
-fn link_at_random(edit heap: Scene, source: Handle, objects: [Handle], edit rng: random.Rng) {
+fn link_at_random(
+  edit heap: Collector<Int>,
+  source: Handle,
+  objects: [Handle],
+  edit rng: random.Rng,
+) {
   for slot in 0..heap.slot_count(source) {
     if rng.below(3) == 0 {
       heap.set_link(source, slot, objects[rng.below(objects.size)])

@@ -1,8 +1,8 @@
 // Large scenes with awkward histories, which are too slow for a test that isn't optimized. It exits
 // with 1 if any doesn't settle.
 
-import clustermark { Handle, Options, Report }
-import ../shapes { Scene, holder }
+import clustermark { Collector, Handle, Options, Report }
+import ../shapes { holder }
 
 // The budget of each collection, and that of an idle call after it.
 data Budgets { collection: Size?, idle: Size = 0 }
@@ -11,20 +11,22 @@ const no_budget = Budgets { collection: none }
 const in_collections = Budgets { collection: 5000 }
 const in_idle_calls = Budgets { collection: 0, idle: 5000 }
 
-fn Budgets.new_scene(self) -> Scene { Scene.new(Options { summary_budget: @collection }) }
+fn Budgets.new_heap(self) -> Collector<Int> {
+  Collector<Int>.new(Options { summary_budget: @collection })
+}
 
-fn Budgets.end_frame(self, edit scene: Scene, roots: [Handle]) -> Report {
-  report = scene.collect(roots)
-  if @idle > 0 { scene.summarize(@idle) }
+fn Budgets.end_frame(self, edit heap: Collector<Int>, roots: [Handle]) -> Report {
+  report = heap.collect(roots)
+  if @idle > 0 { heap.summarize(@idle) }
   report
 }
 
 // Each atom links to the next and the one before.
-fn add_chain(edit scene: Scene, size: Size) -> List<Handle> {
-  atoms = List.filled_by(size, _ => scene.allocate(0, slots: 2))
+fn add_chain(edit heap: Collector<Int>, size: Size) -> List<Handle> {
+  atoms = List.filled_by(size, _ => heap.allocate(0, slots: 2))
   for at in 1..size {
-    scene.set_link(atoms[at - 1], 0, atoms[at])
-    scene.set_link(atoms[at], 1, atoms[at - 1])
+    heap.set_link(atoms[at - 1], 0, atoms[at])
+    heap.set_link(atoms[at], 1, atoms[at - 1])
   }
 
   atoms
@@ -36,12 +38,12 @@ fn check(name: Str, report: Report, is_right: Bool) -> Bool {
 }
 
 fn behind_a_rebuilt_list(budgets: Budgets, linked_atom: Int) -> Bool {
-  var scene = budgets.new_scene()
-  atoms = List.filled_by(60_000, _ => add_chain(edit scene, 10)[linked_atom])
-  window = scene.allocate(0, slots: 1)
+  var heap = budgets.new_heap()
+  atoms = List.filled_by(60_000, _ => add_chain(edit heap, 10)[linked_atom])
+  window = heap.allocate(0, slots: 1)
   reports = List.filled_by(1500, _ => {
-    scene.set_link(window, 0, holder(edit scene, atoms))
-    budgets.end_frame(edit scene, [window])
+    heap.set_link(window, 0, holder(edit heap, atoms))
+    budgets.end_frame(edit heap, [window])
   })
 
   reports[1000..].all(report => {
@@ -51,18 +53,18 @@ fn behind_a_rebuilt_list(budgets: Budgets, linked_atom: Int) -> Bool {
   })
 }
 
-fn add_ions(edit scene: Scene, count: Size) -> List<Handle> {
-  List.filled_by(count, _ => scene.allocate(0))
+fn add_ions(edit heap: Collector<Int>, count: Size) -> List<Handle> {
+  List.filled_by(count, _ => heap.allocate(0))
 }
 
-fn add_labels(edit scene: Scene, ions: [Handle]) -> List<Handle> {
-  ions.map(ion => holder(edit scene, [ion]))
+fn add_labels(edit heap: Collector<Int>, ions: [Handle]) -> List<Handle> {
+  ions.map(ion => holder(edit heap, [ion]))
 }
 
 // Collects from the root alone, and returns the last report.
-fn Budgets.leave_alone(self, edit scene: Scene, root: Handle) -> Report {
-  for _ in 1..1000 { _ = @end_frame(edit scene, [root]) }
-  scene.collect([root])
+fn Budgets.leave_alone(self, edit heap: Collector<Int>, root: Handle) -> Report {
+  for _ in 1..1000 { _ = @end_frame(edit heap, [root]) }
+  heap.collect([root])
 }
 
 fn is_settled(report: Report, survivors: Size, most_visits: Size = 100) -> Bool {
@@ -70,43 +72,43 @@ fn is_settled(report: Report, survivors: Size, most_visits: Size = 100) -> Bool 
 }
 
 fn after_roots_beside_a_window(budgets: Budgets, count: Size, frames: Int) -> Bool {
-  var scene = budgets.new_scene()
-  ions = add_ions(edit scene, count)
-  (list, window) = (holder(edit scene, ions), scene.allocate(0, slots: 2))
-  scene.set_link(window, 0, list)
+  var heap = budgets.new_heap()
+  ions = add_ions(edit heap, count)
+  (list, window) = (holder(edit heap, ions), heap.allocate(0, slots: 2))
+  heap.set_link(window, 0, list)
   roots = [window] + ions
   for _ in 0..frames {
-    scene.set_link(window, 1, scene.allocate(0))
-    _ = budgets.end_frame(edit scene, roots)
+    heap.set_link(window, 1, heap.allocate(0))
+    _ = budgets.end_frame(edit heap, roots)
   }
 
-  last = budgets.leave_alone(edit scene, list)
+  last = budgets.leave_alone(edit heap, list)
   check("after {count} roots beside a window", last, is_settled(last, count + 1, most_visits: 1))
 }
 
 fn after_labels_as_roots() -> Bool {
-  var scene = no_budget.new_scene()
-  ions = add_ions(edit scene, 100_000)
-  list = holder(edit scene, ions)
-  roots = ions + [list] + add_labels(edit scene, ions)
-  for _ in 0..10 { scene.collect(roots) }
-  last = no_budget.leave_alone(edit scene, list)
+  var heap = no_budget.new_heap()
+  ions = add_ions(edit heap, 100_000)
+  list = holder(edit heap, ions)
+  roots = ions + [list] + add_labels(edit heap, ions)
+  for _ in 0..10 { heap.collect(roots) }
+  last = no_budget.leave_alone(edit heap, list)
 
-  scene.set_link(list, 7, none)
-  next = scene.collect([list])
+  heap.set_link(list, 7, none)
+  next = heap.collect([list])
   check("after labels as roots", last, is_settled(last, 100_001))
     and check("after a write to that list", next, next.survivors == 100_000 and next.freed == 1)
 }
 
 fn after_dropping_labels(budgets: Budgets, frames: Int) -> Bool {
-  var scene = budgets.new_scene()
-  ions = add_ions(edit scene, 100_000)
-  labels = add_labels(edit scene, ions)
-  top = holder(edit scene, ions + [add_chain(edit scene, 2000)[0]])
+  var heap = budgets.new_heap()
+  ions = add_ions(edit heap, 100_000)
+  labels = add_labels(edit heap, ions)
+  top = holder(edit heap, ions + [add_chain(edit heap, 2000)[0]])
   roots = labels + [top]
-  for _ in 0..frames { _ = budgets.end_frame(edit scene, roots) }
+  for _ in 0..frames { _ = budgets.end_frame(edit heap, roots) }
 
-  last = budgets.leave_alone(edit scene, top)
+  last = budgets.leave_alone(edit heap, top)
   check("after dropping labels in frame {frames}", last, is_settled(last, 102_001))
 }
 
