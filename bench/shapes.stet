@@ -1,6 +1,7 @@
 // Scenes of about four million objects, for the benchmarks.
 
 import clustermark { Collector, Handle }
+import /fixtures/pieces { holder }
 
 pub const objects = 4_000_000
 
@@ -13,12 +14,6 @@ pub table Shape   | least_saved: Int {
   polymer         | 99
   crystal         | 99
   busy_list       | 0
-}
-
-pub fn holder(edit heap: Collector<Int>, items: [Handle]) -> Handle {
-  object = heap.allocate(0, slots: items.size)
-  for slot, item in items { heap.set_link(object, slot, item) }
-  object
 }
 
 // A row of atoms, with a bond between each two. Atoms and bonds link to each other.

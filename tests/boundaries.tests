@@ -1,7 +1,8 @@
 // Exact answers on either side of the collector's thresholds, with the default options.
 
 import clustermark { Collector, Handle, Refusal }
-import ./shapes { chain, holder, settle }
+import ./shapes { chain, settle }
+import /fixtures/pieces { holder }
 
 test "a handle in a value keeps nothing alive" {
   var heap = Collector<Handle?>.new()

@@ -1,7 +1,8 @@
 // Large scenes whose summaries are built a little at a time.
 
 import clustermark { Collector, Handle, Options, Progress, Report }
-import ./shapes { add_atoms, add_scene, atoms_per_chain, holder, label, next_atom }
+import ./shapes { add_atoms, add_scene, atoms_per_chain, label, next_atom }
+import /fixtures/pieces { holder }
 
 fn with_budget(budget: Size) -> Collector<Int> { Collector.new(Options { summary_budget: budget }) }
 

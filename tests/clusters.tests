@@ -1,5 +1,6 @@
 import clustermark { Collector, Handle }
-import ./shapes { chain, holder, settle }
+import ./shapes { chain, settle }
+import /fixtures/pieces { holder }
 
 test "a stable group is summarized, and then takes one visit" {
   var heap = Collector<Int>.new()

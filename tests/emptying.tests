@@ -1,7 +1,8 @@
 // Emptying a collector, and going on with it.
 
 import clustermark { Collector, Options, Progress }
-import ./shapes { add_atoms, add_scene, atoms_per_chain, chain, holder, label, settle }
+import ./shapes { add_atoms, add_scene, atoms_per_chain, chain, label, settle }
+import /fixtures/pieces { holder }
 
 test "emptying counts the objects, and no later report does" {
   var heap = Collector<Int>.new()

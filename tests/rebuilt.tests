@@ -3,7 +3,9 @@
 
 import clustermark { Collector, Handle, Options }
 import random
-import ./shapes { add_atoms, holder }
+import ./shapes { add_atoms }
+import /fixtures/budgets { Budgets, both_ways, no_budget }
+import /fixtures/pieces { holder }
 
 // What leads to the same atom of each molecule, in every frame.
 type Way =
@@ -47,9 +49,9 @@ const patience = 600
 const quiet_frames = 40
 
 // Returns the visits of a frame, once no cluster has been made or dissolved for a while.
-fn settle_behind(way: Way, seed: Int, summary_budget: Size?, idle_budget: Size = 0) -> Int {
+fn settle_behind(way: Way, seed: Int, budgets: Budgets) -> Int {
   var rng = random.new(seed)
-  var heap = Collector<Int>.new(Options { longest_wait: 8, summary_budget })
+  var heap = Collector<Int>.new(Options { longest_wait: 8, summary_budget: budgets.collection })
   ways_in = List.filled_by(301 + rng.below(99), _ => {
     atoms = add_atoms(edit heap, 4 + rng.below(8))
     atoms[rng.below(atoms.size)]
@@ -59,7 +61,7 @@ fn settle_behind(way: Way, seed: Int, summary_budget: Size?, idle_budget: Size =
   var viewer = Viewer { heap, ways_in, window, list }, quiet = 0, visits = 0
   for frame in 0..patience {
     report = viewer.heap.collect([viewer.rebuild(way, frame)])
-    summarized = report.newly_summarized + viewer.heap.summarize(idle_budget).summarized
+    summarized = report.newly_summarized + viewer.heap.summarize(budgets.idle).summarized
     is_busy = report.has_work_left or report.clusters_dissolved + summarized > 0
     (quiet, visits) = (if is_busy { 0 } else { quiet + 1 }, report.visits)
     if quiet == quiet_frames { break }
@@ -71,12 +73,6 @@ fn settle_behind(way: Way, seed: Int, summary_budget: Size?, idle_budget: Size =
 
 test "a budget only delays the savings, whatever is rebuilt in front of the molecules" {
   (way, seed) = (each(Way.all), each(0..2))
-  budget = 20 << seed
-  visits = if each(false, true) {
-    settle_behind(way, seed, summary_budget: 0, idle_budget: budget)
-  } else {
-    settle_behind(way, seed, summary_budget: budget)
-  }
-
-  expect visits == settle_behind(way, seed, summary_budget: none)
+  budgets = each(both_ways(20 << seed))
+  expect settle_behind(way, seed, budgets) == settle_behind(way, seed, no_budget)
 }

@@ -1,7 +1,8 @@
 // Scenes whose molecules stay as they are while a selection moves across them.
 
 import clustermark { Collector, Handle, Options, Report }
-import ./shapes { add_atoms, add_scene, atoms_per_chain, holder, label }
+import ./shapes { add_atoms, add_scene, atoms_per_chain, label }
+import /fixtures/pieces { holder }
 
 fn expect_settled(reports: [Report]) {
   late = reports[500..1000]

@@ -3,7 +3,8 @@
 
 import clustermark { Collector, Handle, Options, Report }
 import random
-import ./shapes { holder }
+import /fixtures/budgets { Budgets, both_ways, no_budget }
+import /fixtures/pieces { holder }
 
 // What leads into the molecules, other than the lasting root.
 type Way =
@@ -135,18 +136,13 @@ const quiet_frames = 150
 
 // Returns the visits that are saved in a frame once the scene has settled, and the number of atoms.
 // A seed gives the same scene and edits whatever the way.
-fn settle_under(
-  way: Way,
-  seed: Int,
-  summary_budget: Size? = none,
-  idle_budget: Size = 0,
-) -> (Int, Int) {
+fn settle_under(way: Way, seed: Int, budgets: Budgets = no_budget) -> (Int, Int) {
   var rng = random.new(seed)
   options = Options {
     first_wait: 1 + rng.below(3),
     longest_wait: 16,
     target_size: 40 << rng.below(6),
-    summary_budget,
+    summary_budget: budgets.collection,
   }
 
   var viewer = Viewer { heap: Collector.new(options), rng: random.new(rng.below(1 << 30)) }
@@ -172,7 +168,7 @@ fn settle_under(
     if way is :given_to_window { viewer.heap.set_link(window, 0, viewer.new_list(size)) }
     var roots = copy viewer.selection
     roots.insert(if is_last { 0 } else { roots.size }, root)
-    if idle_budget > 0 { viewer.heap.summarize(idle_budget) }
+    viewer.heap.summarize(budgets.idle)
     report = viewer.heap.collect(roots)
 
     has_changed = replace(edit entries, viewer.entries()) != entries
@@ -204,14 +200,7 @@ test "a steadily held scene settles under any selection, and saves about as much
 // The idle calls come after a frame's writes, so they go by roots that may have been replaced.
 test "it settles as well under a budget, in collections or in idle calls" {
   seed = each(0, 1, 2, 3, 4, 5, 6, 7, 149, 705, 1724)
-  budget = 30 << (seed % 4)
   (saved_alone, atoms) = settle_under(:no_way, seed)
-  way = each(Way.all)
-  (saved, _) = if each(false, true) {
-    settle_under(way, seed, summary_budget: 0, idle_budget: budget)
-  } else {
-    settle_under(way, seed, summary_budget: budget)
-  }
-
+  (saved, _) = settle_under(each(Way.all), seed, each(both_ways(30 << (seed % 4))))
   expect saved >= saved_alone - atoms / 8
 }

@@ -1,19 +1,13 @@
 // Helpers that build graphs for the other tests.
 
 import clustermark { Collector, Handle, Report }
+import /fixtures/pieces { holder }
 
 // Each object links to the next by slot 0, and has slot 1 to spare.
 pub fn chain(edit heap: Collector<Int>, size: Size) -> List<Handle> {
   objects = List.filled_by(size, at => heap.allocate(at, slots: 2))
   for at in 1..size { heap.set_link(objects[at - 1], 0, objects[at]) }
   objects
-}
-
-// Returns an object that links to each of the items.
-pub fn holder(edit heap: Collector<Int>, items: [Handle]) -> Handle {
-  object = heap.allocate(-1, slots: items.size)
-  for slot, item in items { heap.set_link(object, slot, item) }
-  object
 }
 
 // An atom's slots.

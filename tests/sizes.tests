@@ -1,5 +1,6 @@
 import clustermark { Collector, Options }
-import ./shapes { chain, holder, settle }
+import ./shapes { chain, settle }
+import /fixtures/pieces { holder }
 
 test "a long chain is cut up, so that a write dissolves only one piece" {
   var heap = Collector<Int>.new(Options { target_size: 100 })

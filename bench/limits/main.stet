@@ -1,34 +1,11 @@
 // Uses collectors in tasks whose memory is limited. It exits with 1 if emptying ever stops a task,
 // or if writes make the work on summaries take memory out of proportion to the scene.
 
-import clustermark { Collector, Handle, Options, Refusal }
+import clustermark { Collector, Options, Refusal }
 import random
 import tasks
 import ./writing { Writes }
-
-// Returns a root that links to the first object of each chain. An object's slots are for the next
-// one and the one before.
-fn add_chains<T: Owned + Copy>(
-  edit heap: Collector<T>,
-  value: T,
-  count: Size,
-  length: Size,
-  slots: Size,
-) -> Handle {
-  root = heap.allocate(value, slots: count)
-  for slot in 0..count {
-    var last = heap.allocate(value, slots)
-    heap.set_link(root, slot, last)
-    for _ in 1..length {
-      next = heap.allocate(value, slots)
-      if slots > 0 { heap.set_link(last, 0, next) }
-      if slots > 1 { heap.set_link(next, 1, last) }
-      last = next
-    }
-  }
-
-  root
-}
+import /fixtures/pieces { add_chains }
 
 // Returns none if the task is stopped.
 fn with_limit(bytes: Int, work: concurrent fn() -> Int fails Refusal) -> Int? {

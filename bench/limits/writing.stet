@@ -2,6 +2,7 @@
 
 import clustermark { Collector, Handle, Options, Progress }
 import random
+import /fixtures/pieces { holder }
 
 pub type Writes =
   | to_every_list
@@ -43,9 +44,7 @@ fn add_lists(edit heap: Collector<Int>, length: Size, is_spread: Bool) -> Handle
     heap.set_link(lists[list], slot, heap.allocate(0, slots: 1))
   }
 
-  root = heap.allocate(0, slots: count)
-  for slot, list in lists { heap.set_link(root, slot, list) }
-  root
+  holder(edit heap, lists)
 }
 
 fn write(edit heap: Collector<Int>, root: Handle, slot: Int, writes: Writes, edit rng: random.Rng) {

@@ -4,26 +4,7 @@
 import clustermark { Collector, Handle }
 import ../resident { kilobytes_held }
 import ../shapes { Shape }
-
-const chains = 2000
-const atoms_per_chain = 2000
-
-// Each atom links to the next and the one before, and has a slot to spare. Returns the first.
-fn add_chain(edit heap: Collector<Int>) -> Handle {
-  atoms = List.filled_by(atoms_per_chain, at => heap.allocate(at, slots: 3))
-  for at in 1..atoms.size {
-    heap.set_link(atoms[at - 1], 0, atoms[at])
-    heap.set_link(atoms[at], 1, atoms[at - 1])
-  }
-
-  atoms[0]
-}
-
-fn add_chains(edit heap: Collector<Int>) -> Handle {
-  root = heap.allocate(0, slots: chains)
-  for slot in 0..chains { heap.set_link(root, slot, add_chain(edit heap)) }
-  root
-}
+import /fixtures/pieces { add_chains }
 
 // Summarizes the scene, empties it, and returns whether enough came back.
 fn gives_back(name: Str, edit heap: Collector<Int>, roots: [Handle]) -> Bool {
@@ -41,7 +22,7 @@ fn gives_back(name: Str, edit heap: Collector<Int>, roots: [Handle]) -> Bool {
 fn main() -> u8 {
   var heap = Collector<Int>.new()
   for _ in 0..3 {
-    root = add_chains(edit heap)
+    root = add_chains(edit heap, 0, count: 2000, length: 2000, slots: 3)
     if heap.count() != 4_000_001 or not gives_back("chains", edit heap, [root]) { return 1 }
   }
 

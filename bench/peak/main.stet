@@ -6,6 +6,7 @@
 
 import clustermark { Collector, Options }
 import ../resident { kilobytes_at_peak }
+import /fixtures/pieces { holder }
 
 const budget = 50_000
 
@@ -31,8 +32,7 @@ fn main() -> u8 {
     list
   })
 
-  root = heap.allocate(0, slots: count)
-  for slot, list in lists { heap.set_link(root, slot, list) }
+  root = holder(edit heap, lists)
   for _ in 0..2 { heap.collect([root]) }
   while heap.summarize(budget).summarized == 0 {}
 

@@ -2,34 +2,19 @@
 // with 1 if any doesn't settle.
 
 import clustermark { Collector, Handle, Options, Report }
-import ../shapes { holder }
+import /fixtures/budgets { Budgets, both_ways, in_collections, no_budget }
+import /fixtures/pieces { add_chain, holder }
 
-// The budget of each collection, and that of an idle call after it.
-data Budgets { collection: Size?, idle: Size = 0 }
+const budget = 5000
 
-const no_budget = Budgets { collection: none }
-const in_collections = Budgets { collection: 5000 }
-const in_idle_calls = Budgets { collection: 0, idle: 5000 }
-
-fn Budgets.new_heap(self) -> Collector<Int> {
-  Collector<Int>.new(Options { summary_budget: @collection })
+fn new_heap(budgets: Budgets) -> Collector<Int> {
+  Collector.new(Options { summary_budget: budgets.collection })
 }
 
-fn Budgets.end_frame(self, edit heap: Collector<Int>, roots: [Handle]) -> Report {
+fn end_frame(edit heap: Collector<Int>, roots: [Handle], budgets: Budgets) -> Report {
   report = heap.collect(roots)
-  if @idle > 0 { heap.summarize(@idle) }
+  heap.summarize(budgets.idle)
   report
-}
-
-// Each atom links to the next and the one before.
-fn add_chain(edit heap: Collector<Int>, size: Size) -> List<Handle> {
-  atoms = List.filled_by(size, _ => heap.allocate(0, slots: 2))
-  for at in 1..size {
-    heap.set_link(atoms[at - 1], 0, atoms[at])
-    heap.set_link(atoms[at], 1, atoms[at - 1])
-  }
-
-  atoms
 }
 
 fn check(name: Str, report: Report, is_right: Bool) -> Bool {
@@ -38,12 +23,17 @@ fn check(name: Str, report: Report, is_right: Bool) -> Bool {
 }
 
 fn behind_a_rebuilt_list(budgets: Budgets, linked_atom: Int) -> Bool {
-  var heap = budgets.new_heap()
-  atoms = List.filled_by(60_000, _ => add_chain(edit heap, 10)[linked_atom])
+  var heap = new_heap(budgets)
+  atoms = List.filled_by(60_000, _ => {
+    var atom = add_chain(edit heap, 0, length: 10, slots: 2)
+    for _ in 0..linked_atom { atom = heap.link(atom, 0) else panic("the chain is longer") }
+    atom
+  })
+
   window = heap.allocate(0, slots: 1)
   reports = List.filled_by(1500, _ => {
     heap.set_link(window, 0, holder(edit heap, atoms))
-    budgets.end_frame(edit heap, [window])
+    end_frame(edit heap, [window], budgets)
   })
 
   reports[1000..].all(report => {
@@ -62,8 +52,8 @@ fn add_labels(edit heap: Collector<Int>, ions: [Handle]) -> List<Handle> {
 }
 
 // Collects from the root alone, and returns the last report.
-fn Budgets.leave_alone(self, edit heap: Collector<Int>, root: Handle) -> Report {
-  for _ in 1..1000 { _ = @end_frame(edit heap, [root]) }
+fn leave_alone(edit heap: Collector<Int>, root: Handle, budgets: Budgets) -> Report {
+  for _ in 1..1000 { _ = end_frame(edit heap, [root], budgets) }
   heap.collect([root])
 }
 
@@ -72,27 +62,27 @@ fn is_settled(report: Report, survivors: Size, most_visits: Size = 100) -> Bool 
 }
 
 fn after_roots_beside_a_window(budgets: Budgets, count: Size, frames: Int) -> Bool {
-  var heap = budgets.new_heap()
+  var heap = new_heap(budgets)
   ions = add_ions(edit heap, count)
   (list, window) = (holder(edit heap, ions), heap.allocate(0, slots: 2))
   heap.set_link(window, 0, list)
   roots = [window] + ions
   for _ in 0..frames {
     heap.set_link(window, 1, heap.allocate(0))
-    _ = budgets.end_frame(edit heap, roots)
+    _ = end_frame(edit heap, roots, budgets)
   }
 
-  last = budgets.leave_alone(edit heap, list)
+  last = leave_alone(edit heap, list, budgets)
   check("after {count} roots beside a window", last, is_settled(last, count + 1, most_visits: 1))
 }
 
 fn after_labels_as_roots() -> Bool {
-  var heap = no_budget.new_heap()
+  var heap = new_heap(no_budget)
   ions = add_ions(edit heap, 100_000)
   list = holder(edit heap, ions)
   roots = ions + [list] + add_labels(edit heap, ions)
   for _ in 0..10 { heap.collect(roots) }
-  last = no_budget.leave_alone(edit heap, list)
+  last = leave_alone(edit heap, list, no_budget)
 
   heap.set_link(list, 7, none)
   next = heap.collect([list])
@@ -101,26 +91,26 @@ fn after_labels_as_roots() -> Bool {
 }
 
 fn after_dropping_labels(budgets: Budgets, frames: Int) -> Bool {
-  var heap = budgets.new_heap()
+  var heap = new_heap(budgets)
   ions = add_ions(edit heap, 100_000)
   labels = add_labels(edit heap, ions)
-  top = holder(edit heap, ions + [add_chain(edit heap, 2000)[0]])
+  top = holder(edit heap, ions + [add_chain(edit heap, 0, length: 2000, slots: 2)])
   roots = labels + [top]
-  for _ in 0..frames { _ = budgets.end_frame(edit heap, roots) }
+  for _ in 0..frames { _ = end_frame(edit heap, roots, budgets) }
 
-  last = budgets.leave_alone(edit heap, top)
+  last = leave_alone(edit heap, top, budgets)
   check("after dropping labels in frame {frames}", last, is_settled(last, 102_001))
 }
 
 fn main() -> u8 {
   var results: List<Bool> = [
     after_roots_beside_a_window(no_budget, count: 100_000, frames: 10),
-    after_roots_beside_a_window(in_collections, count: 100_000, frames: 200),
+    after_roots_beside_a_window(in_collections(budget), count: 100_000, frames: 200),
     after_roots_beside_a_window(no_budget, count: 3, frames: 10),
     after_labels_as_roots(),
   ]
 
-  for budgets in [in_collections, in_idle_calls] {
+  for budgets in both_ways(budget) {
     for atom in [9, 5] { results.push(behind_a_rebuilt_list(budgets, atom)) }
     for frames in 1..=80 { results.push(after_dropping_labels(budgets, frames)) }
   }
