@@ -1,29 +1,21 @@
 import random
-import ./states
+import ./ready_graph { Link, first }
 import ./tree { Tree }
-
-// The objects all have the same number of slots, so their ids follow on from this one.
-const first: u32 = 64
 
 // Each object has a few links, and the first has many. Most of them are ready.
 fn tangle(size: Int, edit rng: random.Rng) -> (Graph, Notes) {
-  var graph = Graph.new(), notes = Notes.new()
   slot_count = 20 + rng.below(600)
+  var links = List<List<Link>>(), unstable = List<Int>()
   for at in 0..size {
-    if graph.make_room(slot_count) is :opened(page, vacant) {
-      notes.open_page(page, vacant, Options {})
-    }
+    links.push(List.filled_by(rng.below(if at == 0 { 30 } else { 4 }), _ => {
+      target = rng.below(size)
+      Link { slot: rng.below(slot_count), target }
+    }))
 
-    (object, _) = graph.add(slot_count)
-    for _ in 0..rng.below(if at == 0 { 30 } else { 4 }) {
-      target = first + u32(rng.below(size))
-      _ = graph.set_link(object, graph.block(object), rng.below(slot_count), target)
-    }
-
-    if at == 0 or rng.below(10) > 0 { notes.flags[object] = states.ready }
+    if at > 0 and rng.below(10) == 0 { unstable.push(at) }
   }
 
-  (graph, notes)
+  ready_graph.build(links, slot_count, unstable)
 }
 
 // Each part's top, and its members in the order of their ids.

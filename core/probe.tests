@@ -1,27 +1,5 @@
 import random
-import ./options { Options }
-import ./states
-
-// The objects all have the same number of slots, so their ids follow on from this one.
-const first: u32 = 64
-
-// Every object is ready, and has a link in each of its listed slots.
-fn build(links: [List<(Int, Int)>], slot_count: Size) -> (Graph, Notes) {
-  var graph = Graph.new(), notes = Notes.new()
-  for slots in links {
-    if graph.make_room(slot_count) is :opened(page, vacant) {
-      notes.open_page(page, vacant, Options {})
-    }
-
-    (object, _) = graph.add(slot_count)
-    notes.flags[object] = states.ready
-    for (slot, target) in slots {
-      _ = graph.set_link(object, graph.block(object), slot, first + u32(target))
-    }
-  }
-
-  (graph, notes)
-}
+import ./ready_graph { Link, first }
 
 fn count_reached(seed: ObjectId, claimed: ObjectSet, graph: Graph) -> Int {
   var reached = Set<ObjectId>(), pending: List<ObjectId> = [seed]
@@ -42,10 +20,10 @@ test "a probe agrees with a plain count, however often it stops" (seed: Int) {
   var rng = random.new(seed)
   (size, slot_count, min_size) = (1 + rng.below(40), each(3, 600), 2 + rng.below(8))
   links = List.filled_by(size, _ => {
-    List.filled_by(rng.below(3), _ => (rng.below(slot_count), rng.below(size)))
+    List.filled_by(rng.below(3), _ => Link { slot: rng.below(slot_count), target: rng.below(size) })
   })
 
-  (graph, notes) = build(links, slot_count)
+  (graph, notes) = ready_graph.build(links, slot_count)
   var probe = Probe.new(min_size), unstopped = Probe.new(min_size), claimed = ObjectSet.new()
   for _ in 0..100 {
     if rng.below(20) == 0 { _ = claimed.add(first + u32(rng.below(size))) }
@@ -63,7 +41,8 @@ test "a probe agrees with a plain count, however often it stops" (seed: Int) {
 }
 
 test "a large object that many seeds lead to is only read twice" {
-  (graph, notes) = build(List.filled(100, [(0, 0)]), slot_count: 1000)
+  (graph, notes) =
+    ready_graph.build(List.filled(100, [Link { slot: 0, target: 0 }]), slot_count: 1000)
   var probe = Probe.new(4), steps = 1_000_000
   for at in 1..100 {
     top = first + u32(at)

@@ -1,32 +1,18 @@
 import ./object_set { ObjectSet }
+import ./ready_graph { Link, first }
 import ./roots { Ranked }
 
-type Sample {
-  graph: Graph = Graph.new(),
-  notes: Notes = Notes.new(),
-  clusters: Clusters = Clusters.new(),
-}
-
-// The objects all have the same number of slots, so their ids follow on from this one.
-const first: u32 = 64
+type Sample { graph: Graph, notes: Notes, clusters: Clusters = Clusters.new() }
 
 // Summarizes a graph in which every object is stable, apart from those that are listed.
 fn summarized(links: [List<u32>], unstable: [Int], options: Options) -> Sample {
-  var sample = Sample {}
+  in_slots = links.map(targets => {
+    List.filled_by(targets.size, slot => Link { slot, target: targets[slot] })
+  })
+
   slot_count = links.map(targets => targets.size).max() else 0
-  for at, targets in links {
-    if sample.graph.make_room(slot_count) is :opened(page, vacant) {
-      sample.notes.open_page(page, vacant, options)
-    }
-
-    (object, _) = sample.graph.add(slot_count)
-    for slot, target in targets {
-      _ = sample.graph.set_link(object, sample.graph.block(object), slot, first + target)
-    }
-
-    if not unstable.has(at) { sample.notes.flags[object] = ready }
-  }
-
+  (graph, notes) = ready_graph.build(in_slots, slot_count, unstable)
+  var sample = Sample { graph, notes }
   stable = sample.notes.flags.count(flags => flags == ready)
   var objects = List.filled_by(links.size, at => first + u32(at)), seeds = Seeds.new()
   seeds.start(Ranked { lasting: objects, recent: [] }, is_thorough: false, has_budget: false)
