@@ -169,7 +169,7 @@ These hold for any options and after any sequence of calls. The claims are in cl
 The proofs are about calls that return, so they don't rule out a panic, an endless loop or running out of memory, even in `clear`. Indexes, sums and waits that the compiler couldn't prove to be in range are checked at run time. The proofs are checked for the types of value that this project uses, such as Int and Text. They don't stop a handle from another collector from finding an object. A program that imports the package proves part of them again, which adds about half a minute to its first `stet prove`.
 
 ## What's only tested
-A collector that never summarized anything would keep all of those promises, so what it saves rests on tests. REVIEWS.md has scenes in which it saves much less than it could. tests/model.tests compares every object, link, entry and report with an ordinary trace and with tests/plain.tests, after each collection of generated histories. Once a budget or an idle call is involved, it leaves out tests/plain.tests, since the clusters may differ.
+A collector that never summarized anything would keep all of those promises, so what it saves rests on tests. REVIEWS.md has scenes in which it saves much less than it could. tests/model compares every object, link, entry and report with an ordinary trace and with tests/plain.tests, after each collection of generated histories. Once a budget or an idle call is involved, it leaves out tests/plain.tests, since the clusters may differ.
 
 - Which clusters are made and when: that the waits come to 2, 4, 8 collections and so on, and that an idle call leaves out objects that were just allocated or written to.
 - A scene that goes quiet settles, with no more clusters made or dissolved. Most visits are then saved in scenes of chains and rings, and in those above but the last, which test/scale.sh checks. That isn't so of every scene: objects that are left out of every group of `min_size` take a visit each, and clusters never merge.
@@ -179,7 +179,7 @@ A collector that never summarized anything would keep all of those promises, so 
 - `has_work_left`, and that a call puts no fewer objects in clusters than it reports.
 - Once a scene has settled, no cluster links to a loose object for every 64 of its members, and no loose object leads to enough others for a cluster. So a quiet list and its items end up summarized, whatever the roots once were. test/settling.sh has large examples.
 - A report's `visits` and its three counts of what happened to clusters. test/session.sh checks the totals of whole sessions.
-- That a scene then gets the same reports and clusters in an emptied collector as in a new one. tests/model.tests runs the two side by side, with budgets and idle calls too. Retired ids are the one exception.
+- That a scene then gets the same reports and clusters in an emptied collector as in a new one. tests/model runs the two side by side, with budgets and idle calls too. Retired ids are the one exception.
 - That emptying leaves the program with under a fifth of its memory. test/memory.sh checks three scenes in a row of each shape above, on Linux.
 - That emptying stops no task. test/limits.sh draws scenes, and empties each under the tightest limit that it fits in, and beside other data that takes the rest of a limit.
 - Which handle a `:freed` names, and that `allocate` succeeds while there's room.

@@ -1,5 +1,5 @@
 // A plain version of the collector's choices: what it visits, in what order, and which clusters it
-// makes. It shares no code with core/, and model.tests expects the same reports and entries of
+// makes. It shares no code with core/, and model/pair.tests expects the same reports and entries of
 // both.
 
 import clustermark { Options, Report }
