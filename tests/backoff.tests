@@ -34,7 +34,7 @@ test "each dissolving doubles the wait, up to the longest, until a summary lasts
   expect wait_of(edit heap, objects[0]) == next_wait
 }
 
-test "losing its entry counts against a cluster too" {
+test "losing its entry lengthens a cluster's wait, as a write does" {
   var heap = Collector<Int>.new(Options { first_wait: 3, longest_wait: 20 })
   objects = chain(edit heap, 10)
   expect List.filled_by(5, at => wait_of_new_entry(edit heap, objects[at])) == [3, 6, 12, 20, 20]

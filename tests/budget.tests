@@ -282,7 +282,7 @@ test "a list that starts to change in every frame doesn't hold up its molecules 
   for oxygen in oxygens { expect heap.entry_of(oxygen) == oxygen }
 }
 
-test "nor does one that's only ever stable for a moment" {
+test "a list that's only ever stable for a moment doesn't hold up its molecules for long" {
   var heap = with_budget(4096)
   oxygens = add_waters(edit heap, 20_000)
   list = holder(edit heap, oxygens + [oxygens[0]])
@@ -295,7 +295,7 @@ test "nor does one that's only ever stable for a moment" {
   for oxygen in oxygens { expect heap.entry_of(oxygen) == oxygen }
 }
 
-test "the smallest budget comes to an end too, in about as many calls as it has to" {
+test "the smallest budget comes to an end, in about as many calls as it has to" {
   var heap = with_budget(0)
   oxygens = add_waters(edit heap, 10_000)
   roots = match each(0..3) {

@@ -71,7 +71,7 @@ test "a cluster whose entry has become a long way round gets a new one" {
   expect visits == [91, 100, 100, 100, 100, 1, 1] and heap.entry_of(ring[0]) == ring[10]
 }
 
-test "a small cluster gets a new entry too, if its old one no longer saves most visits" {
+test "a small cluster gets a new entry if its old one no longer saves most visits" {
   var heap = Collector<Int>.new()
   size = each(4..=8)
   ring = chain(edit heap, size)

@@ -197,9 +197,17 @@ test "a steadily held scene settles under any selection, and saves about as much
   expect saved >= saved_alone - atoms / 8
 }
 
+// In this scene, a slow selection keeps winning the entries unless a walk under a budget is
+// thorough.
+const needs_thorough_walk = 149
+
+// These saved too little behind a window that's given a new selection, when what a search had
+// missed was tried again together with the newly stable objects.
+const starved_by_window = [705, 1724]
+
 // The idle calls come after a frame's writes, so they go by roots that may have been replaced.
-test "it settles as well under a budget, in collections or in idle calls" {
-  seed = each(0, 1, 2, 3, 4, 5, 6, 7, 149, 705, 1724)
+test "a steadily held scene settles under any selection and a budget, in collections or idle calls" {
+  seed = each(List.filled_by(8, at => at) + [needs_thorough_walk] + starved_by_window)
   (saved_alone, atoms) = settle_under(:no_way, seed)
   (saved, _) = settle_under(each(Way.all), seed, each(both_ways(30 << (seed % 4))))
   expect saved >= saved_alone - atoms / 8

@@ -18,7 +18,7 @@ test "whatever is done while the work is half done, the right objects survive an
 }
 
 // Only a container of over 64 times `min_size` keeps molecules that could be clusters themselves.
-test "the same holds while long lists of small molecules are half summarized" {
+test "the right objects survive and settle though long lists of molecules were half summarized" {
   var rng = random.new(each(0..30))
   options = Options { ..random_options(edit rng), longest_wait: 8, min_size: 2, target_size: 256 }
   var pair = Pair.new(options)
@@ -49,8 +49,12 @@ fn Pair.add_any_scene(edit self, edit rng: random.Rng) {
   for _ in 0..rng.below(4) { @roots.insert(rng.below(2), add_group(edit self, edit rng)) }
 }
 
-test "a quiet scene ends up with as much in clusters as with no budget" {
-  seed = each(List.filled_by(150, at => at) + [2145386495])
+// With its wait of 1 and its budget of 3, this scene gets far fewer clusters than with no budget,
+// and saves more. It's why the clusters are only counted for longer waits.
+const seed_with_other_clusters = 2145386495
+
+test "a quiet scene ends up saving about as much under a budget as with none" {
+  seed = each(List.filled_by(150, at => at) + [seed_with_other_clusters])
   var rng = random.new(seed), same_rng = random.new(seed)
   options = random_options(edit rng)
   _ = random_options(edit same_rng)
@@ -68,7 +72,7 @@ test "a quiet scene ends up with as much in clusters as with no budget" {
   if options.first_wait > 1 { expect report.clusters_accepted == best.clusters_accepted }
 }
 
-test "a ring saves most visits under a budget too, wherever its roots have been" (seed: Int) {
+test "a ring saves most visits under a budget, wherever its roots have been" (seed: Int) {
   var rng = random.new(seed)
   options = Options { longest_wait: 4, summary_budget: rng.below(30) }
 

@@ -159,7 +159,7 @@ test "a quiet container and its items end up summarized, whatever the roots once
 }
 
 // The work takes up to some thirty frames, so this interrupts each stage of a search.
-test "they do whenever the roots are dropped, under a budget too" {
+test "under a budget, a container ends up summarized whichever frame its roots are dropped in" {
   var rng = random.new(each(0..12))
   options = Options {
     longest_wait: 4,
