@@ -35,15 +35,24 @@ None.
     of its limit, emptying fewer than 10,000 objects may stop it.
 
 ## Other rules that a user would notice
+- Only `collect` and `clear` free anything.
+- A new cluster's entry is on the way in that's likeliest to last: from each lasting root through
+  unchanged objects, then from the objects that have just changed, and then from the recent roots.
+  Where two ways look alike, the root that's listed first wins, then the shorter way, and then the
+  lower slot.
 - When entries are chosen, a root counts as lasting if it has been listed throughout the waits of
   the objects that have just become stable, and for two collections before a wait that dissolving
   has lengthened. If no root has, those that have been listed longest do.
 - An object counts as changed in the collection that starts its wait. Changed objects are followed
   in the order that they're found, but first those that link to a changed one that has never been in
   a dissolved cluster, as a window links to its new selection.
-- Among the members that a trace has put off, it first visits those that an earlier trace visited.
+- A selection that stays for `first_wait` collections is summarized like anything else, so its own
+  cluster is dissolved when it moves.
+- A trace puts off the members that it reaches from the side, and skips them if it has reached their
+  entry by then. It first visits those that an earlier trace visited.
 - Waits belong to objects. A write to an object that's in no cluster restarts its wait without
-  lengthening it, so one that keeps changing stays out while its neighbors are summarized.
+  lengthening it, so one that keeps changing stays out while its neighbors are summarized. When a
+  summary that has stood for `longest_wait` is dissolved, its members wait twice `first_wait`.
 - Losing its entry counts as being dissolved, and so does having a poor one: if a trace visits over
   an eighth of a cluster, and at least `min_size` members, before it finds the entry, or so many
   that no more than half of the cluster's visits are saved. That only counts if a link or the list
@@ -56,6 +65,11 @@ None.
 - Among more than 4,096 stable objects that are in no cluster, newly stable ones may wait up to 32
   more collections to be summarized, unless they make up an eighth of them. Work is left meanwhile,
   and an idle call does it at once.
+- A budget allows about 16 looks at an object or a link for each object in it. A group of linked
+  objects is searched in full before any of it is summarized. Two more things are done in one go:
+  looking over all that the last trace visited, and sorting a cluster's exits.
+- An idle call moves no wait on, and leaves out the objects that were allocated or written to since
+  the last collection.
 - Objects that a budget puts off stay stable, and their waits neither restart nor lengthen.
 - Under a budget, one search ends before the next begins, so objects that become stable during it
   may have to wait. What a write cuts off from a planned cluster is searched again straight after.
@@ -76,5 +90,7 @@ None.
 - Only emptying shrinks the tables. Until then, a freed object's slots only go to another with as
   many, counting any number over 16 as the next power of two. So does its id, until its whole page
   of 64 is free. Objects with over 16 slots share pages, and keep them.
+- An emptied collector keeps four bytes for every 64 objects that it once had room for, which is how
+  it tells old handles from new ones. A new collector may take an old handle for one of its own.
 - The number in "object N has been freed" is an id, and says nothing about the order of allocation.
 - Freed objects' values are dropped in no particular order.
