@@ -8,8 +8,12 @@ pub data StrayOrder { found: List<ObjectId> = [], steady: Size = 0 }
 
 // They're tried from the last to the first, since objects that only link to earlier ones group well
 // backward. The steadily held ones go before the others, or a selection would take them.
-pub inline fn StrayOrder.get(self, turn: Size) -> ObjectId? {
-  if turn >= @found.size { return none }
+pub inline fn StrayOrder.at(self, turn: Size) -> ObjectId {
   end = if turn < @steady { @steady } else { @steady + @found.size }
   @found[end - 1 - turn]
+}
+
+// Returns none once all have had their turn.
+pub inline fn StrayOrder.get(self, turn: Size) -> ObjectId? {
+  if turn < @found.size { @at(turn) } else { none }
 }

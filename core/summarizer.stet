@@ -112,11 +112,10 @@ fn Search.try_backward(
   claim clusters.can_grow(notes, graph.scene, @now) and notes.has_no_marks()
   claim @strays.size == 0
 
-  var turn = 0
-  while strays.get(turn) is some(seed) {
+  for turn in 0..strays.found.size {
     invariant @is_under_way(graph, notes, clusters)
 
-    turn += 1
+    seed = strays.at(turn)
     if notes.flags[seed] != ready { continue }
     @try_entry(seed, graph, edit notes, edit clusters, edit tree, edit scratch)
   }
@@ -165,11 +164,11 @@ fn Search.regroup(
   claim clusters.can_grow(notes, graph.scene, @now) and notes.has_no_marks()
 
   if @stable - @joined < @options.min_size { return }
-  var turn = 0, probe = Probe.new(@options.min_size), tree: Tree? = none
-  while strays.get(turn) is some(seed) {
+  var probe = Probe.new(@options.min_size), tree: Tree? = none
+  for turn in 0..strays.found.size {
     invariant clusters.can_grow(notes, graph.scene, @now) and notes.has_no_marks()
 
-    turn += 1
+    seed = strays.at(turn)
     if notes.flags[seed] != ready { continue }
     is_top = probe.leads_to_enough(seed, graph, notes, object => notes.flags[object] == ready)
     if not is_top { continue }
